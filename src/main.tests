@@ -1,0 +1,23 @@
+// Tests of the whole server, which find each route by themselves.
+import server/access_test { Customer }
+import server/request_search
+import server/scenarios
+import ./scenes { join, log_in, open_shift, with_server }
+
+with scenarios
+
+// To these tests, each rider is a customer whose data is kept from the others.
+fn set_up_rider(name: Str) -> Customer {
+  rider = join(name)
+  _ = open_shift(rider, 100_000)
+  Customer { people: [rider] }
+}
+
+test "each route keeps riders apart" {
+  set_time_limit(5m)
+  access_test.run(with_server, set_up_rider)
+}
+
+test "no sequence of requests breaks a rule" (seed: request_search.Seed) {
+  request_search.run(with_server, seed, set_up_rider)
+}

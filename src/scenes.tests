@@ -1,0 +1,21 @@
+// Steps that the tests share. They run the real server on a simulated network, disk and clock.
+import server/scenarios { Reply, TestClient, anonymous, as_user }
+import ./main
+
+pub fn with_server(scene: fn()) { scenarios.run(main.main, scene) }
+
+pub fn join(name: Str) -> TestClient {
+  as_user(name).with_login(anonymous().post("/join", "name={name}&password={name}+password", :form))
+}
+
+pub fn log_in(name: Str) -> TestClient {
+  as_user(name)
+    .with_login(anonymous().post("/login", "name={name}&password={name}+password", :form))
+}
+
+pub fn open_shift(rider: TestClient, cash: Int) -> Reply {
+  rider.post("/shift", "\{\"starting_cash\":{cash}}")
+}
+
+// A refusal's status and code, as in "409 shift_open".
+pub fn refusal(reply: Reply) -> Text { "{reply.status()} {reply.text_at("error")}" }

@@ -1,0 +1,23 @@
+// These tests break each rule in `State.rules` on purpose. The routes never do, so nothing else
+// would notice if a rule were weakened or removed.
+
+// Returns the name of the first rule that `user_id` would break by this edit, or "" for none.
+fn broken_rule(before: State, user_id: Str, make_edit: fn(edit State)) -> Text {
+  var after = copy before, tx = saved_state.fake_tx(user_id, Moment.epoch())
+  make_edit(edit after)
+  saved_state.run_rules(before, after, edit tx)
+  if tx.broken_rule is some(rule) { "{rule.text()}" } else { "" }
+}
+
+fn start_shift(edit state: State) {
+  state.shifts.insert("s", Shift {
+    rider_id: "asep",
+    opened_at: Moment.epoch(),
+    pocket: Pocket(100),
+  })
+}
+
+test "only its rider changes a shift's cash" {
+  expect broken_rule(State {}, "asep", state => start_shift(edit state)) == ""
+  expect broken_rule(State {}, "budi", state => start_shift(edit state)).contains("only its rider")
+}
