@@ -1,16 +1,25 @@
 // Tests of the whole server, which find each route by themselves.
+import json
 import server/access_test { Customer }
 import server/request_search
 import server/scenarios
-import ./scenes { join, log_in, open_shift, with_server }
+import ./scenes { hire, new_session, open_shift, with_server }
 
 with scenarios
 
 // To these tests, each rider is a customer whose data is kept from the others.
 fn set_up_rider(name: Str) -> Customer {
-  rider = join(name)
+  password = "{name} password"
+  change = json.object().put("old_password", password).put("new_password", password).finish()
+  _ = hire(name, "rider").post("/password", change)
+  (rider, spare) = (new_session(name), new_session(name))
   _ = open_shift(rider, 100_000)
-  Customer { people: [rider] }
+  Customer {
+    people: [rider],
+    staff: [new_session("admin")],
+    staff_only: ["/members/*"],
+    leavers: [(spare, spare.new_request("POST", "/logout", ""))],
+  }
 }
 
 test "each route keeps riders apart" {

@@ -2,15 +2,28 @@
 import server/scenarios { Reply, TestClient, anonymous, as_user }
 import ./main
 
-pub fn with_server(scene: fn()) { scenarios.run(main.main, scene) }
+pub fn with_server(scene: fn()) {
+  scenarios.run(main.main, settings: ["ADMIN_NAME=admin", "ADMIN_PASSWORD=admin password"], scene)
+}
 
-pub fn join(name: Str) -> TestClient {
+pub fn sign_up(name: Str) -> TestClient {
   as_user(name).with_login(anonymous().post("/join", "name={name}&password={name}+password", :form))
 }
 
-pub fn log_in(name: Str) -> TestClient {
+pub fn new_session(name: Str) -> TestClient {
   as_user(name)
     .with_login(anonymous().post("/login", "name={name}&password={name}+password", :form))
+}
+
+pub fn appoint(member: TestClient, role: Str) {
+  id = member.get("/me").text_at("id")
+  expect new_session("admin").put("/members/{id}/role", "\{\"role\":\"{role}\"}").status() == 200
+}
+
+pub fn hire(name: Str, role: Str) -> TestClient {
+  member = sign_up(name)
+  appoint(member, role)
+  member
 }
 
 pub fn open_shift(rider: TestClient, cash: Int) -> Reply {

@@ -1,8 +1,9 @@
 // A rider's shift, and the cash that they declare.
 import error
 import json { Json }
-import server/http { Created, Reply, Request, Response, SignedIn }
+import server/http { Created, Reply, Request, Response }
 import server/verbs { Verbs }
+import ./access { Rider }
 import ./pocket { Pocket, Rupiah }
 import ./state { database, Shift }
 
@@ -12,8 +13,8 @@ data ShiftView is Json { id: Text, opened_at: Moment, cash: Int }
 
 data Opening is Json { starting_cash: Rupiah }
 
-fn open(caller: SignedIn<Text>, request: Request, opening: Opening) -> Response {
-  database.write(request, caller, (state, tx) => {
+fn open(rider: Rider, request: Request, opening: Opening) -> Response {
+  database.write(request, rider.caller, (state, tx) => {
     id = tx.new_id()
     shift = Shift { rider_id: tx.user_id, opened_at: tx.now, pocket: Pocket(opening.starting_cash) }
     if state.shifts.has_conflict(id, shift) {
