@@ -1,6 +1,8 @@
 // Who may do what. A handler's first parameter names the least role that it needs.
+import error
 import server/http
 import server/verbs
+import ./state { Shift, State }
 
 // Each role includes those above it. Accounts store the rank, so don't change one.
 pub table Role | rank: Int {
@@ -21,3 +23,20 @@ pub type Member = http.SignedIn<Text>
 
 pub type Rider = verbs.HasRole<Text, 1>
 pub type Admin = http.Staff<Text>
+
+// A cashier may see every rider's money, and anyone else only their own.
+pub fn may_see_money(caller: Member, rider_id: Str) -> Bool {
+  caller.id == rider_id or caller.role >= Role.cashier.rank
+}
+
+// Someone else's shift gets 404, as if it didn't exist.
+pub fn shift(state: State, caller: Member, id: Str) -> Shift {
+  found = error.found(state.shifts.get(id))
+  if not may_see_money(caller, found.rider_id) { fail error.not_found() }
+  found
+}
+
+// The member's open shift, and its id.
+pub fn own_shift(state: State, member_id: Str) -> (Text, Shift) {
+  state.open_shift(member_id) else fail error.conflict("You have no open shift.", code: "no_shift")
+}

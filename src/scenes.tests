@@ -32,3 +32,11 @@ pub fn open_shift(rider: TestClient, cash: Int) -> Reply {
 
 // A refusal's status and code, as in "409 shift_open".
 pub fn refusal(reply: Reply) -> Text { "{reply.status()} {reply.text_at("error")}" }
+
+// Each line's movement and amount, as in "spent -20000".
+pub fn cash_book(reader: TestClient, shift_id: Str) -> List<Text> {
+  book = reader.get("/shifts/{shift_id}/cash-book")
+  List.filled_by(book.int_at("entries.size"), i => {
+    "{book.text_at("entries.{i}.movement")} {book.int_at("entries.{i}.amount")}"
+  })
+}

@@ -1,27 +1,105 @@
-// A rider's shift, and the cash that they declare.
+// A rider's shift, the cash that they declare, and its cash book.
 import error
 import json { Json }
 import server/http { Created, Reply, Request, Response }
 import server/verbs { Verbs }
-import ./access { Rider }
+import ./access { Member, Rider }
+import ./paging { Paging }
 import ./pocket { Pocket, Rupiah }
-import ./state { database, Shift }
+import ./state { database, Entry, Movement, Shift, State }
 
-pub fn add_routes(edit router: http.Router<Text>) { router.write("POST /shift", open) }
+pub fn add_routes(edit router: http.Router<Text>) {
+  router.write("POST /shift", open)
+  router.read("GET /shift", show)
+  router.write("POST /shift/add-cash", add_cash)
+  router.write("POST /shift/spend-cash", spend_cash)
+  router.read("GET /shifts/:id/cash-book", show_cash_book)
+}
 
-data ShiftView is Json { id: Text, opened_at: Moment, cash: Int }
+data ShiftView is Json { id: Text, rider_id: Text, opened_at: Moment, cash: Int }
+
+fn view(id: Str, shift: Shift) -> ShiftView {
+  ShiftView { id, rider_id: shift.rider_id, opened_at: shift.opened_at, cash: shift.pocket.cash }
+}
 
 data Opening is Json { starting_cash: Rupiah }
 
 fn open(rider: Rider, request: Request, opening: Opening) -> Response {
   database.write(request, rider.caller, (state, tx) => {
-    id = tx.new_id()
-    shift = Shift { rider_id: tx.user_id, opened_at: tx.now, pocket: Pocket(opening.starting_cash) }
-    if state.shifts.has_conflict(id, shift) {
+    if state.open_shift(tx.user_id) is not none {
       fail error.conflict("You already have an open shift.", code: "shift_open")
     }
 
+    (id, cash) = (tx.new_id(), opening.starting_cash)
+    shift = Shift { rider_id: tx.user_id, opened_at: tx.now, pocket: Pocket(cash) }
     state.shifts.insert(id, shift)
-    Created(ShiftView { id, opened_at: shift.opened_at, cash: shift.pocket.cash }).respond()
+    state.record(edit tx, id, :starting_cash, cash)
+    Created(view(id, shift)).respond()
+  })
+}
+
+fn show(caller: Member, request: Request) -> ShiftView {
+  database.read(request, state => {
+    (id, shift) = access.own_shift(state, caller.id)
+    view(id, shift)
+  })
+}
+
+// ## The rider's own money, which has nothing to do with an order
+
+type Note = Text where it.char_count() <= 200
+data OwnCash is Json { amount: Rupiah, note: Note? }
+
+// A rider's own lines are refused once the cash book is this long. An order's never are.
+const max_entries = 10_000
+
+fn check_room_in_book(state: State, shift_id: Str) {
+  if state.entries.count_by(it => it.shift, shift_id) >= max_entries {
+    fail error.conflict("This cash book is full. Start a new shift.", code: "book_full")
+  }
+}
+
+fn add_cash(caller: Member, request: Request, own: OwnCash) -> Response {
+  database.write(request, caller, (state, tx) => {
+    var (id, shift) = access.own_shift(state, tx.user_id)
+    check_room_in_book(state, id)
+    shift.pocket.add(own.amount)
+    state.shifts.put(id, shift)
+    state.record(edit tx, id, :added, own.amount, note: own.note)
+    http.json_of(200, view(id, shift))
+  })
+}
+
+fn spend_cash(caller: Member, request: Request, own: OwnCash) -> Response {
+  database.write(request, caller, (state, tx) => {
+    var (id, shift) = access.own_shift(state, tx.user_id)
+    check_room_in_book(state, id)
+    if own.amount > shift.pocket.cash {
+      fail error.conflict("That's more than you have.", code: "not_enough_cash")
+    }
+
+    shift.pocket.spend(own.amount)
+    state.shifts.put(id, shift)
+    state.record(edit tx, id, :spent, -own.amount, note: own.note)
+    http.json_of(200, view(id, shift))
+  })
+}
+
+// ## The cash book
+
+data EntryView is Json { at: Moment, movement: Movement, amount: Int, note: Text? }
+
+data CashBook { entries: List<EntryView>, next: Text? }
+CashBook is Json { writes_null = true }
+
+fn show_cash_book(caller: Member, request: Request, id: Str, wanted: Paging) -> CashBook {
+  database.read(request, state => {
+    _ = access.shift(state, caller, id)
+    rows = state.entries.all_with_key(it => it.shift, id)
+    page = rows.page(wanted.from, wanted.limit, (_, entry) => {
+      EntryView { at: entry.at, movement: entry.movement, amount: entry.amount, note: entry.note }
+    })
+
+    CashBook { entries: page.items, next: page.next }
   })
 }

@@ -1,5 +1,5 @@
 import server/scenarios { kill, start }
-import ./scenes { hire, open_shift, refusal, with_server }
+import ./scenes { cash_book, hire, open_shift, refusal, with_server }
 
 with scenarios
 
@@ -20,5 +20,29 @@ test "starting cash is a whole number of rupiah, from none to a billion" {
     expect open_shift(asep, 1_000_000_001).status() == 400
     expect asep.post("/shift", `{"starting_cash":0.5}`).status() == 400
     expect open_shift(asep, 0).status() == 201
+  })
+}
+
+test "the cash book follows the rider's own money" {
+  with_server(() => {
+    asep = hire("asep", "rider")
+    expect refusal(asep.get("/shift")) == "409 no_shift"
+    id = open_shift(asep, 50_000).text_at("id")
+    expect asep.post("/shift/spend-cash", `{"amount":20000,"note":"fuel"}`).int_at("cash") == 30_000
+    expect refusal(asep.post("/shift/spend-cash", `{"amount":30001}`)) == "409 not_enough_cash"
+    expect asep.post("/shift/add-cash", `{"amount":5000}`).int_at("cash") == 35_000
+    expect asep.get("/shift").int_at("cash") == 35_000
+
+    expect cash_book(asep, id) == ["starting_cash 50000", "spent -20000", "added 5000"]
+    expect asep.get("/shifts/{id}/cash-book").text_at("entries.1.note") == "fuel"
+  })
+}
+
+test "a cash book is for its rider and the cashiers" {
+  with_server(() => {
+    id = open_shift(hire("asep", "rider"), 50_000).text_at("id")
+    expect hire("budi", "rider").get("/shifts/{id}/cash-book").status() == 404
+    expect hire("dewi", "clerk").get("/shifts/{id}/cash-book").status() == 404
+    expect hire("citra", "cashier").get("/shifts/{id}/cash-book").status() == 200
   })
 }

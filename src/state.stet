@@ -1,6 +1,8 @@
-// The stored data, and the rules that every change to it has to follow.
+// The stored data. rules.stet has the rules that every change to it has to follow.
+part rules
+
 import server/saved_state { Tx }
-import server/store
+import server/store { InMemory, Table }
 import ./pocket { Pocket }
 
 // A rider's working day, from declaring their cash to settling it.
@@ -12,27 +14,39 @@ pub ShiftIndexes is store.Indexes<Text, Shift> {
   fn add_keys(edit self, _id: Text, shift: Shift) { @open_by_rider.add_unique(shift.rider_id) }
 }
 
+pub type Movement = starting_cash | added | spent
+
+// A line in a shift's cash book. `amount` is negative for money that left the pocket.
+pub data Entry { shift_id: Text, at: Moment, movement: Movement, amount: Int, note: Text? = none }
+
+pub data EntryIndexes { shift: store.Index<Text> }
+
+pub EntryIndexes is store.Indexes<Text, Entry> {
+  fn add_keys(edit self, _id: Text, entry: Entry) { @shift.add(entry.shift_id) }
+}
+
 pub type State {
-  pub shifts: store.Table<Text, Shift, store.InMemory, ShiftIndexes> = store.Table(),
+  pub shifts: Table<Text, Shift, InMemory, ShiftIndexes> = Table(),
+  pub entries: Table<Text, Entry, InMemory, EntryIndexes> = Table(),
 }
 
 pub State is store.Tables
 
 pub const database = saved_state.Database<State>.new()
 
-pub State is saved_state.Stored {
-  keeps_members = true
+// The rider's open shift and its id, if they have one.
+pub fn State.open_shift(self, rider_id: Str) -> (Text, Shift)? {
+  @shifts.find(it => it.open_by_rider, rider_id)
+}
 
-  fn rules(before: State, after: State, edit tx: Tx) {
-    State { shifts } = after  // A new table won't compile until it's listed here.
-
-    only_own_cash = shifts.all_changes(before.shifts, (_, was, now) => {
-      now is some(shift)
-        and (was is none or was?.rider_id == shift.rider_id)
-        and (was?.pocket.cash == shift.pocket.cash or shift.rider_id == tx.user_id)
-    })
-
-    kept_only_own_cash = tx.keeps_rule("only its rider changes a shift's cash", only_own_cash)
-    proved require kept_only_own_cash
-  }
+// Adds a line to a shift's cash book.
+pub fn State.record(
+  edit self,
+  edit tx: Tx,
+  shift_id: Str,
+  movement: Movement,
+  amount: Int,
+  take note: Text? = none,
+) {
+  @entries.insert(tx.new_id(), Entry { shift_id, at: tx.now, movement, amount, note })
 }

@@ -15,9 +15,41 @@ fn start_shift(edit state: State) {
     opened_at: Moment.epoch(),
     pocket: Pocket(100),
   })
+
+  state.entries.insert("e", line(100))
 }
 
 test "only its rider changes a shift's cash" {
   expect broken_rule(State {}, "asep", state => start_shift(edit state)) == ""
   expect broken_rule(State {}, "budi", state => start_shift(edit state)).contains("only its rider")
+}
+
+fn line(amount: Int) -> Entry {
+  Entry { shift_id: "s", at: Moment.epoch(), movement: :added, amount }
+}
+
+fn on_shift() -> State {
+  var state = State {}
+  start_shift(edit state)
+  state
+}
+
+fn edit_pocket(edit state: State, change: fn(edit Pocket)) {
+  expect state.shifts.update("s", shift => change(edit shift.pocket))
+}
+
+test "a shift's cash is the sum of its cash book" {
+  expect broken_rule(on_shift(), "asep", state => edit_pocket(edit state, pocket => pocket.add(1)))
+    .contains("sum of its cash book")
+  expect broken_rule(on_shift(), "asep", state => state.entries.insert("f", line(1)))
+    .contains("sum of its cash book")
+}
+
+test "a line in a cash book never changes" {
+  rule = broken_rule(on_shift(), "asep", state => {
+    edit_pocket(edit state, pocket => pocket.add(1))
+    state.entries.put("e", line(101))
+  })
+
+  expect rule.contains("never changes")
 }
