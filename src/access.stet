@@ -22,6 +22,7 @@ pub fn role_of_rank(rank: Int) -> Role {
 pub type Member = http.SignedIn<Text>
 
 pub type Rider = verbs.HasRole<Text, 1>
+pub type Clerk = verbs.HasRole<Text, 2>
 pub type Admin = http.Staff<Text>
 
 // A cashier may see every rider's money, and anyone else only their own.

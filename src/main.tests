@@ -3,7 +3,7 @@ import json
 import server/access_test { Customer }
 import server/request_search
 import server/scenarios
-import ./scenes { hire, new_session, open_shift, with_server }
+import ./scenes { hire, new_session, open_shift, parcel, purchase, with_server }
 
 with scenarios
 
@@ -13,11 +13,14 @@ fn set_up_rider(name: Str) -> Customer {
   change = json.object().put("old_password", password).put("new_password", password).finish()
   _ = hire(name, "rider").post("/password", change)
   (rider, spare) = (new_session(name), new_session(name))
+  admin = new_session("admin")
   _ = open_shift(rider, 100_000)
+  _ = purchase(admin, 40_000)
+  _ = parcel(admin, 8_000, "prepaid")
   Customer {
     people: [rider],
-    staff: [new_session("admin")],
-    staff_only: ["/members/*"],
+    staff: [admin],
+    staff_only: ["/members/*", "/orders/*"],
     leavers: [(spare, spare.new_request("POST", "/logout", ""))],
   }
 }

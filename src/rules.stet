@@ -6,7 +6,8 @@ pub State is saved_state.Stored {
   keeps_members = true
 
   fn rules(before: State, after: State, edit tx: Tx) {
-    State { shifts, entries } = after  // A new table won't compile until it's listed here.
+    // A new table won't compile until it's listed here.
+    State { shifts, entries, orders: _ } = after
 
     only_own_cash = shifts.all_changes(before.shifts, (_, was, now) => {
       now is some(shift)

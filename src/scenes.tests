@@ -1,4 +1,5 @@
 // Steps that the tests share. They run the real server on a simulated network, disk and clock.
+import json
 import server/scenarios { Reply, TestClient, anonymous, as_user }
 import ./main
 
@@ -39,4 +40,22 @@ pub fn cash_book(reader: TestClient, shift_id: Str) -> List<Text> {
   List.filled_by(book.int_at("entries.size"), i => {
     "{book.text_at("entries.{i}.movement")} {book.int_at("entries.{i}.amount")}"
   })
+}
+
+fn new_order(kind: Str, fee: Int) -> json.Writer {
+  json.object().put("kind", kind).put("fee", fee).put("pickup", "Braga 1").put("dropoff", "Dago 2")
+}
+
+// Each of these enters an order, and returns its id.
+pub fn fare(clerk: TestClient, fee: Int, payment: Str = "cash") -> Text {
+  clerk.post("/orders", new_order("fare", fee).put("payment", payment).finish()).text_at("id")
+}
+
+pub fn parcel(clerk: TestClient, fee: Int, payment: Str = "cash") -> Text {
+  order = new_order("parcel", fee).put("payment", payment).put("details", "fragile")
+  clerk.post("/orders", order.finish()).text_at("id")
+}
+
+pub fn purchase(clerk: TestClient, budget: Int, fee: Int = 10_000) -> Text {
+  clerk.post("/orders", new_order("purchase", fee).put("budget", budget).finish()).text_at("id")
 }

@@ -3,6 +3,7 @@ part rules
 
 import server/saved_state { Tx }
 import server/store { InMemory, Table }
+import ./order { Order, status_of }
 import ./pocket { Pocket }
 
 // A rider's working day, from declaring their cash to settling it.
@@ -25,9 +26,17 @@ pub EntryIndexes is store.Indexes<Text, Entry> {
   fn add_keys(edit self, _id: Text, entry: Entry) { @shift.add(entry.shift_id) }
 }
 
+pub data OrderIndexes { status: store.Index<Text> }
+
+pub OrderIndexes is store.Indexes<Text, Order> {
+  fn add_keys(edit self, _id: Text, order: Order) { @status.add(status_of(order.stage).name) }
+}
+
+// Every key comes from `tx.new_id()`, so rows are in the order that they were made.
 pub type State {
   pub shifts: Table<Text, Shift, InMemory, ShiftIndexes> = Table(),
   pub entries: Table<Text, Entry, InMemory, EntryIndexes> = Table(),
+  pub orders: Table<Text, Order, InMemory, OrderIndexes> = Table(),
 }
 
 pub State is store.Tables

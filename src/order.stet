@@ -1,0 +1,36 @@
+// What a customer has ordered, and how far it has got.
+import ./pocket { Rupiah }
+
+// How the fee is paid: to the rider at the door, or to the office beforehand.
+pub type Payment = cash | prepaid
+
+pub type Budget = Rupiah where it >= 1
+
+// For a purchase, the rider pays the shop up to the budget, and the customer pays that and the fee
+// in cash at the door.
+pub type Errand = fare(Payment) | parcel(Payment) | purchase(Budget)
+
+pub type Stage = waiting | canceled
+
+// A Stage without its details, as clients see it.
+pub type Status = waiting | canceled
+
+pub table status_of(stage: Stage) -> Status {
+  :waiting  => :waiting
+  :canceled => :canceled
+}
+
+pub type Address = Text
+  where not it.is_blank() and it.char_count() <= 300, "must have 1 to 300 characters"
+
+pub type Details = Text where it.char_count() <= 1_000, "must have at most 1,000 characters"
+
+pub data Order {
+  errand: Errand,
+  fee: Rupiah,
+  pickup: Address,
+  dropoff: Address,
+  details: Details,
+  placed_at: Moment,
+  stage: Stage = :waiting,
+}

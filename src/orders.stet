@@ -1,0 +1,141 @@
+// The office's side of an order: entering it, following it and canceling it.
+import error
+import json { Json }
+import server/http { Created, Reply, Request, Response }
+import server/verbs { Verbs }
+import ./access { Clerk }
+import ./order { Address, Budget, Details, Errand, Order, Payment, Status, status_of }
+import ./paging { PageSize }
+import ./pocket { Rupiah }
+import ./state { database }
+
+pub fn add_routes(edit router: http.Router<Text>) {
+  router.write("POST /orders", place)
+  router.read("GET /orders", list)
+  router.read("GET /orders/:id", show)
+  router.write("POST /orders/:id/cancel", cancel)
+}
+
+pub type Kind = fare | parcel | purchase
+
+pub data OrderView is Json {
+  id: Text,
+  kind: Kind,
+  payment: Payment,
+  fee: Int,
+  budget: Int?,
+  pickup: Text,
+  dropoff: Text,
+  details: Text,
+  placed_at: Moment,
+  status: Status,
+}
+
+pub fn view(id: Str, order: Order) -> OrderView {
+  (kind, payment, budget): (Kind, Payment, Int?) = match order.errand {
+    :fare(how) => (:fare, how, none)
+    :parcel(how) => (:parcel, how, none)
+    :purchase(most) => (:purchase, :cash, most)
+  }
+
+  OrderView {
+    id,
+    kind,
+    payment,
+    fee: order.fee,
+    budget,
+    pickup: order.pickup,
+    dropoff: order.dropoff,
+    details: order.details,
+    placed_at: order.placed_at,
+    status: status_of(order.stage),
+  }
+}
+
+data NewOrder is Json {
+  kind: Kind,
+  payment: Payment = :cash,
+  fee: Rupiah,
+  budget: Budget?,
+  pickup: Address,
+  dropoff: Address,
+  details: Details = "",
+}
+
+fn NewOrder.errand(self) -> Errand {
+  match (@kind, @payment, @budget) {
+    (:fare, _, none) => :fare(@payment)
+    (:parcel, _, none) => :parcel(@payment)
+    (:purchase, :cash, some(budget)) => :purchase(budget)
+    (:purchase, :prepaid, _) => fail invalid("payment", "must be cash for a purchase")
+    (:purchase, _, none) => fail invalid("budget", "is needed for a purchase")
+    (:fare | :parcel, _, some(_)) => fail invalid("budget", "is only for a purchase")
+  }
+}
+
+fn invalid(field: Str, take problem: error.Sentence) -> error.Error {
+  error.with_field(error.bad_request(problem), field)
+}
+
+// Each request for work looks through the waiting orders, so their number is limited.
+const max_waiting = 10_000
+
+fn place(clerk: Clerk, request: Request, new: NewOrder) -> Response {
+  errand = new.errand()
+  database.write(request, clerk.caller, (state, tx) => {
+    if state.orders.count_by(it => it.status, Status.waiting.name) >= max_waiting {
+      fail error.conflict("Too many orders are waiting for a rider.", code: "queue_full")
+    }
+
+    id = tx.new_id()
+    order = Order {
+      errand,
+      fee: new.fee,
+      pickup: new.pickup,
+      dropoff: new.dropoff,
+      details: new.details,
+      placed_at: tx.now,
+    }
+
+    state.orders.insert(id, order)
+    Created(view(id, order)).respond()
+  })
+}
+
+data Wanted is http.Query { status: Status = :waiting, from: Text = "", limit: PageSize = 50 }
+
+data OrderList { orders: List<OrderView>, next: Text? }
+OrderList is Json { writes_null = true }
+
+// The newest comes first.
+fn list(_: Clerk, request: Request, wanted: Wanted) -> OrderList {
+  database.read(request, state => {
+    rows = state.orders.all_with_key(it => it.status, wanted.status.name).reversed()
+    page = rows.page(wanted.from, wanted.limit, (id, order) => view(id, order))
+    OrderList { orders: page.items, next: page.next }
+  })
+}
+
+fn show(_: Clerk, request: Request, id: Str) -> OrderView {
+  database.read(request, state => view(id, error.found(state.orders.get(id))))
+}
+
+fn cancel(clerk: Clerk, request: Request, id: Str) -> Response {
+  database.write(request, clerk.caller, (state, _) => {
+    var order = error.found(state.orders.get(id))
+    match order.stage {
+      :waiting => order.stage = :canceled
+      :canceled => fail wrong_status(order)
+    }
+
+    state.orders.put(id, order)
+    http.json_of(200, view(id, order))
+  })
+}
+
+pub fn wrong_status(order: Order) -> error.Error {
+  error.conflict(
+    "That can't be done to an order that's {status_of(order.stage)}.",
+    code: "wrong_status",
+  )
+}
