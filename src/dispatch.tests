@@ -1,0 +1,43 @@
+const noon = Moment.from_seconds(1_800_000_000)
+
+fn waited(id: Str, age: Duration, to_front: Size = 0) -> Candidate {
+  Candidate { id, to_front, is_cash_fare: id.starts_with("cash fare"), placed_at: noon - age }
+}
+
+fn chosen(waiting: [Candidate], free_cash: Size, is_low_rider_waiting: Bool = false) -> Text {
+  choose(waiting, Ask { free_cash, at: noon, is_low_rider_waiting })?.id else "nothing"
+}
+
+expect chosen([], 100_000) == "nothing"
+
+test "a purchase goes to a rider who has all of its budget" {
+  waiting = [waited("parcel", 1m), waited("lunch", 5m, to_front: 80_000)]
+  expect chosen(waiting, 80_000) == "lunch"
+  expect chosen(waiting, 79_999) == "parcel"
+}
+
+test "a rider who is running low gets the oldest cash fare, ahead of older work" {
+  waiting = [waited("cash fare 2", 1s), waited("parcel", 1h), waited("cash fare 1", 2s)]
+  expect chosen(waiting, 49_999) == "cash fare 1"
+  expect chosen(waiting, 50_000) == "parcel"
+}
+
+test "other riders get a new cash fare last, and not if someone who is low is waiting" {
+  fresh = waited("cash fare", 119s)
+  expect chosen([fresh, waited("parcel", 1s)], 50_000) == "parcel"
+  expect chosen([fresh], 50_000) == "cash fare"
+  expect chosen([fresh], 50_000, is_low_rider_waiting: true) == "nothing"
+}
+
+test "after two minutes, a cash fare takes its turn" {
+  waiting = [waited("parcel", 1m), waited("cash fare", 2m)]
+  expect chosen(waiting, 50_000, is_low_rider_waiting: true) == "cash fare"
+}
+
+test "a tie goes to the first in the list" {
+  expect chosen([waited("a", 1m), waited("b", 1m)], 0) == "a"
+}
+
+test "an order from the future, as after the clock is set back, is still offered" {
+  expect chosen([waited("cash fare", -24h)], 50_000) == "cash fare"
+}
