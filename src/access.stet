@@ -2,6 +2,7 @@
 import error
 import server/http
 import server/verbs
+import ./job { Job }
 import ./state { Shift, State }
 
 // Each role includes those above it. Accounts store the rank, so don't change one.
@@ -40,4 +41,10 @@ pub fn shift(state: State, caller: Member, id: Str) -> Shift {
 // The member's open shift, and its id.
 pub fn own_shift(state: State, member_id: Str) -> (Text, Shift) {
   state.open_shift(member_id) else fail error.conflict("You have no open shift.", code: "no_shift")
+}
+
+// Someone else's job gets 404, as does one that has been canceled or has gone back in the queue.
+pub fn own_job(state: State, member_id: Str, order_id: Str) -> Job {
+  if state.job(order_id) is some(job) and job.shift.rider_id == member_id { return job }
+  fail error.new(404, "You don't have that job.", code: "not_found")
 }

@@ -3,7 +3,7 @@ import json
 import server/access_test { Customer }
 import server/request_search
 import server/scenarios
-import ./scenes { hire, new_session, open_shift, parcel, purchase, with_server }
+import ./scenes { hire, new_session, offered, open_shift, parcel, purchase, step, with_server }
 
 with scenarios
 
@@ -17,6 +17,8 @@ fn set_up_rider(name: Str) -> Customer {
   _ = open_shift(rider, 100_000)
   _ = purchase(admin, 40_000)
   _ = parcel(admin, 8_000, "prepaid")
+  _ = step(rider, offered(rider), "accept")
+  _ = offered(rider)
   Customer {
     people: [rider],
     staff: [admin],

@@ -10,14 +10,29 @@ pub type Budget = Rupiah where it >= 1
 // in cash at the door.
 pub type Errand = fare(Payment) | parcel(Payment) | purchase(Budget)
 
-pub type Stage = waiting | canceled
+// What the rider has to have in their pocket.
+pub fn Errand.to_front(self) -> Rupiah {
+  if self is :purchase(budget) { budget } else { 0 }
+}
+
+pub type Stage = waiting | offered(shift_id: Text) | accepted(shift_id: Text) | canceled
+
+// The shift that has the order.
+pub fn Stage.shift_id(self) -> Str? {
+  match self {
+    :offered(id) | :accepted(id) => id
+    :waiting | :canceled => none
+  }
+}
 
 // A Stage without its details, as clients see it.
-pub type Status = waiting | canceled
+pub type Status = waiting | offered | accepted | canceled
 
 pub table status_of(stage: Stage) -> Status {
-  :waiting  => :waiting
-  :canceled => :canceled
+  :waiting     => :waiting
+  :offered(_)  => :offered
+  :accepted(_) => :accepted
+  :canceled    => :canceled
 }
 
 pub type Address = Text

@@ -4,6 +4,7 @@ import json { Json }
 import server/http { Created, Reply, Request, Response }
 import server/verbs { Verbs }
 import ./access { Clerk }
+import ./job { wrong_status }
 import ./order { Address, Budget, Details, Errand, Order, Payment, Status, status_of }
 import ./paging { PageSize }
 import ./pocket { Rupiah }
@@ -123,19 +124,16 @@ fn show(_: Clerk, request: Request, id: Str) -> OrderView {
 fn cancel(clerk: Clerk, request: Request, id: Str) -> Response {
   database.write(request, clerk.caller, (state, _) => {
     var order = error.found(state.orders.get(id))
-    match order.stage {
-      :waiting => order.stage = :canceled
-      :canceled => fail wrong_status(order)
+    if state.job(id) is some(found) {
+      var job = found
+      job.cancel()
+      state.save(job)
+      return http.json_of(200, view(id, job.order))
     }
 
+    if order.stage is not :waiting { fail wrong_status(order) }
+    order.stage = :canceled
     state.orders.put(id, order)
     http.json_of(200, view(id, order))
   })
-}
-
-pub fn wrong_status(order: Order) -> error.Error {
-  error.conflict(
-    "That can't be done to an order that's {status_of(order.stage)}.",
-    code: "wrong_status",
-  )
 }

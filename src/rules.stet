@@ -7,7 +7,7 @@ pub State is saved_state.Stored {
 
   fn rules(before: State, after: State, edit tx: Tx) {
     // A new table won't compile until it's listed here.
-    State { shifts, entries, orders: _ } = after
+    State { shifts, entries, orders } = after
 
     only_own_cash = shifts.all_changes(before.shifts, (_, was, now) => {
       now is some(shift)
@@ -32,5 +32,50 @@ pub State is saved_state.Stored {
     book_is_fixed = entries.all_old_rows(before.entries, _ => false)
     kept_book_is_fixed = tx.keeps_rule("a line in a cash book never changes", book_is_fixed)
     proved require kept_book_is_fixed
+
+    can_front = orders.all_changes(before.orders, (_, was, now) => {
+      order = now else return true
+      if order.stage is not :offered(..) or was?.stage == order.stage { return true }
+      before.shifts.get(shift_of(order)) is some(shift)
+        and committed_to(order) <= shift.pocket.cash - shift.pocket.committed
+    })
+
+    kept_can_front = tx.keeps_rule("a rider is only offered what they can front", can_front)
+    proved require kept_can_front
+
+    commitments_add_up = follows(before, after, committed_to, pocket => pocket.committed)
+    kept_commitments_add_up = tx.keeps_rule(
+      "committed cash is the sum of the budgets still to be spent",
+      commitments_add_up,
+    )
+    proved require kept_commitments_add_up
+  }
+}
+
+// Whether a total in each shift's pocket has moved by as much as its orders' parts of that total.
+inline fn follows(
+  before: State,
+  after: State,
+  part: fn(Order) -> Int,
+  total: fn(Pocket) -> Int,
+) -> Bool {
+  after.orders.totals_match(
+    before.orders,
+    key: order => shift_of(order),
+    amount: order => part(order),
+    totals: after.shifts,
+    totals_before: before.shifts,
+    total: shift => total(shift.pocket),
+  )
+}
+
+fn shift_of(order: Order) -> Text { order.stage.shift_id() else "" }
+
+// This is worked out apart from `Errand.to_front`, so that a slip there breaks a rule.
+fn committed_to(order: Order) -> Int {
+  if order.errand is :purchase(budget) and order.stage is :offered(..) | :accepted(_) {
+    budget
+  } else {
+    0
   }
 }

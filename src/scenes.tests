@@ -59,3 +59,17 @@ pub fn parcel(clerk: TestClient, fee: Int, payment: Str = "cash") -> Text {
 pub fn purchase(clerk: TestClient, budget: Int, fee: Int = 10_000) -> Text {
   clerk.post("/orders", new_order("purchase", fee).put("budget", budget).finish()).text_at("id")
 }
+
+pub fn on_shift(name: Str, cash: Int) -> TestClient {
+  rider = hire(name, "rider")
+  expect open_shift(rider, cash).status() == 201
+  rider
+}
+
+// Asks for work, and returns the order's id or "nothing".
+pub fn offered(rider: TestClient) -> Text {
+  answer = rider.post("/shift/ask", "")
+  if answer.json_at("offer") == "null" { "nothing" } else { answer.text_at("offer.id") }
+}
+
+pub fn step(rider: TestClient, id: Str, name: Str) -> Reply { rider.post("/jobs/{id}/{name}", "") }

@@ -4,6 +4,8 @@ import json { Json }
 import server/http { Created, Reply, Request, Response }
 import server/verbs { Verbs }
 import ./access { Member, Rider }
+import ./dispatch
+import ./orders { OrderView }
 import ./paging { Paging }
 import ./pocket { Pocket, Rupiah }
 import ./state { database, Entry, Movement, Shift, State }
@@ -16,10 +18,28 @@ pub fn add_routes(edit router: http.Router<Text>) {
   router.read("GET /shifts/:id/cash-book", show_cash_book)
 }
 
-data ShiftView is Json { id: Text, rider_id: Text, opened_at: Moment, cash: Int }
+data ShiftView is Json {
+  id: Text,
+  rider_id: Text,
+  opened_at: Moment,
+  cash: Int,
+  committed: Int,
+  free_cash: Int,
+  is_low: Bool,
+  jobs: List<OrderView>,
+}
 
-fn view(id: Str, shift: Shift) -> ShiftView {
-  ShiftView { id, rider_id: shift.rider_id, opened_at: shift.opened_at, cash: shift.pocket.cash }
+fn view(state: State, id: Str, shift: Shift) -> ShiftView {
+  ShiftView {
+    id,
+    rider_id: shift.rider_id,
+    opened_at: shift.opened_at,
+    cash: shift.pocket.cash,
+    committed: shift.pocket.committed,
+    free_cash: shift.pocket.free_cash(),
+    is_low: dispatch.is_low(shift.pocket.free_cash()),
+    jobs: state.held_by(id).map(((order_id, order)) => orders.view(order_id, order)),
+  }
 }
 
 data Opening is Json { starting_cash: Rupiah }
@@ -34,14 +54,14 @@ fn open(rider: Rider, request: Request, opening: Opening) -> Response {
     shift = Shift { rider_id: tx.user_id, opened_at: tx.now, pocket: Pocket(cash) }
     state.shifts.insert(id, shift)
     state.record(edit tx, id, :starting_cash, cash)
-    Created(view(id, shift)).respond()
+    Created(view(state, id, shift)).respond()
   })
 }
 
 fn show(caller: Member, request: Request) -> ShiftView {
   database.read(request, state => {
     (id, shift) = access.own_shift(state, caller.id)
-    view(id, shift)
+    view(state, id, shift)
   })
 }
 
@@ -66,7 +86,7 @@ fn add_cash(caller: Member, request: Request, own: OwnCash) -> Response {
     shift.pocket.add(own.amount)
     state.shifts.put(id, shift)
     state.record(edit tx, id, :added, own.amount, note: own.note)
-    http.json_of(200, view(id, shift))
+    http.json_of(200, view(state, id, shift))
   })
 }
 
@@ -74,14 +94,14 @@ fn spend_cash(caller: Member, request: Request, own: OwnCash) -> Response {
   database.write(request, caller, (state, tx) => {
     var (id, shift) = access.own_shift(state, tx.user_id)
     check_room_in_book(state, id)
-    if own.amount > shift.pocket.cash {
-      fail error.conflict("That's more than you have.", code: "not_enough_cash")
+    if own.amount > shift.pocket.free_cash() {
+      fail error.conflict("That's more than your uncommitted cash.", code: "not_enough_cash")
     }
 
     shift.pocket.spend(own.amount)
     state.shifts.put(id, shift)
     state.record(edit tx, id, :spent, -own.amount, note: own.note)
-    http.json_of(200, view(id, shift))
+    http.json_of(200, view(state, id, shift))
   })
 }
 

@@ -3,16 +3,28 @@ part rules
 
 import server/saved_state { Tx }
 import server/store { InMemory, Table }
+import ./dispatch
+import ./job { Job }
 import ./order { Order, status_of }
 import ./pocket { Pocket }
 
 // A rider's working day, from declaring their cash to settling it.
-pub data Shift { rider_id: Text, opened_at: Moment, pocket: Pocket }
+pub data Shift {
+  rider_id: Text,
+  opened_at: Moment,
+  pocket: Pocket,
+  last_turned_away: Moment? = none,  // when the rider last asked for work, if they got none
+}
 
-pub data ShiftIndexes { open_by_rider: store.Index<Text> }
+pub data ShiftIndexes { open_by_rider: store.Index<Text>, low_and_waiting: store.Index<Moment> }
 
 pub ShiftIndexes is store.Indexes<Text, Shift> {
-  fn add_keys(edit self, _id: Text, shift: Shift) { @open_by_rider.add_unique(shift.rider_id) }
+  fn add_keys(edit self, _id: Text, shift: Shift) {
+    @open_by_rider.add_unique(shift.rider_id)
+    if shift.last_turned_away is some(at) and dispatch.is_low(shift.pocket.free_cash()) {
+      @low_and_waiting.add(at)
+    }
+  }
 }
 
 pub type Movement = starting_cash | added | spent
@@ -26,10 +38,13 @@ pub EntryIndexes is store.Indexes<Text, Entry> {
   fn add_keys(edit self, _id: Text, entry: Entry) { @shift.add(entry.shift_id) }
 }
 
-pub data OrderIndexes { status: store.Index<Text> }
+pub data OrderIndexes { status: store.Index<Text>, held_by: store.Index<Text> }
 
 pub OrderIndexes is store.Indexes<Text, Order> {
-  fn add_keys(edit self, _id: Text, order: Order) { @status.add(status_of(order.stage).name) }
+  fn add_keys(edit self, _id: Text, order: Order) {
+    @status.add(status_of(order.stage).name)
+    if order.stage.shift_id() is some(shift_id) { @held_by.add(shift_id) }
+  }
 }
 
 // Every key comes from `tx.new_id()`, so rows are in the order that they were made.
@@ -46,6 +61,24 @@ pub const database = saved_state.Database<State>.new()
 // The rider's open shift and its id, if they have one.
 pub fn State.open_shift(self, rider_id: Str) -> (Text, Shift)? {
   @shifts.find(it => it.open_by_rider, rider_id)
+}
+
+// The orders that a shift has been offered or is working on, with their ids.
+pub fn State.held_by(self, shift_id: Str) -> List<(Text, Order)> {
+  @orders.all_with_key(it => it.held_by, shift_id).to_list()
+}
+
+// The job that an order is part of, if a shift has it.
+pub fn State.job(self, order_id: Str) -> Job? {
+  order = try @orders.get(order_id)
+  shift_id = try order.stage.shift_id()
+  shift = @shifts.get(shift_id) else panic("shifts are never removed")
+  Job { order_id, order, shift_id, shift }
+}
+
+pub fn State.save(edit self, job: Job) {
+  @orders.put(job.order_id, job.order)
+  @shifts.put(job.shift_id, job.shift)
 }
 
 // Adds a line to a shift's cash book.

@@ -1,5 +1,6 @@
 // These tests break each rule in `State.rules` on purpose. The routes never do, so nothing else
 // would notice if a rule were weakened or removed.
+import ./order { Budget, Stage }
 
 // Returns the name of the first rule that `user_id` would break by this edit, or "" for none.
 fn broken_rule(before: State, user_id: Str, make_edit: fn(edit State)) -> Text {
@@ -52,4 +53,33 @@ test "a line in a cash book never changes" {
   })
 
   expect rule.contains("never changes")
+}
+
+fn purchase(budget: Budget, take stage: Stage) -> Order {
+  Order {
+    errand: :purchase(budget),
+    fee: 5,
+    pickup: "a",
+    dropoff: "b",
+    details: "",
+    placed_at: Moment.epoch(),
+    stage,
+  }
+}
+
+test "a rider is only offered what they can front" {
+  rule =
+    broken_rule(on_shift(), "asep", state => state.orders.put("o", purchase(101, :offered("s"))))
+  expect rule.contains("can front")
+}
+
+test "committed cash is the sum of the budgets still to be spent" {
+  for committed in [99, 100] {
+    rule = broken_rule(on_shift(), "asep", state => {
+      state.orders.put("o", purchase(100, :offered("s")))
+      edit_pocket(edit state, pocket => pocket.commit(committed))
+    })
+
+    expect if committed == 100 { rule == "" } else { rule.contains("committed cash") }
+  }
 }

@@ -1,0 +1,85 @@
+// A rider asks for work, and takes what's offered.
+import error
+import json { Json }
+import server/http { Request, Response }
+import server/verbs { Verbs }
+import ./access { Rider }
+import ./dispatch { Ask, Candidate }
+import ./job { Job }
+import ./order { Status }
+import ./orders { OrderView }
+import ./state { database, Shift, State }
+
+pub fn add_routes(edit router: http.Router<Text>) {
+  router.write("POST /shift/ask", ask)
+  router.write("POST /jobs/:id/accept", accept)
+}
+
+// So that one rider can't empty the queue.
+const max_jobs = 10
+
+// A rider who got no work counts as waiting for this long, so an app has to ask more often.
+const patience = 1m
+
+data Answer { offer: OrderView? }
+Answer is Json { writes_null = true }
+
+fn ask(rider: Rider, request: Request) -> Response {
+  database.write(request, rider.caller, (state, tx) => {
+    http.json_of(200, Answer { offer: find_work(edit state, tx.user_id, tx.now) })
+  })
+}
+
+fn find_work(edit state: State, rider_id: Str, now: Moment) -> OrderView? {
+  var (shift_id, shift) = access.own_shift(state, rider_id)
+  held = state.held_by(shift_id)
+  if held.first_where(((_, order)) => order.stage is :offered(..)) is some((id, order)) {
+    return orders.view(id, order)
+  }
+
+  if held.size >= max_jobs {
+    fail error.conflict("Finish a job first.", code: "hands_full")
+  }
+
+  chosen = dispatch.choose(candidates(state), describe_ask(state, shift, now)) else {
+    shift.last_turned_away = now
+    state.shifts.put(shift_id, shift)
+    return none
+  }
+
+  shift.last_turned_away = none
+  order = state.orders.get(chosen.id) else panic("a candidate is a stored order")
+  var job = Job { order_id: chosen.id, order, shift_id, shift }
+  job.offer()
+  state.save(job)
+  orders.view(job.order_id, job.order)
+}
+
+fn candidates(state: State) -> List<Candidate> {
+  var found = List<Candidate>()
+  for row in state.orders.all_with_key(it => it.status, Status.waiting.name) {
+    order = row.value()
+    found.push(Candidate {
+      id: row.key(),
+      to_front: order.errand.to_front(),
+      is_cash_fare: order.errand is :fare(:cash),
+      placed_at: order.placed_at,
+    })
+  }
+
+  found
+}
+
+fn describe_ask(state: State, shift: Shift, now: Moment) -> Ask {
+  low_riders = state.shifts.all_by(it => it.low_and_waiting).after(now - patience)
+  Ask { free_cash: shift.pocket.free_cash(), at: now, is_low_rider_waiting: low_riders.count() > 0 }
+}
+
+fn accept(rider: Rider, request: Request, id: Str) -> Response {
+  database.write(request, rider.caller, (state, tx) => {
+    var job = access.own_job(state, tx.user_id, id)
+    job.accept()
+    state.save(job)
+    http.json_of(200, orders.view(id, job.order))
+  })
+}

@@ -1,0 +1,70 @@
+import tasks
+import server/scenarios { wait }
+import ./scenes { fare, hire, offered, on_shift, parcel, purchase, refusal, step, with_server }
+
+with scenarios
+
+test "cash that's committed to one purchase isn't offered another" {
+  with_server(() => {
+    (dewi, asep) = (hire("dewi", "clerk"), on_shift("asep", 100_000))
+    (first, _, last) = (purchase(dewi, 70_000), purchase(dewi, 30_001), purchase(dewi, 30_000))
+    expect offered(asep) == first
+    expect asep.get("/shift").int_at("free_cash") == 30_000
+    expect offered(asep) == first  // Asking again repeats the offer.
+    expect step(asep, first, "accept").text_at("status") == "accepted"
+    expect refusal(step(asep, first, "accept")) == "409 wrong_status"
+
+    expect offered(asep) == last
+    _ = step(asep, last, "accept")
+    expect offered(asep) == "nothing"
+    shift = asep.get("/shift")
+    expect shift.int_at("committed") == 100_000 and shift.int_at("jobs.size") == 2
+    expect refusal(asep.post("/shift/spend-cash", `{"amount":1}`)) == "409 not_enough_cash"
+  })
+}
+
+test "a canceled offer frees its cash" {
+  with_server(() => {
+    (dewi, asep) = (hire("dewi", "clerk"), on_shift("asep", 100_000))
+    lunch = purchase(dewi, 70_000)
+    expect offered(asep) == lunch
+    expect dewi.post("/orders/{lunch}/cancel", "").text_at("status") == "canceled"
+    expect asep.get("/shift").int_at("free_cash") == 100_000
+    expect step(asep, lunch, "accept").status() == 404
+  })
+}
+
+test "a cash fare is kept for a rider who is low and waiting, unless they stop asking" {
+  with_server(() => {
+    dewi = hire("dewi", "clerk")
+    (asep, budi) = (on_shift("asep", 49_999), on_shift("budi", 50_000))
+    expect offered(asep) == "nothing"
+    (prepaid, cash) = (fare(dewi, 15_000, "prepaid"), fare(dewi, 15_000))
+    expect offered(budi) == prepaid
+    _ = step(budi, prepaid, "accept")
+    expect offered(budi) == "nothing"
+    expect step(budi, cash, "accept").status() == 404
+
+    wait(61s)
+    expect offered(budi) == cash
+    expect step(asep, cash, "accept").status() == 404
+  })
+}
+
+test "a rider holds at most ten jobs" {
+  with_server(() => {
+    (dewi, asep) = (hire("dewi", "clerk"), on_shift("asep", 0))
+    for _ in 0..11 { _ = parcel(dewi, 8_000) }
+    for _ in 0..10 { expect step(asep, offered(asep), "accept").status() == 200 }
+    expect refusal(asep.post("/shift/ask", "")) == "409 hands_full"
+  })
+}
+
+test "when riders ask at the same time, an order goes to only one" {
+  with_server(() => {
+    lunch = purchase(hire("dewi", "clerk"), 70_000)
+    riders = ["asep", "budi", "cecep"].map(name => on_shift(name, 100_000))
+    offers = simulate(only: [], () => tasks.map_index(3, i => offered(riders[i])))
+    expect offers.count(id => id == lunch) == 1 and offers.count(id => id == "nothing") == 2
+  })
+}
