@@ -1,9 +1,11 @@
-// A rider asks for work, and takes what's offered.
+// A rider asks for work, and takes or passes up what's offered.
 import error
 import json { Json }
 import server/http { Request, Response }
+import server/jobs
+import server/saved_state { Tx }
 import server/verbs { Verbs }
-import ./access { Rider }
+import ./access { Member, Rider }
 import ./dispatch { Ask, Candidate }
 import ./job { Job }
 import ./order { Status }
@@ -13,6 +15,10 @@ import ./state { database, Shift, State }
 pub fn add_routes(edit router: http.Router<Text>) {
   router.write("POST /shift/ask", ask)
   router.write("POST /jobs/:id/accept", accept)
+  router.write("POST /jobs/:id/give-back", give_back)
+  router.background(
+    () => jobs.when_due(database, s => s.orders.times(it => it.offer_lapses), lapse)
+  )
 }
 
 // So that one rider can't empty the queue.
@@ -41,7 +47,7 @@ fn find_work(edit state: State, rider_id: Str, now: Moment) -> OrderView? {
     fail error.conflict("Finish a job first.", code: "hands_full")
   }
 
-  chosen = dispatch.choose(candidates(state), describe_ask(state, shift, now)) else {
+  chosen = dispatch.choose(candidates(state, rider_id, now), describe_ask(state, shift, now)) else {
     shift.last_turned_away = now
     state.shifts.put(shift_id, shift)
     return none
@@ -50,15 +56,16 @@ fn find_work(edit state: State, rider_id: Str, now: Moment) -> OrderView? {
   shift.last_turned_away = none
   order = state.orders.get(chosen.id) else panic("a candidate is a stored order")
   var job = Job { order_id: chosen.id, order, shift_id, shift }
-  job.offer()
+  job.offer(now)
   state.save(job)
   orders.view(job.order_id, job.order)
 }
 
-fn candidates(state: State) -> List<Candidate> {
+fn candidates(state: State, rider_id: Str, now: Moment) -> List<Candidate> {
   var found = List<Candidate>()
   for row in state.orders.all_with_key(it => it.status, Status.waiting.name) {
     order = row.value()
+    if order.is_passed_by(rider_id, now) { continue }
     found.push(Candidate {
       id: row.key(),
       to_front: order.errand.to_front(),
@@ -82,4 +89,21 @@ fn accept(rider: Rider, request: Request, id: Str) -> Response {
     state.save(job)
     http.json_of(200, orders.view(id, job.order))
   })
+}
+
+fn give_back(caller: Member, request: Request, id: Str) -> Response {
+  database.write(request, caller, (state, tx) => {
+    var job = access.own_job(state, tx.user_id, id)
+    job.give_back(tx.now)
+    state.save(job)
+    http.json_of(200, orders.view(id, job.order))
+  })
+}
+
+// An offer that isn't answered counts as given back.
+fn lapse(edit state: State, edit tx: Tx, id: Str) {
+  var job = state.job(id) else panic("an offer is part of a job")
+  if job.order.stage is not :offered(..) { panic("only an offer has a time to lapse") }
+  job.give_back(tx.now)
+  state.save(job)
 }

@@ -1,5 +1,5 @@
 import tasks
-import server/scenarios { wait }
+import server/scenarios { kill, start, wait }
 import ./scenes { fare, hire, offered, on_shift, parcel, purchase, refusal, step, with_server }
 
 with scenarios
@@ -66,5 +66,43 @@ test "when riders ask at the same time, an order goes to only one" {
     riders = ["asep", "budi", "cecep"].map(name => on_shift(name, 100_000))
     offers = simulate(only: [], () => tasks.map_index(3, i => offered(riders[i])))
     expect offers.count(id => id == lunch) == 1 and offers.count(id => id == "nothing") == 2
+  })
+}
+
+test "a job that's given back goes to another rider, and not to the same one for ten minutes" {
+  with_server(() => {
+    dewi = hire("dewi", "clerk")
+    (asep, budi) = (on_shift("asep", 100_000), on_shift("budi", 100_000))
+    lunch = purchase(dewi, 70_000)
+    expect step(asep, offered(asep), "give-back").text_at("status") == "waiting"
+    expect asep.get("/shift").int_at("committed") == 0
+    expect offered(asep) == "nothing"
+
+    expect step(budi, offered(budi), "accept").text_at("id") == lunch
+    expect step(asep, lunch, "give-back").status() == 404
+    expect step(budi, lunch, "give-back").text_at("status") == "waiting"
+    wait(595s)
+    expect offered(asep) == "nothing"
+    wait(5s)
+    expect offered(asep) == lunch
+  })
+}
+
+test "an offer lapses after a minute, even across a crash, and an accepted job doesn't" {
+  with_server(() => {
+    dewi = hire("dewi", "clerk")
+    (asep, budi) = (on_shift("asep", 100_000), on_shift("budi", 100_000))
+    (taken, ignored) = (purchase(dewi, 10_000), purchase(dewi, 70_000))
+    expect step(asep, offered(asep), "accept").text_at("id") == taken
+    expect offered(asep) == ignored
+    wait(55s)
+    expect offered(budi) == "nothing"
+
+    kill()
+    start([])
+    wait(7s)
+    expect asep.get("/shift").int_at("committed") == 10_000
+    expect step(asep, ignored, "accept").status() == 404
+    expect offered(asep) == "nothing" and offered(budi) == ignored
   })
 }

@@ -15,12 +15,16 @@ pub fn Errand.to_front(self) -> Rupiah {
   if self is :purchase(budget) { budget } else { 0 }
 }
 
-pub type Stage = waiting | offered(shift_id: Text) | accepted(shift_id: Text) | canceled
+pub type Stage =
+  | waiting
+  | offered(shift_id: Text, lapses_at: Moment)
+  | accepted(shift_id: Text)
+  | canceled
 
 // The shift that has the order.
 pub fn Stage.shift_id(self) -> Str? {
   match self {
-    :offered(id) | :accepted(id) => id
+    :offered(id, _) | :accepted(id) => id
     :waiting | :canceled => none
   }
 }
@@ -30,7 +34,7 @@ pub type Status = waiting | offered | accepted | canceled
 
 pub table status_of(stage: Stage) -> Status {
   :waiting     => :waiting
-  :offered(_)  => :offered
+  :offered(..) => :offered
   :accepted(_) => :accepted
   :canceled    => :canceled
 }
@@ -40,6 +44,9 @@ pub type Address = Text
 
 pub type Details = Text where it.char_count() <= 1_000, "must have at most 1,000 characters"
 
+// A rider who passed an order up isn't offered it again until then.
+pub data Pass { rider_id: Text, until: Moment }
+
 pub data Order {
   errand: Errand,
   fee: Rupiah,
@@ -48,4 +55,9 @@ pub data Order {
   details: Details,
   placed_at: Moment,
   stage: Stage = :waiting,
+  passes: List<Pass> = [],
+}
+
+pub fn Order.is_passed_by(self, rider_id: Str, now: Moment) -> Bool {
+  @passes.any(pass => pass.rider_id == rider_id and now < pass.until)
 }

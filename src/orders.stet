@@ -30,6 +30,7 @@ pub data OrderView is Json {
   details: Text,
   placed_at: Moment,
   status: Status,
+  offer_lapses_at: Moment?,
 }
 
 pub fn view(id: Str, order: Order) -> OrderView {
@@ -50,6 +51,7 @@ pub fn view(id: Str, order: Order) -> OrderView {
     details: order.details,
     placed_at: order.placed_at,
     status: status_of(order.stage),
+    offer_lapses_at: if order.stage is :offered(_, at) { at } else { none },
   }
 }
 

@@ -49,6 +49,24 @@ pub State is saved_state.Stored {
       commitments_add_up,
     )
     proved require kept_commitments_add_up
+
+    stays_with_rider = orders.all_changes(before.orders, (_, was, now) => {
+      earlier = was else return true
+      order = now else return false
+      if earlier.stage.shift_id() is none or shift_of(order) == shift_of(earlier) { return true }
+      match order.stage {
+        :waiting => earlier.stage is :offered(..)
+          or before.shifts.get(shift_of(earlier))?.rider_id == tx.user_id
+        :canceled => true
+        else => false
+      }
+    })
+
+    kept_stays_with_rider = tx.keeps_rule(
+      "a job stays with its rider until they give it back or it's canceled",
+      stays_with_rider,
+    )
+    proved require kept_stays_with_rider
   }
 }
 

@@ -38,12 +38,17 @@ pub EntryIndexes is store.Indexes<Text, Entry> {
   fn add_keys(edit self, _id: Text, entry: Entry) { @shift.add(entry.shift_id) }
 }
 
-pub data OrderIndexes { status: store.Index<Text>, held_by: store.Index<Text> }
+pub data OrderIndexes {
+  status: store.Index<Text>,
+  held_by: store.Index<Text>,
+  offer_lapses: store.Due,
+}
 
 pub OrderIndexes is store.Indexes<Text, Order> {
   fn add_keys(edit self, _id: Text, order: Order) {
     @status.add(status_of(order.stage).name)
     if order.stage.shift_id() is some(shift_id) { @held_by.add(shift_id) }
+    if order.stage is :offered(_, lapses_at) { @offer_lapses.add(lapses_at) }
   }
 }
 

@@ -68,18 +68,40 @@ fn purchase(budget: Budget, take stage: Stage) -> Order {
 }
 
 test "a rider is only offered what they can front" {
-  rule =
-    broken_rule(on_shift(), "asep", state => state.orders.put("o", purchase(101, :offered("s"))))
+  rule = broken_rule(
+    on_shift(),
+    "asep",
+    state => state.orders.put("o", purchase(101, :offered("s", Moment.epoch()))),
+  )
   expect rule.contains("can front")
 }
 
 test "committed cash is the sum of the budgets still to be spent" {
   for committed in [99, 100] {
     rule = broken_rule(on_shift(), "asep", state => {
-      state.orders.put("o", purchase(100, :offered("s")))
+      state.orders.put("o", purchase(100, :offered("s", Moment.epoch())))
       edit_pocket(edit state, pocket => pocket.commit(committed))
     })
 
     expect if committed == 100 { rule == "" } else { rule.contains("committed cash") }
+  }
+}
+
+// Asep has a purchase with a budget of 60, which is at this stage.
+fn with_purchase(take stage: Stage) -> State {
+  var state = on_shift()
+  state.orders.put("o", purchase(60, stage))
+  edit_pocket(edit state, pocket => pocket.commit(60))
+  state
+}
+
+test "a job stays with its rider until they give it back or it's canceled" {
+  for user in ["asep", "budi"] {
+    rule = broken_rule(with_purchase(:accepted("s")), user, state => {
+      state.orders.put("o", purchase(60, :waiting))
+      edit_pocket(edit state, pocket => pocket.release(60))
+    })
+
+    expect if user == "asep" { rule == "" } else { rule.contains("stays with its rider") }
   }
 }
