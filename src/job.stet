@@ -1,7 +1,8 @@
 // An order together with the shift that has it. Each step changes both, so that the pocket follows
 // the order.
 import error
-import ./order { Order, Pass, Stage, status_of }
+import ./order { Order, Pass, Stage, payment_for, status_of }
+import ./pocket { Rupiah }
 import ./state { Shift }
 
 const time_to_accept = 1m
@@ -34,22 +35,50 @@ pub fn Job.accept(edit self) {
 pub fn Job.give_back(edit self, now: Moment) {
   match @order.stage {
     :offered(..) | :accepted(_) => {
-      @let_go(:waiting)
+      @release_budget(:waiting)
       @order.passes.retain(pass => now < pass.until)
       @order.passes.push(Pass { rider_id: @shift.rider_id, until: now + length_of_pass })
     }
-    :waiting | :canceled => fail wrong_status(@order)
+    :waiting | :bought(..) | :delivered(..) | :canceled => fail wrong_status(@order)
   }
+}
+
+pub fn Job.buy(edit self, paid: Rupiah) {
+  :purchase(budget) = @order.errand
+    else fail error.conflict("There's nothing to buy for this job.", code: "not_a_purchase")
+  if @order.stage is not :accepted(_) { fail wrong_status(@order) }
+  if paid > budget {
+    fail error.conflict("The budget is Rp {budget}.", code: "over_budget")
+  }
+
+  @release_budget(:bought(@shift_id, paid))
+  @shift.pocket.front(paid)
+}
+
+pub fn Job.deliver(edit self) {
+  match @order.stage {
+    :bought(_, paid) => @shift.pocket.collect_bill(paid)
+    :accepted(_) if @order.errand is not :purchase(_) => {}
+    else => fail wrong_status(@order)
+  }
+
+  match payment_for(@order.errand) {
+    :cash => @shift.pocket.collect_fee(@order.fee)
+    :prepaid => @shift.pocket.earn_prepaid_fee(@order.fee)
+  }
+
+  @order.stage = :delivered(@shift_id, @order.stage.paid())
 }
 
 pub fn Job.cancel(edit self) {
   match @order.stage {
-    :offered(..) | :accepted(_) => @let_go(:canceled)
-    :waiting | :canceled => fail wrong_status(@order)
+    :offered(..) | :accepted(_) => @release_budget(:canceled)
+    :waiting | :bought(..) | :delivered(..) | :canceled => fail wrong_status(@order)
   }
 }
 
-fn Job.let_go(edit self, take next: Stage) {
+// Moves on from a stage in which the budget is committed.
+fn Job.release_budget(edit self, take next: Stage) {
   @shift.pocket.release(@order.errand.to_front())
   @order.stage = next
 }

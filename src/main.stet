@@ -11,6 +11,7 @@ import server/members
 import server/saved_state
 import ./access { Role }
 import ./accounts
+import ./deliveries
 import ./offers
 import ./orders
 import ./shifts
@@ -21,6 +22,7 @@ fn add_routes(edit router: http.Router<Text>) {
   shifts.add_routes(edit router)
   orders.add_routes(edit router)
   offers.add_routes(edit router)
+  deliveries.add_routes(edit router)
   router.health("/healthz", () => true)
 }
 

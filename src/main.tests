@@ -3,7 +3,9 @@ import json
 import server/access_test { Customer }
 import server/request_search
 import server/scenarios
-import ./scenes { hire, new_session, offered, open_shift, parcel, purchase, step, with_server }
+import ./scenes {
+  hire, new_session, offered, open_shift, parcel, pay_shop, purchase, take_job, with_server,
+}
 
 with scenarios
 
@@ -15,10 +17,20 @@ fn set_up_rider(name: Str) -> Customer {
   (rider, spare) = (new_session(name), new_session(name))
   admin = new_session("admin")
   _ = open_shift(rider, 100_000)
-  _ = purchase(admin, 40_000)
-  _ = parcel(admin, 8_000, "prepaid")
-  _ = step(rider, offered(rider), "accept")
-  _ = offered(rider)
+
+  // Riders share one queue, to which an earlier rider's offer returns once it has lapsed.
+  waiting = admin.get("/orders")
+  for i in 0..waiting.int_at("orders.size") {
+    _ = admin.post("/orders/{waiting.text_at("orders.{i}.id")}/cancel", "")
+  }
+
+  lunch = purchase(admin, 20_000)
+  take_job(rider, lunch)
+  _ = pay_shop(rider, lunch, 15_000)
+
+  take_job(rider, purchase(admin, 10_000))
+  box = parcel(admin, 8_000, "prepaid")
+  expect offered(rider) == box
   Customer {
     people: [rider],
     staff: [admin],

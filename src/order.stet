@@ -15,28 +15,53 @@ pub fn Errand.to_front(self) -> Rupiah {
   if self is :purchase(budget) { budget } else { 0 }
 }
 
+pub table payment_for(errand: Errand) -> Payment {
+  :fare(:prepaid) or :parcel(:prepaid)           => :prepaid
+  :fare(:cash) or :parcel(:cash) or :purchase(_) => :cash
+}
+
+// `paid` is what the rider paid the shop.
 pub type Stage =
   | waiting
   | offered(shift_id: Text, lapses_at: Moment)
   | accepted(shift_id: Text)
+  | bought(shift_id: Text, paid: Rupiah)
+  | delivered(shift_id: Text, paid: Rupiah?)
   | canceled
 
-// The shift that has the order.
+// The shift that has the order, or that finished it.
 pub fn Stage.shift_id(self) -> Str? {
   match self {
-    :offered(id, _) | :accepted(id) => id
+    :offered(id, _) | :accepted(id) | :bought(id, _) | :delivered(id, _) => id
     :waiting | :canceled => none
   }
 }
 
-// A Stage without its details, as clients see it.
-pub type Status = waiting | offered | accepted | canceled
+pub fn Stage.paid(self) -> Rupiah? {
+  match self {
+    :bought(_, paid) => paid
+    :delivered(_, paid) => paid
+    :waiting | :offered(..) | :accepted(_) | :canceled => none
+  }
+}
+
+// A Stage without its details, as clients see it. While `is_held`, it's a job in a rider's hands.
+pub table Status | is_held: Bool {
+  waiting        | false
+  offered        | true
+  accepted       | true
+  bought         | true
+  delivered      | false
+  canceled       | false
+}
 
 pub table status_of(stage: Stage) -> Status {
-  :waiting     => :waiting
-  :offered(..) => :offered
-  :accepted(_) => :accepted
-  :canceled    => :canceled
+  :waiting       => :waiting
+  :offered(..)   => :offered
+  :accepted(_)   => :accepted
+  :bought(..)    => :bought
+  :delivered(..) => :delivered
+  :canceled      => :canceled
 }
 
 pub type Address = Text

@@ -5,7 +5,7 @@ import server/http { Created, Reply, Request, Response }
 import server/verbs { Verbs }
 import ./access { Clerk }
 import ./job { wrong_status }
-import ./order { Address, Budget, Details, Errand, Order, Payment, Status, status_of }
+import ./order { Address, Budget, Details, Errand, Order, Payment, Status, payment_for, status_of }
 import ./paging { PageSize }
 import ./pocket { Rupiah }
 import ./state { database }
@@ -31,19 +31,22 @@ pub data OrderView is Json {
   placed_at: Moment,
   status: Status,
   offer_lapses_at: Moment?,
+  shift_id: Text?,
+  paid: Int?,
+  to_collect: Int?,
 }
 
 pub fn view(id: Str, order: Order) -> OrderView {
-  (kind, payment, budget): (Kind, Payment, Int?) = match order.errand {
-    :fare(how) => (:fare, how, none)
-    :parcel(how) => (:parcel, how, none)
-    :purchase(most) => (:purchase, :cash, most)
+  (kind, budget): (Kind, Int?) = match order.errand {
+    :fare(_) => (:fare, none)
+    :parcel(_) => (:parcel, none)
+    :purchase(most) => (:purchase, most)
   }
 
   OrderView {
     id,
     kind,
-    payment,
+    payment: payment_for(order.errand),
     fee: order.fee,
     budget,
     pickup: order.pickup,
@@ -52,6 +55,22 @@ pub fn view(id: Str, order: Order) -> OrderView {
     placed_at: order.placed_at,
     status: status_of(order.stage),
     offer_lapses_at: if order.stage is :offered(_, at) { at } else { none },
+    shift_id: order.stage.shift_id(),
+    paid: order.stage.paid(),
+    to_collect: to_collect(order),
+  }
+}
+
+// What the rider asks for at the door, if that's the job's next step.
+fn to_collect(order: Order) -> Int? {
+  match (order.stage, order.errand) {
+    (:bought(_, paid), _) => paid + order.fee
+    (:accepted(_), :fare(payment) | :parcel(payment)) => if payment is :cash {
+      order.fee
+    } else {
+      0
+    }
+    else => none
   }
 }
 

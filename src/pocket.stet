@@ -9,11 +9,17 @@ pub type Rupiah = Int where 0 <= it <= 1_000_000_000
 pub type Pocket {
   pub readonly starting_cash: Rupiah,
   pub readonly cash: Size,
-  pub readonly committed: Size = 0,  // the part of `cash` that's set aside for purchases
-  pub readonly added: Size = 0,      // the rider's own money, put in during the shift
-  pub readonly spent: Size = 0,      // on the rider's own needs, such as fuel
+  pub readonly committed: Size = 0,        // the part of `cash` that's set aside for purchases
+  pub readonly added: Size = 0,            // the rider's own money, put in during the shift
+  pub readonly spent: Size = 0,            // on the rider's own needs, such as fuel
+  pub readonly fronted: Size = 0,          // paid to shops
+  pub readonly in_goods: Size = 0,         // fronted for purchases that are still on the way
+  pub readonly bills_collected: Size = 0,  // fronted, and paid back at the door
+  pub readonly cash_fees: Size = 0,
+  pub readonly prepaid_fees: Size = 0,  // earned, but paid to the office
 }
-  claim @cash == @starting_cash + @added - @spent
+  claim @cash == @starting_cash + @added - @spent - @fronted + @bills_collected + @cash_fees
+  claim @fronted == @in_goods + @bills_collected
   claim @committed <= @cash
 
 pub Pocket is store.Row
@@ -46,3 +52,26 @@ pub fn Pocket.release(edit self, budget: Rupiah) {
 
   @committed -= budget
 }
+
+pub fn Pocket.front(edit self, bill: Rupiah) {
+  require bill <= @free_cash()
+
+  @cash -= bill
+  @fronted += bill
+  @in_goods += bill
+}
+
+pub fn Pocket.collect_bill(edit self, bill: Rupiah) {
+  require bill <= @in_goods
+
+  @in_goods -= bill
+  @bills_collected += bill
+  @cash += bill
+}
+
+pub fn Pocket.collect_fee(edit self, fee: Rupiah) {
+  @cash_fees += fee
+  @cash += fee
+}
+
+pub fn Pocket.earn_prepaid_fee(edit self, fee: Rupiah) { @prepaid_fees += fee }

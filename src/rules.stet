@@ -67,6 +67,18 @@ pub State is saved_state.Stored {
       stays_with_rider,
     )
     proved require kept_stays_with_rider
+
+    books_add_up = follows(
+      before,
+      after,
+      order => order.stage.paid() else 0,
+      pocket => pocket.fronted,
+    )
+      and follows(before, after, bill_collected, pocket => pocket.bills_collected)
+      and follows(before, after, cash_fee, pocket => pocket.cash_fees)
+      and follows(before, after, prepaid_fee, pocket => pocket.prepaid_fees)
+    kept_books_add_up = tx.keeps_rule("a shift's totals are the sums of its orders", books_add_up)
+    proved require kept_books_add_up
   }
 }
 
@@ -89,11 +101,27 @@ inline fn follows(
 
 fn shift_of(order: Order) -> Text { order.stage.shift_id() else "" }
 
-// This is worked out apart from `Errand.to_front`, so that a slip there breaks a rule.
+// ## Each order's part of its shift's totals
+// These are worked out apart from job.stet's steps, so that a slip in one of those breaks a rule.
+
 fn committed_to(order: Order) -> Int {
   if order.errand is :purchase(budget) and order.stage is :offered(..) | :accepted(_) {
     budget
   } else {
     0
   }
+}
+
+fn bill_collected(order: Order) -> Int {
+  if order.stage is :delivered(_, some(paid)) { paid } else { 0 }
+}
+
+fn cash_fee(order: Order) -> Int {
+  is_cash = order.errand is :fare(:cash) | :parcel(:cash) | :purchase(_)
+  if is_cash and order.stage is :delivered(..) { order.fee } else { 0 }
+}
+
+fn prepaid_fee(order: Order) -> Int {
+  is_prepaid = order.errand is :fare(:prepaid) | :parcel(:prepaid)
+  if is_prepaid and order.stage is :delivered(..) { order.fee } else { 0 }
 }

@@ -73,3 +73,12 @@ pub fn offered(rider: TestClient) -> Text {
 }
 
 pub fn step(rider: TestClient, id: Str, name: Str) -> Reply { rider.post("/jobs/{id}/{name}", "") }
+
+pub fn take_job(rider: TestClient, id: Str) {
+  expect offered(rider) == id
+  expect step(rider, id, "accept").status() == 200
+}
+
+pub fn pay_shop(rider: TestClient, id: Str, paid: Int) -> Reply {
+  rider.post("/jobs/{id}/buy", json.object().put("paid", paid).finish())
+}

@@ -107,7 +107,7 @@ fn spend_cash(caller: Member, request: Request, own: OwnCash) -> Response {
 
 // ## The cash book
 
-data EntryView is Json { at: Moment, movement: Movement, amount: Int, note: Text? }
+data EntryView is Json { at: Moment, movement: Movement, amount: Int, order_id: Text?, note: Text? }
 
 data CashBook { entries: List<EntryView>, next: Text? }
 CashBook is Json { writes_null = true }
@@ -117,7 +117,8 @@ fn show_cash_book(caller: Member, request: Request, id: Str, wanted: Paging) -> 
     _ = access.shift(state, caller, id)
     rows = state.entries.all_with_key(it => it.shift, id)
     page = rows.page(wanted.from, wanted.limit, (_, entry) => {
-      EntryView { at: entry.at, movement: entry.movement, amount: entry.amount, note: entry.note }
+      Entry { at, movement, amount, order_id, note, .. } = entry
+      EntryView { at, movement, amount, order_id, note }
     })
 
     CashBook { entries: page.items, next: page.next }

@@ -27,10 +27,17 @@ pub ShiftIndexes is store.Indexes<Text, Shift> {
   }
 }
 
-pub type Movement = starting_cash | added | spent
+pub type Movement = starting_cash | added | spent | fronted | bill_collected | fee_collected
 
 // A line in a shift's cash book. `amount` is negative for money that left the pocket.
-pub data Entry { shift_id: Text, at: Moment, movement: Movement, amount: Int, note: Text? = none }
+pub data Entry {
+  shift_id: Text,
+  at: Moment,
+  movement: Movement,
+  amount: Int,
+  order_id: Text? = none,
+  note: Text? = none,
+}
 
 pub data EntryIndexes { shift: store.Index<Text> }
 
@@ -46,8 +53,9 @@ pub data OrderIndexes {
 
 pub OrderIndexes is store.Indexes<Text, Order> {
   fn add_keys(edit self, _id: Text, order: Order) {
-    @status.add(status_of(order.stage).name)
-    if order.stage.shift_id() is some(shift_id) { @held_by.add(shift_id) }
+    status = status_of(order.stage)
+    @status.add(status.name)
+    if status.is_held and order.stage.shift_id() is some(shift_id) { @held_by.add(shift_id) }
     if order.stage is :offered(_, lapses_at) { @offer_lapses.add(lapses_at) }
   }
 }
@@ -73,7 +81,7 @@ pub fn State.held_by(self, shift_id: Str) -> List<(Text, Order)> {
   @orders.all_with_key(it => it.held_by, shift_id).to_list()
 }
 
-// The job that an order is part of, if a shift has it.
+// The job that an order is part of, if a shift has it or has finished it.
 pub fn State.job(self, order_id: Str) -> Job? {
   order = try @orders.get(order_id)
   shift_id = try order.stage.shift_id()
@@ -93,7 +101,8 @@ pub fn State.record(
   shift_id: Str,
   movement: Movement,
   amount: Int,
+  take order_id: Text? = none,
   take note: Text? = none,
 ) {
-  @entries.insert(tx.new_id(), Entry { shift_id, at: tx.now, movement, amount, note })
+  @entries.insert(tx.new_id(), Entry { shift_id, at: tx.now, movement, amount, order_id, note })
 }

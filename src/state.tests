@@ -105,3 +105,16 @@ test "a job stays with its rider until they give it back or it's canceled" {
     expect if user == "asep" { rule == "" } else { rule.contains("stays with its rider") }
   }
 }
+
+test "a shift's totals are the sums of its orders" {
+  rule = broken_rule(on_shift(), "asep", state => match each("fronted", "cash fee", "prepaid fee") {
+    "fronted" => state.orders.put("o", purchase(60, :bought("s", 50)))
+    "cash fee" => {
+      edit_pocket(edit state, pocket => pocket.collect_fee(5))
+      state.entries.insert("f", line(5))
+    }
+    else => edit_pocket(edit state, pocket => pocket.earn_prepaid_fee(5))
+  })
+
+  expect rule.contains("sums of its orders")
+}
