@@ -11,6 +11,7 @@ import ./state { database }
 pub fn add_routes(edit router: http.Router<Text>) {
   router.write("POST /jobs/:id/buy", buy)
   router.write("POST /jobs/:id/deliver", deliver)
+  router.write("POST /jobs/:id/refuse", refuse)
 }
 
 data Receipt is Json { paid: Rupiah }
@@ -19,7 +20,7 @@ fn buy(caller: Member, request: Request, id: Str, receipt: Receipt) -> Response 
   database.write(request, caller, (state, tx) => {
     var job = access.own_job(state, tx.user_id, id)
     job.buy(receipt.paid)
-    state.save(job)
+    state.save(job, tx.now)
     state.record(edit tx, job.shift_id, :fronted, -receipt.paid, order_id: id)
     http.json_of(200, orders.view(id, job.order))
   })
@@ -29,7 +30,7 @@ fn deliver(caller: Member, request: Request, id: Str) -> Response {
   database.write(request, caller, (state, tx) => {
     var job = access.own_job(state, tx.user_id, id)
     job.deliver()
-    state.save(job)
+    state.save(job, tx.now)
     if job.order.stage.paid() is some(bill) {
       state.record(edit tx, job.shift_id, :bill_collected, bill, order_id: id)
     }
@@ -38,6 +39,15 @@ fn deliver(caller: Member, request: Request, id: Str) -> Response {
       state.record(edit tx, job.shift_id, :fee_collected, job.order.fee, order_id: id)
     }
 
+    http.json_of(200, orders.view(id, job.order))
+  })
+}
+
+fn refuse(caller: Member, request: Request, id: Str) -> Response {
+  database.write(request, caller, (state, tx) => {
+    var job = access.own_job(state, tx.user_id, id)
+    job.refuse()
+    state.save(job, tx.now)
     http.json_of(200, orders.view(id, job.order))
   })
 }

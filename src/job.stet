@@ -1,7 +1,7 @@
 // An order together with the shift that has it. Each step changes both, so that the pocket follows
 // the order.
 import error
-import ./order { Order, Pass, Stage, payment_for, status_of }
+import ./order { Cause, Order, Pass, Stage, payment_for, status_of }
 import ./pocket { Rupiah }
 import ./state { Shift }
 
@@ -31,7 +31,7 @@ pub fn Job.accept(edit self) {
   @order.stage = :accepted(@shift_id)
 }
 
-// Puts the order back in the queue, where it keeps its place.
+// Puts the order back in the queue, where it keeps its place, unless it has been recalled.
 pub fn Job.give_back(edit self, now: Moment) {
   match @order.stage {
     :offered(..) | :accepted(_) => {
@@ -39,20 +39,28 @@ pub fn Job.give_back(edit self, now: Moment) {
       @order.passes.retain(pass => now < pass.until)
       @order.passes.push(Pass { rider_id: @shift.rider_id, until: now + length_of_pass })
     }
-    :waiting | :bought(..) | :delivered(..) | :canceled => fail wrong_status(@order)
+    :recalled(_) => @release_budget(:canceled)
+    else => fail wrong_status(@order)
   }
 }
 
 pub fn Job.buy(edit self, paid: Rupiah) {
+  // A cancellation that gets here first doesn't cost the rider the bill.
+  claim if old @order.stage is :recalled(_) and @order.errand is :purchase(most) and paid <= most {
+    succeeds and @order.stage == :abandoned(@shift_id, paid, :reported_after_cancel)
+  }
+
   :purchase(budget) = @order.errand
     else fail error.conflict("There's nothing to buy for this job.", code: "not_a_purchase")
-  if @order.stage is not :accepted(_) { fail wrong_status(@order) }
+  if @order.stage is not :accepted(_) | :recalled(_) { fail wrong_status(@order) }
   if paid > budget {
     fail error.conflict("The budget is Rp {budget}.", code: "over_budget")
   }
 
+  was_recalled = @order.stage is :recalled(_)
   @release_budget(:bought(@shift_id, paid))
   @shift.pocket.front(paid)
+  if was_recalled { @abandon(paid, :reported_after_cancel) }
 }
 
 pub fn Job.deliver(edit self) {
@@ -70,11 +78,35 @@ pub fn Job.deliver(edit self) {
   @order.stage = :delivered(@shift_id, @order.stage.paid())
 }
 
-pub fn Job.cancel(edit self) {
-  match @order.stage {
-    :offered(..) | :accepted(_) => @release_budget(:canceled)
-    :waiting | :bought(..) | :delivered(..) | :canceled => fail wrong_status(@order)
+// The customer didn't turn up, or wouldn't take what the rider brought.
+pub fn Job.refuse(edit self) {
+  claim if old @order.stage is :bought(_, paid) {
+    succeeds and @order.stage == :abandoned(@shift_id, paid, :refused)
   }
+
+  match @order.stage {
+    :bought(_, paid) => @abandon(paid, :refused)
+    :accepted(_) if @order.errand is not :purchase(_) => @order.stage = :refused(@shift_id)
+    else => fail wrong_status(@order)
+  }
+}
+
+pub fn Job.cancel(edit self) {
+  claim if old @order.stage is :bought(_, paid) {
+    succeeds and @order.stage == :abandoned(@shift_id, paid, :canceled)
+  }
+
+  match @order.stage {
+    :bought(_, paid) => @abandon(paid, :canceled)
+    :accepted(_) if @order.errand is :purchase(_) => @order.stage = :recalled(@shift_id)
+    :offered(..) | :accepted(_) => @release_budget(:canceled)
+    else => fail wrong_status(@order)
+  }
+}
+
+fn Job.abandon(edit self, paid: Rupiah, cause: Cause) {
+  @shift.pocket.lose(paid)
+  @order.stage = :abandoned(@shift_id, paid, cause)
 }
 
 // Moves on from a stage in which the budget is committed.

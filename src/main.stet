@@ -14,6 +14,7 @@ import ./accounts
 import ./deliveries
 import ./offers
 import ./orders
+import ./repayments
 import ./shifts
 import ./state { database }
 
@@ -23,6 +24,7 @@ fn add_routes(edit router: http.Router<Text>) {
   orders.add_routes(edit router)
   offers.add_routes(edit router)
   deliveries.add_routes(edit router)
+  repayments.add_routes(edit router)
   router.health("/healthz", () => true)
 }
 

@@ -4,7 +4,7 @@ import server/access_test { Customer }
 import server/request_search
 import server/scenarios
 import ./scenes {
-  hire, new_session, offered, open_shift, parcel, pay_shop, purchase, take_job, with_server,
+  hire, new_session, offered, open_shift, parcel, pay_shop, purchase, step, take_job, with_server,
 }
 
 with scenarios
@@ -23,6 +23,16 @@ fn set_up_rider(name: Str) -> Customer {
   for i in 0..waiting.int_at("orders.size") {
     _ = admin.post("/orders/{waiting.text_at("orders.{i}.id")}/cancel", "")
   }
+
+  too_far = parcel(admin, 3_000)
+  take_job(rider, too_far)
+  _ = step(rider, too_far, "give-back")
+  _ = admin.post("/orders/{too_far}/cancel", "")
+
+  unwanted = purchase(admin, 5_000)
+  take_job(rider, unwanted)
+  _ = pay_shop(rider, unwanted, 5_000)
+  _ = step(rider, unwanted, "refuse")
 
   lunch = purchase(admin, 20_000)
   take_job(rider, lunch)
@@ -45,5 +55,6 @@ test "each route keeps riders apart" {
 }
 
 test "no sequence of requests breaks a rule" (seed: request_search.Seed) {
+  set_time_limit(5m)
   request_search.run(with_server, seed, set_up_rider)
 }

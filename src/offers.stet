@@ -57,7 +57,7 @@ fn find_work(edit state: State, rider_id: Str, now: Moment) -> OrderView? {
   order = state.orders.get(chosen.id) else panic("a candidate is a stored order")
   var job = Job { order_id: chosen.id, order, shift_id, shift }
   job.offer(now)
-  state.save(job)
+  state.save(job, now)
   orders.view(job.order_id, job.order)
 }
 
@@ -86,7 +86,7 @@ fn accept(rider: Rider, request: Request, id: Str) -> Response {
   database.write(request, rider.caller, (state, tx) => {
     var job = access.own_job(state, tx.user_id, id)
     job.accept()
-    state.save(job)
+    state.save(job, tx.now)
     http.json_of(200, orders.view(id, job.order))
   })
 }
@@ -95,7 +95,7 @@ fn give_back(caller: Member, request: Request, id: Str) -> Response {
   database.write(request, caller, (state, tx) => {
     var job = access.own_job(state, tx.user_id, id)
     job.give_back(tx.now)
-    state.save(job)
+    state.save(job, tx.now)
     http.json_of(200, orders.view(id, job.order))
   })
 }
@@ -105,5 +105,5 @@ fn lapse(edit state: State, edit tx: Tx, id: Str) {
   var job = state.job(id) else panic("an offer is part of a job")
   if job.order.stage is not :offered(..) { panic("only an offer has a time to lapse") }
   job.give_back(tx.now)
-  state.save(job)
+  state.save(job, tx.now)
 }

@@ -20,28 +20,38 @@ pub table payment_for(errand: Errand) -> Payment {
   :fare(:cash) or :parcel(:cash) or :purchase(_) => :cash
 }
 
+// Why a purchase that was paid for wasn't delivered.
+pub type Cause = refused | canceled | reported_after_cancel
+
 // `paid` is what the rider paid the shop.
+//
+// A purchase is `recalled` if it's canceled while its rider may be at the till. It stays theirs
+// until they say whether they had paid, so that a slow report doesn't cost them the bill.
 pub type Stage =
   | waiting
   | offered(shift_id: Text, lapses_at: Moment)
   | accepted(shift_id: Text)
+  | recalled(shift_id: Text)
   | bought(shift_id: Text, paid: Rupiah)
   | delivered(shift_id: Text, paid: Rupiah?)
+  | abandoned(shift_id: Text, paid: Rupiah, cause: Cause)
+  | refused(shift_id: Text)
   | canceled
 
 // The shift that has the order, or that finished it.
 pub fn Stage.shift_id(self) -> Str? {
   match self {
-    :offered(id, _) | :accepted(id) | :bought(id, _) | :delivered(id, _) => id
+    :offered(id, _) | :accepted(id) | :recalled(id) | :bought(id, _) => id
+    :delivered(id, _) | :abandoned(id, _, _) | :refused(id) => id
     :waiting | :canceled => none
   }
 }
 
 pub fn Stage.paid(self) -> Rupiah? {
   match self {
-    :bought(_, paid) => paid
+    :bought(_, paid) | :abandoned(_, paid, _) => paid
     :delivered(_, paid) => paid
-    :waiting | :offered(..) | :accepted(_) | :canceled => none
+    :waiting | :offered(..) | :accepted(_) | :recalled(_) | :refused(_) | :canceled => none
   }
 }
 
@@ -50,8 +60,11 @@ pub table Status | is_held: Bool {
   waiting        | false
   offered        | true
   accepted       | true
+  recalled       | true
   bought         | true
   delivered      | false
+  abandoned      | false
+  refused        | false
   canceled       | false
 }
 
@@ -59,8 +72,11 @@ pub table status_of(stage: Stage) -> Status {
   :waiting       => :waiting
   :offered(..)   => :offered
   :accepted(_)   => :accepted
+  :recalled(_)   => :recalled
   :bought(..)    => :bought
   :delivered(..) => :delivered
+  :abandoned(..) => :abandoned
+  :refused(_)    => :refused
   :canceled      => :canceled
 }
 

@@ -143,12 +143,12 @@ fn show(_: Clerk, request: Request, id: Str) -> OrderView {
 }
 
 fn cancel(clerk: Clerk, request: Request, id: Str) -> Response {
-  database.write(request, clerk.caller, (state, _) => {
+  database.write(request, clerk.caller, (state, tx) => {
     var order = error.found(state.orders.get(id))
     if state.job(id) is some(found) {
       var job = found
       job.cancel()
-      state.save(job)
+      state.save(job, tx.now)
       return http.json_of(200, view(id, job.order))
     }
 

@@ -15,11 +15,12 @@ pub type Pocket {
   pub readonly fronted: Size = 0,          // paid to shops
   pub readonly in_goods: Size = 0,         // fronted for purchases that are still on the way
   pub readonly bills_collected: Size = 0,  // fronted, and paid back at the door
+  pub readonly lost: Size = 0,             // fronted for purchases that were abandoned
   pub readonly cash_fees: Size = 0,
   pub readonly prepaid_fees: Size = 0,  // earned, but paid to the office
 }
   claim @cash == @starting_cash + @added - @spent - @fronted + @bills_collected + @cash_fees
-  claim @fronted == @in_goods + @bills_collected
+  claim @fronted == @in_goods + @bills_collected + @lost
   claim @committed <= @cash
 
 pub Pocket is store.Row
@@ -67,6 +68,13 @@ pub fn Pocket.collect_bill(edit self, bill: Rupiah) {
   @in_goods -= bill
   @bills_collected += bill
   @cash += bill
+}
+
+pub fn Pocket.lose(edit self, bill: Rupiah) {
+  require bill <= @in_goods
+
+  @in_goods -= bill
+  @lost += bill
 }
 
 pub fn Pocket.collect_fee(edit self, fee: Rupiah) {

@@ -7,7 +7,7 @@ pub State is saved_state.Stored {
 
   fn rules(before: State, after: State, edit tx: Tx) {
     // A new table won't compile until it's listed here.
-    State { shifts, entries, orders } = after
+    State { shifts, entries, orders, repayments } = after
 
     only_own_cash = shifts.all_changes(before.shifts, (_, was, now) => {
       now is some(shift)
@@ -54,10 +54,10 @@ pub State is saved_state.Stored {
       earlier = was else return true
       order = now else return false
       if earlier.stage.shift_id() is none or shift_of(order) == shift_of(earlier) { return true }
+      is_free_to_go = earlier.stage is :offered(..) or rider_of(before, earlier) == tx.user_id
       match order.stage {
-        :waiting => earlier.stage is :offered(..)
-          or before.shifts.get(shift_of(earlier))?.rider_id == tx.user_id
-        :canceled => true
+        :waiting => is_free_to_go
+        :canceled => is_free_to_go or earlier.errand is not :purchase(_)
         else => false
       }
     })
@@ -75,10 +75,50 @@ pub State is saved_state.Stored {
       pocket => pocket.fronted,
     )
       and follows(before, after, bill_collected, pocket => pocket.bills_collected)
+      and follows(before, after, bill_lost, pocket => pocket.lost)
       and follows(before, after, cash_fee, pocket => pocket.cash_fees)
       and follows(before, after, prepaid_fee, pocket => pocket.prepaid_fees)
     kept_books_add_up = tx.keeps_rule("a shift's totals are the sums of its orders", books_add_up)
     proved require kept_books_add_up
+
+    bill_is_kept = orders.all_changes(
+      before.orders,
+      (_, was, now) => match (was?.stage, now?.stage) {
+        (some(:bought(_, paid)), some(:delivered(_, collected))) => collected == paid
+        (some(:bought(_, paid)), some(:abandoned(_, lost, _))) => lost == paid
+        (some(:bought(..) | :delivered(..) | :abandoned(..) | :refused(_) | :canceled), _) =>
+          was == now
+        else => true
+      },
+    )
+
+    kept_bill_is_kept = tx.keeps_rule(
+      "a bill is collected or abandoned in full, and an ending is final",
+      bill_is_kept,
+    )
+    proved require kept_bill_is_kept
+
+    owed_in_full = orders.all_changes(before.orders, (id, _, now) => {
+      order = now else return true
+      :abandoned(_, paid, _) = order.stage else return true
+      repayments.get(id) is some(debt)
+        and debt.amount == paid
+        and rider_of(after, order) == debt.rider_id
+    })
+
+    kept_owed_in_full =
+      tx.keeps_rule("an abandoned purchase is owed in full to its rider", owed_in_full)
+    proved require kept_owed_in_full
+
+    debt_is_true = repayments.all_changes(before.repayments, (id, was, now) => {
+      debt = now else return false
+      earlier = was
+        else return orders.get(id)?.stage is some(:abandoned(_, paid, _)) and paid == debt.amount
+      debt.amount == earlier.amount and debt.rider_id == earlier.rider_id
+    })
+
+    kept_debt_is_true = tx.keeps_rule("a debt is never made up, altered or removed", debt_is_true)
+    proved require kept_debt_is_true
   }
 }
 
@@ -101,11 +141,14 @@ inline fn follows(
 
 fn shift_of(order: Order) -> Text { order.stage.shift_id() else "" }
 
+fn rider_of(state: State, order: Order) -> Text? { state.shifts.get(shift_of(order))?.rider_id }
+
 // ## Each order's part of its shift's totals
 // These are worked out apart from job.stet's steps, so that a slip in one of those breaks a rule.
 
 fn committed_to(order: Order) -> Int {
-  if order.errand is :purchase(budget) and order.stage is :offered(..) | :accepted(_) {
+  if order.errand is :purchase(budget)
+      and order.stage is :offered(..) | :accepted(_) | :recalled(_) {
     budget
   } else {
     0
@@ -114,6 +157,10 @@ fn committed_to(order: Order) -> Int {
 
 fn bill_collected(order: Order) -> Int {
   if order.stage is :delivered(_, some(paid)) { paid } else { 0 }
+}
+
+fn bill_lost(order: Order) -> Int {
+  if order.stage is :abandoned(_, paid, _) { paid } else { 0 }
 }
 
 fn cash_fee(order: Order) -> Int {

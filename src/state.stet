@@ -5,8 +5,8 @@ import server/saved_state { Tx }
 import server/store { InMemory, Table }
 import ./dispatch
 import ./job { Job }
-import ./order { Order, status_of }
-import ./pocket { Pocket }
+import ./order { Cause, Order, status_of }
+import ./pocket { Pocket, Rupiah }
 
 // A rider's working day, from declaring their cash to settling it.
 pub data Shift {
@@ -60,11 +60,25 @@ pub OrderIndexes is store.Indexes<Text, Order> {
   }
 }
 
-// Every key comes from `tx.new_id()`, so rows are in the order that they were made.
+// What a rider is owed for an abandoned purchase.
+pub data Repayment { rider_id: Text, amount: Rupiah, cause: Cause, owed_since: Moment }
+
+pub data RepaymentIndexes { rider: store.Index<Text>, owed_to: store.Index<Text> }
+
+pub RepaymentIndexes is store.Indexes<Text, Repayment> {
+  fn add_keys(edit self, _id: Text, repayment: Repayment) {
+    @rider.add(repayment.rider_id)
+    @owed_to.add_amount(repayment.rider_id, repayment.amount)
+  }
+}
+
+// Every key comes from `tx.new_id()`, so rows are in the order that they were made. A repayment
+// has its order's key, so an order can't have two.
 pub type State {
   pub shifts: Table<Text, Shift, InMemory, ShiftIndexes> = Table(),
   pub entries: Table<Text, Entry, InMemory, EntryIndexes> = Table(),
   pub orders: Table<Text, Order, InMemory, OrderIndexes> = Table(),
+  pub repayments: Table<Text, Repayment, InMemory, RepaymentIndexes> = Table(),
 }
 
 pub State is store.Tables
@@ -89,9 +103,20 @@ pub fn State.job(self, order_id: Str) -> Job? {
   Job { order_id, order, shift_id, shift }
 }
 
-pub fn State.save(edit self, job: Job) {
+pub fn State.owed_to(self, rider_id: Str) -> Size { @repayments.sum_by(it => it.owed_to, rider_id) }
+
+// Saves a step of a job, along with the debt if the step abandoned a purchase.
+pub fn State.save(edit self, job: Job, now: Moment) {
   @orders.put(job.order_id, job.order)
   @shifts.put(job.shift_id, job.shift)
+  if job.order.stage is :abandoned(_, amount, cause) {
+    @repayments.insert(job.order_id, Repayment {
+      rider_id: job.shift.rider_id,
+      amount,
+      cause,
+      owed_since: now,
+    })
+  }
 }
 
 // Adds a line to a shift's cash book.

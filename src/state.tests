@@ -118,3 +118,67 @@ test "a shift's totals are the sums of its orders" {
 
   expect rule.contains("sums of its orders")
 }
+
+test "only its rider can say that an accepted purchase wasn't bought" {
+  rule = broken_rule(with_purchase(each(:accepted("s"), :recalled("s"))), "dewi", state => {
+    state.orders.put("o", purchase(60, :canceled))
+    edit_pocket(edit state, pocket => pocket.release(60))
+  })
+
+  expect rule.contains("stays with its rider")
+}
+
+// Asep has paid 50 for a purchase.
+fn after_buying() -> State {
+  var state = on_shift()
+  state.orders.put("o", purchase(60, :bought("s", 50)))
+  state.entries.insert("f", line(-50))
+  edit_pocket(edit state, pocket => pocket.front(50))
+  state
+}
+
+fn debt(rider_id: Str, amount: Rupiah) -> Repayment {
+  Repayment { rider_id, amount, cause: :canceled, owed_since: Moment.epoch() }
+}
+
+fn abandon(edit state: State, owed: Repayment?) {
+  state.orders.put("o", purchase(60, :abandoned("s", 50, :canceled)))
+  edit_pocket(edit state, pocket => pocket.lose(50))
+  if owed is some(repayment) { state.repayments.put("o", repayment) }
+}
+
+fn after_abandoning() -> State {
+  var state = after_buying()
+  abandon(edit state, debt("asep", 50))
+  state
+}
+
+test "an ending is final" {
+  var before = on_shift()
+  before.orders.put("o", purchase(60, :canceled))
+  expect broken_rule(before, "dewi", state => state.orders.put("o", purchase(60, :waiting)))
+    .contains("final")
+}
+
+test "an abandoned purchase is owed in full to its rider" {
+  expect broken_rule(after_buying(), "dewi", state => abandon(edit state, debt("asep", 50))) == ""
+  for owed in [some(debt("asep", 49)), debt("budi", 50), none] {
+    expect broken_rule(after_buying(), "dewi", state => abandon(edit state, owed))
+      .contains("owed in full")
+  }
+}
+
+test "a debt is never made up, altered or removed" {
+  rule = broken_rule(
+    after_abandoning(),
+    "citra",
+    state => match each("make up", "reduce", "move", "remove") {
+      "make up" => state.repayments.put("p", debt("asep", 50))
+      "reduce" => state.repayments.put("o", debt("asep", 49))
+      "move" => state.repayments.put("o", debt("budi", 50))
+      else => state.repayments.remove("o")
+    },
+  )
+
+  expect rule.contains("never made up")
+}

@@ -1,0 +1,95 @@
+import tasks
+import server/scenarios { TestClient }
+import ./scenes {
+  fare, hire, offered, on_shift, pay_shop, purchase, refusal, step, take_job, with_server,
+}
+
+with scenarios
+
+fn owed(rider: TestClient) -> Int { rider.get("/me/repayments").int_at("owed") }
+
+// Returns the id of a purchase with a budget of 70,000 that the rider has accepted.
+fn accepted_lunch(clerk: TestClient, rider: TestClient) -> Text {
+  id = purchase(clerk, 70_000)
+  take_job(rider, id)
+  id
+}
+
+test "a purchase that's canceled or refused once it's bought is owed in full" {
+  with_server(() => {
+    (dewi, asep) = (hire("dewi", "clerk"), on_shift("asep", 100_000))
+    lunch = accepted_lunch(dewi, asep)
+    expect refusal(step(asep, lunch, "refuse")) == "409 wrong_status"
+    _ = pay_shop(asep, lunch, 62_501)
+
+    cause = each("canceled", "refused")
+    ended = if cause == "refused" {
+      step(asep, lunch, "refuse")
+    } else {
+      dewi.post("/orders/{lunch}/cancel", "")
+    }
+
+    expect ended.text_at("status") == "abandoned"
+    expect refusal(step(asep, lunch, "refuse")) == "409 wrong_status"
+    expect refusal(step(asep, lunch, "deliver")) == "409 wrong_status"
+    expect refusal(dewi.post("/orders/{lunch}/cancel", "")) == "409 wrong_status"
+
+    expect owed(asep) == 62_501 and asep.get("/shift").int_at("cash") == 37_499
+    expect asep.get("/me/repayments").text_at("repayments.0.cause") == cause
+  })
+}
+
+test "a rider who was at the till when the order was canceled is still owed" {
+  with_server(() => {
+    (dewi, asep) = (hire("dewi", "clerk"), on_shift("asep", 100_000))
+    lunch = accepted_lunch(dewi, asep)
+    expect dewi.post("/orders/{lunch}/cancel", "").text_at("status") == "recalled"
+    shift = asep.get("/shift")
+    expect shift.text_at("jobs.0.status") == "recalled" and shift.int_at("committed") == 70_000
+
+    expect pay_shop(asep, lunch, 65_000).text_at("status") == "abandoned"
+    expect owed(asep) == 65_000 and asep.get("/shift").int_at("free_cash") == 35_000
+    expect asep.get("/me/repayments").text_at("repayments.0.cause") == "reported_after_cancel"
+  })
+}
+
+test "a recalled purchase that wasn't bought ends when the rider gives it back" {
+  with_server(() => {
+    (dewi, asep) = (hire("dewi", "clerk"), on_shift("asep", 100_000))
+    lunch = accepted_lunch(dewi, asep)
+    _ = dewi.post("/orders/{lunch}/cancel", "")
+    expect step(asep, lunch, "give-back").text_at("status") == "canceled"
+    expect owed(asep) == 0 and asep.get("/shift").int_at("free_cash") == 100_000
+    expect offered(on_shift("budi", 100_000)) == "nothing"
+  })
+}
+
+test "a fare that's refused or canceled earns nothing and is owed nothing" {
+  with_server(() => {
+    (dewi, asep) = (hire("dewi", "clerk"), on_shift("asep", 0))
+    (no_show, called_off) = (fare(dewi, 15_000), fare(dewi, 15_000))
+    for id in [no_show, called_off] { take_job(asep, id) }
+    expect step(asep, no_show, "refuse").text_at("status") == "refused"
+    expect dewi.post("/orders/{called_off}/cancel", "").text_at("status") == "canceled"
+    shift = asep.get("/shift")
+    expect owed(asep) == 0 and shift.int_at("cash") == 0 and shift.int_at("jobs.size") == 0
+  })
+}
+
+test "when a cancellation and a purchase arrive together, the rider is owed in full" {
+  with_server(() => {
+    (dewi, asep) = (hire("dewi", "clerk"), on_shift("asep", 100_000))
+    lunch = accepted_lunch(dewi, asep)
+    statuses = simulate(only: [], () => tasks.map_index(2, i => {
+      reply = if i == 0 {
+        dewi.post("/orders/{lunch}/cancel", "")
+      } else {
+        pay_shop(asep, lunch, 65_000)
+      }
+
+      reply.status()
+    }))
+
+    expect statuses == [200, 200] and owed(asep) == 65_000
+  })
+}
