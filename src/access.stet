@@ -1,9 +1,10 @@
 // Who may do what. A handler's first parameter names the least role that it needs.
 import error
 import server/http
+import server/saved_state { Tx }
 import server/verbs
 import ./job { Job }
-import ./state { Shift, State }
+import ./state { Repayment, Shift, State }
 
 // Each role includes those above it. Accounts store the rank, so don't change one.
 pub table Role | rank: Int {
@@ -24,6 +25,7 @@ pub type Member = http.SignedIn<Text>
 
 pub type Rider = verbs.HasRole<Text, 1>
 pub type Clerk = verbs.HasRole<Text, 2>
+pub type Cashier = verbs.HasRole<Text, 3>
 pub type Admin = http.Staff<Text>
 
 // A cashier may see every rider's money, and anyone else only their own.
@@ -47,4 +49,21 @@ pub fn own_shift(state: State, member_id: Str) -> (Text, Shift) {
 pub fn own_job(state: State, member_id: Str, order_id: Str) -> Job {
   if state.job(order_id) is some(job) and job.shift.rider_id == member_id { return job }
   fail error.new(404, "You don't have that job.", code: "not_found")
+}
+
+pub fn own_repayment(state: State, member_id: Str, id: Str) -> Repayment {
+  found = error.found(state.repayments.get(id))
+  if found.rider_id != member_id { fail error.not_found() }
+  found
+}
+
+// A cashier may ride too, but then needs another to approve their repayments.
+pub fn repayment_to_approve(state: State, tx: Tx, id: Str) -> Repayment {
+  if tx.role < Role.cashier.rank { fail error.forbidden() }
+  found = error.found(state.repayments.get(id))
+  if found.rider_id == tx.user_id {
+    fail error.forbidden("Another cashier has to approve this.", code: "own_repayment")
+  }
+
+  found
 }

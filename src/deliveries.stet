@@ -14,14 +14,14 @@ pub fn add_routes(edit router: http.Router<Text>) {
   router.write("POST /jobs/:id/refuse", refuse)
 }
 
-data Receipt is Json { paid: Rupiah }
+data Bill is Json { paid: Rupiah }
 
-fn buy(caller: Member, request: Request, id: Str, receipt: Receipt) -> Response {
+fn buy(caller: Member, request: Request, id: Str, bill: Bill) -> Response {
   database.write(request, caller, (state, tx) => {
     var job = access.own_job(state, tx.user_id, id)
-    job.buy(receipt.paid)
+    job.buy(bill.paid)
     state.save(job, tx.now)
-    state.record(edit tx, job.shift_id, :fronted, -receipt.paid, order_id: id)
+    state.record(edit tx, job.shift_id, :fronted, -bill.paid, order_id: id)
     http.json_of(200, orders.view(id, job.order))
   })
 }
@@ -31,8 +31,8 @@ fn deliver(caller: Member, request: Request, id: Str) -> Response {
     var job = access.own_job(state, tx.user_id, id)
     job.deliver()
     state.save(job, tx.now)
-    if job.order.stage.paid() is some(bill) {
-      state.record(edit tx, job.shift_id, :bill_collected, bill, order_id: id)
+    if job.order.stage.paid() is some(paid) {
+      state.record(edit tx, job.shift_id, :bill_collected, paid, order_id: id)
     }
 
     if payment_for(job.order.errand) is :cash {

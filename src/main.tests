@@ -4,7 +4,8 @@ import server/access_test { Customer }
 import server/request_search
 import server/scenarios
 import ./scenes {
-  hire, new_session, offered, open_shift, parcel, pay_shop, purchase, step, take_job, with_server,
+  hire, new_session, offered, open_shift, parcel, pay_shop, purchase, refused_purchase, step,
+  take_job, with_server,
 }
 
 with scenarios
@@ -29,10 +30,8 @@ fn set_up_rider(name: Str) -> Customer {
   _ = step(rider, too_far, "give-back")
   _ = admin.post("/orders/{too_far}/cancel", "")
 
-  unwanted = purchase(admin, 5_000)
-  take_job(rider, unwanted)
-  _ = pay_shop(rider, unwanted, 5_000)
-  _ = step(rider, unwanted, "refuse")
+  _ = admin.post("/repayments/{refused_purchase(admin, rider, 5_000)}/approve", "")
+  _ = refused_purchase(admin, rider, 4_000)
 
   lunch = purchase(admin, 20_000)
   take_job(rider, lunch)
@@ -44,7 +43,7 @@ fn set_up_rider(name: Str) -> Customer {
   Customer {
     people: [rider],
     staff: [admin],
-    staff_only: ["/members/*", "/orders/*"],
+    staff_only: ["/members/*", "/orders/*", "/repayments", "/repayments/:id/approve"],
     leavers: [(spare, spare.new_request("POST", "/logout", ""))],
   }
 }

@@ -9,17 +9,19 @@ pub type Rupiah = Int where 0 <= it <= 1_000_000_000
 pub type Pocket {
   pub readonly starting_cash: Rupiah,
   pub readonly cash: Size,
-  pub readonly committed: Size = 0,        // the part of `cash` that's set aside for purchases
-  pub readonly added: Size = 0,            // the rider's own money, put in during the shift
-  pub readonly spent: Size = 0,            // on the rider's own needs, such as fuel
-  pub readonly fronted: Size = 0,          // paid to shops
-  pub readonly in_goods: Size = 0,         // fronted for purchases that are still on the way
+  pub readonly committed: Size = 0,  // the part of `cash` that's set aside for purchases
+  pub readonly added: Size = 0,  // the rider's own money, put in during the shift
+  pub readonly spent: Size = 0,  // on the rider's own needs, such as fuel
+  pub readonly fronted: Size = 0,  // paid to shops
+  pub readonly in_goods: Size = 0,  // fronted for purchases that are still on the way
   pub readonly bills_collected: Size = 0,  // fronted, and paid back at the door
-  pub readonly lost: Size = 0,             // fronted for purchases that were abandoned
+  pub readonly lost: Size = 0,  // fronted for purchases that were abandoned
+  pub readonly repaid: Size = 0,  // by the office, for this shift's losses or an earlier one's
   pub readonly cash_fees: Size = 0,
   pub readonly prepaid_fees: Size = 0,  // earned, but paid to the office
 }
-  claim @cash == @starting_cash + @added - @spent - @fronted + @bills_collected + @cash_fees
+  claim @cash
+    == @starting_cash + @added - @spent - @fronted + @bills_collected + @cash_fees + @repaid
   claim @fronted == @in_goods + @bills_collected + @lost
   claim @committed <= @cash
 
@@ -75,6 +77,11 @@ pub fn Pocket.lose(edit self, bill: Rupiah) {
 
   @in_goods -= bill
   @lost += bill
+}
+
+pub fn Pocket.repay(edit self, amount: Rupiah) {
+  @repaid += amount
+  @cash += amount
 }
 
 pub fn Pocket.collect_fee(edit self, fee: Rupiah) {

@@ -1,13 +1,21 @@
-// What the office owes riders for purchases that were abandoned.
+// What the office owes riders for purchases that were abandoned. A cashier approves a repayment,
+// and its rider then confirms that they have the money. Only that adds to their recorded cash, or a
+// rider on the road would be offered purchases against money that's still in the office.
+import error
 import json { Json }
-import server/http { Request }
+import server/http { Request, Response }
 import server/verbs { Verbs }
-import ./access { Member }
+import ./access { Cashier, Member }
 import ./order { Cause }
-import ./paging { Paging }
-import ./state { database, Repayment }
+import ./paging { PageSize, Paging }
+import ./state { Approval, database, Progress, Receipt, Repayment }
 
-pub fn add_routes(edit router: http.Router<Text>) { router.read("GET /me/repayments", list_own) }
+pub fn add_routes(edit router: http.Router<Text>) {
+  router.read("GET /me/repayments", list_own)
+  router.read("GET /repayments", list)
+  router.write("POST /repayments/:id/approve", approve)
+  router.write("POST /repayments/:id/receive", receive)
+}
 
 // Its id is its order's.
 data RepaymentView is Json {
@@ -16,11 +24,25 @@ data RepaymentView is Json {
   amount: Int,
   cause: Cause,
   owed_since: Moment,
+  status: Progress,
+  approved_by: Text?,
+  approved_at: Moment?,
+  received_at: Moment?,
 }
 
 fn view(id: Str, repayment: Repayment) -> RepaymentView {
-  Repayment { rider_id, amount, cause, owed_since } = repayment
-  RepaymentView { id, rider_id, amount, cause, owed_since }
+  Repayment { rider_id, amount, cause, owed_since, approval, receipt } = repayment
+  RepaymentView {
+    id,
+    rider_id,
+    amount,
+    cause,
+    owed_since,
+    status: repayment.progress(),
+    approved_by: approval?.cashier_id,
+    approved_at: approval?.at,
+    received_at: receipt?.at,
+  }
 }
 
 data OwnRepayments { owed: Int, repayments: List<RepaymentView>, next: Text? }
@@ -32,5 +54,54 @@ fn list_own(caller: Member, request: Request, wanted: Paging) -> OwnRepayments {
     rows = state.repayments.all_with_key(it => it.rider, caller.id).reversed()
     page = rows.page(wanted.from, wanted.limit, (id, repayment) => view(id, repayment))
     OwnRepayments { owed: state.owed_to(caller.id), repayments: page.items, next: page.next }
+  })
+}
+
+data Wanted is http.Query { status: Progress = :pending, from: Text = "", limit: PageSize = 50 }
+
+data RepaymentList { repayments: List<RepaymentView>, next: Text? }
+RepaymentList is Json { writes_null = true }
+
+// The oldest order's comes first, since this is the cashier's queue.
+fn list(_: Cashier, request: Request, wanted: Wanted) -> RepaymentList {
+  database.read(request, state => {
+    rows = state.repayments.all_with_key(it => it.progress, wanted.status.name)
+    page = rows.page(wanted.from, wanted.limit, (id, repayment) => view(id, repayment))
+    RepaymentList { repayments: page.items, next: page.next }
+  })
+}
+
+fn check_progress(repayment: Repayment, needed: Progress) {
+  if repayment.progress() != needed {
+    fail error.conflict("That repayment is {repayment.progress()}.", code: "wrong_status")
+  }
+}
+
+fn approve(cashier: Cashier, request: Request, id: Str) -> Response {
+  database.write(request, cashier.caller, (state, tx) => {
+    var repayment = access.repayment_to_approve(state, tx, id)
+    check_progress(repayment, :pending)
+    repayment.approval = Approval { cashier_id: tx.user_id, at: tx.now }
+    state.repayments.put(id, repayment)
+    http.json_of(200, view(id, repayment))
+  })
+}
+
+fn receive(caller: Member, request: Request, id: Str) -> Response {
+  database.write(request, caller, (state, tx) => {
+    var repayment = access.own_repayment(state, tx.user_id, id)
+    check_progress(repayment, :approved)
+    var receipt = Receipt { at: tx.now }
+
+    // Between shifts, the money is simply part of the cash that the rider next declares.
+    if state.open_shift(tx.user_id) is some((shift_id, _)) {
+      _ = state.shifts.update(shift_id, shift => shift.pocket.repay(repayment.amount))
+      state.record(edit tx, shift_id, :repaid, repayment.amount, order_id: id)
+      receipt.shift_id = shift_id
+    }
+
+    repayment.receipt = receipt
+    state.repayments.put(id, repayment)
+    http.json_of(200, view(id, repayment))
   })
 }

@@ -1,7 +1,8 @@
 import tasks
-import server/scenarios { TestClient }
+import server/scenarios { Reply, TestClient }
 import ./scenes {
-  fare, hire, offered, on_shift, pay_shop, purchase, refusal, step, take_job, with_server,
+  fare, hire, offered, on_shift, pay_shop, purchase, refusal, refused_purchase, cash_book, step,
+  take_job, with_server,
 }
 
 with scenarios
@@ -91,5 +92,55 @@ test "when a cancellation and a purchase arrive together, the rider is owed in f
     }))
 
     expect statuses == [200, 200] and owed(asep) == 65_000
+  })
+}
+
+fn repay(client: TestClient, id: Str, name: Str) -> Reply {
+  client.post("/repayments/{id}/{name}", "")
+}
+
+test "a repayment reaches the pocket once it's approved and the rider has it" {
+  with_server(() => {
+    (citra, asep) = (hire("citra", "cashier"), on_shift("asep", 100_000))
+    lunch = refused_purchase(citra, asep, 60_000)
+    expect citra.get("/repayments").int_at("repayments.0.amount") == 60_000
+    expect refusal(repay(asep, lunch, "receive")) == "409 wrong_status"
+
+    expect repay(citra, lunch, "approve").text_at("status") == "approved"
+    expect citra.get("/repayments").int_at("repayments.size") == 0
+    expect citra.get("/repayments?status=approved").text_at("repayments.0.id") == lunch
+    dinner = purchase(citra, 100_000)
+    expect owed(asep) == 60_000 and offered(asep) == "nothing"
+
+    expect repay(citra, lunch, "receive").status() == 404
+    expect repay(asep, lunch, "receive").text_at("status") == "received"
+    expect owed(asep) == 0 and offered(asep) == dinner
+    expect cash_book(asep, asep.get("/shift").text_at("id"))
+      == ["starting_cash 100000", "fronted -60000", "repaid 60000"]
+  })
+}
+
+test "neither a clerk nor a cashier who rode the job can approve it" {
+  with_server(() => {
+    (dewi, citra) = (hire("dewi", "clerk"), hire("citra", "cashier"))
+    _ = scenes.open_shift(citra, 100_000)
+    lunch = refused_purchase(dewi, citra, 60_000)
+    expect repay(dewi, lunch, "approve").status() == 403 and dewi.get("/repayments").status() == 403
+    expect refusal(repay(citra, lunch, "approve")) == "403 own_repayment"
+  })
+}
+
+test "two cashiers, and two taps by the rider, repay a purchase once" {
+  with_server(() => {
+    cashiers = [hire("citra", "cashier"), hire("eka", "cashier")]
+    asep = on_shift("asep", 100_000)
+    lunch = refused_purchase(cashiers[0], asep, 60_000)
+    simulate(only: [], () => {
+      expect tasks.map_index(2, i => repay(cashiers[i], lunch, "approve").status()).sorted()
+        == [200, 409]
+      expect tasks.map_index(2, _ => repay(asep, lunch, "receive").status()).sorted() == [200, 409]
+    })
+
+    expect asep.get("/shift").int_at("cash") == 100_000
   })
 }

@@ -119,6 +119,38 @@ pub State is saved_state.Stored {
 
     kept_debt_is_true = tx.keeps_rule("a debt is never made up, altered or removed", debt_is_true)
     proved require kept_debt_is_true
+
+    approved_once = repayments.all_changes(before.repayments, (_, was, now) => {
+      if now?.approval == was?.approval { return true }
+      was?.approval is none
+        and now?.approval?.cashier_id == tx.user_id
+        and tx.role >= Role.cashier.rank
+        and now?.rider_id != tx.user_id
+    })
+
+    kept_approved_once =
+      tx.keeps_rule("a debt is approved once, by a cashier who isn't its rider", approved_once)
+    proved require kept_approved_once
+
+    received_once = repayments.all_changes(before.repayments, (_, was, now) => {
+      if now?.receipt == was?.receipt { return true }
+      was?.receipt is none and was?.approval is not none and was?.rider_id == tx.user_id
+    })
+
+    kept_received_once =
+      tx.keeps_rule("a debt is received once, by its rider, after approval", received_once)
+    proved require kept_received_once
+
+    repaid_adds_up = repayments.totals_match(
+      before.repayments,
+      key: debt => debt.receipt?.shift_id else "",
+      amount: debt => if debt.receipt?.shift_id is none { 0 } else { debt.amount },
+      totals: shifts,
+      totals_before: before.shifts,
+      total: shift => shift.pocket.repaid,
+    )
+    kept_repaid_adds_up = tx.keeps_rule("a shift is repaid the sum of its receipts", repaid_adds_up)
+    proved require kept_repaid_adds_up
   }
 }
 

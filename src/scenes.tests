@@ -82,3 +82,12 @@ pub fn take_job(rider: TestClient, id: Str) {
 pub fn pay_shop(rider: TestClient, id: Str, paid: Int) -> Reply {
   rider.post("/jobs/{id}/buy", json.object().put("paid", paid).finish())
 }
+
+// Has the rider pay for a new purchase, which is then refused. Returns its id.
+pub fn refused_purchase(clerk: TestClient, rider: TestClient, bill: Int) -> Text {
+  id = purchase(clerk, bill)
+  take_job(rider, id)
+  _ = pay_shop(rider, id, bill)
+  expect step(rider, id, "refuse").status() == 200
+  id
+}

@@ -3,6 +3,7 @@ part rules
 
 import server/saved_state { Tx }
 import server/store { InMemory, Table }
+import ./access { Role }
 import ./dispatch
 import ./job { Job }
 import ./order { Cause, Order, status_of }
@@ -27,7 +28,14 @@ pub ShiftIndexes is store.Indexes<Text, Shift> {
   }
 }
 
-pub type Movement = starting_cash | added | spent | fronted | bill_collected | fee_collected
+pub type Movement =
+  | starting_cash
+  | added
+  | spent
+  | fronted
+  | bill_collected
+  | fee_collected
+  | repaid
 
 // A line in a shift's cash book. `amount` is negative for money that left the pocket.
 pub data Entry {
@@ -60,15 +68,44 @@ pub OrderIndexes is store.Indexes<Text, Order> {
   }
 }
 
-// What a rider is owed for an abandoned purchase.
-pub data Repayment { rider_id: Text, amount: Rupiah, cause: Cause, owed_since: Moment }
+pub data Approval { cashier_id: Text, at: Moment }
 
-pub data RepaymentIndexes { rider: store.Index<Text>, owed_to: store.Index<Text> }
+// The rider's word that they have the money, and the shift whose pocket it went into, if any.
+pub data Receipt { at: Moment, shift_id: Text? = none }
+
+// What a rider is owed for an abandoned purchase.
+pub data Repayment {
+  rider_id: Text,
+  amount: Rupiah,
+  cause: Cause,
+  owed_since: Moment,
+  approval: Approval? = none,
+  receipt: Receipt? = none,
+}
+
+pub type Progress = pending | approved | received
+
+pub fn Repayment.progress(self) -> Progress {
+  if @receipt is not none {
+    :received
+  } else if @approval is not none {
+    :approved
+  } else {
+    :pending
+  }
+}
+
+pub data RepaymentIndexes {
+  rider: store.Index<Text>,
+  progress: store.Index<Text>,
+  owed_to: store.Index<Text>,
+}
 
 pub RepaymentIndexes is store.Indexes<Text, Repayment> {
   fn add_keys(edit self, _id: Text, repayment: Repayment) {
     @rider.add(repayment.rider_id)
-    @owed_to.add_amount(repayment.rider_id, repayment.amount)
+    @progress.add(repayment.progress().name)
+    if repayment.receipt is none { @owed_to.add_amount(repayment.rider_id, repayment.amount) }
   }
 }
 
@@ -103,6 +140,7 @@ pub fn State.job(self, order_id: Str) -> Job? {
   Job { order_id, order, shift_id, shift }
 }
 
+// The total of the repayments that the rider hasn't received.
 pub fn State.owed_to(self, rider_id: Str) -> Size { @repayments.sum_by(it => it.owed_to, rider_id) }
 
 // Saves a step of a job, along with the debt if the step abandoned a purchase.

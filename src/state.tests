@@ -3,8 +3,10 @@
 import ./order { Budget, Stage }
 
 // Returns the name of the first rule that `user_id` would break by this edit, or "" for none.
+// Asep and Citra are cashiers, and the others are clerks.
 fn broken_rule(before: State, user_id: Str, make_edit: fn(edit State)) -> Text {
-  var after = copy before, tx = saved_state.fake_tx(user_id, Moment.epoch())
+  role: Role = if ["asep", "citra"].has(user_id) { :cashier } else { :clerk }
+  var after = copy before, tx = saved_state.fake_tx(user_id, Moment.epoch(), role.rank)
   make_edit(edit after)
   saved_state.run_rules(before, after, edit tx)
   if tx.broken_rule is some(rule) { "{rule.text()}" } else { "" }
@@ -181,4 +183,42 @@ test "a debt is never made up, altered or removed" {
   )
 
   expect rule.contains("never made up")
+}
+
+fn approve(edit state: State, cashier_id: Str) {
+  expect state.repayments.update("o", debt => debt.approval = Approval {
+    cashier_id,
+    at: Moment.epoch(),
+  })
+}
+
+fn receive(edit state: State, shift_id: Text? = none) {
+  expect state.repayments.update("o", debt => debt.receipt = Receipt {
+    at: Moment.epoch(),
+    shift_id,
+  })
+}
+
+test "a debt is approved once, by a cashier who isn't its rider" {
+  var before = after_abandoning()
+  expect broken_rule(before, "citra", state => approve(edit state, "citra")) == ""
+  for (user, signed) in [("asep", "asep"), ("dewi", "dewi"), ("citra", "eka")] {
+    expect broken_rule(before, user, state => approve(edit state, signed)).contains("approved once")
+  }
+
+  approve(edit before, "eka")
+  expect broken_rule(before, "citra", state => approve(edit state, "citra"))
+    .contains("approved once")
+}
+
+test "a debt is received once, by its rider, after approval" {
+  var before = after_abandoning()
+  expect broken_rule(before, "asep", state => receive(edit state)).contains("received once")
+  approve(edit before, "citra")
+  expect broken_rule(before, "asep", state => receive(edit state)) == ""
+  expect broken_rule(before, "citra", state => receive(edit state)).contains("received once")
+  expect broken_rule(before, "asep", state => receive(edit state, "s"))
+    .contains("sum of its receipts")
+  receive(edit before)
+  expect broken_rule(before, "asep", state => receive(edit state, "s")).contains("received once")
 }
