@@ -15,6 +15,7 @@ import ./deliveries
 import ./offers
 import ./orders
 import ./repayments
+import ./settlements
 import ./shifts
 import ./state { database }
 
@@ -25,6 +26,7 @@ fn add_routes(edit router: http.Router<Text>) {
   offers.add_routes(edit router)
   deliveries.add_routes(edit router)
   repayments.add_routes(edit router)
+  settlements.add_routes(edit router)
   router.health("/healthz", () => true)
 }
 

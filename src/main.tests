@@ -4,8 +4,8 @@ import server/access_test { Customer }
 import server/request_search
 import server/scenarios
 import ./scenes {
-  hire, new_session, offered, open_shift, parcel, pay_shop, purchase, refused_purchase, step,
-  take_job, with_server,
+  close_shift, hire, new_session, offered, open_shift, parcel, pay_shop, purchase, refused_purchase,
+  step, take_job, with_server,
 }
 
 with scenarios
@@ -17,6 +17,8 @@ fn set_up_rider(name: Str) -> Customer {
   _ = hire(name, "rider").post("/password", change)
   (rider, spare) = (new_session(name), new_session(name))
   admin = new_session("admin")
+  _ = open_shift(rider, 1_000)
+  _ = close_shift(rider, 1_000)
   _ = open_shift(rider, 100_000)
 
   // Riders share one queue, to which an earlier rider's offer returns once it has lapsed.
@@ -43,7 +45,9 @@ fn set_up_rider(name: Str) -> Customer {
   Customer {
     people: [rider],
     staff: [admin],
-    staff_only: ["/members/*", "/orders/*", "/repayments", "/repayments/:id/approve"],
+    staff_only: [
+      "/members/*", "/orders/*", "/settlements", "/repayments", "/repayments/:id/approve",
+    ],
     leavers: [(spare, spare.new_request("POST", "/logout", ""))],
   }
 }

@@ -18,6 +18,10 @@ pub State is saved_state.Stored {
     kept_only_own_cash = tx.keeps_rule("only its rider changes a shift's cash", only_own_cash)
     proved require kept_only_own_cash
 
+    closed_is_final = shifts.all_old_rows(before.shifts, shift => shift.closing is none)
+    kept_closed_is_final = tx.keeps_rule("a closed shift never changes", closed_is_final)
+    proved require kept_closed_is_final
+
     book_adds_up = entries.totals_match(
       before.entries,
       key: entry => entry.shift_id,

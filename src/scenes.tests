@@ -31,6 +31,10 @@ pub fn open_shift(rider: TestClient, cash: Int) -> Reply {
   rider.post("/shift", "\{\"starting_cash\":{cash}}")
 }
 
+pub fn close_shift(rider: TestClient, counted: Int) -> Reply {
+  rider.post("/shift/close", json.object().put("counted_cash", counted).finish())
+}
+
 // A refusal's status and code, as in "409 shift_open".
 pub fn refusal(reply: Reply) -> Text { "{reply.status()} {reply.text_at("error")}" }
 

@@ -9,18 +9,28 @@ import ./job { Job }
 import ./order { Cause, Order, status_of }
 import ./pocket { Pocket, Rupiah }
 
+// `owed` is all that the rider had yet to be repaid, from this shift and earlier ones.
+pub data Closing { at: Moment, counted_cash: Rupiah, owed: Size }
+
 // A rider's working day, from declaring their cash to settling it.
 pub data Shift {
   rider_id: Text,
   opened_at: Moment,
   pocket: Pocket,
   last_turned_away: Moment? = none,  // when the rider last asked for work, if they got none
-}
+  closing: Closing? = none,
+} where closing is none or (pocket.in_goods == 0 and pocket.committed == 0)
 
-pub data ShiftIndexes { open_by_rider: store.Index<Text>, low_and_waiting: store.Index<Moment> }
+pub data ShiftIndexes {
+  open_by_rider: store.Index<Text>,
+  low_and_waiting: store.Index<Moment>,
+  closed_at: store.Index<Moment>,
+}
 
 pub ShiftIndexes is store.Indexes<Text, Shift> {
   fn add_keys(edit self, _id: Text, shift: Shift) {
+    if shift.closing is some(closing) { return @closed_at.add(closing.at) }
+
     @open_by_rider.add_unique(shift.rider_id)
     if shift.last_turned_away is some(at) and dispatch.is_low(shift.pocket.free_cash()) {
       @low_and_waiting.add(at)
@@ -145,6 +155,8 @@ pub fn State.owed_to(self, rider_id: Str) -> Size { @repayments.sum_by(it => it.
 
 // Saves a step of a job, along with the debt if the step abandoned a purchase.
 pub fn State.save(edit self, job: Job, now: Moment) {
+  require job.shift.closing is none  // A shift can't be closed while it holds a job.
+
   @orders.put(job.order_id, job.order)
   @shifts.put(job.shift_id, job.shift)
   if job.order.stage is :abandoned(_, amount, cause) {

@@ -222,3 +222,15 @@ test "a debt is received once, by its rider, after approval" {
   receive(edit before)
   expect broken_rule(before, "asep", state => receive(edit state, "s")).contains("received once")
 }
+
+test "a closed shift never changes" {
+  var before = on_shift()
+  closing = Closing { at: Moment.epoch(), counted_cash: 90, owed: 0 }
+  expect before.shifts.update("s", shift => shift.closing = closing)
+  rule = broken_rule(before, "asep", state => {
+    _ = state.shifts.update("s", shift => shift.closing =
+      each(none, some(Closing { ..closing, counted_cash: 100 })))
+  })
+
+  expect rule.contains("closed shift")
+}

@@ -1,0 +1,124 @@
+// Closing a shift, and the settlement that a cashier gets for it.
+import error
+import json { Json }
+import server/http { Request, Response }
+import server/verbs { Verbs }
+import ./access { Cashier, Member }
+import ./paging { Paging }
+import ./pocket { Rupiah }
+import ./state { Closing, database, Shift }
+
+pub fn add_routes(edit router: http.Router<Text>) {
+  router.write("POST /shift/close", close)
+  router.read("GET /settlements", list)
+  router.read("GET /settlements/:id", show)
+}
+
+// Its id is its shift's.
+data Settlement is Json {
+  id: Text,
+  rider_id: Text,
+  opened_at: Moment,
+  closed_at: Moment,
+  starting_cash: Int,
+  added: Int,
+  spent: Int,
+  fronted: Int,
+  bills_collected: Int,
+  lost: Int,
+  cash_fees: Int,
+  repaid: Int,
+  expected_cash: Int,
+  counted_cash: Int,
+  difference: Int,  // negative if the rider is short
+  prepaid_fees: Int,
+  owed_at_closing: Int,
+}
+
+// Returns none while the shift is open.
+fn settle(id: Str, shift: Shift) -> Settlement? {
+  claim (result is none) == (shift.closing is none)
+
+  // It adds up to the rupiah.
+  claim if result is some(lines) {
+    lines.expected_cash
+        == lines.starting_cash
+          + lines.added
+          - lines.spent
+          - lines.fronted
+          + lines.bills_collected
+          + lines.cash_fees
+          + lines.repaid
+      and lines.fronted == lines.bills_collected + lines.lost
+      and lines.counted_cash == lines.expected_cash + lines.difference
+  }
+
+  // Its lines are the recorded ones, and nothing is hidden in the difference.
+  claim if result is some(lines) {
+    lines.expected_cash == shift.pocket.cash
+      and lines.counted_cash == shift.closing?.counted_cash
+      and lines.fronted == shift.pocket.fronted
+      and lines.lost == shift.pocket.lost
+      and lines.cash_fees == shift.pocket.cash_fees
+      and lines.repaid == shift.pocket.repaid
+      and lines.prepaid_fees == shift.pocket.prepaid_fees
+  }
+
+  closing = try shift.closing
+  pocket = shift.pocket
+  Settlement {
+    id,
+    rider_id: shift.rider_id,
+    opened_at: shift.opened_at,
+    closed_at: closing.at,
+    starting_cash: pocket.starting_cash,
+    added: pocket.added,
+    spent: pocket.spent,
+    fronted: pocket.fronted,
+    bills_collected: pocket.bills_collected,
+    lost: pocket.lost,
+    cash_fees: pocket.cash_fees,
+    repaid: pocket.repaid,
+    expected_cash: pocket.cash,
+    counted_cash: closing.counted_cash,
+    difference: closing.counted_cash - pocket.cash,
+    prepaid_fees: pocket.prepaid_fees,
+    owed_at_closing: closing.owed,
+  }
+}
+
+data Count is Json { counted_cash: Rupiah }
+
+fn close(caller: Member, request: Request, count: Count) -> Response {
+  database.write(request, caller, (state, tx) => {
+    var (id, shift) = access.own_shift(state, tx.user_id)
+    if not state.held_by(id).is_empty() {
+      fail error.conflict("Finish or give back your jobs first.", code: "jobs_open")
+    }
+
+    shift.closing = Closing {
+      at: tx.now,
+      counted_cash: count.counted_cash,
+      owed: state.owed_to(tx.user_id),
+    }
+
+    state.shifts.put(id, shift)
+    http.json_of(200, settle(id, shift) else panic("the shift has just been closed"))
+  })
+}
+
+data SettlementList { settlements: List<Settlement>, next: Text? }
+SettlementList is Json { writes_null = true }
+
+// The last to be closed comes first.
+fn list(_: Cashier, request: Request, wanted: Paging) -> SettlementList {
+  database.read(request, state => {
+    rows = state.shifts.all_by(it => it.closed_at).reversed()
+    page = rows.page(wanted.from, wanted.limit, (id, shift) => settle(id, shift))
+    SettlementList { settlements: page.items, next: page.next }
+  })
+}
+
+fn show(caller: Member, request: Request, id: Str) -> Settlement {
+  database.read(request, state => error.found(settle(id, access.shift(state, caller, id))))
+}
