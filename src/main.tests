@@ -46,7 +46,8 @@ fn set_up_rider(name: Str) -> Customer {
     people: [rider],
     staff: [admin],
     staff_only: [
-      "/members/*", "/orders/*", "/settlements", "/repayments", "/repayments/:id/approve",
+      "/members/*", "/orders/*", "/shifts", "/settlements", "/repayments",
+      "/repayments/:id/approve",
     ],
     leavers: [(spare, spare.new_request("POST", "/logout", ""))],
   }

@@ -21,6 +21,7 @@ pub fn add_routes(edit router: http.Router<Text>) {
 data RepaymentView is Json {
   id: Text,
   rider_id: Text,
+  rider_name: Text,
   amount: Int,
   cause: Cause,
   owed_since: Moment,
@@ -31,10 +32,11 @@ data RepaymentView is Json {
 }
 
 fn view(id: Str, repayment: Repayment) -> RepaymentView {
-  Repayment { rider_id, amount, cause, owed_since, approval, receipt } = repayment
+  Repayment { rider_id, rider_name, amount, cause, owed_since, approval, receipt } = repayment
   RepaymentView {
     id,
     rider_id,
+    rider_name,
     amount,
     cause,
     owed_since,

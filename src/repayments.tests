@@ -104,6 +104,7 @@ test "a repayment reaches the pocket once it's approved and the rider has it" {
     (citra, asep) = (hire("citra", "cashier"), on_shift("asep", 100_000))
     lunch = refused_purchase(citra, asep, 60_000)
     expect citra.get("/repayments").int_at("repayments.0.amount") == 60_000
+    expect citra.get("/repayments").text_at("repayments.0.rider_name") == "asep"
     expect refusal(repay(asep, lunch, "receive")) == "409 wrong_status"
 
     expect repay(citra, lunch, "approve").text_at("status") == "approved"

@@ -18,6 +18,7 @@ pub fn add_routes(edit router: http.Router<Text>) {
 data Settlement is Json {
   id: Text,
   rider_id: Text,
+  rider_name: Text,
   opened_at: Moment,
   closed_at: Moment,
   starting_cash: Int,
@@ -69,6 +70,7 @@ fn settle(id: Str, shift: Shift) -> Settlement? {
   Settlement {
     id,
     rider_id: shift.rider_id,
+    rider_name: shift.rider_name,
     opened_at: shift.opened_at,
     closed_at: closing.at,
     starting_cash: pocket.starting_cash,

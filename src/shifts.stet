@@ -3,7 +3,7 @@ import error
 import json { Json }
 import server/http { Created, Reply, Request, Response }
 import server/verbs { Verbs }
-import ./access { Member, Rider }
+import ./access { Cashier, Member, Rider }
 import ./dispatch
 import ./orders { OrderView }
 import ./paging { Paging }
@@ -15,12 +15,14 @@ pub fn add_routes(edit router: http.Router<Text>) {
   router.read("GET /shift", show)
   router.write("POST /shift/add-cash", add_cash)
   router.write("POST /shift/spend-cash", spend_cash)
+  router.read("GET /shifts", list_open)
   router.read("GET /shifts/:id/cash-book", show_cash_book)
 }
 
 data ShiftView is Json {
   id: Text,
   rider_id: Text,
+  rider_name: Text,
   opened_at: Moment,
   cash: Int,
   committed: Int,
@@ -33,6 +35,7 @@ fn view(state: State, id: Str, shift: Shift) -> ShiftView {
   ShiftView {
     id,
     rider_id: shift.rider_id,
+    rider_name: shift.rider_name,
     opened_at: shift.opened_at,
     cash: shift.pocket.cash,
     committed: shift.pocket.committed,
@@ -51,7 +54,8 @@ fn open(rider: Rider, request: Request, opening: Opening) -> Response {
     }
 
     (id, cash) = (tx.new_id(), opening.starting_cash)
-    shift = Shift { rider_id: tx.user_id, opened_at: tx.now, pocket: Pocket(cash) }
+    rider_name = tx.members.get(tx.user_id)?.name else panic("accounts are never removed")
+    shift = Shift { rider_id: tx.user_id, rider_name, opened_at: tx.now, pocket: Pocket(cash) }
     state.shifts.insert(id, shift)
     state.record(edit tx, id, :starting_cash, cash)
     Created(view(state, id, shift)).respond()
@@ -62,6 +66,18 @@ fn show(caller: Member, request: Request) -> ShiftView {
   database.read(request, state => {
     (id, shift) = access.own_shift(state, caller.id)
     view(state, id, shift)
+  })
+}
+
+data ShiftList { shifts: List<ShiftView>, next: Text? }
+ShiftList is Json { writes_null = true }
+
+// The riders who have yet to settle.
+fn list_open(_: Cashier, request: Request, wanted: Paging) -> ShiftList {
+  database.read(request, state => {
+    rows = state.shifts.all_by(it => it.open_by_rider)
+    page = rows.page(wanted.from, wanted.limit, (id, shift) => view(state, id, shift))
+    ShiftList { shifts: page.items, next: page.next }
   })
 }
 

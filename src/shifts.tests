@@ -1,5 +1,5 @@
 import server/scenarios { kill, start }
-import ./scenes { cash_book, hire, open_shift, refusal, with_server }
+import ./scenes { cash_book, close_shift, hire, on_shift, open_shift, refusal, with_server }
 
 with scenarios
 
@@ -44,5 +44,17 @@ test "a cash book is for its rider and the cashiers" {
     expect hire("budi", "rider").get("/shifts/{id}/cash-book").status() == 404
     expect hire("dewi", "clerk").get("/shifts/{id}/cash-book").status() == 404
     expect hire("citra", "cashier").get("/shifts/{id}/cash-book").status() == 200
+  })
+}
+
+test "a cashier sees by name who has settled, and who is still out" {
+  with_server(() => {
+    (citra, asep, _) = (hire("citra", "cashier"), on_shift("asep", 1_000), on_shift("budi", 2_000))
+    _ = close_shift(asep, 1_000)
+    out = citra.get("/shifts")
+    expect out.int_at("shifts.size") == 1 and out.text_at("shifts.0.rider_name") == "budi"
+    expect out.int_at("shifts.0.cash") == 2_000 and out.json_at("shifts.0.is_low") == "true"
+    expect citra.get("/settlements").text_at("settlements.0.rider_name") == "asep"
+    expect hire("dewi", "clerk").get("/shifts").status() == 403
   })
 }

@@ -15,6 +15,7 @@ pub data Closing { at: Moment, counted_cash: Rupiah, owed: Size }
 // A rider's working day, from declaring their cash to settling it.
 pub data Shift {
   rider_id: Text,
+  rider_name: Text,
   opened_at: Moment,
   pocket: Pocket,
   last_turned_away: Moment? = none,  // when the rider last asked for work, if they got none
@@ -86,6 +87,7 @@ pub data Receipt { at: Moment, shift_id: Text? = none }
 // What a rider is owed for an abandoned purchase.
 pub data Repayment {
   rider_id: Text,
+  rider_name: Text,
   amount: Rupiah,
   cause: Cause,
   owed_since: Moment,
@@ -162,6 +164,7 @@ pub fn State.save(edit self, job: Job, now: Moment) {
   if job.order.stage is :abandoned(_, amount, cause) {
     @repayments.insert(job.order_id, Repayment {
       rider_id: job.shift.rider_id,
+      rider_name: job.shift.rider_name,
       amount,
       cause,
       owed_since: now,

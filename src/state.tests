@@ -15,6 +15,7 @@ fn broken_rule(before: State, user_id: Str, make_edit: fn(edit State)) -> Text {
 fn start_shift(edit state: State) {
   state.shifts.insert("s", Shift {
     rider_id: "asep",
+    rider_name: "Asep",
     opened_at: Moment.epoch(),
     pocket: Pocket(100),
   })
@@ -140,7 +141,7 @@ fn after_buying() -> State {
 }
 
 fn debt(rider_id: Str, amount: Rupiah) -> Repayment {
-  Repayment { rider_id, amount, cause: :canceled, owed_since: Moment.epoch() }
+  Repayment { rider_id, rider_name: rider_id, amount, cause: :canceled, owed_since: Moment.epoch() }
 }
 
 fn abandon(edit state: State, owed: Repayment?) {
