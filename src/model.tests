@@ -1,0 +1,261 @@
+// Runs generated days on the server and on a plain model of README.md's rules, and compares them
+// after every step. The model calls none of the server's code.
+import server/scenarios { Reply, TestClient, kill, start, wait }
+import ./scenes {
+  close_shift, fare, hire, offered, on_shift, open_shift, parcel, pay_shop, purchase, step,
+  with_server,
+}
+
+with scenarios
+
+type Who = asep | budi
+type Kind = cash_fare | prepaid_fare | parcel | small_purchase | large_purchase
+type Pick = Int where 0 <= it <= 2
+
+// `work` takes a rider one step further, so that days get past their first offer.
+type Action =
+  | place(Kind)
+  | ask(Who)
+  | work(Who, Pick)
+  | give_back(Who, Pick)
+  | refuse(Who, Pick)
+  | cancel(Pick)
+  | repay(Who)
+  | buy_fuel(Who)
+  | settle(Who)
+  | minute_passes
+  | crash
+
+data Order {
+  id: Text,
+  kind: Kind,
+  budget: Int,
+  minute: Int,
+  status: Text = "waiting",
+  rider: Who? = none,
+  paid: Int = 0,
+  passes: List<(Who, Int)> = [],
+}
+
+data Rider { client: TestClient, cash: Int, lost: Int = 0, is_waiting: Bool = false }
+
+data Day { office: TestClient, riders: List<Rider>, orders: List<Order> = [], minute: Int = 0 }
+
+const fee = 12_345
+
+// The positions of the rider's orders that have one of these statuses.
+fn Day.with_status(self, who: Who, statuses: [Str]) -> List<Int> {
+  List
+    .filled_by(@orders.size, at => at)
+    .filter(at => @orders[at].rider == who and statuses.has(@orders[at].status))
+}
+
+fn Day.jobs(self, who: Who) -> List<Int> {
+  @with_status(who, ["offered", "accepted", "recalled", "bought"])
+}
+
+fn Day.free_cash(self, who: Who) -> Int {
+  unbought = @with_status(who, ["offered", "accepted", "recalled"])
+  @riders[Int(who)].cash - unbought.sum(at => @orders[at].budget)
+}
+
+fn Day.owed(self, who: Who) -> Int { @with_status(who, ["abandoned"]).sum(at => @orders[at].paid) }
+
+fn Day.next_offer(self, who: Who) -> Int? {
+  open = List.filled_by(@orders.size, at => at).filter(at => {
+    order = @orders[at]
+    order.status == "waiting"
+      and order.budget <= @free_cash(who)
+      and not order.passes.any(((by, minute)) => by == who and @minute - minute < 10)
+  })
+
+  if @free_cash(who) < 50_000 {
+    return open.first_where(at => @orders[at].kind == :cash_fare) else open.first()
+  }
+
+  in_turn = open.filter(at => @orders[at].kind != :cash_fare or @minute - @orders[at].minute >= 2)
+  is_wanted = Who.all.any(other => @riders[Int(other)].is_waiting and @free_cash(other) < 50_000)
+  if is_wanted { in_turn.first() } else { in_turn.first() else open.first() }
+}
+
+fn Day.place(edit self, kind: Kind) {
+  (id, budget) = match kind {
+    :cash_fare => (fare(@office, fee), 0)
+    :prepaid_fare => (fare(@office, fee, "prepaid"), 0)
+    :parcel => (parcel(@office, fee), 0)
+    :small_purchase => (purchase(@office, 20_000, fee), 20_000)
+    :large_purchase => (purchase(@office, 60_000, fee), 60_000)
+  }
+
+  @orders.push(Order { id, kind, budget, minute: @minute })
+}
+
+fn Day.ask(edit self, who: Who) {
+  pending = @with_status(who, ["offered"]).first()
+  if pending is none and @jobs(who).size == 10 { return }
+  chosen = pending else @next_offer(who)
+  @riders[Int(who)].is_waiting = chosen is none
+  expect offered(@riders[Int(who)].client) == (chosen.map(at => copy @orders[at].id) else "nothing")
+  if chosen is some(at) {
+    @orders[at].status = "offered"
+    @orders[at].rider = who
+  }
+}
+
+// Moves an order to `status`, which the server has to agree with. "" means that it has to refuse.
+fn Day.move(edit self, at: Int, reply: Reply, status: Str) {
+  if status == "" {
+    expect reply.status() == 409
+    return
+  }
+
+  expect reply.text_at("status") == status
+  edit order = @orders[at]
+  order.status = status
+  who = order.rider else return
+  if status == "abandoned" { @riders[Int(who)].lost += order.paid }
+  if status == "waiting" { order.passes.push((who, @minute)) }
+}
+
+fn Day.work(edit self, who: Who, pick: Pick) {
+  at = choose(@jobs(who), pick) else return @ask(who)
+  (order, client) = (copy @orders[at], copy @riders[Int(who)].client)
+  if order.status == "offered" {
+    return @move(at, step(client, order.id, "accept"), "accepted")
+  }
+
+  if order.budget > 0 and order.status != "bought" {
+    paid = order.budget - pick
+    @orders[at].paid = paid
+    @riders[Int(who)].cash -= paid
+    next = if order.status == "recalled" { "abandoned" } else { "bought" }
+    return @move(at, pay_shop(client, order.id, paid), next)
+  }
+
+  if order.kind != :prepaid_fare { @riders[Int(who)].cash += order.paid + fee }
+  @move(at, step(client, order.id, "deliver"), "delivered")
+}
+
+fn choose(positions: [Int], pick: Pick) -> Int? {
+  if positions.is_empty() { none } else { positions[pick % positions.size] }
+}
+
+fn Day.give_back(edit self, who: Who, pick: Pick) {
+  at = choose(@jobs(who), pick) else return
+  @move(at, step(@riders[Int(who)].client, @orders[at].id, "give-back"), match @orders[at].status {
+    "offered" | "accepted" => "waiting"
+    "recalled" => "canceled"
+    else => ""
+  })
+}
+
+fn Day.refuse(edit self, who: Who, pick: Pick) {
+  at = choose(@jobs(who), pick) else return
+  @move(at, step(@riders[Int(who)].client, @orders[at].id, "refuse"), match @orders[at].status {
+    "bought" => "abandoned"
+    "accepted" if @orders[at].budget == 0 => "refused"
+    else => ""
+  })
+}
+
+fn Day.cancel(edit self, pick: Pick) {
+  at = choose(@jobs(:asep) + @jobs(:budi) + List.filled_by(@orders.size, at => at), pick)
+    else return
+  @move(at, @office.post("/orders/{@orders[at].id}/cancel", ""), match @orders[at].status {
+    "bought" => "abandoned"
+    "accepted" if @orders[at].budget > 0 => "recalled"
+    "waiting" | "offered" | "accepted" => "canceled"
+    else => ""
+  })
+}
+
+fn Day.repay(edit self, who: Who) {
+  at = @with_status(who, ["abandoned"]).first() else return
+  edit order = @orders[at]
+  edit rider = @riders[Int(who)]
+  expect @office.post("/repayments/{order.id}/approve", "").int_at("amount") == order.paid
+  expect rider.client.post("/repayments/{order.id}/receive", "").status() == 200
+  order.status = "repaid"
+  rider.cash += order.paid
+}
+
+fn Day.buy_fuel(edit self, who: Who) {
+  reply = @riders[Int(who)].client.post("/shift/spend-cash", `{"amount":10000}`)
+  expect reply.status() == if @free_cash(who) >= 10_000 { 200 } else { 409 }
+  if reply.status() == 200 { @riders[Int(who)].cash -= 10_000 }
+}
+
+// The rider counts 500 too little, and starts another shift with what they counted.
+fn Day.settle(edit self, who: Who) {
+  rider = copy @riders[Int(who)]
+  counted = max(rider.cash - 500, 0)
+  reply = close_shift(rider.client, counted)
+  if not @jobs(who).is_empty() {
+    expect reply.status() == 409
+    return
+  }
+
+  expect reply.int_at("difference") == counted - rider.cash and reply.int_at("lost") == rider.lost
+  expect reply.int_at("owed_at_closing") == @owed(who)
+  expect open_shift(rider.client, counted).status() == 201
+  @riders[Int(who)] = Rider { client: rider.client, cash: counted }
+}
+
+// A little over a minute, so that no request falls right on a deadline.
+fn Day.let_minute_pass(edit self) {
+  wait(63s)
+  @minute += 1
+  for who in Who.all {
+    @riders[Int(who)].is_waiting = false
+    for at in @with_status(who, ["offered"]) {
+      @orders[at].status = "waiting"
+      @orders[at].passes.push((who, @minute))
+    }
+  }
+}
+
+fn Day.take_action(edit self, action: Action) {
+  match action {
+    :place(kind) => @place(kind)
+    :ask(who) => @ask(who)
+    :work(who, pick) => @work(who, pick)
+    :give_back(who, pick) => @give_back(who, pick)
+    :refuse(who, pick) => @refuse(who, pick)
+    :cancel(pick) => @cancel(pick)
+    :repay(who) => @repay(who)
+    :buy_fuel(who) => @buy_fuel(who)
+    :settle(who) => @settle(who)
+    :minute_passes => @let_minute_pass()
+    :crash => {
+      kill()
+      start([])
+    }
+  }
+
+  for who in Who.all {
+    rider = @riders[Int(who)]
+    shift = rider.client.get("/shift")
+    expect shift.int_at("cash") == rider.cash and shift.int_at("free_cash") == @free_cash(who)
+    expect shift.int_at("jobs.size") == @jobs(who).size
+    expect rider.client.get("/me/repayments").int_at("owed") == @owed(who)
+  }
+}
+
+// Each round has a rider work as well, since most of a real day is that.
+data Round { action: Action, worker: Who, pick: Pick }
+
+test "the server agrees with a plain model" (queue: [Kind; 4], rounds: [Round; 20]) {
+  set_time_limit(5m)
+  with_server(() => {
+    riders = [("asep", 80_000), ("budi", 30_000)].map(((name, cash)) => {
+      Rider { client: on_shift(name, cash), cash }
+    })
+
+    var day = Day { office: hire("citra", "cashier"), riders }
+    for kind in queue { day.place(kind) }
+    for round in rounds {
+      day.take_action(round.action)
+      day.take_action(:work(round.worker, round.pick))
+    }
+  })
+}
