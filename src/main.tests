@@ -1,11 +1,12 @@
-// Tests of the whole server, which find each route by themselves.
+// Tests of the whole server. The first two find each route by themselves.
 import json
+import tasks
 import server/access_test { Customer }
 import server/request_search
-import server/scenarios
+import server/scenarios { Reply, power_loss, start }
 import ./scenes {
-  close_shift, hire, new_session, offered, open_shift, parcel, pay_shop, purchase, refused_purchase,
-  step, take_job, with_server,
+  cash_book, on_shift, close_shift, hire, new_session, offered, open_shift, parcel, pay_shop,
+  purchase, refused_purchase, step, take_job, with_server,
 }
 
 with scenarios
@@ -61,4 +62,31 @@ test "each route keeps riders apart" {
 test "no sequence of requests breaks a rule" (seed: request_search.Seed) {
   set_time_limit(5m)
   request_search.run(with_server, seed, set_up_rider)
+}
+
+// This runs many times, with a crash, a power loss or a bad disk at each write in turn.
+test "whatever fails, a cancellation leaves its debt, and a retry moves no money twice" {
+  set_time_limit(5m)
+  with_server(() => {
+    (dewi, asep) = (hire("dewi", "clerk"), on_shift("asep", 100_000))
+    lunch = purchase(dewi, 70_000)
+    take_job(asep, lunch)
+    _ = pay_shop(asep, lunch, 65_000)
+    calls = [
+      (dewi.with_header("idempotency-key", "a"), "/orders/{lunch}/cancel", ""),
+      (asep.with_header("idempotency-key", "b"), "/shift/spend-cash", `{"amount":10000}`),
+    ]
+
+    replies = simulate(() => tasks.map_index(2, i => calls[i].0.post(calls[i].1, calls[i].2)))
+    is_abandoned = dewi.get("/orders/{lunch}").text_at("status") == "abandoned"
+    expect asep.get("/me/repayments").int_at("owed") == if is_abandoned { 65_000 } else { 0 }
+    if replies[0].end is :status(200) { expect is_abandoned }
+    if replies[1].end is :status(200) { expect asep.get("/shift").int_at("cash") == 25_000 }
+
+    for (client, path, body) in calls { expect client.post(path, body).status() == 200 }
+    power_loss()
+    start([])
+    settlement = close_shift(asep, 25_000)
+    expect settlement.int_at("difference") == 0 and settlement.int_at("owed_at_closing") == 65_000
+  })
 }
