@@ -61,20 +61,19 @@ fn find_work(edit state: State, rider_id: Str, now: Moment) -> OrderView? {
   orders.view(job.order_id, job.order)
 }
 
+// Other writers wait for this, so it reads each order in place, and doesn't copy its texts.
 fn candidates(state: State, rider_id: Str, now: Moment) -> List<Candidate> {
-  var found = List<Candidate>()
-  for row in state.orders.all_with_key(it => it.status, Status.waiting.name) {
-    order = row.value()
-    if order.is_passed_by(rider_id, now) { continue }
-    found.push(Candidate {
-      id: row.key(),
-      to_front: order.errand.to_front(),
-      is_cash_fare: order.errand is :fare(:cash),
-      placed_at: order.placed_at,
-    })
-  }
-
-  found
+  state.orders
+    .all_with_key(it => it.status, Status.waiting.name)
+    .filter_map(row => row.read(order => {
+      if order.is_passed_by(rider_id, now) { return none }
+      some(Candidate {
+        id: row.key(),
+        to_front: order.errand.to_front(),
+        is_cash_fare: order.errand is :fare(:cash),
+        placed_at: order.placed_at,
+      })
+    }))
 }
 
 fn describe_ask(state: State, shift: Shift, now: Moment) -> Ask {
