@@ -10,6 +10,12 @@
   and they keep every fee. A settlement shows the fees that customers paid to the office instead,
   but paying those out is left to the office.
 - **How little is "running low"?** Less than Rp 50,000 that isn't committed.
+- **May a cashier turn a repayment down?** No, since the rider is always owed the full amount. They
+  can leave it pending. Its `cause` is `reported_after_cancel` if the rider gave the bill only after
+  the cancellation, which is the case to ask for a receipt.
+- **Who corrects a mistyped bill, or settles for a rider who has vanished?** Nobody, for now. Either
+  would let someone else change a rider's money. The shift stays on the cashier's list of open ones,
+  and a clerk can cancel its orders and enter them again.
 
 ## Rules that must always hold
 1. I'm never offered a purchase that's larger than my recorded cash, minus what I've already
@@ -21,3 +27,23 @@
 5. A job that I've taken isn't given to another rider while I have it.
 6. My recorded cash only changes when I say that money has changed hands.
 7. Other riders can't see my cash or my jobs.
+
+## Other rules
+- A rider has one open shift at a time. It runs until they close it, even past midnight, and can't be
+  closed while they have an offer or a job.
+- A rider has one offer at a time, and asking again repeats it. Its budget is committed from then on.
+- A rider holds at most 10 jobs, of any kinds.
+- An order that's given back, or whose offer lapses, keeps its place in the queue. That rider isn't
+  offered it again for ten minutes.
+- A rider can't record spending cash that's committed. They give the purchase back first.
+- A purchase is always paid for in cash at the door, and in full. Anything less is a refusal.
+- A repayment that's received during a shift adds to that shift's cash, whichever shift lost it. One
+  that's received between shifts adds to none. So a rider should confirm it as it's handed over.
+- A shift closes whatever the rider counts. The settlement shows the difference, and nobody is charged
+  for it.
+- Someone whose role is taken away can't open a shift, ask or accept. They can still finish their
+  jobs, settle and be repaid.
+- An admin can't change another admin's role, or their own. Accounts and records are never deleted.
+- At most 10,000 orders wait before a new one is refused. A rider can't add lines of their own to a
+  cash book that has 10,000.
+- An address has up to 300 characters, an order's details 1,000, and a rider's note 200.

@@ -1,8 +1,116 @@
 # Errands and Pocket Cash
 
 An HTTP service that dispatches motorcycle errands, and follows the cash in each rider's pocket.
+Riders declare their starting cash and ask for work. A purchase only goes to a rider who can front
+it, and cash fares go to those who are running low. A cashier gets each closing settlement, and
+approves repayments for purchases that were abandoned.
+
+## Running it
 
     stet build
-    tmp/main
+    ADMIN_NAME=admin ADMIN_PASSWORD='a long password' tmp/main
 
-It listens on http://127.0.0.1:8080, and saves its data in data/.
+It listens on 127.0.0.1:8080 and saves its data in data/. `HOST`, `PORT` and `DATA` change those,
+and `HOSTS` lists the names that it answers to. It keeps all of its history in memory too.
+
+In another shell, with curl and jq, this follows a lunch that's refused at the door:
+
+```sh
+url=127.0.0.1:8080
+post() { curl -s "$url$2" -H "Authorization: Bearer $1" --json "${3:-"{}"}" "${@:4}"; }
+
+admin=$(curl -s $url/login --json '{"name":"admin","password":"a long password"}' | jq -r .token)
+joined=$(curl -s $url/join --json '{"name":"asep","password":"jalan braga 99"}')
+asep=$(jq -r .token <<<"$joined")
+post $admin /members/$(jq -r .id <<<"$joined")/role '{"role":"rider"}' -X PUT
+
+post $asep /shift '{"starting_cash":100000}'
+post $admin /orders '{"kind":"purchase","budget":70000,"fee":9000,
+  "pickup":"Batagor, Jl. Veteran 25","dropoff":"Jl. Dago 120","details":"2 portions"}'
+job=$(post $asep /shift/ask | jq -r .offer.id)
+post $asep /jobs/$job/accept
+post $asep /jobs/$job/buy '{"paid":62500}'
+post $asep /jobs/$job/refuse
+post $asep /shift/close '{"counted_cash":37500}'  # difference 0, owed_at_closing 62500
+post $admin /repayments/$job/approve
+post $asep /repayments/$job/receive
+```
+
+## Routes
+
+Anyone may join, as a `newcomer`. The admin then makes them a `rider`, a `clerk`, a `cashier` or an
+`admin`, each of which includes the ones before it. Amounts are whole rupiah, up to a billion. A list
+takes `limit`, and `from`, which is the `next` of the page before. To make a write safe to retry,
+send an `Idempotency-Key` header. An error has an `error` code and a `message`.
+
+| Who | Route | What it does |
+|-|-|-|
+| anyone | `POST /join`, `/login` | Takes `name` and `password`, and returns a bearer `token` |
+| member | `GET /me`, `POST /logout` | Shows who is signed in, or ends the session |
+| | `POST /password` | Takes `old_password` and `new_password`, and returns a new `token` |
+| rider | `POST /shift` | Opens a shift with `starting_cash` |
+| | `GET /shift` | Shows `cash`, `committed`, `free_cash` and the `jobs` in hand |
+| | `POST /shift/add-cash`, `/shift/spend-cash` | Records an `amount` of their own money, as for fuel, with an optional `note` |
+| | `POST /shift/ask` | Returns an `offer`, or null. Ask again within a minute to count as waiting |
+| | `POST /jobs/:id/accept` | Takes the offer. It lapses after a minute |
+| | `POST /jobs/:id/give-back` | Declines an offer, or returns a job for which nothing was bought |
+| | `POST /jobs/:id/buy` | Records what was `paid` at the shop |
+| | `POST /jobs/:id/deliver` | Ends the job, with its `to_collect` paid at the door |
+| | `POST /jobs/:id/refuse` | Ends a job that the customer refused |
+| | `POST /shift/close` | Takes `counted_cash`, and returns the settlement |
+| | `GET /me/repayments` | Lists their repayments, and the total that's `owed` |
+| | `POST /repayments/:id/receive` | Confirms that they have the money for an approved one |
+| its rider, cashier | `GET /settlements/:id` | Shows a closed shift's settlement |
+| | `GET /shifts/:id/cash-book` | Lists each movement of a shift's cash |
+| clerk | `POST /orders` | Takes `kind` (`fare`, `parcel` or `purchase`), `fee`, `pickup`, `dropoff` and optional `details`. A purchase needs a `budget`. The others may have `"payment":"prepaid"` |
+| | `GET /orders?status=waiting`, `/orders/:id` | Lists or shows orders |
+| | `POST /orders/:id/cancel` | Cancels one |
+| cashier | `GET /shifts`, `/settlements` | Lists the open shifts, or the settlements from the latest back |
+| | `GET /repayments?status=pending` | Lists those that are `pending`, `approved` or `received` |
+| | `POST /repayments/:id/approve` | Approves one, in full. Its id is its order's |
+| admin | `GET /members`, `PUT /members/:id/role` | Lists members, or gives one a `role` |
+
+**An order** is `waiting`, `offered`, `accepted`, `bought` if it's a purchase, and then `delivered`.
+A purchase that's canceled or refused once it's paid for is `abandoned`, and is owed to its rider.
+Other orders end as `canceled` or `refused`. A purchase that's canceled while its rider may be at the
+till is `recalled`: they either give it back, or report what they had paid and are owed that.
+
+**Who gets what.** A rider is offered the oldest order that they can front, apart from cash fares. A
+rider with less than Rp 50,000 free gets those first. For a cash fare's first two minutes, other
+riders only get it if there's nothing else for them, and nobody who is low is waiting for work.
+
+**A settlement** adds up like this. `prepaid_fees` and `owed_at_closing` are what the office still
+has of the rider's.
+
+    expected_cash = starting_cash + added - spent - fronted + bills_collected + cash_fees + repaid
+    fronted       = bills_collected + lost
+    difference    = counted_cash - expected_cash
+
+## What's proved, and what isn't
+
+These are proved for every route, and tested again before each change is saved (src/rules.stet):
+- No offer is for a purchase larger than the rider's recorded cash minus what they've committed, which
+  is the sum of the budgets that they have yet to spend.
+- A shift's cash is the sum of its cash book, and only its rider's requests change it. What it
+  fronted, collected, lost, earned and was repaid are the sums of its orders and repayments. A closed
+  shift never changes.
+- A purchase that has been paid for can only end as delivered or abandoned. If it's abandoned, its
+  rider has a repayment for all that they paid, which is never reduced or removed.
+- A repayment is approved at most once, by a cashier who isn't its rider. It's received at most once,
+  by its rider, after that.
+- A job never passes straight from one rider to another, and only its rider can put an accepted one
+  back in the queue.
+
+These are proved of single functions:
+- A settlement meets the three sums above. The second rests on no purchase being under way when the
+  shift closes, which is checked on every call.
+- Canceling or refusing a bought purchase abandons it, and so does reporting a bill within the budget
+  of a recalled one.
+- Among the orders found for a rider, one who is low gets the oldest cash fare, another doesn't get
+  a new cash fare while someone low is waiting, and nobody is otherwise sent away from work that they
+  can front.
+
+The rest is only tested, in part against a plain model and with simulated crashes and disk faults.
+That includes finding those orders and the waiting riders, the order of other offers, the lapse of an
+offer, the total that's shown as owed, who may see what, and that a request's amounts are the ones
+that get saved. The service has only the rider's word for what's in their pocket and what they paid.
