@@ -26,11 +26,18 @@ pub fn add_routes(edit router: http.Router<Text>) {
 
 // server/members limits the rate of these two itself.
 fn join(_: Anyone<NoLimit>, request: Request) -> Response {
-  members.sign_up_by_name(request, database)
+  members.sign_up_and_log_in(request, members.login_in(request, "name"), database, (_, member) => {
+    http.json_of(201, view(member.to_member()))
+  })
 }
 
 fn log_in(_: Anyone<NoLimit>, request: Request) -> Response {
-  members.log_in_by_name(request, database)
+  members.log_in(
+    request,
+    members.login_in(request, "name"),
+    database,
+    (_, member) => http.json_of(200, view(member)),
+  )
 }
 
 fn log_out(caller: Member, request: Request) -> Response {
@@ -55,7 +62,7 @@ fn change_password(caller: Member, request: Request, change: PasswordChange) -> 
     change.old_password,
     change.new_password,
     database,
-    (_, member) => { member.to_response() },
+    (_, member) => { http.json_of(200, view(member)) },
   )
 }
 

@@ -1,4 +1,4 @@
-import server/scenarios
+import server/scenarios { anonymous }
 import ./scenes { hire, sign_up, new_session, open_shift, appoint, with_server }
 
 with scenarios
@@ -34,5 +34,14 @@ test "a new password ends the session on a lost phone" {
     change = `{"old_password":"asep password","new_password":"another password"}`
     expect new_session("asep").post("/password", change).status() == 200
     expect lost_phone.get("/me").status() == 401
+  })
+}
+
+test "joining and logging in name the role" {
+  with_server(() => {
+    login = `{"name":"asep","password":"asep password"}`
+    for path in ["/join", "/login"] {
+      expect anonymous().post(path, login).text_at("role") == "newcomer"
+    }
   })
 }
