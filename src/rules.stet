@@ -57,6 +57,12 @@ pub State is saved_state.Stored {
     stays_with_rider = orders.all_changes(before.orders, (_, was, now) => {
       earlier = was else return true
       order = now else return false
+
+      // An offer can lapse, so turning a job back into one would be a way to take it away.
+      if order.stage is :offered(..) and earlier.stage is not :waiting | :offered(..) {
+        return false
+      }
+
       if earlier.stage.shift_id() is none or shift_of(order) == shift_of(earlier) { return true }
       is_free_to_go = earlier.stage is :offered(..) or rider_of(before, earlier) == tx.user_id
       match order.stage {

@@ -122,6 +122,18 @@ test "a shift's totals are the sums of its orders" {
   expect rule.contains("sums of its orders")
 }
 
+test "an accepted job doesn't become an offer again" {
+  var before = on_shift()
+  before.orders.put("o", purchase(10, :accepted("s")))
+  edit_pocket(edit before, pocket => pocket.commit(10))
+  rule = broken_rule(
+    before,
+    "dewi",
+    state => state.orders.put("o", purchase(10, :offered("s", Moment.epoch()))),
+  )
+  expect rule.contains("stays with its rider")
+}
+
 test "only its rider can say that an accepted purchase wasn't bought" {
   rule = broken_rule(with_purchase(each(:accepted("s"), :recalled("s"))), "dewi", state => {
     state.orders.put("o", purchase(60, :canceled))
