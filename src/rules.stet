@@ -161,7 +161,44 @@ pub State is saved_state.Stored {
     )
     kept_repaid_adds_up = tx.keeps_rule("a shift is repaid the sum of its receipts", repaid_adds_up)
     proved require kept_repaid_adds_up
+
+    steps_in_turn = orders.all_changes(before.orders, (_, was, now) => {
+      order = now else return false
+      earlier = was else return order.stage is :waiting
+      if order.stage == earlier.stage { return true }
+      match who_may_move(earlier.errand, earlier.stage, order.stage) {
+        :anyone => true
+        :its_rider => rider_of(before, earlier) == tx.user_id
+        :nobody => false
+      }
+    })
+
+    kept_steps_in_turn = tx.keeps_rule(
+      "an order takes its steps in turn, and nobody takes a rider's step for them",
+      steps_in_turn,
+    )
+    proved require kept_steps_in_turn
   }
+}
+
+// Whose request may move an order on. `anyone` leaves that to the route, or to the clock.
+type Mover = anyone | its_rider | nobody
+
+// A step that isn't listed is refused, since it could keep a rider at the till from reporting the
+// bill.
+table who_may_move(errand: Errand, was: Stage, now: Stage) -> Mover {
+  _                      | :waiting     | :offered(..) or :canceled          => :anyone
+  _                      | :offered(..) | :waiting or :canceled              => :anyone
+  _                      | :offered(..) | :accepted(_)                       => :its_rider
+  _                      | :accepted(_) | :waiting                           => :its_rider
+  :fare(_) or :parcel(_) | :accepted(_) | :delivered(_, none) or :refused(_) => :its_rider
+  :fare(_) or :parcel(_) | :accepted(_) | :canceled                          => :anyone
+  :purchase(_)           | :accepted(_) | :bought(..)                        => :its_rider
+  :purchase(_)           | :accepted(_) | :recalled(_)                       => :anyone
+  _                      | :recalled(_) | :abandoned(..) or :canceled        => :its_rider
+  _                      | :bought(..)  | :abandoned(_, _, :canceled)        => :anyone
+  _                      | :bought(..)  | :abandoned(..) or :delivered(..)   => :its_rider
+  _                      | _            | _                                  => :nobody
 }
 
 // Whether a total in each shift's pocket has moved by as much as its orders' parts of that total.

@@ -6,7 +6,7 @@ import server/store { InMemory, Table }
 import ./access { Role }
 import ./dispatch
 import ./job { Job }
-import ./order { Cause, Order, status_of }
+import ./order { Cause, Errand, Order, Stage, status_of }
 import ./pocket { Pocket, Rupiah }
 
 // `owed` is all that the rider had yet to be repaid, from this shift and earlier ones.

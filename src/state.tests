@@ -1,6 +1,6 @@
 // These tests break each rule in `State.rules` on purpose. The routes never do, so nothing else
 // would notice if a rule were weakened or removed.
-import ./order { Budget, Stage }
+import ./order { Budget }
 
 // Returns the name of the first rule that `user_id` would break by this edit, or "" for none.
 // Asep and Citra are cashiers, and the others are clerks.
@@ -80,8 +80,10 @@ test "a rider is only offered what they can front" {
 }
 
 test "committed cash is the sum of the budgets still to be spent" {
+  var before = on_shift()
+  before.orders.put("o", purchase(100, :waiting))
   for committed in [99, 100] {
-    rule = broken_rule(on_shift(), "asep", state => {
+    rule = broken_rule(before, "asep", state => {
       state.orders.put("o", purchase(100, :offered("s", Moment.epoch())))
       edit_pocket(edit state, pocket => pocket.commit(committed))
     })
@@ -246,4 +248,110 @@ test "a closed shift never changes" {
   })
 
   expect rule.contains("closed shift")
+}
+
+// ## An order's steps
+
+fn add_line(edit state: State, movement: Movement, amount: Int, take order_id: Text? = none) {
+  entry = Entry { shift_id: "s", at: Moment.epoch(), movement, amount, order_id }
+  state.entries.insert("line {state.entries.size()}", entry)
+}
+
+// Saves "o" at this stage, with the sums, lines and debt that go with that. So if a rule refuses
+// it, that's for the step itself.
+fn move_order(edit state: State, errand: Errand, stage: Stage) {
+  was: Stage = state.orders.get("o")?.stage else :waiting
+  if was is :offered(..) | :accepted(_) | :recalled(_) {
+    edit_pocket(edit state, pocket => pocket.release(errand.to_front()))
+  }
+
+  if was.paid() is none and stage.paid() is some(paid) {
+    edit_pocket(edit state, pocket => pocket.front(paid))
+    add_line(edit state, :fronted, -paid, "o")
+  }
+
+  state.orders.put("o", Order { ..purchase(60, stage), errand })
+  match stage {
+    :offered(..) | :accepted(_) | :recalled(_) =>
+      edit_pocket(edit state, pocket => pocket.commit(errand.to_front()))
+    :delivered(_, bill) => {
+      edit_pocket(edit state, pocket => pocket.collect_fee(5))
+      add_line(edit state, :fee_collected, 5, "o")
+      if bill is some(paid) {
+        edit_pocket(edit state, pocket => pocket.collect_bill(paid))
+        add_line(edit state, :bill_collected, paid, "o")
+      }
+    }
+    :abandoned(_, paid, cause) => {
+      edit_pocket(edit state, pocket => pocket.lose(paid))
+      state.repayments.put("o", Repayment { ..debt("asep", paid), cause })
+    }
+    :waiting | :bought(..) | :refused(_) | :canceled => {}
+  }
+}
+
+fn with_order(errand: Errand, stage: Stage) -> State {
+  var state = on_shift()
+  move_order(edit state, errand, stage)
+  state
+}
+
+const stages: List<Stage> = [
+  :waiting,
+  :offered("s", Moment.epoch()),
+  :accepted("s"),
+  :recalled("s"),
+  :bought("s", 30),
+  :delivered("s", none),
+  :delivered("s", 30),
+  :abandoned("s", 30, :canceled),
+  :refused("s"),
+  :canceled,
+]
+
+fn stage_named(name: Str) -> Stage {
+  stages.first_where(stage => status_of(stage).name == name) else panic("no such status")
+}
+
+// Every other status to which the rules let this user move an order. Its rider is Asep.
+fn next_steps(errand: Errand, status: Str, user_id: Str) -> Text {
+  was = stage_named(status)
+  before = with_order(errand, was)
+  stages
+    .filter(next => next != was)
+    .filter(
+      next => broken_rule(before, user_id, state => move_order(edit state, errand, next)) == ""
+    )
+    .map(next => status_of(next).name)
+    .join(" ")
+}
+
+test next_steps {
+  :purchase(60), "waiting", "asep"  => "offered canceled"
+  :purchase(60), "offered", "asep"  => "waiting accepted canceled"
+  :purchase(60), "offered", "dewi"  => "waiting canceled"
+  :purchase(60), "accepted", "asep" => "waiting recalled bought"
+  :purchase(60), "accepted", "dewi" => "recalled"
+  :purchase(60), "recalled", "asep" => "abandoned canceled"
+  :purchase(60), "recalled", "dewi" => ""
+  :purchase(60), "bought", "asep"   => "delivered abandoned"
+  :purchase(60), "bought", "dewi"   => "abandoned"
+  :fare(:cash), "accepted", "asep"  => "waiting delivered refused canceled"
+  :fare(:cash), "accepted", "dewi"  => "canceled"
+}
+
+test "a new order starts in the queue" {
+  for stage in stages {
+    rule = broken_rule(on_shift(), "asep", state => move_order(edit state, :purchase(60), stage))
+    expect if stage is :waiting { rule == "" } else { rule.contains("steps in turn") }
+  }
+}
+
+test "only its rider can say that a purchase was refused at the door" {
+  user = each("asep", "dewi")
+  rule = broken_rule(with_order(:purchase(60), :bought("s", 30)), user, state => {
+    move_order(edit state, :purchase(60), :abandoned("s", 30, :refused))
+  })
+
+  expect if user == "asep" { rule == "" } else { rule.contains("steps in turn") }
 }
