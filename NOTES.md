@@ -27,6 +27,7 @@
 5. A job that I've taken isn't given to another rider while I have it.
 6. My recorded cash only changes when I say that money has changed hands.
 7. Other riders can't see my cash or my jobs.
+8. A job's fee, budget and way of payment stay as they were when it was offered to me.
 
 ## Other rules
 - A rider has one open shift at a time. It runs until they close it, even past midnight, and can't be

@@ -178,6 +178,16 @@ pub State is saved_state.Stored {
       steps_in_turn,
     )
     proved require kept_steps_in_turn
+
+    // An errand holds the budget and the way of payment.
+    terms_are_fixed = orders.all_changes(before.orders, (_, was, now) => {
+      earlier = was else return true
+      earlier.stage is :waiting or (now?.fee == earlier.fee and now?.errand == earlier.errand)
+    })
+
+    kept_terms_are_fixed =
+      tx.keeps_rule("an order keeps the terms on which it was offered", terms_are_fixed)
+    proved require kept_terms_are_fixed
   }
 }
 

@@ -355,3 +355,31 @@ test "only its rider can say that a purchase was refused at the door" {
 
   expect if user == "asep" { rule == "" } else { rule.contains("steps in turn") }
 }
+
+test "an order keeps the terms on which it was offered" {
+  (errand, status, new_errand, new_fee): (Errand, Str, Errand, Rupiah) = each(
+    (:fare(:cash), "waiting", :fare(:prepaid), 4),
+    (:fare(:cash), "offered", :fare(:cash), 4),
+    (:fare(:cash), "accepted", :fare(:cash), 4),
+    (:fare(:cash), "accepted", :fare(:prepaid), 5),
+    (:fare(:cash), "accepted", :parcel(:cash), 5),
+    (:purchase(60), "accepted", :purchase(59), 5),
+    (:purchase(60), "recalled", :purchase(59), 5),
+  )
+  stage = stage_named(status)
+  rule = broken_rule(with_order(errand, stage), "dewi", state => {
+    state.orders.put("o", Order { ..purchase(60, stage), errand: new_errand, fee: new_fee })
+    edit_pocket(edit state, pocket => pocket.release(errand.to_front() - new_errand.to_front()))
+  })
+
+  expect if status == "waiting" { rule == "" } else { rule.contains("keeps the terms") }
+}
+
+test "a step doesn't change an order's fee either" {
+  rule = broken_rule(with_order(:purchase(60), :accepted("s")), "asep", state => {
+    move_order(edit state, :purchase(60), :bought("s", 30))
+    expect state.orders.update("o", order => order.fee = 6)
+  })
+
+  expect rule.contains("keeps the terms")
+}
