@@ -188,6 +188,24 @@ pub State is saved_state.Stored {
     kept_terms_are_fixed =
       tx.keeps_rule("an order keeps the terms on which it was offered", terms_are_fixed)
     proved require kept_terms_are_fixed
+
+    kinds_add_up = lines_follow(before, after, :starting_cash, pocket => pocket.starting_cash)
+      and lines_follow(before, after, :added, pocket => pocket.added)
+      and lines_follow(before, after, :spent, pocket => -pocket.spent)
+      and lines_follow(before, after, :fronted, pocket => -pocket.fronted)
+      and lines_follow(before, after, :bill_collected, pocket => pocket.bills_collected)
+      and lines_follow(before, after, :fee_collected, pocket => pocket.cash_fees)
+      and lines_follow(before, after, :repaid, pocket => pocket.repaid)
+    kept_kinds_add_up = tx.keeps_rule("each kind of line adds up to its own total", kinds_add_up)
+    proved require kept_kinds_add_up
+
+    // Two lines that cancel out would leave the cash alone, and still change the settlement.
+    only_own_lines = entries.all_changes(before.entries, (_, _, now) => {
+      now is some(entry) and shifts.get(entry.shift_id)?.rider_id == tx.user_id
+    })
+
+    kept_only_own_lines = tx.keeps_rule("only its rider writes in a cash book", only_own_lines)
+    proved require kept_only_own_lines
   }
 }
 
@@ -222,6 +240,23 @@ inline fn follows(
     before.orders,
     key: order => shift_of(order),
     amount: order => part(order),
+    totals: after.shifts,
+    totals_before: before.shifts,
+    total: shift => total(shift.pocket),
+  )
+}
+
+// Whether a total in each shift's pocket has moved by as much as its cash book's lines of one kind.
+inline fn lines_follow(
+  before: State,
+  after: State,
+  movement: Movement,
+  total: fn(Pocket) -> Int,
+) -> Bool {
+  after.entries.totals_match(
+    before.entries,
+    key: entry => entry.shift_id,
+    amount: entry => if entry.movement == movement { entry.amount } else { 0 },
     totals: after.shifts,
     totals_before: before.shifts,
     total: shift => total(shift.pocket),

@@ -20,7 +20,7 @@ fn start_shift(edit state: State) {
     pocket: Pocket(100),
   })
 
-  state.entries.insert("e", line(100))
+  state.entries.insert("e", Entry { ..line(100), movement: :starting_cash })
 }
 
 test "only its rider changes a shift's cash" {
@@ -382,4 +382,62 @@ test "a step doesn't change an order's fee either" {
   })
 
   expect rule.contains("keeps the terms")
+}
+
+// ## A cash book's lines
+
+// Returns the rule that Asep breaks by moving money in this way, if `slip` edits the line for it.
+fn broken_by_line(movement: Movement, slip: fn(edit Entry)) -> Text {
+  var before = match movement {
+    :starting_cash => State {}
+    :added | :spent => on_shift()
+    :fronted => with_order(:purchase(60), :accepted("s"))
+    :bill_collected | :fee_collected => with_order(:purchase(60), :bought("s", 30))
+    :repaid => after_abandoning()
+  }
+
+  if movement is :repaid { approve(edit before, "citra") }
+  broken_rule(before, "asep", state => {
+    move_money(edit state, movement)
+    for id in state.entries.all().keys() {
+      _ = state.entries.update(id, entry => if entry.movement == movement { slip(edit entry) })
+    }
+  })
+}
+
+fn move_money(edit state: State, movement: Movement) {
+  match movement {
+    :starting_cash => start_shift(edit state)
+    :added => {
+      edit_pocket(edit state, pocket => pocket.add(7))
+      add_line(edit state, :added, 7)
+    }
+    :spent => {
+      edit_pocket(edit state, pocket => pocket.spend(7))
+      add_line(edit state, :spent, -7)
+    }
+    :fronted => move_order(edit state, :purchase(60), :bought("s", 30))
+    :bill_collected | :fee_collected => move_order(edit state, :purchase(60), :delivered("s", 30))
+    :repaid => {
+      receive(edit state, "s")
+      edit_pocket(edit state, pocket => pocket.repay(50))
+      add_line(edit state, :repaid, 50, "o")
+    }
+  }
+}
+
+test "each kind of line adds up to its own total" {
+  (movement, written) = (each(Movement.all), each(Movement.all))
+  rule = broken_by_line(movement, entry => entry.movement = written)
+  expect if written == movement { rule == "" } else { rule.contains("each kind of line") }
+}
+
+test "only its rider writes in a cash book" {
+  user = each("asep", "citra")
+  rule = broken_rule(on_shift(), user, state => {
+    move_money(edit state, :added)
+    move_money(edit state, :spent)
+  })
+
+  expect if user == "asep" { rule == "" } else { rule.contains("only its rider writes") }
 }
