@@ -206,6 +206,29 @@ pub State is saved_state.Stored {
 
     kept_only_own_lines = tx.keeps_rule("only its rider writes in a cash book", only_own_lines)
     proved require kept_only_own_lines
+
+    lines_are_true = entries.all_changes(before.entries, (_, _, now) => {
+      now is some(entry) and has_just_happened(before, after, entry)
+    })
+
+    kept_lines_are_true =
+      tx.keeps_rule("a line records what has just happened to its order", lines_are_true)
+    proved require kept_lines_are_true
+
+    orders_have_lines = has_lines(before, after, :fronted, order => -(order.stage.paid() else 0))
+      and has_lines(before, after, :bill_collected, bill_collected)
+      and has_lines(before, after, :fee_collected, cash_fee)
+      and entries.totals_match(
+        before.entries,
+        key: entry => entry.order_id else "",
+        amount: entry => if entry.movement is :repaid { entry.amount } else { 0 },
+        totals: repayments,
+        totals_before: before.repayments,
+        total: debt => if debt.receipt?.shift_id is none { 0 } else { debt.amount },
+      )
+    kept_orders_have_lines =
+      tx.keeps_rule("an order's lines add up to the cash that it moved", orders_have_lines)
+    proved require kept_orders_have_lines
   }
 }
 
@@ -261,6 +284,44 @@ inline fn lines_follow(
     totals_before: before.shifts,
     total: shift => total(shift.pocket),
   )
+}
+
+// Whether the lines of one kind that name each order have moved by as much as its `total` has.
+inline fn has_lines(
+  before: State,
+  after: State,
+  movement: Movement,
+  total: fn(Order) -> Int,
+) -> Bool {
+  after.entries.totals_match(
+    before.entries,
+    key: entry => entry.order_id else "",
+    amount: entry => if entry.movement == movement { entry.amount } else { 0 },
+    totals: after.orders,
+    totals_before: before.orders,
+    total: order => total(order),
+  )
+}
+
+// Whether this change took the step that a new line records, in that line's shift and for the order
+// that it names. A line for the rider's own money names none.
+inline fn has_just_happened(before: State, after: State, entry: Entry) -> Bool {
+  id = entry.order_id
+    else return entry.movement is :added | :spent
+      or (entry.movement is :starting_cash and not before.shifts.has(entry.shift_id))
+
+  if entry.movement is :repaid {
+    return before.repayments.get(id)?.receipt is none
+      and after.repayments.get(id)?.receipt?.shift_id == entry.shift_id
+  }
+
+  was = before.orders.get(id)?.stage else return false
+  now = after.orders.get(id)?.stage else return false
+  now.shift_id() == entry.shift_id and match entry.movement {
+    :fronted => was.paid() is none and now.paid() is not none
+    :bill_collected | :fee_collected => was is not :delivered(..) and now is :delivered(..)
+    else => false
+  }
 }
 
 fn shift_of(order: Order) -> Text { order.stage.shift_id() else "" }

@@ -397,6 +397,7 @@ fn broken_by_line(movement: Movement, slip: fn(edit Entry)) -> Text {
   }
 
   if movement is :repaid { approve(edit before, "citra") }
+  before.orders.put("other", purchase(60, :waiting))
   broken_rule(before, "asep", state => {
     move_money(edit state, movement)
     for id in state.entries.all().keys() {
@@ -440,4 +441,47 @@ test "only its rider writes in a cash book" {
   })
 
   expect if user == "asep" { rule == "" } else { rule.contains("only its rider writes") }
+}
+
+test "a line names the order that it's for, or none if it's the rider's own money" {
+  movement = each(Movement.all)
+  right: Text? = if movement is :starting_cash | :added | :spent { none } else { "o" }
+  named: Text? = each(none, some("o"), some("other"), some("missing"))
+  rule = broken_by_line(movement, entry => entry.order_id = named)
+  expect if named == right { rule == "" } else { rule.contains("just happened") }
+}
+
+test "an earlier step gets no more lines, even if they cancel out" {
+  (movement, stage): (Movement, Stage) = each(
+    (:starting_cash, :waiting),
+    (:fronted, :bought("s", 30)),
+    (:bill_collected, :delivered("s", 30)),
+    (:fee_collected, :delivered("s", 30)),
+    (:repaid, :abandoned("s", 50, :canceled)),
+  )
+  var before = with_order(:purchase(60), stage)
+  if movement is :repaid { move_money(edit before, :repaid) }
+  order_id: Text? = if movement is :starting_cash { none } else { "o" }
+  rule = broken_rule(before, "asep", state => {
+    for amount in [1, -1] { add_line(edit state, movement, amount, order_id) }
+  })
+
+  expect rule.contains("just happened")
+}
+
+test "two orders' lines can't have each other's amounts" {
+  var before = on_shift()
+  for id in ["o", "p"] { before.orders.put(id, purchase(40, :accepted("s"))) }
+  edit_pocket(edit before, pocket => pocket.commit(80))
+  is_swapped = each(false, true)
+  rule = broken_rule(before, "asep", state => {
+    edit_pocket(edit state, pocket => pocket.release(80))
+    for (id, other, paid) in [("o", "p", 10), ("p", "o", 20)] {
+      state.orders.put(id, purchase(40, :bought("s", paid)))
+      edit_pocket(edit state, pocket => pocket.front(paid))
+      add_line(edit state, :fronted, -paid, if is_swapped { other } else { id })
+    }
+  })
+
+  expect if is_swapped { rule.contains("an order's lines add up") } else { rule == "" }
 }
