@@ -8,7 +8,7 @@ import server/verbs { Verbs }
 import ./access { Cashier, Member }
 import ./order { Cause }
 import ./paging { PageSize, Paging }
-import ./state { Approval, database, Progress, Receipt, Repayment }
+import ./state { Approval, database, Progress, Receipt, Repayment, State }
 
 pub fn add_routes(edit router: http.Router<Text>) {
   router.read("GET /me/repayments", list_own)
@@ -52,6 +52,11 @@ OwnRepayments is Json { writes_null = true }
 
 // The newest order's comes first.
 fn list_own(caller: Member, request: Request, wanted: Paging) -> OwnRepayments {
+  // The total is all that the caller is owed, whichever page this is.
+  claim if succeeds {
+    any State.owed_to(_, rider_id) returned owed { rider_id == caller.id and result.owed == owed }
+  }
+
   database.read(request, state => {
     rows = state.repayments.all_with_key(it => it.rider, caller.id).reversed()
     page = rows.page(wanted.from, wanted.limit, (id, repayment) => view(id, repayment))

@@ -145,3 +145,12 @@ test "two cashiers, and two taps by the rider, repay a purchase once" {
     expect asep.get("/shift").int_at("cash") == 100_000
   })
 }
+
+test "the total that's owed includes the repayments on other pages" {
+  with_server(() => {
+    (dewi, asep) = (hire("dewi", "clerk"), on_shift("asep", 100_000))
+    for bill in [1_000, 200, 30] { _ = refused_purchase(dewi, asep, bill) }
+    page = asep.get("/me/repayments?limit=1")
+    expect page.int_at("repayments.size") == 1 and page.int_at("owed") == 1_230
+  })
+}

@@ -229,6 +229,15 @@ pub State is saved_state.Stored {
     kept_orders_have_lines =
       tx.keeps_rule("an order's lines add up to the cash that it moved", orders_have_lines)
     proved require kept_orders_have_lines
+
+    closes_with_debts = shifts.all_changes(before.shifts, (_, _, now) => {
+      shift = now else return true
+      shift.closing is none or shift.closing?.owed == after.owed_to(shift.rider_id)
+    })
+
+    kept_closes_with_debts =
+      tx.keeps_rule("a closing records all that the rider is owed", closes_with_debts)
+    proved require kept_closes_with_debts
   }
 }
 

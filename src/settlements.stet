@@ -58,11 +58,21 @@ fn settle(id: Str, shift: Shift) -> Settlement? {
   claim if result is some(lines) {
     lines.expected_cash == shift.pocket.cash
       and lines.counted_cash == shift.closing?.counted_cash
+      and lines.starting_cash == shift.pocket.starting_cash
+      and lines.added == shift.pocket.added
+      and lines.spent == shift.pocket.spent
       and lines.fronted == shift.pocket.fronted
+      and lines.bills_collected == shift.pocket.bills_collected
       and lines.lost == shift.pocket.lost
       and lines.cash_fees == shift.pocket.cash_fees
       and lines.repaid == shift.pocket.repaid
       and lines.prepaid_fees == shift.pocket.prepaid_fees
+      and lines.owed_at_closing == shift.closing?.owed
+  }
+
+  // It names the shift and the rider whose money it is.
+  claim if result is some(lines) {
+    lines.id == id and lines.rider_id == shift.rider_id and lines.rider_name == shift.rider_name
   }
 
   closing = try shift.closing

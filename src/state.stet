@@ -1,5 +1,5 @@
 // The stored data. rules.stet has the rules that every change to it has to follow.
-part rules
+part rules, proofs/state
 
 import server/saved_state { Tx }
 import server/store { InMemory, Table }
@@ -117,7 +117,7 @@ pub RepaymentIndexes is store.Indexes<Text, Repayment> {
   fn add_keys(edit self, _id: Text, repayment: Repayment) {
     @rider.add(repayment.rider_id)
     @progress.add(repayment.progress().name)
-    if repayment.receipt is none { @owed_to.add_amount(repayment.rider_id, repayment.amount) }
+    if repayment.receipt is none { @owed_to.add(repayment.rider_id) }
   }
 }
 
@@ -153,7 +153,19 @@ pub fn State.job(self, order_id: Str) -> Job? {
 }
 
 // The total of the repayments that the rider hasn't received.
-pub fn State.owed_to(self, rider_id: Str) -> Size { @repayments.sum_by(it => it.owed_to, rider_id) }
+pub fn State.owed_to(self, rider_id: Str) -> Size {
+  claim result == @repayments.sum(debt => still_owed(debt, rider_id))
+
+  // A proof can't follow `sum_by`, and a rider has few debts at a time, so this adds them up.
+  debts = @repayments.all_with_key(it => it.owed_to, rider_id).to_list()
+  proof sum_of_found(@repayments.contents(), debts, debt => still_owed(debt, rider_id))
+  proof sum_same(debts, row => still_owed(row.1, rider_id), row => row.1.amount)
+  debts.sum(((_, debt)) => debt.amount)
+}
+
+spec fn still_owed(debt: Repayment, rider_id: Str) -> Int {
+  if debt.rider_id == rider_id and debt.receipt is none { debt.amount } else { 0 }
+}
 
 // Saves a step of a job, along with the debt if the step abandoned a purchase.
 pub fn State.save(edit self, job: Job, now: Moment) {

@@ -485,3 +485,26 @@ test "two orders' lines can't have each other's amounts" {
 
   expect if is_swapped { rule.contains("an order's lines add up") } else { rule == "" }
 }
+
+// ## Closing a shift
+
+fn close_shift(edit state: State, owed: Size = 0) {
+  closing = Closing { at: Moment.epoch(), counted_cash: 50, owed }
+  expect state.shifts.update("s", shift => shift.closing = closing)
+}
+
+test "a closing records all that the rider is owed" {
+  var before = after_abandoning()
+  approve(edit before, "citra")
+  before.repayments.put("pending", debt("asep", 7))
+  before.repayments.put("another's", debt("budi", 100))
+  before.repayments.put("received", Repayment {
+    ..debt("asep", 200),
+    receipt: Receipt { at: Moment.epoch() },
+  })
+
+  for owed in [0, 7, 50, 57, 157, 257] {
+    rule = broken_rule(before, "asep", state => close_shift(edit state, owed))
+    expect if owed == 57 { rule == "" } else { rule.contains("all that the rider is owed") }
+  }
+}
