@@ -238,7 +238,45 @@ pub State is saved_state.Stored {
     kept_closes_with_debts =
       tx.keeps_rule("a closing records all that the rider is owed", closes_with_debts)
     proved require kept_closes_with_debts
+
+    closed_has_no_jobs = shifts.all_changes(before.shifts, (id, _, now) => {
+      now?.closing is none or after.held_by(id).is_empty()
+    })
+      and orders.all_changes(before.orders, (_, _, now) => {
+        order = now else return true
+        shift_id = order.stage.shift_id() else return true
+        shifts.get(shift_id) is some(shift) and shift.closing is none
+      })
+
+    kept_closed_has_no_jobs = tx.keeps_rule("only an open shift has jobs", closed_has_no_jobs)
+    proved require kept_closed_has_no_jobs
+
+    if not tx.skips_proof {
+      proved require if before.is_balanced() { after.is_balanced() }
+    }
   }
+}
+
+// All the money that a shift has tied up is for purchases that it has under way. This is about rows
+// that a change doesn't read, so it's only proved, and never tested as the server runs.
+pub spec fn State.is_balanced(self) -> Bool {
+  every id: Text { @tied_up(id) == @total_under_way(id) }
+}
+
+pub proof fn new_state_is_balanced() { claim State {}.is_balanced() }
+
+pub spec fn State.tied_up(self, shift_id: Str) -> Int {
+  pocket = @shifts.row(shift_id)?.pocket else return 0
+  pocket.committed + pocket.in_goods
+}
+
+spec fn State.total_under_way(self, shift_id: Str) -> Int {
+  @orders.sum(order => under_way(order, shift_id))
+}
+
+spec fn under_way(order: Order, shift_id: Str) -> Int {
+  if order.stage.shift_id() != shift_id { return 0 }
+  if order.stage is :bought(_, paid) { paid } else { committed_to(order) }
 }
 
 // Whose request may move an order on. `anyone` leaves that to the route, or to the clock.

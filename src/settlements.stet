@@ -6,7 +6,7 @@ import server/verbs { Verbs }
 import ./access { Cashier, Member }
 import ./paging { Paging }
 import ./pocket { Rupiah }
-import ./state { Closing, database, Shift }
+import ./state { Closing, database, nothing_is_tied_up, Shift, State }
 
 pub fn add_routes(edit router: http.Router<Text>) {
   router.write("POST /shift/close", close)
@@ -103,11 +103,7 @@ data Count is Json { counted_cash: Rupiah }
 
 fn close(caller: Member, request: Request, count: Count) -> Response {
   database.write(request, caller, (state, tx) => {
-    var (id, shift) = access.own_shift(state, tx.user_id)
-    if not state.held_by(id).is_empty() {
-      fail error.conflict("Finish or give back your jobs first.", code: "jobs_open")
-    }
-
+    var (id, shift) = shift_to_close(state, tx.user_id)
     shift.closing = Closing {
       at: tx.now,
       counted_cash: count.counted_cash,
@@ -117,6 +113,22 @@ fn close(caller: Member, request: Request, count: Count) -> Response {
     state.shifts.put(id, shift)
     http.json_of(200, settle(id, shift) else panic("the shift has just been closed"))
   })
+}
+
+// The rider's open shift and its id, unless they still have a job.
+fn shift_to_close(state: State, rider_id: Str) -> (Text, Shift) {
+  // No purchase is under way, so Shift's own test of that never keeps a rider from settling.
+  claim if succeeds and state.is_balanced() {
+    result.1.pocket.committed == 0 and result.1.pocket.in_goods == 0
+  }
+
+  (id, shift) = access.own_shift(state, rider_id)
+  if not state.held_by(id).is_empty() {
+    fail error.conflict("Finish or give back your jobs first.", code: "jobs_open")
+  }
+
+  proof nothing_is_tied_up(state, id)
+  (id, shift)
 }
 
 data SettlementList { settlements: List<Settlement>, next: Text? }

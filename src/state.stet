@@ -141,7 +141,16 @@ pub fn State.open_shift(self, rider_id: Str) -> (Text, Shift)? {
 
 // The orders that a shift has been offered or is working on, with their ids.
 pub fn State.held_by(self, shift_id: Str) -> List<(Text, Order)> {
+  claim every (id, order) in result { @orders.row(id) == order and is_in_hand(order, shift_id) }
+  claim every id: Text {
+    if @orders.row(id) is some(order) and is_in_hand(order, shift_id) { result.has((id, order)) }
+  }
+
   @orders.all_with_key(it => it.held_by, shift_id).to_list()
+}
+
+spec fn is_in_hand(order: Order, shift_id: Str) -> Bool {
+  order.stage is :offered(id, _) | :accepted(id) | :recalled(id) | :bought(id, _) and id == shift_id
 }
 
 // The job that an order is part of, if a shift has it or has finished it.

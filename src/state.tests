@@ -508,3 +508,23 @@ test "a closing records all that the rider is owed" {
     expect if owed == 57 { rule == "" } else { rule.contains("all that the rider is owed") }
   }
 }
+
+// A fare ties up no money, so Shift's own `where` can't see it.
+test "a shift doesn't close over a job" {
+  for status in ["offered", "accepted", "refused"] {
+    before = with_order(:fare(:cash), stage_named(status))
+    rule = broken_rule(before, "asep", state => close_shift(edit state))
+    expect if status == "refused" { rule == "" } else { rule.contains("only an open shift") }
+  }
+}
+
+test "nothing is offered to a closed shift" {
+  var before = with_order(:fare(:cash), :waiting)
+  close_shift(edit before)
+  rule = broken_rule(
+    before,
+    "asep",
+    state => move_order(edit state, :fare(:cash), stage_named("offered")),
+  )
+  expect rule.contains("only an open shift")
+}

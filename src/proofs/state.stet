@@ -20,3 +20,15 @@ proof fn sum_of_found<V>(rows: SpecMap<Text, V>, found: [(Text, V)], amount: fn(
     sum_same(rows.entry_list(), entry => amount(entry.value), _ => 0)
   }
 }
+
+// A shift with no jobs has no money tied up.
+pub proof fn nothing_is_tied_up(state: State, shift_id: Str) {
+  require every id: Text {
+    if state.orders.row(id) is some(order) { not is_in_hand(order, shift_id) }
+  }
+
+  claim if state.is_balanced() { state.tied_up(shift_id) == 0 }
+
+  sum_of_found(state.orders.contents(), [], order => under_way(order, shift_id))
+  prove state.total_under_way(shift_id) == 0
+}
