@@ -6,7 +6,7 @@ import ./access { Member }
 import ./order { payment_for }
 import ./orders
 import ./pocket { Rupiah }
-import ./state { database }
+import ./state { database, State }
 
 pub fn add_routes(edit router: http.Router<Text>) {
   router.write("POST /jobs/:id/buy", buy)
@@ -18,12 +18,29 @@ data Bill is Json { paid: Rupiah }
 
 fn buy(caller: Member, request: Request, id: Str, bill: Bill) -> Response {
   database.write(request, caller, (state, tx) => {
+    // The bill that's saved is the one that was sent.
+    claim if succeeds {
+      state.orders.row(id) is some(order) and order.stage.paid() == bill.paid
+    }
+
+    claim succeeds == may_report(old state, old tx.user_id, id, bill.paid)
+
     var job = access.own_job(state, tx.user_id, id)
     job.buy(bill.paid)
     state.save(job, tx.now)
     state.record(edit tx, job.shift_id, :fronted, -bill.paid, order_id: id)
     http.json_of(200, orders.view(id, job.order))
   })
+}
+
+// A rider may report any bill within the budget of a purchase that they've accepted, even if it has
+// since been recalled.
+spec fn may_report(state: State, rider_id: Str, order_id: Str, paid: Int) -> Bool {
+  order = state.orders.row(order_id) else return false
+  order.stage is :accepted(shift_id) | :recalled(shift_id)
+    and state.shifts.row(shift_id)?.rider_id == rider_id
+    and order.errand is :purchase(budget)
+    and paid <= budget
 }
 
 fn deliver(caller: Member, request: Request, id: Str) -> Response {
@@ -45,6 +62,12 @@ fn deliver(caller: Member, request: Request, id: Str) -> Response {
 
 fn refuse(caller: Member, request: Request, id: Str) -> Response {
   database.write(request, caller, (state, tx) => {
+    // A purchase that the rider has paid for can be reported as refused, and is then owed in full.
+    claim if (old state).orders.row(id)?.stage is some(:bought(shift_id, paid))
+        and (old state).shifts.row(shift_id)?.rider_id == tx.user_id {
+      succeeds and state.repayments.row(id)?.amount == paid
+    }
+
     var job = access.own_job(state, tx.user_id, id)
     job.refuse()
     state.save(job, tx.now)

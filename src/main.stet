@@ -17,7 +17,18 @@ import ./orders
 import ./repayments
 import ./settlements
 import ./shifts
-import ./state { database }
+import ./state { database, State }
+
+// Cash can't change without a line in the cash book, and only these routes write one. In each, the
+// rider says that money has changed hands.
+claim never uses State.record except [
+  shifts.open,
+  shifts.add_cash,
+  shifts.spend_cash,
+  deliveries.buy,
+  deliveries.deliver,
+  repayments.receive,
+]
 
 fn add_routes(edit router: http.Router<Text>) {
   accounts.add_routes(edit router)

@@ -85,6 +85,10 @@ data NewOrder is Json {
 }
 
 fn NewOrder.errand(self) -> Errand {
+  claim if succeeds {
+    result.to_front() == (@budget else 0) and payment_for(result) == @payment
+  }
+
   match (@kind, @payment, @budget) {
     (:fare, _, none) => :fare(@payment)
     (:parcel, _, none) => :parcel(@payment)
@@ -105,6 +109,13 @@ const max_waiting = 10_000
 fn place(clerk: Clerk, request: Request, new: NewOrder) -> Response {
   errand = new.errand()
   database.write(request, clerk.caller, (state, tx) => {
+    // The order that's saved has the terms that were sent.
+    claim every id: Text {
+      if (old state).orders.row(id) is none and state.orders.row(id) is some(order) {
+        order.fee == new.fee and order.errand == errand
+      }
+    }
+
     if state.orders.count_by(it => it.status, Status.waiting.name) >= max_waiting {
       fail error.conflict("Too many orders are waiting for a rider.", code: "queue_full")
     }
@@ -144,6 +155,11 @@ fn show(_: Clerk, request: Request, id: Str) -> OrderView {
 
 fn cancel(clerk: Clerk, request: Request, id: Str) -> Response {
   database.write(request, clerk.caller, (state, tx) => {
+    // A purchase that has been paid for can be canceled, and is then owed in full.
+    claim if (old state).orders.row(id)?.stage is some(:bought(_, paid)) {
+      succeeds and state.repayments.row(id)?.amount == paid
+    }
+
     var order = error.found(state.orders.get(id))
     if state.job(id) is some(found) {
       var job = found

@@ -5,7 +5,7 @@ import error
 import json { Json }
 import server/http { Request, Response }
 import server/verbs { Verbs }
-import ./access { Cashier, Member }
+import ./access { Cashier, Member, Role }
 import ./order { Cause }
 import ./paging { PageSize, Paging }
 import ./state { Approval, database, Progress, Receipt, Repayment, State }
@@ -86,6 +86,15 @@ fn check_progress(repayment: Repayment, needed: Progress) {
 
 fn approve(cashier: Cashier, request: Request, id: Str) -> Response {
   database.write(request, cashier.caller, (state, tx) => {
+    // Any other cashier can approve a debt that's pending.
+    claim if (old state).repayments.row(id) is some(debt)
+        and debt.approval is none
+        and debt.receipt is none
+        and old tx.role >= Role.cashier.rank
+        and debt.rider_id != old tx.user_id {
+      succeeds and state.repayments.row(id)?.approval is not none
+    }
+
     var repayment = access.repayment_to_approve(state, tx, id)
     check_progress(repayment, :pending)
     repayment.approval = Approval { cashier_id: tx.user_id, at: tx.now }
@@ -96,6 +105,16 @@ fn approve(cashier: Cashier, request: Request, id: Str) -> Response {
 
 fn receive(caller: Member, request: Request, id: Str) -> Response {
   database.write(request, caller, (state, tx) => {
+    // Its rider can receive a debt that's approved, and is still owed the others.
+    claim if (old state).repayments.row(id) is some(debt)
+        and debt.approval is not none
+        and debt.receipt is none
+        and debt.rider_id == old tx.user_id {
+      succeeds and state.repayments.row(id)?.receipt is not none
+    }
+
+    claim state.repayments.differs_only_at(old state.repayments, id)
+
     var repayment = access.own_repayment(state, tx.user_id, id)
     check_progress(repayment, :approved)
     var receipt = Receipt { at: tx.now }

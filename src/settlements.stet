@@ -103,6 +103,21 @@ data Count is Json { counted_cash: Rupiah }
 
 fn close(caller: Member, request: Request, count: Count) -> Response {
   database.write(request, caller, (state, tx) => {
+    // The count that's saved is the one that was sent, and the pocket isn't adjusted to match it.
+    claim every id: Text {
+      if succeeds and (old state).is_open_shift(id, tx.user_id) {
+        state.shifts.row(id)?.closing?.counted_cash == count.counted_cash
+          and state.shifts.row(id)?.pocket == (old state).shifts.row(id)?.pocket
+      }
+    }
+
+    // A rider with no jobs can settle, whatever they count.
+    claim every id: Text {
+      if (old state).is_open_shift(id, tx.user_id) and (old state).held_by(id).is_empty() {
+        succeeds
+      }
+    }
+
     var (id, shift) = shift_to_close(state, tx.user_id)
     shift.closing = Closing {
       at: tx.now,

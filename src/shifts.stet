@@ -49,6 +49,15 @@ data Opening is Json { starting_cash: Rupiah }
 
 fn open(rider: Rider, request: Request, opening: Opening) -> Response {
   database.write(request, rider.caller, (state, tx) => {
+    // A shift starts with the cash that was declared.
+    claim every id: Text {
+      if succeeds and state.is_open_shift(id, tx.user_id) {
+        state.shifts.row(id)?.pocket is some(pocket)
+          and pocket.starting_cash == opening.starting_cash
+          and pocket.cash == opening.starting_cash
+      }
+    }
+
     if state.open_shift(tx.user_id) is not none {
       fail error.conflict("You already have an open shift.", code: "shift_open")
     }
@@ -95,8 +104,25 @@ fn check_room_in_book(state: State, shift_id: Str) {
   }
 }
 
+// Whether just these amounts have been recorded in the rider's open shift.
+spec fn has_recorded(before: State, after: State, rider_id: Str, added: Int, spent: Int) -> Bool {
+  every id: Text {
+    if before.is_open_shift(id, rider_id) {
+      before.shifts.row(id)?.pocket is some(was)
+        and after.shifts.row(id)?.pocket is some(now)
+        and now.added == was.added + added
+        and now.spent == was.spent + spent
+        and now.cash == was.cash + added - spent
+    }
+  }
+}
+
 fn add_cash(caller: Member, request: Request, own: OwnCash) -> Response {
   database.write(request, caller, (state, tx) => {
+    claim if succeeds {
+      has_recorded(old state, state, tx.user_id, added: own.amount, spent: 0)
+    }
+
     var (id, shift) = access.own_shift(state, tx.user_id)
     check_room_in_book(state, id)
     shift.pocket.add(own.amount)
@@ -108,6 +134,10 @@ fn add_cash(caller: Member, request: Request, own: OwnCash) -> Response {
 
 fn spend_cash(caller: Member, request: Request, own: OwnCash) -> Response {
   database.write(request, caller, (state, tx) => {
+    claim if succeeds {
+      has_recorded(old state, state, tx.user_id, added: 0, spent: own.amount)
+    }
+
     var (id, shift) = access.own_shift(state, tx.user_id)
     check_room_in_book(state, id)
     if own.amount > shift.pocket.free_cash() {

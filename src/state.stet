@@ -125,7 +125,7 @@ pub RepaymentIndexes is store.Indexes<Text, Repayment> {
 // has its order's key, so an order can't have two.
 pub type State {
   pub shifts: Table<Text, Shift, InMemory, ShiftIndexes> = Table(),
-  pub entries: Table<Text, Entry, InMemory, EntryIndexes> = Table(),
+  pub readonly entries: Table<Text, Entry, InMemory, EntryIndexes> = Table(),
   pub orders: Table<Text, Order, InMemory, OrderIndexes> = Table(),
   pub repayments: Table<Text, Repayment, InMemory, RepaymentIndexes> = Table(),
 }
@@ -137,6 +137,11 @@ pub const database = saved_state.Database<State>.new()
 // The rider's open shift and its id, if they have one.
 pub fn State.open_shift(self, rider_id: Str) -> (Text, Shift)? {
   @shifts.find(it => it.open_by_rider, rider_id)
+}
+
+// Whether `id` is the rider's open shift.
+pub spec fn State.is_open_shift(self, id: Str, rider_id: Str) -> Bool {
+  @shifts.row(id) is some(shift) and shift.rider_id == rider_id and shift.closing is none
 }
 
 // The orders that a shift has been offered or is working on, with their ids.
