@@ -15,6 +15,11 @@ data Onlooker { client: TestClient, debt_id: Text, job_id: Text }
 
 fn Onlooker.new(office: TestClient) -> Onlooker {
   client = on_shift("budi", 100_000)
+  too_far = parcel(office, 3_000)
+  take_job(client, too_far)
+  _ = step(client, too_far, "give-back")
+  _ = office.post("/orders/{too_far}/cancel", "")
+
   _ = office.post("/repayments/{refused_purchase(office, client, 2_000)}/approve", "")
   bought = purchase(office, 5_000)
   take_job(client, bought)

@@ -14,6 +14,7 @@ import ./accounts
 import ./deliveries
 import ./offers
 import ./orders
+import ./privacy
 import ./repayments
 import ./settlements
 import ./shifts
