@@ -16,8 +16,6 @@ proof fn sum_of_found<V>(rows: SpecMap<Text, V>, found: [(Text, V)], amount: fn(
 
   if found.last() is some((id, _)) {
     sum_of_found(rows.without(id), found[..found.size - 1], amount)
-  } else {
-    sum_same(rows.entry_list(), entry => amount(entry.value), _ => 0)
   }
 }
 
