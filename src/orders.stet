@@ -86,7 +86,11 @@ data NewOrder is Json {
 
 fn NewOrder.errand(self) -> Errand {
   claim if succeeds {
-    result.to_front() == (@budget else 0) and payment_for(result) == @payment
+    match result {
+      :fare(payment) => @kind is :fare and payment == @payment
+      :parcel(payment) => @kind is :parcel and payment == @payment
+      :purchase(budget) => @kind is :purchase and budget == @budget and @payment is :cash
+    }
   }
 
   match (@kind, @payment, @budget) {
