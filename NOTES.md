@@ -16,6 +16,9 @@
 - **Who corrects a mistyped bill, or settles for a rider who has vanished?** Nobody, for now. Either
   would let someone else change a rider's money. The shift stays on the cashier's list of open ones,
   and a clerk can cancel its orders and enter them again.
+- **May a rider learn that another is running low?** Just that somebody is. A rider who isn't offered
+  a new cash fare can infer that someone low is waiting, but isn't told who, or how low. Hiding that
+  would mean keeping the passenger waiting even when nobody is low.
 
 ## Rules that must always hold
 1. I'm never offered a purchase that's larger than my recorded cash, minus what I've already
@@ -26,7 +29,8 @@
 4. Nobody is repaid twice, or without the approval of a cashier other than themselves.
 5. A job that I've taken isn't given to another rider while I have it.
 6. My recorded cash only changes when I say that money has changed hands.
-7. Other riders can't see my cash or my jobs.
+7. Other riders can't see my cash or my jobs. README.md says what offers still show, and what the
+   office sees.
 8. A job's fee, budget and way of payment stay as they were when it was offered to me.
 
 ## Other rules

@@ -91,26 +91,61 @@ has of the rider's.
 These are proved for every route, and tested again before each change is saved (src/rules.stet):
 - No offer is for a purchase larger than the rider's recorded cash minus what they've committed, which
   is the sum of the budgets that they have yet to spend.
-- A shift's cash is the sum of its cash book, and only its rider's requests change it. What it
-  fronted, collected, lost, earned and was repaid are the sums of its orders and repayments. A closed
-  shift never changes.
+- An order starts in the queue, and takes its steps in turn. Only its rider can accept, buy, deliver
+  or refuse it. Its fee, budget and way of payment don't change while a rider has it, or after it ends.
+- A job never passes straight from one rider to another, and only its rider can put an accepted one
+  back in the queue.
+- Anyone else can only recall an accepted purchase. A recalled one can only be ended by its rider, as
+  canceled or abandoned.
 - A purchase that has been paid for can only end as delivered or abandoned. If it's abandoned, its
   rider has a repayment for all that they paid, which is never reduced or removed.
 - A repayment is approved at most once, by a cashier who isn't its rider. It's received at most once,
   by its rider, after that.
-- A job never passes straight from one rider to another, and only its rider can put an accepted one
-  back in the queue.
+- A shift's cash is the sum of its cash book, and each kind of line adds up to its own total. Only its
+  rider's requests add lines, and no line changes.
+- A line for an order or a repayment names the right one, and is written with the step that it
+  records. An order's lines add up to what was paid, collected and repaid for it during shifts.
+- What a shift fronted, collected, lost, earned and was repaid are the sums of its orders and
+  repayments.
+- A shift closes with no offer or job in hand, and records all that its rider is owed. After that it
+  never changes, and gets no more work.
 
-These are proved of single functions:
-- A settlement meets the three sums above. The second rests on no purchase being under way when the
-  shift closes, which is checked on every call.
-- Canceling or refusing a bought purchase abandons it, and so does reporting a bill within the budget
-  of a recalled one.
+These are proved of single routes and functions:
+- A settlement meets the three sums above, and each of its amounts is the recorded one.
+- The second sum needs no money to be tied up in a purchase at closing. That's checked on every call,
+  and is also proved: every change keeps that money equal to what the shift's jobs account for, so
+  with no jobs there's none.
+- `owed` and `owed_at_closing` are the sum of that rider's repayments that they haven't received.
+- The amount that's sent is the one that's saved: a bill, starting cash, cash that's added, spent or
+  counted, and an order's fee and budget.
+- Only opening a shift, adding or spending cash, buying, delivering and receiving a repayment can
+  write in a cash book.
+- These aren't refused: the rider's bill within the budget of an accepted or recalled purchase;
+  canceling or refusing a bought one; approving another rider's pending repayment; receiving one's own
+  approved one; and closing a shift with no jobs. That's proved of the route's own decision. That the
+  request gets that far, and doesn't then panic, is only tested.
 - Among the orders found for a rider, one who is low gets the oldest cash fare, another doesn't get
   a new cash fare while someone low is waiting, and nobody is otherwise sent away from work that they
   can front.
 
 The rest is only tested, in part against a plain model and with simulated crashes and disk faults.
 That includes finding those orders and the waiting riders, the order of other offers, the lapse of an
-offer, the total that's shown as owed, who may see what, and that a request's amounts are the ones
-that get saved. The service has only the rider's word for what's in their pocket and what they paid.
+offer, signing in, the role that a route needs, paging, and that a route sends the settlement or the
+rows that it found, as JSON. The proofs take the store's word for what it saves and finds. The service
+has only the rider's word for what's in their pocket and what they paid.
+
+### What other riders can tell
+
+It's proved that looking up a rider's open shift, or a job, a repayment, a cash book or a settlement
+by its id, gives the same row or the same refusal whatever other riders have (src/privacy.stet). The
+rest of a reply is only tested: src/access.tests plays days that differ in one rider's cash or jobs,
+and compares all that each route sends the others, refusals included.
+
+The rule stops here:
+- **Offers show whether someone who is low is waiting,** since a new cash fare is then kept for them.
+  They don't show who, or how low, though in a small fleet a rider may guess who.
+- **Riders share one queue.** One who knows of an order can tell that it has left the queue, or has
+  come back, but not who had it.
+- **The office sees more, even if they ride.** A clerk sees every order, with its bill and its shift's
+  id. A cashier also sees every rider's money.
+- **Timing isn't checked.** A reply may take longer when others are busy.
