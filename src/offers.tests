@@ -1,6 +1,8 @@
 import tasks
-import server/scenarios { kill, start, wait }
-import ./scenes { fare, hire, offered, on_shift, parcel, purchase, refusal, step, with_server }
+import server/scenarios { kill, move_clock, start, wait }
+import ./scenes {
+  appoint, fare, hire, offered, on_shift, parcel, purchase, refusal, step, with_server,
+}
 
 with scenarios
 
@@ -48,6 +50,43 @@ test "a cash fare is kept for a rider who is low and waiting, unless they stop a
     wait(61s)
     expect offered(budi) == cash
     expect step(asep, cash, "accept").status() == 404
+  })
+}
+
+test "a cash fare isn't kept for a rider who has passed it up" {
+  with_server(() => {
+    (dewi, asep, budi) = (hire("dewi", "clerk"), on_shift("asep", 0), on_shift("budi", 100_000))
+    too_far = fare(dewi, 15_000)
+    expect offered(asep) == too_far
+    if each("declines", "ignores") == "declines" {
+      _ = step(asep, too_far, "give-back")
+    } else {
+      wait(61s)
+    }
+
+    expect offered(asep) == "nothing"
+    expect offered(budi) == too_far
+  })
+}
+
+test "a cash fare isn't kept for a rider who has been dismissed" {
+  with_server(() => {
+    (dewi, asep, budi) = (hire("dewi", "clerk"), on_shift("asep", 0), on_shift("budi", 100_000))
+    expect offered(asep) == "nothing"
+    appoint(asep, "newcomer")
+    ride = fare(dewi, 15_000)
+    expect offered(budi) == ride
+  })
+}
+
+test "a cash fare isn't kept for a rider who left before the clock was set back" {
+  with_server(() => {
+    (dewi, asep, budi) = (hire("dewi", "clerk"), on_shift("asep", 0), on_shift("budi", 100_000))
+    expect offered(asep) == "nothing"
+    wait(5m)
+    move_clock(-1h)
+    ride = fare(dewi, 15_000)
+    expect offered(budi) == ride
   })
 }
 
