@@ -46,8 +46,8 @@
   that's received between shifts adds to none. So a rider should confirm it as it's handed over.
 - A shift closes whatever the rider counts. The settlement shows the difference, and nobody is charged
   for it.
-- Someone whose role is taken away can't open a shift, ask or accept. They can still finish their
-  jobs, settle and be repaid.
+- Someone whose role is taken away can't open a shift, ask or accept, and doesn't count as waiting. An
+  offer that they had lapses as usual. They can still finish their jobs, settle and be repaid.
 - An admin can't change another admin's role, or their own. Accounts and records are never deleted.
 - At most 10,000 orders wait before a new one is refused. A rider can't add lines of their own to a
   cash book that has 10,000.

@@ -77,7 +77,8 @@ till is `recalled`: they either give it back, or report what they had paid and a
 
 **Who gets what.** A rider is offered the oldest order that they can front, apart from cash fares. A
 rider with less than Rp 50,000 free gets those first. For a cash fare's first two minutes, other
-riders only get it if there's nothing else for them, and nobody who is low is waiting for work.
+riders only get it if there's nothing else for them, and it isn't being kept. It's kept while a rider
+who is low is waiting for work, and hasn't passed it up.
 
 **A settlement** adds up like this. `prepaid_fees` and `owed_at_closing` are what the office still
 has of the rider's.
@@ -124,15 +125,15 @@ These are proved of single routes and functions:
   canceling or refusing a bought one; approving another rider's pending repayment; receiving one's own
   approved one; and closing a shift with no jobs. That's proved of the route's own decision. That the
   request gets that far, and doesn't then panic, is only tested.
-- Among the orders found for a rider, one who is low gets the oldest cash fare, another doesn't get
-  a new cash fare while someone low is waiting, and nobody is otherwise sent away from work that they
-  can front.
+- Of the waiting orders that were found, a rider isn't offered one that they've just passed up. Among
+  the rest, one who is low gets the oldest cash fare, another doesn't get a fare that's being kept, and
+  nobody is otherwise sent away from work that they can front.
 
 The rest is only tested, in part against a plain model and with simulated crashes and disk faults.
-That includes finding those orders and the waiting riders, the order of other offers, the lapse of an
-offer, signing in, the role that a route needs, paging, and that a route sends the settlement or the
-rows that it found, as JSON. The proofs take the store's word for what it saves and finds. The service
-has only the rider's word for what's in their pocket and what they paid.
+That includes finding those orders, who has passed them up and who is waiting, the order of other
+offers, the lapse of an offer, signing in, the role that a route needs, paging, and that a route sends
+the settlement or the rows that it found, as JSON. The proofs take the store's word for what it saves
+and finds. The service has only the rider's word for what's in their pocket and what they paid.
 
 ### What other riders can tell
 
@@ -143,7 +144,8 @@ and compares all that each route sends the others, refusals included.
 
 The rule stops here:
 - **Offers show whether someone who is low is waiting,** since a new cash fare is then kept for them.
-  They don't show who, or how low, though in a small fleet a rider may guess who.
+  They can also show that they've passed it up. They don't show who, or how low, though in a small
+  fleet a rider may guess who.
 - **Riders share one queue.** One who knows of an order can tell that it has left the queue, or has
   come back, but not who had it.
 - **The office sees more, even if they ride.** A clerk sees every order, with its bill and its shift's

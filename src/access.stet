@@ -28,6 +28,12 @@ pub type Clerk = verbs.HasRole<Text, 2>
 pub type Cashier = verbs.HasRole<Text, 3>
 pub type Admin = http.Staff<Text>
 
+// Whether a member who isn't the caller could ask for work.
+pub fn may_ride(tx: Tx, member_id: Str) -> Bool {
+  member = tx.members.get(member_id) else panic("accounts are never removed")
+  member.role >= Role.rider.rank
+}
+
 // A cashier may see every rider's money, and anyone else only their own.
 pub fn may_see_money(caller: Member, rider_id: Str) -> Bool {
   caller.id == rider_id or caller.role >= Role.cashier.rank

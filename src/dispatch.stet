@@ -10,42 +10,55 @@ const head_start = 2m
 pub fn is_low(free_cash: Int) -> Bool { free_cash < low_cash }
 
 // A waiting order.
-pub data Candidate { id: Text, to_front: Size, is_cash_fare: Bool, placed_at: Moment }
+pub data Candidate {
+  id: Text,
+  to_front: Size,
+  is_cash_fare: Bool,
+  placed_at: Moment,
+  passed_by: List<Text>,  // the ids of the riders who have lately passed it up
+}
 
-// A rider's request for work.
-pub data Ask { free_cash: Size, at: Moment, is_low_rider_waiting: Bool }
+// A rider's request for work. `low_riders` has the ids of those who are low and waiting for some.
+pub data Ask { rider_id: Text, free_cash: Size, at: Moment, low_riders: List<Text> }
 
 type Priority = first | in_turn | last | not_offered
 
 fn priority(order: Candidate, ask: Ask) -> Priority {
-  if order.to_front > ask.free_cash { return :not_offered }
+  if order.to_front > ask.free_cash or order.passed_by.has(ask.rider_id) { return :not_offered }
   if not order.is_cash_fare { return :in_turn }
   if is_low(ask.free_cash) { return :first }
   if ask.at - order.placed_at >= head_start { return :in_turn }
-  if ask.is_low_rider_waiting { :not_offered } else { :last }
+  if ask.low_riders.all(id => order.passed_by.has(id)) { :last } else { :not_offered }
+}
+
+spec fn can_take(order: Candidate, ask: Ask) -> Bool {
+  order.to_front <= ask.free_cash and not order.passed_by.has(ask.rider_id)
+}
+
+spec fn is_kept_for_another(order: Candidate, ask: Ask) -> Bool {
+  order.is_cash_fare
+    and ask.at - order.placed_at < 2m
+    and ask.free_cash >= 50_000
+    and any id in ask.low_riders { not order.passed_by.has(id) }
 }
 
 pub fn choose(waiting: [Candidate], ask: Ask) -> Candidate? {
-  // The rider can front it.
-  claim if result is some(chosen) { waiting.has(chosen) and chosen.to_front <= ask.free_cash }
+  // The rider can front it, and hasn't passed it up.
+  claim if result is some(chosen) { waiting.has(chosen) and can_take(chosen, ask) }
 
   // A rider who is running low gets a cash fare if there is one.
   claim every order in waiting {
-    if ask.free_cash < 50_000 and order.is_cash_fare and order.to_front == 0 {
+    if ask.free_cash < 50_000 and order.is_cash_fare and can_take(order, ask) {
       result is some(chosen) and chosen.is_cash_fare and chosen.placed_at <= order.placed_at
     }
   }
 
   // Anyone else doesn't take a new cash fare from under them.
-  claim if result is some(chosen) and ask.free_cash >= 50_000 and ask.is_low_rider_waiting {
-    not chosen.is_cash_fare or ask.at - chosen.placed_at >= 2m
-  }
+  claim if result is some(chosen) { not is_kept_for_another(chosen, ask) }
 
   // Apart from that, a rider is never sent away while there's an order that they can front.
   claim every order in waiting {
-    if result is none and order.to_front <= ask.free_cash {
-      order.is_cash_fare and ask.is_low_rider_waiting and ask.at - order.placed_at < 2m
-    }
+    if result is none and can_take(order, ask) { is_kept_for_another(order, ask) }
   }
 
   waiting

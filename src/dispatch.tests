@@ -1,11 +1,17 @@
 const noon = Moment.from_seconds(1_800_000_000)
 
 fn waited(id: Str, age: Duration, to_front: Size = 0) -> Candidate {
-  Candidate { id, to_front, is_cash_fare: id.starts_with("cash fare"), placed_at: noon - age }
+  Candidate {
+    id,
+    to_front,
+    is_cash_fare: id.starts_with("cash fare"),
+    placed_at: noon - age,
+    passed_by: [],
+  }
 }
 
-fn chosen(waiting: [Candidate], free_cash: Size, is_low_rider_waiting: Bool = false) -> Text {
-  choose(waiting, Ask { free_cash, at: noon, is_low_rider_waiting })?.id else "nothing"
+fn chosen(waiting: [Candidate], free_cash: Size, take low_riders: List<Text> = []) -> Text {
+  choose(waiting, Ask { rider_id: "budi", free_cash, at: noon, low_riders })?.id else "nothing"
 }
 
 expect chosen([], 100_000) == "nothing"
@@ -26,12 +32,18 @@ test "other riders get a new cash fare last, and not if someone who is low is wa
   fresh = waited("cash fare", 119s)
   expect chosen([fresh, waited("parcel", 1s)], 50_000) == "parcel"
   expect chosen([fresh], 50_000) == "cash fare"
-  expect chosen([fresh], 50_000, is_low_rider_waiting: true) == "nothing"
+  expect chosen([fresh], 50_000, low_riders: ["asep"]) == "nothing"
+}
+
+test "a new cash fare is kept until each rider who is low has passed it up" {
+  waiting = [Candidate { ..waited("cash fare", 1s), passed_by: ["asep"] }]
+  expect chosen(waiting, 50_000, low_riders: ["asep", "cecep"]) == "nothing"
+  expect chosen(waiting, 50_000, low_riders: ["asep"]) == "cash fare"
 }
 
 test "after two minutes, a cash fare takes its turn" {
   waiting = [waited("parcel", 1m), waited("cash fare", 2m)]
-  expect chosen(waiting, 50_000, is_low_rider_waiting: true) == "cash fare"
+  expect chosen(waiting, 50_000, low_riders: ["asep"]) == "cash fare"
 }
 
 test "a tie goes to the first in the list" {

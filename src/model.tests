@@ -61,12 +61,20 @@ fn Day.free_cash(self, who: Who) -> Int {
 
 fn Day.owed(self, who: Who) -> Int { @with_status(who, ["abandoned"]).sum(at => @orders[at].paid) }
 
+fn Day.has_passed(self, who: Who, at: Int) -> Bool {
+  @orders[at].passes.any(((by, minute)) => by == who and @minute - minute < 10)
+}
+
+fn Day.is_wanted(self, at: Int) -> Bool {
+  Who.all.any(who => {
+    @riders[Int(who)].is_waiting and @free_cash(who) < 50_000 and not @has_passed(who, at)
+  })
+}
+
 fn Day.next_offer(self, who: Who) -> Int? {
   open = List.filled_by(@orders.size, at => at).filter(at => {
     order = @orders[at]
-    order.status == "waiting"
-      and order.budget <= @free_cash(who)
-      and not order.passes.any(((by, minute)) => by == who and @minute - minute < 10)
+    order.status == "waiting" and order.budget <= @free_cash(who) and not @has_passed(who, at)
   })
 
   if @free_cash(who) < 50_000 {
@@ -74,8 +82,7 @@ fn Day.next_offer(self, who: Who) -> Int? {
   }
 
   in_turn = open.filter(at => @orders[at].kind != :cash_fare or @minute - @orders[at].minute >= 2)
-  is_wanted = Who.all.any(other => @riders[Int(other)].is_waiting and @free_cash(other) < 50_000)
-  if is_wanted { in_turn.first() } else { in_turn.first() else open.first() }
+  in_turn.first() else open.first_where(at => not @is_wanted(at))
 }
 
 fn Day.place(edit self, kind: Kind) {

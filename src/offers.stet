@@ -32,12 +32,13 @@ Answer is Json { writes_null = true }
 
 fn ask(rider: Rider, request: Request) -> Response {
   database.write(request, rider.caller, (state, tx) => {
-    http.json_of(200, Answer { offer: find_work(edit state, tx.user_id, tx.now) })
+    http.json_of(200, Answer { offer: find_work(edit state, tx) })
   })
 }
 
-fn find_work(edit state: State, rider_id: Str, now: Moment) -> OrderView? {
-  var (shift_id, shift) = access.own_shift(state, rider_id)
+fn find_work(edit state: State, tx: Tx) -> OrderView? {
+  now = tx.now
+  var (shift_id, shift) = access.own_shift(state, tx.user_id)
   held = state.held_by(shift_id)
   if held.first_where(((_, order)) => order.stage is :offered(..)) is some((id, order)) {
     return orders.view(id, order)
@@ -47,7 +48,7 @@ fn find_work(edit state: State, rider_id: Str, now: Moment) -> OrderView? {
     fail error.conflict("Finish a job first.", code: "hands_full")
   }
 
-  chosen = dispatch.choose(candidates(state, rider_id, now), describe_ask(state, shift, now)) else {
+  chosen = dispatch.choose(candidates(state, now), describe_ask(state, tx, shift)) else {
     shift.last_turned_away = now
     state.shifts.put(shift_id, shift)
     return none
@@ -62,23 +63,23 @@ fn find_work(edit state: State, rider_id: Str, now: Moment) -> OrderView? {
 }
 
 // Other writers wait for this, so it reads each order in place, and doesn't copy its texts.
-fn candidates(state: State, rider_id: Str, now: Moment) -> List<Candidate> {
+fn candidates(state: State, now: Moment) -> List<Candidate> {
   state.orders
     .all_with_key(it => it.status, Status.waiting.name)
-    .filter_map(row => row.read(order => {
-      if order.is_passed_by(rider_id, now) { return none }
-      some(Candidate {
-        id: row.key(),
-        to_front: order.errand.to_front(),
-        is_cash_fare: order.errand is :fare(:cash),
-        placed_at: order.placed_at,
-      })
+    .map(row => row.read(order => Candidate {
+      id: row.key(),
+      to_front: order.errand.to_front(),
+      is_cash_fare: order.errand is :fare(:cash),
+      placed_at: order.placed_at,
+      passed_by: order.passed_by(now),
     }))
 }
 
-fn describe_ask(state: State, shift: Shift, now: Moment) -> Ask {
-  low_riders = state.shifts.all_by(it => it.low_and_waiting).after(now - patience)
-  Ask { free_cash: shift.pocket.free_cash(), at: now, is_low_rider_waiting: low_riders.count() > 0 }
+fn describe_ask(state: State, tx: Tx, shift: Shift) -> Ask {
+  // A request that seems to be in the future was made before the clock was set back.
+  waiting = state.shifts.all_by(it => it.low_and_waiting).after(tx.now - patience).through(tx.now)
+  low_riders = waiting.map(row => row.value().rider_id).filter(id => access.may_ride(tx, id))
+  Ask { rider_id: shift.rider_id, free_cash: shift.pocket.free_cash(), at: tx.now, low_riders }
 }
 
 fn accept(rider: Rider, request: Request, id: Str) -> Response {

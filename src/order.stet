@@ -99,6 +99,7 @@ pub data Order {
   passes: List<Pass> = [],
 }
 
-pub fn Order.is_passed_by(self, rider_id: Str, now: Moment) -> Bool {
-  @passes.any(pass => pass.rider_id == rider_id and now < pass.until)
+// The ids of the riders whose passes haven't run out.
+pub fn Order.passed_by(self, now: Moment) -> List<Text> {
+  @passes.filter_map(pass => if now < pass.until { some(pass.rider_id) } else { none })
 }
