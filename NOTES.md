@@ -23,7 +23,8 @@
 ## Rules that must always hold
 1. I'm never offered a purchase that's larger than my recorded cash, minus what I've already
    committed.
-2. My settlement adds up to the rupiah, and doesn't change once my shift is closed.
+2. My settlement adds up to the rupiah, and doesn't change once my shift is closed. Only I can close
+   it.
 3. If an order is canceled or refused after I've paid for it, I'm owed all that I paid, until I say
    that I have it back.
 4. Nobody is repaid twice, or without the approval of a cashier other than themselves.

@@ -108,8 +108,8 @@ These are proved for every route, and tested again before each change is saved (
   records. An order's lines add up to what was paid, collected and repaid for it during shifts.
 - What a shift fronted, collected, lost, earned and was repaid are the sums of its orders and
   repayments.
-- A shift closes with no offer or job in hand, and records all that its rider is owed. After that it
-  never changes, and gets no more work.
+- Only its rider can close a shift. It closes with no offer or job in hand, and records all that
+  they're owed. After that it never changes, and gets no more work.
 
 These are proved of single routes and functions:
 - A settlement meets the three sums above, and each of its amounts is the recorded one.

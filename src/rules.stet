@@ -251,6 +251,13 @@ pub State is saved_state.Stored {
     kept_closed_has_no_jobs = tx.keeps_rule("only an open shift has jobs", closed_has_no_jobs)
     proved require kept_closed_has_no_jobs
 
+    closed_by_rider = shifts.all_changes(before.shifts, (_, _, now) => {
+      now?.closing is none or now?.rider_id == tx.user_id
+    })
+
+    kept_closed_by_rider = tx.keeps_rule("only its rider closes a shift", closed_by_rider)
+    proved require kept_closed_by_rider
+
     if not tx.skips_proof {
       proved require if before.is_balanced() { after.is_balanced() }
     }

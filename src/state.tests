@@ -493,6 +493,11 @@ fn close_shift(edit state: State, owed: Size = 0) {
   expect state.shifts.update("s", shift => shift.closing = closing)
 }
 
+test "only its rider closes a shift" {
+  expect broken_rule(on_shift(), "asep", state => close_shift(edit state)) == ""
+  expect broken_rule(on_shift(), "citra", state => close_shift(edit state)).contains("rider closes")
+}
+
 test "a closing records all that the rider is owed" {
   var before = after_abandoning()
   approve(edit before, "citra")
