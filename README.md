@@ -101,7 +101,7 @@ These are proved for every route, and tested again before each change is saved (
 - A purchase that has been paid for can only end as delivered or abandoned. If it's abandoned, its
   rider has a repayment for all that they paid, which is never reduced or removed.
 - A repayment is approved at most once, by a cashier who isn't its rider. It's received at most once,
-  by its rider, after that.
+  by its rider, after that. If they have an open shift, it's added to that shift's cash.
 - A shift's cash is the sum of its cash book, and each kind of line adds up to its own total. Only its
   rider's requests add lines, and no line changes.
 - A line for an order or a repayment names the right one, and is written with the step that it

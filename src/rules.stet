@@ -162,6 +162,15 @@ pub State is saved_state.Stored {
     kept_repaid_adds_up = tx.keeps_rule("a shift is repaid the sum of its receipts", repaid_adds_up)
     proved require kept_repaid_adds_up
 
+    reaches_pocket = repayments.all_changes(before.repayments, (_, was, now) => {
+      if now?.receipt == was?.receipt { return true }
+      now?.receipt?.shift_id == before.open_shift(tx.user_id).map(((id, _)) => id)
+    })
+
+    kept_reaches_pocket =
+      tx.keeps_rule("a receipt goes into its rider's open shift, if any", reaches_pocket)
+    proved require kept_reaches_pocket
+
     steps_in_turn = orders.all_changes(before.orders, (_, was, now) => {
       order = now else return false
       earlier = was else return order.stage is :waiting

@@ -230,12 +230,19 @@ test "a debt is received once, by its rider, after approval" {
   var before = after_abandoning()
   expect broken_rule(before, "asep", state => receive(edit state)).contains("received once")
   approve(edit before, "citra")
-  expect broken_rule(before, "asep", state => receive(edit state)) == ""
   expect broken_rule(before, "citra", state => receive(edit state)).contains("received once")
   expect broken_rule(before, "asep", state => receive(edit state, "s"))
     .contains("sum of its receipts")
   receive(edit before)
   expect broken_rule(before, "asep", state => receive(edit state, "s")).contains("received once")
+}
+
+test "a receipt can only skip the pocket between shifts" {
+  var before = after_abandoning()
+  approve(edit before, "citra")
+  expect broken_rule(before, "asep", state => receive(edit state)).contains("rider's open shift")
+  close_shift(edit before, owed: 50)
+  expect broken_rule(before, "asep", state => receive(edit state)) == ""
 }
 
 test "a closed shift never changes" {
