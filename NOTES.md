@@ -3,7 +3,16 @@
 ## Open questions
 - **What if the shop charges more than the customer agreed to?** A purchase has a budget, which is
   what the rider commits. The rider may pay that or less. If it costs more, they give the job back
-  without buying, and the office enters a new order.
+  without buying. They have to tell the office, which cancels it and enters a new one, or the next
+  rider is sent to the same shop. A rider who has already paid more can only report the budget, and
+  is only owed that. The alternative is to let a clerk raise a budget, which would change rule 8.
+- **What if a rider confirms a repayment late, or never?** It's added to the shift that's open when
+  they confirm. If they had already declared it as starting cash, it counts twice, and they may be
+  offered more than they have. Until they confirm, it stays `approved`, so a second cashier could hand
+  it over again. The alternative is for the cashier to record the handover.
+- **What if a fare or a parcel is canceled on the way?** It ends at once, and no longer names its
+  rider. One who had just collected the fee can only record it as their own added cash. The
+  alternative is to recall it, like a purchase.
 - **Is the delivery fee part of "the full amount"?** It's taken to mean all that the rider paid the
   shop. Nobody earns a fee for an order that wasn't delivered.
 - **Does the office take a commission?** The spec names none. The pocket is the rider's own money,
@@ -15,7 +24,14 @@
   the cancellation, which is the case to ask for a receipt.
 - **Who corrects a mistyped bill, or settles for a rider who has vanished?** Nobody, for now. Either
   would let someone else change a rider's money. The shift stays on the cashier's list of open ones,
-  and a clerk can cancel its orders and enter them again.
+  and a clerk can cancel its orders and enter them again. An accepted purchase then stays `recalled`.
+  A rider who forgets their password is stuck in the same way, since nobody can reset one.
+- **Should one rider hold several fares?** They may, and they count as low until they're paid. So one
+  rider can take ten passengers while another who is low gets none. The alternative is one at a time.
+- **How far are the admin and the riders trusted?** Rule 4 goes by account, so an admin who rides can
+  make a second account a cashier, and approve their own repayment. Names can look alike, so the admin
+  should give roles by id. Nothing limits a rider's number of shifts, so one could fill the server's
+  memory with cash books, at about 10 MB each.
 - **May a rider learn that another is running low?** Just that somebody is. A rider who isn't offered
   a new cash fare can infer that someone low is waiting, but isn't told who, or how low. Hiding that
   would mean keeping the passenger waiting even when nobody is low.
@@ -38,6 +54,7 @@
 - A rider has one open shift at a time. It runs until they close it, even past midnight, and can't be
   closed while they have an offer or a job.
 - A rider has one offer at a time, and asking again repeats it. Its budget is committed from then on.
+- If the server can't save an offer's lapse, as on a full disk, it can be accepted until that's saved.
 - A rider holds at most 10 jobs, of any kinds.
 - An order that's given back, or whose offer lapses, keeps its place in the queue. That rider isn't
   offered it again for ten minutes.
@@ -45,8 +62,8 @@
 - A purchase is always paid for in cash at the door, and in full. Anything less is a refusal.
 - A repayment that's received during a shift adds to that shift's cash, whichever shift lost it. One
   that's received between shifts adds to none. So a rider should confirm it as it's handed over.
-- A shift closes whatever the rider counts. The settlement shows the difference, and nobody is charged
-  for it.
+- A shift closes whatever the rider counts, up to a billion. The settlement shows the difference, and
+  nobody is charged for it.
 - Someone whose role is taken away can't open a shift, ask or accept, and doesn't count as waiting. An
   offer that they had lapses as usual. They can still finish their jobs, settle and be repaid.
 - An admin can't change another admin's role, or their own. Accounts and records are never deleted.

@@ -80,8 +80,9 @@ rider with less than Rp 50,000 free gets those first. For a cash fare's first tw
 riders only get it if there's nothing else for them, and it isn't being kept. It's kept while a rider
 who is low is waiting for work, and hasn't passed it up.
 
-**A settlement** adds up like this. `prepaid_fees` and `owed_at_closing` are what the office still
-has of the rider's.
+**A settlement** shows what the office has of the rider's. `prepaid_fees` is for that shift alone.
+`owed_at_closing` includes debts from earlier shifts, so don't total it across settlements. The rest
+adds up like this:
 
     expected_cash = starting_cash + added - spent - fronted + bills_collected + cash_fees + repaid
     fronted       = bills_collected + lost
