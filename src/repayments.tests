@@ -1,13 +1,11 @@
 import tasks
 import server/scenarios { Reply, TestClient }
 import ./scenes {
-  fare, hire, offered, on_shift, pay_shop, purchase, refusal, refused_purchase, cash_book, step,
-  take_job, with_server,
+  fare, hire, offered, on_shift, owed, pay_shop, purchase, refusal, refused_purchase, cash_book,
+  step, take_job, with_server,
 }
 
 with scenarios
-
-fn owed(rider: TestClient) -> Int { rider.get("/me/repayments").int_at("owed") }
 
 // Returns the id of a purchase with a budget of 70,000 that the rider has accepted.
 fn accepted_lunch(clerk: TestClient, rider: TestClient) -> Text {

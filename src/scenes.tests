@@ -87,6 +87,20 @@ pub fn pay_shop(rider: TestClient, id: Str, paid: Int) -> Reply {
   rider.post("/jobs/{id}/buy", json.object().put("paid", paid).finish())
 }
 
+pub fn correct_bill(rider: TestClient, id: Str, paid: Int) -> Reply {
+  rider.post("/jobs/{id}/correct-bill", json.object().put("paid", paid).finish())
+}
+
+// Sends a bill to "buy" or "correct-bill", with the flag that lets it be over the budget.
+pub fn over_budget(rider: TestClient, id: Str, route: Str, paid: Int) -> Reply {
+  rider.post(
+    "/jobs/{id}/{route}",
+    json.object().put("paid", paid).put("over_budget", true).finish(),
+  )
+}
+
+pub fn owed(rider: TestClient) -> Int { rider.get("/me/repayments").int_at("owed") }
+
 // Has the rider pay for a new purchase, which is then refused. Returns its id.
 pub fn refused_purchase(clerk: TestClient, rider: TestClient, bill: Int) -> Text {
   id = purchase(clerk, bill)
