@@ -1,11 +1,6 @@
 # Notes
 
 ## Open questions
-- **What if the shop charges more than the customer agreed to?** A purchase has a budget, which is
-  what the rider commits. The rider may pay that or less. If it costs more, they give the job back
-  without buying. They have to tell the office, which cancels it and enters a new one, or the next
-  rider is sent to the same shop. A rider who has already paid more can only report the budget, and
-  is only owed that. The alternative is to let a clerk raise a budget, which would change rule 8.
 - **What if a rider confirms a repayment late, or never?** It's added to the shift that's open when
   they confirm. If they had already declared it as starting cash, it counts twice, and they may be
   offered more than they have. Until they confirm, it stays `approved`, so a second cashier could hand
@@ -59,6 +54,8 @@
 - An order that's given back, or whose offer lapses, keeps its place in the queue. That rider isn't
   offered it again for ten minutes.
 - A rider can't record spending cash that's committed. They give the purchase back first.
+- A rider who gives back a purchase that costs too much tells the office. Unless the office cancels
+  it, it goes to the next rider.
 - A purchase is always paid for in cash at the door, and in full. Anything less is a refusal.
 - A repayment that's received during a shift adds to that shift's cash, whichever shift lost it. One
   that's received between shifts adds to none. So a rider should confirm it as it's handed over.

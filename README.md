@@ -54,7 +54,7 @@ send an `Idempotency-Key` header. An error has an `error` code and a `message`.
 | | `POST /shift/ask` | Returns an `offer`, or null. Ask again within a minute to count as waiting |
 | | `POST /jobs/:id/accept` | Takes the offer. It lapses after a minute |
 | | `POST /jobs/:id/give-back` | Declines an offer, or returns a job for which nothing was bought |
-| | `POST /jobs/:id/buy` | Records what was `paid` at the shop |
+| | `POST /jobs/:id/buy` | Records what was `paid` at the shop, with an optional `over_budget` |
 | | `POST /jobs/:id/deliver` | Ends the job, with its `to_collect` paid at the door |
 | | `POST /jobs/:id/refuse` | Ends a job that the customer refused |
 | | `POST /shift/close` | Takes `counted_cash`, and returns the settlement |
@@ -74,6 +74,10 @@ send an `Idempotency-Key` header. An error has an `error` code and a `message`.
 A purchase that's canceled or refused once it's paid for is `abandoned`, and is owed to its rider.
 Other orders end as `canceled` or `refused`. A purchase that's canceled while its rider may be at the
 till is `recalled`: they either give it back, or report what they had paid and are owed that.
+
+**A bill** over the budget is 409 `over_budget`, unless it's sent with `"over_budget":true`. Then it
+may be up to the budget plus the rider's free cash (409 `not_enough_cash`), and it's collected or owed
+in full. The budget doesn't change.
 
 **Who gets what.** A rider is offered the oldest order that they can front, apart from cash fares. A
 rider with less than Rp 50,000 free gets those first. For a cash fare's first two minutes, other

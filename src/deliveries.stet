@@ -14,7 +14,8 @@ pub fn add_routes(edit router: http.Router<Text>) {
   router.write("POST /jobs/:id/refuse", refuse)
 }
 
-data Bill is Json { paid: Rupiah }
+// A bill over the budget may be a typing mistake, so the rider has to say that they mean it.
+data Bill is Json { paid: Rupiah, over_budget: Bool = false }
 
 fn buy(caller: Member, request: Request, id: Str, bill: Bill) -> Response {
   database.write(request, caller, (state, tx) => {
@@ -23,24 +24,32 @@ fn buy(caller: Member, request: Request, id: Str, bill: Bill) -> Response {
       state.orders.row(id) is some(order) and order.stage.paid() == bill.paid
     }
 
-    claim succeeds == may_report(old state, old tx.user_id, id, bill.paid)
+    claim succeeds == may_report(old state, old tx.user_id, id, bill.paid, bill.over_budget)
 
     var job = access.own_job(state, tx.user_id, id)
-    job.buy(bill.paid)
+    job.buy(bill.paid, bill.over_budget)
     state.save(job, tx.now)
     state.record(edit tx, job.shift_id, :fronted, -bill.paid, order_id: id)
     http.json_of(200, orders.view(id, job.order))
   })
 }
 
-// A rider may report any bill within the budget of a purchase that they've accepted, even if it has
-// since been recalled.
-spec fn may_report(state: State, rider_id: Str, order_id: Str, paid: Int) -> Bool {
+// A rider may report the bill for a purchase that they've accepted, even if it has since been
+// recalled.
+spec fn may_report(
+  state: State,
+  rider_id: Str,
+  order_id: Str,
+  paid: Int,
+  over_budget: Bool,
+) -> Bool {
   order = state.orders.row(order_id) else return false
   order.stage is :accepted(shift_id) | :recalled(shift_id)
-    and state.shifts.row(shift_id)?.rider_id == rider_id
+    and state.shifts.row(shift_id) is some(shift)
+    and shift.rider_id == rider_id
     and order.errand is :purchase(budget)
-    and paid <= budget
+    and (paid <= budget or over_budget)
+    and paid <= budget + shift.pocket.cash - shift.pocket.committed
 }
 
 fn deliver(caller: Member, request: Request, id: Str) -> Response {

@@ -44,23 +44,35 @@ pub fn Job.give_back(edit self, now: Moment) {
   }
 }
 
-pub fn Job.buy(edit self, paid: Rupiah) {
+pub fn Job.buy(edit self, paid: Rupiah, over_budget: Bool) {
   // A cancellation that gets here first doesn't cost the rider the bill.
   claim if old @order.stage is :recalled(_) and @order.errand is :purchase(most) and paid <= most {
     succeeds and @order.stage == :abandoned(@shift_id, paid, :reported_after_cancel)
   }
 
-  :purchase(budget) = @order.errand
-    else fail error.conflict("There's nothing to buy for this job.", code: "not_a_purchase")
-  if @order.stage is not :accepted(_) | :recalled(_) { fail wrong_status(@order) }
-  if paid > budget {
-    fail error.conflict("The budget is Rp {budget}.", code: "over_budget")
+  if @order.errand is not :purchase(_) {
+    fail error.conflict("There's nothing to buy for this job.", code: "not_a_purchase")
   }
+
+  if @order.stage is not :accepted(_) | :recalled(_) { fail wrong_status(@order) }
+  @check_bill(paid, over_budget, covered: @order.errand.to_front())
 
   was_recalled = @order.stage is :recalled(_)
   @release_budget(:bought(@shift_id, paid))
   @shift.pocket.front(paid)
   if was_recalled { @abandon(paid, :reported_after_cancel) }
+}
+
+// `covered` is how much of the bill doesn't have to come from the rider's free cash.
+fn Job.check_bill(self, paid: Rupiah, over_budget: Bool, covered: Rupiah) {
+  budget = @order.errand.to_front()
+  if paid > budget and not over_budget {
+    fail error.conflict("The budget is Rp {budget}.", code: "over_budget")
+  }
+
+  if paid - covered > @shift.pocket.free_cash() {
+    fail error.conflict("That takes more than your uncommitted cash.", code: "not_enough_cash")
+  }
 }
 
 pub fn Job.deliver(edit self) {
