@@ -17,10 +17,10 @@
 - **May a cashier turn a repayment down?** No, since the rider is always owed the full amount. They
   can leave it pending. Its `cause` is `reported_after_cancel` if the rider gave the bill only after
   the cancellation, which is the case to ask for a receipt.
-- **Who corrects a mistyped bill, or settles for a rider who has vanished?** Nobody, for now. Either
-  would let someone else change a rider's money. The shift stays on the cashier's list of open ones,
-  and a clerk can cancel its orders and enter them again. An accepted purchase then stays `recalled`.
-  A rider who forgets their password is stuck in the same way, since nobody can reset one.
+- **Who settles for a rider who has vanished?** Nobody, for now, since that would let someone else
+  change a rider's money. The shift stays on the cashier's list of open ones, and a clerk can cancel
+  its orders and enter them again. An accepted purchase then stays `recalled`.
+- **Who resets a forgotten password?** Nobody can, so that rider's shift is stuck in the same way.
 - **Should one rider hold several fares?** They may, and they count as low until they're paid. So one
   rider can take ten passengers while another who is low gets none. The alternative is one at a time.
 - **How far are the admin and the riders trusted?** Rule 4 goes by account, so an admin who rides can
@@ -36,14 +36,16 @@
    committed.
 2. My settlement adds up to the rupiah, and doesn't change once my shift is closed. Only I can close
    it.
-3. If an order is canceled or refused after I've paid for it, I'm owed all that I paid, until I say
-   that I have it back.
+3. If an order is canceled or refused after I've paid for it, I'm owed exactly the bill that I last
+   reported, until I say that I have it back. Only I can change that bill, and nobody can once it's
+   approved.
 4. Nobody is repaid twice, or without the approval of a cashier other than themselves.
 5. A job that I've taken isn't given to another rider while I have it.
 6. My recorded cash only changes when I say that money has changed hands.
 7. Other riders can't see my cash or my jobs. README.md says what offers still show, and what the
    office sees.
 8. A job's fee, budget and way of payment stay as they were when it was offered to me.
+9. No bill or correction uses cash that's committed to another job, or changes a closed settlement.
 
 ## Other rules
 - A rider has one open shift at a time. It runs until they close it, even past midnight, and can't be

@@ -55,6 +55,7 @@ send an `Idempotency-Key` header. An error has an `error` code and a `message`.
 | | `POST /jobs/:id/accept` | Takes the offer. It lapses after a minute |
 | | `POST /jobs/:id/give-back` | Declines an offer, or returns a job for which nothing was bought |
 | | `POST /jobs/:id/buy` | Records what was `paid` at the shop, with an optional `over_budget` |
+| | `POST /jobs/:id/correct-bill` | Takes the same, and replaces the bill |
 | | `POST /jobs/:id/deliver` | Ends the job, with its `to_collect` paid at the door |
 | | `POST /jobs/:id/refuse` | Ends a job that the customer refused |
 | | `POST /shift/close` | Takes `counted_cash`, and returns the settlement |
@@ -78,6 +79,10 @@ till is `recalled`: they either give it back, or report what they had paid and a
 **A bill** over the budget is 409 `over_budget`, unless it's sent with `"over_budget":true`. Then it
 may be up to the budget plus the rider's free cash (409 `not_enough_cash`), and it's collected or owed
 in full. The budget doesn't change.
+
+Its rider can correct a bill while the purchase is `bought`, or `abandoned` with its repayment
+`pending` and its shift still open (409 `wrong_status`). One over the budget needs the flag again, and
+an increase has to fit in their free cash. The cash book gets a `fronted` line for any difference.
 
 **Who gets what.** A rider is offered the oldest order that they can front, apart from cash fares. A
 rider with less than Rp 50,000 free gets those first. For a cash fare's first two minutes, other

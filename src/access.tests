@@ -3,8 +3,8 @@
 import server/scenarios { Reply, TestClient, anonymous }
 import server/two_worlds
 import ./scenes {
-  close_shift, fare, hire, offered, on_shift, open_shift, parcel, pay_shop, purchase,
-  refused_purchase, step, take_job, with_server,
+  close_shift, correct_bill, fare, hire, offered, on_shift, open_shift, over_budget, parcel,
+  pay_shop, purchase, refused_purchase, step, take_job, with_server,
 }
 
 with scenarios
@@ -23,7 +23,8 @@ fn Onlooker.new(office: TestClient) -> Onlooker {
   _ = office.post("/repayments/{refused_purchase(office, client, 2_000)}/approve", "")
   bought = purchase(office, 5_000)
   take_job(client, bought)
-  _ = pay_shop(client, bought, 4_000)
+  _ = pay_shop(client, bought, 400)
+  _ = correct_bill(client, bought, 4_000)
 
   debt_id = refused_purchase(office, client, 3_000)
   job_id = purchase(office, 20_000)
@@ -43,6 +44,8 @@ fn Onlooker.get_refused(self) {
     close_shift(@client, 1),
     @client.post("/shift/spend-cash", `{"amount":999999}`),
     pay_shop(@client, @job_id, 20_001),
+    over_budget(@client, @job_id, "buy", 999_999),
+    over_budget(@client, @debt_id, "correct-bill", 999_999),
     step(@client, @job_id, "deliver"),
     @client.post("/repayments/{@debt_id}/receive", ""),
   ] {
@@ -52,7 +55,11 @@ fn Onlooker.get_refused(self) {
 
 fn Onlooker.try_to_work_on(self, id: Str) {
   for name in ["accept", "give-back", "deliver", "refuse"] { _ = step(@client, id, name) }
-  for paid in [1, 999_999] { _ = pay_shop(@client, id, paid) }
+  for paid in [1, 999_999] {
+    _ = pay_shop(@client, id, paid)
+    _ = correct_bill(@client, id, paid)
+  }
+
   _ = @client.post("/repayments/{id}/receive", "")
 }
 

@@ -1,8 +1,8 @@
 // Bills that are over the budget, or were mistyped.
 import server/scenarios { TestClient }
 import ./scenes {
-  close_shift, correct_bill, hire, on_shift, over_budget, owed, pay_shop, purchase, step, take_job,
-  with_server,
+  cash_book, close_shift, correct_bill, hire, on_shift, open_shift, over_budget, owed, parcel,
+  pay_shop, purchase, refusal, step, take_job, with_server,
 }
 
 with scenarios
@@ -32,6 +32,69 @@ test "a rider who mistyped a bill is owed what they really paid" {
     _ = citra.post("/orders/{lunch}/cancel", "")
     _ = correct_bill(asep, lunch, 45_000)
     expect owed(asep) == 45_000
+  })
+}
+
+test "each correction adds a line for the difference, until the bill is collected" {
+  with_server(() => {
+    (_, asep, lunch) = at_the_shop()
+    _ = pay_shop(asep, lunch, 4_500)
+    expect correct_bill(asep, lunch, 45_000).int_at("to_collect") == 54_000
+    expect asep.get("/shift").int_at("cash") == 55_000
+    for paid in [45_000, 44_000] { expect correct_bill(asep, lunch, paid).status() == 200 }
+    expect cash_book(asep, asep.get("/shift").text_at("id"))
+      == ["starting_cash 100000", "fronted -4500", "fronted -40500", "fronted 1000"]
+
+    _ = step(asep, lunch, "deliver")
+    expect refusal(correct_bill(asep, lunch, 45_000)) == "409 wrong_status"
+    settlement = close_shift(asep, 109_000)
+    for line in ["fronted", "bills_collected"] { expect settlement.int_at(line) == 44_000 }
+    expect settlement.int_at("difference") == 0
+  })
+}
+
+test "a bill over the budget needs the flag, and can't use another job's cash" {
+  with_server(() => {
+    (citra, asep, lunch) = at_the_shop()
+    take_job(asep, purchase(citra, 40_000, fee: 9_000))
+    expect citra.post("/orders/{lunch}/cancel", "").text_at("status") == "recalled"
+    expect refusal(pay_shop(asep, lunch, 52_000)) == "409 over_budget"
+    expect refusal(over_budget(asep, lunch, "buy", 60_001)) == "409 not_enough_cash"
+    order = over_budget(asep, lunch, "buy", 52_000)
+    expect order.text_at("status") == "abandoned" and order.int_at("budget") == 50_000
+    expect citra.get("/repayments").int_at("repayments.0.amount") == 52_000
+
+    for paid in [51_000, 52_000, 60_001] {
+      expect refusal(correct_bill(asep, lunch, paid)) == "409 over_budget"
+    }
+
+    expect refusal(over_budget(asep, lunch, "correct-bill", 60_001)) == "409 not_enough_cash"
+    expect over_budget(asep, lunch, "correct-bill", 60_000).status() == 200
+    shift = asep.get("/shift")
+    expect shift.int_at("cash") == 40_000 and shift.int_at("free_cash") == 0
+    expect owed(asep) == 60_000
+  })
+}
+
+test "a correction needs a bill, in a shift that's still open" {
+  with_server(() => {
+    (citra, asep, lunch) = at_the_shop()
+    box = parcel(citra, 9_000)
+    take_job(asep, box)
+    for id in [lunch, box] {
+      expect refusal(correct_bill(asep, id, 60_000)) == "409 wrong_status"
+    }
+
+    _ = step(asep, box, "refuse")
+    _ = pay_shop(asep, lunch, 45_000)
+    _ = step(asep, lunch, "refuse")
+    expect close_shift(asep, 55_000).status() == 200
+    _ = open_shift(asep, 55_000)
+    for paid in [44_000, 45_000, 60_000] {
+      expect refusal(correct_bill(asep, lunch, paid)) == "409 wrong_status"
+    }
+
+    expect citra.get("/repayments?status=pending").int_at("repayments.0.amount") == 45_000
   })
 }
 

@@ -6,10 +6,12 @@ import ./access { Member }
 import ./order { payment_for }
 import ./orders
 import ./pocket { Rupiah }
+import ./repayments { check_progress }
 import ./state { database, State }
 
 pub fn add_routes(edit router: http.Router<Text>) {
   router.write("POST /jobs/:id/buy", buy)
+  router.write("POST /jobs/:id/correct-bill", correct_bill)
   router.write("POST /jobs/:id/deliver", deliver)
   router.write("POST /jobs/:id/refuse", refuse)
 }
@@ -50,6 +52,56 @@ spec fn may_report(
     and order.errand is :purchase(budget)
     and (paid <= budget or over_budget)
     and paid <= budget + shift.pocket.cash - shift.pocket.committed
+}
+
+fn correct_bill(caller: Member, request: Request, id: Str, bill: Bill) -> Response {
+  database.write(request, caller, (state, tx) => {
+    // The bill that's saved is the last one that was sent.
+    claim if succeeds {
+      state.orders.row(id) is some(order) and order.stage.paid() == bill.paid
+    }
+
+    claim succeeds == may_correct(old state, old tx.user_id, id, bill.paid, bill.over_budget)
+
+    var job = access.own_job(state, tx.user_id, id)
+    if job.order.stage is :abandoned(..) {
+      var repayment = access.own_repayment(state, tx.user_id, id)
+      check_progress(repayment, :pending)
+      repayment.amount = bill.paid
+      state.repayments.put(id, repayment)
+    }
+
+    increase = job.correct_bill(bill.paid, bill.over_budget)
+    state.orders.put(id, job.order)
+    state.shifts.put(job.shift_id, job.shift)
+    if increase != 0 {
+      state.record(edit tx, job.shift_id, :fronted, -increase, order_id: id)
+    }
+
+    http.json_of(200, orders.view(id, job.order))
+  })
+}
+
+// A rider may correct a bill until it's collected, its repayment is approved or its shift is
+// closed.
+spec fn may_correct(
+  state: State,
+  rider_id: Str,
+  order_id: Str,
+  paid: Int,
+  over_budget: Bool,
+) -> Bool {
+  order = state.orders.row(order_id) else return false
+  is_pending = state.repayments.row(order_id) is some(debt)
+    and debt.rider_id == rider_id
+    and debt.approval is none
+    and debt.receipt is none
+  order.stage is :bought(shift_id, wrong) | :abandoned(shift_id, wrong, _)
+    and (order.stage is :bought(..) or is_pending)
+    and state.is_open_shift(shift_id, rider_id)
+    and (paid <= order.errand.to_front() or over_budget)
+    and state.shifts.row(shift_id)?.pocket is some(pocket)
+    and paid <= wrong + pocket.cash - pocket.committed
 }
 
 fn deliver(caller: Member, request: Request, id: Str) -> Response {

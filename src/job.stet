@@ -63,6 +63,23 @@ pub fn Job.buy(edit self, paid: Rupiah, over_budget: Bool) {
   if was_recalled { @abandon(paid, :reported_after_cancel) }
 }
 
+// Replaces the bill, and returns how much it has gone up by.
+pub fn Job.correct_bill(edit self, paid: Rupiah, over_budget: Bool) -> Int {
+  if @shift.closing is not none or @order.stage is :delivered(..) { fail wrong_status(@order) }
+  wrong = @order.stage.paid() else fail wrong_status(@order)
+  @check_bill(paid, over_budget, covered: wrong)
+
+  if @order.stage is :abandoned(_, _, cause) {
+    @shift.pocket.correct_loss(wrong, paid)
+    @order.stage = :abandoned(@shift_id, paid, cause)
+  } else {
+    @shift.pocket.correct_bill(wrong, paid)
+    @order.stage = :bought(@shift_id, paid)
+  }
+
+  paid - wrong
+}
+
 // `covered` is how much of the bill doesn't have to come from the rider's free cash.
 fn Job.check_bill(self, paid: Rupiah, over_budget: Bool, covered: Rupiah) {
   budget = @order.errand.to_front()

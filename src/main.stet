@@ -27,6 +27,7 @@ claim never uses State.record except [
   shifts.add_cash,
   shifts.spend_cash,
   deliveries.buy,
+  deliveries.correct_bill,
   deliveries.deliver,
   repayments.receive,
 ]

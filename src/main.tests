@@ -5,8 +5,8 @@ import server/access_test { Customer }
 import server/request_search
 import server/scenarios { Reply, power_loss, start }
 import ./scenes {
-  cash_book, on_shift, close_shift, hire, new_session, offered, open_shift, parcel, pay_shop,
-  purchase, refused_purchase, step, take_job, with_server,
+  cash_book, correct_bill, on_shift, close_shift, hire, new_session, offered, open_shift, parcel,
+  pay_shop, purchase, refused_purchase, step, take_job, with_server,
 }
 
 with scenarios
@@ -38,7 +38,8 @@ fn set_up_rider(name: Str) -> Customer {
 
   lunch = purchase(admin, 20_000)
   take_job(rider, lunch)
-  _ = pay_shop(rider, lunch, 15_000)
+  _ = pay_shop(rider, lunch, 1_500)
+  _ = correct_bill(rider, lunch, 15_000)
 
   take_job(rider, purchase(admin, 10_000))
   box = parcel(admin, 8_000, "prepaid")

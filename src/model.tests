@@ -2,8 +2,8 @@
 // after every step. The model calls none of the server's code.
 import server/scenarios { Reply, TestClient, kill, start, wait }
 import ./scenes {
-  close_shift, fare, hire, offered, on_shift, open_shift, parcel, pay_shop, purchase, step,
-  with_server,
+  close_shift, correct_bill, fare, hire, offered, on_shift, open_shift, over_budget, parcel,
+  pay_shop, purchase, refusal, step, with_server,
 }
 
 with scenarios
@@ -12,11 +12,20 @@ type Who = asep | budi
 type Kind = cash_fare | prepaid_fare | parcel | small_purchase | large_purchase
 type Pick = Int where 0 <= it <= 2
 
+// How far the true bill is from the one that was reported.
+table Slip    | increase: Int {
+  too_high    | -7_000
+  right       | 0
+  too_low     | 1
+  far_too_low | 15_000
+}
+
 // `work` takes a rider one step further, so that days get past their first offer.
 type Action =
   | place(Kind)
   | ask(Who)
   | work(Who, Pick)
+  | correct(who: Who, pick: Pick, slip: Slip, has_flag: Bool)
   | give_back(Who, Pick)
   | refuse(Who, Pick)
   | cancel(Pick)
@@ -34,6 +43,7 @@ data Order {
   status: Text = "waiting",
   rider: Who? = none,
   paid: Int = 0,
+  is_settled: Bool = false,
   passes: List<(Who, Int)> = [],
 }
 
@@ -147,6 +157,30 @@ fn choose(positions: [Int], pick: Pick) -> Int? {
   if positions.is_empty() { none } else { positions[pick % positions.size] }
 }
 
+fn Day.correct(edit self, who: Who, pick: Pick, slip: Slip, has_flag: Bool) {
+  at = choose(@with_status(who, ["bought", "abandoned", "repaid", "delivered"]), pick) else return
+  (order, client) = (copy @orders[at], copy @riders[Int(who)].client)
+  paid = max(order.paid + slip.increase, 0)
+  reply = if has_flag {
+    over_budget(client, order.id, "correct-bill", paid)
+  } else {
+    correct_bill(client, order.id, paid)
+  }
+
+  if not ["bought", "abandoned"].has(order.status) or order.is_settled {
+    expect refusal(reply) == "409 wrong_status"
+  } else if paid > order.budget and not has_flag {
+    expect refusal(reply) == "409 over_budget"
+  } else if paid - order.paid > @free_cash(who) {
+    expect refusal(reply) == "409 not_enough_cash"
+  } else {
+    expect reply.int_at("paid") == paid and reply.text_at("status") == order.status
+    @orders[at].paid = paid
+    @riders[Int(who)].cash -= paid - order.paid
+    if order.status == "abandoned" { @riders[Int(who)].lost += paid - order.paid }
+  }
+}
+
 fn Day.give_back(edit self, who: Who, pick: Pick) {
   at = choose(@jobs(who), pick) else return
   @move(at, step(@riders[Int(who)].client, @orders[at].id, "give-back"), match @orders[at].status {
@@ -204,6 +238,7 @@ fn Day.settle(edit self, who: Who) {
 
   expect reply.int_at("difference") == counted - rider.cash and reply.int_at("lost") == rider.lost
   expect reply.int_at("owed_at_closing") == @owed(who)
+  for at in @with_status(who, ["abandoned"]) { @orders[at].is_settled = true }
   expect open_shift(rider.client, counted).status() == 201
   @riders[Int(who)] = Rider { client: rider.client, cash: counted }
 }
@@ -226,6 +261,7 @@ fn Day.take_action(edit self, action: Action) {
     :place(kind) => @place(kind)
     :ask(who) => @ask(who)
     :work(who, pick) => @work(who, pick)
+    :correct(who, pick, slip, has_flag) => @correct(who, pick, slip, has_flag)
     :give_back(who, pick) => @give_back(who, pick)
     :refuse(who, pick) => @refuse(who, pick)
     :cancel(pick) => @cancel(pick)

@@ -79,6 +79,24 @@ pub fn Pocket.lose(edit self, bill: Rupiah) {
   @lost += bill
 }
 
+// Replaces the bill for a purchase that's on the way.
+pub fn Pocket.correct_bill(edit self, wrong: Rupiah, right: Rupiah) {
+  require wrong <= @in_goods, right - wrong <= @free_cash()
+
+  @cash -= right - wrong
+  @fronted += right - wrong
+  @in_goods += right - wrong
+}
+
+// Replaces the bill for a purchase that was abandoned.
+pub fn Pocket.correct_loss(edit self, wrong: Rupiah, right: Rupiah) {
+  require wrong <= @lost, right - wrong <= @free_cash()
+
+  @cash -= right - wrong
+  @fronted += right - wrong
+  @lost += right - wrong
+}
+
 pub fn Pocket.repay(edit self, amount: Rupiah) {
   @repaid += amount
   @cash += amount

@@ -78,7 +78,7 @@ fn list(_: Cashier, request: Request, wanted: Wanted) -> RepaymentList {
   })
 }
 
-fn check_progress(repayment: Repayment, needed: Progress) {
+pub fn check_progress(repayment: Repayment, needed: Progress) {
   if repayment.progress() != needed {
     fail error.conflict("That repayment is {repayment.progress()}.", code: "wrong_status")
   }

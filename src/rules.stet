@@ -91,16 +91,19 @@ pub State is saved_state.Stored {
     kept_books_add_up = tx.keeps_rule("a shift's totals are the sums of its orders", books_add_up)
     proved require kept_books_add_up
 
-    bill_is_kept = orders.all_changes(
-      before.orders,
-      (_, was, now) => match (was?.stage, now?.stage) {
+    bill_is_kept = orders.all_changes(before.orders, (_, was, now) => {
+      if was is some(earlier) and now is some(order) and is_correction(earlier, order) {
+        return true
+      }
+
+      match (was?.stage, now?.stage) {
         (some(:bought(_, paid)), some(:delivered(_, collected))) => collected == paid
         (some(:bought(_, paid)), some(:abandoned(_, lost, _))) => lost == paid
         (some(:bought(..) | :delivered(..) | :abandoned(..) | :refused(_) | :canceled), _) =>
           was == now
         else => true
-      },
-    )
+      }
+    })
 
     kept_bill_is_kept = tx.keeps_rule(
       "a bill is collected or abandoned in full, and an ending is final",
@@ -122,12 +125,16 @@ pub State is saved_state.Stored {
 
     debt_is_true = repayments.all_changes(before.repayments, (id, was, now) => {
       debt = now else return false
-      earlier = was
-        else return orders.get(id)?.stage is some(:abandoned(_, paid, _)) and paid == debt.amount
-      debt.amount == earlier.amount and debt.rider_id == earlier.rider_id
+      is_its_bill = orders.get(id)?.stage is some(:abandoned(_, paid, _)) and paid == debt.amount
+      earlier = was else return is_its_bill
+      is_corrected = is_its_bill and debt.rider_id == tx.user_id and earlier.approval is none
+      debt.rider_id == earlier.rider_id and (debt.amount == earlier.amount or is_corrected)
     })
 
-    kept_debt_is_true = tx.keeps_rule("a debt is never made up, altered or removed", debt_is_true)
+    kept_debt_is_true = tx.keeps_rule(
+      "a debt is never made up or removed, and only its rider corrects it, before approval",
+      debt_is_true,
+    )
     proved require kept_debt_is_true
 
     approved_once = repayments.all_changes(before.repayments, (_, was, now) => {
@@ -175,6 +182,7 @@ pub State is saved_state.Stored {
       order = now else return false
       earlier = was else return order.stage is :waiting
       if order.stage == earlier.stage { return true }
+      if is_correction(earlier, order) { return rider_of(before, earlier) == tx.user_id }
       match who_may_move(earlier.errand, earlier.stage, order.stage) {
         :anyone => true
         :its_rider => rider_of(before, earlier) == tx.user_id
@@ -315,6 +323,17 @@ table who_may_move(errand: Errand, was: Stage, now: Stage) -> Mover {
   _                      | _            | _                                  => :nobody
 }
 
+// Whether a purchase that's bought or abandoned has changed in nothing but its bill.
+fn is_correction(was: Order, now: Order) -> Bool {
+  paid = now.stage.paid() else return false
+  match was.stage {
+    :bought(shift_id, _) => now == Order { ..was, stage: :bought(shift_id, paid) }
+    :abandoned(shift_id, _, cause) => now
+      == Order { ..was, stage: :abandoned(shift_id, paid, cause) }
+    else => false
+  }
+}
+
 // Whether a total in each shift's pocket has moved by as much as its orders' parts of that total.
 inline fn follows(
   before: State,
@@ -381,7 +400,7 @@ inline fn has_just_happened(before: State, after: State, entry: Entry) -> Bool {
   was = before.orders.get(id)?.stage else return false
   now = after.orders.get(id)?.stage else return false
   now.shift_id() == entry.shift_id and match entry.movement {
-    :fronted => was.paid() is none and now.paid() is not none
+    :fronted => was.paid() != now.paid() and now.paid() is not none
     :bill_collected | :fee_collected => was is not :delivered(..) and now is :delivered(..)
     else => false
   }

@@ -493,6 +493,57 @@ test "two orders' lines can't have each other's amounts" {
   expect if is_swapped { rule.contains("an order's lines add up") } else { rule == "" }
 }
 
+// ## Correcting a bill
+
+// Changes the bill of 30 for "o" to this stage's, with the sums, line and debt that go with that.
+fn correct(edit state: State, stage: Stage) {
+  paid = stage.paid() else panic("a correction has a bill")
+  state.orders.put("o", purchase(60, stage))
+  add_line(edit state, :fronted, 30 - paid, "o")
+  if state.repayments.update("o", debt => debt.amount = paid) {
+    edit_pocket(edit state, pocket => pocket.correct_loss(30, paid))
+  } else {
+    edit_pocket(edit state, pocket => pocket.correct_bill(30, paid))
+  }
+}
+
+test "only its rider corrects a bill" {
+  stage: Stage = each(:bought("s", 70), :abandoned("s", 20, :canceled))
+  before = with_order(:purchase(60), stage_named(status_of(stage).name))
+  expect broken_rule(before, "asep", state => correct(edit state, stage)) == ""
+  expect broken_rule(before, "citra", state => correct(edit state, stage))
+    .contains("only its rider")
+}
+
+test "a correction changes nothing but the bill, and the debt follows it" {
+  slip = each("cause", "fee", "debt")
+  rule = broken_rule(with_order(:purchase(60), stage_named("abandoned")), "asep", state => {
+    correct(edit state, :abandoned("s", 40, if slip == "cause" { :refused } else { :canceled }))
+    if slip == "fee" { expect state.orders.update("o", order => order.fee = 6) }
+    if slip == "debt" {
+      expect state.repayments.update("o", debt => debt.amount = 30)
+    }
+  })
+
+  expect rule.contains(if slip == "debt" { "owed in full" } else { "final" })
+}
+
+test "a rider can't change a debt without its bill" {
+  expect broken_rule(
+    after_abandoning(),
+    "asep",
+    state => state.repayments.put("o", debt("asep", 51)),
+  ).contains("never made up")
+}
+
+test "a bill isn't corrected once it's approved or settled" {
+  var before = with_order(:purchase(60), stage_named("abandoned"))
+  is_approved = each(true, false)
+  if is_approved { approve(edit before, "citra") } else { close_shift(edit before, owed: 30) }
+  rule = broken_rule(before, "asep", state => correct(edit state, :abandoned("s", 40, :canceled)))
+  expect rule.contains(if is_approved { "before approval" } else { "closed shift" })
+}
+
 // ## Closing a shift
 
 fn close_shift(edit state: State, owed: Size = 0) {
