@@ -14,9 +14,6 @@
   and they keep every fee. A settlement shows the fees that customers paid to the office instead,
   but paying those out is left to the office.
 - **How little is "running low"?** Less than Rp 50,000 that isn't committed.
-- **May a cashier turn a repayment down?** No, since the rider is always owed the full amount. They
-  can leave it pending. Its `cause` is `reported_after_cancel` if the rider gave the bill only after
-  the cancellation, which is the case to ask for a receipt.
 - **Who settles for a rider who has vanished?** Nobody, for now, since that would let someone else
   change a rider's money. The shift stays on the cashier's list of open ones, and a clerk can cancel
   its orders and enter them again. An accepted purchase then stays `recalled`.

@@ -67,8 +67,8 @@ send an `Idempotency-Key` header. An error has an `error` code and a `message`.
 | | `GET /orders?status=waiting`, `/orders/:id` | Lists or shows orders |
 | | `POST /orders/:id/cancel` | Cancels one |
 | cashier | `GET /shifts`, `/settlements` | Lists the open shifts, or the settlements from the latest back |
-| | `GET /repayments?status=pending` | Lists those that are `pending`, `approved` or `received` |
-| | `POST /repayments/:id/approve` | Approves one, in full. Its id is its order's |
+| | `GET /repayments?status=pending` | Lists those that are `pending`, `approved` or `received`, each with its order's `budget` |
+| | `POST /repayments/:id/approve` | Approves one, in full. Its id is its order's. Takes an optional `amount` |
 | admin | `GET /members`, `PUT /members/:id/role` | Lists members, or gives one a `role` |
 
 **An order** is `waiting`, `offered`, `accepted`, `bought` if it's a purchase, and then `delivered`.
@@ -83,6 +83,12 @@ in full. The budget doesn't change.
 Its rider can correct a bill while the purchase is `bought`, or `abandoned` with its repayment
 `pending` and its shift still open (409 `wrong_status`). One over the budget needs the flag again, and
 an increase has to fit in their free cash. The cash book gets a `fronted` line for any difference.
+
+**A repayment** calls for a receipt if its `amount` is over its `budget`, or its `cause` is
+`reported_after_cancel`. A cashier can leave it pending, but can't turn it down. They should approve
+it with the `amount` that they saw, which is 409 `amount_changed` if the rider has since corrected it.
+**Only the cashier in `approved_by` should hand the money over.** The service doesn't record the
+handover, so a second cashier can't tell that it has been paid.
 
 **Who gets what.** A rider is offered the oldest order that they can front, apart from cash fares. A
 rider with less than Rp 50,000 free gets those first. For a cash fare's first two minutes, other

@@ -1,8 +1,9 @@
 // Bills that are over the budget, or were mistyped.
+import tasks
 import server/scenarios { TestClient }
 import ./scenes {
-  cash_book, close_shift, correct_bill, hire, on_shift, open_shift, over_budget, owed, parcel,
-  pay_shop, purchase, refusal, step, take_job, with_server,
+  cash_book, close_shift, correct_bill, hire, new_session, on_shift, open_shift, over_budget, owed,
+  parcel, pay_shop, purchase, refusal, step, take_job, with_server,
 }
 
 with scenarios
@@ -62,7 +63,10 @@ test "a bill over the budget needs the flag, and can't use another job's cash" {
     expect refusal(over_budget(asep, lunch, "buy", 60_001)) == "409 not_enough_cash"
     order = over_budget(asep, lunch, "buy", 52_000)
     expect order.text_at("status") == "abandoned" and order.int_at("budget") == 50_000
-    expect citra.get("/repayments").int_at("repayments.0.amount") == 52_000
+    for list in [citra.get("/repayments"), asep.get("/me/repayments")] {
+      expect list.int_at("repayments.0.amount") == 52_000
+      expect list.int_at("repayments.0.budget") == 50_000
+    }
 
     for paid in [51_000, 52_000, 60_001] {
       expect refusal(correct_bill(asep, lunch, paid)) == "409 over_budget"
@@ -95,6 +99,47 @@ test "a correction needs a bill, in a shift that's still open" {
     }
 
     expect citra.get("/repayments?status=pending").int_at("repayments.0.amount") == 45_000
+  })
+}
+
+test "a cashier approves the amount that they saw, and it's then fixed" {
+  with_server(() => {
+    (citra, asep, lunch) = at_the_shop()
+    _ = pay_shop(asep, lunch, 4_500)
+    _ = citra.post("/orders/{lunch}/cancel", "")
+    expect correct_bill(new_session("admin"), lunch, 45_000).status() == 404
+    expect correct_bill(asep, lunch, 45_000).status() == 200 and owed(asep) == 45_000
+    expect asep.get("/me/repayments").text_at("repayments.0.cause") == "canceled"
+
+    approve = "/repayments/{lunch}/approve"
+    expect refusal(citra.post(approve, `{"amount":4500}`)) == "409 amount_changed"
+    expect citra.post(approve, `{"amuont":4500}`).status() == 400
+    expect citra.post(approve, `{"amount":45000}`).status() == 200
+    expect refusal(citra.post(approve, `{"amount":4500}`)) == "409 wrong_status"
+    expect refusal(correct_bill(asep, lunch, 46_000)) == "409 wrong_status"
+
+    settlement = close_shift(asep, 55_000)
+    for line in ["fronted", "lost", "owed_at_closing"] { expect settlement.int_at(line) == 45_000 }
+    expect settlement.int_at("difference") == 0
+  })
+}
+
+test "when a correction and an approval arrive together, one of them is refused" {
+  with_server(() => {
+    (citra, asep, lunch) = at_the_shop()
+    _ = pay_shop(asep, lunch, 4_500)
+    _ = step(asep, lunch, "refuse")
+    calls = [
+      (citra, "/repayments/{lunch}/approve", `{"amount":4500}`),
+      (asep, "/jobs/{lunch}/correct-bill", `{"paid":45000}`),
+    ]
+
+    statuses = simulate(only: [], () => tasks.map_index(2, i => {
+      calls[i].0.post(calls[i].1, calls[i].2).status()
+    }))
+
+    expect statuses.sorted() == [200, 409]
+    expect owed(asep) == if statuses[0] == 200 { 4_500 } else { 45_000 }
   })
 }
 

@@ -3,12 +3,13 @@
 // rider on the road would be offered purchases against money that's still in the office.
 import error
 import json { Json }
-import server/http { Request, Response }
+import server/http { Body, Later, Request, Response }
 import server/verbs { Verbs }
 import ./access { Cashier, Member, Role }
 import ./order { Cause }
 import ./paging { PageSize, Paging }
 import ./state { Approval, database, Progress, Receipt, Repayment, State }
+import ./pocket { Rupiah }
 
 pub fn add_routes(edit router: http.Router<Text>) {
   router.read("GET /me/repayments", list_own)
@@ -23,6 +24,7 @@ data RepaymentView is Json {
   rider_id: Text,
   rider_name: Text,
   amount: Int,
+  budget: Int,
   cause: Cause,
   owed_since: Moment,
   status: Progress,
@@ -31,13 +33,16 @@ data RepaymentView is Json {
   received_at: Moment?,
 }
 
-fn view(id: Str, repayment: Repayment) -> RepaymentView {
+fn view(state: State, id: Str, repayment: Repayment) -> RepaymentView {
   Repayment { rider_id, rider_name, amount, cause, owed_since, approval, receipt } = repayment
+  budget =
+    state.orders.read(id, order => order.errand.to_front()) else panic("orders are never removed")
   RepaymentView {
     id,
     rider_id,
     rider_name,
     amount,
+    budget,
     cause,
     owed_since,
     status: repayment.progress(),
@@ -59,7 +64,7 @@ fn list_own(caller: Member, request: Request, wanted: Paging) -> OwnRepayments {
 
   database.read(request, state => {
     rows = state.repayments.all_with_key(it => it.rider, caller.id).reversed()
-    page = rows.page(wanted.from, wanted.limit, (id, repayment) => view(id, repayment))
+    page = rows.page(wanted.from, wanted.limit, (id, repayment) => view(state, id, repayment))
     OwnRepayments { owed: state.owed_to(caller.id), repayments: page.items, next: page.next }
   })
 }
@@ -73,7 +78,7 @@ RepaymentList is Json { writes_null = true }
 fn list(_: Cashier, request: Request, wanted: Wanted) -> RepaymentList {
   database.read(request, state => {
     rows = state.repayments.all_with_key(it => it.progress, wanted.status.name)
-    page = rows.page(wanted.from, wanted.limit, (id, repayment) => view(id, repayment))
+    page = rows.page(wanted.from, wanted.limit, (id, repayment) => view(state, id, repayment))
     RepaymentList { repayments: page.items, next: page.next }
   })
 }
@@ -84,12 +89,26 @@ pub fn check_progress(repayment: Repayment, needed: Progress) {
   }
 }
 
-fn approve(cashier: Cashier, request: Request, id: Str) -> Response {
+// The amount that the cashier saw, which its rider may since have corrected.
+data Seen is Json { amount: Rupiah? = none }
+
+fn approve(
+  cashier: Cashier,
+  request: Request,
+  id: Str,
+  body: Body,
+  fields: Later<Seen>,
+) -> Response {
+  seen = if body.bytes.is_empty() { Seen {} } else { fields.read() }
   database.write(request, cashier.caller, (state, tx) => {
-    // Any other cashier can approve a debt that's pending.
+    // What's approved is what the cashier saw.
+    claim if succeeds and seen.amount is some(amount) { state.repayments.row(id)?.amount == amount }
+
+    // Any other cashier can approve a debt that's pending, unless they saw another amount.
     claim if (old state).repayments.row(id) is some(debt)
         and debt.approval is none
         and debt.receipt is none
+        and (seen.amount is none or seen.amount == debt.amount)
         and old tx.role >= Role.cashier.rank
         and debt.rider_id != old tx.user_id {
       succeeds and state.repayments.row(id)?.approval is not none
@@ -97,9 +116,13 @@ fn approve(cashier: Cashier, request: Request, id: Str) -> Response {
 
     var repayment = access.repayment_to_approve(state, tx, id)
     check_progress(repayment, :pending)
+    if seen.amount is some(amount) and amount != repayment.amount {
+      fail error.conflict("That repayment is now Rp {repayment.amount}.", code: "amount_changed")
+    }
+
     repayment.approval = Approval { cashier_id: tx.user_id, at: tx.now }
     state.repayments.put(id, repayment)
-    http.json_of(200, view(id, repayment))
+    http.json_of(200, view(state, id, repayment))
   })
 }
 
@@ -128,6 +151,6 @@ fn receive(caller: Member, request: Request, id: Str) -> Response {
 
     repayment.receipt = receipt
     state.repayments.put(id, repayment)
-    http.json_of(200, view(id, repayment))
+    http.json_of(200, view(state, id, repayment))
   })
 }
