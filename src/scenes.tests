@@ -101,6 +101,11 @@ pub fn over_budget(rider: TestClient, id: Str, route: Str, paid: Int) -> Reply {
 
 pub fn owed(rider: TestClient) -> Int { rider.get("/me/repayments").int_at("owed") }
 
+pub fn receive(rider: TestClient, id: Str, in_starting_cash: Bool? = none) -> Reply {
+  body = in_starting_cash.map(answer => json.object().put("in_starting_cash", answer).finish())
+  rider.post("/repayments/{id}/receive", body else "")
+}
+
 // Has the rider pay for a new purchase, which is then refused. Returns its id.
 pub fn refused_purchase(clerk: TestClient, rider: TestClient, bill: Int) -> Text {
   id = purchase(clerk, bill)
