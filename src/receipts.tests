@@ -1,7 +1,7 @@
 // A rider may confirm a repayment long after it was handed over, and it still has to count once.
-import server/scenarios { TestClient }
+import server/scenarios { TestClient, move_clock, wait }
 import ./scenes {
-  close_shift, hire, offered, on_shift, open_shift, purchase, receive, refused_purchase,
+  close_shift, hire, offered, on_shift, open_shift, owed, purchase, receive, refused_purchase,
   with_server,
 }
 
@@ -25,5 +25,90 @@ test "a repayment that was declared as starting cash isn't added again" {
     expect asep.get("/shift").int_at("cash") == 100_000
     _ = purchase(citra, 140_000)
     expect offered(asep) == "nothing"
+  })
+}
+
+// ## The recorded cash against the real pocket, whatever order things happen in
+
+type Debt = lunch | coffee
+type Event = moves_on(Debt) | opens_or_closes | changes_shift | hour_passes | clock_is_set_back
+
+// Where a repayment's money really is.
+type Money = unapproved | at_the_office | in_pocket | declared | confirmed
+
+data World {
+  cashier: TestClient,
+  rider: TestClient,
+  debts: List<(Text, Int)>,
+  money: List<Money> = [:unapproved, :unapproved],
+  pocket: Int,
+  is_on_shift: Bool = true,
+}
+
+// The rider only says whether it was in their starting cash if they're asked.
+fn World.move_on(edit self, debt: Debt) {
+  (id, amount) = @debts[Int(debt)]
+  edit money = @money[Int(debt)]
+  match money {
+    :unapproved => {
+      expect @cashier.post("/repayments/{id}/approve", "").status() == 200
+      money = :at_the_office
+    }
+    :at_the_office => {
+      @pocket += amount
+      money = :in_pocket
+    }
+    :in_pocket | :declared => {
+      if receive(@rider, id).status() != 200 {
+        expect receive(@rider, id, in_starting_cash: money is :declared and @is_on_shift).status()
+          == 200
+      }
+
+      money = :confirmed
+    }
+    :confirmed => {}
+  }
+}
+
+fn World.open_or_close(edit self) {
+  if @is_on_shift {
+    expect close_shift(@rider, @pocket).status() == 200
+  } else {
+    expect open_shift(@rider, @pocket).status() == 201
+    for edit money in @money {
+      if money is :in_pocket { money = :declared }
+    }
+  }
+
+  @is_on_shift = not @is_on_shift
+}
+
+fn World.play(edit self, event: Event) {
+  match event {
+    :moves_on(debt) => @move_on(debt)
+    :opens_or_closes => @open_or_close()
+    :changes_shift => for _ in 0..2 { @open_or_close() }
+    :hour_passes => wait(1h)
+    :clock_is_set_back => move_clock(-1h)
+  }
+
+  if not @is_on_shift { return }
+  unreported =
+    Debt.all.sum(debt => if @money[Int(debt)] is :in_pocket { @debts[Int(debt)].1 } else { 0 })
+  expect @rider.get("/shift").int_at("cash") == @pocket - unreported
+}
+
+test "a repayment counts once, whenever it's handed over and confirmed" (events: [Event; 12]) {
+  set_time_limit(5m)
+  with_server(() => {
+    (cashier, rider) = (hire("citra", "cashier"), on_shift("asep", 100_000))
+    debts = [45_000, 7_000].map(bill => (refused_purchase(cashier, rider, bill), bill))
+    var world = World { cashier, rider, debts, pocket: 48_000 }
+    for event in events { world.play(event) }
+    for debt in Debt.all {
+      while world.money[Int(debt)] is not :confirmed { world.play(:moves_on(debt)) }
+    }
+
+    expect owed(rider) == 0
   })
 }
