@@ -1,10 +1,6 @@
 # Notes
 
 ## Open questions
-- **What if a rider confirms a repayment late, or never?** It's added to the shift that's open when
-  they confirm. If they had already declared it as starting cash, it counts twice, and they may be
-  offered more than they have. Until they confirm, it stays `approved`, so a second cashier could hand
-  it over again. The alternative is for the cashier to record the handover.
 - **What if a fare or a parcel is canceled on the way?** It ends at once, and no longer names its
   rider. One who had just collected the fee can only record it as their own added cash. The
   alternative is to recall it, like a purchase.
@@ -36,7 +32,8 @@
 3. If an order is canceled or refused after I've paid for it, I'm owed exactly the bill that I last
    reported, until I say that I have it back. Only I can change that bill, and nobody can once it's
    approved.
-4. Nobody is repaid twice, or without the approval of a cashier other than themselves.
+4. Nobody is repaid twice, or without the approval of a cashier other than themselves. A repayment
+   counts once in my cash, however late I confirm it.
 5. A job that I've taken isn't given to another rider while I have it.
 6. My recorded cash only changes when I say that money has changed hands.
 7. Other riders can't see my cash or my jobs. README.md says what offers still show, and what the
@@ -56,8 +53,10 @@
 - A rider who gives back a purchase that costs too much tells the office. Unless the office cancels
   it, it goes to the next rider.
 - A purchase is always paid for in cash at the door, and in full. Anything less is a refusal.
-- A repayment that's received during a shift adds to that shift's cash, whichever shift lost it. One
-  that's received between shifts adds to none. So a rider should confirm it as it's handed over.
+- A repayment that's received during a shift adds to that shift's cash, whichever shift lost it,
+  unless it was in the starting cash. One that's received between shifts adds to none.
+- Whether an approval came before a shift goes by the order of the two requests, even if the clock was
+  set back. One that an earlier version saved goes by its time, and a tie counts as before.
 - A shift closes whatever the rider counts, up to a billion. The settlement shows the difference, and
   nobody is charged for it.
 - Someone whose role is taken away can't open a shift, ask or accept, and doesn't count as waiting. An

@@ -60,7 +60,7 @@ send an `Idempotency-Key` header. An error has an `error` code and a `message`.
 | | `POST /jobs/:id/refuse` | Ends a job that the customer refused |
 | | `POST /shift/close` | Takes `counted_cash`, and returns the settlement |
 | | `GET /me/repayments` | Lists their repayments, and the total that's `owed` |
-| | `POST /repayments/:id/receive` | Confirms that they have the money for an approved one |
+| | `POST /repayments/:id/receive` | Confirms that they have the money for an approved one. May need `in_starting_cash` |
 | its rider, cashier | `GET /settlements/:id` | Shows a closed shift's settlement |
 | | `GET /shifts/:id/cash-book` | Lists each movement of a shift's cash |
 | clerk | `POST /orders` | Takes `kind` (`fare`, `parcel` or `purchase`), `fee`, `pickup`, `dropoff` and optional `details`. A purchase needs a `budget`. The others may have `"payment":"prepaid"` |
@@ -89,6 +89,11 @@ an increase has to fit in their free cash. The cash book gets a `fronted` line f
 it with the `amount` that they saw, which is 409 `amount_changed` if the rider has since corrected it.
 **Only the cashier in `approved_by` should hand the money over.** The service doesn't record the
 handover, so a second cashier can't tell that it has been paid.
+
+If it was approved before the rider's open shift began, they have to receive it with
+`in_starting_cash` (409 `ambiguous_receipt`). With `true` their cash stays as it is, and with `false`
+it's added. For any other, `true` is 409 `not_in_starting_cash`. Otherwise, neither `approve` nor
+`receive` needs a body.
 
 **Who gets what.** A rider is offered the oldest order that they can front, apart from cash fares. A
 rider with less than Rp 50,000 free gets those first. For a cash fare's first two minutes, other

@@ -6,7 +6,7 @@ import server/request_search
 import server/scenarios { Reply, power_loss, start }
 import ./scenes {
   cash_book, correct_bill, on_shift, close_shift, hire, new_session, offered, open_shift, parcel,
-  pay_shop, purchase, refused_purchase, step, take_job, with_server,
+  pay_shop, purchase, receive, refused_purchase, step, take_job, with_server,
 }
 
 with scenarios
@@ -33,6 +33,9 @@ fn set_up_rider(name: Str) -> Customer {
   _ = step(rider, too_far, "give-back")
   _ = admin.post("/orders/{too_far}/cancel", "")
 
+  repaid = refused_purchase(admin, rider, 6_000)
+  _ = admin.post("/repayments/{repaid}/approve", `{"amount":6000}`)
+  _ = receive(rider, repaid, in_starting_cash: false)
   _ = admin.post("/repayments/{refused_purchase(admin, rider, 5_000)}/approve", "")
   _ = refused_purchase(admin, rider, 4_000)
 

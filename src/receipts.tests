@@ -1,8 +1,8 @@
 // A rider may confirm a repayment long after it was handed over, and it still has to count once.
-import server/scenarios { TestClient, move_clock, wait }
+import server/scenarios { TestClient, kill, move_clock, start, wait }
 import ./scenes {
-  close_shift, hire, offered, on_shift, open_shift, owed, purchase, receive, refused_purchase,
-  with_server,
+  cash_book, close_shift, hire, offered, on_shift, open_shift, owed, purchase, receive, refusal,
+  refused_purchase, with_server,
 }
 
 with scenarios
@@ -20,11 +20,47 @@ test "a repayment that was declared as starting cash isn't added again" {
   with_server(() => {
     (citra, asep, lunch) = after_a_loss()
     _ = citra.post("/repayments/{lunch}/approve", "")
-    _ = open_shift(asep, 100_000)
-    _ = receive(asep, lunch)
-    expect asep.get("/shift").int_at("cash") == 100_000
+    if each("as usual", "after a restart, with the clock set back") != "as usual" {
+      kill()
+      move_clock(-1h)
+      start([])
+    }
+
+    shift_id = open_shift(asep, 100_000).text_at("id")
+    expect refusal(receive(asep, lunch)) == "409 ambiguous_receipt" and owed(asep) == 45_000
+    expect receive(asep, lunch, in_starting_cash: true).text_at("status") == "received"
+    expect refusal(receive(asep, lunch, in_starting_cash: false)) == "409 wrong_status"
+    expect asep.get("/shift").int_at("cash") == 100_000 and owed(asep) == 0
+    expect cash_book(asep, shift_id) == ["starting_cash 100000"]
     _ = purchase(citra, 140_000)
     expect offered(asep) == "nothing"
+    settlement = close_shift(asep, 100_000)
+    expect settlement.int_at("repaid") == 0 and settlement.int_at("difference") == 0
+  })
+}
+
+test "a repayment that was approved before the shift, and handed over during it, is added" {
+  with_server(() => {
+    (citra, asep, lunch) = after_a_loss()
+    _ = citra.post("/repayments/{lunch}/approve", "")
+    expect refusal(receive(asep, lunch, in_starting_cash: true)) == "409 not_in_starting_cash"
+    _ = open_shift(asep, 55_000)
+    expect receive(asep, lunch, in_starting_cash: false).status() == 200
+    expect asep.get("/shift").int_at("cash") == 100_000
+    settlement = close_shift(asep, 100_000)
+    expect settlement.int_at("repaid") == 45_000 and settlement.int_at("difference") == 0
+  })
+}
+
+test "a repayment that was approved during the shift can't have been in its starting cash" {
+  with_server(() => {
+    (citra, asep, lunch) = after_a_loss()
+    _ = open_shift(asep, 55_000)
+    move_clock(each(0s, -1h))
+    expect citra.post("/repayments/{lunch}/approve", "").status() == 200
+    expect refusal(receive(asep, lunch, in_starting_cash: true)) == "409 not_in_starting_cash"
+    expect receive(asep, lunch, each(none, some(false))).status() == 200
+    expect asep.get("/shift").int_at("cash") == 100_000
   })
 }
 

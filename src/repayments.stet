@@ -120,30 +120,44 @@ fn approve(
       fail error.conflict("That repayment is now Rp {repayment.amount}.", code: "amount_changed")
     }
 
-    repayment.approval = Approval { cashier_id: tx.user_id, at: tx.now }
+    repayment.approval = Approval { id: tx.new_id(), cashier_id: tx.user_id, at: tx.now }
     state.repayments.put(id, repayment)
     http.json_of(200, view(state, id, repayment))
   })
 }
 
-fn receive(caller: Member, request: Request, id: Str) -> Response {
+data Confirmation is Json { in_starting_cash: Bool? = none }
+
+fn receive(
+  caller: Member,
+  request: Request,
+  id: Str,
+  body: Body,
+  fields: Later<Confirmation>,
+) -> Response {
+  in_starting_cash = if body.bytes.is_empty() { none } else { fields.read().in_starting_cash }
   database.write(request, caller, (state, tx) => {
-    // Its rider can receive a debt that's approved, and is still owed the others.
-    claim if (old state).repayments.row(id) is some(debt)
-        and debt.approval is not none
-        and debt.receipt is none
-        and debt.rider_id == old tx.user_id {
-      succeeds and state.repayments.row(id)?.receipt is not none
+    claim succeeds == may_receive(old state, old tx.user_id, id, in_starting_cash)
+
+    // That debt is received, and the rider is still owed the others.
+    claim if succeeds { state.repayments.row(id)?.receipt is not none }
+    claim state.repayments.differs_only_at(old state.repayments, id)
+
+    // It counts once: it's added to the open shift's cash, unless it was there from the start.
+    claim every shift_id: Text {
+      if succeeds and in_starting_cash != true and (old state).is_open_shift(shift_id, tx.user_id) {
+        state.repayments.row(id)?.receipt?.shift_id == shift_id
+      }
     }
 
-    claim state.repayments.differs_only_at(old state.repayments, id)
+    claim if in_starting_cash == true {
+      identical(state.shifts, old state.shifts) and identical(state.entries, old state.entries)
+    }
 
     var repayment = access.own_repayment(state, tx.user_id, id)
     check_progress(repayment, :approved)
     var receipt = Receipt { at: tx.now }
-
-    // Between shifts, the money is simply part of the cash that the rider next declares.
-    if state.open_shift(tx.user_id) is some((shift_id, _)) {
+    if shift_to_credit(state, repayment, in_starting_cash) is some(shift_id) {
       _ = state.shifts.update(shift_id, shift => shift.pocket.repay(repayment.amount))
       state.record(edit tx, shift_id, :repaid, repayment.amount, order_id: id)
       receipt.shift_id = shift_id
@@ -153,4 +167,39 @@ fn receive(caller: Member, request: Request, id: Str) -> Response {
     state.repayments.put(id, repayment)
     http.json_of(200, view(state, id, repayment))
   })
+}
+
+// Its rider may receive a debt that's approved. If that was before their open shift began, they
+// have to say whether it was in the starting cash. Otherwise it can't have been.
+spec fn may_receive(state: State, rider_id: Str, id: Str, in_starting_cash: Bool?) -> Bool {
+  debt = state.repayments.row(id) else return false
+  approval = debt.approval else return false
+  is_ambiguous = any shift_id: Text {
+    state.is_open_shift(shift_id, rider_id)
+      and state.shifts.row(shift_id) is some(shift)
+      and approval.is_before(shift_id, shift)
+  }
+
+  debt.rider_id == rider_id
+    and debt.receipt is none
+    and if is_ambiguous { in_starting_cash is not none } else { in_starting_cash != true }
+}
+
+// The id of the shift whose cash a repayment adds to. There's none if the rider has already
+// declared the money, or is between shifts, when it's part of the cash that they next declare.
+fn shift_to_credit(state: State, repayment: Repayment, in_starting_cash: Bool?) -> Text? {
+  open = state.open_shift(repayment.rider_id)
+  is_ambiguous = open is some((id, shift))
+    and repayment.approval is some(approval)
+    and approval.is_before(id, shift)
+  match (is_ambiguous, in_starting_cash) {
+    (true, none) =>
+      fail error.conflict("Say whether this was in your starting cash.", code: "ambiguous_receipt")
+    (true, some(true)) => none
+    (false, some(true)) => fail error.conflict(
+      "You have no open shift that began after this was approved.",
+      code: "not_in_starting_cash",
+    )
+    else => open.map(((id, _)) => id)
+  }
 }

@@ -171,11 +171,16 @@ pub State is saved_state.Stored {
 
     reaches_pocket = repayments.all_changes(before.repayments, (_, was, now) => {
       if now?.receipt == was?.receipt { return true }
-      now?.receipt?.shift_id == before.open_shift(tx.user_id).map(((id, _)) => id)
+      credited = now?.receipt?.shift_id
+      (id, shift) = before.open_shift(tx.user_id) else return credited is none
+      if credited is not none { return credited == id }
+      was?.approval is some(approval) and approval.is_before(id, shift)
     })
 
-    kept_reaches_pocket =
-      tx.keeps_rule("a receipt goes into its rider's open shift, if any", reaches_pocket)
+    kept_reaches_pocket = tx.keeps_rule(
+      "a receipt goes into its rider's open shift, unless it was approved before that",
+      reaches_pocket,
+    )
     proved require kept_reaches_pocket
 
     steps_in_turn = orders.all_changes(before.orders, (_, was, now) => {

@@ -1,7 +1,7 @@
 import server/scenarios { wait }
 import ./scenes {
-  appoint, close_shift, fare, hire, offered, on_shift, open_shift, pay_shop, purchase, refusal,
-  refused_purchase, step, take_job, with_server,
+  appoint, close_shift, fare, hire, offered, on_shift, open_shift, pay_shop, purchase, receive,
+  refusal, refused_purchase, step, take_job, with_server,
 }
 
 with scenarios
@@ -73,7 +73,7 @@ test "a debt outlasts its shift, and repaying it leaves that settlement alone" {
 
     wait(1s)
     _ = open_shift(asep, 40_000)
-    _ = asep.post("/repayments/{lunch}/receive", "")
+    _ = receive(asep, lunch, in_starting_cash: false)
     tuesday = close_shift(asep, 100_000)
     expect tuesday.int_at("repaid") == 60_000 and tuesday.int_at("difference") == 0
     expect tuesday.int_at("owed_at_closing") == 0

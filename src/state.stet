@@ -79,7 +79,14 @@ pub OrderIndexes is store.Indexes<Text, Order> {
   }
 }
 
-pub data Approval { cashier_id: Text, at: Moment }
+// `id` comes from `tx.new_id()`. An approval that an earlier version saved has none.
+pub data Approval { cashier_id: Text, at: Moment, id: Text? = none }
+
+// Whether it was given before this shift began, so that the money may be in its starting cash. Ids
+// stay in order even if two times tie, or the clock is set back.
+pub fn Approval.is_before(self, shift_id: Str, shift: Shift) -> Bool {
+  if @id is some(id) { id < shift_id } else { @at <= shift.opened_at }
+}
 
 // The rider's word that they have the money, and the shift whose pocket it went into, if any.
 pub data Receipt { at: Moment, shift_id: Text? = none }

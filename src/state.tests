@@ -203,7 +203,7 @@ test "a debt is never made up, altered or removed" {
 fn approve(edit state: State, cashier_id: Str) {
   expect state.repayments.update("o", debt => debt.approval = Approval {
     cashier_id,
-    at: Moment.epoch(),
+    at: Moment.epoch() + 1h,
   })
 }
 
@@ -237,12 +237,29 @@ test "a debt is received once, by its rider, after approval" {
   expect broken_rule(before, "asep", state => receive(edit state, "s")).contains("received once")
 }
 
-test "a receipt can only skip the pocket between shifts" {
+test "a receipt that was approved during a shift can only skip the pocket after it" {
   var before = after_abandoning()
   approve(edit before, "citra")
   expect broken_rule(before, "asep", state => receive(edit state)).contains("rider's open shift")
   close_shift(edit before, owed: 50)
   expect broken_rule(before, "asep", state => receive(edit state)) == ""
+}
+
+test "a receipt can also skip a shift that began after its approval" {
+  // The shift's id is "s". An approval that an earlier version saved has only its time.
+  (id, since_opening, may_skip): (Text?, Duration, Bool) = each(
+    (some("r"), 1h, true),
+    (some("t"), -1h, false),
+    (none, -1ms, true),
+    (none, 0s, true),
+    (none, 1ms, false),
+  )
+  var before = after_abandoning()
+  approval = Approval { cashier_id: "citra", at: Moment.epoch() + since_opening, id }
+  expect before.repayments.update("o", debt => debt.approval = approval)
+  rule = broken_rule(before, "asep", state => receive(edit state))
+  expect if may_skip { rule == "" } else { rule.contains("rider's open shift") }
+  expect broken_rule(before, "asep", state => move_money(edit state, :repaid)) == ""
 }
 
 test "a closed shift never changes" {
