@@ -1,7 +1,7 @@
 import tasks
 import server/scenarios { kill, move_clock, start, wait }
 import ./scenes {
-  appoint, fare, hire, offered, on_shift, parcel, purchase, refusal, step, with_server,
+  appoint, fare, hire, offered, on_shift, parcel, purchase, refusal, step, take_job, with_server,
 }
 
 with scenarios
@@ -143,5 +143,29 @@ test "an offer lapses after a minute, even across a crash, and an accepted job d
     expect asep.get("/shift").int_at("committed") == 10_000
     expect step(asep, ignored, "accept").status() == 404
     expect offered(asep) == "nothing" and offered(budi) == ignored
+  })
+}
+
+test "of two riders who are low, each gets a fare" {
+  with_server(() => {
+    (dewi, asep, budi) = (hire("dewi", "clerk"), on_shift("asep", 0), on_shift("budi", 0))
+    rides = List.filled_by(10, _ => fare(dewi, 9_000))
+    for _ in rides { _ = step(asep, offered(asep), "accept") }
+    expect offered(budi) == rides[1]
+  })
+}
+
+test "a rider with a passenger still gets parcels, but no fare is offered to them or kept for them" {
+  with_server(() => {
+    (dewi, asep, budi) = (hire("dewi", "clerk"), on_shift("asep", 0), on_shift("budi", 100_000))
+    (first, second) = (fare(dewi, 9_000), fare(dewi, 9_000))
+    take_job(asep, first)
+    expect offered(asep) == "nothing"
+    expect offered(budi) == second
+
+    (prepaid, box) = (fare(dewi, 9_000, "prepaid"), parcel(dewi, 9_000))
+    take_job(asep, box)
+    _ = step(asep, first, "deliver")
+    expect offered(asep) == prepaid
   })
 }
