@@ -47,6 +47,19 @@ pub State is saved_state.Stored {
     kept_can_front = tx.keeps_rule("a rider is only offered what they can front", can_front)
     proved require kept_can_front
 
+    // Only a new offer is tested, since saved data may have a rider who holds several fares.
+    one_passenger = orders.all_changes(before.orders, (id, was, now) => {
+      order = now else return true
+      if order.stage is not :offered(..) or was?.stage == order.stage { return true }
+      order.errand is not :fare(_)
+        or after.held_by(shift_of(order))
+          .all(((held_id, held)) => held_id == id or held.errand is not :fare(_))
+    })
+
+    kept_one_passenger =
+      tx.keeps_rule("a rider who holds a fare isn't offered another", one_passenger)
+    proved require kept_one_passenger
+
     commitments_add_up = follows(before, after, committed_to, pocket => pocket.committed)
     kept_commitments_add_up = tx.keeps_rule(
       "committed cash is the sum of the budgets still to be spent",

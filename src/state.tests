@@ -364,6 +364,27 @@ test next_steps {
   :fare(:cash), "accepted", "dewi"  => "canceled"
 }
 
+test "a rider who holds a fare isn't offered another" {
+  errands: List<Errand> = [:fare(:cash), :fare(:prepaid), :parcel(:cash)]
+  (held, next, status) = (each(errands), each(errands), each("offered", "accepted", "refused"))
+  var before = with_order(next, :waiting)
+  before.orders.put("held", Order { ..purchase(60, stage_named(status)), errand: held })
+  rule = broken_rule(before, "asep", state => move_order(edit state, next, stage_named("offered")))
+  is_second = held is :fare(_) and next is :fare(_) and status != "refused"
+  expect if is_second { rule.contains("holds a fare") } else { rule == "" }
+}
+
+test "a rider who already holds several fares may finish them" {
+  (was, next) = each(("offered", "accepted"), ("accepted", "delivered"))
+  var before = with_order(:fare(:cash), stage_named(was))
+  before.orders.put("held", Order { ..purchase(60, :accepted("s")), errand: :fare(:cash) })
+  expect broken_rule(
+    before,
+    "asep",
+    state => move_order(edit state, :fare(:cash), stage_named(next)),
+  ) == ""
+}
+
 test "a new order starts in the queue" {
   for stage in stages {
     rule = broken_rule(on_shift(), "asep", state => move_order(edit state, :purchase(60), stage))

@@ -11,6 +11,7 @@ type Event =
   | fare_comes_in
   | asks(Who)
   | declines_a_fare(Who)
+  | takes_a_fare(who: Who, is_prepaid: Bool)
   | tops_up(Who)
   | goes_home(Who)
   | is_dismissed(Who)
@@ -27,8 +28,11 @@ fn Rider.ask(edit self) -> Text? {
   reply.text_at("offer.id")
 }
 
+// Each passenger fails to turn up, which frees the seat and leaves the rider's cash as it was.
 fn Rider.take_all_offers(edit self) {
-  while @ask() is some(id) { expect step(@client, id, "accept").status() == 200 }
+  while @ask() is some(id) {
+    for name in ["accept", "refuse"] { expect step(@client, id, name).status() == 200 }
+  }
 }
 
 fn play(event: Event, clerk: TestClient, edit riders: List<Rider>) {
@@ -39,6 +43,12 @@ fn play(event: Event, clerk: TestClient, edit riders: List<Rider>) {
       _ = fare(clerk, 15_000)
       edit rider = riders[Int(who)]
       if rider.ask() is some(id) { _ = step(rider.client, id, "give-back") }
+      _ = rider.ask()
+    }
+    :takes_a_fare(who, is_prepaid) => {
+      _ = fare(clerk, 15_000, if is_prepaid { "prepaid" } else { "cash" })
+      edit rider = riders[Int(who)]
+      if rider.ask() is some(id) { _ = step(rider.client, id, "accept") }
       _ = rider.ask()
     }
     :tops_up(who) => _ = riders[Int(who)].client.post("/shift/add-cash", `{"amount":50000}`)
