@@ -14,8 +14,6 @@
   change a rider's money. The shift stays on the cashier's list of open ones, and a clerk can cancel
   its orders and enter them again. An accepted purchase then stays `recalled`.
 - **Who resets a forgotten password?** Nobody can, so that rider's shift is stuck in the same way.
-- **Should one rider hold several fares?** They may, and they count as low until they're paid. So one
-  rider can take ten passengers while another who is low gets none. The alternative is one at a time.
 - **How far are the admin and the riders trusted?** Rule 4 goes by account, so an admin who rides can
   make a second account a cashier, and approve their own repayment. Names can look alike, so the admin
   should give roles by id. Nothing limits a rider's number of shifts, so one could fill the server's
@@ -40,13 +38,15 @@
    office sees.
 8. A job's fee, budget and way of payment stay as they were when it was offered to me.
 9. No bill or correction uses cash that's committed to another job, or changes a closed settlement.
+10. I'm never offered a fare while I hold one.
 
 ## Other rules
 - A rider has one open shift at a time. It runs until they close it, even past midnight, and can't be
   closed while they have an offer or a job.
 - A rider has one offer at a time, and asking again repeats it. Its budget is committed from then on.
 - If the server can't save an offer's lapse, as on a full disk, it can be accepted until that's saved.
-- A rider holds at most 10 jobs, of any kinds.
+- A rider holds at most 10 jobs. One who holds several fares in saved data may finish them. That
+  includes an offer that was already made, until it lapses.
 - An order that's given back, or whose offer lapses, keeps its place in the queue. That rider isn't
   offered it again for ten minutes.
 - A rider can't record spending cash that's committed. They give the purchase back first.

@@ -98,7 +98,8 @@ it's added. For any other, `true` is 409 `not_in_starting_cash`. Otherwise, neit
 **Who gets what.** A rider is offered the oldest order that they can front, apart from cash fares. A
 rider with less than Rp 50,000 free gets those first. For a cash fare's first two minutes, other
 riders only get it if there's nothing else for them, and it isn't being kept. It's kept while a rider
-who is low is waiting for work, and hasn't passed it up.
+who is low is waiting for work, and hasn't passed it up. A rider who holds a fare, cash or prepaid,
+isn't offered another, and none is kept for them. They still get parcels and purchases.
 
 **A settlement** shows what the office has of the rider's. `prepaid_fees` is for that shift alone.
 `owed_at_closing` includes debts from earlier shifts, so don't total it across settlements. The rest

@@ -13,18 +13,27 @@ pub fn is_low(free_cash: Int) -> Bool { free_cash < low_cash }
 pub data Candidate {
   id: Text,
   to_front: Size,
+  is_fare: Bool,
   is_cash_fare: Bool,
   placed_at: Moment,
   passed_by: List<Text>,  // the ids of the riders who have lately passed it up
 }
 
-// A rider's request for work. `low_riders` has the ids of those who are low and waiting for some.
-pub data Ask { rider_id: Text, free_cash: Size, at: Moment, low_riders: List<Text> }
+// A rider's request for work. `low_riders` has the ids of those who are low, are waiting for some,
+// and hold no fare.
+pub data Ask {
+  rider_id: Text,
+  free_cash: Size,
+  holds_fare: Bool,
+  at: Moment,
+  low_riders: List<Text>,
+}
 
 type Priority = first | in_turn | last | not_offered
 
 fn priority(order: Candidate, ask: Ask) -> Priority {
   if order.to_front > ask.free_cash or order.passed_by.has(ask.rider_id) { return :not_offered }
+  if order.is_fare and ask.holds_fare { return :not_offered }
   if not order.is_cash_fare { return :in_turn }
   if is_low(ask.free_cash) { return :first }
   if ask.at - order.placed_at >= head_start { return :in_turn }
@@ -32,7 +41,9 @@ fn priority(order: Candidate, ask: Ask) -> Priority {
 }
 
 spec fn can_take(order: Candidate, ask: Ask) -> Bool {
-  order.to_front <= ask.free_cash and not order.passed_by.has(ask.rider_id)
+  order.to_front <= ask.free_cash
+    and not order.passed_by.has(ask.rider_id)
+    and not (order.is_fare and ask.holds_fare)
 }
 
 spec fn is_kept_for_another(order: Candidate, ask: Ask) -> Bool {
@@ -43,7 +54,7 @@ spec fn is_kept_for_another(order: Candidate, ask: Ask) -> Bool {
 }
 
 pub fn choose(waiting: [Candidate], ask: Ask) -> Candidate? {
-  // The rider can front it, and hasn't passed it up.
+  // The rider can front it, hasn't passed it up, and has a seat if it's a fare.
   claim if result is some(chosen) { waiting.has(chosen) and can_take(chosen, ask) }
 
   // A rider who is running low gets a cash fare if there is one.
@@ -56,7 +67,7 @@ pub fn choose(waiting: [Candidate], ask: Ask) -> Candidate? {
   // Anyone else doesn't take a new cash fare from under them.
   claim if result is some(chosen) { not is_kept_for_another(chosen, ask) }
 
-  // Apart from that, a rider is never sent away while there's an order that they can front.
+  // Apart from that, a rider is never sent away while there's an order that they can take.
   claim every order in waiting {
     if result is none and can_take(order, ask) { is_kept_for_another(order, ask) }
   }

@@ -4,14 +4,21 @@ fn waited(id: Str, age: Duration, to_front: Size = 0) -> Candidate {
   Candidate {
     id,
     to_front,
+    is_fare: id.contains("fare"),
     is_cash_fare: id.starts_with("cash fare"),
     placed_at: noon - age,
     passed_by: [],
   }
 }
 
-fn chosen(waiting: [Candidate], free_cash: Size, take low_riders: List<Text> = []) -> Text {
-  choose(waiting, Ask { rider_id: "budi", free_cash, at: noon, low_riders })?.id else "nothing"
+fn chosen(
+  waiting: [Candidate],
+  free_cash: Size,
+  take low_riders: List<Text> = [],
+  holds_fare: Bool = false,
+) -> Text {
+  choose(waiting, Ask { rider_id: "budi", free_cash, holds_fare, at: noon, low_riders })?.id
+    else "nothing"
 }
 
 expect chosen([], 100_000) == "nothing"
@@ -44,6 +51,15 @@ test "a new cash fare is kept until each rider who is low has passed it up" {
 test "after two minutes, a cash fare takes its turn" {
   waiting = [waited("parcel", 1m), waited("cash fare", 2m)]
   expect chosen(waiting, 50_000, low_riders: ["asep"]) == "cash fare"
+}
+
+test "a rider who holds a fare gets any work but another" {
+  free_cash: Size = each(10_000, 100_000)
+  fares = [waited("cash fare", 1h), waited("prepaid fare", 1h)]
+  expect chosen(fares, free_cash, holds_fare: true) == "nothing"
+  for other in [waited("parcel", 1s), waited("lunch", 1s, to_front: 10_000)] {
+    expect chosen(fares + [other], free_cash, holds_fare: true) == other.id
+  }
 }
 
 test "a tie goes to the first in the list" {

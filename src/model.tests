@@ -75,16 +75,28 @@ fn Day.has_passed(self, who: Who, at: Int) -> Bool {
   @orders[at].passes.any(((by, minute)) => by == who and @minute - minute < 10)
 }
 
+fn Day.is_fare(self, at: Int) -> Bool { @orders[at].kind is :cash_fare | :prepaid_fare }
+
+fn Day.has_room(self, who: Who, at: Int) -> Bool {
+  not (@is_fare(at) and @jobs(who).any(held => @is_fare(held)))
+}
+
 fn Day.is_wanted(self, at: Int) -> Bool {
   Who.all.any(who => {
-    @riders[Int(who)].is_waiting and @free_cash(who) < 50_000 and not @has_passed(who, at)
+    @riders[Int(who)].is_waiting
+      and @free_cash(who) < 50_000
+      and not @has_passed(who, at)
+      and @has_room(who, at)
   })
 }
 
 fn Day.next_offer(self, who: Who) -> Int? {
   open = List.filled_by(@orders.size, at => at).filter(at => {
     order = @orders[at]
-    order.status == "waiting" and order.budget <= @free_cash(who) and not @has_passed(who, at)
+    order.status == "waiting"
+      and order.budget <= @free_cash(who)
+      and not @has_passed(who, at)
+      and @has_room(who, at)
   })
 
   if @free_cash(who) < 50_000 {

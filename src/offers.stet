@@ -48,7 +48,7 @@ fn find_work(edit state: State, tx: Tx) -> OrderView? {
     fail error.conflict("Finish a job first.", code: "hands_full")
   }
 
-  chosen = dispatch.choose(candidates(state, now), describe_ask(state, tx, shift)) else {
+  chosen = dispatch.choose(candidates(state, now), describe_ask(state, tx, shift_id, shift)) else {
     shift.last_turned_away = now
     state.shifts.put(shift_id, shift)
     return none
@@ -64,22 +64,38 @@ fn find_work(edit state: State, tx: Tx) -> OrderView? {
 
 // Other writers wait for this, so it reads each order in place, and doesn't copy its texts.
 fn candidates(state: State, now: Moment) -> List<Candidate> {
+  claim every found in result {
+    state.orders.row(found.id) is some(order) and found.is_fare == (order.errand is :fare(_))
+  }
+
   state.orders
     .all_with_key(it => it.status, Status.waiting.name)
     .map(row => row.read(order => Candidate {
       id: row.key(),
       to_front: order.errand.to_front(),
+      is_fare: order.errand is :fare(_),
       is_cash_fare: order.errand is :fare(:cash),
       placed_at: order.placed_at,
       passed_by: order.passed_by(now),
     }))
 }
 
-fn describe_ask(state: State, tx: Tx, shift: Shift) -> Ask {
+fn describe_ask(state: State, tx: Tx, shift_id: Str, shift: Shift) -> Ask {
   // A request that seems to be in the future was made before the clock was set back.
   waiting = state.shifts.all_by(it => it.low_and_waiting).after(tx.now - patience).through(tx.now)
-  low_riders = waiting.map(row => row.value().rider_id).filter(id => access.may_ride(tx, id))
-  Ask { rider_id: shift.rider_id, free_cash: shift.pocket.free_cash(), at: tx.now, low_riders }
+  low_riders = waiting
+    .map(row => (row.key(), row.value().rider_id))
+    .filter_map(((id, rider_id)) => {
+      if access.may_ride(tx, rider_id) and not state.holds_fare(id) { some(rider_id) } else { none }
+    })
+
+  Ask {
+    rider_id: shift.rider_id,
+    free_cash: shift.pocket.free_cash(),
+    holds_fare: state.holds_fare(shift_id),
+    at: tx.now,
+    low_riders,
+  }
 }
 
 fn accept(rider: Rider, request: Request, id: Str) -> Response {

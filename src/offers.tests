@@ -43,7 +43,7 @@ test "a cash fare is kept for a rider who is low and waiting, unless they stop a
     expect offered(asep) == "nothing"
     (prepaid, cash) = (fare(dewi, 15_000, "prepaid"), fare(dewi, 15_000))
     expect offered(budi) == prepaid
-    _ = step(budi, prepaid, "accept")
+    for name in ["accept", "deliver"] { _ = step(budi, prepaid, name) }
     expect offered(budi) == "nothing"
     expect step(budi, cash, "accept").status() == 404
 

@@ -67,8 +67,9 @@ test "a fare that's refused or canceled earns nothing and is owed nothing" {
   with_server(() => {
     (dewi, asep) = (hire("dewi", "clerk"), on_shift("asep", 0))
     (no_show, called_off) = (fare(dewi, 15_000), fare(dewi, 15_000))
-    for id in [no_show, called_off] { take_job(asep, id) }
+    take_job(asep, no_show)
     expect step(asep, no_show, "refuse").text_at("status") == "refused"
+    take_job(asep, called_off)
     expect dewi.post("/orders/{called_off}/cancel", "").text_at("status") == "canceled"
     shift = asep.get("/shift")
     expect owed(asep) == 0 and shift.int_at("cash") == 0 and shift.int_at("jobs.size") == 0

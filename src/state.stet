@@ -67,6 +67,7 @@ pub EntryIndexes is store.Indexes<Text, Entry> {
 pub data OrderIndexes {
   status: store.Index<Text>,
   held_by: store.Index<Text>,
+  fare_held_by: store.Index<Text>,
   offer_lapses: store.Due,
 }
 
@@ -74,7 +75,11 @@ pub OrderIndexes is store.Indexes<Text, Order> {
   fn add_keys(edit self, _id: Text, order: Order) {
     status = status_of(order.stage)
     @status.add(status.name)
-    if status.is_held and order.stage.shift_id() is some(shift_id) { @held_by.add(shift_id) }
+    if status.is_held and order.stage.shift_id() is some(shift_id) {
+      @held_by.add(shift_id)
+      if order.errand is :fare(_) { @fare_held_by.add(shift_id) }
+    }
+
     if order.stage is :offered(_, lapses_at) { @offer_lapses.add(lapses_at) }
   }
 }
@@ -159,6 +164,15 @@ pub fn State.held_by(self, shift_id: Str) -> List<(Text, Order)> {
   }
 
   @orders.all_with_key(it => it.held_by, shift_id).to_list()
+}
+
+// Whether a shift has been offered a fare, or is carrying one.
+pub fn State.holds_fare(self, shift_id: Str) -> Bool {
+  claim result == any id: Text {
+    @orders.row(id) is some(order) and order.errand is :fare(_) and is_in_hand(order, shift_id)
+  }
+
+  @orders.count_by(it => it.fare_held_by, shift_id) > 0
 }
 
 spec fn is_in_hand(order: Order, shift_id: Str) -> Bool {
