@@ -69,12 +69,14 @@ fn fill(client: web.Client, path: Url, body: Str, room: Int) {
   panic("a limit wasn't kept")
 }
 
-// Delivers every purchase but the last, which is refused.
+// Corrects each bill by as much as it can be. Delivers every purchase but the last, which is
+// refused.
 fn work(rider: web.Client) {
   for count in 1..=jobs_each {
     id = rider.post_json<Answer>("/shift/ask", "\{}").offer.id
     _ = rider.post_json<Row>("/jobs/{id}/accept", "\{}")
-    _ = rider.post_json<Row>("/jobs/{id}/buy", json.object().put("paid", billion).finish())
+    _ = rider.post_json<Row>("/jobs/{id}/buy", `{"paid":0}`)
+    _ = rider.post_json<Row>("/jobs/{id}/correct-bill", json.object().put("paid", billion).finish())
     ending = if count < jobs_each { "deliver" } else { "refuse" }
     _ = rider.post_json<Row>("/jobs/{id}/{ending}", "\{}")
   }
