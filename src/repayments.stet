@@ -8,8 +8,8 @@ import server/verbs { Verbs }
 import ./access { Cashier, Member, Role }
 import ./order { Cause }
 import ./paging { PageSize, Paging }
-import ./state { Approval, database, Progress, Receipt, Repayment, State }
 import ./pocket { Rupiah }
+import ./state { Approval, database, Progress, Receipt, Repayment, State }
 
 pub fn add_routes(edit router: http.Router<Text>) {
   router.read("GET /me/repayments", list_own)
