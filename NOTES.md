@@ -1,26 +1,10 @@
 # Notes
 
 ## Open questions
-- **What if a fare or a parcel is canceled on the way?** It ends at once, and no longer names its
-  rider. One who had just collected the fee can only record it as their own added cash. The
-  alternative is to recall it, like a purchase.
-- **Is the delivery fee part of "the full amount"?** It's taken to mean all that the rider paid the
-  shop. Nobody earns a fee for an order that wasn't delivered.
-- **Does the office take a commission?** The spec names none. The pocket is the rider's own money,
-  and they keep every fee. A settlement shows the fees that customers paid to the office instead,
-  but paying those out is left to the office.
-- **How little is "running low"?** Less than Rp 50,000 that isn't committed.
 - **Who settles for a rider who has vanished?** Nobody, for now, since that would let someone else
   change a rider's money. The shift stays on the cashier's list of open ones, and a clerk can cancel
   its orders and enter them again. An accepted purchase then stays `recalled`.
 - **Who resets a forgotten password?** Nobody can, so that rider's shift is stuck in the same way.
-- **How far are the admin and the riders trusted?** Rule 4 goes by account, so an admin who rides can
-  make a second account a cashier, and approve their own repayment. Names can look alike, so the admin
-  should give roles by id. Nothing limits a rider's number of shifts, so one could fill the server's
-  memory with cash books, at about 10 MB each.
-- **May a rider learn that another is running low?** Just that somebody is. A rider who isn't offered
-  a new cash fare can infer that someone low is waiting, but isn't told who, or how low. Hiding that
-  would mean keeping the passenger waiting even when nobody is low.
 
 ## Rules that must always hold
 1. I'm never offered a purchase that's larger than my recorded cash, minus what I've already
@@ -53,8 +37,15 @@
 - A rider who gives back a purchase that costs too much tells the office. Unless the office cancels
   it, it goes to the next rider.
 - A purchase is always paid for in cash at the door, and in full. Anything less is a refusal.
+- "The full amount" is the bill, without the fee. Nobody earns a fee for an order that wasn't
+  delivered.
+- There's no commission. A settlement shows the fees that were prepaid, and paying those out is left
+  to the office.
+- A fare or a parcel that's canceled on the way ends at once, and no longer names its rider. A fee
+  that they had collected is recorded as added cash.
 - A repayment that's received during a shift adds to that shift's cash, whichever shift lost it,
-  unless it was in the starting cash. One that's received between shifts adds to none.
+  unless it was in the starting cash. One that's received between shifts adds to none. One that's
+  in the pocket but unconfirmed at closing shows in that settlement's difference.
 - Whether an approval came before a shift goes by the order of the two requests, even if the clock was
   set back. One that an earlier version saved goes by its time, and a tie counts as before.
 - A shift closes whatever the rider counts, up to a billion. The settlement shows the difference, and
@@ -62,6 +53,9 @@
 - Someone whose role is taken away can't open a shift, ask or accept, and doesn't count as waiting. An
   offer that they had lapses as usual. They can still finish their jobs, settle and be repaid.
 - An admin can't change another admin's role, or their own. Accounts and records are never deleted.
+- The admin is trusted. Rule 4 goes by account, so one who rides could approve their own repayment
+  through a second account. Names can look alike, so roles should be given by id.
+- A rider's shifts aren't limited in number, though a full cash book takes about 10 MB of memory.
 - At most 10,000 orders wait before a new one is refused. A rider can't add lines of their own to a
-  cash book that has 10,000.
+  cash book that has 10,000. An order's lines, including corrections, aren't limited.
 - An address has up to 300 characters, an order's details 1,000, and a rider's note 200.

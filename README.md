@@ -114,6 +114,7 @@ adds up like this:
 These are proved for every route, and tested again before each change is saved (src/rules.stet):
 - No offer is for a purchase larger than the rider's recorded cash minus what they've committed, which
   is the sum of the budgets that they have yet to spend.
+- No new offer is of a fare to a rider who holds one.
 - An order starts in the queue, and takes its steps in turn. Only its rider can accept, buy, deliver
   or refuse it. Its fee, budget and way of payment don't change while a rider has it, or after it ends.
 - A job never passes straight from one rider to another, and only its rider can put an accepted one
@@ -121,9 +122,12 @@ These are proved for every route, and tested again before each change is saved (
 - Anyone else can only recall an accepted purchase. A recalled one can only be ended by its rider, as
   canceled or abandoned.
 - A purchase that has been paid for can only end as delivered or abandoned. If it's abandoned, its
-  rider has a repayment for all that they paid, which is never reduced or removed.
+  rider has a repayment for exactly its bill, which is never removed.
+- Only its rider can change a bill, and not once it's collected, its repayment is approved or its
+  shift is closed. No bill or correction leaves less cash than is committed to other jobs.
 - A repayment is approved at most once, by a cashier who isn't its rider. It's received at most once,
-  by its rider, after that. If they have an open shift, it's added to that shift's cash.
+  by its rider, after that. If they have an open shift, it's added to that shift's cash. Only one that
+  was approved before that shift began can be left out.
 - A shift's cash is the sum of its cash book, and each kind of line adds up to its own total. Only its
   rider's requests add lines, and no line changes.
 - A line for an order or a repayment names the right one, and is written with the step that it
@@ -139,23 +143,29 @@ These are proved of single routes and functions:
   and is also proved: every change keeps that money equal to what the shift's jobs account for, so
   with no jobs there's none.
 - `owed` and `owed_at_closing` are the sum of that rider's repayments that they haven't received.
-- The amount that's sent is the one that's saved: a bill, starting cash, cash that's added, spent or
-  counted, and an order's fee and budget.
-- Only opening a shift, adding or spending cash, buying, delivering and receiving a repayment can
-  write in a cash book.
-- These aren't refused: the rider's bill within the budget of an accepted or recalled purchase;
-  canceling or refusing a bought one; approving another rider's pending repayment; receiving one's own
-  approved one; and closing a shift with no jobs. That's proved of the route's own decision. That the
-  request gets that far, and doesn't then panic, is only tested.
-- Of the waiting orders that were found, a rider isn't offered one that they've just passed up. Among
-  the rest, one who is low gets the oldest cash fare, another doesn't get a fare that's being kept, and
-  nobody is otherwise sent away from work that they can front.
+- The amount that's sent is the one that's saved: a bill or its correction, starting cash, cash that's
+  added, spent or counted, and an order's fee and budget.
+- Only opening a shift, adding or spending cash, buying, correcting a bill, delivering and receiving a
+  repayment can write in a cash book.
+- An approval that's sent with an `amount` is for that amount.
+- A repayment that's received with `"in_starting_cash":true` changes no shift and no cash book. Any
+  other is added to the rider's open shift, if they have one.
+- A bill, a correction and a receipt are taken exactly when "A bill" and "A repayment" above allow.
+  These aren't refused either: canceling or refusing a bought purchase; approving another rider's
+  pending repayment, with its amount or none; and closing a shift with no jobs. That's proved of the
+  route's own decision. That the request gets that far and doesn't then panic, and which error a
+  refusal has, are only tested.
+- Of the waiting orders that were found, a rider isn't offered one that they've just passed up, or a
+  second fare. Among the rest, one who is low gets the oldest cash fare, another doesn't get a fare
+  that's being kept, and nobody is otherwise sent away from work that they can front.
 
 The rest is only tested, in part against a plain model and with simulated crashes and disk faults.
-That includes finding those orders, who has passed them up and who is waiting, the order of other
-offers, the lapse of an offer, signing in, the role that a route needs, paging, and that a route sends
-the settlement or the rows that it found, as JSON. The proofs take the store's word for what it saves
-and finds. The service has only the rider's word for what's in their pocket and what they paid.
+That includes finding those orders, who has passed them up and who is waiting with no passenger, the
+order of other offers, the lapse of an offer, telling whether an approval came before a shift, reading
+a request's body, signing in, the role that a route needs, paging, and that a route sends the
+settlement or the rows that it found, as JSON. The proofs take the store's word for what it saves and
+finds. The service has only the rider's word for what's in their pocket, what they paid, and whether
+a repayment was in their starting cash.
 
 ### What other riders can tell
 
@@ -166,8 +176,8 @@ and compares all that each route sends the others, refusals included.
 
 The rule stops here:
 - **Offers show whether someone who is low is waiting,** since a new cash fare is then kept for them.
-  They can also show that they've passed it up. They don't show who, or how low, though in a small
-  fleet a rider may guess who.
+  They can also show that they've passed it up, or are no longer free for it. They don't show who, or
+  how low, though in a small fleet a rider may guess who.
 - **Riders share one queue.** One who knows of an order can tell that it has left the queue, or has
   come back, but not who had it.
 - **The office sees more, even if they ride.** A clerk sees every order, with its bill and its shift's
