@@ -1,10 +1,9 @@
 # Notes
 
 ## Open questions
-- **Who settles for a rider who has vanished?** Nobody, for now, since that would let someone else
-  change a rider's money. The shift stays on the cashier's list of open ones, and a clerk can cancel
-  its orders and enter them again. An accepted purchase then stays `recalled`.
-- **Who resets a forgotten password?** Nobody can, so that rider's shift is stuck in the same way.
+- **What if a payout is recorded after the shift that its money started?** That happens if a cashier
+  records it late, or voids it and enters it again. It goes by when it was recorded, so the rider can't
+  say that it was in their starting cash. They should receive it between shifts, or it's added again.
 
 ## Rules that must always hold
 1. I'm never offered a purchase that's larger than my recorded cash, minus what I've already
@@ -23,6 +22,10 @@
 8. A job's fee, budget and way of payment stay as they were when it was offered to me.
 9. No bill or correction uses cash that's committed to another job, or changes a closed settlement.
 10. I'm never offered a fare while I hold one.
+11. Each rupiah of my prepaid fees that count, and of my approved repayments, is in exactly one place:
+    payable, unconfirmed or received.
+12. Nobody pays themselves, and a payout's rider, amount and contents never change.
+13. A payout counts once in my cash, and only when I say that I have it.
 
 ## Other rules
 - A rider has one open shift at a time. It runs until they close it, even past midnight, and can't be
@@ -39,8 +42,9 @@
 - A purchase is always paid for in cash at the door, and in full. Anything less is a refusal.
 - "The full amount" is the bill, without the fee. Nobody earns a fee for an order that wasn't
   delivered.
-- There's no commission. A settlement shows the fees that were prepaid, and paying those out is left
-  to the office.
+- There's no commission. A shift's prepaid fees count in full once it closes, unless a version without
+  payouts closed it.
+- A payout takes in a repayment of 0 when its turn comes, even if the money has just run out.
 - A fare or a parcel that's canceled on the way ends at once, and no longer names its rider. A fee
   that they had collected is recorded as added cash.
 - A repayment that's received during a shift adds to that shift's cash, whichever shift lost it,
@@ -48,14 +52,22 @@
   in the pocket but unconfirmed at closing shows in that settlement's difference.
 - Whether an approval came before a shift goes by the order of the two requests, even if the clock was
   set back. One that an earlier version saved goes by its time, and a tie counts as before.
+- Payouts go by the order of requests too, both against a shift and in a list. Only `date` goes by the
+  clock.
+- A cashier who loses that role can no longer void the payouts that they made.
 - A shift closes whatever the rider counts, up to a billion. The settlement shows the difference, and
   nobody is charged for it.
 - Someone whose role is taken away can't open a shift, ask or accept, and doesn't count as waiting. An
   offer that they had lapses as usual. They can still finish their jobs, settle and be repaid.
 - An admin can't change another admin's role, or their own. Accounts and records are never deleted.
-- The admin is trusted. Rule 4 goes by account, so one who rides could approve their own repayment
-  through a second account. Names can look alike, so roles should be given by id.
+- The admin is trusted. Rules 4 and 12 go by account, so one who rides could approve their own
+  repayment, or pay themselves, through a second account. Names can look alike, so roles should be
+  given by id.
+- Nobody settles for a rider who has vanished. The shift stays on the cashier's list of open ones, and
+  a clerk can cancel its orders and enter them again. An accepted purchase then stays `recalled`.
+- Nobody resets a forgotten password, so that rider's shift is stuck in the same way.
 - A rider's shifts aren't limited in number, though a full cash book takes about 10 MB of memory.
 - At most 10,000 orders wait before a new one is refused. A rider can't add lines of their own to a
-  cash book that has 10,000. An order's lines, including corrections, aren't limited.
+  cash book that has 10,000. An order's or a payout's lines aren't limited, and nor is the number of
+  corrections.
 - An address has up to 300 characters, an order's details 1,000, and a rider's note 200.
