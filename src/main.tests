@@ -52,7 +52,7 @@ fn set_up_rider(name: Str) -> Customer {
     staff: [admin],
     staff_only: [
       "/members/*", "/orders/*", "/shifts", "/settlements", "/repayments",
-      "/repayments/:id/approve",
+      "/repayments/:id/approve", "/balances",
     ],
     leavers: [(spare, spare.new_request("POST", "/logout", ""))],
   }

@@ -7,7 +7,7 @@ pub State is saved_state.Stored {
 
   fn rules(before: State, after: State, edit tx: Tx) {
     // A new table won't compile until it's listed here.
-    State { shifts, entries, orders, repayments } = after
+    State { shifts, entries, orders, repayments, fees } = after
 
     only_own_cash = shifts.all_changes(before.shifts, (_, was, now) => {
       now is some(shift)
@@ -292,6 +292,18 @@ pub State is saved_state.Stored {
 
     kept_closed_by_rider = tx.keeps_rule("only its rider closes a shift", closed_by_rider)
     proved require kept_closed_by_rider
+
+    fees_are_earned = shifts.totals_match(
+      before.shifts,
+      key: shift => shift.rider_id,
+      amount: shift => if shift.closing is none { 0 } else { shift.pocket.prepaid_fees },
+      totals: fees,
+      totals_before: before.fees,
+      total: row => row.earned,
+    )
+    kept_fees_are_earned =
+      tx.keeps_rule("a rider earns a shift's prepaid fees when it closes", fees_are_earned)
+    proved require kept_fees_are_earned
 
     if not tx.skips_proof {
       proved require if before.is_balanced() { after.is_balanced() }

@@ -114,3 +114,49 @@ pub fn refused_purchase(clerk: TestClient, rider: TestClient, bill: Int) -> Text
   expect step(rider, id, "refuse").status() == 200
   id
 }
+
+pub fn id_of(member: TestClient) -> Text { member.get("/me").text_at("id") }
+
+pub fn deliver(rider: TestClient, id: Str) {
+  take_job(rider, id)
+  expect step(rider, id, "deliver").status() == 200
+}
+
+pub fn approve(cashier: TestClient, id: Str) {
+  expect cashier.post("/repayments/{id}/approve", "").status() == 200
+}
+
+// The member's own balance.
+pub fn balance(member: TestClient) -> Reply { member.get("/balances/{id_of(member)}") }
+
+// The numbers in these fields of a reply, whose names have spaces between them.
+pub fn amounts(reply: Reply, fields: Str) -> List<Int> {
+  fields.words().map(field => reply.int_at(field))
+}
+
+// Asep has closed his shift with 55,000. He has earned 30,000 in prepaid fees, and Citra has
+// approved the 45,000 that he lost on `lunch`. Dewi is a cashier too.
+pub data Payday {
+  citra: TestClient,
+  dewi: TestClient,
+  asep: TestClient,
+  lunch: Text,
+  settlement: Reply,
+}
+
+pub fn payday() -> Payday {
+  (citra, dewi) = (hire("citra", "cashier"), hire("dewi", "cashier"))
+  asep = on_shift("asep", 100_000)
+  deliver(asep, parcel(citra, 12_000, "prepaid"))
+  deliver(asep, fare(citra, 18_000, "prepaid"))
+  lunch = purchase(citra, 50_000)
+  take_job(asep, lunch)
+  _ = pay_shop(asep, lunch, 45_000)
+  _ = step(asep, lunch, "refuse")
+
+  expect balance(asep).int_at("payable") == 0
+  settlement = close_shift(asep, 55_000)
+  expect balance(asep).int_at("payable") == 30_000
+  approve(citra, lunch)
+  Payday { citra, dewi, asep, lunch, settlement }
+}

@@ -125,6 +125,9 @@ fn close(caller: Member, request: Request, count: Count) -> Response {
       owed: state.owed_to(tx.user_id),
     }
 
+    var fees = state.fees_of(tx.user_id)
+    fees.earned += shift.pocket.prepaid_fees
+    state.fees.put(tx.user_id, fees)
     state.shifts.put(id, shift)
     http.json_of(200, settle(id, shift) else panic("the shift has just been closed"))
   })

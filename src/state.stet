@@ -133,13 +133,18 @@ pub RepaymentIndexes is store.Indexes<Text, Repayment> {
   }
 }
 
-// Every key comes from `tx.new_id()`, so rows are in the order that they were made. A repayment
-// has its order's key, so an order can't have two.
+// A rider's prepaid fees over all their closed shifts, and how much of that is in payouts that
+// aren't voided. Shifts that were closed before there were payouts added nothing here.
+pub data Fees { earned: Size = 0, paid_out: Size = 0 } where paid_out <= earned
+
+// Keys come from `tx.new_id()`, so rows are in the order that they were made. A repayment has its
+// order's key, so an order can't have two, and fees are kept under their rider's id.
 pub type State {
   pub shifts: Table<Text, Shift, InMemory, ShiftIndexes> = Table(),
   pub readonly entries: Table<Text, Entry, InMemory, EntryIndexes> = Table(),
   pub orders: Table<Text, Order, InMemory, OrderIndexes> = Table(),
   pub repayments: Table<Text, Repayment, InMemory, RepaymentIndexes> = Table(),
+  pub fees: Table<Text, Fees> = Table(),
 }
 
 pub State is store.Tables
@@ -201,6 +206,8 @@ pub fn State.owed_to(self, rider_id: Str) -> Size {
 spec fn still_owed(debt: Repayment, rider_id: Str) -> Int {
   if debt.rider_id == rider_id and debt.receipt is none { debt.amount } else { 0 }
 }
+
+pub fn State.fees_of(self, rider_id: Str) -> Fees { @fees.get(rider_id) else Fees {} }
 
 // Saves a step of a job, along with the debt if the step abandoned a purchase.
 pub fn State.save(edit self, job: Job, now: Moment) {

@@ -629,3 +629,17 @@ test "nothing is offered to a closed shift" {
   )
   expect rule.contains("only an open shift")
 }
+
+test "a rider earns a shift's prepaid fees when it closes" {
+  var before = on_shift()
+  edit_pocket(edit before, pocket => pocket.earn_prepaid_fee(30))
+  (closes, rider_id, earned): (Bool, Str, Size) =
+    (each(true, false), each("asep", "budi"), each(29, 30, 31))
+  rule = broken_rule(before, "asep", state => {
+    if closes { close_shift(edit state) }
+    state.fees.put(rider_id, Fees { earned })
+  })
+
+  is_right = closes and rider_id == "asep" and earned == 30
+  expect if is_right { rule == "" } else { rule.contains("prepaid fees when it closes") }
+}

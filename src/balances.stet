@@ -1,0 +1,78 @@
+// What the office has yet to pay each rider.
+import error
+import json { Json }
+import server/http { Request }
+import server/members
+import server/verbs { Verbs }
+import ./access { Cashier, Member }
+import ./paging { Paging }
+import ./state { database, Progress, Repayment, State }
+
+pub fn add_routes(edit router: http.Router<Text>) {
+  router.read("GET /balances", list)
+  router.read("GET /balances/:rider_id", show)
+}
+
+// The rider's repayments that can be paid out, with their ids. The oldest order's comes first.
+pub fn payable_repayments(state: State, rider_id: Str) -> List<(Text, Repayment)> {
+  state.repayments
+    .all_with_key(it => it.owed_to, rider_id)
+    .to_list()
+    .filter(((_, debt)) => debt.approval is not none)
+}
+
+data Balance is Json { rider_id: Text, rider_name: Text, fees: Int, repayments: Int, payable: Int }
+
+fn balance_of(state: State, rider: members.Member) -> Balance {
+  totals = state.fees_of(rider.id)
+  fees = totals.earned - totals.paid_out
+  repayments = payable_repayments(state, rider.id).sum(((_, debt)) => debt.amount)
+  Balance {
+    rider_id: rider.id,
+    rider_name: rider.name,
+    fees,
+    repayments,
+    payable: fees + repayments,
+  }
+}
+
+fn show(caller: Member, request: Request, rider_id: Str) -> Balance {
+  if not access.may_see_money(caller, rider_id) { fail error.not_found() }
+  rider = error.found(database.members().get(rider_id))
+  database.read(request, state => balance_of(state, rider))
+}
+
+// The ids of all who may have a balance, oldest account first. Anyone can join, so this doesn't go
+// through the members.
+fn possible_payees(state: State) -> List<Text> {
+  var ids = Set.of(state.fees.all().keys())
+  for row in state.repayments.all_with_key(it => it.progress, Progress.approved.name) {
+    ids.add(row.value().rider_id)
+  }
+
+  ids.keys().sorted()
+}
+
+data BalanceList { balances: List<Balance> = [], next: Text? = none }
+BalanceList is Json { writes_null = true }
+
+// `next` is the id of the page's last rider. As in other lists, a bad one gets the first page.
+fn list(_: Cashier, request: Request, wanted: Paging) -> BalanceList {
+  ids = database.read(request, state => possible_payees(state))
+  accounts = database.members()  // This is read second, so that it has each of those ids.
+  last_id = accounts.get(wanted.from)?.id else ""
+  database.read(request, state => {
+    var balances = List<Balance>()
+    for id in ids.filter(id => id > last_id) {
+      balance = balance_of(state, accounts.get(id) else panic("accounts are never removed"))
+      if balance.payable == 0 { continue }
+      if balances.size == wanted.limit {
+        return BalanceList { balances, next: balances.last()?.rider_id }
+      }
+
+      balances.push(balance)
+    }
+
+    BalanceList { balances }
+  })
+}
