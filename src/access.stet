@@ -1,10 +1,11 @@
 // Who may do what. A handler's first parameter names the least role that it needs.
 import error
 import server/http
+import server/members
 import server/saved_state { Tx }
 import server/verbs
 import ./job { Job }
-import ./state { Repayment, Shift, State }
+import ./state { Payout, Repayment, Shift, State }
 
 // Each role includes those above it. Accounts store the rank, so don't change one.
 pub table Role | rank: Int {
@@ -71,5 +72,22 @@ pub fn repayment_to_approve(state: State, tx: Tx, id: Str) -> Repayment {
     fail error.forbidden("Another cashier has to approve this.", code: "own_repayment")
   }
 
+  found
+}
+
+// The same goes for being paid.
+pub fn member_to_pay(tx: Tx, id: Str) -> members.Member {
+  if tx.role < Role.cashier.rank { fail error.forbidden() }
+  found = error.found(tx.members.get(id))
+  if id == tx.user_id {
+    fail error.forbidden("Another cashier has to pay you.", code: "own_payout")
+  }
+
+  found
+}
+
+pub fn payout(state: State, caller: Member, id: Str) -> Payout {
+  found = error.found(state.payouts.get(id))
+  if not may_see_money(caller, found.rider_id) { fail error.not_found() }
   found
 }

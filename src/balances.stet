@@ -1,4 +1,4 @@
-// What the office has yet to pay each rider.
+// What the office has yet to pay each rider, and what they have yet to confirm.
 import error
 import json { Json }
 import server/http { Request }
@@ -18,14 +18,25 @@ pub fn payable_repayments(state: State, rider_id: Str) -> List<(Text, Repayment)
   state.repayments
     .all_with_key(it => it.owed_to, rider_id)
     .to_list()
-    .filter(((_, debt)) => debt.approval is not none)
+    .filter(((id, debt)) => debt.approval is not none and not state.is_in_payout(id))
 }
 
-data Balance is Json { rider_id: Text, rider_name: Text, fees: Int, repayments: Int, payable: Int }
+fn unconfirmed(state: State, rider_id: Str) -> Size {
+  payouts = state.payouts.all_with_key(it => it.unconfirmed_by, rider_id).to_list()
+  payouts.sum(((_, payout)) => payout.amount)
+}
+
+data Balance is Json {
+  rider_id: Text,
+  rider_name: Text,
+  fees: Int,
+  repayments: Int,
+  payable: Int,
+  unconfirmed: Int,
+}
 
 fn balance_of(state: State, rider: members.Member) -> Balance {
-  totals = state.fees_of(rider.id)
-  fees = totals.earned - totals.paid_out
+  fees = state.fees_of(rider.id).payable()
   repayments = payable_repayments(state, rider.id).sum(((_, debt)) => debt.amount)
   Balance {
     rider_id: rider.id,
@@ -33,6 +44,7 @@ fn balance_of(state: State, rider: members.Member) -> Balance {
     fees,
     repayments,
     payable: fees + repayments,
+    unconfirmed: unconfirmed(state, rider.id),
   }
 }
 
@@ -65,7 +77,7 @@ fn list(_: Cashier, request: Request, wanted: Paging) -> BalanceList {
     var balances = List<Balance>()
     for id in ids.filter(id => id > last_id) {
       balance = balance_of(state, accounts.get(id) else panic("accounts are never removed"))
-      if balance.payable == 0 { continue }
+      if balance.payable == 0 and balance.unconfirmed == 0 { continue }
       if balances.size == wanted.limit {
         return BalanceList { balances, next: balances.last()?.rider_id }
       }

@@ -15,6 +15,7 @@ import ./balances
 import ./deliveries
 import ./offers
 import ./orders
+import ./payouts
 import ./privacy
 import ./repayments
 import ./settlements
@@ -42,6 +43,7 @@ fn add_routes(edit router: http.Router<Text>) {
   repayments.add_routes(edit router)
   settlements.add_routes(edit router)
   balances.add_routes(edit router)
+  payouts.add_routes(edit router)
   router.health("/healthz", () => true)
 }
 

@@ -5,8 +5,9 @@ import server/access_test { Customer }
 import server/request_search
 import server/scenarios { Reply, power_loss, start }
 import ./scenes {
-  cash_book, correct_bill, on_shift, close_shift, hire, new_session, offered, open_shift, parcel,
-  pay_shop, purchase, receive, refused_purchase, step, take_job, with_server,
+  approve, cash_book, correct_bill, on_shift, close_shift, hire, id_of, new_session, offered,
+  open_shift, parcel, pay, pay_shop, purchase, receive, refused_purchase, step, take_job,
+  with_server,
 }
 
 with scenarios
@@ -36,7 +37,9 @@ fn set_up_rider(name: Str) -> Customer {
   repaid = refused_purchase(admin, rider, 6_000)
   _ = admin.post("/repayments/{repaid}/approve", `{"amount":6000}`)
   _ = receive(rider, repaid, in_starting_cash: false)
-  _ = admin.post("/repayments/{refused_purchase(admin, rider, 5_000)}/approve", "")
+  approve(admin, refused_purchase(admin, rider, 5_000))
+  _ = pay(admin, id_of(rider), 5_000)
+  approve(admin, refused_purchase(admin, rider, 5_000))
   _ = refused_purchase(admin, rider, 4_000)
 
   lunch = purchase(admin, 20_000)
@@ -52,7 +55,7 @@ fn set_up_rider(name: Str) -> Customer {
     staff: [admin],
     staff_only: [
       "/members/*", "/orders/*", "/shifts", "/settlements", "/repayments",
-      "/repayments/:id/approve", "/balances",
+      "/repayments/:id/approve", "/balances", "/payouts",
     ],
     leavers: [(spare, spare.new_request("POST", "/logout", ""))],
   }

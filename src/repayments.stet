@@ -156,6 +156,10 @@ fn receive(
 
     var repayment = access.own_repayment(state, tx.user_id, id)
     check_progress(repayment, :approved)
+    if state.is_in_payout(id) {
+      fail error.conflict("Receive the payout that this is in.", code: "in_payout")
+    }
+
     var receipt = Receipt { at: tx.now }
     if shift_to_credit(state, repayment, in_starting_cash) is some(shift_id) {
       _ = state.shifts.update(shift_id, shift => shift.pocket.repay(repayment.amount))
@@ -169,8 +173,9 @@ fn receive(
   })
 }
 
-// Its rider may receive a debt that's approved. If that was before their open shift began, they
-// have to say whether it was in the starting cash. Otherwise it can't have been.
+// Its rider may receive a debt that's approved, and isn't in a payout. If it was approved before
+// their open shift began, they have to say whether it was in the starting cash. Otherwise it can't
+// have been.
 spec fn may_receive(state: State, rider_id: Str, id: Str, in_starting_cash: Bool?) -> Bool {
   debt = state.repayments.row(id) else return false
   approval = debt.approval else return false
@@ -182,6 +187,7 @@ spec fn may_receive(state: State, rider_id: Str, id: Str, in_starting_cash: Bool
 
   debt.rider_id == rider_id
     and debt.receipt is none
+    and not state.is_in_payout(id)
     and if is_ambiguous { in_starting_cash is not none } else { in_starting_cash != true }
 }
 

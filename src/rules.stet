@@ -7,7 +7,7 @@ pub State is saved_state.Stored {
 
   fn rules(before: State, after: State, edit tx: Tx) {
     // A new table won't compile until it's listed here.
-    State { shifts, entries, orders, repayments, fees } = after
+    State { shifts, entries, orders, repayments, fees, payouts } = after
 
     only_own_cash = shifts.all_changes(before.shifts, (_, was, now) => {
       now is some(shift)
@@ -305,6 +305,47 @@ pub State is saved_state.Stored {
       tx.keeps_rule("a rider earns a shift's prepaid fees when it closes", fees_are_earned)
     proved require kept_fees_are_earned
 
+    paid_by_another = payouts.all_changes(before.payouts, (_, was, now) => {
+      if was is not none { return true }
+      now?.paid_by == tx.user_id and tx.role >= Role.cashier.rank and now?.rider_id != tx.user_id
+    })
+
+    kept_paid_by_another =
+      tx.keeps_rule("a payout is made by a cashier who isn't its rider", paid_by_another)
+    proved require kept_paid_by_another
+
+    payout_is_fixed = payouts.all_old_rows(before.payouts, _ => false)
+    kept_payout_is_fixed = tx.keeps_rule("what was paid out never changes", payout_is_fixed)
+    proved require kept_payout_is_fixed
+
+    // `Fees` keeps that total within what was earned.
+    fees_add_up = payouts.totals_match(
+      before.payouts,
+      key: payout => payout.rider_id,
+      amount: payout => payout.fees,
+      totals: fees,
+      totals_before: before.fees,
+      total: row => row.paid_out,
+    )
+    kept_fees_add_up = tx.keeps_rule("the fees paid out are the sum of the payouts'", fees_add_up)
+    proved require kept_fees_add_up
+
+    was_payable = payouts.all_changes(before.payouts, (_, was, now) => {
+      was is not none or (now is some(payout) and is_made_of_payable(before, payout))
+    })
+
+    kept_was_payable =
+      tx.keeps_rule("a payout is its fees plus whole repayments that were payable", was_payable)
+    proved require kept_was_payable
+
+    received_together = repayments.all_changes(before.repayments, (id, was, now) => {
+      now?.receipt == was?.receipt or not after.is_in_payout(id)
+    })
+
+    kept_received_together =
+      tx.keeps_rule("a payout and its repayments are received together", received_together)
+    proved require kept_received_together
+
     if not tx.skips_proof {
       proved require if before.is_balanced() { after.is_balanced() }
     }
@@ -434,6 +475,26 @@ inline fn has_just_happened(before: State, after: State, entry: Entry) -> Bool {
     :bill_collected | :fee_collected => was is not :delivered(..) and now is :delivered(..)
     else => false
   }
+}
+
+// Whether a new payout adds up, and has only its rider's payable repayments. Their ids have to
+// rise, so that none is there twice.
+fn is_made_of_payable(state: State, payout: Payout) -> Bool {
+  ids = payout.repayment_ids
+  for at in 1..ids.size {
+    if ids[at - 1] >= ids[at] { return false }
+  }
+
+  are_payable = ids.all(id => {
+    state.repayments.get(id) is some(debt)
+      and debt.rider_id == payout.rider_id
+      and debt.approval is not none
+      and debt.receipt is none
+      and not state.is_in_payout(id)
+  })
+
+  are_payable
+    and payout.amount == payout.fees + ids.sum(id => state.repayments.get(id)?.amount else 0)
 }
 
 fn shift_of(order: Order) -> Text { order.stage.shift_id() else "" }

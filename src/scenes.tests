@@ -129,6 +129,10 @@ pub fn approve(cashier: TestClient, id: Str) {
 // The member's own balance.
 pub fn balance(member: TestClient) -> Reply { member.get("/balances/{id_of(member)}") }
 
+pub fn pay(cashier: TestClient, rider_id: Str, amount: Int) -> Reply {
+  cashier.post("/payouts", json.object().put("rider_id", rider_id).put("amount", amount).finish())
+}
+
 // The numbers in these fields of a reply, whose names have spaces between them.
 pub fn amounts(reply: Reply, fields: Str) -> List<Int> {
   fields.words().map(field => reply.int_at(field))

@@ -137,6 +137,31 @@ pub RepaymentIndexes is store.Indexes<Text, Repayment> {
 // aren't voided. Shifts that were closed before there were payouts added nothing here.
 pub data Fees { earned: Size = 0, paid_out: Size = 0 } where paid_out <= earned
 
+pub fn Fees.payable(self) -> Size { @earned - @paid_out }
+
+pub type PayoutAmount = Rupiah where it >= 1
+
+// Money that a cashier has handed to a rider. What isn't `fees` is for whole repayments.
+pub data Payout {
+  rider_id: Text,
+  rider_name: Text,
+  amount: PayoutAmount,
+  fees: Rupiah,
+  repayment_ids: List<Text>,
+  paid_by: Text,
+  paid_at: Moment,
+}
+
+// These two have the payouts that are still `paid`.
+pub data PayoutIndexes { unconfirmed_by: store.Index<Text>, covers: store.Index<Text> }
+
+pub PayoutIndexes is store.Indexes<Text, Payout> {
+  fn add_keys(edit self, _id: Text, payout: Payout) {
+    @unconfirmed_by.add(payout.rider_id)
+    for id in payout.repayment_ids { @covers.add(id) }
+  }
+}
+
 // Keys come from `tx.new_id()`, so rows are in the order that they were made. A repayment has its
 // order's key, so an order can't have two, and fees are kept under their rider's id.
 pub type State {
@@ -145,6 +170,7 @@ pub type State {
   pub orders: Table<Text, Order, InMemory, OrderIndexes> = Table(),
   pub repayments: Table<Text, Repayment, InMemory, RepaymentIndexes> = Table(),
   pub fees: Table<Text, Fees> = Table(),
+  pub payouts: Table<Text, Payout, InMemory, PayoutIndexes> = Table(),
 }
 
 pub State is store.Tables
@@ -208,6 +234,11 @@ spec fn still_owed(debt: Repayment, rider_id: Str) -> Int {
 }
 
 pub fn State.fees_of(self, rider_id: Str) -> Fees { @fees.get(rider_id) else Fees {} }
+
+// Whether a repayment is in a payout that's still `paid`.
+pub fn State.is_in_payout(self, repayment_id: Str) -> Bool {
+  @payouts.count_by(it => it.covers, repayment_id) > 0
+}
 
 // Saves a step of a job, along with the debt if the step abandoned a purchase.
 pub fn State.save(edit self, job: Job, now: Moment) {

@@ -643,3 +643,92 @@ test "a rider earns a shift's prepaid fees when it closes" {
   is_right = closes and rider_id == "asep" and earned == 30
   expect if is_right { rule == "" } else { rule.contains("prepaid fees when it closes") }
 }
+
+// ## Payouts
+
+// Asep has 30 in fees and an approved repayment of 50 that are payable.
+fn before_paying() -> State {
+  var state = after_abandoning()
+  approve(edit state, "citra")
+  state.fees.put("asep", Fees { earned: 30 })
+  state
+}
+
+const payout = Payout {
+  rider_id: "asep",
+  rider_name: "Asep",
+  amount: 60,
+  fees: 10,
+  repayment_ids: ["o"],
+  paid_by: "citra",
+  paid_at: Moment.epoch(),
+}
+
+fn pay_out(edit state: State, id: Str, new: Payout) {
+  state.payouts.insert(id, new)
+  expect state.fees.update("asep", fees => fees.paid_out += new.fees)
+}
+
+// The payout's id is "t", so it was made during shift "s".
+fn after_paying() -> State {
+  var state = before_paying()
+  pay_out(edit state, "t", payout)
+  state
+}
+
+test "a payout is made by a cashier who isn't its rider" {
+  expect broken_rule(before_paying(), "citra", state => pay_out(edit state, "t", payout)) == ""
+  (user, paid_by) = each(("asep", "asep"), ("dewi", "dewi"), ("citra", "eka"))
+  expect broken_rule(before_paying(), user, state => {
+    pay_out(edit state, "t", Payout { ..payout, paid_by })
+  }).contains("made by a cashier")
+}
+
+test "what was paid out never changes" {
+  rule = broken_rule(after_paying(), "citra", state => match each(0..6) {
+    0 => state.payouts.put("t", Payout { ..payout, rider_id: "budi" })
+    1 => state.payouts.put("t", Payout { ..payout, amount: 61 })
+    2 => state.payouts.put("t", Payout { ..payout, fees: 9 })
+    3 => state.payouts.put("t", Payout { ..payout, repayment_ids: [] })
+    4 => state.payouts.put("t", Payout { ..payout, paid_by: "eka" })
+    else => state.payouts.remove("t")
+  })
+
+  expect rule.contains("paid out never changes")
+}
+
+test "the fees paid out are the sum of the payouts'" {
+  expect broken_rule(before_paying(), "citra", state => state.payouts.insert("t", payout))
+    .contains("fees paid out")
+  expect broken_rule(after_paying(), "citra", state => state.fees.put("asep", Fees { earned: 30 }))
+    .contains("fees paid out")
+}
+
+test "a payout is its fees plus whole repayments that were payable" {
+  var before = after_paying()
+  approved = before.repayments.get("o") else panic("it's in the payout")
+  before.repayments.put("payable", approved)
+  before.repayments.put("pending", debt("asep", 50))
+  before.repayments.put("another's", Repayment { ..approved, rider_id: "budi" })
+  before.repayments.put("received", Repayment {
+    ..approved,
+    receipt: Receipt { at: Moment.epoch() },
+  })
+
+  ids = each("payable", "payable payable", "o", "pending", "another's", "received", "missing")
+  amount: PayoutAmount = each(10, 59, 60, 61, 110)
+  rule = broken_rule(before, "citra", state => {
+    pay_out(edit state, "u", Payout {
+      ..payout,
+      amount,
+      repayment_ids: ids.words().map(id => copy id),
+    })
+  })
+
+  expect if ids == "payable" and amount == 60 { rule == "" } else { rule.contains("were payable") }
+}
+
+test "a payout and its repayments are received together" {
+  expect broken_rule(after_paying(), "asep", state => move_money(edit state, :repaid))
+    .contains("received together")
+}

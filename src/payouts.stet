@@ -1,0 +1,80 @@
+// The record of each time that a cashier hands a rider their fees and repayments.
+import error
+import json { Json }
+import server/http { Created, Reply, Request, Response }
+import server/verbs { Verbs }
+import ./access { Cashier, Member }
+import ./balances { payable_repayments }
+import ./pocket { Rupiah }
+import ./state { database, Payout, PayoutAmount, Repayment }
+
+pub fn add_routes(edit router: http.Router<Text>) {
+  router.write("POST /payouts", hand_over)
+  router.read("GET /payouts/:id", show)
+}
+
+data PayoutView is Json {
+  id: Text,
+  rider_id: Text,
+  rider_name: Text,
+  amount: Int,
+  fees: Int,
+  repayment_ids: List<Text>,
+  paid_by: Text,
+  paid_at: Moment,
+}
+
+fn view(id: Str, payout: Payout) -> PayoutView {
+  Payout { rider_id, rider_name, amount, fees, repayment_ids, paid_by, paid_at } = payout
+  PayoutView { id, rider_id, rider_name, amount, fees, repayment_ids, paid_by, paid_at }
+}
+
+fn show(caller: Member, request: Request, id: Str) -> PayoutView {
+  database.read(request, state => view(id, access.payout(state, caller, id)))
+}
+
+// Shares an amount out to whole repayments in turn, and then to fees. Returns how many repayments
+// it covers, and what's left for fees.
+fn share_out(amount: PayoutAmount, debts: [(Text, Repayment)], fees: Size) -> (Size, Rupiah) {
+  if amount > fees + debts.sum(((_, debt)) => debt.amount) {
+    fail error.conflict("That's more than is payable.", code: "more_than_payable")
+  }
+
+  var left: Rupiah = amount
+  for count, (_, debt) in debts {
+    if debt.amount > left {
+      if left == 0 { return (count, 0) }
+      fail error.conflict("That would pay only part of a repayment.", code: "splits_repayment")
+    }
+
+    left -= debt.amount
+  }
+
+  (debts.size, left)
+}
+
+data NewPayout is Json { rider_id: Text, amount: PayoutAmount }
+
+fn hand_over(cashier: Cashier, request: Request, new: NewPayout) -> Response {
+  database.write(request, cashier.caller, (state, tx) => {
+    rider = access.member_to_pay(tx, new.rider_id)
+    debts = payable_repayments(state, new.rider_id)
+    var totals = state.fees_of(new.rider_id)
+    (count, fees) = share_out(new.amount, debts, totals.payable())
+    payout = Payout {
+      rider_id: new.rider_id,
+      rider_name: rider.name,
+      amount: new.amount,
+      fees,
+      repayment_ids: debts[..count].map(((id, _)) => id),
+      paid_by: tx.user_id,
+      paid_at: tx.now,
+    }
+
+    totals.paid_out += fees
+    state.fees.put(new.rider_id, totals)
+    id = tx.new_id()
+    state.payouts.insert(id, payout)
+    Created(view(id, payout)).respond()
+  })
+}

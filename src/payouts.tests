@@ -1,0 +1,102 @@
+import json
+import tasks
+import server/scenarios
+import ./scenes {
+  Payday, amounts, appoint, approve, balance, hire, id_of, open_shift, owed, pay, pay_shop, payday,
+  purchase, receive, refusal, refused_purchase, step, take_job, with_server,
+}
+
+with scenarios
+
+fn repayment_ids(payout: scenarios.Reply) -> List<Text> {
+  json.decode<List<Text>>(payout.json_at("repayment_ids"))
+}
+
+test "two cashiers who pay at the same time pay once" {
+  set_time_limit(5m)
+  with_server(() => {
+    Payday { citra, dewi, asep, lunch, .. } = payday()
+    (cashiers, asep_id) = ([citra, dewi], id_of(asep))
+    replies = simulate(only: [], () => tasks.map_index(2, i => pay(cashiers[i], asep_id, 75_000)))
+    first = if replies[0].status() == 201 { 0 } else { 1 }
+    paid = replies[first]
+    expect paid.status() == 201 and refusal(replies[1 - first]) == "409 more_than_payable"
+    expect amounts(paid, "amount fees") == [75_000, 30_000] and repayment_ids(paid) == [lunch]
+    expect paid.text_at("rider_id") == asep_id and paid.text_at("rider_name") == "asep"
+    expect paid.text_at("paid_by") == id_of(cashiers[first])
+
+    expect amounts(balance(asep), "payable unconfirmed") == [0, 75_000] and owed(asep) == 45_000
+    expect citra.get("/balances").text_at("balances.0.rider_id") == asep_id
+    expect refusal(receive(asep, lunch)) == "409 in_payout"
+  })
+}
+
+test "a payout goes to whole repayments first, and then to fees" {
+  with_server(() => {
+    Payday { citra, dewi, asep, lunch, .. } = payday()
+    asep_id = id_of(asep)
+    for amount in [-1, 0, 1_000_000_001] { expect pay(citra, asep_id, amount).status() == 400 }
+    for amount in [75_001, 1_000_000_000] {
+      expect refusal(pay(citra, asep_id, amount)) == "409 more_than_payable"
+    }
+
+    for amount in [30_000, 44_999] {
+      expect refusal(pay(citra, asep_id, amount)) == "409 splits_repayment"
+    }
+
+    first = pay(citra, asep_id, 50_000)
+    expect first.int_at("fees") == 5_000 and repayment_ids(first) == [lunch]
+    expect balance(asep).int_at("payable") == 25_000
+    second = pay(dewi, asep_id, 25_000)
+    expect second.int_at("fees") == 25_000 and repayment_ids(second) == []
+    expect amounts(balance(asep), "payable unconfirmed") == [0, 75_000]
+  })
+}
+
+test "the oldest order is repaid first" {
+  with_server(() => {
+    Payday { citra, dewi, asep, lunch, .. } = payday()
+    _ = open_shift(asep, 55_000)
+    dinner = refused_purchase(citra, asep, 20_000)
+    expect balance(asep).int_at("payable") == 75_000
+    approve(dewi, dinner)
+    expect balance(asep).int_at("payable") == 95_000
+
+    expect refusal(pay(citra, id_of(asep), each(20_000, 50_000))) == "409 splits_repayment"
+    paid = pay(citra, id_of(asep), 45_000)
+    expect repayment_ids(paid) == [lunch] and paid.int_at("fees") == 0
+    expect amounts(balance(asep), "repayments payable") == [20_000, 50_000]
+  })
+}
+
+test "a repayment of 0 goes along when its turn comes" {
+  with_server(() => {
+    Payday { citra, asep, lunch, .. } = payday()
+    _ = open_shift(asep, 55_000)
+    sample = purchase(citra, 1_000)
+    take_job(asep, sample)
+    _ = pay_shop(asep, sample, 0)
+    _ = step(asep, sample, "refuse")
+    approve(citra, sample)
+    expect repayment_ids(pay(citra, id_of(asep), 45_000)) == [lunch, sample]
+  })
+}
+
+test "only another cashier pays a rider, and only they and the office see it" {
+  with_server(() => {
+    Payday { citra, dewi, asep, .. } = payday()
+    (asep_id, budi) = (id_of(asep), hire("budi", each("rider", "clerk")))
+    expect pay(budi, asep_id, 75_000).status() == 403 and pay(citra, "nobody", 1).status() == 404
+    appoint(asep, "cashier")
+    for amount in [75_000, 75_001] {
+      expect refusal(pay(asep, asep_id, amount)) == "403 own_payout"
+    }
+
+    appoint(asep, "newcomer")
+    paid = pay(citra, asep_id, 75_000)
+    path = "/payouts/{paid.text_at("id")}"
+    expect asep.get(path).body == paid.body and dewi.get(path).body == paid.body
+    expect budi.get(path).status() == 404 and budi.get("/balances/{asep_id}").status() == 404
+    expect budi.get("/balances").status() == 403
+  })
+}
