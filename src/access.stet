@@ -91,3 +91,15 @@ pub fn payout(state: State, caller: Member, id: Str) -> Payout {
   if not may_see_money(caller, found.rider_id) { fail error.not_found() }
   found
 }
+
+// An admin may void a payout in place of the cashier who made it, unless it's to themselves.
+pub fn payout_to_void(state: State, tx: Tx, id: Str) -> Payout {
+  if tx.role < Role.cashier.rank { fail error.forbidden() }
+  found = error.found(state.payouts.get(id))
+  if found.rider_id == tx.user_id { fail error.forbidden("You can't void a payout to yourself.") }
+  if found.paid_by != tx.user_id and tx.role < Role.admin.rank {
+    fail error.forbidden("Only the cashier who paid, or an admin, can void this.")
+  }
+
+  found
+}

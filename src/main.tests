@@ -55,7 +55,7 @@ fn set_up_rider(name: Str) -> Customer {
     staff: [admin],
     staff_only: [
       "/members/*", "/orders/*", "/shifts", "/settlements", "/repayments",
-      "/repayments/:id/approve", "/balances", "/payouts",
+      "/repayments/:id/approve", "/balances", "/payouts", "/payouts/:id/void",
     ],
     leavers: [(spare, spare.new_request("POST", "/logout", ""))],
   }

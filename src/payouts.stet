@@ -6,11 +6,12 @@ import server/verbs { Verbs }
 import ./access { Cashier, Member }
 import ./balances { payable_repayments }
 import ./pocket { Rupiah }
-import ./state { database, Payout, PayoutAmount, Repayment }
+import ./state { database, Payout, PayoutAmount, PayoutStatus, payout_status, Repayment }
 
 pub fn add_routes(edit router: http.Router<Text>) {
   router.write("POST /payouts", hand_over)
   router.read("GET /payouts/:id", show)
+  router.write("POST /payouts/:id/void", void)
 }
 
 data PayoutView is Json {
@@ -22,11 +23,26 @@ data PayoutView is Json {
   repayment_ids: List<Text>,
   paid_by: Text,
   paid_at: Moment,
+  status: PayoutStatus,
+  voided_by: Text?,
+  voided_at: Moment?,
 }
 
 fn view(id: Str, payout: Payout) -> PayoutView {
-  Payout { rider_id, rider_name, amount, fees, repayment_ids, paid_by, paid_at } = payout
-  PayoutView { id, rider_id, rider_name, amount, fees, repayment_ids, paid_by, paid_at }
+  Payout { rider_id, rider_name, amount, fees, repayment_ids, paid_by, paid_at, stage } = payout
+  PayoutView {
+    id,
+    rider_id,
+    rider_name,
+    amount,
+    fees,
+    repayment_ids,
+    paid_by,
+    paid_at,
+    status: payout_status(stage),
+    voided_by: if stage is :voided(cashier_id, _) { cashier_id } else { none },
+    voided_at: if stage is :voided(_, at) { at } else { none },
+  }
 }
 
 fn show(caller: Member, request: Request, id: Str) -> PayoutView {
@@ -76,5 +92,25 @@ fn hand_over(cashier: Cashier, request: Request, new: NewPayout) -> Response {
     id = tx.new_id()
     state.payouts.insert(id, payout)
     Created(view(id, payout)).respond()
+  })
+}
+
+fn check_still_paid(payout: Payout) {
+  if payout.stage is not :paid {
+    fail error.conflict("That payout is {payout_status(payout.stage)}.", code: "wrong_status")
+  }
+}
+
+fn void(cashier: Cashier, request: Request, id: Str) -> Response {
+  database.write(request, cashier.caller, (state, tx) => {
+    var payout = access.payout_to_void(state, tx, id)
+    check_still_paid(payout)
+    payout.stage = :voided(tx.user_id, tx.now)
+    state.payouts.put(id, payout)
+
+    var totals = state.fees_of(payout.rider_id)
+    totals.paid_out -= payout.fees
+    state.fees.put(payout.rider_id, totals)
+    http.json_of(200, view(id, payout))
   })
 }

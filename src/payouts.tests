@@ -2,8 +2,9 @@ import json
 import tasks
 import server/scenarios
 import ./scenes {
-  Payday, amounts, appoint, approve, balance, hire, id_of, open_shift, owed, pay, pay_shop, payday,
-  purchase, receive, refusal, refused_purchase, step, take_job, with_server,
+  Payday, amounts, appoint, approve, balance, hire, id_of, new_session, open_shift, owed, pay,
+  pay_shop, payday, purchase, receive, refusal, refused_purchase, step, take_job, void_payout,
+  with_server,
 }
 
 with scenarios
@@ -23,7 +24,7 @@ test "two cashiers who pay at the same time pay once" {
     expect paid.status() == 201 and refusal(replies[1 - first]) == "409 more_than_payable"
     expect amounts(paid, "amount fees") == [75_000, 30_000] and repayment_ids(paid) == [lunch]
     expect paid.text_at("rider_id") == asep_id and paid.text_at("rider_name") == "asep"
-    expect paid.text_at("paid_by") == id_of(cashiers[first])
+    expect paid.text_at("paid_by") == id_of(cashiers[first]) and paid.text_at("status") == "paid"
 
     expect amounts(balance(asep), "payable unconfirmed") == [0, 75_000] and owed(asep) == 45_000
     expect citra.get("/balances").text_at("balances.0.rider_id") == asep_id
@@ -98,5 +99,36 @@ test "only another cashier pays a rider, and only they and the office see it" {
     expect asep.get(path).body == paid.body and dewi.get(path).body == paid.body
     expect budi.get(path).status() == 404 and budi.get("/balances/{asep_id}").status() == 404
     expect budi.get("/balances").status() == 403
+  })
+}
+
+test "what a voided payout covered is payable again" {
+  with_server(() => {
+    Payday { citra, dewi, asep, lunch, .. } = payday()
+    id = pay(citra, id_of(asep), 75_000).text_at("id")
+    expect refusal(void_payout(dewi, id)) == "403 forbidden"
+    voided = void_payout(citra, id)
+    expect voided.status() == 200 and voided.text_at("status") == "voided"
+    expect voided.text_at("voided_by") == id_of(citra) and voided.is_time_near("voided_at", 0s)
+    expect repayment_ids(voided) == [lunch] and asep.get("/payouts/{id}").body == voided.body
+    expect refusal(void_payout(citra, id)) == "409 wrong_status"
+    expect amounts(balance(asep), "payable unconfirmed") == [75_000, 0]
+
+    expect receive(asep, lunch).status() == 200 and balance(asep).int_at("payable") == 30_000
+    again = pay(citra, id_of(asep), 30_000)
+    expect again.int_at("fees") == 30_000 and repayment_ids(again) == []
+  })
+}
+
+test "an admin can void any payout but their own" {
+  with_server(() => {
+    Payday { citra, asep, .. } = payday()
+    id = pay(citra, id_of(asep), 75_000).text_at("id")
+    appoint(asep, each("rider", "cashier", "admin"))
+    appoint(citra, "clerk")
+    for member in [asep, citra] { expect refusal(void_payout(member, id)) == "403 forbidden" }
+    admin = new_session("admin")
+    expect void_payout(admin, "missing").status() == 404
+    expect void_payout(admin, id).text_at("voided_by") == id_of(admin)
   })
 }

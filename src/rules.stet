@@ -307,22 +307,45 @@ pub State is saved_state.Stored {
 
     paid_by_another = payouts.all_changes(before.payouts, (_, was, now) => {
       if was is not none { return true }
-      now?.paid_by == tx.user_id and tx.role >= Role.cashier.rank and now?.rider_id != tx.user_id
+      now?.stage is some(:paid)
+        and now?.paid_by == tx.user_id
+        and tx.role >= Role.cashier.rank
+        and now?.rider_id != tx.user_id
     })
 
     kept_paid_by_another =
       tx.keeps_rule("a payout is made by a cashier who isn't its rider", paid_by_another)
     proved require kept_paid_by_another
 
-    payout_is_fixed = payouts.all_old_rows(before.payouts, _ => false)
+    payout_is_fixed = payouts.all_changes(before.payouts, (_, was, now) => {
+      earlier = was else return true
+      now is some(payout) and payout == Payout { ..earlier, stage: payout.stage }
+    })
+
     kept_payout_is_fixed = tx.keeps_rule("what was paid out never changes", payout_is_fixed)
     proved require kept_payout_is_fixed
+
+    payout_ends_once = payouts.all_changes(before.payouts, (_, was, now) => {
+      earlier = was else return true
+      payout = now else return false
+      earlier.stage is :paid and match payout.stage {
+        :paid => true
+        :voided(cashier_id, _) => cashier_id == tx.user_id
+          and cashier_id != earlier.rider_id
+          and tx.role
+            >= if cashier_id == earlier.paid_by { Role.cashier.rank } else { Role.admin.rank }
+      }
+    })
+
+    kept_payout_ends_once =
+      tx.keeps_rule("a payout ends once, and only by someone who may end it", payout_ends_once)
+    proved require kept_payout_ends_once
 
     // `Fees` keeps that total within what was earned.
     fees_add_up = payouts.totals_match(
       before.payouts,
       key: payout => payout.rider_id,
-      amount: payout => payout.fees,
+      amount: payout => if payout.stage is :voided(..) { 0 } else { payout.fees },
       totals: fees,
       totals_before: before.fees,
       total: row => row.paid_out,

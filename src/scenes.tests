@@ -133,6 +133,8 @@ pub fn pay(cashier: TestClient, rider_id: Str, amount: Int) -> Reply {
   cashier.post("/payouts", json.object().put("rider_id", rider_id).put("amount", amount).finish())
 }
 
+pub fn void_payout(cashier: TestClient, id: Str) -> Reply { cashier.post("/payouts/{id}/void", "") }
+
 // The numbers in these fields of a reply, whose names have spaces between them.
 pub fn amounts(reply: Reply, fields: Str) -> List<Int> {
   fields.words().map(field => reply.int_at(field))

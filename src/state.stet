@@ -141,6 +141,16 @@ pub fn Fees.payable(self) -> Size { @earned - @paid_out }
 
 pub type PayoutAmount = Rupiah where it >= 1
 
+pub type PayoutStage = paid | voided(cashier_id: Text, at: Moment)
+
+// A PayoutStage without its details, as clients see it.
+pub type PayoutStatus = paid | voided
+
+pub table payout_status(stage: PayoutStage) -> PayoutStatus {
+  :paid       => :paid
+  :voided(..) => :voided
+}
+
 // Money that a cashier has handed to a rider. What isn't `fees` is for whole repayments.
 pub data Payout {
   rider_id: Text,
@@ -150,6 +160,7 @@ pub data Payout {
   repayment_ids: List<Text>,
   paid_by: Text,
   paid_at: Moment,
+  stage: PayoutStage = :paid,
 }
 
 // These two have the payouts that are still `paid`.
@@ -157,6 +168,8 @@ pub data PayoutIndexes { unconfirmed_by: store.Index<Text>, covers: store.Index<
 
 pub PayoutIndexes is store.Indexes<Text, Payout> {
   fn add_keys(edit self, _id: Text, payout: Payout) {
+    if payout.stage is not :paid { return }
+
     @unconfirmed_by.add(payout.rider_id)
     for id in payout.repayment_ids { @covers.add(id) }
   }

@@ -3,9 +3,14 @@
 import ./order { Budget }
 
 // Returns the name of the first rule that `user_id` would break by this edit, or "" for none.
-// Asep and Citra are cashiers, and the others are clerks.
+// Asep and Citra are cashiers, "admin" is an admin, and the others are clerks.
 fn broken_rule(before: State, user_id: Str, make_edit: fn(edit State)) -> Text {
-  role: Role = if ["asep", "citra"].has(user_id) { :cashier } else { :clerk }
+  role: Role = match user_id {
+    "admin" => :admin
+    "asep" | "citra" => :cashier
+    else => :clerk
+  }
+
   var after = copy before, tx = saved_state.fake_tx(user_id, Moment.epoch(), role.rank)
   make_edit(edit after)
   saved_state.run_rules(before, after, edit tx)
@@ -731,4 +736,34 @@ test "a payout is its fees plus whole repayments that were payable" {
 test "a payout and its repayments are received together" {
   expect broken_rule(after_paying(), "asep", state => move_money(edit state, :repaid))
     .contains("received together")
+}
+
+fn void(edit state: State, cashier_id: Str) {
+  expect state.payouts.update("t", row => row.stage = :voided(cashier_id, Moment.epoch()))
+}
+
+test "a payout is voided once, by its cashier or an admin, and never by its rider" {
+  (user, signed, paid_by, rider_id, is_allowed) = each(
+    ("citra", "citra", "citra", "asep", true),
+    ("admin", "admin", "citra", "asep", true),
+    ("admin", "citra", "citra", "asep", false),
+    ("admin", "admin", "citra", "admin", false),
+    ("citra", "citra", "eka", "asep", false),
+    ("dewi", "dewi", "dewi", "asep", false),
+  )
+  var before = State {}
+  before.payouts.insert("t", Payout { ..payout, fees: 0, paid_by, rider_id })
+  rule = broken_rule(before, user, state => void(edit state, signed))
+  expect if is_allowed { rule == "" } else { rule.contains("ends once") }
+
+  void(edit before, "eka")
+  expect broken_rule(before, user, state => void(edit state, signed)).contains("ends once")
+  expect broken_rule(before, user, state => {
+    expect state.payouts.update("t", row => row.stage = :paid)
+  }).contains("ends once")
+}
+
+test "voiding a payout frees its fees" {
+  expect broken_rule(after_paying(), "citra", state => void(edit state, "citra"))
+    .contains("fees paid out")
 }
