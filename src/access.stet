@@ -92,6 +92,12 @@ pub fn payout(state: State, caller: Member, id: Str) -> Payout {
   found
 }
 
+pub fn own_payout(state: State, member_id: Str, id: Str) -> Payout {
+  found = error.found(state.payouts.get(id))
+  if found.rider_id != member_id { fail error.not_found() }
+  found
+}
+
 // An admin may void a payout in place of the cashier who made it, unless it's to themselves.
 pub fn payout_to_void(state: State, tx: Tx, id: Str) -> Payout {
   if tx.role < Role.cashier.rank { fail error.forbidden() }

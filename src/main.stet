@@ -32,6 +32,7 @@ claim never uses State.record except [
   deliveries.correct_bill,
   deliveries.deliver,
   repayments.receive,
+  payouts.receive,
 ]
 
 fn add_routes(edit router: http.Router<Text>) {

@@ -5,8 +5,8 @@ import server/access_test { Customer }
 import server/request_search
 import server/scenarios { Reply, power_loss, start }
 import ./scenes {
-  approve, cash_book, correct_bill, on_shift, close_shift, hire, id_of, new_session, offered,
-  open_shift, parcel, pay, pay_shop, purchase, receive, refused_purchase, step, take_job,
+  approve, cash_book, close_shift, correct_bill, deliver, hire, id_of, new_session, offered,
+  on_shift, open_shift, parcel, pay, pay_shop, purchase, receive, refused_purchase, step, take_job,
   with_server,
 }
 
@@ -20,14 +20,16 @@ fn set_up_rider(name: Str) -> Customer {
   (rider, spare) = (new_session(name), new_session(name))
   admin = new_session("admin")
   _ = open_shift(rider, 1_000)
-  _ = close_shift(rider, 1_000)
-  _ = open_shift(rider, 100_000)
 
   // Riders share one queue, to which an earlier rider's offer returns once it has lapsed.
   waiting = admin.get("/orders")
   for i in 0..waiting.int_at("orders.size") {
     _ = admin.post("/orders/{waiting.text_at("orders.{i}.id")}/cancel", "")
   }
+
+  deliver(rider, parcel(admin, 20_000, "prepaid"))
+  _ = close_shift(rider, 1_000)
+  _ = open_shift(rider, 100_000)
 
   too_far = parcel(admin, 3_000)
   take_job(rider, too_far)
@@ -38,7 +40,7 @@ fn set_up_rider(name: Str) -> Customer {
   _ = admin.post("/repayments/{repaid}/approve", `{"amount":6000}`)
   _ = receive(rider, repaid, in_starting_cash: false)
   approve(admin, refused_purchase(admin, rider, 5_000))
-  _ = pay(admin, id_of(rider), 5_000)
+  _ = pay(admin, id_of(rider), 6_000)
   approve(admin, refused_purchase(admin, rider, 5_000))
   _ = refused_purchase(admin, rider, 4_000)
 

@@ -1,17 +1,19 @@
 // The record of each time that a cashier hands a rider their fees and repayments.
 import error
 import json { Json }
-import server/http { Created, Reply, Request, Response }
+import server/http { Body, Created, Later, Reply, Request, Response }
 import server/verbs { Verbs }
 import ./access { Cashier, Member }
 import ./balances { payable_repayments }
 import ./pocket { Rupiah }
-import ./state { database, Payout, PayoutAmount, PayoutStatus, payout_status, Repayment }
+import ./repayments { Confirmation, mark_received, shift_to_credit }
+import ./state { database, Payout, PayoutAmount, PayoutStatus, payout_status, Receipt, Repayment }
 
 pub fn add_routes(edit router: http.Router<Text>) {
   router.write("POST /payouts", hand_over)
   router.read("GET /payouts/:id", show)
   router.write("POST /payouts/:id/void", void)
+  router.write("POST /payouts/:id/receive", receive)
 }
 
 data PayoutView is Json {
@@ -26,6 +28,7 @@ data PayoutView is Json {
   status: PayoutStatus,
   voided_by: Text?,
   voided_at: Moment?,
+  received_at: Moment?,
 }
 
 fn view(id: Str, payout: Payout) -> PayoutView {
@@ -42,6 +45,7 @@ fn view(id: Str, payout: Payout) -> PayoutView {
     status: payout_status(stage),
     voided_by: if stage is :voided(cashier_id, _) { cashier_id } else { none },
     voided_at: if stage is :voided(_, at) { at } else { none },
+    received_at: if stage is :received(receipt) { receipt.at } else { none },
   }
 }
 
@@ -111,6 +115,37 @@ fn void(cashier: Cashier, request: Request, id: Str) -> Response {
     var totals = state.fees_of(payout.rider_id)
     totals.paid_out -= payout.fees
     state.fees.put(payout.rider_id, totals)
+    http.json_of(200, view(id, payout))
+  })
+}
+
+fn receive(
+  caller: Member,
+  request: Request,
+  id: Str,
+  body: Body,
+  fields: Later<Confirmation>,
+) -> Response {
+  in_starting_cash = if body.bytes.is_empty() { none } else { fields.read().in_starting_cash }
+  database.write(request, caller, (state, tx) => {
+    var payout = access.own_payout(state, tx.user_id, id)
+    check_still_paid(payout)
+
+    // Ids stay in order even if two times tie, or the clock is set back.
+    credited =
+      shift_to_credit(state, tx.user_id, in_starting_cash, :paid, (open_id, _) => id < open_id)
+    receipt = Receipt { at: tx.now, shift_id: credited }
+    payout.stage = :received(receipt)
+    state.payouts.put(id, payout)
+    for repayment_id in payout.repayment_ids {
+      _ = mark_received(edit state, edit tx, repayment_id, receipt)
+    }
+
+    if credited is some(shift_id) and payout.fees > 0 {
+      _ = state.shifts.update(shift_id, shift => shift.pocket.receive_fees(payout.fees))
+      state.record(edit tx, shift_id, :fees_paid, payout.fees)
+    }
+
     http.json_of(200, view(id, payout))
   })
 }

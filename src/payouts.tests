@@ -3,8 +3,8 @@ import tasks
 import server/scenarios
 import ./scenes {
   Payday, amounts, appoint, approve, balance, hire, id_of, new_session, open_shift, owed, pay,
-  pay_shop, payday, purchase, receive, refusal, refused_purchase, step, take_job, void_payout,
-  with_server,
+  pay_shop, payday, purchase, receive_payout, refusal, refused_purchase, step, take_job,
+  void_payout, with_server,
 }
 
 with scenarios
@@ -16,7 +16,7 @@ fn repayment_ids(payout: scenarios.Reply) -> List<Text> {
 test "two cashiers who pay at the same time pay once" {
   set_time_limit(5m)
   with_server(() => {
-    Payday { citra, dewi, asep, lunch, .. } = payday()
+    Payday { citra, dewi, asep, lunch, settlement } = payday()
     (cashiers, asep_id) = ([citra, dewi], id_of(asep))
     replies = simulate(only: [], () => tasks.map_index(2, i => pay(cashiers[i], asep_id, 75_000)))
     first = if replies[0].status() == 201 { 0 } else { 1 }
@@ -28,7 +28,25 @@ test "two cashiers who pay at the same time pay once" {
 
     expect amounts(balance(asep), "payable unconfirmed") == [0, 75_000] and owed(asep) == 45_000
     expect citra.get("/balances").text_at("balances.0.rider_id") == asep_id
-    expect refusal(receive(asep, lunch)) == "409 in_payout"
+    expect refusal(scenes.receive(asep, lunch)) == "409 in_payout"
+
+    id = paid.text_at("id")
+    received = receive_payout(asep, id)
+    debts = asep.get("/me/repayments")
+    expect received.text_at("status") == "received" and debts.int_at("owed") == 0
+    expect debts.text_at("repayments.0.status") == "received"
+    expect debts.text_at("repayments.0.received_at") == received.text_at("received_at")
+    expect citra.get("/balances").int_at("balances.size") == 0
+    for reply in [
+      receive_payout(asep, id),
+      void_payout(new_session("admin"), id),
+      scenes.receive(asep, lunch),
+    ] {
+      expect refusal(reply) == "409 wrong_status"
+    }
+
+    expect asep.get("/settlements/{settlement.text_at("id")}").body == settlement.body
+    expect settlement.int_at("fees_paid") == 0
   })
 }
 
@@ -99,6 +117,8 @@ test "only another cashier pays a rider, and only they and the office see it" {
     expect asep.get(path).body == paid.body and dewi.get(path).body == paid.body
     expect budi.get(path).status() == 404 and budi.get("/balances/{asep_id}").status() == 404
     expect budi.get("/balances").status() == 403
+    for other in [budi, citra] { expect other.post("{path}/receive", "").status() == 404 }
+    expect asep.post("{path}/receive", "").text_at("status") == "received"
   })
 }
 
@@ -112,9 +132,10 @@ test "what a voided payout covered is payable again" {
     expect voided.text_at("voided_by") == id_of(citra) and voided.is_time_near("voided_at", 0s)
     expect repayment_ids(voided) == [lunch] and asep.get("/payouts/{id}").body == voided.body
     expect refusal(void_payout(citra, id)) == "409 wrong_status"
+    expect refusal(receive_payout(asep, id)) == "409 wrong_status"
     expect amounts(balance(asep), "payable unconfirmed") == [75_000, 0]
 
-    expect receive(asep, lunch).status() == 200 and balance(asep).int_at("payable") == 30_000
+    expect scenes.receive(asep, lunch).status() == 200 and balance(asep).int_at("payable") == 30_000
     again = pay(citra, id_of(asep), 30_000)
     expect again.int_at("fees") == 30_000 and repayment_ids(again) == []
   })

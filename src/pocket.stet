@@ -19,9 +19,17 @@ pub type Pocket {
   pub readonly repaid: Size = 0,  // by the office, for this shift's losses or an earlier one's
   pub readonly cash_fees: Size = 0,
   pub readonly prepaid_fees: Size = 0,  // earned, but paid to the office
+  pub readonly fees_paid: Size = 0,     // by the office, for earlier shifts' prepaid fees
 }
   claim @cash
-    == @starting_cash + @added - @spent - @fronted + @bills_collected + @cash_fees + @repaid
+    == @starting_cash
+      + @added
+      - @spent
+      - @fronted
+      + @bills_collected
+      + @cash_fees
+      + @repaid
+      + @fees_paid
   claim @fronted == @in_goods + @bills_collected + @lost
   claim @committed <= @cash
 
@@ -108,3 +116,8 @@ pub fn Pocket.collect_fee(edit self, fee: Rupiah) {
 }
 
 pub fn Pocket.earn_prepaid_fee(edit self, fee: Rupiah) { @prepaid_fees += fee }
+
+pub fn Pocket.receive_fees(edit self, fees: Rupiah) {
+  @fees_paid += fees
+  @cash += fees
+}

@@ -1,8 +1,11 @@
-// A rider may confirm a repayment long after it was handed over, and it still has to count once.
+// A rider may confirm a repayment or a payout long after it was handed over, and it still has to
+// count once.
+import tasks
 import server/scenarios { TestClient, kill, move_clock, start, wait }
 import ./scenes {
-  cash_book, close_shift, hire, offered, on_shift, open_shift, owed, purchase, receive, refusal,
-  refused_purchase, with_server,
+  Payday, amounts, approve, balance, cash_book, close_shift, hire, id_of, offered, on_shift,
+  open_shift, owed, pay, payday, purchase, receive, receive_payout, refusal, refused_purchase, step,
+  void_payout, with_server,
 }
 
 with scenarios
@@ -61,6 +64,81 @@ test "a repayment that was approved during the shift can't have been in its star
     expect refusal(receive(asep, lunch, in_starting_cash: true)) == "409 not_in_starting_cash"
     expect receive(asep, lunch, each(none, some(false))).status() == 200
     expect asep.get("/shift").int_at("cash") == 100_000
+  })
+}
+
+// ## Payouts
+
+test "a payout that's made during a shift is added to it, whenever its repayments were approved" {
+  with_server(() => {
+    Payday { citra, asep, .. } = payday()
+    shift_id = open_shift(asep, 55_000).text_at("id")
+    move_clock(each(0s, -1h))
+    id = pay(citra, id_of(asep), 75_000).text_at("id")
+    feast = purchase(citra, 130_000)
+    expect asep.get("/shift").int_at("cash") == 55_000 and offered(asep) == "nothing"
+    expect refusal(receive_payout(asep, id, in_starting_cash: true)) == "409 not_in_starting_cash"
+    expect receive_payout(asep, id).status() == 200
+    expect cash_book(asep, shift_id) == ["starting_cash 55000", "repaid 45000", "fees_paid 30000"]
+    expect offered(asep) == feast
+    _ = step(asep, feast, "give-back")
+
+    settlement = close_shift(asep, 130_000)
+    expect amounts(settlement, "repaid fees_paid prepaid_fees owed_at_closing difference")
+      == [45_000, 30_000, 0, 0, 0]
+    expect balance(asep).int_at("payable") == 0
+  })
+}
+
+test "a payout that was declared as starting cash isn't added again" {
+  with_server(() => {
+    Payday { citra, asep, .. } = payday()
+    id = pay(citra, id_of(asep), 75_000).text_at("id")
+    move_clock(each(0s, -1h))
+    shift_id = open_shift(asep, 130_000).text_at("id")
+    expect refusal(receive_payout(asep, id)) == "409 ambiguous_receipt"
+    expect receive_payout(asep, id, in_starting_cash: true).status() == 200
+    expect asep.get("/shift").int_at("cash") == 130_000 and owed(asep) == 0
+    expect cash_book(asep, shift_id) == ["starting_cash 130000"]
+    expect amounts(close_shift(asep, 130_000), "repaid fees_paid difference") == [0, 0, 0]
+  })
+}
+
+test "a payout that was left out of the starting cash is added" {
+  with_server(() => {
+    Payday { citra, asep, .. } = payday()
+    id = pay(citra, id_of(asep), 75_000).text_at("id")
+    expect refusal(receive_payout(asep, id, in_starting_cash: true)) == "409 not_in_starting_cash"
+    shift_id = open_shift(asep, 55_000).text_at("id")
+    expect receive_payout(asep, id, in_starting_cash: false).status() == 200
+    expect asep.get("/shift").int_at("cash") == 130_000 and cash_book(asep, shift_id).size == 3
+  })
+}
+
+test "a payout has a line for each repayment, and none for fees that it doesn't have" {
+  with_server(() => {
+    Payday { citra, asep, .. } = payday()
+    shift_id = open_shift(asep, 55_000).text_at("id")
+    approve(citra, refused_purchase(citra, asep, 20_000))
+    _ = receive_payout(asep, pay(citra, id_of(asep), 65_000).text_at("id"))
+    expect cash_book(asep, shift_id)[2..] == ["repaid 45000", "repaid 20000"]
+  })
+}
+
+test "a payout that's voided and received at the same time ends one way" {
+  set_time_limit(5m)
+  with_server(() => {
+    Payday { citra, asep, .. } = payday()
+    _ = open_shift(asep, 55_000)
+    id = pay(citra, id_of(asep), 75_000).text_at("id")
+    statuses = simulate(only: [], () => tasks.map_index(3, i => {
+      if i == 0 { void_payout(citra, id).status() } else { receive_payout(asep, id).status() }
+    }))
+
+    payable = if statuses[0] == 200 { 75_000 } else { 0 }
+    expect statuses.sorted() == [200, 409, 409]
+    expect amounts(balance(asep), "payable unconfirmed") == [payable, 0]
+    expect asep.get("/shift").int_at("cash") == 130_000 - payable
   })
 }
 

@@ -4,12 +4,13 @@
 import error
 import json { Json }
 import server/http { Body, Later, Request, Response }
+import server/saved_state { Tx }
 import server/verbs { Verbs }
 import ./access { Cashier, Member, Role }
 import ./order { Cause }
 import ./paging { PageSize, Paging }
 import ./pocket { Rupiah }
-import ./state { Approval, database, Progress, Receipt, Repayment, State }
+import ./state { Approval, database, Progress, Receipt, Repayment, Shift, State }
 
 pub fn add_routes(edit router: http.Router<Text>) {
   router.read("GET /me/repayments", list_own)
@@ -126,7 +127,7 @@ fn approve(
   })
 }
 
-data Confirmation is Json { in_starting_cash: Bool? = none }
+pub data Confirmation is Json { in_starting_cash: Bool? = none }
 
 fn receive(
   caller: Member,
@@ -154,23 +155,34 @@ fn receive(
       identical(state.shifts, old state.shifts) and identical(state.entries, old state.entries)
     }
 
-    var repayment = access.own_repayment(state, tx.user_id, id)
+    repayment = access.own_repayment(state, tx.user_id, id)
     check_progress(repayment, :approved)
     if state.is_in_payout(id) {
       fail error.conflict("Receive the payout that this is in.", code: "in_payout")
     }
 
-    var receipt = Receipt { at: tx.now }
-    if shift_to_credit(state, repayment, in_starting_cash) is some(shift_id) {
-      _ = state.shifts.update(shift_id, shift => shift.pocket.repay(repayment.amount))
-      state.record(edit tx, shift_id, :repaid, repayment.amount, order_id: id)
-      receipt.shift_id = shift_id
-    }
+    shift_id = shift_to_credit(state, tx.user_id, in_starting_cash, :approved, (open_id, shift) => {
+      repayment.approval is some(approval) and approval.is_before(open_id, shift)
+    })
 
-    repayment.receipt = receipt
-    state.repayments.put(id, repayment)
-    http.json_of(200, view(state, id, repayment))
+    received = mark_received(edit state, edit tx, id, Receipt { at: tx.now, shift_id })
+    http.json_of(200, view(state, id, received))
   })
+}
+
+// Saves a repayment's receipt, and adds the money to the shift that it names, if any.
+pub fn mark_received(edit state: State, edit tx: Tx, id: Str, receipt: Receipt) -> Repayment {
+  require state.repayments.get(id)?.progress() == :approved, not state.is_in_payout(id)
+
+  var repayment = state.repayments.get(id) else panic("repayments are never removed")
+  if receipt.shift_id is some(shift_id) {
+    _ = state.shifts.update(shift_id, shift => shift.pocket.repay(repayment.amount))
+    state.record(edit tx, shift_id, :repaid, repayment.amount, order_id: id)
+  }
+
+  repayment.receipt = receipt
+  state.repayments.put(id, repayment)
+  repayment
 }
 
 // Its rider may receive a debt that's approved, and isn't in a payout. If it was approved before
@@ -191,19 +203,27 @@ spec fn may_receive(state: State, rider_id: Str, id: Str, in_starting_cash: Bool
     and if is_ambiguous { in_starting_cash is not none } else { in_starting_cash != true }
 }
 
-// The id of the shift whose cash a repayment adds to. There's none if the rider has already
-// declared the money, or is between shifts, when it's part of the cash that they next declare.
-fn shift_to_credit(state: State, repayment: Repayment, in_starting_cash: Bool?) -> Text? {
-  open = state.open_shift(repayment.rider_id)
-  is_ambiguous = open is some((id, shift))
-    and repayment.approval is some(approval)
-    and approval.is_before(id, shift)
+// What happened to make the money available: a repayment is approved, and a payout is paid.
+pub type Release = approved | paid
+
+// The id of the shift whose cash the money adds to. There's none if the rider has already declared
+// it, or is between shifts, when it's part of the cash that they next declare. `is_before` says
+// whether its release came before a shift.
+pub fn shift_to_credit(
+  state: State,
+  rider_id: Str,
+  in_starting_cash: Bool?,
+  release: Release,
+  is_before: fn(Str, Shift) -> Bool,
+) -> Text? {
+  open = state.open_shift(rider_id)
+  is_ambiguous = open is some((id, shift)) and is_before(id, shift)
   match (is_ambiguous, in_starting_cash) {
     (true, none) =>
       fail error.conflict("Say whether this was in your starting cash.", code: "ambiguous_receipt")
     (true, some(true)) => none
     (false, some(true)) => fail error.conflict(
-      "You have no open shift that began after this was approved.",
+      "You have no open shift that began after this was {release}.",
       code: "not_in_starting_cash",
     )
     else => open.map(((id, _)) => id)

@@ -182,12 +182,14 @@ pub State is saved_state.Stored {
     kept_repaid_adds_up = tx.keeps_rule("a shift is repaid the sum of its receipts", repaid_adds_up)
     proved require kept_repaid_adds_up
 
-    reaches_pocket = repayments.all_changes(before.repayments, (_, was, now) => {
+    // One that's in a payout has that payout's receipt, which has a rule of its own.
+    reaches_pocket = repayments.all_changes(before.repayments, (debt_id, was, now) => {
       if now?.receipt == was?.receipt { return true }
       credited = now?.receipt?.shift_id
       (id, shift) = before.open_shift(tx.user_id) else return credited is none
       if credited is not none { return credited == id }
-      was?.approval is some(approval) and approval.is_before(id, shift)
+      before.is_in_payout(debt_id)
+        or (was?.approval is some(approval) and approval.is_before(id, shift))
     })
 
     kept_reaches_pocket = tx.keeps_rule(
@@ -231,6 +233,7 @@ pub State is saved_state.Stored {
       and lines_follow(before, after, :bill_collected, pocket => pocket.bills_collected)
       and lines_follow(before, after, :fee_collected, pocket => pocket.cash_fees)
       and lines_follow(before, after, :repaid, pocket => pocket.repaid)
+      and lines_follow(before, after, :fees_paid, pocket => pocket.fees_paid)
     kept_kinds_add_up = tx.keeps_rule("each kind of line adds up to its own total", kinds_add_up)
     proved require kept_kinds_add_up
 
@@ -330,6 +333,7 @@ pub State is saved_state.Stored {
       payout = now else return false
       earlier.stage is :paid and match payout.stage {
         :paid => true
+        :received(_) => earlier.rider_id == tx.user_id
         :voided(cashier_id, _) => cashier_id == tx.user_id
           and cashier_id != earlier.rider_id
           and tx.role
@@ -364,10 +368,41 @@ pub State is saved_state.Stored {
     received_together = repayments.all_changes(before.repayments, (id, was, now) => {
       now?.receipt == was?.receipt or not after.is_in_payout(id)
     })
+      and payouts.all_changes(before.payouts, (_, _, now) => {
+        payout = now else return true
+        :received(receipt) = payout.stage else return true
+        payout.repayment_ids.all(id => {
+          before.repayments.get(id)?.receipt is none and repayments.get(id)?.receipt == receipt
+        })
+      })
 
     kept_received_together =
       tx.keeps_rule("a payout and its repayments are received together", received_together)
     proved require kept_received_together
+
+    payout_reaches_pocket = payouts.all_changes(before.payouts, (id, _, now) => {
+      some(:received(receipt)) = now?.stage else return true
+      (shift_id, _) = before.open_shift(tx.user_id) else return receipt.shift_id is none
+      if receipt.shift_id is none { id < shift_id } else { receipt.shift_id == shift_id }
+    })
+
+    kept_payout_reaches_pocket = tx.keeps_rule(
+      "a payout goes into its rider's open shift, unless it was made before that",
+      payout_reaches_pocket,
+    )
+    proved require kept_payout_reaches_pocket
+
+    fees_paid_add_up = payouts.totals_match(
+      before.payouts,
+      key: payout => credited_shift(payout) else "",
+      amount: payout => if credited_shift(payout) is none { 0 } else { payout.fees },
+      totals: shifts,
+      totals_before: before.shifts,
+      total: shift => shift.pocket.fees_paid,
+    )
+    kept_fees_paid_add_up =
+      tx.keeps_rule("a shift is paid the fees of the payouts that went into it", fees_paid_add_up)
+    proved require kept_fees_paid_add_up
 
     if not tx.skips_proof {
       proved require if before.is_balanced() { after.is_balanced() }
@@ -480,8 +515,11 @@ inline fn has_lines(
 }
 
 // Whether this change took the step that a new line records, in that line's shift and for the order
-// that it names. A line for the rider's own money names none.
+// that it names. A line for the rider's own money, or for a payout's fees, names none.
 inline fn has_just_happened(before: State, after: State, entry: Entry) -> Bool {
+  // These add up to the fees that were just received, so it's enough that none cancels another.
+  if entry.movement is :fees_paid { return entry.order_id is none and entry.amount > 0 }
+
   id = entry.order_id
     else return entry.movement is :added | :spent
       or (entry.movement is :starting_cash and not before.shifts.has(entry.shift_id))
@@ -518,6 +556,10 @@ fn is_made_of_payable(state: State, payout: Payout) -> Bool {
 
   are_payable
     and payout.amount == payout.fees + ids.sum(id => state.repayments.get(id)?.amount else 0)
+}
+
+fn credited_shift(payout: Payout) -> Text? {
+  if payout.stage is :received(receipt) { receipt.shift_id } else { none }
 }
 
 fn shift_of(order: Order) -> Text { order.stage.shift_id() else "" }

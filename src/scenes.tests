@@ -101,9 +101,16 @@ pub fn over_budget(rider: TestClient, id: Str, route: Str, paid: Int) -> Reply {
 
 pub fn owed(rider: TestClient) -> Int { rider.get("/me/repayments").int_at("owed") }
 
+fn confirmation(in_starting_cash: Bool?) -> Text {
+  in_starting_cash.map(answer => json.object().put("in_starting_cash", answer).finish()) else ""
+}
+
 pub fn receive(rider: TestClient, id: Str, in_starting_cash: Bool? = none) -> Reply {
-  body = in_starting_cash.map(answer => json.object().put("in_starting_cash", answer).finish())
-  rider.post("/repayments/{id}/receive", body else "")
+  rider.post("/repayments/{id}/receive", confirmation(in_starting_cash))
+}
+
+pub fn receive_payout(rider: TestClient, id: Str, in_starting_cash: Bool? = none) -> Reply {
+  rider.post("/payouts/{id}/receive", confirmation(in_starting_cash))
 }
 
 // Has the rider pay for a new purchase, which is then refused. Returns its id.

@@ -29,6 +29,7 @@ data Settlement is Json {
   lost: Int,
   cash_fees: Int,
   repaid: Int,
+  fees_paid: Int,
   expected_cash: Int,
   counted_cash: Int,
   difference: Int,  // negative if the rider is short
@@ -50,6 +51,7 @@ fn settle(id: Str, shift: Shift) -> Settlement? {
           + lines.bills_collected
           + lines.cash_fees
           + lines.repaid
+          + lines.fees_paid
       and lines.fronted == lines.bills_collected + lines.lost
       and lines.counted_cash == lines.expected_cash + lines.difference
   }
@@ -66,6 +68,7 @@ fn settle(id: Str, shift: Shift) -> Settlement? {
       and lines.lost == shift.pocket.lost
       and lines.cash_fees == shift.pocket.cash_fees
       and lines.repaid == shift.pocket.repaid
+      and lines.fees_paid == shift.pocket.fees_paid
       and lines.prepaid_fees == shift.pocket.prepaid_fees
       and lines.owed_at_closing == shift.closing?.owed
   }
@@ -91,6 +94,7 @@ fn settle(id: Str, shift: Shift) -> Settlement? {
     lost: pocket.lost,
     cash_fees: pocket.cash_fees,
     repaid: pocket.repaid,
+    fees_paid: pocket.fees_paid,
     expected_cash: pocket.cash,
     counted_cash: closing.counted_cash,
     difference: closing.counted_cash - pocket.cash,

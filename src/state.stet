@@ -47,6 +47,7 @@ pub type Movement =
   | bill_collected
   | fee_collected
   | repaid
+  | fees_paid
 
 // A line in a shift's cash book. `amount` is negative for money that left the pocket.
 pub data Entry {
@@ -141,14 +142,15 @@ pub fn Fees.payable(self) -> Size { @earned - @paid_out }
 
 pub type PayoutAmount = Rupiah where it >= 1
 
-pub type PayoutStage = paid | voided(cashier_id: Text, at: Moment)
+pub type PayoutStage = paid | voided(cashier_id: Text, at: Moment) | received(Receipt)
 
 // A PayoutStage without its details, as clients see it.
-pub type PayoutStatus = paid | voided
+pub type PayoutStatus = paid | voided | received
 
 pub table payout_status(stage: PayoutStage) -> PayoutStatus {
-  :paid       => :paid
-  :voided(..) => :voided
+  :paid        => :paid
+  :voided(..)  => :voided
+  :received(_) => :received
 }
 
 // Money that a cashier has handed to a rider. What isn't `fees` is for whole repayments.

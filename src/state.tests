@@ -444,6 +444,7 @@ fn broken_by_line(movement: Movement, slip: fn(edit Entry)) -> Text {
     :fronted => with_order(:purchase(60), :accepted("s"))
     :bill_collected | :fee_collected => with_order(:purchase(60), :bought("s", 30))
     :repaid => after_abandoning()
+    :fees_paid => after_paying()
   }
 
   if movement is :repaid { approve(edit before, "citra") }
@@ -474,6 +475,10 @@ fn move_money(edit state: State, movement: Movement) {
       edit_pocket(edit state, pocket => pocket.repay(50))
       add_line(edit state, :repaid, 50, "o")
     }
+    :fees_paid => {
+      move_money(edit state, :repaid)
+      receive_fees(edit state, 10)
+    }
   }
 }
 
@@ -495,7 +500,7 @@ test "only its rider writes in a cash book" {
 
 test "a line names the order that it's for, or none if it's the rider's own money" {
   movement = each(Movement.all)
-  right: Text? = if movement is :starting_cash | :added | :spent { none } else { "o" }
+  right: Text? = if movement is :starting_cash | :added | :spent | :fees_paid { none } else { "o" }
   named: Text? = each(none, some("o"), some("other"), some("missing"))
   rule = broken_by_line(movement, entry => entry.order_id = named)
   expect if named == right { rule == "" } else { rule.contains("just happened") }
@@ -733,7 +738,17 @@ test "a payout is its fees plus whole repayments that were payable" {
   expect if ids == "payable" and amount == 60 { rule == "" } else { rule.contains("were payable") }
 }
 
+// Marks the payout as received in shift "s", and adds this much in fees to that.
+fn receive_fees(edit state: State, fees: Rupiah) {
+  receipt = Receipt { at: Moment.epoch(), shift_id: "s" }
+  expect state.payouts.update("t", row => row.stage = :received(receipt))
+  edit_pocket(edit state, pocket => pocket.receive_fees(fees))
+  add_line(edit state, :fees_paid, fees)
+}
+
 test "a payout and its repayments are received together" {
+  expect broken_rule(after_paying(), "asep", state => receive_fees(edit state, 10))
+    .contains("received together")
   expect broken_rule(after_paying(), "asep", state => move_money(edit state, :repaid))
     .contains("received together")
 }
@@ -766,4 +781,33 @@ test "a payout is voided once, by its cashier or an admin, and never by its ride
 test "voiding a payout frees its fees" {
   expect broken_rule(after_paying(), "citra", state => void(edit state, "citra"))
     .contains("fees paid out")
+}
+
+test "a shift is paid the fees of the payouts that went into it" {
+  expect broken_rule(after_paying(), "asep", state => {
+    move_money(edit state, :repaid)
+    receive_fees(edit state, each(9, 11))
+  }).contains("paid the fees")
+
+  expect broken_rule(after_paying(), "asep", state => {
+    for amount in [1, -1] { add_line(edit state, :fees_paid, amount) }
+  }).contains("just happened")
+}
+
+// Returns the rule that's broken if this user receives a payout without adding it to shift "s".
+fn broken_by_skipping(id: Str, user_id: Str, take stage: PayoutStage) -> Text {
+  var before = before_paying()
+  pay_out(edit before, id, Payout { ..payout, amount: 10, repayment_ids: [], stage })
+  broken_rule(before, user_id, state => {
+    expect state.payouts.update(id, row => row.stage = :received(Receipt { at: Moment.epoch() }))
+  })
+}
+
+test "a payout is received once, by its rider, and only skips a shift that began after it" {
+  expect broken_by_skipping("r", "asep", :paid) == ""
+  expect broken_by_skipping("t", "asep", :paid).contains("a payout goes into")
+  expect broken_by_skipping("r", "admin", :paid).contains("ends once")
+  ended: PayoutStage =
+    each(:voided("citra", Moment.epoch()), :received(Receipt { at: Moment.epoch() - 1h }))
+  expect broken_by_skipping("r", "asep", ended).contains("ends once")
 }

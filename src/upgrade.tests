@@ -15,8 +15,8 @@ test "fees that an earlier version settled don't count, and an open shift's coun
     (citra, asep) = (new_session("citra"), new_session("asep"))
     expect amounts(balance(asep), "fees payable") == [0, 45_000]
     settlement = citra.get("/settlements/{citra.get("/settlements").text_at("settlements.0.id")}")
-    expect amounts(settlement, "expected_cash difference prepaid_fees owed_at_closing")
-      == [55_000, 0, 30_000, 45_000]
+    expect amounts(settlement, "expected_cash difference prepaid_fees owed_at_closing fees_paid")
+      == [55_000, 0, 30_000, 45_000, 0]
 
     _ = close_shift(asep, 55_000)
     expect amounts(balance(asep), "fees payable") == [7_000, 52_000]
