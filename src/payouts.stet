@@ -1,16 +1,20 @@
 // The record of each time that a cashier hands a rider their fees and repayments.
 import error
 import json { Json }
+import time
 import server/http { Body, Created, Later, Reply, Request, Response }
 import server/verbs { Verbs }
 import ./access { Cashier, Member }
 import ./balances { payable_repayments }
+import ./paging { PageSize, Paging }
 import ./pocket { Rupiah }
 import ./repayments { Confirmation, mark_received, shift_to_credit }
 import ./state { database, Payout, PayoutAmount, PayoutStatus, payout_status, Receipt, Repayment }
 
 pub fn add_routes(edit router: http.Router<Text>) {
   router.write("POST /payouts", hand_over)
+  router.read("GET /payouts", list)
+  router.read("GET /me/payouts", list_own)
   router.read("GET /payouts/:id", show)
   router.write("POST /payouts/:id/void", void)
   router.write("POST /payouts/:id/receive", receive)
@@ -51,6 +55,60 @@ fn view(id: Str, payout: Payout) -> PayoutView {
 
 fn show(caller: Member, request: Request, id: Str) -> PayoutView {
   database.read(request, state => view(id, access.payout(state, caller, id)))
+}
+
+data OwnPayouts { payouts: List<PayoutView>, next: Text? }
+OwnPayouts is Json { writes_null = true }
+
+// The latest comes first.
+fn list_own(caller: Member, request: Request, wanted: Paging) -> OwnPayouts {
+  database.read(request, state => {
+    rows = state.payouts.all_with_key(it => it.rider, caller.id).reversed()
+    page = rows.page(wanted.from, wanted.limit, (id, payout) => view(id, payout))
+    OwnPayouts { payouts: page.items, next: page.next }
+  })
+}
+
+data Wanted {
+  rider_id: Text?,
+  paid_by: Text?,
+  status: PayoutStatus?,
+  date: time.Date?,
+  from: Text = "",
+  limit: PageSize = 50,
+}
+
+// A blank filter isn't ignored, or a day's total could turn into the total of all time.
+Wanted is http.Query { null_is_none = false }
+
+fn date_in_bandung(at: Moment) -> time.Date { time.date(at + 7h) }
+
+fn Wanted.matches(self, payout: Payout) -> Bool {
+  (@rider_id is none or @rider_id == payout.rider_id)
+    and (@paid_by is none or @paid_by == payout.paid_by)
+    and (@status is none or @status == payout_status(payout.stage))
+    and (@date is none or @date == date_in_bandung(payout.paid_at))
+}
+
+data PayoutList { total: Int, payouts: List<PayoutView>, next: Text? }
+PayoutList is Json { writes_null = true }
+
+// The latest comes first. `total` is what has left the drawer, over all of the pages.
+fn list(_: Cashier, request: Request, wanted: Wanted) -> PayoutList {
+  database.read(request, state => {
+    var total = 0
+    for row in state.payouts.all() {
+      total += row.read(payout => {
+        if wanted.matches(payout) and payout.stage is not :voided(..) { payout.amount } else { 0 }
+      })
+    }
+
+    page = state.payouts.all().reversed().page(wanted.from, wanted.limit, (id, payout) => {
+      if wanted.matches(payout) { some(view(id, payout)) } else { none }
+    })
+
+    PayoutList { total, payouts: page.items, next: page.next }
+  })
 }
 
 // Shares an amount out to whole repayments in turn, and then to fees. Returns how many repayments

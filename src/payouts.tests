@@ -1,10 +1,10 @@
 import json
 import tasks
-import server/scenarios
+import server/scenarios { move_clock }
 import ./scenes {
-  Payday, amounts, appoint, approve, balance, hire, id_of, new_session, open_shift, owed, pay,
-  pay_shop, payday, purchase, receive_payout, refusal, refused_purchase, step, take_job,
-  void_payout, with_server,
+  Payday, amounts, appoint, approve, balance, close_shift, deliver, hire, id_of, new_session,
+  on_shift, open_shift, owed, parcel, pay, pay_shop, payday, purchase, receive_payout, refusal,
+  refused_purchase, step, take_job, void_payout, with_server,
 }
 
 with scenarios
@@ -69,6 +69,10 @@ test "a payout goes to whole repayments first, and then to fees" {
     second = pay(dewi, asep_id, 25_000)
     expect second.int_at("fees") == 25_000 and repayment_ids(second) == []
     expect amounts(balance(asep), "payable unconfirmed") == [0, 75_000]
+
+    page = citra.get("/payouts?limit=1")
+    expect page.json_at("payouts") == "[{second.body}]" and page.int_at("total") == 75_000
+    expect citra.get("/payouts?paid_by={id_of(citra)}").int_at("total") == 50_000
   })
 }
 
@@ -116,7 +120,9 @@ test "only another cashier pays a rider, and only they and the office see it" {
     path = "/payouts/{paid.text_at("id")}"
     expect asep.get(path).body == paid.body and dewi.get(path).body == paid.body
     expect budi.get(path).status() == 404 and budi.get("/balances/{asep_id}").status() == 404
-    expect budi.get("/balances").status() == 403
+    expect budi.get("/balances").status() == 403 and budi.get("/payouts").status() == 403
+    expect budi.get("/me/payouts").json_at("payouts") == "[]"
+    expect asep.get("/me/payouts").json_at("payouts") == "[{paid.body}]"
     for other in [budi, citra] { expect other.post("{path}/receive", "").status() == 404 }
     expect asep.post("{path}/receive", "").text_at("status") == "received"
   })
@@ -134,6 +140,8 @@ test "what a voided payout covered is payable again" {
     expect refusal(void_payout(citra, id)) == "409 wrong_status"
     expect refusal(receive_payout(asep, id)) == "409 wrong_status"
     expect amounts(balance(asep), "payable unconfirmed") == [75_000, 0]
+    listed = dewi.get("/payouts")
+    expect listed.json_at("payouts") == "[{voided.body}]" and listed.int_at("total") == 0
 
     expect scenes.receive(asep, lunch).status() == 200 and balance(asep).int_at("payable") == 30_000
     again = pay(citra, id_of(asep), 30_000)
@@ -151,5 +159,66 @@ test "an admin can void any payout but their own" {
     admin = new_session("admin")
     expect void_payout(admin, "missing").status() == 404
     expect void_payout(admin, id).text_at("voided_by") == id_of(admin)
+  })
+}
+
+// ## Counting the drawer
+
+fn amounts_listed(page: scenarios.Reply) -> List<Int> {
+  List.filled_by(page.int_at("payouts.size"), i => page.int_at("payouts.{i}.amount"))
+}
+
+test "every filter has to match, and the total covers all pages but no voided payout" {
+  with_server(() => {
+    Payday { citra, dewi, asep, .. } = payday()
+    budi = on_shift("budi", 0)
+    deliver(budi, parcel(citra, 9_000, "prepaid"))
+    _ = close_shift(budi, 0)
+    (asep_id, citra_id) = (id_of(asep), id_of(citra))
+    _ = receive_payout(asep, pay(citra, asep_id, 50_000).text_at("id"))
+    _ = void_payout(citra, pay(citra, asep_id, 4_000).text_at("id"))
+    _ = pay(dewi, asep_id, 300)
+    move_clock(-48h)
+    _ = pay(citra, id_of(budi), 20)
+
+    cases: List<(Text, List<Int>, Int)> = [
+      ("", [20, 300, 4_000, 50_000], 50_320),
+      ("rider_id={asep_id}", [300, 4_000, 50_000], 50_300),
+      ("rider_id={asep_id}&paid_by={citra_id}", [4_000, 50_000], 50_000),
+      ("rider_id=nobody", [], 0),
+      ("status=paid", [20, 300], 320),
+      ("status=voided", [4_000], 0),
+      ("status=received", [50_000], 50_000),
+      ("status=paid&date=2027-03-01", [300], 300),
+    ]
+    for (query, listed, total) in cases {
+      page = dewi.get("/payouts?{query}")
+      expect amounts_listed(page) == listed and page.int_at("total") == total
+    }
+
+    by_citra = "/payouts?paid_by={citra_id}"
+    rest = dewi.get("{by_citra}&limit=2&from={dewi.get("{by_citra}&limit=1").text_at("next")}")
+    expect amounts_listed(rest) == [4_000, 50_000] and rest.json_at("next") == "null"
+    expect rest.int_at("total") == 50_020
+
+    own = asep.get("/me/payouts?limit=2")
+    expect amounts_listed(own) == [300, 4_000]
+    expect amounts_listed(asep.get("/me/payouts?from={own.text_at("next")}")) == [50_000]
+  })
+}
+
+test "a date is a day in Bandung" {
+  midnight = time.parse("2027-01-08T17:00:00Z") else panic("that's a time")
+  expect "{date_in_bandung(midnight - 1us)} {date_in_bandung(midnight)}" == "2027-01-08 2027-01-09"
+  with_server(() => {
+    asep_id = id_of(payday().asep)
+    move_clock(midnight - Clock.now())
+    citra = new_session("citra")  // Her first one now seems to start in the future.
+    expect pay(citra, asep_id, 75_000).text_at("paid_at").starts_with("2027-01-08T17:00:00")
+    expect amounts_listed(citra.get("/payouts?date=2027-01-09")) == [75_000]
+    expect amounts_listed(citra.get("/payouts?date=2027-01-08")) == []
+    for query in ["date=2027-02-30", "date=2027-1-9", "date=", "status=lost", "status="] {
+      expect citra.get("/payouts?{query}").status() == 400
+    }
   })
 }

@@ -165,11 +165,15 @@ pub data Payout {
   stage: PayoutStage = :paid,
 }
 
-// These two have the payouts that are still `paid`.
-pub data PayoutIndexes { unconfirmed_by: store.Index<Text>, covers: store.Index<Text> }
+pub data PayoutIndexes {
+  rider: store.Index<Text>,
+  unconfirmed_by: store.Index<Text>,
+  covers: store.Index<Text>,  // its repayments' ids, while it's unconfirmed
+}
 
 pub PayoutIndexes is store.Indexes<Text, Payout> {
   fn add_keys(edit self, _id: Text, payout: Payout) {
+    @rider.add(payout.rider_id)
     if payout.stage is not :paid { return }
 
     @unconfirmed_by.add(payout.rider_id)
