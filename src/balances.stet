@@ -6,7 +6,7 @@ import server/members
 import server/verbs { Verbs }
 import ./access { Cashier, Member }
 import ./paging { Paging }
-import ./state { database, Progress, Repayment, State }
+import ./state { database, Payout, Progress, Repayment, State, sum_of_found }
 
 pub fn add_routes(edit router: http.Router<Text>) {
   router.read("GET /balances", list)
@@ -15,15 +15,47 @@ pub fn add_routes(edit router: http.Router<Text>) {
 
 // The rider's repayments that can be paid out, with their ids. The oldest order's comes first.
 pub fn payable_repayments(state: State, rider_id: Str) -> List<(Text, Repayment)> {
+  claim every (id, debt) in result {
+    state.repayments.row(id) == debt and is_payable(state, id, rider_id)
+  }
+
+  claim every id: Text {
+    if is_payable(state, id, rider_id) {
+      any found in result { found.0 == id }
+    }
+  }
+
+  claim every at in 1..result.size { result[at - 1].0 < result[at].0 }
+
   state.repayments
     .all_with_key(it => it.owed_to, rider_id)
     .to_list()
     .filter(((id, debt)) => debt.approval is not none and not state.is_in_payout(id))
 }
 
+spec fn is_payable(state: State, id: Str, rider_id: Str) -> Bool {
+  debt = state.repayments.row(id) else return false
+  debt.rider_id == rider_id
+    and debt.approval is not none
+    and debt.receipt is none
+    and not state.is_in_payout(id)
+}
+
 fn unconfirmed(state: State, rider_id: Str) -> Size {
+  claim result == state.payouts.sum(payout => still_unconfirmed(payout, rider_id))
+
   payouts = state.payouts.all_with_key(it => it.unconfirmed_by, rider_id).to_list()
+  proof sum_of_found(
+    state.payouts.contents(),
+    payouts,
+    payout => still_unconfirmed(payout, rider_id),
+  )
+  proof sum_same(payouts, row => still_unconfirmed(row.1, rider_id), row => row.1.amount)
   payouts.sum(((_, payout)) => payout.amount)
+}
+
+spec fn still_unconfirmed(payout: Payout, rider_id: Str) -> Int {
+  if payout.rider_id == rider_id and payout.stage is :paid { payout.amount } else { 0 }
 }
 
 data Balance is Json {

@@ -9,7 +9,9 @@ import ./balances { payable_repayments }
 import ./paging { PageSize, Paging }
 import ./pocket { Rupiah }
 import ./repayments { Confirmation, mark_received, shift_to_credit }
-import ./state { database, Payout, PayoutAmount, PayoutStatus, payout_status, Receipt, Repayment }
+import ./state {
+  State, database, Payout, PayoutAmount, PayoutStatus, payout_status, Receipt, Repayment,
+}
 
 pub fn add_routes(edit router: http.Router<Text>) {
   router.write("POST /payouts", hand_over)
@@ -114,12 +116,24 @@ fn list(_: Cashier, request: Request, wanted: Wanted) -> PayoutList {
 // Shares an amount out to whole repayments in turn, and then to fees. Returns how many repayments
 // it covers, and what's left for fees.
 fn share_out(amount: PayoutAmount, debts: [(Text, Repayment)], fees: Size) -> (Size, Rupiah) {
+  // No rupiah is lost or made up, and fees only get what every repayment has left.
+  claim if succeeds {
+    result.0 <= debts.size
+      and amount == total_of(debts[..result.0]) + result.1
+      and result.1 <= fees
+      and (result.1 == 0 or result.0 == debts.size)
+  }
+
+  claim if total_of(debts) <= amount <= total_of(debts) + fees { succeeds }
+
   if amount > fees + debts.sum(((_, debt)) => debt.amount) {
     fail error.conflict("That's more than is payable.", code: "more_than_payable")
   }
 
   var left: Rupiah = amount
   for count, (_, debt) in debts {
+    invariant left == amount - total_of(debts[..count])
+
     if debt.amount > left {
       if left == 0 { return (count, 0) }
       fail error.conflict("That would pay only part of a repayment.", code: "splits_repayment")
@@ -131,10 +145,21 @@ fn share_out(amount: PayoutAmount, debts: [(Text, Repayment)], fees: Size) -> (S
   (debts.size, left)
 }
 
+spec fn total_of(debts: [(Text, Repayment)]) -> Int { debts.sum(((_, debt)) => debt.amount) }
+
 data NewPayout is Json { rider_id: Text, amount: PayoutAmount }
 
 fn hand_over(cashier: Cashier, request: Request, new: NewPayout) -> Response {
   database.write(request, cashier.caller, (state, tx) => {
+    // The payout that's saved is the one that was sent.
+    claim every id: Text {
+      if (old state).payouts.row(id) is none and state.payouts.row(id) is some(payout) {
+        payout.rider_id == new.rider_id and payout.amount == new.amount
+      }
+    }
+
+    claim leaves_cash_and_debts(old state, state)
+
     rider = access.member_to_pay(tx, new.rider_id)
     debts = payable_repayments(state, new.rider_id)
     var totals = state.fees_of(new.rider_id)
@@ -157,6 +182,11 @@ fn hand_over(cashier: Cashier, request: Request, new: NewPayout) -> Response {
   })
 }
 
+// Only its rider's word that they have the money changes their cash, or what they're owed.
+spec fn leaves_cash_and_debts(before: State, after: State) -> Bool {
+  identical(after.shifts, before.shifts) and identical(after.repayments, before.repayments)
+}
+
 fn check_still_paid(payout: Payout) {
   if payout.stage is not :paid {
     fail error.conflict("That payout is {payout_status(payout.stage)}.", code: "wrong_status")
@@ -165,6 +195,9 @@ fn check_still_paid(payout: Payout) {
 
 fn void(cashier: Cashier, request: Request, id: Str) -> Response {
   database.write(request, cashier.caller, (state, tx) => {
+    claim if succeeds { state.payouts.row(id)?.stage is some(:voided(..)) }
+    claim leaves_cash_and_debts(old state, state)
+
     var payout = access.payout_to_void(state, tx, id)
     check_still_paid(payout)
     payout.stage = :voided(tx.user_id, tx.now)
@@ -186,6 +219,22 @@ fn receive(
 ) -> Response {
   in_starting_cash = if body.bytes.is_empty() { none } else { fields.read().in_starting_cash }
   database.write(request, caller, (state, tx) => {
+    claim succeeds == may_receive(old state, old tx.user_id, id, in_starting_cash)
+    claim if succeeds { state.payouts.row(id)?.stage is some(:received(_)) }
+
+    // It counts once: it's added to the open shift's cash, unless it was there from the start.
+    claim every shift_id: Text {
+      if succeeds
+          and in_starting_cash != true
+          and (old state).is_open_shift(shift_id, old tx.user_id) {
+        state.payouts.row(id)?.stage is some(:received(saved)) and saved.shift_id == shift_id
+      }
+    }
+
+    claim if in_starting_cash == true {
+      identical(state.shifts, old state.shifts) and identical(state.entries, old state.entries)
+    }
+
     var payout = access.own_payout(state, tx.user_id, id)
     check_still_paid(payout)
 
@@ -193,17 +242,28 @@ fn receive(
     credited =
       shift_to_credit(state, tx.user_id, in_starting_cash, :paid, (open_id, _) => id < open_id)
     receipt = Receipt { at: tx.now, shift_id: credited }
-    payout.stage = :received(receipt)
-    state.payouts.put(id, payout)
-    for repayment_id in payout.repayment_ids {
-      _ = mark_received(edit state, edit tx, repayment_id, receipt)
-    }
-
+    mark_received(edit state, edit tx, payout.repayment_ids, receipt)
     if credited is some(shift_id) and payout.fees > 0 {
       _ = state.shifts.update(shift_id, shift => shift.pocket.receive_fees(payout.fees))
       state.record(edit tx, shift_id, :fees_paid, payout.fees)
     }
 
+    payout.stage = :received(receipt)
+    state.payouts.put(id, payout)
+    if payout.repayment_ids.any(debt_id => state.is_in_payout(debt_id)) {
+      panic("a repayment is in one payout at a time")
+    }
+
     http.json_of(200, view(id, payout))
   })
+}
+
+// Its rider may receive a payout that's still `paid`. If it was made before their open shift began,
+// they have to say whether it was in the starting cash. Otherwise it can't have been.
+spec fn may_receive(state: State, rider_id: Str, id: Str, in_starting_cash: Bool?) -> Bool {
+  payout = state.payouts.row(id) else return false
+  is_ambiguous = any shift_id: Text { state.is_open_shift(shift_id, rider_id) and id < shift_id }
+  payout.rider_id == rider_id
+    and payout.stage is :paid
+    and if is_ambiguous { in_starting_cash is not none } else { in_starting_cash != true }
 }

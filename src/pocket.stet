@@ -110,6 +110,19 @@ pub fn Pocket.repay(edit self, amount: Rupiah) {
   @cash += amount
 }
 
+pub spec fn Pocket.is_only_repaid_since(self, was: Pocket) -> Bool {
+  @starting_cash == was.starting_cash
+    and @committed == was.committed
+    and @added == was.added
+    and @spent == was.spent
+    and @fronted == was.fronted
+    and @bills_collected == was.bills_collected
+    and @lost == was.lost
+    and @cash_fees == was.cash_fees
+    and @prepaid_fees == was.prepaid_fees
+    and @fees_paid == was.fees_paid
+}
+
 pub fn Pocket.collect_fee(edit self, fee: Rupiah) {
   @cash_fees += fee
   @cash += fee

@@ -3,7 +3,7 @@
 import error
 import ./access { Member, Role }
 import ./order { Order }
-import ./state { Repayment, Shift, State }
+import ./state { Payout, Repayment, Shift, State }
 
 // The two states may differ in any row that isn't this rider's, and in whether it exists. These
 // don't call access.stet, or a slip there would change the rule along with the code.
@@ -11,6 +11,7 @@ spec fn differ_only_in_others(a: State, b: State, rider_id: Str) -> Bool {
   (every id: Text { own_shift(a, rider_id, id) == own_shift(b, rider_id, id) })
     and (every id: Text { own_order(a, rider_id, id) == own_order(b, rider_id, id) })
     and (every id: Text { own_debt(a, rider_id, id) == own_debt(b, rider_id, id) })
+    and (every id: Text { own_payout(a, rider_id, id) == own_payout(b, rider_id, id) })
 }
 
 spec fn own_shift(state: State, rider_id: Str, id: Str) -> Shift? {
@@ -24,6 +25,10 @@ spec fn own_order(state: State, rider_id: Str, id: Str) -> Order? {
 
 spec fn own_debt(state: State, rider_id: Str, id: Str) -> Repayment? {
   if state.repayments.row(id) is some(debt) and debt.rider_id == rider_id { debt } else { none }
+}
+
+spec fn own_payout(state: State, rider_id: Str, id: Str) -> Payout? {
+  if state.payouts.row(id) is some(payout) and payout.rider_id == rider_id { payout } else { none }
 }
 
 type Outcome<T> = found(T) | refused(error.Error)
@@ -66,5 +71,21 @@ pub fn books_are_private(a: State, b: State, caller: Member, id: Str) -> ProofOn
   if caller.role >= Role.cashier.rank { return proof_only(true) }
   in_a = outcome(() => access.shift(a, caller, id))
   in_b = outcome(() => access.shift(b, caller, id))
+  proof_only(not differ_only_in_others(a, b, caller.id) or identical(in_a, in_b))
+}
+
+pub fn payouts_are_private(a: State, b: State, caller: Member, id: Str) -> ProofOnly<Bool>
+    fails nothing {
+  claim result
+
+  if caller.role >= Role.cashier.rank { return proof_only(true) }
+  in_a = (
+    outcome(() => access.payout(a, caller, id)),
+    outcome(() => access.own_payout(a, caller.id, id)),
+  )
+  in_b = (
+    outcome(() => access.payout(b, caller, id)),
+    outcome(() => access.own_payout(b, caller.id, id)),
+  )
   proof_only(not differ_only_in_others(a, b, caller.id) or identical(in_a, in_b))
 }

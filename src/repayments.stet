@@ -1,6 +1,8 @@
 // What the office owes riders for purchases that were abandoned. A cashier approves a repayment,
 // and its rider then confirms that they have the money. Only that adds to their recorded cash, or a
 // rider on the road would be offered purchases against money that's still in the office.
+part proofs/repayments
+
 import error
 import json { Json }
 import server/http { Body, Later, Request, Response }
@@ -10,7 +12,7 @@ import ./access { Cashier, Member, Role }
 import ./order { Cause }
 import ./paging { PageSize, Paging }
 import ./pocket { Rupiah }
-import ./state { Approval, database, Progress, Receipt, Repayment, Shift, State }
+import ./state { Approval, database, Movement, Progress, Receipt, Repayment, Shift, State }
 
 pub fn add_routes(edit router: http.Router<Text>) {
   router.read("GET /me/repayments", list_own)
@@ -165,24 +167,34 @@ fn receive(
       repayment.approval is some(approval) and approval.is_before(open_id, shift)
     })
 
-    received = mark_received(edit state, edit tx, id, Receipt { at: tx.now, shift_id })
-    http.json_of(200, view(state, id, received))
+    receipt = Receipt { at: tx.now, shift_id }
+    mark_received(edit state, edit tx, [id], receipt)
+    http.json_of(200, view(state, id, Repayment { ..repayment, receipt }))
   })
 }
 
-// Saves a repayment's receipt, and adds the money to the shift that it names, if any.
-pub fn mark_received(edit state: State, edit tx: Tx, id: Str, receipt: Receipt) -> Repayment {
-  require state.repayments.get(id)?.progress() == :approved, not state.is_in_payout(id)
+// Saves the receipt for each of these repayments, and adds them to the shift that it names, if any.
+pub fn mark_received(edit state: State, edit tx: Tx, ids: [Text], receipt: Receipt) {
+  for done, id in ids {
+    invariant has_received(old state, state, tx.user_id, ids[..done], receipt)
+    invariant lines_match_shifts(old state, state)
+    invariant lines_match_debts(old state, state)
 
-  var repayment = state.repayments.get(id) else panic("repayments are never removed")
-  if receipt.shift_id is some(shift_id) {
-    _ = state.shifts.update(shift_id, shift => shift.pocket.repay(repayment.amount))
-    state.record(edit tx, shift_id, :repaid, repayment.amount, order_id: id)
+    var repayment = state.repayments.get(id) else panic("repayments are never removed")
+    if repayment.rider_id != tx.user_id or repayment.progress() != :approved {
+      panic("only the rider's own approved repayments are received")
+    }
+
+    if receipt.shift_id is some(shift_id) {
+      var shift = state.shifts.get(shift_id) else panic("shifts are never removed")
+      shift.pocket.repay(repayment.amount)
+      state.shifts.put(shift_id, shift)
+      state.record(edit tx, shift_id, :repaid, repayment.amount, order_id: id)
+    }
+
+    repayment.receipt = receipt
+    state.repayments.put(id, repayment)
   }
-
-  repayment.receipt = receipt
-  state.repayments.put(id, repayment)
-  repayment
 }
 
 // Its rider may receive a debt that's approved, and isn't in a payout. If it was approved before

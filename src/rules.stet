@@ -232,10 +232,15 @@ pub State is saved_state.Stored {
       and lines_follow(before, after, :fronted, pocket => -pocket.fronted)
       and lines_follow(before, after, :bill_collected, pocket => pocket.bills_collected)
       and lines_follow(before, after, :fee_collected, pocket => pocket.cash_fees)
-      and lines_follow(before, after, :repaid, pocket => pocket.repaid)
-      and lines_follow(before, after, :fees_paid, pocket => pocket.fees_paid)
     kept_kinds_add_up = tx.keeps_rule("each kind of line adds up to its own total", kinds_add_up)
     proved require kept_kinds_add_up
+
+    // This is the rest of that rule, whose proof is too large in one piece.
+    office_kinds_add_up = lines_follow(before, after, :repaid, pocket => pocket.repaid)
+      and lines_follow(before, after, :fees_paid, pocket => pocket.fees_paid)
+    kept_office_kinds_add_up =
+      tx.keeps_rule("each kind of line from the office adds up too", office_kinds_add_up)
+    proved require kept_office_kinds_add_up
 
     // Two lines that cancel out would leave the cash alone, and still change the settlement.
     only_own_lines = entries.all_changes(before.entries, (_, _, now) => {

@@ -173,6 +173,16 @@ pub data PayoutIndexes {
 
 pub PayoutIndexes is store.Indexes<Text, Payout> {
   fn add_keys(edit self, _id: Text, payout: Payout) {
+    claim every id: Text {
+      @covers.has(id)
+        == ((old @covers).has(id) or (payout.stage is :paid and payout.repayment_ids.has(id)))
+    }
+
+    claim every id: Text {
+      @unconfirmed_by.has(id)
+        == ((old @unconfirmed_by).has(id) or (payout.stage is :paid and id == payout.rider_id))
+    }
+
     @rider.add(payout.rider_id)
     if payout.stage is not :paid { return }
 
@@ -256,6 +266,12 @@ pub fn State.fees_of(self, rider_id: Str) -> Fees { @fees.get(rider_id) else Fee
 
 // Whether a repayment is in a payout that's still `paid`.
 pub fn State.is_in_payout(self, repayment_id: Str) -> Bool {
+  claim result == any id: Text {
+    @payouts.row(id) is some(payout)
+      and payout.stage is :paid
+      and payout.repayment_ids.has(repayment_id)
+  }
+
   @payouts.count_by(it => it.covers, repayment_id) > 0
 }
 

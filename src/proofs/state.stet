@@ -2,7 +2,7 @@
 part of state
 
 // A sum over a whole table only needs the rows that count toward it, if each is found once.
-proof fn sum_of_found<V>(rows: SpecMap<Text, V>, found: [(Text, V)], amount: fn(V) -> Int) {
+pub proof fn sum_of_found<V>(rows: SpecMap<Text, V>, found: [(Text, V)], amount: fn(V) -> Int) {
   require every (id, row) in found { identical(rows.get(id), some(row)) }
   require every i in 0..found.size {
     every j in 0..i { found[i].0 != found[j].0 }
