@@ -2,8 +2,8 @@
 // after every step. The model calls none of the server's code.
 import server/scenarios { Reply, TestClient, kill, start, wait }
 import ./scenes {
-  close_shift, correct_bill, fare, hire, offered, on_shift, open_shift, over_budget, parcel,
-  pay_shop, purchase, refusal, step, with_server,
+  balance, close_shift, correct_bill, fare, hire, id_of, offered, on_shift, open_shift, over_budget,
+  parcel, pay, pay_shop, purchase, receive_payout, refusal, step, with_server,
 }
 
 with scenarios
@@ -30,6 +30,7 @@ type Action =
   | refuse(Who, Pick)
   | cancel(Pick)
   | repay(Who)
+  | pay_fees(Who)
   | buy_fuel(Who)
   | settle(Who)
   | minute_passes
@@ -47,7 +48,14 @@ data Order {
   passes: List<(Who, Int)> = [],
 }
 
-data Rider { client: TestClient, cash: Int, lost: Int = 0, is_waiting: Bool = false }
+data Rider {
+  client: TestClient,
+  cash: Int,
+  lost: Int = 0,
+  prepaid_fees: Int = 0,
+  payable_fees: Int = 0,
+  is_waiting: Bool = false,
+}
 
 data Day { office: TestClient, riders: List<Rider>, orders: List<Order> = [], minute: Int = 0 }
 
@@ -161,7 +169,12 @@ fn Day.work(edit self, who: Who, pick: Pick) {
     return @move(at, pay_shop(client, order.id, paid), next)
   }
 
-  if order.kind != :prepaid_fare { @riders[Int(who)].cash += order.paid + fee }
+  if order.kind == :prepaid_fare {
+    @riders[Int(who)].prepaid_fees += fee
+  } else {
+    @riders[Int(who)].cash += order.paid + fee
+  }
+
   @move(at, step(client, order.id, "deliver"), "delivered")
 }
 
@@ -232,6 +245,15 @@ fn Day.repay(edit self, who: Who) {
   rider.cash += order.paid
 }
 
+// payout_model.tests has the other kinds of payout.
+fn Day.pay_fees(edit self, who: Who) {
+  edit rider = @riders[Int(who)]
+  if rider.payable_fees == 0 { return }
+  id = pay(@office, id_of(rider.client), rider.payable_fees).text_at("id")
+  expect receive_payout(rider.client, id).status() == 200
+  rider.cash += replace(edit rider.payable_fees, 0)
+}
+
 fn Day.buy_fuel(edit self, who: Who) {
   reply = @riders[Int(who)].client.post("/shift/spend-cash", `{"amount":10000}`)
   expect reply.status() == if @free_cash(who) >= 10_000 { 200 } else { 409 }
@@ -252,7 +274,9 @@ fn Day.settle(edit self, who: Who) {
   expect reply.int_at("owed_at_closing") == @owed(who)
   for at in @with_status(who, ["abandoned"]) { @orders[at].is_settled = true }
   expect open_shift(rider.client, counted).status() == 201
-  @riders[Int(who)] = Rider { client: rider.client, cash: counted }
+  payable_fees = rider.payable_fees + rider.prepaid_fees
+  expect balance(rider.client).int_at("fees") == payable_fees
+  @riders[Int(who)] = Rider { client: rider.client, cash: counted, payable_fees }
 }
 
 // A little over a minute, so that no request falls right on a deadline.
@@ -278,6 +302,7 @@ fn Day.take_action(edit self, action: Action) {
     :refuse(who, pick) => @refuse(who, pick)
     :cancel(pick) => @cancel(pick)
     :repay(who) => @repay(who)
+    :pay_fees(who) => @pay_fees(who)
     :buy_fuel(who) => @buy_fuel(who)
     :settle(who) => @settle(who)
     :minute_passes => @let_minute_pass()

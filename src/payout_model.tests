@@ -1,0 +1,195 @@
+// Pays one rider in generated ways, and compares the server with a plain model of README.md's rules
+// after every step. The model calls none of the server's code.
+import json
+import server/scenarios { Reply, TestClient, kill, move_clock, start }
+import ./scenes {
+  amounts, approve, close_shift, deliver, hire, id_of, on_shift, open_shift, owed, parcel, pay,
+  receive, receive_payout, refusal, refused_purchase, void_payout, with_server,
+}
+
+with scenarios
+
+type Pick = Int where 0 <= it <= 2
+
+// What a cashier adds to the sum of some of the payable repayments.
+type Extra = nothing | one_less | one_more | all_fees | too_much
+
+type Event =
+  | approves(Pick)
+  | pays(left_out: Pick, extra: Extra)
+  | voids(Pick)
+  | receives_payout(Pick, Bool?)
+  | receives_repayment(Pick, Bool?)
+  | opens_or_closes
+  | changes_shift
+  | restarts_with_clock_set_back
+
+// `shift_count` is how many shifts had been opened when it was approved, or paid.
+data Debt { id: Text, amount: Int, status: Text = "pending", shift_count: Int = 0 }
+data Payout { id: Text, fees: Int, debts: List<Int>, status: Text = "paid", shift_count: Int }
+
+const fee = 9_000
+
+// The rider delivers one prepaid parcel in each shift.
+data Books {
+  cashier: TestClient,
+  rider: TestClient,
+  rider_id: Text,
+  debts: List<Debt>,
+  payouts: List<Payout> = [],
+  fees: Int = 0,
+  received: Int = 0,
+  cash: Int,
+  shift_count: Int = 1,
+  is_on_shift: Bool = true,
+}
+
+fn Books.with_status(self, statuses: [Str]) -> List<Int> {
+  List.filled_by(@debts.size, at => at).filter(at => statuses.has(@debts[at].status))
+}
+
+fn Books.total(self, debts: [Int]) -> Int { debts.sum(at => @debts[at].amount) }
+
+fn Books.approve(edit self, pick: Pick) {
+  edit debt = @debts[pick]
+  if debt.status != "pending" { return }
+  approve(@cashier, debt.id)
+  debt.status = "payable"
+  debt.shift_count = @shift_count
+}
+
+fn Books.pay(edit self, left_out: Pick, extra: Extra) {
+  payable = @with_status(["payable"])
+  debts = payable.first_items(max(payable.size - left_out, 0))
+  amount = @total(debts) + match extra {
+    :nothing => 0
+    :one_less => -1
+    :one_more => 1
+    :all_fees => @fees
+    :too_much => @fees + 1
+  }
+
+  reply = pay(@cashier, @rider_id, amount)
+  fees = amount - @total(debts)
+  if amount < 1 {
+    expect reply.status() == 400
+  } else if amount > @total(payable) + @fees {
+    expect refusal(reply) == "409 more_than_payable"
+  } else if amount < @total(payable) and fees != 0 {
+    expect refusal(reply) == "409 splits_repayment"
+  } else {
+    expect reply.int_at("fees") == fees
+    expect reply.json_at("repayment_ids") == json.encode(debts.map(at => copy @debts[at].id))
+    @fees -= fees
+    for at in debts { @debts[at].status = "paid" }
+    @payouts.insert(0, Payout { id: reply.text_at("id"), fees, debts, shift_count: @shift_count })
+  }
+}
+
+fn Books.void(edit self, pick: Pick) {
+  payout = @payouts.get(pick) else return
+  reply = void_payout(@cashier, payout.id)
+  if payout.status != "paid" {
+    expect refusal(reply) == "409 wrong_status"
+    return
+  }
+
+  expect reply.status() == 200
+  @payouts[pick].status = "voided"
+  @fees += payout.fees
+  for at in payout.debts { @debts[at].status = "payable" }
+}
+
+// Checks the reply to a receipt for money that's ready, and returns whether it was taken.
+fn Books.confirm(edit self, reply: Reply, amount: Int, shift_count: Int, answer: Bool?) -> Bool {
+  is_earlier = @is_on_shift and shift_count < @shift_count
+  if is_earlier and answer is none {
+    expect refusal(reply) == "409 ambiguous_receipt"
+  } else if not is_earlier and answer == true {
+    expect refusal(reply) == "409 not_in_starting_cash"
+  } else {
+    expect reply.status() == 200
+    @received += amount
+    if answer != true { @cash += amount }
+  }
+
+  reply.status() == 200
+}
+
+fn Books.receive_payout(edit self, pick: Pick, answer: Bool?) {
+  payout = @payouts.get(pick) else return
+  reply = receive_payout(@rider, payout.id, answer)
+  if payout.status != "paid" {
+    expect refusal(reply) == "409 wrong_status"
+  } else if @confirm(reply, payout.fees + @total(payout.debts), payout.shift_count, answer) {
+    @payouts[pick].status = "received"
+    for at in payout.debts { @debts[at].status = "received" }
+  }
+}
+
+fn Books.receive_repayment(edit self, pick: Pick, answer: Bool?) {
+  debt = @debts[pick]
+  reply = receive(@rider, debt.id, answer)
+  if debt.status != "payable" {
+    expect refusal(reply)
+      == if debt.status == "paid" { "409 in_payout" } else { "409 wrong_status" }
+  } else if @confirm(reply, debt.amount, debt.shift_count, answer) {
+    @debts[pick].status = "received"
+  }
+}
+
+fn Books.open_or_close(edit self) {
+  if @is_on_shift {
+    deliver(@rider, parcel(@cashier, fee, "prepaid"))
+    expect close_shift(@rider, @cash).int_at("difference") == 0
+    @fees += fee
+  } else {
+    expect open_shift(@rider, @cash).status() == 201
+    @shift_count += 1
+  }
+
+  @is_on_shift = not @is_on_shift
+}
+
+fn Books.play(edit self, event: Event) {
+  match event {
+    :approves(pick) => @approve(pick)
+    :pays(left_out, extra) => @pay(left_out, extra)
+    :voids(pick) => @void(pick)
+    :receives_payout(pick, answer) => @receive_payout(pick, answer)
+    :receives_repayment(pick, answer) => @receive_repayment(pick, answer)
+    :opens_or_closes => @open_or_close()
+    :changes_shift => for _ in 0..2 { @open_or_close() }
+    :restarts_with_clock_set_back => {
+      kill()
+      move_clock(-1m)
+      start([])
+    }
+  }
+
+  balance = @rider.get("/balances/{@rider_id}")
+  expect amounts(balance, "fees repayments") == [@fees, @total(@with_status(["payable"]))]
+  expect owed(@rider) == @total(@with_status(["pending", "payable", "paid"]))
+  if @is_on_shift { expect @rider.get("/shift").int_at("cash") == @cash }
+
+  // Each rupiah is in exactly one place.
+  closed_shifts = if @is_on_shift { @shift_count - 1 } else { @shift_count }
+  expect amounts(balance, "payable unconfirmed").sum() + @received
+    == closed_shifts * fee + @total(@with_status(["payable", "paid", "received"]))
+}
+
+test "payouts agree with a plain model" (events: [Event; 24]) {
+  set_time_limit(5m)
+  with_server(() => {
+    (cashier, rider) = (hire("citra", "cashier"), on_shift("asep", 100_000))
+
+    // No extra adds up to a run of these, so one that doesn't reach the fees splits a repayment.
+    debts = [20_100, 45_200, 7_400].map(amount => {
+      Debt { id: refused_purchase(cashier, rider, amount), amount }
+    })
+
+    var books = Books { cashier, rider, rider_id: id_of(rider), debts, cash: 27_300 }
+    opening: List<Event> = [:changes_shift, :approves(2), :approves(1), :pays(0, :one_more)]
+    for event in opening + events { books.play(event) }
+  })
+}
