@@ -3,8 +3,9 @@
 import server/scenarios { Reply, TestClient, anonymous }
 import server/two_worlds
 import ./scenes {
-  close_shift, correct_bill, fare, hire, offered, on_shift, open_shift, over_budget, parcel,
-  pay_shop, purchase, refused_purchase, step, take_job, with_server,
+  close_shift, correct_bill, deliver, fare, hire, id_of, offered, on_shift, open_shift, over_budget,
+  parcel, pay, pay_shop, purchase, receive_payout, refused_purchase, step, take_job, void_payout,
+  with_server,
 }
 
 with scenarios
@@ -21,6 +22,8 @@ fn Onlooker.new(office: TestClient) -> Onlooker {
   _ = office.post("/orders/{too_far}/cancel", "")
 
   _ = office.post("/repayments/{refused_purchase(office, client, 2_000)}/approve", "")
+  _ = pay(office, id_of(client), 2_000)
+  _ = office.post("/repayments/{refused_purchase(office, client, 1_000)}/approve", "")
   bought = purchase(office, 5_000)
   take_job(client, bought)
   _ = pay_shop(client, bought, 400)
@@ -109,6 +112,23 @@ test "other riders can't tell a rider's jobs and debts from orders that were can
 
     for id in ids { budi.try_to_work_on(id) }
     budi.get_refused()
+  })
+}
+
+test "other riders can't tell what a rider has been paid" {
+  set_time_limit(5m)
+  two_worlds.run(with_server, worlds => {
+    (citra, asep) = (hire("citra", "cashier"), on_shift("asep", 80_000))
+    (budi, asep_id) = (Onlooker(citra), id_of(asep))
+    deliver(asep, parcel(citra, 9_000, "prepaid"))
+    _ = worlds.secretly(owner: asep, outsiders: [budi.client], () => {
+      _ = close_shift(asep, 80_000)
+      _ = void_payout(citra, pay(citra, asep_id, 1_000).text_at("id"))
+      _ = receive_payout(asep, pay(citra, asep_id, 2_000).text_at("id"))
+      pay(citra, asep_id, 3_000)
+    })
+
+    _ = budi.client.get("/balances/{asep_id}")
   })
 }
 

@@ -5,9 +5,9 @@ import server/access_test { Customer }
 import server/request_search
 import server/scenarios { Reply, power_loss, start }
 import ./scenes {
-  approve, cash_book, close_shift, correct_bill, deliver, hire, id_of, new_session, offered,
-  on_shift, open_shift, parcel, pay, pay_shop, purchase, receive, refused_purchase, step, take_job,
-  with_server,
+  Payday, amounts, approve, balance, cash_book, close_shift, correct_bill, deliver, hire, id_of,
+  new_session, offered, on_shift, open_shift, owed, parcel, pay, pay_shop, payday, purchase,
+  receive, receive_payout, refused_purchase, step, take_job, with_server,
 }
 
 with scenarios
@@ -40,7 +40,9 @@ fn set_up_rider(name: Str) -> Customer {
   _ = admin.post("/repayments/{repaid}/approve", `{"amount":6000}`)
   _ = receive(rider, repaid, in_starting_cash: false)
   approve(admin, refused_purchase(admin, rider, 5_000))
-  _ = pay(admin, id_of(rider), 6_000)
+  rider_id = id_of(rider)
+  _ = pay(admin, rider_id, 6_000)
+  _ = receive_payout(rider, pay(admin, rider_id, 2_000).text_at("id"), in_starting_cash: false)
   approve(admin, refused_purchase(admin, rider, 5_000))
   _ = refused_purchase(admin, rider, 4_000)
 
@@ -97,5 +99,32 @@ test "whatever fails, a cancellation leaves its debt, and a retry moves no money
     start([])
     settlement = close_shift(asep, 25_000)
     expect settlement.int_at("difference") == 0 and settlement.int_at("owed_at_closing") == 65_000
+  })
+}
+
+test "whatever fails, a payout is received whole or not at all, and a retry pays nothing twice" {
+  set_time_limit(5m)
+  with_server(() => {
+    Payday { citra, asep, .. } = payday()
+    (asep_id, shift_id) = (id_of(asep), open_shift(asep, 55_000).text_at("id"))
+    first = pay(citra, asep_id, 50_000).text_at("id")
+    second = json.object().put("rider_id", asep_id).put("amount", 10_000).finish()
+    calls = [
+      (asep.with_header("idempotency-key", "a"), "/payouts/{first}/receive", ""),
+      (citra.with_header("idempotency-key", "b"), "/payouts", second),
+    ]
+
+    replies = simulate(() => tasks.map_index(2, i => calls[i].0.post(calls[i].1, calls[i].2)))
+    is_received = asep.get("/payouts/{first}").text_at("status") == "received"
+    expect (asep.get("/shift").int_at("cash"), owed(asep))
+      == if is_received { (105_000, 0) } else { (55_000, 45_000) }
+    if replies[0].end is :status(200) { expect is_received }
+    if replies[1].end is :status(201) { expect balance(asep).int_at("payable") == 15_000 }
+
+    expect calls.map(((client, path, body)) => client.post(path, body).status()) == [200, 201]
+    power_loss()
+    start([])
+    expect amounts(balance(asep), "payable unconfirmed") == [15_000, 10_000]
+    expect cash_book(asep, shift_id) == ["starting_cash 55000", "repaid 45000", "fees_paid 5000"]
   })
 }
