@@ -1,5 +1,6 @@
 // Runs the built server at its limits: a full queue of the longest orders, riders who work through
-// it at the same time, a full cash book, and a kill before the shifts are settled.
+// it at the same time, the largest payout into a full cash book, and a kill before the shifts are
+// settled.
 //
 // It starts in an empty folder, with the program's path in PROGRAM and its address in URL.
 import error
@@ -13,6 +14,7 @@ const max_waiting = 10_000
 const max_entries = 10_000
 const riders = 8
 const jobs_each = 25
+const debts = 1_000
 const billion = 1_000_000_000
 const password = "a long password"
 
@@ -20,6 +22,7 @@ data Login is Json { id: Text, token: Text }
 data Row is Json { id: Text }
 data Answer is Json { offer: Row }
 data Settlement is Json { fronted: Int, lost: Int, difference: Int, owed_at_closing: Int }
+data FromOffice is Json { repaid: Int, fees_paid: Int, owed_at_closing: Int }
 
 // Starts the server, and waits until it says that it's ready.
 fn start() -> exec.Child {
@@ -82,10 +85,37 @@ fn work(rider: web.Client) {
   }
 }
 
+// Enters this order in an empty queue, and has the rider accept it. Returns its id.
+fn take_order(admin: web.Client, rider: web.Client, take order: json.Writer) -> Text {
+  _ = admin.post_json<Row>("/orders", order.put("pickup", "a").put("dropoff", "b").finish())
+  id = rider.post_json<Answer>("/shift/ask", "\{}").offer.id
+  rider.post_json<Row>("/jobs/{id}/accept", "\{}").id
+}
+
+// Leaves a billion in fees payable to the rider, along with many repayments of Rp 1.
+fn run_up_balance(admin: web.Client, rider: web.Client) {
+  parcel = json.object().put("kind", "parcel").put("payment", "prepaid").put("fee", billion)
+  _ = rider.post_json<Row>("/jobs/{take_order(admin, rider, parcel)}/deliver", "\{}")
+  _ = rider.post_json<Row>("/shift/close", `{"counted_cash":0}`)
+  _ = rider.post_json<Row>("/shift", json.object().put("starting_cash", debts).finish())
+  for _ in 0..debts {
+    id = take_order(
+      admin,
+      rider,
+      json.object().put("kind", "purchase").put("budget", 1).put("fee", 0),
+    )
+    _ = rider.post_json<Row>("/jobs/{id}/buy", `{"paid":1}`)
+    _ = rider.post_json<Row>("/jobs/{id}/refuse", "\{}")
+    _ = admin.post_json<Row>("/repayments/{id}/approve", "\{}")
+  }
+}
+
 fn main() {
   var server = start()
   (_, admin) = enter("admin", is_new: false)
   crew = List.filled_by(riders, i => hire(admin, "rider{i}"))
+  saver = hire(admin, "saver")
+  run_up_balance(admin, saver)
   longest = json.object()
     .put("kind", "purchase")
     .put("budget", billion)
@@ -101,7 +131,10 @@ fn main() {
   Log.line("{riders * jobs_each} jobs from a full queue took {Clock.monotonic() - began}")
 
   top_up = json.object().put("amount", billion).put("note", "💰".repeat(200)).finish()
-  fill(hire(admin, "saver"), "/shift/add-cash", top_up, max_entries - 1)
+  fill(saver, "/shift/add-cash", top_up, max_entries - 1 - debts)
+  payout =
+    json.object().put("rider_id", saver.get_json<Row>("/me").id).put("amount", billion).finish()
+  _ = saver.post_json<Row>("/payouts/{admin.post_json<Row>("/payouts", payout).id}/receive", "\{}")
   _ = admin.get("/orders?limit=200")
 
   _ = exec.stop(server, :kill, 0s)
@@ -119,6 +152,9 @@ fn main() {
       panic("a settlement is wrong")
     }
   }
+
+  paid = FromOffice { repaid: debts, fees_paid: billion - debts, owed_at_closing: 0 }
+  if saver.post_json<FromOffice>("/shift/close", count) != paid { panic("a payout is wrong") }
 
   if exec.stop(server, :term, 10s) is not :exited(0) { panic("the server didn't stop cleanly") }
 }
