@@ -2,8 +2,8 @@
 
 An HTTP service that dispatches motorcycle errands, and follows the cash in each rider's pocket.
 Riders declare their starting cash and ask for work. A purchase only goes to a rider who can front
-it, and cash fares go to those who are running low. A cashier gets each closing settlement, and
-approves repayments for purchases that were abandoned.
+it, and cash fares go to those who are running low. A cashier gets each closing settlement,
+approves repayments for purchases that were abandoned, and records each payout to a rider.
 
 ## Running it
 
@@ -22,7 +22,8 @@ post() { curl -s "$url$2" -H "Authorization: Bearer $1" --json "${3:-"{}"}" "${@
 admin=$(curl -s $url/login --json '{"name":"admin","password":"a long password"}' | jq -r .token)
 joined=$(curl -s $url/join --json '{"name":"asep","password":"jalan braga 99"}')
 asep=$(jq -r .token <<<"$joined")
-post $admin /members/$(jq -r .id <<<"$joined")/role '{"role":"rider"}' -X PUT
+asep_id=$(jq -r .id <<<"$joined")
+post $admin /members/$asep_id/role '{"role":"rider"}' -X PUT
 
 post $asep /shift '{"starting_cash":100000}'
 post $admin /orders '{"kind":"purchase","budget":70000,"fee":9000,
@@ -33,7 +34,8 @@ post $asep /jobs/$job/buy '{"paid":62500}'
 post $asep /jobs/$job/refuse
 post $asep /shift/close '{"counted_cash":37500}'  # difference 0, owed_at_closing 62500
 post $admin /repayments/$job/approve
-post $asep /repayments/$job/receive
+payout=$(post $admin /payouts '{"rider_id":"'$asep_id'","amount":62500}' | jq -r .id)
+post $asep /payouts/$payout/receive
 ```
 
 ## Routes
@@ -60,15 +62,23 @@ send an `Idempotency-Key` header. An error has an `error` code and a `message`.
 | | `POST /jobs/:id/refuse` | Ends a job that the customer refused |
 | | `POST /shift/close` | Takes `counted_cash`, and returns the settlement |
 | | `GET /me/repayments` | Lists their repayments, and the total that's `owed` |
-| | `POST /repayments/:id/receive` | Confirms that they have the money for an approved one. May need `in_starting_cash` |
+| | `POST /repayments/:id/receive` | Confirms that they have the money for an approved one that isn't in a payout. May need `in_starting_cash` |
+| | `GET /me/payouts` | Lists their payouts, latest first |
+| | `POST /payouts/:id/receive` | Confirms that they have the money for one. May need `in_starting_cash` |
 | its rider, cashier | `GET /settlements/:id` | Shows a closed shift's settlement |
 | | `GET /shifts/:id/cash-book` | Lists each movement of a shift's cash |
+| | `GET /balances/:rider_id` | Shows `fees`, `repayments`, `payable` and `unconfirmed` |
+| | `GET /payouts/:id` | Shows a payout |
 | clerk | `POST /orders` | Takes `kind` (`fare`, `parcel` or `purchase`), `fee`, `pickup`, `dropoff` and optional `details`. A purchase needs a `budget`. The others may have `"payment":"prepaid"` |
 | | `GET /orders?status=waiting`, `/orders/:id` | Lists or shows orders |
 | | `POST /orders/:id/cancel` | Cancels one |
 | cashier | `GET /shifts`, `/settlements` | Lists the open shifts, or the settlements from the latest back |
 | | `GET /repayments?status=pending` | Lists those that are `pending`, `approved` or `received`, each with its order's `budget` |
 | | `POST /repayments/:id/approve` | Approves one, in full. Its id is its order's. Takes an optional `amount` |
+| | `GET /balances` | Lists those with something payable or unconfirmed, oldest account first |
+| | `POST /payouts` | Records handing an `amount` to `rider_id` |
+| | `POST /payouts/:id/void` | Undoes one that's still `paid` |
+| | `GET /payouts` | Lists them, latest first, with a `total`. Takes any of `rider_id`, `paid_by`, `status` and `date` |
 | admin | `GET /members`, `PUT /members/:id/role` | Lists members, or gives one a `role` |
 
 **An order** is `waiting`, `offered`, `accepted`, `bought` if it's a purchase, and then `delivered`.
@@ -87,13 +97,33 @@ an increase has to fit in their free cash. The cash book gets a `fronted` line f
 **A repayment** calls for a receipt if its `amount` is over its `budget`, or its `cause` is
 `reported_after_cancel`. A cashier can leave it pending, but can't turn it down. They should approve
 it with the `amount` that they saw, which is 409 `amount_changed` if the rider has since corrected it.
-**Only the cashier in `approved_by` should hand the money over.** The service doesn't record the
-handover, so a second cashier can't tell that it has been paid.
+**Cashiers should record each handover as a payout, whoever approved.** Record it first, and hand the
+money over once that has succeeded. A second cashier then can't pay it again.
 
 If it was approved before the rider's open shift began, they have to receive it with
 `in_starting_cash` (409 `ambiguous_receipt`). With `true` their cash stays as it is, and with `false`
 it's added. For any other, `true` is 409 `not_in_starting_cash`. Otherwise, neither `approve` nor
 `receive` needs a body.
+
+**A balance** has as `payable` the prepaid `fees` of the rider's closed shifts and their approved
+`repayments`, less what's in payouts that aren't voided. `unconfirmed` is the sum of their payouts
+that are still `paid`. Fees of shifts that a version without payouts closed were paid by hand, and
+don't count.
+
+**A payout** is from 1 to a billion, and goes to whole repayments, oldest order first, and then to
+fees. The refusals, in order, are 404 for an unknown member, 403 `own_payout`, 409 `more_than_payable`
+and 409 `splits_repayment`. It starts as `paid`, which doesn't change the rider's cash or `owed`, and
+can end once (409 `wrong_status`):
+- `voided`, by the cashier who paid or an admin, but never by its rider (403). What it covered is
+  payable again.
+- `received`, by its rider, even one who has lost their role. Its repayments are received with it, and
+  not by themselves (409 `in_payout`). `in_starting_cash` works as for a repayment, but goes by when
+  the payout was made. A shift that it's added to gets a `repaid` line for each repayment, and then a
+  `fees_paid` line for any fees.
+
+To count the drawer, ask `GET /payouts` for a `date`, such as 2027-01-08, which is the day of `paid_at`
+in Bandung (UTC+7). `total` sums the matches on all pages, apart from voided ones. A bad or blank date
+or status is 400.
 
 **Who gets what.** A rider is offered the oldest order that they can front, apart from cash fares. A
 rider with less than Rp 50,000 free gets those first. For a cash fare's first two minutes, other
@@ -101,13 +131,18 @@ riders only get it if there's nothing else for them, and it isn't being kept. It
 who is low is waiting for work, and hasn't passed it up. A rider who holds a fare, cash or prepaid,
 isn't offered another, and none is kept for them. They still get parcels and purchases.
 
-**A settlement** shows what the office has of the rider's. `prepaid_fees` is for that shift alone.
-`owed_at_closing` includes debts from earlier shifts, so don't total it across settlements. The rest
-adds up like this:
+**A settlement** shows what the office has of the rider's. `prepaid_fees` is for that shift alone,
+and `fees_paid` is the earlier fees that payouts added to its cash. `owed_at_closing` counts only
+repayments, including those from earlier shifts, so don't total it across settlements. The rest adds
+up like this:
 
     expected_cash = starting_cash + added - spent - fronted + bills_collected + cash_fees + repaid
+                    + fees_paid
     fronted       = bills_collected + lost
     difference    = counted_cash - expected_cash
+
+**Limits.** Nobody settles for a rider who has vanished, or resets a forgotten password. A bill can be
+corrected any number of times.
 
 ## What's proved, and what isn't
 
@@ -127,13 +162,23 @@ These are proved for every route, and tested again before each change is saved (
   shift is closed. No bill or correction leaves less cash than is committed to other jobs.
 - A repayment is approved at most once, by a cashier who isn't its rider. It's received at most once,
   by its rider, after that. If they have an open shift, it's added to that shift's cash. Only one that
-  was approved before that shift began can be left out.
+  was approved before that shift began can be left out, or one in a payout that's left out.
+- A payout is made by a cashier who isn't its rider. Its rider, amount and contents never change, and
+  it's never removed. It's voided or received at most once, and only by those named above.
+- A payout's amount is its fees plus whole repayments. Each of those is there once, and was its
+  rider's, approved, not received and in no other payout that's still `paid`. It's then received
+  together with the payout, and can't be by itself until that's voided.
+- The fees that a rider has earned grow by a shift's prepaid fees when it closes, and at no other time.
+  Those paid out are the sum over their payouts that aren't voided. That this is no more than they've
+  earned is checked on every change.
+- A payout that's received during a shift is added to its cash, and no other payout is. Only one that
+  was made before that shift began can be left out.
 - A shift's cash is the sum of its cash book, and each kind of line adds up to its own total. Only its
   rider's requests add lines, and no line changes.
 - A line for an order or a repayment names the right one, and is written with the step that it
   records. An order's lines add up to what was paid, collected and repaid for it during shifts.
 - What a shift fronted, collected, lost, earned and was repaid are the sums of its orders and
-  repayments.
+  repayments. Its `fees_paid` is the sum of the fees in the payouts that were added to it.
 - Only its rider can close a shift. It closes with no offer or job in hand, and records all that
   they're owed. After that it never changes, and gets no more work.
 
@@ -144,13 +189,17 @@ These are proved of single routes and functions:
   with no jobs there's none.
 - `owed` and `owed_at_closing` are the sum of that rider's repayments that they haven't received.
 - The amount that's sent is the one that's saved: a bill or its correction, starting cash, cash that's
-  added, spent or counted, and an order's fee and budget.
+  added, spent or counted, an order's fee and budget, and a payout, along with its rider.
 - Only opening a shift, adding or spending cash, buying, correcting a bill, delivering and receiving a
-  repayment can write in a cash book.
+  repayment or a payout can write in a cash book.
 - An approval that's sent with an `amount` is for that amount.
-- A repayment that's received with `"in_starting_cash":true` changes no shift and no cash book. Any
-  other is added to the rider's open shift, if they have one.
-- A bill, a correction and a receipt are taken exactly when "A bill" and "A repayment" above allow.
+- A repayment or a payout that's received with `"in_starting_cash":true` changes no shift and no cash
+  book. Any other is added to the rider's open shift, if they have one.
+- Making or voiding a payout changes no shift and no repayment.
+- The repayments that are found for a balance or a payout are exactly the payable ones, oldest order
+  first. Sharing an amount out gives nothing to fees until it has covered them all. `unconfirmed` is
+  the sum of the rider's payouts that are still `paid`.
+- A bill, a correction and a receipt for a repayment or a payout are taken exactly as described above.
   These aren't refused either: canceling or refusing a bought purchase; approving another rider's
   pending repayment, with its amount or none; and closing a shift with no jobs. That's proved of the
   route's own decision. That the request gets that far and doesn't then panic, and which error a
@@ -161,18 +210,21 @@ These are proved of single routes and functions:
 
 The rest is only tested, in part against a plain model and with simulated crashes and disk faults.
 That includes finding those orders, who has passed them up and who is waiting with no passenger, the
-order of other offers, the lapse of an offer, telling whether an approval came before a shift, reading
-a request's body, signing in, the role that a route needs, paging, and that a route sends the
-settlement or the rows that it found, as JSON. The proofs take the store's word for what it saves and
-finds. The service has only the rider's word for what's in their pocket, what they paid, and whether
-a repayment was in their starting cash.
+order of other offers, the lapse of an offer, telling whether an approval or a payout came before a
+shift, that a payout can be made or voided whenever it should, adding up a balance, who is in the list
+of balances, the payouts' filters and `total`, opening an earlier version's data, reading a request's
+body, signing in, the role that a route needs, paging, and that a route sends the settlement or the
+rows that it found, as JSON. The proofs take the store's word for what it saves and finds. The service
+has only the rider's word for what's in their pocket, what they paid, and whether a repayment or a
+payout was in their starting cash.
 
 ### What other riders can tell
 
-It's proved that looking up a rider's open shift, or a job, a repayment, a cash book or a settlement
-by its id, gives the same row or the same refusal whatever other riders have (src/privacy.stet). The
-rest of a reply is only tested: src/access.tests plays days that differ in one rider's cash or jobs,
-and compares all that each route sends the others, refusals included.
+It's proved that looking up a rider's open shift, or a job, a repayment, a payout, a cash book or a
+settlement by its id, gives the same row or the same refusal whatever other riders have
+(src/privacy.stet). A balance, and the rest of a reply, are only tested: src/access.tests plays days
+that differ in one rider's cash, jobs or payouts, and compares all that each route sends the others,
+refusals included.
 
 The rule stops here:
 - **Offers show whether someone who is low is waiting,** since a new cash fare is then kept for them.
