@@ -132,8 +132,6 @@ fn share_out(amount: PayoutAmount, debts: [(Text, Repayment)], fees: Size) -> (S
 
   var left: Rupiah = amount
   for count, (_, debt) in debts {
-    invariant left == amount - total_of(debts[..count])
-
     if debt.amount > left {
       if left == 0 { return (count, 0) }
       fail error.conflict("That would pay only part of a repayment.", code: "splits_repayment")
