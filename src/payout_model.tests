@@ -60,8 +60,7 @@ fn Books.approve(edit self, pick: Pick) {
 
 fn Books.pay(edit self, left_out: Pick, extra: Extra) {
   payable = @with_status(["payable"])
-  debts = payable.first_items(max(payable.size - left_out, 0))
-  amount = @total(debts) + match extra {
+  amount = @total(payable.first_items(max(payable.size - left_out, 0))) + match extra {
     :nothing => 0
     :one_less => -1
     :one_more => 1
@@ -69,8 +68,10 @@ fn Books.pay(edit self, left_out: Pick, extra: Extra) {
     :too_much => @fees + 1
   }
 
-  reply = pay(@cashier, @rider_id, amount)
+  // It covers a repayment if it's enough for that and all the older ones.
+  debts = payable.filter(at => @total(payable.filter(older => older <= at)) <= amount)
   fees = amount - @total(debts)
+  reply = pay(@cashier, @rider_id, amount)
   if amount < 1 {
     expect reply.status() == 400
   } else if amount > @total(payable) + @fees {
@@ -182,8 +183,6 @@ test "payouts agree with a plain model" (events: [Event; 24]) {
   set_time_limit(5m)
   with_server(() => {
     (cashier, rider) = (hire("citra", "cashier"), on_shift("asep", 100_000))
-
-    // No extra adds up to a run of these, so one that doesn't reach the fees splits a repayment.
     debts = [20_100, 45_200, 7_400].map(amount => {
       Debt { id: refused_purchase(cashier, rider, amount), amount }
     })
