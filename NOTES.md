@@ -1,9 +1,11 @@
 # Notes
 
 ## Open questions
-- **What if a payout is recorded after the shift that its money started?** That happens if a cashier
-  records it late, or voids it and enters it again. It goes by when it was recorded, so the rider can't
-  say that it was in their starting cash. They should receive it between shifts, or it's added again.
+- **Should a clerk be able to change the fee, budget or way of payment of an order that's on offer?**
+  The ticket lets them amend until a rider accepts, but rule 8 fixes those three from the offer on.
+  Rule 8 wins, so that's 409 `wrong_status`, while the addresses and details can still be amended.
+  Withdrawing the offer instead would change more than the clerk sent (rule 14). If the rider then
+  accepts, the clerk has to cancel the order and enter it again, as before.
 
 ## Rules that must always hold
 1. I'm never offered a purchase that's larger than my recorded cash, minus what I've already
@@ -26,6 +28,8 @@
     payable, unconfirmed or received.
 12. Nobody pays themselves, and a payout's rider, amount and contents never change.
 13. A payout counts once in my cash, and only when I say that I have it.
+14. An amendment changes only the fields that I sent, and a refused one changes nothing.
+15. An amended order keeps its place in the queue.
 
 ## Other rules
 - A rider has one open shift at a time. It runs until they close it, even past midnight, and can't be
@@ -36,6 +40,12 @@
   includes an offer that was already made, until it lapses.
 - An order that's given back, or whose offer lapses, keeps its place in the queue. That rider isn't
   offered it again for ten minutes.
+- An offer whose addresses or details are amended stays with its rider, and lapses when it would have.
+  They aren't told, but see the change when they next ask, accept or look at their shift.
+- Sending a field's present value isn't a change, so it's allowed on an offer too. A null in an
+  amendment is 400.
+- A fare that's amended to cash counts its first two minutes from when it was placed.
+- An amendment replaces the old values, and nothing records them or who made it.
 - A rider can't record spending cash that's committed. They give the purchase back first.
 - A rider who gives back a purchase that costs too much tells the office. Unless the office cancels
   it, it goes to the next rider.
@@ -54,6 +64,7 @@
   set back. One that an earlier version saved goes by its time, and a tie counts as before.
 - Payouts go by the order of requests too, both against a shift and in a list. Only `date` goes by the
   clock.
+- A payout goes by when it was recorded, even if the money was handed over earlier.
 - A cashier who loses that role can no longer void the payouts that they made.
 - A shift closes whatever the rider counts, up to a billion. The settlement shows the difference, and
   nobody is charged for it.
