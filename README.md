@@ -13,6 +13,10 @@ approves repayments for purchases that were abandoned, and records each payout t
 It listens on 127.0.0.1:8080 and saves its data in data/. `HOST`, `PORT` and `DATA` change those,
 and `HOSTS` lists the names that it answers to. It keeps all of its history in memory too.
 
+**Before upgrading from a version without payouts,** take a backup: stop the server, and copy its data
+folder. That version can't open the data again once this one has used it. Also have riders receive the
+repayments that they've already been handed, or those will show as payable, and could be paid twice.
+
 In another shell, with curl and jq, this follows a lunch that's refused at the door:
 
 ```sh
@@ -143,6 +147,11 @@ up like this:
 
 **Limits.** Nobody settles for a rider who has vanished, or resets a forgotten password. A bill can be
 corrected any number of times.
+
+A payout goes by when it was recorded, even if the money was handed over earlier. **If that money
+started your shift, but the payout was recorded after you opened it, close the shift first, and then
+receive the payout.** Receiving it during that shift would add it to your cash again. This happens when
+a cashier records a payout late, or voids it and enters it again.
 
 ## What's proved, and what isn't
 

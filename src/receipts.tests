@@ -104,6 +104,18 @@ test "a payout that was declared as starting cash isn't added again" {
   })
 }
 
+test "a payout that's recorded after its money started a shift is received once that has closed" {
+  with_server(() => {
+    Payday { citra, asep, .. } = payday()
+    _ = open_shift(asep, 130_000)
+    id = pay(citra, id_of(asep), 75_000).text_at("id")
+    expect refusal(receive_payout(asep, id, in_starting_cash: true)) == "409 not_in_starting_cash"
+    expect close_shift(asep, 130_000).int_at("difference") == 0
+    expect receive_payout(asep, id).status() == 200
+    expect open_shift(asep, 130_000).int_at("cash") == 130_000 and owed(asep) == 0
+  })
+}
+
 test "a payout that was left out of the starting cash is added" {
   with_server(() => {
     Payday { citra, asep, .. } = payday()
