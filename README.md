@@ -75,6 +75,7 @@ send an `Idempotency-Key` header. An error has an `error` code and a `message`.
 | | `GET /payouts/:id` | Shows a payout |
 | clerk | `POST /orders` | Takes `kind` (`fare`, `parcel` or `purchase`), `fee`, `pickup`, `dropoff` and optional `details`. A purchase needs a `budget`. The others may have `"payment":"prepaid"` |
 | | `GET /orders?status=waiting`, `/orders/:id` | Lists or shows orders |
+| | `POST /orders/:id/amend` | Changes any of `fee`, `budget`, `payment`, `pickup`, `dropoff` and `details` |
 | | `POST /orders/:id/cancel` | Cancels one |
 | cashier | `GET /shifts`, `/settlements` | Lists the open shifts, or the settlements from the latest back |
 | | `GET /repayments?status=pending` | Lists those that are `pending`, `approved` or `received`, each with its order's `budget` |
@@ -89,6 +90,13 @@ send an `Idempotency-Key` header. An error has an `error` code and a `message`.
 A purchase that's canceled or refused once it's paid for is `abandoned`, and is owed to its rider.
 Other orders end as `canceled` or `refused`. A purchase that's canceled while its rider may be at the
 till is `recalled`: they either give it back, or report what they had paid and are owed that.
+
+**An amendment** is for an order that's `waiting`, even after it was given back, or `offered`. Any other
+is 409 `wrong_status`. So is changing the `fee`, `budget` or `payment` of one that's `offered`, since its
+rider has been promised those. Try again if they give it back or the offer lapses. Each field has the
+same limits as in a new order, and one that's left out stays as it is. Sending `kind`, an unknown field
+or none at all is 400. The order keeps its id, its `placed_at` and its place, even in a full queue, and
+a rider who passed it up still waits out their ten minutes.
 
 **A bill** over the budget is 409 `over_budget`, unless it's sent with `"over_budget":true`. Then it
 may be up to the budget plus the rider's free cash (409 `not_enough_cash`), and it's collected or owed

@@ -5,8 +5,8 @@ import server/access_test { Customer }
 import server/request_search
 import server/scenarios { Reply, power_loss, start }
 import ./scenes {
-  Payday, amounts, approve, balance, cash_book, close_shift, correct_bill, deliver, hire, id_of,
-  new_session, offered, on_shift, open_shift, owed, parcel, pay, pay_shop, payday, purchase,
+  Payday, amend, amounts, approve, balance, cash_book, close_shift, correct_bill, deliver, hire,
+  id_of, new_session, offered, on_shift, open_shift, owed, parcel, pay, pay_shop, payday, purchase,
   receive, receive_payout, refused_purchase, step, take_job, with_server,
 }
 
@@ -32,6 +32,7 @@ fn set_up_rider(name: Str) -> Customer {
   _ = open_shift(rider, 100_000)
 
   too_far = parcel(admin, 3_000)
+  _ = amend(admin, too_far, `{"fee":4000,"payment":"prepaid","dropoff":"Riau 7"}`)
   take_job(rider, too_far)
   _ = step(rider, too_far, "give-back")
   _ = admin.post("/orders/{too_far}/cancel", "")

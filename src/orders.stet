@@ -1,4 +1,4 @@
-// The office's side of an order: entering it, following it and canceling it.
+// The office's side of an order: entering it, following it, amending it and canceling it.
 import error
 import json { Json }
 import server/http { Created, Reply, Request, Response }
@@ -14,6 +14,7 @@ pub fn add_routes(edit router: http.Router<Text>) {
   router.write("POST /orders", place)
   router.read("GET /orders", list)
   router.read("GET /orders/:id", show)
+  router.write("POST /orders/:id/amend", amend)
   router.write("POST /orders/:id/cancel", cancel)
 }
 
@@ -36,13 +37,16 @@ pub data OrderView is Json {
   to_collect: Int?,
 }
 
-pub fn view(id: Str, order: Order) -> OrderView {
-  (kind, budget): (Kind, Int?) = match order.errand {
+fn kind_and_budget(errand: Errand) -> (Kind, Budget?) {
+  match errand {
     :fare(_) => (:fare, none)
     :parcel(_) => (:parcel, none)
     :purchase(most) => (:purchase, most)
   }
+}
 
+pub fn view(id: Str, order: Order) -> OrderView {
+  (kind, budget) = kind_and_budget(order.errand)
   OrderView {
     id,
     kind,
@@ -84,19 +88,19 @@ data NewOrder is Json {
   details: Details = "",
 }
 
-fn NewOrder.errand(self) -> Errand {
+fn errand_of(kind: Kind, payment: Payment, budget: Budget?) -> Errand {
   claim if succeeds {
     match result {
-      :fare(payment) => @kind is :fare and payment == @payment
-      :parcel(payment) => @kind is :parcel and payment == @payment
-      :purchase(budget) => @kind is :purchase and budget == @budget and @payment is :cash
+      :fare(way) => kind is :fare and way == payment
+      :parcel(way) => kind is :parcel and way == payment
+      :purchase(most) => kind is :purchase and most == budget and payment is :cash
     }
   }
 
-  match (@kind, @payment, @budget) {
-    (:fare, _, none) => :fare(@payment)
-    (:parcel, _, none) => :parcel(@payment)
-    (:purchase, :cash, some(budget)) => :purchase(budget)
+  match (kind, payment, budget) {
+    (:fare, _, none) => :fare(payment)
+    (:parcel, _, none) => :parcel(payment)
+    (:purchase, :cash, some(most)) => :purchase(most)
     (:purchase, :prepaid, _) => fail invalid("payment", "must be cash for a purchase")
     (:purchase, _, none) => fail invalid("budget", "is needed for a purchase")
     (:fare | :parcel, _, some(_)) => fail invalid("budget", "is only for a purchase")
@@ -111,7 +115,7 @@ fn invalid(field: Str, take problem: error.Sentence) -> error.Error {
 const max_waiting = 10_000
 
 fn place(clerk: Clerk, request: Request, new: NewOrder) -> Response {
-  errand = new.errand()
+  errand = errand_of(new.kind, new.payment, new.budget)
   database.write(request, clerk.caller, (state, tx) => {
     // The order that's saved has the terms that were sent.
     claim every id: Text {
@@ -155,6 +159,50 @@ fn list(_: Clerk, request: Request, wanted: Wanted) -> OrderList {
 
 fn show(_: Clerk, request: Request, id: Str) -> OrderView {
   database.read(request, state => view(id, error.found(state.orders.get(id))))
+}
+
+// A field that's left out stays as it is.
+data Amendment {
+  fee: Rupiah? = none,
+  budget: Budget? = none,
+  payment: Payment? = none,
+  pickup: Address? = none,
+  dropoff: Address? = none,
+  details: Details? = none,
+}
+
+Amendment is Json { null_is_none = false }
+
+fn Amendment.applied_to(self, order: Order) -> Order {
+  (kind, budget) = kind_and_budget(order.errand)
+  Order {
+    ..order,
+    errand: errand_of(kind, @payment else payment_for(order.errand), @budget else budget),
+    fee: @fee else order.fee,
+    pickup: @pickup else order.pickup,
+    dropoff: @dropoff else order.dropoff,
+    details: @details else order.details,
+  }
+}
+
+fn amend(clerk: Clerk, request: Request, id: Str, sent: Amendment) -> Response {
+  if sent == Amendment {} { fail error.bad_request("Send at least one field to change.") }
+  database.write(request, clerk.caller, (state, _) => {
+    was = error.found(state.orders.get(id))
+    if was.stage is not :waiting | :offered(..) { fail wrong_status(was) }
+    order = sent.applied_to(was)
+
+    // A rider accepts the terms that they were offered, and has already committed that budget.
+    if was.stage is :offered(..) and (order.fee != was.fee or order.errand != was.errand) {
+      fail error.conflict(
+        "The fee, budget and payment can't change while a rider has the offer.",
+        code: "wrong_status",
+      )
+    }
+
+    state.orders.put(id, order)
+    http.json_of(200, view(id, order))
+  })
 }
 
 fn cancel(clerk: Clerk, request: Request, id: Str) -> Response {

@@ -64,6 +64,10 @@ pub fn purchase(clerk: TestClient, budget: Int, fee: Int = 10_000) -> Text {
   clerk.post("/orders", new_order("purchase", fee).put("budget", budget).finish()).text_at("id")
 }
 
+pub fn amend(clerk: TestClient, id: Str, fields: Str) -> Reply {
+  clerk.post("/orders/{id}/amend", fields)
+}
+
 pub fn on_shift(name: Str, cash: Int) -> TestClient {
   rider = hire(name, "rider")
   expect open_shift(rider, cash).status() == 201
