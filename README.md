@@ -169,6 +169,8 @@ These are proved for every route, and tested again before each change is saved (
 - No new offer is of a fare to a rider who holds one.
 - An order starts in the queue, and takes its steps in turn. Only its rider can accept, buy, deliver
   or refuse it. Its fee, budget and way of payment don't change while a rider has it, or after it ends.
+- An order's kind and `placed_at` never change. Its addresses and details only change while it's
+  waiting or offered. No amendment changes its status, its offer or who has passed it up.
 - A job never passes straight from one rider to another, and only its rider can put an accepted one
   back in the queue.
 - Anyone else can only recall an accepted purchase. A recalled one can only be ended by its rider, as
@@ -207,6 +209,8 @@ These are proved of single routes and functions:
 - `owed` and `owed_at_closing` are the sum of that rider's repayments that they haven't received.
 - The amount that's sent is the one that's saved: a bill or its correction, starting cash, cash that's
   added, spent or counted, an order's fee and budget, and a payout, along with its rider.
+- An amended order has each field that was sent, and is otherwise as it was. No other order and no
+  shift changes, and a refused amendment changes none at all.
 - Only opening a shift, adding or spending cash, buying, correcting a bill, delivering and receiving a
   repayment or a payout can write in a cash book.
 - An approval that's sent with an `amount` is for that amount.
@@ -216,24 +220,24 @@ These are proved of single routes and functions:
 - The repayments that are found for a balance or a payout are exactly the payable ones, oldest order
   first. Sharing an amount out gives nothing to fees until it has covered them all. `unconfirmed` is
   the sum of the rider's payouts that are still `paid`.
-- A bill, a correction and a receipt for a repayment or a payout are taken exactly as described above.
-  These aren't refused either: canceling or refusing a bought purchase; approving another rider's
-  pending repayment, with its amount or none; and closing a shift with no jobs. That's proved of the
-  route's own decision. That the request gets that far and doesn't then panic, and which error a
-  refusal has, are only tested.
+- An amendment, a bill, a correction and a receipt for a repayment or a payout are taken exactly as
+  described above. These aren't refused either: canceling or refusing a bought purchase; approving
+  another rider's pending repayment, with its amount or none; and closing a shift with no jobs. That's
+  proved of the route's own decision. That the request gets that far and doesn't then panic, and which
+  error a refusal has, are only tested.
 - Of the waiting orders that were found, a rider isn't offered one that they've just passed up, or a
   second fare. Among the rest, one who is low gets the oldest cash fare, another doesn't get a fare
   that's being kept, and nobody is otherwise sent away from work that they can front.
 
 The rest is only tested, in part against a plain model and with simulated crashes and disk faults.
 That includes finding those orders, who has passed them up and who is waiting with no passenger, the
-order of other offers, the lapse of an offer, telling whether an approval or a payout came before a
-shift, that a payout can be made or voided whenever it should, adding up a balance, who is in the list
-of balances, the payouts' filters and `total`, opening an earlier version's data, reading a request's
-body, signing in, the role that a route needs, paging, and that a route sends the settlement or the
-rows that it found, as JSON. The proofs take the store's word for what it saves and finds. The service
-has only the rider's word for what's in their pocket, what they paid, and whether a repayment or a
-payout was in their starting cash.
+order of other offers (an amended order's turn included), the lapse of an offer, telling whether an
+approval or a payout came before a shift, that a payout can be made or voided whenever it should, adding
+up a balance, who is in the list of balances, the payouts' filters and `total`, opening an earlier
+version's data, reading a request's body, refusing an empty amendment, signing in, the role that a route
+needs, paging, and that a route sends the settlement or the rows that it found, as JSON. The proofs take
+the store's word for what it saves and finds. The service has only the rider's word for what's in their
+pocket, what they paid, and whether a repayment or a payout was in their starting cash.
 
 ### What other riders can tell
 

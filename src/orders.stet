@@ -188,6 +188,18 @@ fn Amendment.applied_to(self, order: Order) -> Order {
 fn amend(clerk: Clerk, request: Request, id: Str, sent: Amendment) -> Response {
   if sent == Amendment {} { fail error.bad_request("Send at least one field to change.") }
   database.write(request, clerk.caller, (state, _) => {
+    claim succeeds == ((old state).orders.row(id) is some(order) and may_amend(order, sent))
+    claim if succeeds and (old state).orders.row(id) is some(earlier) {
+      state.orders.row(id) is some(saved) and is_amended(earlier, sent, saved)
+    }
+
+    // It changes no other order and no shift, and a refusal leaves this order alone too.
+    claim every other: Text {
+      if fails or other != id { state.orders.row(other) == (old state).orders.row(other) }
+    }
+
+    claim identical(state.shifts, old state.shifts)
+
     was = error.found(state.orders.get(id))
     if was.stage is not :waiting | :offered(..) { fail wrong_status(was) }
     order = sent.applied_to(was)
@@ -200,9 +212,49 @@ fn amend(clerk: Clerk, request: Request, id: Str, sent: Amendment) -> Response {
       )
     }
 
+    if state.job(id)?.shift.closing is not none { panic("only an open shift has an offer") }
+
     state.orders.put(id, order)
     http.json_of(200, view(id, order))
   })
+}
+
+// Only a purchase has a budget, and it's paid in cash. An offer's terms can only be sent as they
+// are.
+spec fn may_amend(order: Order, sent: Amendment) -> Bool {
+  suits_kind = if order.errand is :purchase(_) {
+    sent.payment is not some(:prepaid)
+  } else {
+    sent.budget is none
+  }
+
+  suits_kind and match order.stage {
+    :waiting => true
+    :offered(..) => (sent.fee is none or sent.fee == order.fee) and match order.errand {
+      :purchase(budget) => sent.budget is none or sent.budget == budget
+      :fare(payment) | :parcel(payment) => sent.payment is none or sent.payment == payment
+    }
+    else => false
+  }
+}
+
+// Whether `now` has each field that was sent, and is otherwise as it was.
+spec fn is_amended(was: Order, sent: Amendment, now: Order) -> Bool {
+  has_errand = match (was.errand, now.errand) {
+    (:fare(before), :fare(after)) | (:parcel(before), :parcel(after)) =>
+      after == (sent.payment else before)
+    (:purchase(before), :purchase(after)) => after == (sent.budget else before)
+    else => false
+  }
+
+  has_errand
+    and now.fee == (sent.fee else was.fee)
+    and now.pickup == (sent.pickup else was.pickup)
+    and now.dropoff == (sent.dropoff else was.dropoff)
+    and now.details == (sent.details else was.details)
+    and now.placed_at == was.placed_at
+    and now.stage == was.stage
+    and now.passes == was.passes
 }
 
 fn cancel(clerk: Clerk, request: Request, id: Str) -> Response {

@@ -226,6 +226,24 @@ pub State is saved_state.Stored {
       tx.keeps_rule("an order keeps the terms on which it was offered", terms_are_fixed)
     proved require kept_terms_are_fixed
 
+    // An order's place in the queue comes from its `placed_at` and its id.
+    amended_in_place = orders.all_changes(before.orders, (_, was, now) => {
+      earlier = was else return true
+      order = now else return false
+      if order == Order { ..earlier, stage: order.stage, passes: order.passes } { return true }
+      earlier.stage is :waiting | :offered(..)
+        and order.stage == earlier.stage
+        and order.passes == earlier.passes
+        and order.placed_at == earlier.placed_at
+        and is_same_kind(earlier.errand, order.errand)
+    })
+
+    kept_amended_in_place = tx.keeps_rule(
+      "an order is only amended until it's accepted, and keeps its kind and its place",
+      amended_in_place,
+    )
+    proved require kept_amended_in_place
+
     kinds_add_up = lines_follow(before, after, :starting_cash, pocket => pocket.starting_cash)
       and lines_follow(before, after, :added, pocket => pocket.added)
       and lines_follow(before, after, :spent, pocket => -pocket.spent)
@@ -466,6 +484,13 @@ fn is_correction(was: Order, now: Order) -> Bool {
       == Order { ..was, stage: :abandoned(shift_id, paid, cause) }
     else => false
   }
+}
+
+table is_same_kind(was: Errand, now: Errand) -> Bool {
+  :fare(_)     | :fare(_)     => true
+  :parcel(_)   | :parcel(_)   => true
+  :purchase(_) | :purchase(_) => true
+  _            | _            => false
 }
 
 // Whether a total in each shift's pocket has moved by as much as its orders' parts of that total.

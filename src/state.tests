@@ -1,6 +1,6 @@
 // These tests break each rule in `State.rules` on purpose. The routes never do, so nothing else
 // would notice if a rule were weakened or removed.
-import ./order { Budget }
+import ./order { Budget, Pass }
 
 // Returns the name of the first rule that `user_id` would break by this edit, or "" for none.
 // Asep and Citra are cashiers, "admin" is an admin, and the others are clerks.
@@ -423,6 +423,34 @@ test "an order keeps the terms on which it was offered" {
   })
 
   expect if status == "waiting" { rule == "" } else { rule.contains("keeps the terms") }
+}
+
+test "an order is only amended until it's accepted" {
+  for stage in stages {
+    before = with_order(:purchase(60), stage)
+    rule = broken_rule(before, "dewi", state => {
+      expect state.orders.update("o", order => order.dropoff = "c")
+    })
+
+    expect (rule == "") == (stage is :waiting | :offered(..))
+    if stage is :accepted(_) | :recalled(_) { expect rule.contains("only amended until") }
+  }
+}
+
+test "an amended order keeps its kind, its place, its stage and its passes" {
+  rule = broken_rule(with_order(:fare(:cash), :waiting), "dewi", state => {
+    expect state.orders.update("o", order => {
+      order.dropoff = "c"
+      match each("kind", "place", "stage", "passes") {
+        "kind" => order.errand = :parcel(:cash)
+        "place" => order.placed_at += 1ms
+        "stage" => order.stage = :canceled
+        else => order.passes.push(Pass { rider_id: "asep", until: Moment.epoch() })
+      }
+    })
+  })
+
+  expect rule.contains("keeps its kind and its place")
 }
 
 test "a step doesn't change an order's fee either" {
