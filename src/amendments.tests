@@ -1,5 +1,6 @@
 // A customer rings back, and the clerk changes their order.
-import server/scenarios { Reply, kill, start, wait }
+import tasks
+import server/scenarios { kill, power_loss, start, wait }
 import ./scenes {
   amend, amounts, balance, close_shift, fare, hire, offered, on_shift, parcel, pay_shop, purchase,
   refusal, step, take_job, with_server,
@@ -174,6 +175,61 @@ test "a rider who passed an order up waits the same ten minutes once it's amende
     expect offered(asep) == "nothing"
     wait(5s)
     expect offered(asep) == box
+  })
+}
+
+test "orders that were placed at the same moment keep their turns when they're amended" {
+  with_server(() => {
+    (dewi, asep) = (hire("dewi", "clerk"), on_shift("asep", 100_000))
+    ids = tasks.map_index(3, _ => parcel(dewi, 9_000)).sorted()
+    times = ids.map(id => dewi.get("/orders/{id}").text_at("placed_at"))
+    expect times.all(at => at == times[0])
+    expect amend(dewi, ids[each(0..3)], `{"fee":11000}`).status() == 200
+    for id in ids { take_job(asep, id) }
+  })
+}
+
+test "when a rider asks as two clerks amend, the offer can be fronted and no amendment is lost" {
+  with_server(() => {
+    (dewi, eka) = (hire("dewi", "clerk"), hire("eka", "clerk"))
+    asep = on_shift("asep", 60_000)
+    lunch = purchase(dewi, 50_000, 9_000)
+    calls = [
+      (dewi, "/orders/{lunch}/amend", `{"budget":80000}`),
+      (eka, "/orders/{lunch}/amend", `{"details":"hot"}`),
+      (asep, "/shift/ask", ""),
+    ]
+
+    replies =
+      simulate(only: [], () => tasks.map_index(3, i => calls[i].0.post(calls[i].1, calls[i].2)))
+    order = dewi.get("/orders/{lunch}")
+    expect replies[1].status() == 200 and order.text_at("details") == "hot"
+    outcome = (replies[0].status(), order.text_at("status"), order.int_at("budget"))
+    if replies[2].json_at("offer") == "null" {
+      expect outcome == (200, "waiting", 80_000) and asep.get("/shift").int_at("committed") == 0
+    } else {
+      expect outcome == (409, "offered", 50_000)
+      expect asep.get("/shift").int_at("committed") == 50_000
+    }
+  })
+}
+
+test "whatever fails, an amendment is saved whole or not at all, and a late retry undoes nothing" {
+  set_time_limit(5m)
+  with_server(() => {
+    dewi = hire("dewi", "clerk")
+    lunch = purchase(dewi, 50_000, 9_000)
+    (retrying, fields) = (dewi.with_header("idempotency-key", "a"), `{"budget":80000,"fee":11000}`)
+    reply = simulate(() => amend(retrying, lunch, fields))
+    terms = amounts(dewi.get("/orders/{lunch}"), "budget fee")
+    expect terms == [80_000, 11_000] or (terms == [50_000, 9_000] and reply.end is not :status(200))
+
+    expect amend(retrying, lunch, fields).status() == 200
+    expect amend(dewi, lunch, `{"fee":12000}`).status() == 200
+    power_loss()
+    start([])
+    expect amend(retrying, lunch, fields).status() == 200
+    expect amounts(dewi.get("/orders/{lunch}"), "budget fee") == [80_000, 12_000]
   })
 }
 

@@ -1,15 +1,16 @@
 // Runs generated days on the server and on a plain model of README.md's rules, and compares them
 // after every step. The model calls none of the server's code.
+import json
 import server/scenarios { Reply, TestClient, kill, start, wait }
 import ./scenes {
-  balance, close_shift, correct_bill, fare, hire, id_of, offered, on_shift, open_shift, over_budget,
-  parcel, pay, pay_shop, purchase, receive_payout, refusal, step, with_server,
+  amend, balance, close_shift, correct_bill, fare, hire, id_of, offered, on_shift, open_shift,
+  over_budget, parcel, pay, pay_shop, purchase, receive_payout, refusal, step, with_server,
 }
 
 with scenarios
 
 type Who = asep | budi
-type Kind = cash_fare | prepaid_fare | parcel | small_purchase | large_purchase
+type Kind = cash_fare | prepaid_fare | parcel | prepaid_parcel | small_purchase | large_purchase
 type Pick = Int where 0 <= it <= 2
 
 // How far the true bill is from the one that was reported.
@@ -20,6 +21,9 @@ table Slip    | increase: Int {
   far_too_low | 15_000
 }
 
+// What a clerk asks for. Not every order can have each of these.
+type Change = fee(Pick) | budget(Pick) | cash | prepaid | details
+
 // `work` takes a rider one step further, so that days get past their first offer.
 type Action =
   | place(Kind)
@@ -28,6 +32,7 @@ type Action =
   | correct(who: Who, pick: Pick, slip: Slip, has_flag: Bool)
   | give_back(Who, Pick)
   | refuse(Who, Pick)
+  | amend(Pick, Change)
   | cancel(Pick)
   | repay(Who)
   | pay_fees(Who)
@@ -40,6 +45,7 @@ data Order {
   id: Text,
   kind: Kind,
   budget: Int,
+  fee: Int,
   minute: Int,
   status: Text = "waiting",
   rider: Who? = none,
@@ -120,11 +126,12 @@ fn Day.place(edit self, kind: Kind) {
     :cash_fare => (fare(@office, fee), 0)
     :prepaid_fare => (fare(@office, fee, "prepaid"), 0)
     :parcel => (parcel(@office, fee), 0)
+    :prepaid_parcel => (parcel(@office, fee, "prepaid"), 0)
     :small_purchase => (purchase(@office, 20_000, fee), 20_000)
     :large_purchase => (purchase(@office, 60_000, fee), 60_000)
   }
 
-  @orders.push(Order { id, kind, budget, minute: @minute })
+  @orders.push(Order { id, kind, budget, fee, minute: @minute })
 }
 
 fn Day.ask(edit self, who: Who) {
@@ -169,10 +176,10 @@ fn Day.work(edit self, who: Who, pick: Pick) {
     return @move(at, pay_shop(client, order.id, paid), next)
   }
 
-  if order.kind == :prepaid_fare {
-    @riders[Int(who)].prepaid_fees += fee
+  if order.kind is :prepaid_fare | :prepaid_parcel {
+    @riders[Int(who)].prepaid_fees += order.fee
   } else {
-    @riders[Int(who)].cash += order.paid + fee
+    @riders[Int(who)].cash += order.paid + order.fee
   }
 
   @move(at, step(client, order.id, "deliver"), "delivered")
@@ -222,6 +229,50 @@ fn Day.refuse(edit self, who: Who, pick: Pick) {
     "accepted" if @orders[at].budget == 0 => "refused"
     else => ""
   })
+}
+
+table paid_in(kind: Kind, is_cash: Bool) -> Kind {
+  :cash_fare or :prepaid_fare | true  => :cash_fare
+  :cash_fare or :prepaid_fare | false => :prepaid_fare
+  :parcel or :prepaid_parcel  | true  => :parcel
+  :parcel or :prepaid_parcel  | false => :prepaid_parcel
+  _                           | _     => kind
+}
+
+fn Day.amend(edit self, pick: Pick, change: Change) {
+  all = List.filled_by(@orders.size, at => at)
+  in_reach = all.filter(at => ["waiting", "offered", "accepted"].has(@orders[at].status))
+  at = choose(in_reach + all, pick) else return
+  was = copy @orders[at]
+  var order = copy was
+  fields = match change {
+    :fee(steps) => {
+      order.fee = fee * steps
+      json.object().put("fee", order.fee)
+    }
+    :budget(steps) => {
+      order.budget = 20_000 + 40_000 * steps
+      json.object().put("budget", order.budget)
+    }
+    :cash | :prepaid => {
+      order.kind = paid_in(was.kind, is_cash: change is :cash)
+      json.object().put("payment", if change is :cash { "cash" } else { "prepaid" })
+    }
+    :details => json.object().put("details", "ring twice")
+  }
+
+  reply = amend(@office, was.id, fields.finish())
+  is_invalid = if was.budget > 0 { change is :prepaid } else { change is :budget(_) }
+  if not ["waiting", "offered"].has(was.status) {
+    expect refusal(reply) == "409 wrong_status"
+  } else if is_invalid {
+    expect reply.status() == 400
+  } else if was.status == "offered" and order != was {
+    expect refusal(reply) == "409 wrong_status"
+  } else {
+    expect reply.text_at("status") == was.status and reply.int_at("fee") == order.fee
+    @orders[at] = order
+  }
 }
 
 fn Day.cancel(edit self, pick: Pick) {
@@ -300,6 +351,7 @@ fn Day.take_action(edit self, action: Action) {
     :correct(who, pick, slip, has_flag) => @correct(who, pick, slip, has_flag)
     :give_back(who, pick) => @give_back(who, pick)
     :refuse(who, pick) => @refuse(who, pick)
+    :amend(pick, change) => @amend(pick, change)
     :cancel(pick) => @cancel(pick)
     :repay(who) => @repay(who)
     :pay_fees(who) => @pay_fees(who)
