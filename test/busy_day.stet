@@ -1,6 +1,6 @@
-// Runs the built server at its limits: a full queue of the longest orders, riders who work through
-// it at the same time, the largest payout into a full cash book, and a kill before the shifts are
-// settled.
+// Runs the built server at its limits: a full queue of the longest orders, the longest amendments,
+// riders who work through it at the same time, the largest payout into a full cash book, and a kill
+// before the shifts are settled.
 //
 // It starts in an empty folder, with the program's path in PROGRAM and its address in URL.
 import error
@@ -72,6 +72,21 @@ fn fill(client: web.Client, path: Url, body: Str, room: Int) {
   panic("a limit wasn't kept")
 }
 
+// Gives these orders a fee of 2,000, and the largest value for each of their other fields.
+fn amend(admin: web.Client, orders: [Row]) {
+  longest = json.object()
+    .put("fee", 2_000)
+    .put("budget", billion)
+    .put("payment", "cash")
+    .put("pickup", "🏪".repeat(300))
+    .put("dropoff", "🏢".repeat(300))
+    .put("details", "🍛".repeat(1_000))
+    .finish()
+  for order in orders {
+    _ = admin.post_json<Row>("/orders/{order.id}/amend", longest)
+  }
+}
+
 // Corrects each bill by as much as it can be. Delivers every purchase but the last, which is
 // refused.
 fn work(rider: web.Client) {
@@ -124,7 +139,9 @@ fn main() {
     .put("dropoff", "🏠".repeat(300))
     .put("details", "🍜".repeat(1_000))
     .finish()
-  fill(admin, "/orders", longest, max_waiting)
+  oldest = List.filled_by(riders * jobs_each, _ => admin.post_json<Row>("/orders", longest))
+  fill(admin, "/orders", longest, max_waiting - oldest.size)
+  amend(admin, oldest)
 
   began = Clock.monotonic()
   _ = tasks.map_index(riders, i => work(crew[i]))
@@ -139,7 +156,7 @@ fn main() {
 
   _ = exec.stop(server, :kill, 0s)
   server = start()
-  count = json.object().put("counted_cash", (jobs_each - 1) * 1_000).finish()
+  count = json.object().put("counted_cash", (jobs_each - 1) * 2_000).finish()
   expected = Settlement {
     fronted: jobs_each * billion,
     lost: billion,
