@@ -163,89 +163,111 @@ a cashier records a payout late, or voids it and enters it again.
 
 ## What's proved, and what isn't
 
-These are proved for every route, and tested again before each change is saved (src/rules.stet):
-- No offer is for a purchase larger than the rider's recorded cash minus what they've committed, which
-  is the sum of the budgets that they have yet to spend.
-- No new offer is of a fare to a rider who holds one.
+The service has only the rider's word for what's in their pocket, what they paid, and whether a
+repayment or a payout was in their starting cash. So the proofs are about what's recorded. They go by
+account, not by person, and they trust the store to save and find rows.
+
+### Proved for every route
+The server also tests each change against these rules before saving it (src/rules.stet).
+
+**Offers and orders**
+- A rider is never offered a purchase whose budget is more than their recorded cash, minus the budgets
+  that they've committed and have yet to spend.
+- A rider who holds a fare isn't offered another.
 - An order starts in the queue, and takes its steps in turn. Only its rider can accept, buy, deliver
-  or refuse it. Its fee, budget and way of payment don't change while a rider has it, or after it ends.
-- An order's kind and `placed_at` never change. Its addresses and details only change while it's
-  waiting or offered. No amendment changes its status, its offer or who has passed it up.
+  or refuse it.
+- An order's kind and `placed_at` never change. Its fee, budget and way of payment only change while
+  it's waiting, and its addresses and details while it's waiting or offered. No amendment changes its
+  status, its offer or who has passed it up.
 - A job never passes straight from one rider to another, and only its rider can put an accepted one
   back in the queue.
-- Anyone else can only recall an accepted purchase. A recalled one can only be ended by its rider, as
-  canceled or abandoned.
+- When the office cancels an accepted purchase, it's only recalled. Its rider alone can then end it.
+
+**Bills and repayments**
 - A purchase that has been paid for can only end as delivered or abandoned. If it's abandoned, its
-  rider has a repayment for exactly its bill, which is never removed.
+  rider has a repayment for exactly its bill, and that's never removed.
 - Only its rider can change a bill, and not once it's collected, its repayment is approved or its
-  shift is closed. No bill or correction leaves less cash than is committed to other jobs.
+  shift is closed. No bill or correction uses cash that's committed to other jobs.
 - A repayment is approved at most once, by a cashier who isn't its rider. It's received at most once,
-  by its rider, after that. If they have an open shift, it's added to that shift's cash. Only one that
-  was approved before that shift began can be left out, or one in a payout that's left out.
+  by its rider, after that.
+- A repayment or a payout that's received during a shift is added to that shift's cash, and to no
+  other's. It can only be left out if the approval or the payout was recorded before that shift began.
+
+**Payouts**
 - A payout is made by a cashier who isn't its rider. Its rider, amount and contents never change, and
-  it's never removed. It's voided or received at most once, and only by those named above.
-- A payout's amount is its fees plus whole repayments. Each of those is there once, and was its
-  rider's, approved, not received and in no other payout that's still `paid`. It's then received
-  together with the payout, and can't be by itself until that's voided.
-- The fees that a rider has earned grow by a shift's prepaid fees when it closes, and at no other time.
-  Those paid out are the sum over their payouts that aren't voided. That this is no more than they've
-  earned is checked on every change.
-- A payout that's received during a shift is added to its cash, and no other payout is. Only one that
-  was made before that shift began can be left out.
+  it's never removed.
+- It ends at most once. Either its rider receives it, or it's voided by the cashier who paid or an
+  admin, and never by its rider.
+- Its amount is its fees plus whole repayments. Each of those is there once, and was its rider's,
+  approved, not received and in no other payout that's still `paid`. They're received with the payout,
+  and can't be by themselves unless it's voided.
+- A rider earns a shift's prepaid fees when it closes, and at no other time. The fees paid out to them
+  are the sum over their payouts that aren't voided. That this is no more than they've earned is
+  checked on every change.
+
+**Shifts**
 - A shift's cash is the sum of its cash book, and each kind of line adds up to its own total. Only its
   rider's requests add lines, and no line changes.
 - A line for an order or a repayment names the right one, and is written with the step that it
   records. An order's lines add up to what was paid, collected and repaid for it during shifts.
 - What a shift fronted, collected, lost, earned and was repaid are the sums of its orders and
   repayments. Its `fees_paid` is the sum of the fees in the payouts that were added to it.
-- Only its rider can close a shift. It closes with no offer or job in hand, and records all that
-  they're owed. After that it never changes, and gets no more work.
+- Only its rider can close a shift, and only with no offer or job in hand. Closing records the total of
+  the repayments that they have yet to receive, which leaves out any fees that they're owed. After that
+  the shift never changes, and gets no more work.
 
-These are proved of single routes and functions:
-- A settlement meets the three sums above, and each of its amounts is the recorded one.
-- The second sum needs no money to be tied up in a purchase at closing. That's checked on every call,
-  and is also proved: every change keeps that money equal to what the shift's jobs account for, so
-  with no jobs there's none.
-- `owed` and `owed_at_closing` are the sum of that rider's repayments that they haven't received.
-- The amount that's sent is the one that's saved: a bill or its correction, starting cash, cash that's
-  added, spent or counted, an order's fee and budget, and a payout, along with its rider.
+### Proved of single routes and functions
+- A settlement meets the three sums above, and each of its amounts is the recorded one. A shift with no
+  jobs has no money tied up in a purchase.
+- `owed` is the sum of the rider's repayments that they haven't received, and `unconfirmed` is the sum
+  of their payouts that are still `paid`.
+- An amount is saved just as it was sent. That goes for a bill or its correction, for starting cash,
+  for cash that's added, spent or counted, for an order's fee and budget, and for a payout and its
+  rider.
 - An amended order has each field that was sent, and is otherwise as it was. No other order and no
-  shift changes, and a refused amendment changes none at all.
+  shift changes, and a refused amendment changes no order at all.
 - Only opening a shift, adding or spending cash, buying, correcting a bill, delivering and receiving a
   repayment or a payout can write in a cash book.
 - An approval that's sent with an `amount` is for that amount.
 - A repayment or a payout that's received with `"in_starting_cash":true` changes no shift and no cash
   book. Any other is added to the rider's open shift, if they have one.
 - Making or voiding a payout changes no shift and no repayment.
-- The repayments that are found for a balance or a payout are exactly the payable ones, oldest order
-  first. Sharing an amount out gives nothing to fees until it has covered them all. `unconfirmed` is
-  the sum of the rider's payouts that are still `paid`.
-- An amendment, a bill, a correction and a receipt for a repayment or a payout are taken exactly as
-  described above. These aren't refused either: canceling or refusing a bought purchase; approving
-  another rider's pending repayment, with its amount or none; and closing a shift with no jobs. That's
-  proved of the route's own decision. That the request gets that far and doesn't then panic, and which
-  error a refusal has, are only tested.
-- Of the waiting orders that were found, a rider isn't offered one that they've just passed up, or a
-  second fare. Among the rest, one who is low gets the oldest cash fare, another doesn't get a fare
-  that's being kept, and nobody is otherwise sent away from work that they can front.
+- Amending, reporting or correcting a bill, and receiving a repayment or a payout are allowed just when
+  this page says that they are.
+- These are always allowed: canceling or refusing a bought purchase; approving another rider's pending
+  repayment, with its amount or none; and closing a shift with no jobs.
 
-The rest is only tested, in part against a plain model and with simulated crashes and disk faults.
-That includes finding those orders, who has passed them up and who is waiting with no passenger, the
-order of other offers (an amended order's turn included), the lapse of an offer, telling whether an
-approval or a payout came before a shift, that a payout can be made or voided whenever it should, adding
-up a balance, who is in the list of balances, the payouts' filters and `total`, opening an earlier
-version's data, reading a request's body, refusing an empty amendment, signing in, the role that a route
-needs, paging, and that a route sends the settlement or the rows that it found, as JSON. The proofs take
-the store's word for what it saves and finds. The service has only the rider's word for what's in their
-pocket, what they paid, and whether a repayment or a payout was in their starting cash.
+The next three are proved of one step in a route. **That the route gives the step the right facts, and
+acts on its answer, is only tested.**
+- The search for a rider's payable repayments finds exactly those, oldest order first.
+- Sharing out a payout gives nothing to fees until it has covered all of the repayments.
+- Choosing an offer never picks an order that the rider has just passed up. A rider who is low gets the
+  oldest cash fare that they can take, and another doesn't get a fare that's being kept. Otherwise it
+  picks something whenever there's work that they can take. A rider who holds 10 jobs is refused before
+  this step (409 `hands_full`).
+
+### Only tested
+The rest is tested, in part against a plain model and with simulated crashes and disk faults. That
+includes:
+- **Requests:** signing in, the role that a route needs, reading the body, and refusing an empty
+  amendment. Also that a request which is allowed doesn't then panic, and which error a refusal has.
+- **Replies:** that they show what was saved or found, and paging.
+- **Dispatch:** which orders are waiting, which are cash fares, and who has passed them up; who is low
+  and waiting; that other orders go oldest first, amended ones included; and the lapse of an offer.
+- **Payouts:** telling whether an approval or a payout came before a shift, and that a payout can be
+  made or voided whenever it should. Also adding up a balance, who is in the list of balances, and the
+  payouts' filters and `total`.
+- **Upgrades:** opening an earlier version's data.
 
 ### What other riders can tell
 
-It's proved that looking up a rider's open shift, or a job, a repayment, a payout, a cash book or a
-settlement by its id, gives the same row or the same refusal whatever other riders have
-(src/privacy.stet). A balance, and the rest of a reply, are only tested: src/access.tests plays days
-that differ in one rider's cash, jobs or payouts, and compares all that each route sends the others,
-refusals included.
+A rider's open shift, and a job, a repayment, a payout, a cash book or a settlement, are each found by
+a lookup that checks whose it is. It's proved that these give a rider the same row or the same refusal,
+whatever other riders have (src/privacy.stet).
+
+**That each route uses those lookups is only tested,** as are lists, balances and the rest of a reply.
+src/access.tests plays days that differ in one rider's cash, jobs or payouts, and compares all that each
+route sends the others, refusals included.
 
 The rule stops here:
 - **Offers show whether someone who is low is waiting,** since a new cash fare is then kept for them.
