@@ -169,3 +169,22 @@ test "a rider with a passenger still gets parcels, but no fare is offered to the
     expect offered(asep) == prepaid
   })
 }
+
+test "the order that was entered first is offered first, even if the clock was set back" {
+  (kind, restarts) = (each("parcel", "cash fare"), each(false, true))
+  with_server(() => {
+    (citra, budi) = (hire("citra", "cashier"), on_shift("budi", 100_000))
+    if kind == "cash fare" { _ = budi.post("/shift/spend-cash", `{"amount":100000}`) }
+    older = if kind == "parcel" { parcel(citra, 9_000) } else { fare(citra, 9_000) }
+    move_clock(-1h)
+    if restarts {
+      kill()
+      start([])
+    }
+
+    newer = if kind == "parcel" { parcel(citra, 9_000) } else { fare(citra, 9_000) }
+    expect citra.get("/orders/{newer}").text_at("placed_at")
+      < citra.get("/orders/{older}").text_at("placed_at")
+    expect offered(budi) == older
+  })
+}
