@@ -9,7 +9,7 @@ const head_start = 2m
 
 pub fn is_low(free_cash: Int) -> Bool { free_cash < low_cash }
 
-// A waiting order.
+// A waiting order. Ids rise in the order that they were entered, whatever the clock says.
 pub data Candidate {
   id: Text,
   to_front: Size,
@@ -46,9 +46,12 @@ spec fn can_take(order: Candidate, ask: Ask) -> Bool {
     and not (order.is_fare and ask.holds_fare)
 }
 
+spec fn is_new_cash_fare(order: Candidate, ask: Ask) -> Bool {
+  order.is_cash_fare and ask.at - order.placed_at < 2m
+}
+
 spec fn is_kept_for_another(order: Candidate, ask: Ask) -> Bool {
-  order.is_cash_fare
-    and ask.at - order.placed_at < 2m
+  is_new_cash_fare(order, ask)
     and ask.free_cash >= 50_000
     and any id in ask.low_riders { not order.passed_by.has(id) }
 }
@@ -60,7 +63,7 @@ pub fn choose(waiting: [Candidate], ask: Ask) -> Candidate? {
   // A rider who is running low gets a cash fare if there is one.
   claim every order in waiting {
     if ask.free_cash < 50_000 and order.is_cash_fare and can_take(order, ask) {
-      result is some(chosen) and chosen.is_cash_fare and chosen.placed_at <= order.placed_at
+      result is some(chosen) and chosen.is_cash_fare and chosen.id <= order.id
     }
   }
 
@@ -70,6 +73,18 @@ pub fn choose(waiting: [Candidate], ask: Ask) -> Candidate? {
   // Apart from that, a rider is never sent away while there's an order that they can take.
   claim every order in waiting {
     if result is none and can_take(order, ask) { is_kept_for_another(order, ask) }
+  }
+
+  // Nobody jumps the queue, except to get a cash fare to a rider who is low.
+  claim every older in waiting {
+    if result is some(chosen) and older.id < chosen.id and can_take(older, ask) {
+      if ask.free_cash < 50_000 {
+        chosen.is_cash_fare and not older.is_cash_fare
+      } else {
+        is_kept_for_another(older, ask)
+          or (is_new_cash_fare(older, ask) and not is_new_cash_fare(chosen, ask))
+      }
+    }
   }
 
   waiting

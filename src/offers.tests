@@ -1,7 +1,8 @@
 import tasks
 import server/scenarios { kill, move_clock, start, wait }
 import ./scenes {
-  appoint, fare, hire, offered, on_shift, parcel, purchase, refusal, step, take_job, with_server,
+  appoint, deliver, fare, hire, offered, on_shift, parcel, purchase, refusal, step, take_job,
+  with_server,
 }
 
 with scenarios
@@ -186,5 +187,33 @@ test "the order that was entered first is offered first, even if the clock was s
     expect citra.get("/orders/{newer}").text_at("placed_at")
       < citra.get("/orders/{older}").text_at("placed_at")
     expect offered(budi) == older
+  })
+}
+
+type Interlude = nothing | clock_goes_back | clock_goes_forward | restart
+data Arrival { after: Interlude, is_cash_fare: Bool }
+
+test "whatever the clock does, a rider who is low gets cash fares and then the rest, each in turn" (
+  arrivals: [Arrival; 5],
+) {
+  set_time_limit(5m)
+  with_server(() => {
+    (dewi, asep) = (hire("dewi", "clerk"), on_shift("asep", 0))
+    var fares = List<Text>(), parcels = List<Text>()
+    for arrival in arrivals {
+      match arrival.after {
+        :nothing => {}
+        :clock_goes_back => move_clock(-1h)
+        :clock_goes_forward => move_clock(40m)
+        :restart => {
+          kill()
+          start([])
+        }
+      }
+
+      if arrival.is_cash_fare { fares.push(fare(dewi, 0)) } else { parcels.push(parcel(dewi, 0)) }
+    }
+
+    for id in fares + parcels { deliver(asep, id) }
   })
 }
