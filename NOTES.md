@@ -45,6 +45,8 @@
 - Sending a field's present value isn't a change, so it's allowed on an offer too. A null in an
   amendment is 400.
 - A fare that's amended to cash counts its first two minutes from when it was placed.
+- Those two minutes are a time limit, so setting the clock back makes them longer. Until they end, a
+  rider who isn't low may get a newer order first, even a cash fare whose own two minutes are over.
 - An amendment replaces the old values, and nothing records them or who made it.
 - A rider can't record spending cash that's committed. They give the purchase back first.
 - A rider who gives back a purchase that costs too much tells the office. Unless the office cancels

@@ -141,7 +141,8 @@ or status is 400.
 rider with less than Rp 50,000 free gets those first. For a cash fare's first two minutes, other
 riders only get it if there's nothing else for them, and it isn't being kept. It's kept while a rider
 who is low is waiting for work, and hasn't passed it up. A rider who holds a fare, cash or prepaid,
-isn't offered another, and none is kept for them. They still get parcels and purchases.
+isn't offered another, and none is kept for them. They still get parcels and purchases. "Oldest" means
+entered first, whatever the clock says, though `placed_at` shows the clock's time.
 
 **A settlement** shows what the office has of the rider's. `prepaid_fees` is for that shift alone,
 and `fees_paid` is the earlier fees that payouts added to its cash. `owed_at_closing` counts only

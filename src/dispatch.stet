@@ -89,5 +89,5 @@ pub fn choose(waiting: [Candidate], ask: Ask) -> Candidate? {
 
   waiting
     .filter(order => priority(order, ask) != :not_offered)
-    .min_by(order => (Int(priority(order, ask)), order.placed_at))
+    .min_by(order => (Int(priority(order, ask)), order.id[..]))
 }

@@ -62,8 +62,9 @@ test "a rider who holds a fare gets any work but another" {
   }
 }
 
-test "a tie goes to the first in the list" {
+test "a tie goes to the one that was entered first" {
   expect chosen([waited("a", 1m), waited("b", 1m)], 0) == "a"
+  expect chosen([waited("b", 1m), waited("a", 1m)], 0) == "a"
 }
 
 test "an order from the future, as after the clock is set back, is still offered" {

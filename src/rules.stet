@@ -226,7 +226,7 @@ pub State is saved_state.Stored {
       tx.keeps_rule("an order keeps the terms on which it was offered", terms_are_fixed)
     proved require kept_terms_are_fixed
 
-    // An order's place in the queue comes from its `placed_at` and its id.
+    // An order's place in the queue comes from its id, and a cash fare's from its `placed_at` too.
     amended_in_place = orders.all_changes(before.orders, (_, was, now) => {
       earlier = was else return true
       order = now else return false
