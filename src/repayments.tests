@@ -1,8 +1,8 @@
 import tasks
 import server/scenarios { Reply, TestClient }
 import ./scenes {
-  fare, hire, offered, on_shift, owed, pay_shop, purchase, refusal, refused_purchase, cash_book,
-  step, take_job, with_server,
+  amounts, correct_bill, fare, hire, offered, on_shift, owed, pay_shop, purchase, refusal,
+  refused_purchase, cash_book, step, take_job, with_server,
 }
 
 with scenarios
@@ -151,5 +151,27 @@ test "the total that's owed includes the repayments on other pages" {
     for bill in [1_000, 200, 30] { _ = refused_purchase(dewi, asep, bill) }
     page = asep.get("/me/repayments?limit=1")
     expect page.int_at("repayments.size") == 1 and page.int_at("owed") == 1_230
+  })
+}
+
+test "a bill that's raised once it's owed shows what it first was" {
+  with_server(() => {
+    (citra, budi) = (hire("citra", "cashier"), on_shift("budi", 100_000))
+    lunch = accepted_lunch(citra, budi)
+    _ = pay_shop(budi, lunch, 0)
+    _ = citra.post("/orders/{lunch}/cancel", "")
+    _ = correct_bill(budi, lunch, 70_000)
+    for list in [citra.get("/repayments"), budi.get("/me/repayments")] {
+      expect amounts(list, "repayments.0.amount repayments.0.first_amount") == [70_000, 0]
+      expect list.text_at("repayments.0.cause") == "canceled"
+    }
+
+    _ = budi.post("/shift/add-cash", `{"amount":70000}`)
+    dinner = accepted_lunch(citra, budi)
+    _ = pay_shop(budi, dinner, 6_250)
+    _ = correct_bill(budi, dinner, 62_500)
+    _ = step(budi, dinner, "refuse")
+    expect amounts(citra.get("/repayments"), "repayments.1.amount repayments.1.first_amount")
+      == [62_500, 62_500]
   })
 }
