@@ -50,6 +50,7 @@ data Order {
   status: Text = "waiting",
   rider: Who? = none,
   paid: Int = 0,
+  first_owed: Int? = none,
   is_settled: Bool = false,
   passes: List<(Who, Int)> = [],
 }
@@ -157,7 +158,11 @@ fn Day.move(edit self, at: Int, reply: Reply, status: Str) {
   edit order = @orders[at]
   order.status = status
   who = order.rider else return
-  if status == "abandoned" { @riders[Int(who)].lost += order.paid }
+  if status == "abandoned" {
+    @riders[Int(who)].lost += order.paid
+    order.first_owed = order.paid
+  }
+
   if status == "waiting" { order.passes.push((who, @minute)) }
 }
 
@@ -369,7 +374,12 @@ fn Day.take_action(edit self, action: Action) {
     shift = rider.client.get("/shift")
     expect shift.int_at("cash") == rider.cash and shift.int_at("free_cash") == @free_cash(who)
     expect shift.int_at("jobs.size") == @jobs(who).size
-    expect rider.client.get("/me/repayments").int_at("owed") == @owed(who)
+    debts = rider.client.get("/me/repayments")
+    expect debts.int_at("owed") == @owed(who)
+    for i, at in @with_status(who, ["abandoned", "repaid"]).reversed() {
+      expect debts.int_at("repayments.{i}.amount") == @orders[at].paid
+      expect debts.int_at("repayments.{i}.first_amount") == @orders[at].first_owed
+    }
   }
 }
 
