@@ -30,6 +30,7 @@
 13. A payout counts once in my cash, and only when I say that I have it.
 14. An amendment changes only the fields that I sent, and a refused one changes nothing.
 15. An amended order keeps its place in the queue.
+16. A repayment's `first_amount` never changes.
 
 ## Other rules
 - A rider has one open shift at a time. It runs until they close it, even past midnight, and can't be

@@ -13,8 +13,8 @@ approves repayments for purchases that were abandoned, and records each payout t
 It listens on 127.0.0.1:8080 and saves its data in data/. `HOST`, `PORT` and `DATA` change those,
 and `HOSTS` lists the names that it answers to. It keeps all of its history in memory too.
 
-**Before upgrading from a version without payouts,** take a backup: stop the server, and copy its data
-folder. That version can't open the data again once this one has used it. Also have riders receive the
+**Before upgrading,** take a backup: stop the server, and copy its data folder. An earlier version can't
+open the data again once this one has used it. If yours has no payouts, also have riders receive the
 repayments that they've already been handed, or those will show as payable, and could be paid twice.
 
 In another shell, with curl and jq, this follows a lunch that's refused at the door:
@@ -106,9 +106,11 @@ Its rider can correct a bill while the purchase is `bought`, or `abandoned` with
 `pending` and its shift still open (409 `wrong_status`). One over the budget needs the flag again, and
 an increase has to fit in their free cash. The cash book gets a `fronted` line for any difference.
 
-**A repayment** calls for a receipt if its `amount` is over its `budget`, or its `cause` is
-`reported_after_cancel`. A cashier can leave it pending, but can't turn it down. They should approve
-it with the `amount` that they saw, which is 409 `amount_changed` if the rider has since corrected it.
+**A repayment** has a `first_amount`, which is the bill at the moment that it became owed. For one that
+a version without that field saved, it's the amount at the upgrade. It calls for a receipt if its
+`amount` is over its `first_amount` or its `budget`, or its `cause` is `reported_after_cancel`. A
+cashier can leave it pending, but can't turn it down. They should approve it with the `amount` that they
+saw, which is 409 `amount_changed` if the rider has since corrected it.
 **Cashiers should record each handover as a payout, whoever approved.** Record it first, and hand the
 money over once that has succeeded. A second cashier then can't pay it again.
 
@@ -189,6 +191,7 @@ The server also tests each change against these rules before saving it (src/rule
   rider has a repayment for exactly its bill, and that's never removed.
 - Only its rider can change a bill, and not once it's collected, its repayment is approved or its
   shift is closed. No bill or correction uses cash that's committed to other jobs.
+- A new repayment's `first_amount` is its bill at that moment, and no `first_amount` ever changes.
 - A repayment is approved at most once, by a cashier who isn't its rider. It's received at most once,
   by its rider, after that.
 - A repayment or a payout that's received during a shift is added to that shift's cash, and to no

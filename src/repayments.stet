@@ -27,6 +27,7 @@ data RepaymentView is Json {
   rider_id: Text,
   rider_name: Text,
   amount: Int,
+  first_amount: Int,
   budget: Int,
   cause: Cause,
   owed_since: Moment,
@@ -37,7 +38,8 @@ data RepaymentView is Json {
 }
 
 fn view(state: State, id: Str, repayment: Repayment) -> RepaymentView {
-  Repayment { rider_id, rider_name, amount, cause, owed_since, approval, receipt } = repayment
+  Repayment { rider_id, rider_name, amount, first_amount, cause, owed_since, approval, receipt } =
+    repayment
   budget =
     state.orders.read(id, order => order.errand.to_front()) else panic("orders are never removed")
   RepaymentView {
@@ -45,6 +47,7 @@ fn view(state: State, id: Str, repayment: Repayment) -> RepaymentView {
     rider_id,
     rider_name,
     amount,
+    first_amount,
     budget,
     cause,
     owed_since,

@@ -150,6 +150,15 @@ pub State is saved_state.Stored {
     )
     proved require kept_debt_is_true
 
+    first_is_fixed = repayments.all_changes(before.repayments, (_, was, now) => {
+      debt = now else return false
+      debt.first_amount == (was?.first_amount else debt.amount)
+    })
+
+    kept_first_is_fixed =
+      tx.keeps_rule("a debt keeps the amount that was first owed", first_is_fixed)
+    proved require kept_first_is_fixed
+
     approved_once = repayments.all_changes(before.repayments, (_, was, now) => {
       if now?.approval == was?.approval { return true }
       was?.approval is none

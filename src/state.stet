@@ -102,11 +102,34 @@ pub data Repayment {
   rider_id: Text,
   rider_name: Text,
   amount: Rupiah,
+  first_amount: Rupiah,  // the bill at the moment that it became owed
   cause: Cause,
   owed_since: Moment,
   approval: Approval? = none,
   receipt: Receipt? = none,
 }
+
+pub Repayment is store.Row {
+  version = 2
+  fn upgrade(take old: RepaymentV1) -> Repayment {
+    RepaymentV1 { rider_id, rider_name, amount, cause, owed_since, approval, receipt } = take old
+    first_amount = amount
+    Repayment { rider_id, rider_name, amount, first_amount, cause, owed_since, approval, receipt }
+  }
+}
+
+// A repayment as it was saved by the versions without `first_amount`.
+data RepaymentV1 {
+  rider_id: Text,
+  rider_name: Text,
+  amount: Rupiah,
+  cause: Cause,
+  owed_since: Moment,
+  approval: Approval? = none,
+  receipt: Receipt? = none,
+}
+
+pub RepaymentV1 is store.Row
 
 pub type Progress = pending | approved | received
 
@@ -286,6 +309,7 @@ pub fn State.save(edit self, job: Job, now: Moment) {
       rider_id: job.shift.rider_id,
       rider_name: job.shift.rider_name,
       amount,
+      first_amount: amount,
       cause,
       owed_since: now,
     })

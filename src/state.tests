@@ -160,7 +160,14 @@ fn after_buying() -> State {
 }
 
 fn debt(rider_id: Str, amount: Rupiah) -> Repayment {
-  Repayment { rider_id, rider_name: rider_id, amount, cause: :canceled, owed_since: Moment.epoch() }
+  Repayment {
+    rider_id,
+    rider_name: rider_id,
+    amount,
+    first_amount: amount,
+    cause: :canceled,
+    owed_since: Moment.epoch(),
+  }
 }
 
 fn abandon(edit state: State, owed: Repayment?) {
@@ -602,6 +609,17 @@ test "a correction changes nothing but the bill, and the debt follows it" {
   })
 
   expect rule.contains(if slip == "debt" { "owed in full" } else { "final" })
+}
+
+test "a debt keeps the amount that was first owed" {
+  expect broken_rule(after_buying(), "asep", state => {
+    abandon(edit state, Repayment { ..debt("asep", 50), first_amount: 60 })
+  }).contains("first owed")
+
+  expect broken_rule(with_order(:purchase(60), stage_named("abandoned")), "asep", state => {
+    correct(edit state, :abandoned("s", 40, :canceled))
+    expect state.repayments.update("o", debt => debt.first_amount = 40)
+  }).contains("first owed")
 }
 
 test "a rider can't change a debt without its bill" {

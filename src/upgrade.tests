@@ -14,6 +14,7 @@ test "fees that an earlier version settled don't count, and an open shift's coun
   scenarios.run(main.main, files: [("data/state.0", snapshot), ("data/state.1", journal)], () => {
     (citra, asep) = (new_session("citra"), new_session("asep"))
     expect amounts(balance(asep), "fees payable") == [0, 45_000]
+    expect asep.get("/me/repayments").int_at("repayments.0.first_amount") == 45_000
     settlement = citra.get("/settlements/{citra.get("/settlements").text_at("settlements.0.id")}")
     expect amounts(settlement, "expected_cash difference prepaid_fees owed_at_closing fees_paid")
       == [55_000, 0, 30_000, 45_000, 0]
@@ -23,5 +24,19 @@ test "fees that an earlier version settled don't count, and an open shift's coun
     kill()
     start([])
     expect amounts(balance(asep), "fees payable") == [7_000, 52_000]
+  })
+}
+
+// before_first_amount/ is from the last version without `first_amount`. Budi opened with 100,000,
+// reported 0 for a purchase that Citra then canceled, corrected it to 70,000, and closed with
+// 37,500.
+const v1_snapshot: [u8] = embed "before_first_amount/state.0"
+const v1_journal: [u8] = embed "before_first_amount/state.1"
+
+test "a repayment that an earlier version saved starts with its amount at the upgrade" {
+  files = [("data/state.0", v1_snapshot), ("data/state.1", v1_journal)]
+  scenarios.run(main.main, files: files, () => {
+    debts = new_session("budi").get("/me/repayments")
+    expect amounts(debts, "repayments.0.amount repayments.0.first_amount") == [70_000, 70_000]
   })
 }
