@@ -1,9 +1,10 @@
 // Bills that are over the budget, or were mistyped.
 import tasks
-import server/scenarios { TestClient }
+import server/scenarios { TestClient, kill, start }
 import ./scenes {
-  cash_book, close_shift, correct_bill, hire, new_session, on_shift, open_shift, over_budget, owed,
-  parcel, pay_shop, purchase, refusal, step, take_job, with_server,
+  amounts, id_of, pay, receive_payout, cash_book, close_shift, correct_bill, hire, new_session,
+  on_shift, open_shift, over_budget, owed, parcel, pay_shop, purchase, refusal, step, take_job,
+  with_server,
 }
 
 with scenarios
@@ -140,6 +141,61 @@ test "when a correction and an approval arrive together, one of them is refused"
 
     expect statuses.sorted() == [200, 409]
     expect owed(asep) == if statuses[0] == 200 { 4_500 } else { 45_000 }
+  })
+}
+
+// ## After the shift has closed
+
+// Returns a cashier, a rider who opened with 100,000, and the id of a purchase for 70,000 that was
+// refused once he had reported this bill.
+fn refused_with(bill: Int) -> (TestClient, TestClient, Text) {
+  (citra, budi) = (hire("citra", "cashier"), on_shift("budi", 100_000))
+  lunch = purchase(citra, 70_000, fee: 9_000)
+  take_job(budi, lunch)
+  _ = pay_shop(budi, lunch, bill)
+  _ = step(budi, lunch, "refuse")
+  (citra, budi, lunch)
+}
+
+test "a rider who only notices a mistyped bill as they settle still gets all of it back" {
+  with_server(() => {
+    (citra, budi, lunch) = refused_with(6_250)
+    settlement = close_shift(budi, 37_500)
+    expect settlement.int_at("difference") == -56_250
+    shift_ids = [settlement.text_at("id"), open_shift(budi, 37_500).text_at("id")]
+    books = shift_ids.map(id => cash_book(budi, id))
+
+    expect correct_bill(budi, lunch, 62_500).status() == 200
+    expect amounts(budi.get("/me/repayments"), "owed repayments.0.first_amount") == [62_500, 6_250]
+    expect budi.get("/shift").int_at("cash") == 37_500
+    expect budi.get("/settlements/{shift_ids[0]}").body == settlement.body
+    expect shift_ids.map(id => cash_book(budi, id)) == books
+
+    approve = "/repayments/{lunch}/approve"
+    expect refusal(citra.post(approve, `{"amount":6250}`)) == "409 amount_changed"
+    expect citra.post(approve, `{"amount":62500}`).status() == 200
+    expect refusal(correct_bill(budi, lunch, 62_000)) == "409 wrong_status"
+    expect receive_payout(budi, pay(citra, id_of(budi), 62_500).text_at("id")).status() == 200
+    expect amounts(close_shift(budi, 100_000), "repaid difference owed_at_closing")
+      == [62_500, 0, 0]
+  })
+}
+
+test "a correction between shifts needs no cash, and leaves the settlement as it was" {
+  with_server(() => {
+    (citra, budi, lunch) = refused_with(65_000)
+    shift_id = close_shift(budi, 44_000).text_at("id")
+    expect refusal(correct_bill(budi, lunch, 120_000)) == "409 over_budget"
+    expect over_budget(budi, lunch, "correct-bill", 120_000).status() == 200
+    expect correct_bill(budi, lunch, 56_000).status() == 200
+    expect correct_bill(citra, lunch, 56_000).status() == 404
+
+    kill()
+    start([])
+    expect citra.get("/orders/{lunch}").int_at("paid") == 56_000
+    expect amounts(budi.get("/me/repayments"), "owed repayments.0.first_amount") == [56_000, 65_000]
+    expect amounts(budi.get("/settlements/{shift_id}"), "lost owed_at_closing difference")
+      == [65_000, 65_000, 9_000]
   })
 }
 
