@@ -250,3 +250,38 @@ test "no purchase leaves its rider out of pocket, or unable to pay for the next"
     expect settlement.int_at("fronted") == paid + 40_000
   })
 }
+
+type BeforeNoticing = settles | starts_a_shift | commits_all_cash | restart
+
+test "until it's approved, a rider can correct what they're owed, and no settlement changes" (
+  typo: Affordable,
+  corrections: [Typo; 2],
+  events: [BeforeNoticing; 3],
+) {
+  set_time_limit(5m)
+  with_server(() => {
+    (citra, budi, lunch) = refused_with(typo)
+    _ = close_shift(budi, 40_000)
+    for event in events {
+      match event {
+        :settles => _ = close_shift(budi, 40_000)
+        :starts_a_shift => _ = open_shift(budi, 40_000)
+        :commits_all_cash => {
+          _ = purchase(citra, 40_000)
+          _ = budi.post("/shift/ask", "")
+        }
+        :restart => {
+          kill()
+          start([])
+        }
+      }
+    }
+
+    books = ["/settlements", "/shifts"].map(path => citra.get(path).body)
+    for paid in corrections {
+      report(citra, budi, lunch, paid)
+      expect owed(budi) == paid and citra.get("/orders/{lunch}").int_at("paid") == paid
+      expect ["/settlements", "/shifts"].map(path => citra.get(path).body) == books
+    }
+  })
+}

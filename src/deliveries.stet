@@ -63,6 +63,12 @@ fn correct_bill(caller: Member, request: Request, id: Str, bill: Bill) -> Respon
 
     claim succeeds == may_correct(old state, old tx.user_id, id, bill.paid, bill.over_budget)
 
+    // Once its shift has closed, a correction moves no cash, in that shift or any other.
+    claim if (old state).orders.row(id)?.stage is some(:abandoned(shift_id, _, _))
+        and (old state).shifts.row(shift_id)?.closing is not none {
+      identical(state.shifts, old state.shifts) and identical(state.entries, old state.entries)
+    }
+
     var job = access.own_job(state, tx.user_id, id)
     if job.order.stage is :abandoned(..) {
       var repayment = access.own_repayment(state, tx.user_id, id)
@@ -82,8 +88,8 @@ fn correct_bill(caller: Member, request: Request, id: Str, bill: Bill) -> Respon
   })
 }
 
-// A rider may correct a bill until it's collected, its repayment is approved or its shift is
-// closed.
+// A rider may correct a bill until it's collected or its repayment is approved. An increase has to
+// fit in their free cash, unless its shift has closed.
 spec fn may_correct(
   state: State,
   rider_id: Str,
@@ -97,11 +103,11 @@ spec fn may_correct(
     and debt.approval is none
     and debt.receipt is none
   order.stage is :bought(shift_id, wrong) | :abandoned(shift_id, wrong, _)
-    and (order.stage is :bought(..) or is_pending)
-    and state.is_open_shift(shift_id, rider_id)
+    and state.shifts.row(shift_id) is some(shift)
+    and shift.rider_id == rider_id
+    and (if order.stage is :bought(..) { shift.closing is none } else { is_pending })
     and (paid <= order.errand.to_front() or over_budget)
-    and state.shifts.row(shift_id)?.pocket is some(pocket)
-    and paid <= wrong + pocket.cash - pocket.committed
+    and (shift.closing is not none or paid <= wrong + shift.pocket.cash - shift.pocket.committed)
 }
 
 fn deliver(caller: Member, request: Request, id: Str) -> Response {

@@ -204,15 +204,16 @@ fn Day.correct(edit self, who: Who, pick: Pick, slip: Slip, has_flag: Bool) {
     correct_bill(client, order.id, paid)
   }
 
-  if not ["bought", "abandoned"].has(order.status) or order.is_settled {
+  if not ["bought", "abandoned"].has(order.status) {
     expect refusal(reply) == "409 wrong_status"
   } else if paid > order.budget and not has_flag {
     expect refusal(reply) == "409 over_budget"
-  } else if paid - order.paid > @free_cash(who) {
+  } else if paid - order.paid > @free_cash(who) and not order.is_settled {
     expect refusal(reply) == "409 not_enough_cash"
   } else {
     expect reply.int_at("paid") == paid and reply.text_at("status") == order.status
     @orders[at].paid = paid
+    if order.is_settled { return }
     @riders[Int(who)].cash -= paid - order.paid
     if order.status == "abandoned" { @riders[Int(who)].lost += paid - order.paid }
   }
