@@ -31,6 +31,7 @@
 14. An amendment changes only the fields that I sent, and a refused one changes nothing.
 15. An amended order keeps its place in the queue.
 16. A repayment's `first_amount` never changes.
+17. Until it's approved, I can correct what I'm owed, and that never changes a closed settlement.
 
 ## Other rules
 - A rider has one open shift at a time. It runs until they close it, even past midnight, and can't be

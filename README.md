@@ -103,8 +103,10 @@ may be up to the budget plus the rider's free cash (409 `not_enough_cash`), and 
 in full. The budget doesn't change.
 
 Its rider can correct a bill while the purchase is `bought`, or `abandoned` with its repayment
-`pending` and its shift still open (409 `wrong_status`). One over the budget needs the flag again, and
-an increase has to fit in their free cash. The cash book gets a `fronted` line for any difference.
+`pending` (409 `wrong_status`). One over the budget needs the flag again. While its shift is open, an
+increase has to fit in their free cash, and the cash book gets a `fronted` line for any difference.
+Once that shift has closed, a correction needs no cash. The order's `paid`, the repayment and `owed`
+follow it, but no settlement, cash book or recorded cash does, even in a later shift.
 
 **A repayment** has a `first_amount`, which is the bill at the moment that it became owed. For one that
 a version without that field saved, it's the amount at the upgrade. It calls for a receipt if its
@@ -148,8 +150,8 @@ entered first, whatever the clock says, though `placed_at` shows the clock's tim
 
 **A settlement** shows what the office has of the rider's. `prepaid_fees` is for that shift alone,
 and `fees_paid` is the earlier fees that payouts added to its cash. `owed_at_closing` counts only
-repayments, including those from earlier shifts, so don't total it across settlements. The rest adds
-up like this:
+repayments, including those from earlier shifts, so don't total it across settlements. Each bill counts
+as it was at closing. The rest adds up like this:
 
     expected_cash = starting_cash + added - spent - fronted + bills_collected + cash_fees + repaid
                     + fees_paid
@@ -189,8 +191,8 @@ The server also tests each change against these rules before saving it (src/rule
 **Bills and repayments**
 - A purchase that has been paid for can only end as delivered or abandoned. If it's abandoned, its
   rider has a repayment for exactly its bill, and that's never removed.
-- Only its rider can change a bill, and not once it's collected, its repayment is approved or its
-  shift is closed. No bill or correction uses cash that's committed to other jobs.
+- Only its rider can change a bill, and not once it's collected or its repayment is approved. No bill
+  or correction uses cash that's committed to other jobs.
 - A new repayment's `first_amount` is its bill at that moment, and no `first_amount` ever changes.
 - A repayment is approved at most once, by a cashier who isn't its rider. It's received at most once,
   by its rider, after that.
@@ -216,6 +218,7 @@ The server also tests each change against these rules before saving it (src/rule
   records. An order's lines add up to what was paid, collected and repaid for it during shifts.
 - What a shift fronted, collected, lost, earned and was repaid are the sums of its orders and
   repayments. Its `fees_paid` is the sum of the fees in the payouts that were added to it.
+- Those sums, of lines and of orders, go by each bill as it was when its shift closed.
 - Only its rider can close a shift, and only with no offer or job in hand. Closing records the total of
   the repayments that they have yet to receive, which leaves out any fees that they're owed. After that
   the shift never changes, and gets no more work.
@@ -230,6 +233,7 @@ The server also tests each change against these rules before saving it (src/rule
   rider.
 - An amended order has each field that was sent, and is otherwise as it was. No other order and no
   shift changes, and a refused amendment changes no order at all.
+- Correcting a bill once its shift has closed changes no shift and no cash book.
 - Only opening a shift, adding or spending cash, buying, correcting a bill, delivering and receiving a
   repayment or a payout can write in a cash book.
 - An approval that's sent with an `amount` is for that amount.

@@ -81,7 +81,7 @@ test "a bill over the budget needs the flag, and can't use another job's cash" {
   })
 }
 
-test "a correction needs a bill, in a shift that's still open" {
+test "a correction needs a bill, whose repayment is still pending" {
   with_server(() => {
     (citra, asep, lunch) = at_the_shop()
     box = parcel(citra, 9_000)
@@ -95,11 +95,13 @@ test "a correction needs a bill, in a shift that's still open" {
     _ = step(asep, lunch, "refuse")
     expect close_shift(asep, 55_000).status() == 200
     _ = open_shift(asep, 55_000)
+    expect refusal(correct_bill(asep, box, 1)) == "409 wrong_status"
+    _ = citra.post("/repayments/{lunch}/approve", "")
     for paid in [44_000, 45_000, 60_000] {
       expect refusal(correct_bill(asep, lunch, paid)) == "409 wrong_status"
     }
 
-    expect citra.get("/repayments?status=pending").int_at("repayments.0.amount") == 45_000
+    expect citra.get("/repayments?status=approved").int_at("repayments.0.amount") == 45_000
   })
 }
 
@@ -126,10 +128,12 @@ test "a cashier approves the amount that they saw, and it's then fixed" {
 }
 
 test "when a correction and an approval arrive together, one of them is refused" {
+  has_closed = each(false, true)
   with_server(() => {
     (citra, asep, lunch) = at_the_shop()
     _ = pay_shop(asep, lunch, 4_500)
     _ = step(asep, lunch, "refuse")
+    if has_closed { _ = close_shift(asep, 55_000) }
     calls = [
       (citra, "/repayments/{lunch}/approve", `{"amount":4500}`),
       (asep, "/jobs/{lunch}/correct-bill", `{"paid":45000}`),

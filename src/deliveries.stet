@@ -79,8 +79,8 @@ fn correct_bill(caller: Member, request: Request, id: Str, bill: Bill) -> Respon
 
     increase = job.correct_bill(bill.paid, bill.over_budget)
     state.orders.put(id, job.order)
-    state.shifts.put(job.shift_id, job.shift)
     if increase != 0 {
+      state.shifts.put(job.shift_id, job.shift)
       state.record(edit tx, job.shift_id, :fronted, -increase, order_id: id)
     }
 

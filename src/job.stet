@@ -63,8 +63,15 @@ pub fn Job.buy(edit self, paid: Rupiah, over_budget: Bool) {
   if was_recalled { @abandon(paid, :reported_after_cancel) }
 }
 
-// Replaces the bill, and returns how much it has gone up by.
+// Replaces the bill, and returns how much more that takes from the pocket.
 pub fn Job.correct_bill(edit self, paid: Rupiah, over_budget: Bool) -> Int {
+  // The cash for it has been counted, so a closed shift keeps the bill as it was at closing.
+  if @shift.closing is not none and @order.stage is :abandoned(_, _, cause) {
+    @check_bill(paid, over_budget, covered: paid)
+    @order.stage = :abandoned(@shift_id, paid, cause)
+    return 0
+  }
+
   if @shift.closing is not none or @order.stage is :delivered(..) { fail wrong_status(@order) }
   wrong = @order.stage.paid() else fail wrong_status(@order)
   @check_bill(paid, over_budget, covered: wrong)

@@ -94,11 +94,11 @@ pub State is saved_state.Stored {
     books_add_up = follows(
       before,
       after,
-      order => order.stage.paid() else 0,
+      order => bill_fronted(before, order),
       pocket => pocket.fronted,
     )
       and follows(before, after, bill_collected, pocket => pocket.bills_collected)
-      and follows(before, after, bill_lost, pocket => pocket.lost)
+      and follows(before, after, order => bill_lost(before, order), pocket => pocket.lost)
       and follows(before, after, cash_fee, pocket => pocket.cash_fees)
       and follows(before, after, prepaid_fee, pocket => pocket.prepaid_fees)
     kept_books_add_up = tx.keeps_rule("a shift's totals are the sums of its orders", books_add_up)
@@ -285,7 +285,7 @@ pub State is saved_state.Stored {
       tx.keeps_rule("a line records what has just happened to its order", lines_are_true)
     proved require kept_lines_are_true
 
-    orders_have_lines = has_lines(before, after, :fronted, order => -(order.stage.paid() else 0))
+    orders_have_lines = has_lines(before, after, :fronted, order => -bill_fronted(before, order))
       and has_lines(before, after, :bill_collected, bill_collected)
       and has_lines(before, after, :fee_collected, cash_fee)
       and entries.totals_match(
@@ -312,9 +312,15 @@ pub State is saved_state.Stored {
     closed_has_no_jobs = shifts.all_changes(before.shifts, (id, _, now) => {
       now?.closing is none or after.held_by(id).is_empty()
     })
-      and orders.all_changes(before.orders, (_, _, now) => {
+      and orders.all_changes(before.orders, (_, was, now) => {
         order = now else return true
         shift_id = order.stage.shift_id() else return true
+        if order.stage is :abandoned(..)
+            and was is some(earlier)
+            and is_correction(earlier, order) {
+          return true
+        }
+
         shifts.get(shift_id) is some(shift) and shift.closing is none
       })
 
@@ -571,7 +577,8 @@ inline fn has_just_happened(before: State, after: State, entry: Entry) -> Bool {
   was = before.orders.get(id)?.stage else return false
   now = after.orders.get(id)?.stage else return false
   now.shift_id() == entry.shift_id and match entry.movement {
-    :fronted => was.paid() != now.paid() and now.paid() is not none
+    :fronted =>
+      was.paid() != now.paid() and now.paid() is not none and not is_closed(before, entry.shift_id)
     :bill_collected | :fee_collected => was is not :delivered(..) and now is :delivered(..)
     else => false
   }
@@ -603,6 +610,10 @@ fn credited_shift(payout: Payout) -> Text? {
 
 fn shift_of(order: Order) -> Text { order.stage.shift_id() else "" }
 
+fn is_closed(state: State, shift_id: Str) -> Bool {
+  state.shifts.get(shift_id)?.closing is not none
+}
+
 fn rider_of(state: State, order: Order) -> Text? { state.shifts.get(shift_of(order))?.rider_id }
 
 // ## Each order's part of its shift's totals
@@ -621,8 +632,13 @@ fn bill_collected(order: Order) -> Int {
   if order.stage is :delivered(_, some(paid)) { paid } else { 0 }
 }
 
-fn bill_lost(order: Order) -> Int {
-  if order.stage is :abandoned(_, paid, _) { paid } else { 0 }
+// A closed shift's totals go by each bill as it was at closing, so a later change doesn't count.
+fn bill_fronted(before: State, order: Order) -> Int {
+  if is_closed(before, shift_of(order)) { 0 } else { order.stage.paid() else 0 }
+}
+
+fn bill_lost(before: State, order: Order) -> Int {
+  if order.stage is :abandoned(..) { bill_fronted(before, order) } else { 0 }
 }
 
 fn cash_fee(order: Order) -> Int {

@@ -630,12 +630,35 @@ test "a rider can't change a debt without its bill" {
   ).contains("never made up")
 }
 
-test "a bill isn't corrected once it's approved or settled" {
+test "a correction doesn't change an approved bill or a closed shift" {
   var before = with_order(:purchase(60), stage_named("abandoned"))
   is_approved = each(true, false)
   if is_approved { approve(edit before, "citra") } else { close_shift(edit before, owed: 30) }
   rule = broken_rule(before, "asep", state => correct(edit state, :abandoned("s", 40, :canceled)))
   expect rule.contains(if is_approved { "before approval" } else { "closed shift" })
+}
+
+test "once its shift has closed, a correction changes just the bill and its debt" {
+  var before = with_order(:purchase(60), stage_named("abandoned"))
+  slip = each("none", "open", "approved", "user", "debt", "line")
+  if slip != "open" { close_shift(edit before, owed: 30) }
+  if slip == "approved" { approve(edit before, "citra") }
+  rule = broken_rule(before, if slip == "user" { "citra" } else { "asep" }, state => {
+    state.orders.put("o", purchase(60, :abandoned("s", 40, :canceled)))
+    if slip != "debt" {
+      expect state.repayments.update("o", debt => debt.amount = 40)
+    }
+
+    if slip == "line" { add_line(edit state, :fronted, 0, "o") }
+  })
+
+  match slip {
+    "none" => expect rule == ""
+    "open" => expect rule.contains("sums of its orders")
+    "debt" => expect rule.contains("owed in full")
+    "line" => expect rule.contains("just happened")
+    else => expect rule.contains("only its rider corrects it, before approval")
+  }
 }
 
 // ## Closing a shift

@@ -3,7 +3,7 @@
 // prepaid parcel for 7,000.
 import server/scenarios { kill, start }
 import ./main
-import ./scenes { amounts, balance, close_shift, new_session }
+import ./scenes { amounts, balance, close_shift, correct_bill, new_session }
 
 with scenarios
 
@@ -36,7 +36,13 @@ const v1_journal: [u8] = embed "before_first_amount/state.1"
 test "a repayment that an earlier version saved starts with its amount at the upgrade" {
   files = [("data/state.0", v1_snapshot), ("data/state.1", v1_journal)]
   scenarios.run(main.main, files: files, () => {
-    debts = new_session("budi").get("/me/repayments")
-    expect amounts(debts, "repayments.0.amount repayments.0.first_amount") == [70_000, 70_000]
+    (budi, fields) = (new_session("budi"), "repayments.0.amount repayments.0.first_amount")
+    debts = budi.get("/me/repayments")
+    expect amounts(debts, fields) == [70_000, 70_000]
+
+    _ = correct_bill(budi, debts.text_at("repayments.0.id"), 62_500)
+    kill()
+    start([])
+    expect amounts(budi.get("/me/repayments"), fields) == [62_500, 70_000]
   })
 }
