@@ -1,8 +1,8 @@
 import tasks
 import server/scenarios { Reply, TestClient }
 import ./scenes {
-  amounts, correct_bill, fare, hire, offered, on_shift, owed, pay_shop, purchase, refusal,
-  refused_purchase, cash_book, step, take_job, with_server,
+  amounts, correct_bill, fare, give_back_unbought, hire, offered, on_shift, owed, pay_shop,
+  purchase, refusal, refused_purchase, cash_book, step, take_job, with_server,
 }
 
 with scenarios
@@ -60,6 +60,34 @@ test "a recalled purchase that wasn't bought ends when the rider gives it back" 
     expect step(asep, lunch, "give-back").text_at("status") == "canceled"
     expect owed(asep) == 0 and asep.get("/shift").int_at("free_cash") == 100_000
     expect offered(on_shift("budi", 100_000)) == "nothing"
+  })
+}
+
+test "giving back a recalled purchase by mistake doesn't lose its bill" {
+  with_server(() => {
+    (citra, budi) = (hire("citra", "cashier"), on_shift("budi", 100_000))
+    lunch = accepted_lunch(citra, budi)
+    _ = citra.post("/orders/{lunch}/cancel", "")
+    for body in ["", `{}`] {
+      reply = budi.post("/jobs/{lunch}/give-back", body)
+      expect reply.status() == 409 and reply.text_at("error") == "ambiguous_give_back"
+      expect reply.text_at("message").contains("buy")
+    }
+
+    for body in [`{"nothing_bought":false}`, `{"nothing_bought":null}`] {
+      expect budi.post("/jobs/{lunch}/give-back", body).status() == 400
+    }
+
+    shift = budi.get("/shift")
+    expect shift.text_at("jobs.0.status") == "recalled" and shift.int_at("committed") == 70_000
+    expect pay_shop(budi, lunch, 62_500).status() == 200 and owed(budi) == 62_500
+
+    _ = budi.post("/shift/add-cash", `{"amount":62500}`)
+    dinner = accepted_lunch(citra, budi)
+    _ = citra.post("/orders/{dinner}/cancel", "")
+    expect give_back_unbought(budi, dinner).text_at("status") == "canceled"
+    expect budi.get("/shift").int_at("committed") == 0 and owed(budi) == 62_500
+    expect step(budi, accepted_lunch(citra, budi), "give-back").text_at("status") == "waiting"
   })
 }
 

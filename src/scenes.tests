@@ -87,6 +87,10 @@ pub fn take_job(rider: TestClient, id: Str) {
   expect step(rider, id, "accept").status() == 200
 }
 
+pub fn give_back_unbought(rider: TestClient, id: Str) -> Reply {
+  rider.post("/jobs/{id}/give-back", `{"nothing_bought":true}`)
+}
+
 pub fn pay_shop(rider: TestClient, id: Str, paid: Int) -> Reply {
   rider.post("/jobs/{id}/buy", json.object().put("paid", paid).finish())
 }
