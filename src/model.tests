@@ -3,8 +3,9 @@
 import json
 import server/scenarios { Reply, TestClient, kill, start, wait }
 import ./scenes {
-  amend, balance, close_shift, correct_bill, fare, hire, id_of, offered, on_shift, open_shift,
-  over_budget, parcel, pay, pay_shop, purchase, receive_payout, refusal, step, with_server,
+  amend, balance, close_shift, correct_bill, fare, give_back_unbought, hire, id_of, offered,
+  on_shift, open_shift, over_budget, parcel, pay, pay_shop, purchase, receive_payout, refusal, step,
+  with_server,
 }
 
 with scenarios
@@ -30,7 +31,7 @@ type Action =
   | ask(Who)
   | work(Who, Pick)
   | correct(who: Who, pick: Pick, slip: Slip, has_flag: Bool)
-  | give_back(Who, Pick)
+  | give_back(who: Who, pick: Pick, says_unbought: Bool)
   | refuse(Who, Pick)
   | amend(Pick, Change)
   | cancel(Pick)
@@ -219,11 +220,13 @@ fn Day.correct(edit self, who: Who, pick: Pick, slip: Slip, has_flag: Bool) {
   }
 }
 
-fn Day.give_back(edit self, who: Who, pick: Pick) {
+fn Day.give_back(edit self, who: Who, pick: Pick, says_unbought: Bool) {
   at = choose(@jobs(who), pick) else return
-  @move(at, step(@riders[Int(who)].client, @orders[at].id, "give-back"), match @orders[at].status {
+  (id, client) = (copy @orders[at].id, copy @riders[Int(who)].client)
+  reply = if says_unbought { give_back_unbought(client, id) } else { step(client, id, "give-back") }
+  @move(at, reply, match @orders[at].status {
     "offered" | "accepted" => "waiting"
-    "recalled" => "canceled"
+    "recalled" if says_unbought => "canceled"
     else => ""
   })
 }
@@ -355,7 +358,7 @@ fn Day.take_action(edit self, action: Action) {
     :ask(who) => @ask(who)
     :work(who, pick) => @work(who, pick)
     :correct(who, pick, slip, has_flag) => @correct(who, pick, slip, has_flag)
-    :give_back(who, pick) => @give_back(who, pick)
+    :give_back(who, pick, says_unbought) => @give_back(who, pick, says_unbought)
     :refuse(who, pick) => @refuse(who, pick)
     :amend(pick, change) => @amend(pick, change)
     :cancel(pick) => @cancel(pick)

@@ -1,8 +1,8 @@
 import tasks
-import server/scenarios { Reply, TestClient }
+import server/scenarios { Reply, TestClient, kill, start, wait }
 import ./scenes {
-  amounts, correct_bill, fare, give_back_unbought, hire, offered, on_shift, owed, pay_shop,
-  purchase, refusal, refused_purchase, cash_book, step, take_job, with_server,
+  amounts, close_shift, correct_bill, fare, give_back_unbought, hire, offered, on_shift, owed,
+  pay_shop, purchase, refusal, refused_purchase, cash_book, step, take_job, with_server,
 }
 
 with scenarios
@@ -88,6 +88,52 @@ test "giving back a recalled purchase by mistake doesn't lose its bill" {
     expect give_back_unbought(budi, dinner).text_at("status") == "canceled"
     expect budi.get("/shift").int_at("committed") == 0 and owed(budi) == 62_500
     expect step(budi, accepted_lunch(citra, budi), "give-back").text_at("status") == "waiting"
+  })
+}
+
+// Anything that may come between a cancellation and its rider's report, but their word that they
+// paid nothing.
+data Detour { tap: Tap, words: Words, interlude: Interlude }
+type Interlude = nothing | cancels_again | tries_to_settle | hour_passes | restart
+
+table Tap   | route: Str {
+  accept    | "accept"
+  give_back | "give-back"
+  deliver   | "deliver"
+  refuse    | "refuse"
+}
+
+table Words | body: Str {
+  no_body   | ""
+  no_fields | `{}`
+  denial    | `{"nothing_bought":false}`
+  null      | `{"nothing_bought":null}`
+  a_bill    | `{"paid":62500}`
+}
+
+test "a canceled purchase can be claimed until its rider says that they paid nothing" (
+  detours: [Detour; 6],
+) {
+  set_time_limit(5m)
+  with_server(() => {
+    (dewi, asep) = (hire("dewi", "clerk"), on_shift("asep", 100_000))
+    lunch = accepted_lunch(dewi, asep)
+    _ = dewi.post("/orders/{lunch}/cancel", "")
+    for detour in detours {
+      _ = asep.post("/jobs/{lunch}/{detour.tap.route}", detour.words.body)
+      match detour.interlude {
+        :nothing => {}
+        :cancels_again => _ = dewi.post("/orders/{lunch}/cancel", "")
+        :tries_to_settle => _ = close_shift(asep, 37_500)
+        :hour_passes => wait(1h)
+        :restart => {
+          kill()
+          start([])
+        }
+      }
+    }
+
+    expect pay_shop(asep, lunch, 62_500).status() == 200 and owed(asep) == 62_500
   })
 }
 
