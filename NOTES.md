@@ -32,6 +32,7 @@
 15. An amended order keeps its place in the queue.
 16. A repayment's `first_amount` never changes.
 17. Until it's approved, I can correct what I'm owed, and that never changes a closed settlement.
+18. Once a purchase that I accepted is canceled, I'm owed nothing only if I say that I paid nothing.
 
 ## Other rules
 - A rider has one open shift at a time. It runs until they close it, even past midnight, and can't be

@@ -59,7 +59,7 @@ send an `Idempotency-Key` header. An error has an `error` code and a `message`.
 | | `POST /shift/add-cash`, `/shift/spend-cash` | Records an `amount` of their own money, as for fuel, with an optional `note` |
 | | `POST /shift/ask` | Returns an `offer`, or null. Ask again within a minute to count as waiting |
 | | `POST /jobs/:id/accept` | Takes the offer. It lapses after a minute |
-| | `POST /jobs/:id/give-back` | Declines an offer, or returns a job for which nothing was bought |
+| | `POST /jobs/:id/give-back` | Declines an offer, or returns a job for which nothing was bought. May need `nothing_bought` |
 | | `POST /jobs/:id/buy` | Records what was `paid` at the shop, with an optional `over_budget` |
 | | `POST /jobs/:id/correct-bill` | Takes the same, and replaces the bill |
 | | `POST /jobs/:id/deliver` | Ends the job, with its `to_collect` paid at the door |
@@ -89,7 +89,9 @@ send an `Idempotency-Key` header. An error has an `error` code and a `message`.
 **An order** is `waiting`, `offered`, `accepted`, `bought` if it's a purchase, and then `delivered`.
 A purchase that's canceled or refused once it's paid for is `abandoned`, and is owed to its rider.
 Other orders end as `canceled` or `refused`. A purchase that's canceled while its rider may be at the
-till is `recalled`: they either give it back, or report what they had paid and are owed that.
+till is `recalled`: they either report what they had paid with `buy` and are owed that, or give it back
+with `{"nothing_bought":true}` (409 `ambiguous_give_back`). Any other give-back may send that field, but
+needn't. `false` or null is always 400.
 
 **An amendment** is for an order that's `waiting`, even after it was given back, or `offered`. Any other
 is 409 `wrong_status`. So is changing the `fee`, `budget` or `payment` of one that's `offered`, since its
@@ -233,6 +235,8 @@ The server also tests each change against these rules before saving it (src/rule
   rider.
 - An amended order has each field that was sent, and is otherwise as it was. No other order and no
   shift changes, and a refused amendment changes no order at all.
+- `give-back` ends a recalled purchase just when its rider sends `nothing_bought`. That no other route
+  of theirs ends one without a bill is only tested.
 - Correcting a bill once its shift has closed changes no shift and no cash book.
 - Only opening a shift, adding or spending cash, buying, correcting a bill, delivering and receiving a
   repayment or a payout can write in a cash book.

@@ -3,9 +3,9 @@
 import server/scenarios { Reply, TestClient, anonymous }
 import server/two_worlds
 import ./scenes {
-  close_shift, correct_bill, deliver, fare, hire, id_of, offered, on_shift, open_shift, over_budget,
-  parcel, pay, pay_shop, purchase, receive_payout, refused_purchase, step, take_job, void_payout,
-  with_server,
+  close_shift, correct_bill, deliver, fare, give_back_unbought, hire, id_of, offered, on_shift,
+  open_shift, over_budget, parcel, pay, pay_shop, purchase, receive_payout, refused_purchase, step,
+  take_job, void_payout, with_server,
 }
 
 with scenarios
@@ -18,7 +18,7 @@ fn Onlooker.new(office: TestClient) -> Onlooker {
   client = on_shift("budi", 100_000)
   too_far = parcel(office, 3_000)
   take_job(client, too_far)
-  _ = step(client, too_far, "give-back")
+  _ = give_back_unbought(client, too_far)
   _ = office.post("/orders/{too_far}/cancel", "")
 
   _ = office.post("/repayments/{refused_purchase(office, client, 2_000)}/approve", "")

@@ -31,15 +31,20 @@ pub fn Job.accept(edit self) {
   @order.stage = :accepted(@shift_id)
 }
 
-// Puts the order back in the queue, where it keeps its place, unless it has been recalled.
-pub fn Job.give_back(edit self, now: Moment) {
+// Puts the order back in the queue, where it keeps its place, unless it has been recalled. That
+// ends it, along with the chance to report a bill, so the rider has to say that there's none.
+pub fn Job.give_back(edit self, now: Moment, nothing_bought: Bool = false) {
   match @order.stage {
     :offered(..) | :accepted(_) => {
       @release_budget(:waiting)
       @order.passes.retain(pass => now < pass.until)
       @order.passes.push(Pass { rider_id: @shift.rider_id, until: now + length_of_pass })
     }
-    :recalled(_) => @release_budget(:canceled)
+    :recalled(_) if nothing_bought => @release_budget(:canceled)
+    :recalled(_) => fail error.conflict(
+      "This was canceled. Report any bill with `buy`, or send `nothing_bought` if there's none.",
+      code: "ambiguous_give_back",
+    )
     else => fail wrong_status(@order)
   }
 }

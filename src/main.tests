@@ -5,9 +5,10 @@ import server/access_test { Customer }
 import server/request_search
 import server/scenarios { Reply, power_loss, start }
 import ./scenes {
-  Payday, amend, amounts, approve, balance, cash_book, close_shift, correct_bill, deliver, hire,
-  id_of, new_session, offered, on_shift, open_shift, owed, parcel, pay, pay_shop, payday, purchase,
-  receive, receive_payout, refused_purchase, step, take_job, with_server,
+  Payday, amend, amounts, approve, balance, cash_book, close_shift, correct_bill, deliver,
+  give_back_unbought, hire, id_of, new_session, offered, on_shift, open_shift, owed, parcel, pay,
+  pay_shop, payday, purchase, receive, receive_payout, refused_purchase, step, take_job,
+  with_server,
 }
 
 with scenarios
@@ -34,7 +35,7 @@ fn set_up_rider(name: Str) -> Customer {
   too_far = parcel(admin, 3_000)
   _ = amend(admin, too_far, `{"fee":4000,"payment":"prepaid","dropoff":"Riau 7"}`)
   take_job(rider, too_far)
-  _ = step(rider, too_far, "give-back")
+  _ = give_back_unbought(rider, too_far)
   _ = admin.post("/orders/{too_far}/cancel", "")
 
   repaid = refused_purchase(admin, rider, 6_000)

@@ -1,7 +1,7 @@
 // A rider asks for work, and takes or passes up what's offered.
 import error
 import json { Json }
-import server/http { Request, Response }
+import server/http { Body, Later, Request, Response }
 import server/jobs
 import server/saved_state { Tx }
 import server/verbs { Verbs }
@@ -107,10 +107,29 @@ fn accept(rider: Rider, request: Request, id: Str) -> Response {
   })
 }
 
-fn give_back(caller: Member, request: Request, id: Str) -> Response {
+type Yes = Bool where it, "must be true, or left out"
+
+data GivingBack { nothing_bought: Yes? = none }
+GivingBack is Json { null_is_none = false }
+
+fn give_back(
+  caller: Member,
+  request: Request,
+  id: Str,
+  body: Body,
+  fields: Later<GivingBack>,
+) -> Response {
+  sent = if body.bytes.is_empty() { GivingBack {} } else { fields.read() }
   database.write(request, caller, (state, tx) => {
+    // A recalled purchase ends just when its rider says that they bought nothing.
+    claim if (old state).orders.row(id)?.stage is some(:recalled(shift_id)) {
+      succeeds
+        == (sent.nothing_bought == true
+          and (old state).shifts.row(shift_id)?.rider_id == old tx.user_id)
+    }
+
     var job = access.own_job(state, tx.user_id, id)
-    job.give_back(tx.now)
+    job.give_back(tx.now, sent.nothing_bought == true)
     state.save(job, tx.now)
     http.json_of(200, orders.view(id, job.order))
   })

@@ -57,7 +57,7 @@ test "a recalled purchase that wasn't bought ends when the rider gives it back" 
     (dewi, asep) = (hire("dewi", "clerk"), on_shift("asep", 100_000))
     lunch = accepted_lunch(dewi, asep)
     _ = dewi.post("/orders/{lunch}/cancel", "")
-    expect step(asep, lunch, "give-back").text_at("status") == "canceled"
+    expect give_back_unbought(asep, lunch).text_at("status") == "canceled"
     expect owed(asep) == 0 and asep.get("/shift").int_at("free_cash") == 100_000
     expect offered(on_shift("budi", 100_000)) == "nothing"
   })
@@ -165,6 +165,20 @@ test "when a cancellation and a purchase arrive together, the rider is owed in f
     }))
 
     expect statuses == [200, 200] and owed(asep) == 65_000
+  })
+}
+
+test "any give-back may say that nothing was bought, but none may deny it" {
+  with_server(() => {
+    (dewi, asep) = (hire("dewi", "clerk"), on_shift("asep", 100_000))
+    id = if each("fare", "purchase") == "fare" { fare(dewi, 9_000) } else { purchase(dewi, 70_000) }
+    expect offered(asep) == id
+    if each(false, true) { _ = step(asep, id, "accept") }
+    for words in [Words.denial, Words.null] {
+      expect asep.post("/jobs/{id}/give-back", words.body).status() == 400
+    }
+
+    expect give_back_unbought(asep, id).text_at("status") == "waiting"
   })
 }
 

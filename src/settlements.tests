@@ -1,7 +1,7 @@
 import server/scenarios { wait }
 import ./scenes {
-  appoint, close_shift, fare, hire, offered, on_shift, open_shift, pay_shop, purchase, receive,
-  refusal, refused_purchase, step, take_job, with_server,
+  appoint, close_shift, fare, give_back_unbought, hire, offered, on_shift, open_shift, pay_shop,
+  purchase, receive, refusal, refused_purchase, step, take_job, with_server,
 }
 
 with scenarios
@@ -56,7 +56,7 @@ test "a shift can't be closed over an offer or a job" {
     _ = step(asep, lunch, "accept")
     _ = dewi.post("/orders/{lunch}/cancel", "")
     expect refusal(close_shift(asep, 0)) == "409 jobs_open"
-    _ = step(asep, lunch, "give-back")
+    _ = give_back_unbought(asep, lunch)
     expect close_shift(asep, 100_000).int_at("difference") == 0
     expect refusal(close_shift(asep, 0)) == "409 no_shift"
     expect refusal(asep.post("/shift/ask", "")) == "409 no_shift"
