@@ -1,8 +1,8 @@
 // Whatever a route doesn't take is refused, and not ignored.
 import server/scenarios
 import ./scenes {
-  approve, fare, hire, id_of, on_shift, pay, pay_shop, purchase, refused_purchase, take_job,
-  with_server,
+  approve, fare, hire, id_of, new_session, on_shift, pay, pay_shop, purchase, refused_purchase,
+  take_job, with_server,
 }
 
 with scenarios
@@ -46,5 +46,70 @@ test "a cashier's amount or filter is either followed or refused" {
     expect citra.get("/settlements?rider_id={id_of(budi)}").status() == 400
     expect citra.get("/payouts?paid_by={id_of(citra)}").int_at("total") == 62_500
     expect citra.get("/payouts?paid_by={id_of(budi)}").int_at("total") == 0
+  })
+}
+
+// Each route, with the query parameters that it takes and a body that suits it.
+const routes: List<(Str, Str, Str, Str)> = [
+  ("GET", "/me", "", ""),
+  ("GET", "/members", "from limit", ""),
+  ("PUT", "/members/x/role", "", `"role":"rider"`),
+  ("POST", "/shift", "", `"starting_cash":5`),
+  ("GET", "/shift", "", ""),
+  ("POST", "/shift/add-cash", "", `"amount":5`),
+  ("POST", "/shift/spend-cash", "", `"amount":5`),
+  ("POST", "/shift/ask", "", ""),
+  ("POST", "/shift/close", "", `"counted_cash":5`),
+  ("GET", "/shifts", "from limit", ""),
+  ("GET", "/shifts/x/cash-book", "from limit", ""),
+  ("POST", "/jobs/x/accept", "", ""),
+  ("POST", "/jobs/x/give-back", "", `"nothing_bought":true`),
+  ("POST", "/jobs/x/buy", "", `"paid":5`),
+  ("POST", "/jobs/x/correct-bill", "", `"paid":5`),
+  ("POST", "/jobs/x/deliver", "", ""),
+  ("POST", "/jobs/x/refuse", "", ""),
+  ("POST", "/orders", "", `"kind":"fare","fee":5,"pickup":"a","dropoff":"b"`),
+  ("GET", "/orders", "status from limit", ""),
+  ("GET", "/orders/x", "", ""),
+  ("POST", "/orders/x/amend", "", `"fee":5`),
+  ("POST", "/orders/x/cancel", "", ""),
+  ("GET", "/me/repayments", "from limit", ""),
+  ("GET", "/repayments", "status from limit", ""),
+  ("POST", "/repayments/x/approve", "", `"amount":5`),
+  ("POST", "/repayments/x/receive", "", `"in_starting_cash":true`),
+  ("GET", "/settlements", "from limit", ""),
+  ("GET", "/settlements/x", "", ""),
+  ("GET", "/balances", "from limit", ""),
+  ("GET", "/balances/x", "", ""),
+  ("POST", "/payouts", "", `"rider_id":"x","amount":5`),
+  ("GET", "/payouts", "rider_id paid_by status date from limit", ""),
+  ("GET", "/me/payouts", "from limit", ""),
+  ("GET", "/payouts/x", "", ""),
+  ("POST", "/payouts/x/void", "", ""),
+  ("POST", "/payouts/x/receive", "", `"in_starting_cash":true`),
+]
+
+test "every route refuses each name that it doesn't take, in its query or its body" {
+  set_time_limit(5m)
+  with_server(() => {
+    admin = new_session("admin")
+    for (method, path, params, fields) in routes {
+      body = "\{{fields}}"
+      expect admin.call(method, path, body).status() is 200 | 201 | 404 | 409
+      for name in ["id", "amount", "limit", "status", "rider_id", "Limit"] {
+        if not params.words().has(name) {
+          reply = admin.call(method, "{path}?{name}=5", body)
+          expect reply.status() == 400 and reply.text_at("field") == name
+        }
+
+        if not fields.contains("\"{name}\"") {
+          comma = if fields == "" { "" } else { "," }
+          reply = admin.call(method, path, "\{{fields}{comma}\"{name}\":null}")
+          expect reply.status() == 400 and reply.text_at("field") == name
+        }
+      }
+
+      for odd in ["null", "[]", "amount=5"] { expect admin.call(method, path, odd).status() == 400 }
+    }
   })
 }

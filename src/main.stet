@@ -13,6 +13,7 @@ import ./access { Role }
 import ./accounts
 import ./balances
 import ./deliveries
+import ./inputs
 import ./offers
 import ./orders
 import ./payouts
@@ -34,6 +35,16 @@ claim never uses State.record except [
   repayments.receive,
   payouts.receive,
 ]
+
+// No route succeeds without checking for input that it doesn't take, apart from these four.
+claim before http.route_answers(_, _, answer) inside http.run_route {
+  answer is not :passed(_)
+    or inputs.refuse_others returned _
+    or accounts.join called
+    or accounts.log_in called
+    or accounts.log_out called
+    or accounts.change_password called
+}
 
 fn add_routes(edit router: http.Router<Text>) {
   accounts.add_routes(edit router)
