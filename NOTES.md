@@ -51,6 +51,10 @@
 - Those two minutes are a time limit, so setting the clock back makes them longer. Until they end, a
   rider who isn't low may get a newer order first, even a cash fare whose own two minutes are over.
 - An amendment replaces the old values, and nothing records them or who made it.
+- A read refuses a body's fields, as a write does. A stranger or someone without the role gets 401 or
+  403 before any 400, and stray input is 400 before any 404 or 409.
+- A null for `in_starting_cash`, a `note` or a new order's `budget` counts as leaving it out. A `from`
+  that isn't a page's `next` gets the first page.
 - A rider can't record spending cash that's committed. They give the purchase back first.
 - A rider who gives back a purchase that costs too much tells the office. Unless the office cancels
   it, it goes to the next rider.

@@ -49,6 +49,10 @@ Anyone may join, as a `newcomer`. The admin then makes them a `rider`, a `clerk`
 takes `limit`, and `from`, which is the `next` of the page before. To make a write safe to retry,
 send an `Idempotency-Key` header. An error has an `error` code and a `message`.
 
+A body field or a query parameter that a route doesn't take is 400, and changes nothing. A write that
+needs no fields takes no body, or `{}`. The health check, joining, logging in and out, and changing a
+password may ignore what they don't take.
+
 | Who | Route | What it does |
 |-|-|-|
 | anyone | `POST /join`, `/login` | Takes `name` and `password`, and returns a bearer `token` |
@@ -79,7 +83,7 @@ send an `Idempotency-Key` header. An error has an `error` code and a `message`.
 | | `POST /orders/:id/cancel` | Cancels one |
 | cashier | `GET /shifts`, `/settlements` | Lists the open shifts, or the settlements from the latest back |
 | | `GET /repayments?status=pending` | Lists those that are `pending`, `approved` or `received`, each with its order's `budget` |
-| | `POST /repayments/:id/approve` | Approves one, in full. Its id is its order's. Takes an optional `amount` |
+| | `POST /repayments/:id/approve` | Approves one, in full. Its id is its order's. Takes an optional `amount`, which can't be null |
 | | `GET /balances` | Lists those with something payable or unconfirmed, oldest account first |
 | | `POST /payouts` | Records handing an `amount` to `rider_id` |
 | | `POST /payouts/:id/void` | Undoes one that's still `paid` |
@@ -141,7 +145,7 @@ can end once (409 `wrong_status`):
 
 To count the drawer, ask `GET /payouts` for a `date`, such as 2027-01-08, which is the day of `paid_at`
 in Bandung (UTC+7). `total` sums the matches on all pages, apart from voided ones. A bad or blank date
-or status is 400.
+or status is 400, and so is a `rider_id` or `paid_by` that's blank or isn't a member's id.
 
 **Who gets what.** A rider is offered the oldest order that they can front, apart from cash fares. A
 rider with less than Rp 50,000 free gets those first. For a cash fare's first two minutes, other

@@ -7,6 +7,7 @@ import server/http { Anyone, NoLimit, Request, Response }
 import server/members
 import server/verbs { Verbs }
 import ./access { Admin, Member, Role }
+import ./inputs { NoInput, OnlyBody, OnlyQuery }
 import ./paging { Paging }
 import ./state { database }
 
@@ -50,7 +51,9 @@ fn view(member: members.Member) -> MemberView {
   MemberView { id: member.id, name: member.name, role: access.role_of_rank(member.role) }
 }
 
-fn show_me(caller: Member) -> MemberView { view(error.found(database.members().get(caller.id))) }
+fn show_me(caller: Member, _: NoInput) -> MemberView {
+  view(error.found(database.members().get(caller.id)))
+}
 
 data PasswordChange is Json { old_password: account.Password, new_password: account.Password }
 
@@ -69,14 +72,14 @@ fn change_password(caller: Member, request: Request, change: PasswordChange) -> 
 data MemberList { members: List<MemberView>, next: Text? }
 MemberList is Json { writes_null = true }
 
-fn list(_: Admin, wanted: Paging) -> MemberList {
+fn list(_: Admin, wanted: Paging, _: OnlyQuery<Paging>) -> MemberList {
   page = database.members().list(wanted.from, wanted.limit)
   MemberList { members: page.items.map(member => view(member)), next: page.next }
 }
 
 data NewRole is Json { role: Role }
 
-fn set_role(admin: Admin, request: Request, id: Str, new: NewRole) -> Response {
+fn set_role(admin: Admin, request: Request, id: Str, new: NewRole, _: OnlyBody) -> Response {
   database.write(request, admin, (_, tx) => {
     members.set_role(edit tx, id, new.role.rank, members.as_staff(admin), database)
     http.json_of(200, view(error.found(tx.members.get(id))))

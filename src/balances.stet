@@ -5,6 +5,7 @@ import server/http { Request }
 import server/members
 import server/verbs { Verbs }
 import ./access { Cashier, Member }
+import ./inputs { NoInput, OnlyQuery }
 import ./paging { Paging }
 import ./state { database, Payout, Progress, Repayment, State, sum_of_found }
 
@@ -80,7 +81,7 @@ fn balance_of(state: State, rider: members.Member) -> Balance {
   }
 }
 
-fn show(caller: Member, request: Request, rider_id: Str) -> Balance {
+fn show(caller: Member, request: Request, rider_id: Str, _: NoInput) -> Balance {
   if not access.may_see_money(caller, rider_id) { fail error.not_found() }
   rider = error.found(database.members().get(rider_id))
   database.read(request, state => balance_of(state, rider))
@@ -101,7 +102,7 @@ data BalanceList { balances: List<Balance> = [], next: Text? = none }
 BalanceList is Json { writes_null = true }
 
 // `next` is the id of the page's last rider. As in other lists, a bad one gets the first page.
-fn list(_: Cashier, request: Request, wanted: Paging) -> BalanceList {
+fn list(_: Cashier, request: Request, wanted: Paging, _: OnlyQuery<Paging>) -> BalanceList {
   ids = database.read(request, state => possible_payees(state))
   accounts = database.members()  // This is read second, so that it has each of those ids.
   last_id = accounts.get(wanted.from)?.id else ""

@@ -3,6 +3,7 @@ import json { Json }
 import server/http { Request, Response }
 import server/verbs { Verbs }
 import ./access { Member }
+import ./inputs { NoInput, OnlyBody }
 import ./order { payment_for }
 import ./orders
 import ./pocket { Rupiah }
@@ -19,7 +20,7 @@ pub fn add_routes(edit router: http.Router<Text>) {
 // A bill over the budget may be a typing mistake, so the rider has to say that they mean it.
 data Bill is Json { paid: Rupiah, over_budget: Bool = false }
 
-fn buy(caller: Member, request: Request, id: Str, bill: Bill) -> Response {
+fn buy(caller: Member, request: Request, id: Str, bill: Bill, _: OnlyBody) -> Response {
   database.write(request, caller, (state, tx) => {
     // The bill that's saved is the one that was sent.
     claim if succeeds {
@@ -54,7 +55,7 @@ spec fn may_report(
     and paid <= budget + shift.pocket.cash - shift.pocket.committed
 }
 
-fn correct_bill(caller: Member, request: Request, id: Str, bill: Bill) -> Response {
+fn correct_bill(caller: Member, request: Request, id: Str, bill: Bill, _: OnlyBody) -> Response {
   database.write(request, caller, (state, tx) => {
     // The bill that's saved is the last one that was sent.
     claim if succeeds {
@@ -110,7 +111,7 @@ spec fn may_correct(
     and (shift.closing is not none or paid <= wrong + shift.pocket.cash - shift.pocket.committed)
 }
 
-fn deliver(caller: Member, request: Request, id: Str) -> Response {
+fn deliver(caller: Member, request: Request, id: Str, _: NoInput) -> Response {
   database.write(request, caller, (state, tx) => {
     var job = access.own_job(state, tx.user_id, id)
     job.deliver()
@@ -127,7 +128,7 @@ fn deliver(caller: Member, request: Request, id: Str) -> Response {
   })
 }
 
-fn refuse(caller: Member, request: Request, id: Str) -> Response {
+fn refuse(caller: Member, request: Request, id: Str, _: NoInput) -> Response {
   database.write(request, caller, (state, tx) => {
     // A purchase that the rider has paid for can be reported as refused, and is then owed in full.
     claim if (old state).orders.row(id)?.stage is some(:bought(shift_id, paid))

@@ -1,5 +1,5 @@
 // Whatever a route doesn't take is refused, and not ignored.
-import server/scenarios
+import server/scenarios { anonymous, as_user }
 import ./scenes {
   approve, fare, hire, id_of, new_session, on_shift, pay, pay_shop, purchase, refused_purchase,
   take_job, with_server,
@@ -39,7 +39,7 @@ test "a cashier's amount or filter is either followed or refused" {
     expect citra.post("{payout}/void", `{"amount":5}`).status() == 400
     expect citra.get(payout).text_at("status") == "paid"
 
-    for query in ["day=2020-01-01", "paid_by=citra", "paid_by=", "rider_id=budi", "rider_id="] {
+    for query in ["day=2020-01-01", "paid_by=citra", "paid_by=", "rider_id=nobody", "rider_id="] {
       expect citra.get("/payouts?{query}").status() == 400
     }
 
@@ -111,5 +111,26 @@ test "every route refuses each name that it doesn't take, in its query or its bo
 
       for odd in ["null", "[]", "amount=5"] { expect admin.call(method, path, odd).status() == 400 }
     }
+  })
+}
+
+test "a caller who may not use a route hears that first" {
+  with_server(() => {
+    budi = hire("budi", "rider")
+    for (caller, status) in [(anonymous(), 401), (budi, 403)] {
+      expect caller.post("/payouts/x/void?amount=5", `{"amount":5}`).status() == status
+    }
+  })
+}
+
+test "the health check, joining, logging in and out, and a new password ignore what they did" {
+  with_server(() => {
+    login = `{"name":"budi","password":"budi password"}`
+    expect anonymous().get("/healthz?probe=1").status() == 200
+    expect anonymous().post("/join?app=1", login).status() == 201
+    budi = as_user("budi").with_login(anonymous().post("/login?app=1", login))
+    change = `{"old_password":"budi password","new_password":"another password"}`
+    renewed = budi.post("/password?app=1", change)
+    expect as_user("budi").with_login(renewed).post("/logout?app=1", `{"app":1}`).status() == 204
   })
 }

@@ -7,6 +7,7 @@ import server/saved_state { Tx }
 import server/verbs { Verbs }
 import ./access { Member, Rider }
 import ./dispatch { Ask, Candidate }
+import ./inputs { NoInput, OnlyBody }
 import ./job { Job }
 import ./order { Status }
 import ./orders { OrderView }
@@ -30,7 +31,7 @@ const patience = 1m
 data Answer { offer: OrderView? }
 Answer is Json { writes_null = true }
 
-fn ask(rider: Rider, request: Request) -> Response {
+fn ask(rider: Rider, request: Request, _: NoInput) -> Response {
   database.write(request, rider.caller, (state, tx) => {
     http.json_of(200, Answer { offer: find_work(edit state, tx) })
   })
@@ -98,7 +99,7 @@ fn describe_ask(state: State, tx: Tx, shift_id: Str, shift: Shift) -> Ask {
   }
 }
 
-fn accept(rider: Rider, request: Request, id: Str) -> Response {
+fn accept(rider: Rider, request: Request, id: Str, _: NoInput) -> Response {
   database.write(request, rider.caller, (state, tx) => {
     var job = access.own_job(state, tx.user_id, id)
     job.accept()
@@ -118,6 +119,7 @@ fn give_back(
   id: Str,
   body: Body,
   fields: Later<GivingBack>,
+  _: OnlyBody,
 ) -> Response {
   sent = if body.bytes.is_empty() { GivingBack {} } else { fields.read() }
   database.write(request, caller, (state, tx) => {

@@ -4,6 +4,7 @@ import json { Json }
 import server/http { Created, Reply, Request, Response }
 import server/verbs { Verbs }
 import ./access { Clerk }
+import ./inputs { NoInput, OnlyBody, OnlyQuery }
 import ./job { wrong_status }
 import ./order { Address, Budget, Details, Errand, Order, Payment, Status, payment_for, status_of }
 import ./paging { PageSize }
@@ -114,7 +115,7 @@ fn invalid(field: Str, take problem: error.Sentence) -> error.Error {
 // Each request for work looks through the waiting orders, so their number is limited.
 const max_waiting = 10_000
 
-fn place(clerk: Clerk, request: Request, new: NewOrder) -> Response {
+fn place(clerk: Clerk, request: Request, new: NewOrder, _: OnlyBody) -> Response {
   errand = errand_of(new.kind, new.payment, new.budget)
   database.write(request, clerk.caller, (state, tx) => {
     // The order that's saved has the terms that were sent.
@@ -149,7 +150,7 @@ data OrderList { orders: List<OrderView>, next: Text? }
 OrderList is Json { writes_null = true }
 
 // The newest comes first.
-fn list(_: Clerk, request: Request, wanted: Wanted) -> OrderList {
+fn list(_: Clerk, request: Request, wanted: Wanted, _: OnlyQuery<Wanted>) -> OrderList {
   database.read(request, state => {
     rows = state.orders.all_with_key(it => it.status, wanted.status.name).reversed()
     page = rows.page(wanted.from, wanted.limit, (id, order) => view(id, order))
@@ -157,7 +158,7 @@ fn list(_: Clerk, request: Request, wanted: Wanted) -> OrderList {
   })
 }
 
-fn show(_: Clerk, request: Request, id: Str) -> OrderView {
+fn show(_: Clerk, request: Request, id: Str, _: NoInput) -> OrderView {
   database.read(request, state => view(id, error.found(state.orders.get(id))))
 }
 
@@ -185,7 +186,7 @@ fn Amendment.applied_to(self, order: Order) -> Order {
   }
 }
 
-fn amend(clerk: Clerk, request: Request, id: Str, sent: Amendment) -> Response {
+fn amend(clerk: Clerk, request: Request, id: Str, sent: Amendment, _: OnlyBody) -> Response {
   if sent == Amendment {} { fail error.bad_request("Send at least one field to change.") }
   database.write(request, clerk.caller, (state, _) => {
     claim succeeds == ((old state).orders.row(id) is some(order) and may_amend(order, sent))
@@ -257,7 +258,7 @@ spec fn is_amended(was: Order, sent: Amendment, now: Order) -> Bool {
     and now.passes == was.passes
 }
 
-fn cancel(clerk: Clerk, request: Request, id: Str) -> Response {
+fn cancel(clerk: Clerk, request: Request, id: Str, _: NoInput) -> Response {
   database.write(request, clerk.caller, (state, tx) => {
     // A purchase that has been paid for can be canceled, and is then owed in full.
     claim if (old state).orders.row(id)?.stage is some(:bought(_, paid)) {

@@ -6,6 +6,7 @@ import server/http { Body, Created, Later, Reply, Request, Response }
 import server/verbs { Verbs }
 import ./access { Cashier, Member }
 import ./balances { payable_repayments }
+import ./inputs { NoInput, OnlyBody, OnlyQuery }
 import ./paging { PageSize, Paging }
 import ./pocket { Rupiah }
 import ./repayments { Confirmation, mark_received, shift_to_credit }
@@ -55,7 +56,7 @@ fn view(id: Str, payout: Payout) -> PayoutView {
   }
 }
 
-fn show(caller: Member, request: Request, id: Str) -> PayoutView {
+fn show(caller: Member, request: Request, id: Str, _: NoInput) -> PayoutView {
   database.read(request, state => view(id, access.payout(state, caller, id)))
 }
 
@@ -63,7 +64,7 @@ data OwnPayouts { payouts: List<PayoutView>, next: Text? }
 OwnPayouts is Json { writes_null = true }
 
 // The latest comes first.
-fn list_own(caller: Member, request: Request, wanted: Paging) -> OwnPayouts {
+fn list_own(caller: Member, request: Request, wanted: Paging, _: OnlyQuery<Paging>) -> OwnPayouts {
   database.read(request, state => {
     rows = state.payouts.all_with_key(it => it.rider, caller.id).reversed()
     page = rows.page(wanted.from, wanted.limit, (id, payout) => view(id, payout))
@@ -95,8 +96,16 @@ fn Wanted.matches(self, payout: Payout) -> Bool {
 data PayoutList { total: Int, payouts: List<PayoutView>, next: Text? }
 PayoutList is Json { writes_null = true }
 
+fn check_is_member(filter: Str, id: Text?) {
+  if id is some(sent) and database.members().get(sent) is none {
+    fail error.with_field(error.bad_request("must be a member's id"), filter)
+  }
+}
+
 // The latest comes first. `total` is what has left the drawer, over all of the pages.
-fn list(_: Cashier, request: Request, wanted: Wanted) -> PayoutList {
+fn list(_: Cashier, request: Request, wanted: Wanted, _: OnlyQuery<Wanted>) -> PayoutList {
+  check_is_member("rider_id", wanted.rider_id)
+  check_is_member("paid_by", wanted.paid_by)
   database.read(request, state => {
     var total = 0
     for row in state.payouts.all() {
@@ -147,7 +156,7 @@ spec fn total_of(debts: [(Text, Repayment)]) -> Int { debts.sum(((_, debt)) => d
 
 data NewPayout is Json { rider_id: Text, amount: PayoutAmount }
 
-fn hand_over(cashier: Cashier, request: Request, new: NewPayout) -> Response {
+fn hand_over(cashier: Cashier, request: Request, new: NewPayout, _: OnlyBody) -> Response {
   database.write(request, cashier.caller, (state, tx) => {
     // The payout that's saved is the one that was sent.
     claim every id: Text {
@@ -191,7 +200,7 @@ fn check_still_paid(payout: Payout) {
   }
 }
 
-fn void(cashier: Cashier, request: Request, id: Str) -> Response {
+fn void(cashier: Cashier, request: Request, id: Str, _: NoInput) -> Response {
   database.write(request, cashier.caller, (state, tx) => {
     claim if succeeds { state.payouts.row(id)?.stage is some(:voided(..)) }
     claim leaves_cash_and_debts(old state, state)
@@ -214,6 +223,7 @@ fn receive(
   id: Str,
   body: Body,
   fields: Later<Confirmation>,
+  _: OnlyBody,
 ) -> Response {
   in_starting_cash = if body.bytes.is_empty() { none } else { fields.read().in_starting_cash }
   database.write(request, caller, (state, tx) => {

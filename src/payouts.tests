@@ -185,7 +185,7 @@ test "every filter has to match, and the total covers all pages but no voided pa
       ("", [20, 300, 4_000, 50_000], 50_320),
       ("rider_id={asep_id}", [300, 4_000, 50_000], 50_300),
       ("rider_id={asep_id}&paid_by={citra_id}", [4_000, 50_000], 50_000),
-      ("rider_id=nobody", [], 0),
+      ("rider_id={citra_id}", [], 0),
       ("status=paid", [20, 300], 320),
       ("status=voided", [4_000], 0),
       ("status=received", [50_000], 50_000),

@@ -9,6 +9,7 @@ import server/http { Body, Later, Request, Response }
 import server/saved_state { Tx }
 import server/verbs { Verbs }
 import ./access { Cashier, Member, Role }
+import ./inputs { OnlyBody, OnlyQuery }
 import ./order { Cause }
 import ./paging { PageSize, Paging }
 import ./pocket { Rupiah }
@@ -62,7 +63,12 @@ data OwnRepayments { owed: Int, repayments: List<RepaymentView>, next: Text? }
 OwnRepayments is Json { writes_null = true }
 
 // The newest order's comes first.
-fn list_own(caller: Member, request: Request, wanted: Paging) -> OwnRepayments {
+fn list_own(
+  caller: Member,
+  request: Request,
+  wanted: Paging,
+  _: OnlyQuery<Paging>,
+) -> OwnRepayments {
   // The total is all that the caller is owed, whichever page this is.
   claim if succeeds {
     any State.owed_to(_, rider_id) returned owed { rider_id == caller.id and result.owed == owed }
@@ -81,7 +87,7 @@ data RepaymentList { repayments: List<RepaymentView>, next: Text? }
 RepaymentList is Json { writes_null = true }
 
 // The oldest order's comes first, since this is the cashier's queue.
-fn list(_: Cashier, request: Request, wanted: Wanted) -> RepaymentList {
+fn list(_: Cashier, request: Request, wanted: Wanted, _: OnlyQuery<Wanted>) -> RepaymentList {
   database.read(request, state => {
     rows = state.repayments.all_with_key(it => it.progress, wanted.status.name)
     page = rows.page(wanted.from, wanted.limit, (id, repayment) => view(state, id, repayment))
@@ -96,7 +102,8 @@ pub fn check_progress(repayment: Repayment, needed: Progress) {
 }
 
 // The amount that the cashier saw, which its rider may since have corrected.
-data Seen is Json { amount: Rupiah? = none }
+data Seen { amount: Rupiah? = none }
+Seen is Json { null_is_none = false }
 
 fn approve(
   cashier: Cashier,
@@ -104,6 +111,7 @@ fn approve(
   id: Str,
   body: Body,
   fields: Later<Seen>,
+  _: OnlyBody,
 ) -> Response {
   seen = if body.bytes.is_empty() { Seen {} } else { fields.read() }
   database.write(request, cashier.caller, (state, tx) => {
@@ -140,6 +148,7 @@ fn receive(
   id: Str,
   body: Body,
   fields: Later<Confirmation>,
+  _: OnlyBody,
 ) -> Response {
   in_starting_cash = if body.bytes.is_empty() { none } else { fields.read().in_starting_cash }
   database.write(request, caller, (state, tx) => {

@@ -4,6 +4,7 @@ import json { Json }
 import server/http { Request, Response }
 import server/verbs { Verbs }
 import ./access { Cashier, Member }
+import ./inputs { NoInput, OnlyBody, OnlyQuery }
 import ./paging { Paging }
 import ./pocket { Rupiah }
 import ./state { Closing, database, nothing_is_tied_up, Shift, State }
@@ -105,7 +106,7 @@ fn settle(id: Str, shift: Shift) -> Settlement? {
 
 data Count is Json { counted_cash: Rupiah }
 
-fn close(caller: Member, request: Request, count: Count) -> Response {
+fn close(caller: Member, request: Request, count: Count, _: OnlyBody) -> Response {
   database.write(request, caller, (state, tx) => {
     // The count that's saved is the one that was sent, and the pocket isn't adjusted to match it.
     claim every id: Text {
@@ -157,7 +158,7 @@ data SettlementList { settlements: List<Settlement>, next: Text? }
 SettlementList is Json { writes_null = true }
 
 // The last to be closed comes first.
-fn list(_: Cashier, request: Request, wanted: Paging) -> SettlementList {
+fn list(_: Cashier, request: Request, wanted: Paging, _: OnlyQuery<Paging>) -> SettlementList {
   database.read(request, state => {
     rows = state.shifts.all_by(it => it.closed_at).reversed()
     page = rows.page(wanted.from, wanted.limit, (id, shift) => settle(id, shift))
@@ -165,6 +166,6 @@ fn list(_: Cashier, request: Request, wanted: Paging) -> SettlementList {
   })
 }
 
-fn show(caller: Member, request: Request, id: Str) -> Settlement {
+fn show(caller: Member, request: Request, id: Str, _: NoInput) -> Settlement {
   database.read(request, state => error.found(settle(id, access.shift(state, caller, id))))
 }

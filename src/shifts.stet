@@ -5,6 +5,7 @@ import server/http { Created, Reply, Request, Response }
 import server/verbs { Verbs }
 import ./access { Cashier, Member, Rider }
 import ./dispatch
+import ./inputs { NoInput, OnlyBody, OnlyQuery }
 import ./orders { OrderView }
 import ./paging { Paging }
 import ./pocket { Pocket, Rupiah }
@@ -47,7 +48,7 @@ fn view(state: State, id: Str, shift: Shift) -> ShiftView {
 
 data Opening is Json { starting_cash: Rupiah }
 
-fn open(rider: Rider, request: Request, opening: Opening) -> Response {
+fn open(rider: Rider, request: Request, opening: Opening, _: OnlyBody) -> Response {
   database.write(request, rider.caller, (state, tx) => {
     // A shift starts with the cash that was declared.
     claim every id: Text {
@@ -71,7 +72,7 @@ fn open(rider: Rider, request: Request, opening: Opening) -> Response {
   })
 }
 
-fn show(caller: Member, request: Request) -> ShiftView {
+fn show(caller: Member, request: Request, _: NoInput) -> ShiftView {
   database.read(request, state => {
     (id, shift) = access.own_shift(state, caller.id)
     view(state, id, shift)
@@ -82,7 +83,7 @@ data ShiftList { shifts: List<ShiftView>, next: Text? }
 ShiftList is Json { writes_null = true }
 
 // The riders who have yet to settle.
-fn list_open(_: Cashier, request: Request, wanted: Paging) -> ShiftList {
+fn list_open(_: Cashier, request: Request, wanted: Paging, _: OnlyQuery<Paging>) -> ShiftList {
   database.read(request, state => {
     rows = state.shifts.all_by(it => it.open_by_rider)
     page = rows.page(wanted.from, wanted.limit, (id, shift) => view(state, id, shift))
@@ -117,7 +118,7 @@ spec fn has_recorded(before: State, after: State, rider_id: Str, added: Int, spe
   }
 }
 
-fn add_cash(caller: Member, request: Request, own: OwnCash) -> Response {
+fn add_cash(caller: Member, request: Request, own: OwnCash, _: OnlyBody) -> Response {
   database.write(request, caller, (state, tx) => {
     claim if succeeds {
       has_recorded(old state, state, tx.user_id, added: own.amount, spent: 0)
@@ -132,7 +133,7 @@ fn add_cash(caller: Member, request: Request, own: OwnCash) -> Response {
   })
 }
 
-fn spend_cash(caller: Member, request: Request, own: OwnCash) -> Response {
+fn spend_cash(caller: Member, request: Request, own: OwnCash, _: OnlyBody) -> Response {
   database.write(request, caller, (state, tx) => {
     claim if succeeds {
       has_recorded(old state, state, tx.user_id, added: 0, spent: own.amount)
@@ -158,7 +159,13 @@ data EntryView is Json { at: Moment, movement: Movement, amount: Int, order_id: 
 data CashBook { entries: List<EntryView>, next: Text? }
 CashBook is Json { writes_null = true }
 
-fn show_cash_book(caller: Member, request: Request, id: Str, wanted: Paging) -> CashBook {
+fn show_cash_book(
+  caller: Member,
+  request: Request,
+  id: Str,
+  wanted: Paging,
+  _: OnlyQuery<Paging>,
+) -> CashBook {
   database.read(request, state => {
     _ = access.shift(state, caller, id)
     rows = state.entries.all_with_key(it => it.shift, id)
