@@ -91,17 +91,21 @@ pub State is saved_state.Stored {
     )
     proved require kept_stays_with_rider
 
+    // A closed shift's totals and lines go by each bill as it was at closing.
+    is_late = is_late_correction(before, after)
+
     books_add_up = follows(
       before,
       after,
-      order => bill_fronted(before, order),
+      order => order.stage.paid() else 0,
       pocket => pocket.fronted,
     )
       and follows(before, after, bill_collected, pocket => pocket.bills_collected)
-      and follows(before, after, order => bill_lost(before, order), pocket => pocket.lost)
+      and follows(before, after, bill_lost, pocket => pocket.lost)
       and follows(before, after, cash_fee, pocket => pocket.cash_fees)
       and follows(before, after, prepaid_fee, pocket => pocket.prepaid_fees)
-    kept_books_add_up = tx.keeps_rule("a shift's totals are the sums of its orders", books_add_up)
+    kept_books_add_up =
+      tx.keeps_rule("a shift's totals are the sums of its orders", is_late or books_add_up)
     proved require kept_books_add_up
 
     bill_is_kept = orders.all_changes(before.orders, (_, was, now) => {
@@ -285,7 +289,7 @@ pub State is saved_state.Stored {
       tx.keeps_rule("a line records what has just happened to its order", lines_are_true)
     proved require kept_lines_are_true
 
-    orders_have_lines = has_lines(before, after, :fronted, order => -bill_fronted(before, order))
+    orders_have_lines = has_lines(before, after, :fronted, order => -(order.stage.paid() else 0))
       and has_lines(before, after, :bill_collected, bill_collected)
       and has_lines(before, after, :fee_collected, cash_fee)
       and entries.totals_match(
@@ -296,8 +300,10 @@ pub State is saved_state.Stored {
         totals_before: before.repayments,
         total: debt => if debt.receipt?.shift_id is none { 0 } else { debt.amount },
       )
-    kept_orders_have_lines =
-      tx.keeps_rule("an order's lines add up to the cash that it moved", orders_have_lines)
+    kept_orders_have_lines = tx.keeps_rule(
+      "an order's lines add up to the cash that it moved",
+      is_late or orders_have_lines,
+    )
     proved require kept_orders_have_lines
 
     closes_with_debts = shifts.all_changes(before.shifts, (_, _, now) => {
@@ -312,16 +318,10 @@ pub State is saved_state.Stored {
     closed_has_no_jobs = shifts.all_changes(before.shifts, (id, _, now) => {
       now?.closing is none or after.held_by(id).is_empty()
     })
-      and orders.all_changes(before.orders, (_, was, now) => {
+      and orders.all_changes(before.orders, (_, _, now) => {
         order = now else return true
         shift_id = order.stage.shift_id() else return true
-        if order.stage is :abandoned(..)
-            and was is some(earlier)
-            and is_correction(earlier, order) {
-          return true
-        }
-
-        shifts.get(shift_id) is some(shift) and shift.closing is none
+        is_late or (shifts.get(shift_id) is some(shift) and shift.closing is none)
       })
 
     kept_closed_has_no_jobs = tx.keeps_rule("only an open shift has jobs", closed_has_no_jobs)
@@ -501,6 +501,20 @@ fn is_correction(was: Order, now: Order) -> Bool {
   }
 }
 
+// Whether a change only corrects abandoned purchases whose shifts have closed, and leaves every
+// shift and cash book alone.
+inline fn is_late_correction(before: State, after: State) -> Bool {
+  after.shifts.all_changes(before.shifts, (_, _, _) => false)
+    and after.entries.all_changes(before.entries, (_, _, _) => false)
+    and after.orders.all_changes(before.orders, (_, was, now) => {
+      earlier = was else return false
+      order = now else return false
+      order.stage is :abandoned(shift_id, _, _)
+        and is_correction(earlier, order)
+        and before.shifts.get(shift_id)?.closing is not none
+    })
+}
+
 table is_same_kind(was: Errand, now: Errand) -> Bool {
   :fare(_)     | :fare(_)     => true
   :parcel(_)   | :parcel(_)   => true
@@ -577,8 +591,7 @@ inline fn has_just_happened(before: State, after: State, entry: Entry) -> Bool {
   was = before.orders.get(id)?.stage else return false
   now = after.orders.get(id)?.stage else return false
   now.shift_id() == entry.shift_id and match entry.movement {
-    :fronted =>
-      was.paid() != now.paid() and now.paid() is not none and not is_closed(before, entry.shift_id)
+    :fronted => was.paid() != now.paid() and now.paid() is not none
     :bill_collected | :fee_collected => was is not :delivered(..) and now is :delivered(..)
     else => false
   }
@@ -610,10 +623,6 @@ fn credited_shift(payout: Payout) -> Text? {
 
 fn shift_of(order: Order) -> Text { order.stage.shift_id() else "" }
 
-fn is_closed(state: State, shift_id: Str) -> Bool {
-  state.shifts.get(shift_id)?.closing is not none
-}
-
 fn rider_of(state: State, order: Order) -> Text? { state.shifts.get(shift_of(order))?.rider_id }
 
 // ## Each order's part of its shift's totals
@@ -632,13 +641,8 @@ fn bill_collected(order: Order) -> Int {
   if order.stage is :delivered(_, some(paid)) { paid } else { 0 }
 }
 
-// A closed shift's totals go by each bill as it was at closing, so a later change doesn't count.
-fn bill_fronted(before: State, order: Order) -> Int {
-  if is_closed(before, shift_of(order)) { 0 } else { order.stage.paid() else 0 }
-}
-
-fn bill_lost(before: State, order: Order) -> Int {
-  if order.stage is :abandoned(..) { bill_fronted(before, order) } else { 0 }
+fn bill_lost(order: Order) -> Int {
+  if order.stage is :abandoned(_, paid, _) { paid } else { 0 }
 }
 
 fn cash_fee(order: Order) -> Int {

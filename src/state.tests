@@ -654,9 +654,8 @@ test "once its shift has closed, a correction changes just the bill and its debt
 
   match slip {
     "none" => expect rule == ""
-    "open" => expect rule.contains("sums of its orders")
+    "open" | "line" => expect rule.contains("sums of its orders")
     "debt" => expect rule.contains("owed in full")
-    "line" => expect rule.contains("just happened")
     else => expect rule.contains("only its rider corrects it, before approval")
   }
 }
