@@ -1,6 +1,6 @@
 // Runs the built server at its limits: a full queue of the longest orders, the longest amendments,
-// riders who work through it at the same time, the largest payout into a full cash book, and a kill
-// before the shifts are settled.
+// riders who work through it at the same time, the largest payout into a full cash book, a kill
+// before the shifts are settled, and the largest corrections afterward.
 //
 // It starts in an empty folder, with the program's path in PROGRAM and its address in URL.
 import error
@@ -22,6 +22,8 @@ data Login is Json { id: Text, token: Text }
 data Row is Json { id: Text }
 data Answer is Json { offer: Row }
 data Settlement is Json { fronted: Int, lost: Int, difference: Int, owed_at_closing: Int }
+data Debt is Json { id: Text, amount: Int, first_amount: Int }
+data Debts is Json { repayments: List<Debt> }
 data FromOffice is Json { repaid: Int, fees_paid: Int, owed_at_closing: Int }
 
 // Starts the server, and waits until it says that it's ready.
@@ -125,6 +127,18 @@ fn run_up_balance(admin: web.Client, rider: web.Client) {
   }
 }
 
+// Corrects the one debt of a rider who has settled, down to 0 and back.
+fn correct_late(rider: web.Client) {
+  id = rider.get_json<Debts>("/me/repayments").repayments[0].id
+  for amount in [0, billion] {
+    _ = rider.post_json<Row>("/jobs/{id}/correct-bill", json.object().put("paid", amount).finish())
+    if rider.get_json<Debts>("/me/repayments").repayments
+        != [Debt { id, amount, first_amount: billion }] {
+      panic("a late correction is wrong")
+    }
+  }
+}
+
 fn main() {
   var server = start()
   (_, admin) = enter("admin", is_new: false)
@@ -168,6 +182,8 @@ fn main() {
     if rider.post_json<Settlement>("/shift/close", count) != expected {
       panic("a settlement is wrong")
     }
+
+    correct_late(rider)
   }
 
   paid = FromOffice { repaid: debts, fees_paid: billion - debts, owed_at_closing: 0 }
