@@ -1,11 +1,7 @@
 # Notes
 
 ## Open questions
-- **Should a clerk be able to change the fee, budget or way of payment of an order that's on offer?**
-  The ticket lets them amend until a rider accepts, but rule 8 fixes those three from the offer on.
-  Rule 8 wins, so that's 409 `wrong_status`, while the addresses and details can still be amended.
-  Withdrawing the offer instead would change more than the clerk sent (rule 14). If the rider then
-  accepts, the clerk has to cancel the order and enter it again, as before.
+None.
 
 ## Rules that must always hold
 1. I'm never offered a purchase that's larger than my recorded cash, minus what I've already
@@ -53,9 +49,12 @@
 - An amendment replaces the old values, and nothing records them or who made it.
 - A read refuses a body's fields, as a write does. A stranger or someone without the role gets 401 or
   403 before any 400, and stray input is 400 before any 404 or 409.
+- The one stray field that's let through is `"stet_version":1`, which the JSON library keeps for itself.
 - A null for `in_starting_cash`, a `note` or a new order's `budget` counts as leaving it out. A `from`
   that isn't a page's `next` gets the first page.
 - A rider can't record spending cash that's committed. They give the purchase back first.
+- A rider who lacks the free cash to raise a bill in an open shift (rule 9) can add cash, or correct
+  a refused or canceled one once that shift has closed.
 - A rider who gives back a purchase that costs too much tells the office. Unless the office cancels
   it, it goes to the next rider.
 - A purchase is always paid for in cash at the door, and in full. Anything less is a refusal.

@@ -164,8 +164,16 @@ as it was at closing. The rest adds up like this:
     fronted       = bills_collected + lost
     difference    = counted_cash - expected_cash
 
-**Limits.** Nobody settles for a rider who has vanished, or resets a forgotten password. A bill can be
-corrected any number of times.
+**Limits.**
+- Approving, delivering and receiving can't be undone. A bill can be corrected any number of times
+  until then.
+- Clerks are trusted with fees, even if they ride.
+- An `Idempotency-Key` lasts a day. A write that's sent again after that is done again.
+- Time limits and the list of settlements go by the clock. Setting it back makes an offer's minute, a
+  pass's ten and a cash fare's first two last longer.
+- If a customer pays for a purchase that was just canceled, its rider should correct the bill to 0, and
+  record the fee as added cash.
+- Nobody settles for a rider who has vanished, or resets a forgotten password.
 
 A payout goes by when it was recorded, even if the money was handed over earlier. **If that money
 started your shift, but the payout was recorded after you opened it, close the shift first, and then
@@ -242,6 +250,9 @@ The server also tests each change against these rules before saving it (src/rule
 - `give-back` ends a recalled purchase just when its rider sends `nothing_bought`. That no other route
   of theirs ends one without a bill is only tested.
 - Correcting a bill once its shift has closed changes no shift and no cash book.
+- No route succeeds without passing the check for input that it doesn't take, apart from the health
+  check, joining, logging in and out, and changing a password. That this check refuses the right
+  names for each route is only tested.
 - Only opening a shift, adding or spending cash, buying, correcting a bill, delivering and receiving a
   repayment or a payout can write in a cash book.
 - An approval that's sent with an `amount` is for that amount.
@@ -259,8 +270,10 @@ acts on its answer, is only tested.**
 - Sharing out a payout gives nothing to fees until it has covered all of the repayments.
 - Choosing an offer never picks an order that the rider has just passed up. A rider who is low gets the
   oldest cash fare that they can take, and another doesn't get a fare that's being kept. Otherwise it
-  picks something whenever there's work that they can take. A rider who holds 10 jobs is refused before
-  this step (409 `hands_full`).
+  picks something whenever there's work that they can take. Nothing goes ahead of an older order that
+  they can take, except a cash fare for a rider who is low, and except that another rider may skip a
+  cash fare in its first two minutes. A rider who holds 10 jobs is refused before this step (409
+  `hands_full`).
 
 ### Only tested
 The rest is tested, in part against a plain model and with simulated crashes and disk faults. That
@@ -269,11 +282,11 @@ includes:
   amendment. Also that a request which is allowed doesn't then panic, and which error a refusal has.
 - **Replies:** that they show what was saved or found, and paging.
 - **Dispatch:** which orders are waiting, which are cash fares, and who has passed them up; who is low
-  and waiting; that other orders go oldest first, amended ones included; and the lapse of an offer.
+  and waiting; that ids rise in the order that orders were entered; and the lapse of an offer.
 - **Payouts:** telling whether an approval or a payout came before a shift, and that a payout can be
   made or voided whenever it should. Also adding up a balance, who is in the list of balances, and the
   payouts' filters and `total`.
-- **Upgrades:** opening an earlier version's data.
+- **Upgrades:** opening an earlier version's data, and the `first_amount` that its repayments get.
 
 ### What other riders can tell
 
