@@ -289,8 +289,12 @@ pub State is saved_state.Stored {
       tx.keeps_rule("a line records what has just happened to its order", lines_are_true)
     proved require kept_lines_are_true
 
-    orders_have_lines = has_lines(before, after, :fronted, order => -(order.stage.paid() else 0))
-      and has_lines(before, after, :bill_collected, bill_collected)
+    bills_have_lines = has_lines(before, after, :fronted, order => -(order.stage.paid() else 0))
+    kept_bills_have_lines =
+      tx.keeps_rule("an order's lines add up to its bill", is_late or bills_have_lines)
+    proved require kept_bills_have_lines
+
+    orders_have_lines = has_lines(before, after, :bill_collected, bill_collected)
       and has_lines(before, after, :fee_collected, cash_fee)
       and entries.totals_match(
         before.entries,
@@ -300,10 +304,8 @@ pub State is saved_state.Stored {
         totals_before: before.repayments,
         total: debt => if debt.receipt?.shift_id is none { 0 } else { debt.amount },
       )
-    kept_orders_have_lines = tx.keeps_rule(
-      "an order's lines add up to the cash that it moved",
-      is_late or orders_have_lines,
-    )
+    kept_orders_have_lines =
+      tx.keeps_rule("an order's lines add up to the cash that it moved", orders_have_lines)
     proved require kept_orders_have_lines
 
     closes_with_debts = shifts.all_changes(before.shifts, (_, _, now) => {

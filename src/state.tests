@@ -559,6 +559,27 @@ test "an earlier step gets no more lines, even if they cancel out" {
   expect rule.contains("just happened")
 }
 
+test "two repayments' lines can't have each other's amounts" {
+  var before = on_shift()
+  for (id, amount) in [("o", 10), ("p", 20)] {
+    approval = Approval { cashier_id: "citra", at: Moment.epoch() }
+    before.orders.put(id, purchase(60, :abandoned("s", amount, :canceled)))
+    before.repayments.put(id, Repayment { ..debt("asep", amount), approval })
+  }
+
+  is_swapped = each(false, true)
+  rule = broken_rule(before, "asep", state => {
+    for (id, other, amount) in [("o", "p", 10), ("p", "o", 20)] {
+      receipt = Receipt { at: Moment.epoch(), shift_id: "s" }
+      expect state.repayments.update(id, debt => debt.receipt = receipt)
+      edit_pocket(edit state, pocket => pocket.repay(amount))
+      add_line(edit state, :repaid, amount, if is_swapped { other } else { id })
+    }
+  })
+
+  expect if is_swapped { rule.contains("the cash that it moved") } else { rule == "" }
+}
+
 test "two orders' lines can't have each other's amounts" {
   var before = on_shift()
   for id in ["o", "p"] { before.orders.put(id, purchase(40, :accepted("s"))) }
