@@ -1,34 +1,37 @@
 # Notes
 
-## Open questions
-None.
-
 ## Rules that must always hold
+**Offers and orders**
+
 1. I'm never offered a purchase that's larger than my recorded cash, minus what I've already
    committed.
-2. My settlement adds up to the rupiah, and doesn't change once my shift is closed. Only I can close
-   it.
-3. If an order is canceled or refused after I've paid for it, I'm owed exactly the bill that I last
-   reported, until I say that I have it back. Only I can change that bill, and nobody can once it's
-   approved.
-4. Nobody is repaid twice, or without the approval of a cashier other than themselves. A repayment
-   counts once in my cash, however late I confirm it.
-5. A job that I've taken isn't given to another rider while I have it.
-6. My recorded cash only changes when I say that money has changed hands.
-7. Other riders can't see my cash or my jobs. README.md says what offers still show, and what the
+2. I'm never offered a fare while I hold one.
+3. A job that I've taken isn't given to another rider while I have it. Its fee, budget and way of
+   payment stay as they were when it was offered to me.
+4. An amendment changes only the fields that I sent, and a refused one changes nothing. The order keeps
+   its place in the queue.
+
+**Cash and settlements**
+
+5. My recorded cash only changes when I say that money has changed hands. A repayment or a payout counts
+   once in it, however late I confirm it.
+6. No bill or correction uses cash that's committed to another job.
+7. My settlement adds up to the rupiah. Only I can close my shift, and after that its settlement never
+   changes, even if I correct a bill.
+8. Other riders can't see my cash or my jobs. README.md says what offers still show, and what the
    office sees.
-8. A job's fee, budget and way of payment stay as they were when it was offered to me.
-9. No bill or correction uses cash that's committed to another job, or changes a closed settlement.
-10. I'm never offered a fare while I hold one.
-11. Each rupiah of my prepaid fees that count, and of my approved repayments, is in exactly one place:
-    payable, unconfirmed or received.
+
+**What I'm owed**
+
+9. If an order is canceled or refused after I've paid for it, I'm owed exactly the bill that I last
+   reported, until I say that I have it back. Once a purchase that I accepted is canceled, I'm owed
+   nothing only if I say that I paid nothing.
+10. Only I can correct my bill. I can correct what I'm owed until it's approved, and after that nobody
+    can. A repayment's `first_amount` never changes.
+11. Nobody is repaid twice, or without the approval of a cashier other than themselves.
 12. Nobody pays themselves, and a payout's rider, amount and contents never change.
-13. A payout counts once in my cash, and only when I say that I have it.
-14. An amendment changes only the fields that I sent, and a refused one changes nothing.
-15. An amended order keeps its place in the queue.
-16. A repayment's `first_amount` never changes.
-17. Until it's approved, I can correct what I'm owed, and that never changes a closed settlement.
-18. Once a purchase that I accepted is canceled, I'm owed nothing only if I say that I paid nothing.
+13. Each rupiah of my prepaid fees that count, and of my approved repayments, is in exactly one place:
+    payable, unconfirmed or received.
 
 ## Other rules
 - A rider has one open shift at a time. It runs until they close it, even past midnight, and can't be
@@ -53,7 +56,7 @@ None.
 - A null for `in_starting_cash`, a `note` or a new order's `budget` counts as leaving it out. A `from`
   that isn't a page's `next` gets the first page.
 - A rider can't record spending cash that's committed. They give the purchase back first.
-- A rider who lacks the free cash to raise a bill in an open shift (rule 9) can add cash, or correct
+- A rider who lacks the free cash to raise a bill in an open shift (rule 6) can add cash, or correct
   a refused or canceled one once that shift has closed.
 - A rider who gives back a purchase that costs too much tells the office. Unless the office cancels
   it, it goes to the next rider.
@@ -79,7 +82,7 @@ None.
 - Someone whose role is taken away can't open a shift, ask or accept, and doesn't count as waiting. An
   offer that they had lapses as usual. They can still finish their jobs, settle and be repaid.
 - An admin can't change another admin's role, or their own. Accounts and records are never deleted.
-- The admin is trusted. Rules 4 and 12 go by account, so one who rides could approve their own
+- The admin is trusted. Rules 11 and 12 go by account, so one who rides could approve their own
   repayment, or pay themselves, through a second account. Names can look alike, so roles should be
   given by id.
 - Nobody settles for a rider who has vanished. The shift stays on the cashier's list of open ones, and
