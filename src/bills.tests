@@ -2,9 +2,9 @@
 import tasks
 import server/scenarios { TestClient, kill, start }
 import ./scenes {
-  amounts, id_of, pay, receive_payout, cash_book, close_shift, correct_bill, hire, new_session,
-  on_shift, open_shift, over_budget, owed, parcel, pay_shop, purchase, refusal, step, take_job,
-  with_server,
+  appoint, balance, refused_purchase, void_payout, amounts, id_of, pay, receive_payout, cash_book,
+  close_shift, correct_bill, hire, new_session, on_shift, open_shift, over_budget, owed, parcel,
+  pay_shop, purchase, refusal, step, take_job, with_server,
 }
 
 with scenarios
@@ -200,6 +200,96 @@ test "a correction between shifts needs no cash, and leaves the settlement as it
     expect amounts(budi.get("/me/repayments"), "owed repayments.0.first_amount") == [56_000, 65_000]
     expect amounts(budi.get("/settlements/{shift_id}"), "lost owed_at_closing difference")
       == [65_000, 65_000, 9_000]
+  })
+}
+
+test "a correction after closing counts in what's owed and paid, and not in a later shift's cash" {
+  with_server(() => {
+    (citra, budi, lunch) = refused_with(6_250)
+    dinner = refused_purchase(citra, budi, 20_000)
+    _ = close_shift(budi, 17_500)
+    _ = open_shift(budi, 17_500)
+    expect correct_bill(budi, lunch, 62_500).status() == 200
+    expect amounts(close_shift(budi, 17_500), "fronted lost difference owed_at_closing")
+      == [0, 0, 0, 82_500]
+
+    for id in [lunch, dinner] { scenes.approve(citra, id) }
+    for amount in [6_250, 26_250] {
+      expect refusal(pay(citra, id_of(budi), amount)) == "409 splits_repayment"
+    }
+
+    payout = pay(citra, id_of(budi), 62_500)
+    expect payout.json_at("repayment_ids") == "[\"{lunch}\"]"
+    expect balance(budi).int_at("payable") == 20_000
+    expect void_payout(citra, payout.text_at("id")).status() == 200
+    expect refusal(correct_bill(budi, lunch, 60_000)) == "409 wrong_status"
+  })
+}
+
+test "a rider who has lost their role can report a recalled purchase, and correct it after closing" {
+  with_server(() => {
+    (citra, budi) = (hire("citra", "cashier"), on_shift("budi", 100_000))
+    lunch = purchase(citra, 70_000, fee: 9_000)
+    take_job(budi, lunch)
+    _ = citra.post("/orders/{lunch}/cancel", "")
+    appoint(budi, "newcomer")
+    expect refusal(step(budi, lunch, "give-back")) == "409 ambiguous_give_back"
+    _ = pay_shop(budi, lunch, 6_250)
+    expect close_shift(budi, 37_500).status() == 200
+
+    expect correct_bill(budi, lunch, 62_500).status() == 200
+    list = budi.get("/me/repayments")
+    expect amounts(list, "repayments.0.amount repayments.0.first_amount") == [62_500, 6_250]
+    expect list.text_at("repayments.0.cause") == "reported_after_cancel"
+    expect open_shift(budi, 37_500).status() == 403
+  })
+}
+
+test "closing lifts a correction's need for cash, and none of its other refusals" {
+  with_server(() => {
+    (citra, budi) = (hire("citra", "cashier"), on_shift("budi", 100_000))
+    [delivered, approved, pending] = ["deliver", "refuse", "refuse"].map(ending => {
+      id = purchase(citra, 70_000, fee: 9_000)
+      take_job(budi, id)
+      _ = pay_shop(budi, id, 10_000)
+      _ = step(budi, id, ending)
+      id
+    }) else panic("there are three")
+
+    scenes.approve(citra, approved)
+
+    for has_closed in [false, true] {
+      if has_closed { expect close_shift(budi, 89_000).int_at("difference") == 0 }
+      for id in [delivered, approved] {
+        expect refusal(correct_bill(budi, id, 500_000)) == "409 wrong_status"
+        expect refusal(over_budget(budi, id, "correct-bill", 500_000)) == "409 wrong_status"
+      }
+
+      expect refusal(correct_bill(budi, pending, 500_000)) == "409 over_budget"
+      flagged = over_budget(budi, pending, "correct-bill", 500_000)
+      expect if has_closed {
+        flagged.status() == 200
+      } else {
+        refusal(flagged) == "409 not_enough_cash"
+      }
+    }
+  })
+}
+
+test "a retry of a correction after closing gets its first reply, and undoes no later one" {
+  with_server(() => {
+    (_, budi, lunch) = refused_with(6_250)
+    _ = close_shift(budi, 37_500)
+    retrying = budi.with_header("idempotency-key", "a")
+    expect correct_bill(retrying, lunch, 62_500).status() == 200
+    expect correct_bill(budi, lunch, 60_000).status() == 200
+
+    kill()
+    start([])
+    again = correct_bill(retrying, lunch, 62_500)
+    expect again.status() == 200 and again.int_at("paid") == 62_500
+    expect amounts(budi.get("/me/repayments"), "repayments.0.amount repayments.0.first_amount")
+      == [60_000, 6_250]
   })
 }
 

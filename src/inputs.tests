@@ -49,6 +49,17 @@ test "a cashier's amount or filter is either followed or refused" {
   })
 }
 
+test "a null note, or a null budget in a new order, counts as left out" {
+  with_server(() => {
+    (citra, budi) = (hire("citra", "cashier"), on_shift("budi", 100_000))
+    expect budi.post("/shift/add-cash", `{"amount":5000,"note":null}`).status() == 200
+    fields = `"budget":null,"fee":9000,"pickup":"a","dropoff":"b"`
+    for (kind, status) in [("parcel", 201), ("purchase", 400)] {
+      expect citra.post("/orders", "\{\"kind\":\"{kind}\",{fields}}").status() == status
+    }
+  })
+}
+
 // Each route, with the query parameters that it takes and a body that suits it.
 const routes: List<(Str, Str, Str, Str)> = [
   ("GET", "/me", "", ""),
@@ -110,6 +121,17 @@ test "every route refuses each name that it doesn't take, in its query or its bo
       }
 
       for odd in ["null", "[]", "amount=5"] { expect admin.call(method, path, odd).status() == 400 }
+    }
+  })
+}
+
+test "a bad query is reported ahead of a bad body, where the body is optional" {
+  with_server(() => {
+    admin = new_session("admin")
+    for path in [
+      "/jobs/x/give-back", "/repayments/x/approve", "/repayments/x/receive", "/payouts/x/receive",
+    ] {
+      expect admin.post("{path}?in_query=5", `{"in_body":5}`).text_at("field") == "in_query"
     }
   })
 }

@@ -154,6 +154,33 @@ test "a payout that's voided and received at the same time ends one way" {
   })
 }
 
+test "a repayment and a payout are asked about alike, and a refusal says which came too late" {
+  with_server(() => {
+    (citra, budi) = (hire("citra", "cashier"), on_shift("budi", 100_000))
+    (lunch, dinner) = (refused_purchase(citra, budi, 10_000), refused_purchase(citra, budi, 20_000))
+    for id in [lunch, dinner] { approve(citra, id) }
+    payout = "/payouts/{pay(citra, id_of(budi), 10_000).text_at("id")}/receive"
+    repayment = "/repayments/{dinner}/receive"
+    _ = close_shift(budi, 75_000)
+    for (path, ending) in [(payout, "was paid."), (repayment, "was approved.")] {
+      reply = budi.post(path, `{"in_starting_cash":true}`)
+      expect refusal(reply) == "409 not_in_starting_cash"
+      expect reply.text_at("message").ends_with(ending)
+    }
+
+    _ = open_shift(budi, 75_000)
+    for path in [payout, repayment] {
+      for body in ["", `{}`, `{"in_starting_cash":null}`] {
+        expect refusal(budi.post(path, body)) == "409 ambiguous_receipt"
+      }
+
+      expect budi.post(path, `{"in_starting_cash":false}`).status() == 200
+    }
+
+    expect budi.get("/shift").int_at("cash") == 105_000
+  })
+}
+
 // ## The recorded cash against the real pocket, whatever order things happen in
 
 type Debt = lunch | coffee

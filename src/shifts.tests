@@ -1,5 +1,8 @@
 import server/scenarios { kill, start }
-import ./scenes { cash_book, close_shift, hire, on_shift, open_shift, refusal, with_server }
+import ./scenes {
+  correct_bill, pay_shop, purchase, step, take_job, cash_book, close_shift, hire, on_shift,
+  open_shift, refusal, with_server,
+}
 
 with scenarios
 
@@ -35,6 +38,38 @@ test "the cash book follows the rider's own money" {
 
     expect cash_book(asep, id) == ["starting_cash 50000", "spent -20000", "added 5000"]
     expect asep.get("/shifts/{id}/cash-book").text_at("entries.1.note") == "fuel"
+  })
+}
+
+test "a full cash book refuses the rider's own lines, but not an order's" {
+  set_time_limit(5m)
+  with_server(() => {
+    (citra, budi) = (hire("citra", "cashier"), on_shift("budi", 100_000))
+    for _ in 0..9_999 {
+      expect budi.post("/shift/add-cash", `{"amount":1}`).status() == 200
+    }
+
+    for path in ["/shift/add-cash", "/shift/spend-cash"] {
+      expect refusal(budi.post(path, `{"amount":1}`)) == "409 book_full"
+    }
+
+    lunch = purchase(citra, 70_000, fee: 9_000)
+    take_job(budi, lunch)
+    expect pay_shop(budi, lunch, 6_250).status() == 200
+    expect correct_bill(budi, lunch, 62_500).status() == 200
+    expect step(budi, lunch, "deliver").status() == 200
+    settlement = close_shift(budi, 118_999)
+    expect settlement.int_at("difference") == 0
+
+    path = "/shifts/{settlement.text_at("id")}/cash-book?limit=200"
+    var page = budi.get(path)
+    var lines = page.int_at("entries.size")
+    while page.json_at("next") != "null" {
+      page = budi.get("{path}&from={page.text_at("next")}")
+      lines += page.int_at("entries.size")
+    }
+
+    expect lines == 10_004
   })
 }
 
