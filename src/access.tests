@@ -10,9 +10,9 @@ import ./scenes {
 
 with scenarios
 
-// A rider with debts and jobs, so that each of his own requests has something to work on. The ids
-// are of a debt that's pending, and a purchase that he has yet to pay for.
-data Onlooker { client: TestClient, debt_id: Text, job_id: Text }
+// A rider with repayments and jobs, so that each of his own requests has something to work on. The
+// ids are of a repayment that's pending, and a purchase that he has yet to pay for.
+data Onlooker { client: TestClient, repayment_id: Text, job_id: Text }
 
 fn Onlooker.new(office: TestClient) -> Onlooker {
   client = on_shift("budi", 100_000)
@@ -29,10 +29,10 @@ fn Onlooker.new(office: TestClient) -> Onlooker {
   _ = pay_shop(client, bought, 400)
   _ = correct_bill(client, bought, 4_000)
 
-  debt_id = refused_purchase(office, client, 3_000)
+  repayment_id = refused_purchase(office, client, 3_000)
   job_id = purchase(office, 20_000)
   take_job(client, job_id)
-  Onlooker { client, debt_id, job_id }
+  Onlooker { client, repayment_id, job_id }
 }
 
 // Along with a rider who can open a shift, one who can close theirs, and a stranger.
@@ -48,9 +48,9 @@ fn Onlooker.get_refused(self) {
     @client.post("/shift/spend-cash", `{"amount":999999}`),
     pay_shop(@client, @job_id, 20_001),
     over_budget(@client, @job_id, "buy", 999_999),
-    over_budget(@client, @debt_id, "correct-bill", 999_999),
+    over_budget(@client, @repayment_id, "correct-bill", 999_999),
     step(@client, @job_id, "deliver"),
-    @client.post("/repayments/{@debt_id}/receive", ""),
+    @client.post("/repayments/{@repayment_id}/receive", ""),
   ] {
     expect reply.status() == 409
   }
@@ -94,7 +94,7 @@ fn work_through(office: TestClient, rider: TestClient, ids: [Text]) -> Reply {
   rider.post("/shift/ask", "")
 }
 
-test "other riders can't tell a rider's jobs and debts from orders that were canceled" {
+test "other riders can't tell a rider's jobs and repayments from orders that were canceled" {
   set_time_limit(5m)
   two_worlds.run(with_server, worlds => {
     (citra, asep) = (hire("citra", "cashier"), on_shift("asep", 80_000))

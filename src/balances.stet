@@ -7,7 +7,7 @@ import server/verbs { Verbs }
 import ./access { Cashier, Member }
 import ./inputs { NoInput, OnlyQuery }
 import ./paging { Paging }
-import ./state { database, Payout, Progress, Repayment, State, sum_of_found }
+import ./state { database, Payout, Repayment, RepaymentStatus, State, sum_of_found }
 
 pub fn add_routes(edit router: http.Router<Text>) {
   router.read("GET /balances", list)
@@ -16,8 +16,8 @@ pub fn add_routes(edit router: http.Router<Text>) {
 
 // The rider's repayments that can be paid out, with their ids. The oldest order's comes first.
 pub fn payable_repayments(state: State, rider_id: Str) -> List<(Text, Repayment)> {
-  claim every (id, debt) in result {
-    state.repayments.row(id) == debt and is_payable(state, id, rider_id)
+  claim every (id, repayment) in result {
+    state.repayments.row(id) == repayment and is_payable(state, id, rider_id)
   }
 
   claim every id: Text {
@@ -31,14 +31,14 @@ pub fn payable_repayments(state: State, rider_id: Str) -> List<(Text, Repayment)
   state.repayments
     .all_with_key(it => it.owed_to, rider_id)
     .to_list()
-    .filter(((id, debt)) => debt.approval is not none and not state.is_in_payout(id))
+    .filter(((id, repayment)) => repayment.approval is not none and not state.is_in_payout(id))
 }
 
 spec fn is_payable(state: State, id: Str, rider_id: Str) -> Bool {
-  debt = state.repayments.row(id) else return false
-  debt.rider_id == rider_id
-    and debt.approval is not none
-    and debt.receipt is none
+  repayment = state.repayments.row(id) else return false
+  repayment.rider_id == rider_id
+    and repayment.approval is not none
+    and repayment.receipt is none
     and not state.is_in_payout(id)
 }
 
@@ -70,7 +70,7 @@ data Balance is Json {
 
 fn balance_of(state: State, rider: members.Member) -> Balance {
   fees = state.fees_of(rider.id).payable()
-  repayments = payable_repayments(state, rider.id).sum(((_, debt)) => debt.amount)
+  repayments = payable_repayments(state, rider.id).sum(((_, repayment)) => repayment.amount)
   Balance {
     rider_id: rider.id,
     rider_name: rider.name,
@@ -91,7 +91,7 @@ fn show(caller: Member, request: Request, rider_id: Str, _: NoInput) -> Balance 
 // through the members.
 fn possible_payees(state: State) -> List<Text> {
   var ids = Set.of(state.fees.all().keys())
-  for row in state.repayments.all_with_key(it => it.progress, Progress.approved.name) {
+  for row in state.repayments.all_with_key(it => it.status, RepaymentStatus.approved.name) {
     ids.add(row.value().rider_id)
   }
 

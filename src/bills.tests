@@ -338,9 +338,10 @@ test "no purchase leaves its rider out of pocket, or unable to pay for the next"
 
     expect pay_shop(asep, dinner, 40_000).status() == 200
     _ = step(asep, dinner, "deliver")
-    (pocket, debt) = if ending is :delivered { (109_000, 0) } else { (100_000 - paid, paid) }
+    (pocket, still_owed) = if ending is :delivered { (109_000, 0) } else { (100_000 - paid, paid) }
     settlement = close_shift(asep, pocket)
-    expect settlement.int_at("difference") == 0 and settlement.int_at("owed_at_closing") == debt
+    expect settlement.int_at("difference") == 0
+      and settlement.int_at("owed_at_closing") == still_owed
     expect settlement.int_at("fronted") == paid + 40_000
   })
 }

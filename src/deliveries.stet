@@ -7,7 +7,7 @@ import ./inputs { NoInput, OnlyBody }
 import ./order { payment_for }
 import ./orders
 import ./pocket { Rupiah }
-import ./repayments { check_progress }
+import ./repayments { check_status }
 import ./state { database, State }
 
 pub fn add_routes(edit router: http.Router<Text>) {
@@ -73,7 +73,7 @@ fn correct_bill(caller: Member, request: Request, id: Str, bill: Bill, _: OnlyBo
     var job = access.own_job(state, tx.user_id, id)
     if job.order.stage is :abandoned(..) {
       var repayment = access.own_repayment(state, tx.user_id, id)
-      check_progress(repayment, :pending)
+      check_status(repayment, :pending)
       repayment.amount = bill.paid
       state.repayments.put(id, repayment)
     }
@@ -99,10 +99,10 @@ spec fn may_correct(
   over_budget: Bool,
 ) -> Bool {
   order = state.orders.row(order_id) else return false
-  is_pending = state.repayments.row(order_id) is some(debt)
-    and debt.rider_id == rider_id
-    and debt.approval is none
-    and debt.receipt is none
+  is_pending = state.repayments.row(order_id) is some(repayment)
+    and repayment.rider_id == rider_id
+    and repayment.approval is none
+    and repayment.receipt is none
   order.stage is :bought(shift_id, wrong) | :abandoned(shift_id, wrong, _)
     and state.shifts.row(shift_id) is some(shift)
     and shift.rider_id == rider_id

@@ -78,7 +78,7 @@ test "no sequence of requests breaks a rule" (seed: request_search.Seed) {
 }
 
 // This runs many times, with a crash, a power loss or a bad disk at each write in turn.
-test "whatever fails, a cancellation leaves its debt, and a retry moves no money twice" {
+test "whatever fails, a cancellation leaves its repayment, and a retry moves no money twice" {
   set_time_limit(5m)
   with_server(() => {
     (dewi, asep) = (hire("dewi", "clerk"), on_shift("asep", 100_000))

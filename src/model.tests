@@ -378,11 +378,11 @@ fn Day.take_action(edit self, action: Action) {
     shift = rider.client.get("/shift")
     expect shift.int_at("cash") == rider.cash and shift.int_at("free_cash") == @free_cash(who)
     expect shift.int_at("jobs.size") == @jobs(who).size
-    debts = rider.client.get("/me/repayments")
-    expect debts.int_at("owed") == @owed(who)
+    listed = rider.client.get("/me/repayments")
+    expect listed.int_at("owed") == @owed(who)
     for i, at in @with_status(who, ["abandoned", "repaid"]).reversed() {
-      expect debts.int_at("repayments.{i}.amount") == @orders[at].paid
-      expect debts.int_at("repayments.{i}.first_amount") == @orders[at].first_owed
+      expect listed.int_at("repayments.{i}.amount") == @orders[at].paid
+      expect listed.int_at("repayments.{i}.first_amount") == @orders[at].first_owed
     }
   }
 }

@@ -25,8 +25,8 @@ type Event =
   | restarts_with_clock_set_back
 
 // `shift_count` is how many shifts had been opened when it was approved, or paid.
-data Debt { id: Text, amount: Int, status: Text = "pending", shift_count: Int = 0 }
-data Payout { id: Text, fees: Int, debts: List<Int>, status: Text = "paid", shift_count: Int }
+data Repayment { id: Text, amount: Int, status: Text = "pending", shift_count: Int = 0 }
+data Payout { id: Text, fees: Int, repayments: List<Int>, status: Text = "paid", shift_count: Int }
 
 const fee = 9_000
 
@@ -35,7 +35,7 @@ data Books {
   cashier: TestClient,
   rider: TestClient,
   rider_id: Text,
-  debts: List<Debt>,
+  repayments: List<Repayment>,
   payouts: List<Payout> = [],
   fees: Int = 0,
   received: Int = 0,
@@ -45,17 +45,17 @@ data Books {
 }
 
 fn Books.with_status(self, statuses: [Str]) -> List<Int> {
-  List.filled_by(@debts.size, at => at).filter(at => statuses.has(@debts[at].status))
+  List.filled_by(@repayments.size, at => at).filter(at => statuses.has(@repayments[at].status))
 }
 
-fn Books.total(self, debts: [Int]) -> Int { debts.sum(at => @debts[at].amount) }
+fn Books.total(self, repayments: [Int]) -> Int { repayments.sum(at => @repayments[at].amount) }
 
 fn Books.approve(edit self, pick: Pick) {
-  edit debt = @debts[pick]
-  if debt.status != "pending" { return }
-  approve(@cashier, debt.id)
-  debt.status = "payable"
-  debt.shift_count = @shift_count
+  edit repayment = @repayments[pick]
+  if repayment.status != "pending" { return }
+  approve(@cashier, repayment.id)
+  repayment.status = "payable"
+  repayment.shift_count = @shift_count
 }
 
 fn Books.pay(edit self, left_out: Pick, extra: Extra) {
@@ -69,8 +69,8 @@ fn Books.pay(edit self, left_out: Pick, extra: Extra) {
   }
 
   // It covers a repayment if it's enough for that and all the older ones.
-  debts = payable.filter(at => @total(payable.filter(older => older <= at)) <= amount)
-  fees = amount - @total(debts)
+  repayments = payable.filter(at => @total(payable.filter(older => older <= at)) <= amount)
+  fees = amount - @total(repayments)
   reply = pay(@cashier, @rider_id, amount)
   if amount < 1 {
     expect reply.status() == 400
@@ -80,10 +80,16 @@ fn Books.pay(edit self, left_out: Pick, extra: Extra) {
     expect refusal(reply) == "409 splits_repayment"
   } else {
     expect reply.int_at("fees") == fees
-    expect reply.json_at("repayment_ids") == json.encode(debts.map(at => copy @debts[at].id))
+    expect reply.json_at("repayment_ids")
+      == json.encode(repayments.map(at => copy @repayments[at].id))
     @fees -= fees
-    for at in debts { @debts[at].status = "paid" }
-    @payouts.insert(0, Payout { id: reply.text_at("id"), fees, debts, shift_count: @shift_count })
+    for at in repayments { @repayments[at].status = "paid" }
+    @payouts.insert(0, Payout {
+      id: reply.text_at("id"),
+      fees,
+      repayments,
+      shift_count: @shift_count,
+    })
   }
 }
 
@@ -98,7 +104,7 @@ fn Books.void(edit self, pick: Pick) {
   expect reply.status() == 200
   @payouts[pick].status = "voided"
   @fees += payout.fees
-  for at in payout.debts { @debts[at].status = "payable" }
+  for at in payout.repayments { @repayments[at].status = "payable" }
 }
 
 // Checks the reply to a receipt for money that's ready, and returns whether it was taken.
@@ -122,20 +128,20 @@ fn Books.receive_payout(edit self, pick: Pick, answer: Bool?) {
   reply = receive_payout(@rider, payout.id, answer)
   if payout.status != "paid" {
     expect refusal(reply) == "409 wrong_status"
-  } else if @confirm(reply, payout.fees + @total(payout.debts), payout.shift_count, answer) {
+  } else if @confirm(reply, payout.fees + @total(payout.repayments), payout.shift_count, answer) {
     @payouts[pick].status = "received"
-    for at in payout.debts { @debts[at].status = "received" }
+    for at in payout.repayments { @repayments[at].status = "received" }
   }
 }
 
 fn Books.receive_repayment(edit self, pick: Pick, answer: Bool?) {
-  debt = @debts[pick]
-  reply = receive(@rider, debt.id, answer)
-  if debt.status != "payable" {
+  repayment = @repayments[pick]
+  reply = receive(@rider, repayment.id, answer)
+  if repayment.status != "payable" {
     expect refusal(reply)
-      == if debt.status == "paid" { "409 in_payout" } else { "409 wrong_status" }
-  } else if @confirm(reply, debt.amount, debt.shift_count, answer) {
-    @debts[pick].status = "received"
+      == if repayment.status == "paid" { "409 in_payout" } else { "409 wrong_status" }
+  } else if @confirm(reply, repayment.amount, repayment.shift_count, answer) {
+    @repayments[pick].status = "received"
   }
 }
 
@@ -183,11 +189,11 @@ test "payouts agree with a plain model" (events: [Event; 24]) {
   set_time_limit(5m)
   with_server(() => {
     (cashier, rider) = (hire("citra", "cashier"), on_shift("asep", 100_000))
-    debts = [20_100, 45_200, 7_400].map(amount => {
-      Debt { id: refused_purchase(cashier, rider, amount), amount }
+    repayments = [20_100, 45_200, 7_400].map(amount => {
+      Repayment { id: refused_purchase(cashier, rider, amount), amount }
     })
 
-    var books = Books { cashier, rider, rider_id: id_of(rider), debts, cash: 27_300 }
+    var books = Books { cashier, rider, rider_id: id_of(rider), repayments, cash: 27_300 }
     opening: List<Event> = [:changes_shift, :approves(2), :approves(1), :pays(0, :one_more)]
     for event in opening + events { books.play(event) }
   })

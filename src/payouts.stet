@@ -124,35 +124,37 @@ fn list(_: Cashier, request: Request, wanted: Wanted, _: OnlyQuery<Wanted>) -> P
 
 // Shares an amount out to whole repayments in turn, and then to fees. Returns how many repayments
 // it covers, and what's left for fees.
-fn share_out(amount: PayoutAmount, debts: [(Text, Repayment)], fees: Size) -> (Size, Rupiah) {
+fn share_out(amount: PayoutAmount, payable: [(Text, Repayment)], fees: Size) -> (Size, Rupiah) {
   // No rupiah is lost or made up, and fees only get what every repayment has left.
   claim if succeeds {
-    result.0 <= debts.size
-      and amount == total_of(debts[..result.0]) + result.1
+    result.0 <= payable.size
+      and amount == total_of(payable[..result.0]) + result.1
       and result.1 <= fees
-      and (result.1 == 0 or result.0 == debts.size)
+      and (result.1 == 0 or result.0 == payable.size)
   }
 
-  claim if total_of(debts) <= amount <= total_of(debts) + fees { succeeds }
+  claim if total_of(payable) <= amount <= total_of(payable) + fees { succeeds }
 
-  if amount > fees + debts.sum(((_, debt)) => debt.amount) {
+  if amount > fees + payable.sum(((_, repayment)) => repayment.amount) {
     fail error.conflict("That's more than is payable.", code: "more_than_payable")
   }
 
   var left: Rupiah = amount
-  for count, (_, debt) in debts {
-    if debt.amount > left {
+  for count, (_, repayment) in payable {
+    if repayment.amount > left {
       if left == 0 { return (count, 0) }
       fail error.conflict("That would pay only part of a repayment.", code: "splits_repayment")
     }
 
-    left -= debt.amount
+    left -= repayment.amount
   }
 
-  (debts.size, left)
+  (payable.size, left)
 }
 
-spec fn total_of(debts: [(Text, Repayment)]) -> Int { debts.sum(((_, debt)) => debt.amount) }
+spec fn total_of(payable: [(Text, Repayment)]) -> Int {
+  payable.sum(((_, repayment)) => repayment.amount)
+}
 
 data NewPayout is Json { rider_id: Text, amount: PayoutAmount }
 
@@ -165,18 +167,18 @@ fn hand_over(cashier: Cashier, request: Request, new: NewPayout, _: OnlyBody) ->
       }
     }
 
-    claim leaves_cash_and_debts(old state, state)
+    claim leaves_cash_and_repayments(old state, state)
 
     rider = access.member_to_pay(tx, new.rider_id)
-    debts = payable_repayments(state, new.rider_id)
+    payable = payable_repayments(state, new.rider_id)
     var totals = state.fees_of(new.rider_id)
-    (count, fees) = share_out(new.amount, debts, totals.payable())
+    (count, fees) = share_out(new.amount, payable, totals.payable())
     payout = Payout {
       rider_id: new.rider_id,
       rider_name: rider.name,
       amount: new.amount,
       fees,
-      repayment_ids: debts[..count].map(((id, _)) => id),
+      repayment_ids: payable[..count].map(((id, _)) => id),
       paid_by: tx.user_id,
       paid_at: tx.now,
     }
@@ -190,7 +192,7 @@ fn hand_over(cashier: Cashier, request: Request, new: NewPayout, _: OnlyBody) ->
 }
 
 // Only its rider's word that they have the money changes their cash, or what they're owed.
-spec fn leaves_cash_and_debts(before: State, after: State) -> Bool {
+spec fn leaves_cash_and_repayments(before: State, after: State) -> Bool {
   identical(after.shifts, before.shifts) and identical(after.repayments, before.repayments)
 }
 
@@ -203,7 +205,7 @@ fn check_still_paid(payout: Payout) {
 fn void(cashier: Cashier, request: Request, id: Str, _: NoInput) -> Response {
   database.write(request, cashier.caller, (state, tx) => {
     claim if succeeds { state.payouts.row(id)?.stage is some(:voided(..)) }
-    claim leaves_cash_and_debts(old state, state)
+    claim leaves_cash_and_repayments(old state, state)
 
     var payout = access.payout_to_void(state, tx, id)
     check_still_paid(payout)
@@ -258,7 +260,7 @@ fn receive(
 
     payout.stage = :received(receipt)
     state.payouts.put(id, payout)
-    if payout.repayment_ids.any(debt_id => state.is_in_payout(debt_id)) {
+    if payout.repayment_ids.any(repayment_id => state.is_in_payout(repayment_id)) {
       panic("a repayment is in one payout at a time")
     }
 

@@ -32,10 +32,10 @@ test "two cashiers who pay at the same time pay once" {
 
     id = paid.text_at("id")
     received = receive_payout(asep, id)
-    debts = asep.get("/me/repayments")
-    expect received.text_at("status") == "received" and debts.int_at("owed") == 0
-    expect debts.text_at("repayments.0.status") == "received"
-    expect debts.text_at("repayments.0.received_at") == received.text_at("received_at")
+    listed = asep.get("/me/repayments")
+    expect received.text_at("status") == "received" and listed.int_at("owed") == 0
+    expect listed.text_at("repayments.0.status") == "received"
+    expect listed.text_at("repayments.0.received_at") == received.text_at("received_at")
     expect citra.get("/balances").int_at("balances.size") == 0
     for reply in [
       receive_payout(asep, id),

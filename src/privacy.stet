@@ -10,7 +10,9 @@ import ./state { Payout, Repayment, Shift, State }
 spec fn differ_only_in_others(a: State, b: State, rider_id: Str) -> Bool {
   (every id: Text { own_shift(a, rider_id, id) == own_shift(b, rider_id, id) })
     and (every id: Text { own_order(a, rider_id, id) == own_order(b, rider_id, id) })
-    and (every id: Text { own_debt(a, rider_id, id) == own_debt(b, rider_id, id) })
+    and (every id: Text {
+      own_repayment(a, rider_id, id) == own_repayment(b, rider_id, id)
+    })
     and (every id: Text { own_payout(a, rider_id, id) == own_payout(b, rider_id, id) })
 }
 
@@ -23,8 +25,12 @@ spec fn own_order(state: State, rider_id: Str, id: Str) -> Order? {
   if own_shift(state, rider_id, try order.stage.shift_id()) is none { none } else { order }
 }
 
-spec fn own_debt(state: State, rider_id: Str, id: Str) -> Repayment? {
-  if state.repayments.row(id) is some(debt) and debt.rider_id == rider_id { debt } else { none }
+spec fn own_repayment(state: State, rider_id: Str, id: Str) -> Repayment? {
+  if state.repayments.row(id) is some(repayment) and repayment.rider_id == rider_id {
+    repayment
+  } else {
+    none
+  }
 }
 
 spec fn own_payout(state: State, rider_id: Str, id: Str) -> Payout? {
@@ -46,7 +52,7 @@ pub fn jobs_are_private(a: State, b: State, rider_id: Str, id: Str) -> ProofOnly
   proof_only(not differ_only_in_others(a, b, rider_id) or identical(in_a, in_b))
 }
 
-pub fn debts_are_private(a: State, b: State, rider_id: Str, id: Str) -> ProofOnly<Bool>
+pub fn repayments_are_private(a: State, b: State, rider_id: Str, id: Str) -> ProofOnly<Bool>
     fails nothing {
   claim result
 

@@ -183,8 +183,8 @@ test "a repayment and a payout are asked about alike, and a refusal says which c
 
 // ## The recorded cash against the real pocket, whatever order things happen in
 
-type Debt = lunch | coffee
-type Event = moves_on(Debt) | opens_or_closes | changes_shift | hour_passes | clock_is_set_back
+type Repayment = lunch | coffee
+type Event = moves_on(Repayment) | opens_or_closes | changes_shift | hour_passes | clock_is_set_back
 
 // Where a repayment's money really is.
 type Money = unapproved | at_the_office | in_pocket | declared | confirmed
@@ -192,16 +192,16 @@ type Money = unapproved | at_the_office | in_pocket | declared | confirmed
 data World {
   cashier: TestClient,
   rider: TestClient,
-  debts: List<(Text, Int)>,
+  repayments: List<(Text, Int)>,
   money: List<Money> = [:unapproved, :unapproved],
   pocket: Int,
   is_on_shift: Bool = true,
 }
 
 // The rider only says whether it was in their starting cash if they're asked.
-fn World.move_on(edit self, debt: Debt) {
-  (id, amount) = @debts[Int(debt)]
-  edit money = @money[Int(debt)]
+fn World.move_on(edit self, repayment: Repayment) {
+  (id, amount) = @repayments[Int(repayment)]
+  edit money = @money[Int(repayment)]
   match money {
     :unapproved => {
       expect @cashier.post("/repayments/{id}/approve", "").status() == 200
@@ -238,7 +238,7 @@ fn World.open_or_close(edit self) {
 
 fn World.play(edit self, event: Event) {
   match event {
-    :moves_on(debt) => @move_on(debt)
+    :moves_on(repayment) => @move_on(repayment)
     :opens_or_closes => @open_or_close()
     :changes_shift => for _ in 0..2 { @open_or_close() }
     :hour_passes => wait(1h)
@@ -246,8 +246,12 @@ fn World.play(edit self, event: Event) {
   }
 
   if not @is_on_shift { return }
-  unreported =
-    Debt.all.sum(debt => if @money[Int(debt)] is :in_pocket { @debts[Int(debt)].1 } else { 0 })
+  unreported = Repayment.all.sum(repayment => if @money[Int(repayment)] is :in_pocket {
+    @repayments[Int(repayment)].1
+  } else {
+    0
+  })
+
   expect @rider.get("/shift").int_at("cash") == @pocket - unreported
 }
 
@@ -255,11 +259,11 @@ test "a repayment counts once, whenever it's handed over and confirmed" (events:
   set_time_limit(5m)
   with_server(() => {
     (cashier, rider) = (hire("citra", "cashier"), on_shift("asep", 100_000))
-    debts = [45_000, 7_000].map(bill => (refused_purchase(cashier, rider, bill), bill))
-    var world = World { cashier, rider, debts, pocket: 48_000 }
+    repayments = [45_000, 7_000].map(bill => (refused_purchase(cashier, rider, bill), bill))
+    var world = World { cashier, rider, repayments, pocket: 48_000 }
     for event in events { world.play(event) }
-    for debt in Debt.all {
-      while world.money[Int(debt)] is not :confirmed { world.play(:moves_on(debt)) }
+    for repayment in Repayment.all {
+      while world.money[Int(repayment)] is not :confirmed { world.play(:moves_on(repayment)) }
     }
 
     expect owed(rider) == 0

@@ -13,7 +13,7 @@ import ./inputs { OnlyBody, OnlyQuery }
 import ./order { Cause }
 import ./paging { PageSize, Paging }
 import ./pocket { Rupiah }
-import ./state { Approval, database, Movement, Progress, Receipt, Repayment, Shift, State }
+import ./state { Approval, database, Movement, Receipt, Repayment, RepaymentStatus, Shift, State }
 
 pub fn add_routes(edit router: http.Router<Text>) {
   router.read("GET /me/repayments", list_own)
@@ -32,7 +32,7 @@ data RepaymentView is Json {
   budget: Int,
   cause: Cause,
   owed_since: Moment,
-  status: Progress,
+  status: RepaymentStatus,
   approved_by: Text?,
   approved_at: Moment?,
   received_at: Moment?,
@@ -52,7 +52,7 @@ fn view(state: State, id: Str, repayment: Repayment) -> RepaymentView {
     budget,
     cause,
     owed_since,
-    status: repayment.progress(),
+    status: repayment.status(),
     approved_by: approval?.cashier_id,
     approved_at: approval?.at,
     received_at: receipt?.at,
@@ -81,7 +81,11 @@ fn list_own(
   })
 }
 
-data Wanted is http.Query { status: Progress = :pending, from: Text = "", limit: PageSize = 50 }
+data Wanted is http.Query {
+  status: RepaymentStatus = :pending,
+  from: Text = "",
+  limit: PageSize = 50,
+}
 
 data RepaymentList { repayments: List<RepaymentView>, next: Text? }
 RepaymentList is Json { writes_null = true }
@@ -89,15 +93,15 @@ RepaymentList is Json { writes_null = true }
 // The oldest order's comes first, since this is the cashier's queue.
 fn list(_: Cashier, request: Request, wanted: Wanted, _: OnlyQuery<Wanted>) -> RepaymentList {
   database.read(request, state => {
-    rows = state.repayments.all_with_key(it => it.progress, wanted.status.name)
+    rows = state.repayments.all_with_key(it => it.status, wanted.status.name)
     page = rows.page(wanted.from, wanted.limit, (id, repayment) => view(state, id, repayment))
     RepaymentList { repayments: page.items, next: page.next }
   })
 }
 
-pub fn check_progress(repayment: Repayment, needed: Progress) {
-  if repayment.progress() != needed {
-    fail error.conflict("That repayment is {repayment.progress()}.", code: "wrong_status")
+pub fn check_status(repayment: Repayment, needed: RepaymentStatus) {
+  if repayment.status() != needed {
+    fail error.conflict("That repayment is {repayment.status()}.", code: "wrong_status")
   }
 }
 
@@ -118,18 +122,18 @@ fn approve(
     // What's approved is what the cashier saw.
     claim if succeeds and seen.amount is some(amount) { state.repayments.row(id)?.amount == amount }
 
-    // Any other cashier can approve a debt that's pending, unless they saw another amount.
-    claim if (old state).repayments.row(id) is some(debt)
-        and debt.approval is none
-        and debt.receipt is none
-        and (seen.amount is none or seen.amount == debt.amount)
+    // Any other cashier can approve a repayment that's pending, unless they saw another amount.
+    claim if (old state).repayments.row(id) is some(repayment)
+        and repayment.approval is none
+        and repayment.receipt is none
+        and (seen.amount is none or seen.amount == repayment.amount)
         and old tx.role >= Role.cashier.rank
-        and debt.rider_id != old tx.user_id {
+        and repayment.rider_id != old tx.user_id {
       succeeds and state.repayments.row(id)?.approval is not none
     }
 
     var repayment = access.repayment_to_approve(state, tx, id)
-    check_progress(repayment, :pending)
+    check_status(repayment, :pending)
     if seen.amount is some(amount) and amount != repayment.amount {
       fail error.conflict("That repayment is now Rp {repayment.amount}.", code: "amount_changed")
     }
@@ -154,7 +158,7 @@ fn receive(
   database.write(request, caller, (state, tx) => {
     claim succeeds == may_receive(old state, old tx.user_id, id, in_starting_cash)
 
-    // That debt is received, and the rider is still owed the others.
+    // That repayment is received, and the rider is still owed the others.
     claim if succeeds { state.repayments.row(id)?.receipt is not none }
     claim state.repayments.differs_only_at(old state.repayments, id)
 
@@ -170,7 +174,7 @@ fn receive(
     }
 
     repayment = access.own_repayment(state, tx.user_id, id)
-    check_progress(repayment, :approved)
+    check_status(repayment, :approved)
     if state.is_in_payout(id) {
       fail error.conflict("Receive the payout that this is in.", code: "in_payout")
     }
@@ -190,10 +194,10 @@ pub fn mark_received(edit state: State, edit tx: Tx, ids: [Text], receipt: Recei
   for done, id in ids {
     invariant has_received(old state, state, tx.user_id, ids[..done], receipt)
     invariant lines_match_shifts(old state, state)
-    invariant lines_match_debts(old state, state)
+    invariant lines_match_repayments(old state, state)
 
     var repayment = state.repayments.get(id) else panic("repayments are never removed")
-    if repayment.rider_id != tx.user_id or repayment.progress() != :approved {
+    if repayment.rider_id != tx.user_id or repayment.status() != :approved {
       panic("only the rider's own approved repayments are received")
     }
 
@@ -209,20 +213,20 @@ pub fn mark_received(edit state: State, edit tx: Tx, ids: [Text], receipt: Recei
   }
 }
 
-// Its rider may receive a debt that's approved, and isn't in a payout. If it was approved before
-// their open shift began, they have to say whether it was in the starting cash. Otherwise it can't
-// have been.
+// Its rider may receive a repayment that's approved, and isn't in a payout. If it was approved
+// before their open shift began, they have to say whether it was in the starting cash. Otherwise it
+// can't have been.
 spec fn may_receive(state: State, rider_id: Str, id: Str, in_starting_cash: Bool?) -> Bool {
-  debt = state.repayments.row(id) else return false
-  approval = debt.approval else return false
+  repayment = state.repayments.row(id) else return false
+  approval = repayment.approval else return false
   is_ambiguous = any shift_id: Text {
     state.is_open_shift(shift_id, rider_id)
       and state.shifts.row(shift_id) is some(shift)
       and approval.is_before(shift_id, shift)
   }
 
-  debt.rider_id == rider_id
-    and debt.receipt is none
+  repayment.rider_id == rider_id
+    and repayment.receipt is none
     and not state.is_in_payout(id)
     and if is_ambiguous { in_starting_cash is not none } else { in_starting_cash != true }
 }

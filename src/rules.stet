@@ -131,36 +131,38 @@ pub State is saved_state.Stored {
     owed_in_full = orders.all_changes(before.orders, (id, _, now) => {
       order = now else return true
       :abandoned(_, paid, _) = order.stage else return true
-      repayments.get(id) is some(debt)
-        and debt.amount == paid
-        and rider_of(after, order) == debt.rider_id
+      repayments.get(id) is some(repayment)
+        and repayment.amount == paid
+        and rider_of(after, order) == repayment.rider_id
     })
 
     kept_owed_in_full =
       tx.keeps_rule("an abandoned purchase is owed in full to its rider", owed_in_full)
     proved require kept_owed_in_full
 
-    debt_is_true = repayments.all_changes(before.repayments, (id, was, now) => {
-      debt = now else return false
-      is_its_bill = orders.get(id)?.stage is some(:abandoned(_, paid, _)) and paid == debt.amount
+    repayment_is_true = repayments.all_changes(before.repayments, (id, was, now) => {
+      repayment = now else return false
+      is_its_bill =
+        orders.get(id)?.stage is some(:abandoned(_, paid, _)) and paid == repayment.amount
       earlier = was else return is_its_bill
-      is_corrected = is_its_bill and debt.rider_id == tx.user_id and earlier.approval is none
-      debt.rider_id == earlier.rider_id and (debt.amount == earlier.amount or is_corrected)
+      is_corrected = is_its_bill and repayment.rider_id == tx.user_id and earlier.approval is none
+      repayment.rider_id == earlier.rider_id
+        and (repayment.amount == earlier.amount or is_corrected)
     })
 
-    kept_debt_is_true = tx.keeps_rule(
-      "a debt is never made up or removed, and only its rider corrects it, before approval",
-      debt_is_true,
+    kept_repayment_is_true = tx.keeps_rule(
+      "a repayment is never made up or removed, and only its rider corrects it, before approval",
+      repayment_is_true,
     )
-    proved require kept_debt_is_true
+    proved require kept_repayment_is_true
 
     first_is_fixed = repayments.all_changes(before.repayments, (_, was, now) => {
-      debt = now else return false
-      debt.first_amount == (was?.first_amount else debt.amount)
+      repayment = now else return false
+      repayment.first_amount == (was?.first_amount else repayment.amount)
     })
 
     kept_first_is_fixed =
-      tx.keeps_rule("a debt keeps the amount that was first owed", first_is_fixed)
+      tx.keeps_rule("a repayment keeps the amount that was first owed", first_is_fixed)
     proved require kept_first_is_fixed
 
     approved_once = repayments.all_changes(before.repayments, (_, was, now) => {
@@ -172,7 +174,7 @@ pub State is saved_state.Stored {
     })
 
     kept_approved_once =
-      tx.keeps_rule("a debt is approved once, by a cashier who isn't its rider", approved_once)
+      tx.keeps_rule("a repayment is approved once, by a cashier who isn't its rider", approved_once)
     proved require kept_approved_once
 
     received_once = repayments.all_changes(before.repayments, (_, was, now) => {
@@ -181,13 +183,13 @@ pub State is saved_state.Stored {
     })
 
     kept_received_once =
-      tx.keeps_rule("a debt is received once, by its rider, after approval", received_once)
+      tx.keeps_rule("a repayment is received once, by its rider, after approval", received_once)
     proved require kept_received_once
 
     repaid_adds_up = repayments.totals_match(
       before.repayments,
-      key: debt => debt.receipt?.shift_id else "",
-      amount: debt => if debt.receipt?.shift_id is none { 0 } else { debt.amount },
+      key: repayment => repayment.receipt?.shift_id else "",
+      amount: repayment => if repayment.receipt?.shift_id is none { 0 } else { repayment.amount },
       totals: shifts,
       totals_before: before.shifts,
       total: shift => shift.pocket.repaid,
@@ -196,12 +198,12 @@ pub State is saved_state.Stored {
     proved require kept_repaid_adds_up
 
     // One that's in a payout has that payout's receipt, which has a rule of its own.
-    reaches_pocket = repayments.all_changes(before.repayments, (debt_id, was, now) => {
+    reaches_pocket = repayments.all_changes(before.repayments, (repayment_id, was, now) => {
       if now?.receipt == was?.receipt { return true }
       credited = now?.receipt?.shift_id
       (id, shift) = before.open_shift(tx.user_id) else return credited is none
       if credited is not none { return credited == id }
-      before.is_in_payout(debt_id)
+      before.is_in_payout(repayment_id)
         or (was?.approval is some(approval) and approval.is_before(id, shift))
     })
 
@@ -302,20 +304,20 @@ pub State is saved_state.Stored {
         amount: entry => if entry.movement is :repaid { entry.amount } else { 0 },
         totals: repayments,
         totals_before: before.repayments,
-        total: debt => if debt.receipt?.shift_id is none { 0 } else { debt.amount },
+        total: repayment => if repayment.receipt?.shift_id is none { 0 } else { repayment.amount },
       )
     kept_orders_have_lines =
       tx.keeps_rule("an order's lines add up to the cash that it moved", orders_have_lines)
     proved require kept_orders_have_lines
 
-    closes_with_debts = shifts.all_changes(before.shifts, (_, _, now) => {
+    closes_with_repayments = shifts.all_changes(before.shifts, (_, _, now) => {
       shift = now else return true
       shift.closing is none or shift.closing?.owed == after.owed_to(shift.rider_id)
     })
 
-    kept_closes_with_debts =
-      tx.keeps_rule("a closing records all that the rider is owed", closes_with_debts)
-    proved require kept_closes_with_debts
+    kept_closes_with_repayments =
+      tx.keeps_rule("a closing records all that the rider is owed", closes_with_repayments)
+    proved require kept_closes_with_repayments
 
     closed_has_no_jobs = shifts.all_changes(before.shifts, (id, _, now) => {
       now?.closing is none or after.held_by(id).is_empty()
@@ -608,10 +610,10 @@ fn is_made_of_payable(state: State, payout: Payout) -> Bool {
   }
 
   are_payable = ids.all(id => {
-    state.repayments.get(id) is some(debt)
-      and debt.rider_id == payout.rider_id
-      and debt.approval is not none
-      and debt.receipt is none
+    state.repayments.get(id) is some(repayment)
+      and repayment.rider_id == payout.rider_id
+      and repayment.approval is not none
+      and repayment.receipt is none
       and not state.is_in_payout(id)
   })
 

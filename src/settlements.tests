@@ -63,7 +63,7 @@ test "a shift can't be closed over an offer or a job" {
   })
 }
 
-test "a debt outlasts its shift, and repaying it leaves that settlement alone" {
+test "a repayment outlasts its shift, and repaying it leaves that settlement alone" {
   with_server(() => {
     (citra, asep) = (hire("citra", "cashier"), on_shift("asep", 100_000))
     (lunch, dinner) = (refused_purchase(citra, asep, 60_000), refused_purchase(citra, asep, 1_000))

@@ -131,9 +131,9 @@ data RepaymentV1 {
 
 pub RepaymentV1 is store.Row
 
-pub type Progress = pending | approved | received
+pub type RepaymentStatus = pending | approved | received
 
-pub fn Repayment.progress(self) -> Progress {
+pub fn Repayment.status(self) -> RepaymentStatus {
   if @receipt is not none {
     :received
   } else if @approval is not none {
@@ -145,14 +145,14 @@ pub fn Repayment.progress(self) -> Progress {
 
 pub data RepaymentIndexes {
   rider: store.Index<Text>,
-  progress: store.Index<Text>,
+  status: store.Index<Text>,
   owed_to: store.Index<Text>,
 }
 
 pub RepaymentIndexes is store.Indexes<Text, Repayment> {
   fn add_keys(edit self, _id: Text, repayment: Repayment) {
     @rider.add(repayment.rider_id)
-    @progress.add(repayment.progress().name)
+    @status.add(repayment.status().name)
     if repayment.receipt is none { @owed_to.add(repayment.rider_id) }
   }
 }
@@ -272,17 +272,17 @@ pub fn State.job(self, order_id: Str) -> Job? {
 
 // The total of the repayments that the rider hasn't received.
 pub fn State.owed_to(self, rider_id: Str) -> Size {
-  claim result == @repayments.sum(debt => still_owed(debt, rider_id))
+  claim result == @repayments.sum(repayment => still_owed(repayment, rider_id))
 
-  // A proof can't follow `sum_by`, and a rider has few debts at a time, so this adds them up.
-  debts = @repayments.all_with_key(it => it.owed_to, rider_id).to_list()
-  proof sum_of_found(@repayments.contents(), debts, debt => still_owed(debt, rider_id))
-  proof sum_same(debts, row => still_owed(row.1, rider_id), row => row.1.amount)
-  debts.sum(((_, debt)) => debt.amount)
+  // A proof can't follow `sum_by`, and a rider is owed few at a time, so this adds them up.
+  owed = @repayments.all_with_key(it => it.owed_to, rider_id).to_list()
+  proof sum_of_found(@repayments.contents(), owed, repayment => still_owed(repayment, rider_id))
+  proof sum_same(owed, row => still_owed(row.1, rider_id), row => row.1.amount)
+  owed.sum(((_, repayment)) => repayment.amount)
 }
 
-spec fn still_owed(debt: Repayment, rider_id: Str) -> Int {
-  if debt.rider_id == rider_id and debt.receipt is none { debt.amount } else { 0 }
+spec fn still_owed(repayment: Repayment, rider_id: Str) -> Int {
+  if repayment.rider_id == rider_id and repayment.receipt is none { repayment.amount } else { 0 }
 }
 
 pub fn State.fees_of(self, rider_id: Str) -> Fees { @fees.get(rider_id) else Fees {} }
@@ -298,7 +298,7 @@ pub fn State.is_in_payout(self, repayment_id: Str) -> Bool {
   @payouts.count_by(it => it.covers, repayment_id) > 0
 }
 
-// Saves a step of a job, along with the debt if the step abandoned a purchase.
+// Saves a step of a job, along with the repayment if the step abandoned a purchase.
 pub fn State.save(edit self, job: Job, now: Moment) {
   require job.shift.closing is none  // A shift can't be closed while it holds a job.
 

@@ -159,7 +159,7 @@ fn after_buying() -> State {
   state
 }
 
-fn debt(rider_id: Str, amount: Rupiah) -> Repayment {
+fn owed_to(rider_id: Str, amount: Rupiah) -> Repayment {
   Repayment {
     rider_id,
     rider_name: rider_id,
@@ -178,7 +178,7 @@ fn abandon(edit state: State, owed: Repayment?) {
 
 fn after_abandoning() -> State {
   var state = after_buying()
-  abandon(edit state, debt("asep", 50))
+  abandon(edit state, owed_to("asep", 50))
   state
 }
 
@@ -190,21 +190,22 @@ test "an ending is final" {
 }
 
 test "an abandoned purchase is owed in full to its rider" {
-  expect broken_rule(after_buying(), "dewi", state => abandon(edit state, debt("asep", 50))) == ""
-  for owed in [some(debt("asep", 49)), debt("budi", 50), none] {
+  expect broken_rule(after_buying(), "dewi", state => abandon(edit state, owed_to("asep", 50)))
+    == ""
+  for owed in [some(owed_to("asep", 49)), owed_to("budi", 50), none] {
     expect broken_rule(after_buying(), "dewi", state => abandon(edit state, owed))
       .contains("owed in full")
   }
 }
 
-test "a debt is never made up, altered or removed" {
+test "a repayment is never made up, altered or removed" {
   rule = broken_rule(
     after_abandoning(),
     "citra",
     state => match each("make up", "reduce", "move", "remove") {
-      "make up" => state.repayments.put("p", debt("asep", 50))
-      "reduce" => state.repayments.put("o", debt("asep", 49))
-      "move" => state.repayments.put("o", debt("budi", 50))
+      "make up" => state.repayments.put("p", owed_to("asep", 50))
+      "reduce" => state.repayments.put("o", owed_to("asep", 49))
+      "move" => state.repayments.put("o", owed_to("budi", 50))
       else => state.repayments.remove("o")
     },
   )
@@ -213,20 +214,20 @@ test "a debt is never made up, altered or removed" {
 }
 
 fn approve(edit state: State, cashier_id: Str) {
-  expect state.repayments.update("o", debt => debt.approval = Approval {
+  expect state.repayments.update("o", repayment => repayment.approval = Approval {
     cashier_id,
     at: Moment.epoch() + 1h,
   })
 }
 
 fn receive(edit state: State, shift_id: Text? = none) {
-  expect state.repayments.update("o", debt => debt.receipt = Receipt {
+  expect state.repayments.update("o", repayment => repayment.receipt = Receipt {
     at: Moment.epoch(),
     shift_id,
   })
 }
 
-test "a debt is approved once, by a cashier who isn't its rider" {
+test "a repayment is approved once, by a cashier who isn't its rider" {
   var before = after_abandoning()
   expect broken_rule(before, "citra", state => approve(edit state, "citra")) == ""
   for (user, signed) in [("asep", "asep"), ("dewi", "dewi"), ("citra", "eka")] {
@@ -238,7 +239,7 @@ test "a debt is approved once, by a cashier who isn't its rider" {
     .contains("approved once")
 }
 
-test "a debt is received once, by its rider, after approval" {
+test "a repayment is received once, by its rider, after approval" {
   var before = after_abandoning()
   expect broken_rule(before, "asep", state => receive(edit state)).contains("received once")
   approve(edit before, "citra")
@@ -268,7 +269,7 @@ test "a receipt can also skip a shift that began after its approval" {
   )
   var before = after_abandoning()
   approval = Approval { cashier_id: "citra", at: Moment.epoch() + since_opening, id }
-  expect before.repayments.update("o", debt => debt.approval = approval)
+  expect before.repayments.update("o", repayment => repayment.approval = approval)
   rule = broken_rule(before, "asep", state => receive(edit state))
   expect if may_skip { rule == "" } else { rule.contains("rider's open shift") }
   expect broken_rule(before, "asep", state => move_money(edit state, :repaid)) == ""
@@ -293,8 +294,8 @@ fn add_line(edit state: State, movement: Movement, amount: Int, take order_id: T
   state.entries.insert("line {state.entries.size()}", entry)
 }
 
-// Saves "o" at this stage, with the sums, lines and debt that go with that. So if a rule refuses
-// it, that's for the step itself.
+// Saves "o" at this stage, with the sums, lines and repayment that go with that. So if a rule
+// refuses it, that's for the step itself.
 fn move_order(edit state: State, errand: Errand, stage: Stage) {
   was: Stage = state.orders.get("o")?.stage else :waiting
   if was is :offered(..) | :accepted(_) | :recalled(_) {
@@ -320,7 +321,7 @@ fn move_order(edit state: State, errand: Errand, stage: Stage) {
     }
     :abandoned(_, paid, cause) => {
       edit_pocket(edit state, pocket => pocket.lose(paid))
-      state.repayments.put("o", Repayment { ..debt("asep", paid), cause })
+      state.repayments.put("o", Repayment { ..owed_to("asep", paid), cause })
     }
     :waiting | :bought(..) | :refused(_) | :canceled => {}
   }
@@ -564,14 +565,14 @@ test "two repayments' lines can't have each other's amounts" {
   for (id, amount) in [("o", 10), ("p", 20)] {
     approval = Approval { cashier_id: "citra", at: Moment.epoch() }
     before.orders.put(id, purchase(60, :abandoned("s", amount, :canceled)))
-    before.repayments.put(id, Repayment { ..debt("asep", amount), approval })
+    before.repayments.put(id, Repayment { ..owed_to("asep", amount), approval })
   }
 
   is_swapped = each(false, true)
   rule = broken_rule(before, "asep", state => {
     for (id, other, amount) in [("o", "p", 10), ("p", "o", 20)] {
       receipt = Receipt { at: Moment.epoch(), shift_id: "s" }
-      expect state.repayments.update(id, debt => debt.receipt = receipt)
+      expect state.repayments.update(id, repayment => repayment.receipt = receipt)
       edit_pocket(edit state, pocket => pocket.repay(amount))
       add_line(edit state, :repaid, amount, if is_swapped { other } else { id })
     }
@@ -599,12 +600,13 @@ test "two orders' lines can't have each other's amounts" {
 
 // ## Correcting a bill
 
-// Changes the bill of 30 for "o" to this stage's, with the sums, line and debt that go with that.
+// Changes the bill of 30 for "o" to this stage's, with the sums, line and repayment that go with
+// that.
 fn correct(edit state: State, stage: Stage) {
   paid = stage.paid() else panic("a correction has a bill")
   state.orders.put("o", purchase(60, stage))
   add_line(edit state, :fronted, 30 - paid, "o")
-  if state.repayments.update("o", debt => debt.amount = paid) {
+  if state.repayments.update("o", repayment => repayment.amount = paid) {
     edit_pocket(edit state, pocket => pocket.correct_loss(30, paid))
   } else {
     edit_pocket(edit state, pocket => pocket.correct_bill(30, paid))
@@ -619,35 +621,35 @@ test "only its rider corrects a bill" {
     .contains("only its rider")
 }
 
-test "a correction changes nothing but the bill, and the debt follows it" {
-  slip = each("cause", "fee", "debt")
+test "a correction changes nothing but the bill, and the repayment follows it" {
+  slip = each("cause", "fee", "repayment")
   rule = broken_rule(with_order(:purchase(60), stage_named("abandoned")), "asep", state => {
     correct(edit state, :abandoned("s", 40, if slip == "cause" { :refused } else { :canceled }))
     if slip == "fee" { expect state.orders.update("o", order => order.fee = 6) }
-    if slip == "debt" {
-      expect state.repayments.update("o", debt => debt.amount = 30)
+    if slip == "repayment" {
+      expect state.repayments.update("o", repayment => repayment.amount = 30)
     }
   })
 
-  expect rule.contains(if slip == "debt" { "owed in full" } else { "final" })
+  expect rule.contains(if slip == "repayment" { "owed in full" } else { "final" })
 }
 
-test "a debt keeps the amount that was first owed" {
+test "a repayment keeps the amount that was first owed" {
   expect broken_rule(after_buying(), "asep", state => {
-    abandon(edit state, Repayment { ..debt("asep", 50), first_amount: 60 })
+    abandon(edit state, Repayment { ..owed_to("asep", 50), first_amount: 60 })
   }).contains("first owed")
 
   expect broken_rule(with_order(:purchase(60), stage_named("abandoned")), "asep", state => {
     correct(edit state, :abandoned("s", 40, :canceled))
-    expect state.repayments.update("o", debt => debt.first_amount = 40)
+    expect state.repayments.update("o", repayment => repayment.first_amount = 40)
   }).contains("first owed")
 }
 
-test "a rider can't change a debt without its bill" {
+test "a rider can't change a repayment without its bill" {
   expect broken_rule(
     after_abandoning(),
     "asep",
-    state => state.repayments.put("o", debt("asep", 51)),
+    state => state.repayments.put("o", owed_to("asep", 51)),
   ).contains("never made up")
 }
 
@@ -659,15 +661,15 @@ test "a correction doesn't change an approved bill or a closed shift" {
   expect rule.contains(if is_approved { "before approval" } else { "closed shift" })
 }
 
-test "once its shift has closed, a correction changes just the bill and its debt" {
+test "once its shift has closed, a correction changes just the bill and its repayment" {
   var before = with_order(:purchase(60), stage_named("abandoned"))
-  slip = each("none", "open", "approved", "user", "debt", "line")
+  slip = each("none", "open", "approved", "user", "repayment", "line")
   if slip != "open" { close_shift(edit before, owed: 30) }
   if slip == "approved" { approve(edit before, "citra") }
   rule = broken_rule(before, if slip == "user" { "citra" } else { "asep" }, state => {
     state.orders.put("o", purchase(60, :abandoned("s", 40, :canceled)))
-    if slip != "debt" {
-      expect state.repayments.update("o", debt => debt.amount = 40)
+    if slip != "repayment" {
+      expect state.repayments.update("o", repayment => repayment.amount = 40)
     }
 
     if slip == "line" { add_line(edit state, :fronted, 0, "o") }
@@ -676,7 +678,7 @@ test "once its shift has closed, a correction changes just the bill and its debt
   match slip {
     "none" => expect rule == ""
     "open" | "line" => expect rule.contains("sums of its orders")
-    "debt" => expect rule.contains("owed in full")
+    "repayment" => expect rule.contains("owed in full")
     else => expect rule.contains("only its rider corrects it, before approval")
   }
 }
@@ -696,10 +698,10 @@ test "only its rider closes a shift" {
 test "a closing records all that the rider is owed" {
   var before = after_abandoning()
   approve(edit before, "citra")
-  before.repayments.put("pending", debt("asep", 7))
-  before.repayments.put("another's", debt("budi", 100))
+  before.repayments.put("pending", owed_to("asep", 7))
+  before.repayments.put("another's", owed_to("budi", 100))
   before.repayments.put("received", Repayment {
-    ..debt("asep", 200),
+    ..owed_to("asep", 200),
     receipt: Receipt { at: Moment.epoch() },
   })
 
@@ -807,7 +809,7 @@ test "a payout is its fees plus whole repayments that were payable" {
   var before = after_paying()
   approved = before.repayments.get("o") else panic("it's in the payout")
   before.repayments.put("payable", approved)
-  before.repayments.put("pending", debt("asep", 50))
+  before.repayments.put("pending", owed_to("asep", 50))
   before.repayments.put("another's", Repayment { ..approved, rider_id: "budi" })
   before.repayments.put("received", Repayment {
     ..approved,

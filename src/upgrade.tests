@@ -37,10 +37,10 @@ test "a repayment that an earlier version saved starts with its amount at the up
   files = [("data/state.0", v1_snapshot), ("data/state.1", v1_journal)]
   scenarios.run(main.main, files: files, () => {
     (budi, fields) = (new_session("budi"), "repayments.0.amount repayments.0.first_amount")
-    debts = budi.get("/me/repayments")
-    expect amounts(debts, fields) == [70_000, 70_000]
+    listed = budi.get("/me/repayments")
+    expect amounts(listed, fields) == [70_000, 70_000]
 
-    _ = correct_bill(budi, debts.text_at("repayments.0.id"), 62_500)
+    _ = correct_bill(budi, listed.text_at("repayments.0.id"), 62_500)
     kill()
     start([])
     expect amounts(budi.get("/me/repayments"), fields) == [62_500, 70_000]

@@ -14,7 +14,7 @@ const max_waiting = 10_000
 const max_entries = 10_000
 const riders = 8
 const jobs_each = 25
-const debts = 1_000
+const small_repayments = 1_000
 const billion = 1_000_000_000
 const password = "a long password"
 
@@ -22,8 +22,8 @@ data Login is Json { id: Text, token: Text }
 data Row is Json { id: Text }
 data Answer is Json { offer: Row }
 data Settlement is Json { fronted: Int, lost: Int, difference: Int, owed_at_closing: Int }
-data Debt is Json { id: Text, amount: Int, first_amount: Int }
-data Debts is Json { repayments: List<Debt> }
+data Repayment is Json { id: Text, amount: Int, first_amount: Int }
+data RepaymentList is Json { repayments: List<Repayment> }
 data FromOffice is Json { repaid: Int, fees_paid: Int, owed_at_closing: Int }
 
 // Starts the server, and waits until it says that it's ready.
@@ -114,8 +114,8 @@ fn run_up_balance(admin: web.Client, rider: web.Client) {
   parcel = json.object().put("kind", "parcel").put("payment", "prepaid").put("fee", billion)
   _ = rider.post_json<Row>("/jobs/{take_order(admin, rider, parcel)}/deliver", "\{}")
   _ = rider.post_json<Row>("/shift/close", `{"counted_cash":0}`)
-  _ = rider.post_json<Row>("/shift", json.object().put("starting_cash", debts).finish())
-  for _ in 0..debts {
+  _ = rider.post_json<Row>("/shift", json.object().put("starting_cash", small_repayments).finish())
+  for _ in 0..small_repayments {
     id = take_order(
       admin,
       rider,
@@ -127,13 +127,13 @@ fn run_up_balance(admin: web.Client, rider: web.Client) {
   }
 }
 
-// Corrects the one debt of a rider who has settled, down to 0 and back.
+// Corrects the one repayment of a rider who has settled, down to 0 and back.
 fn correct_late(rider: web.Client) {
-  id = rider.get_json<Debts>("/me/repayments").repayments[0].id
+  id = rider.get_json<RepaymentList>("/me/repayments").repayments[0].id
   for amount in [0, billion] {
     _ = rider.post_json<Row>("/jobs/{id}/correct-bill", json.object().put("paid", amount).finish())
-    if rider.get_json<Debts>("/me/repayments").repayments
-        != [Debt { id, amount, first_amount: billion }] {
+    if rider.get_json<RepaymentList>("/me/repayments").repayments
+        != [Repayment { id, amount, first_amount: billion }] {
       panic("a late correction is wrong")
     }
   }
@@ -162,7 +162,7 @@ fn main() {
   Log.line("{riders * jobs_each} jobs from a full queue took {Clock.monotonic() - began}")
 
   top_up = json.object().put("amount", billion).put("note", "💰".repeat(200)).finish()
-  fill(saver, "/shift/add-cash", top_up, max_entries - 1 - debts)
+  fill(saver, "/shift/add-cash", top_up, max_entries - 1 - small_repayments)
   payout =
     json.object().put("rider_id", saver.get_json<Row>("/me").id).put("amount", billion).finish()
   _ = saver.post_json<Row>("/payouts/{admin.post_json<Row>("/payouts", payout).id}/receive", "\{}")
@@ -186,7 +186,12 @@ fn main() {
     correct_late(rider)
   }
 
-  paid = FromOffice { repaid: debts, fees_paid: billion - debts, owed_at_closing: 0 }
+  paid = FromOffice {
+    repaid: small_repayments,
+    fees_paid: billion - small_repayments,
+    owed_at_closing: 0,
+  }
+
   if saver.post_json<FromOffice>("/shift/close", count) != paid { panic("a payout is wrong") }
 
   if exec.stop(server, :term, 10s) is not :exited(0) { panic("the server didn't stop cleanly") }

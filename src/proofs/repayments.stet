@@ -8,13 +8,13 @@ spec fn has_received(
   ids: [Text],
   receipt: Receipt,
 ) -> Bool {
-  debts_have_receipt = every id: Text {
+  repayments_have_receipt = every id: Text {
     if ids.has(id) {
-      before.repayments.row(id) is some(debt)
-        and debt.rider_id == rider_id
-        and debt.approval is not none
-        and debt.receipt is none
-        and after.repayments.row(id) == Repayment { ..debt, receipt }
+      before.repayments.row(id) is some(repayment)
+        and repayment.rider_id == rider_id
+        and repayment.approval is not none
+        and repayment.receipt is none
+        and after.repayments.row(id) == Repayment { ..repayment, receipt }
     } else {
       after.repayments.row(id) == before.repayments.row(id)
     }
@@ -42,7 +42,7 @@ spec fn has_received(
     }
   }
 
-  debts_have_receipt
+  repayments_have_receipt
     and shift_is_repaid
     and lines_are_added
     and if receipt.shift_id is none {
@@ -62,7 +62,7 @@ spec fn lines_match_shifts(before: State, after: State) -> Bool {
   }
 }
 
-spec fn lines_match_debts(before: State, after: State) -> Bool {
+spec fn lines_match_repayments(before: State, after: State) -> Bool {
   every id: Text {
     every movement: Movement {
       after.entries.sum_change(before.entries, line => {
@@ -73,8 +73,8 @@ spec fn lines_match_debts(before: State, after: State) -> Bool {
 }
 
 spec fn in_pocket(state: State, id: Str) -> Int {
-  if state.repayments.row(id) is some(debt) and debt.receipt?.shift_id is not none {
-    debt.amount
+  if state.repayments.row(id) is some(repayment) and repayment.receipt?.shift_id is not none {
+    repayment.amount
   } else {
     0
   }
