@@ -1,6 +1,6 @@
 // These tests break each rule in `State.rules` on purpose. The routes never do, so nothing else
 // would notice if a rule were weakened or removed.
-import ./order { Budget, Pass }
+import ./order { Pass }
 
 // Returns the name of the first rule that `user_id` would break by this edit, or "" for none.
 // Asep and Citra are cashiers, "admin" is an admin, and the others are clerks.
@@ -17,24 +17,26 @@ fn broken_rule(before: State, user_id: Str, make_edit: fn(edit State)) -> Text {
   if tx.broken_rule is some(rule) { "{rule.text()}" } else { "" }
 }
 
+// ## Asep's shift, whose id is "s"
+
+fn add_line(edit state: State, movement: Movement, amount: Int, take order_id: Text? = none) {
+  entry = Entry { shift_id: "s", at: Moment.epoch(), movement, amount, order_id }
+  state.entries.insert("line {state.entries.size()}", entry)
+}
+
+fn edit_pocket(edit state: State, change: fn(edit Pocket)) {
+  expect state.shifts.update("s", shift => change(edit shift.pocket))
+}
+
 fn start_shift(edit state: State) {
   state.shifts.insert("s", Shift {
     rider_id: "asep",
     rider_name: "Asep",
     opened_at: Moment.epoch(),
-    pocket: Pocket(100),
+    pocket: Pocket(200),
   })
 
-  state.entries.insert("e", Entry { ..line(100), movement: :starting_cash })
-}
-
-test "only its rider changes a shift's cash" {
-  expect broken_rule(State {}, "asep", state => start_shift(edit state)) == ""
-  expect broken_rule(State {}, "budi", state => start_shift(edit state)).contains("only its rider")
-}
-
-fn line(amount: Int) -> Entry {
-  Entry { shift_id: "s", at: Moment.epoch(), movement: :added, amount }
+  add_line(edit state, :starting_cash, 200)
 }
 
 fn on_shift() -> State {
@@ -43,123 +45,37 @@ fn on_shift() -> State {
   state
 }
 
-fn edit_pocket(edit state: State, change: fn(edit Pocket)) {
-  expect state.shifts.update("s", shift => change(edit shift.pocket))
+fn close_shift(edit state: State, owed: Size = 0) {
+  closing = Closing { at: Moment.epoch(), counted_cash: 50, owed }
+  expect state.shifts.update("s", shift => shift.closing = closing)
 }
 
-test "a shift's cash is the sum of its cash book" {
-  expect broken_rule(on_shift(), "asep", state => edit_pocket(edit state, pocket => pocket.add(1)))
-    .contains("sum of its cash book")
-  expect broken_rule(on_shift(), "asep", state => state.entries.insert("f", line(1)))
-    .contains("sum of its cash book")
+// ## His order, whose id is "o"
+
+const lunch: Errand = :purchase(60)
+
+const stages: List<Stage> = [
+  :waiting,
+  :offered("s", Moment.epoch()),
+  :accepted("s"),
+  :recalled("s"),
+  :bought("s", 50),
+  :delivered("s", none),
+  :delivered("s", 50),
+  :abandoned("s", 50, :canceled),
+  :refused("s"),
+  :canceled,
+]
+
+fn stage_named(name: Str) -> Stage {
+  stages.first_where(stage => status_of(stage).name == name) else panic("no such status")
 }
 
-test "a line in a cash book never changes" {
-  rule = broken_rule(on_shift(), "asep", state => {
-    edit_pocket(edit state, pocket => pocket.add(1))
-    state.entries.put("e", line(101))
-  })
-
-  expect rule.contains("never changes")
+fn order_at(errand: Errand, take stage: Stage) -> Order {
+  Order { errand, fee: 5, pickup: "a", dropoff: "b", details: "", placed_at: Moment.epoch(), stage }
 }
 
-fn purchase(budget: Budget, take stage: Stage) -> Order {
-  Order {
-    errand: :purchase(budget),
-    fee: 5,
-    pickup: "a",
-    dropoff: "b",
-    details: "",
-    placed_at: Moment.epoch(),
-    stage,
-  }
-}
-
-test "a rider is only offered what they can front" {
-  rule = broken_rule(
-    on_shift(),
-    "asep",
-    state => state.orders.put("o", purchase(101, :offered("s", Moment.epoch()))),
-  )
-  expect rule.contains("can front")
-}
-
-test "committed cash is the sum of the budgets still to be spent" {
-  var before = on_shift()
-  before.orders.put("o", purchase(100, :waiting))
-  for committed in [99, 100] {
-    rule = broken_rule(before, "asep", state => {
-      state.orders.put("o", purchase(100, :offered("s", Moment.epoch())))
-      edit_pocket(edit state, pocket => pocket.commit(committed))
-    })
-
-    expect if committed == 100 { rule == "" } else { rule.contains("committed cash") }
-  }
-}
-
-// Asep has a purchase with a budget of 60, which is at this stage.
-fn with_purchase(take stage: Stage) -> State {
-  var state = on_shift()
-  state.orders.put("o", purchase(60, stage))
-  edit_pocket(edit state, pocket => pocket.commit(60))
-  state
-}
-
-test "a job stays with its rider until they give it back or it's canceled" {
-  for user in ["asep", "budi"] {
-    rule = broken_rule(with_purchase(:accepted("s")), user, state => {
-      state.orders.put("o", purchase(60, :waiting))
-      edit_pocket(edit state, pocket => pocket.release(60))
-    })
-
-    expect if user == "asep" { rule == "" } else { rule.contains("stays with its rider") }
-  }
-}
-
-test "a shift's totals are the sums of its orders" {
-  rule = broken_rule(on_shift(), "asep", state => match each("fronted", "cash fee", "prepaid fee") {
-    "fronted" => state.orders.put("o", purchase(60, :bought("s", 50)))
-    "cash fee" => {
-      edit_pocket(edit state, pocket => pocket.collect_fee(5))
-      state.entries.insert("f", line(5))
-    }
-    else => edit_pocket(edit state, pocket => pocket.earn_prepaid_fee(5))
-  })
-
-  expect rule.contains("sums of its orders")
-}
-
-test "an accepted job doesn't become an offer again" {
-  var before = on_shift()
-  before.orders.put("o", purchase(10, :accepted("s")))
-  edit_pocket(edit before, pocket => pocket.commit(10))
-  rule = broken_rule(
-    before,
-    "dewi",
-    state => state.orders.put("o", purchase(10, :offered("s", Moment.epoch()))),
-  )
-  expect rule.contains("stays with its rider")
-}
-
-test "only its rider can say that an accepted purchase wasn't bought" {
-  rule = broken_rule(with_purchase(each(:accepted("s"), :recalled("s"))), "dewi", state => {
-    state.orders.put("o", purchase(60, :canceled))
-    edit_pocket(edit state, pocket => pocket.release(60))
-  })
-
-  expect rule.contains("stays with its rider")
-}
-
-// Asep has paid 50 for a purchase.
-fn after_buying() -> State {
-  var state = on_shift()
-  state.orders.put("o", purchase(60, :bought("s", 50)))
-  state.entries.insert("f", line(-50))
-  edit_pocket(edit state, pocket => pocket.front(50))
-  state
-}
-
-fn owed_to(rider_id: Str, amount: Rupiah) -> Repayment {
+fn pending_repayment(rider_id: Str, amount: Rupiah) -> Repayment {
   Repayment {
     rider_id,
     rider_name: rider_id,
@@ -170,42 +86,230 @@ fn owed_to(rider_id: Str, amount: Rupiah) -> Repayment {
   }
 }
 
-fn abandon(edit state: State, owed: Repayment?) {
-  state.orders.put("o", purchase(60, :abandoned("s", 50, :canceled)))
-  edit_pocket(edit state, pocket => pocket.lose(50))
-  if owed is some(repayment) { state.repayments.put("o", repayment) }
+// Saves "o" at this stage, with the sums, lines and repayment that go with that. So if a rule
+// refuses it, that's for the step itself, or for a slip that a test adds.
+fn move_order(edit state: State, errand: Errand, stage: Stage) {
+  was: Stage = state.orders.get("o")?.stage else :waiting
+  if was is :offered(..) | :accepted(_) | :recalled(_) {
+    edit_pocket(edit state, pocket => pocket.release(errand.to_front()))
+  }
+
+  if was.paid() is none and stage.paid() is some(paid) {
+    edit_pocket(edit state, pocket => pocket.front(paid))
+    add_line(edit state, :fronted, -paid, "o")
+  }
+
+  state.orders.put("o", order_at(errand, stage))
+  match stage {
+    :offered(..) | :accepted(_) | :recalled(_) =>
+      edit_pocket(edit state, pocket => pocket.commit(errand.to_front()))
+    :delivered(_, bill) => {
+      edit_pocket(edit state, pocket => pocket.collect_fee(5))
+      add_line(edit state, :fee_collected, 5, "o")
+      if bill is some(paid) {
+        edit_pocket(edit state, pocket => pocket.collect_bill(paid))
+        add_line(edit state, :bill_collected, paid, "o")
+      }
+    }
+    :abandoned(_, paid, cause) => {
+      edit_pocket(edit state, pocket => pocket.lose(paid))
+      state.repayments.put("o", Repayment { ..pending_repayment("asep", paid), cause })
+    }
+    :waiting | :bought(..) | :refused(_) | :canceled => {}
+  }
 }
 
-fn after_abandoning() -> State {
-  var state = after_buying()
-  abandon(edit state, owed_to("asep", 50))
+fn with_order(errand: Errand, stage: Stage) -> State {
+  var state = on_shift()
+  move_order(edit state, errand, stage)
   state
 }
 
+// Asep has paid 50 for a purchase that was then canceled.
+fn with_repayment() -> State { with_order(lunch, stage_named("abandoned")) }
+
+// Changes the bill of 50 to this stage's, with the sums, line and repayment that go with that.
+fn correct(edit state: State, stage: Stage) {
+  paid = stage.paid() else panic("a correction has a bill")
+  state.orders.put("o", order_at(lunch, stage))
+  add_line(edit state, :fronted, 50 - paid, "o")
+  if state.repayments.update("o", repayment => repayment.amount = paid) {
+    edit_pocket(edit state, pocket => pocket.correct_loss(50, paid))
+  } else {
+    edit_pocket(edit state, pocket => pocket.correct_bill(50, paid))
+  }
+}
+
+// ## Its repayment
+
+fn approve(edit state: State, cashier_id: Str) {
+  approval = Approval { cashier_id, at: Moment.epoch() + 1h }
+  expect state.repayments.update("o", repayment => repayment.approval = approval)
+}
+
+// Saves a receipt, and nothing else.
+fn receive(edit state: State, shift_id: Text? = none) {
+  receipt = Receipt { at: Moment.epoch(), shift_id }
+  expect state.repayments.update("o", repayment => repayment.receipt = receipt)
+}
+
+fn receive_into_shift(edit state: State) {
+  receive(edit state, "s")
+  edit_pocket(edit state, pocket => pocket.repay(50))
+  add_line(edit state, :repaid, 50, "o")
+}
+
+// ## A payout to him, whose id is "t", so that it was made during shift "s"
+
+const payout = Payout {
+  rider_id: "asep",
+  rider_name: "Asep",
+  amount: 60,
+  fees: 10,
+  repayment_ids: ["o"],
+  paid_by: "citra",
+  paid_at: Moment.epoch(),
+}
+
+// Asep has 30 in fees and an approved repayment of 50 that are payable.
+fn before_paying() -> State {
+  var state = with_repayment()
+  approve(edit state, "citra")
+  state.fees.put("asep", Fees { earned: 30 })
+  state
+}
+
+fn pay_out(edit state: State, id: Str, new: Payout) {
+  state.payouts.insert(id, new)
+  expect state.fees.update("asep", fees => fees.paid_out += new.fees)
+}
+
+fn after_paying() -> State {
+  var state = before_paying()
+  pay_out(edit state, "t", payout)
+  state
+}
+
+// Marks the payout as received in shift "s", and adds this much in fees to that.
+fn receive_fees(edit state: State, fees: Rupiah) {
+  receipt = Receipt { at: Moment.epoch(), shift_id: "s" }
+  expect state.payouts.update("t", row => row.stage = :received(receipt))
+  edit_pocket(edit state, pocket => pocket.receive_fees(fees))
+  add_line(edit state, :fees_paid, fees)
+}
+
+// ## The tests
+
+test "only its rider changes a shift's cash" {
+  expect broken_rule(State {}, "asep", state => start_shift(edit state)) == ""
+  expect broken_rule(State {}, "budi", state => start_shift(edit state)).contains("only its rider")
+}
+
+test "a shift's cash is the sum of its cash book" {
+  expect broken_rule(on_shift(), "asep", state => edit_pocket(edit state, pocket => pocket.add(1)))
+    .contains("sum of its cash book")
+  expect broken_rule(on_shift(), "asep", state => add_line(edit state, :added, 1))
+    .contains("sum of its cash book")
+}
+
+test "a line in a cash book never changes" {
+  rule = broken_rule(on_shift(), "asep", state => {
+    edit_pocket(edit state, pocket => pocket.add(1))
+    expect state.entries.update("line 0", line => line.amount = 201)
+  })
+
+  expect rule.contains("cash book never changes")
+}
+
+test "a rider is only offered what they can front" {
+  rule = broken_rule(
+    on_shift(),
+    "asep",
+    state => state.orders.put("o", order_at(:purchase(201), :offered("s", Moment.epoch()))),
+  )
+  expect rule.contains("can front")
+}
+
+test "committed cash is the sum of the budgets still to be spent" {
+  short_by: Rupiah = each(0, 1)
+  rule = broken_rule(with_order(:purchase(200), :waiting), "asep", state => {
+    move_order(edit state, :purchase(200), stage_named("offered"))
+    edit_pocket(edit state, pocket => pocket.release(short_by))
+  })
+
+  expect if short_by == 0 { rule == "" } else { rule.contains("committed cash") }
+}
+
+test "a job stays with its rider until they give it back or it's canceled" {
+  before = with_order(lunch, :accepted("s"))
+  for user in ["asep", "budi"] {
+    rule = broken_rule(before, user, state => move_order(edit state, lunch, :waiting))
+    expect if user == "asep" { rule == "" } else { rule.contains("stays with its rider") }
+  }
+}
+
+test "a shift's totals are the sums of its orders" {
+  rule = match each("fronted", "cash fee", "prepaid fee") {
+    "fronted" => broken_rule(with_order(lunch, :accepted("s")), "asep", state => {
+      move_order(edit state, lunch, :bought("s", 50))
+      state.orders.put("o", order_at(lunch, :bought("s", 51)))
+    })
+    "cash fee" => broken_rule(with_order(lunch, :bought("s", 50)), "asep", state => {
+      move_order(edit state, lunch, :delivered("s", 50))
+      edit_pocket(edit state, pocket => pocket.collect_fee(1))
+      add_line(edit state, :fee_collected, 1, "o")
+    })
+    else => broken_rule(on_shift(), "asep", state => {
+      edit_pocket(edit state, pocket => pocket.earn_prepaid_fee(5))
+    })
+  }
+
+  expect rule.contains("sums of its orders")
+}
+
+test "an accepted job doesn't become an offer again" {
+  rule = broken_rule(with_order(:purchase(10), :accepted("s")), "dewi", state => {
+    move_order(edit state, :purchase(10), stage_named("offered"))
+  })
+
+  expect rule.contains("stays with its rider")
+}
+
+test "only its rider can say that an accepted purchase wasn't bought" {
+  before = with_order(lunch, each(:accepted("s"), :recalled("s")))
+  expect broken_rule(before, "dewi", state => move_order(edit state, lunch, :canceled))
+    .contains("stays with its rider")
+}
+
 test "an ending is final" {
-  var before = on_shift()
-  before.orders.put("o", purchase(60, :canceled))
-  expect broken_rule(before, "dewi", state => state.orders.put("o", purchase(60, :waiting)))
-    .contains("final")
+  before = with_order(lunch, :canceled)
+  expect broken_rule(before, "dewi", state => move_order(edit state, lunch, :waiting))
+    .contains("an ending is final")
 }
 
 test "an abandoned purchase is owed in full to its rider" {
-  expect broken_rule(after_buying(), "dewi", state => abandon(edit state, owed_to("asep", 50)))
-    == ""
-  for owed in [some(owed_to("asep", 49)), owed_to("budi", 50), none] {
-    expect broken_rule(after_buying(), "dewi", state => abandon(edit state, owed))
-      .contains("owed in full")
-  }
+  slip = each("none", "amount", "rider", "missing")
+  rule = broken_rule(with_order(lunch, :bought("s", 50)), "dewi", state => {
+    move_order(edit state, lunch, stage_named("abandoned"))
+    match slip {
+      "amount" => state.repayments.put("o", pending_repayment("asep", 49))
+      "rider" => state.repayments.put("o", pending_repayment("budi", 50))
+      "missing" => state.repayments.remove("o")
+      else => {}
+    }
+  })
+
+  expect if slip == "none" { rule == "" } else { rule.contains("owed in full") }
 }
 
 test "a repayment is never made up, altered or removed" {
   rule = broken_rule(
-    after_abandoning(),
+    with_repayment(),
     "citra",
     state => match each("make up", "reduce", "move", "remove") {
-      "make up" => state.repayments.put("p", owed_to("asep", 50))
-      "reduce" => state.repayments.put("o", owed_to("asep", 49))
-      "move" => state.repayments.put("o", owed_to("budi", 50))
+      "make up" => state.repayments.put("p", pending_repayment("asep", 50))
+      "reduce" => state.repayments.put("o", pending_repayment("asep", 49))
+      "move" => state.repayments.put("o", pending_repayment("budi", 50))
       else => state.repayments.remove("o")
     },
   )
@@ -213,22 +317,8 @@ test "a repayment is never made up, altered or removed" {
   expect rule.contains("never made up")
 }
 
-fn approve(edit state: State, cashier_id: Str) {
-  expect state.repayments.update("o", repayment => repayment.approval = Approval {
-    cashier_id,
-    at: Moment.epoch() + 1h,
-  })
-}
-
-fn receive(edit state: State, shift_id: Text? = none) {
-  expect state.repayments.update("o", repayment => repayment.receipt = Receipt {
-    at: Moment.epoch(),
-    shift_id,
-  })
-}
-
 test "a repayment is approved once, by a cashier who isn't its rider" {
-  var before = after_abandoning()
+  var before = with_repayment()
   expect broken_rule(before, "citra", state => approve(edit state, "citra")) == ""
   for (user, signed) in [("asep", "asep"), ("dewi", "dewi"), ("citra", "eka")] {
     expect broken_rule(before, user, state => approve(edit state, signed)).contains("approved once")
@@ -240,7 +330,7 @@ test "a repayment is approved once, by a cashier who isn't its rider" {
 }
 
 test "a repayment is received once, by its rider, after approval" {
-  var before = after_abandoning()
+  var before = with_repayment()
   expect broken_rule(before, "asep", state => receive(edit state)).contains("received once")
   approve(edit before, "citra")
   expect broken_rule(before, "citra", state => receive(edit state)).contains("received once")
@@ -251,7 +341,7 @@ test "a repayment is received once, by its rider, after approval" {
 }
 
 test "a receipt that was approved during a shift can only skip the pocket after it" {
-  var before = after_abandoning()
+  var before = with_repayment()
   approve(edit before, "citra")
   expect broken_rule(before, "asep", state => receive(edit state)).contains("rider's open shift")
   close_shift(edit before, owed: 50)
@@ -267,88 +357,26 @@ test "a receipt can also skip a shift that began after its approval" {
     (none, 0s, true),
     (none, 1ms, false),
   )
-  var before = after_abandoning()
+  var before = with_repayment()
   approval = Approval { cashier_id: "citra", at: Moment.epoch() + since_opening, id }
   expect before.repayments.update("o", repayment => repayment.approval = approval)
   rule = broken_rule(before, "asep", state => receive(edit state))
   expect if may_skip { rule == "" } else { rule.contains("rider's open shift") }
-  expect broken_rule(before, "asep", state => move_money(edit state, :repaid)) == ""
+  expect broken_rule(before, "asep", state => receive_into_shift(edit state)) == ""
 }
 
 test "a closed shift never changes" {
   var before = on_shift()
-  closing = Closing { at: Moment.epoch(), counted_cash: 90, owed: 0 }
-  expect before.shifts.update("s", shift => shift.closing = closing)
+  close_shift(edit before)
+  closing: Closing? = each(none, some(Closing { at: Moment.epoch(), counted_cash: 100, owed: 0 }))
   rule = broken_rule(before, "asep", state => {
-    _ = state.shifts.update("s", shift => shift.closing =
-      each(none, some(Closing { ..closing, counted_cash: 100 })))
+    expect state.shifts.update("s", shift => shift.closing = closing)
   })
 
   expect rule.contains("closed shift")
 }
 
 // ## An order's steps
-
-fn add_line(edit state: State, movement: Movement, amount: Int, take order_id: Text? = none) {
-  entry = Entry { shift_id: "s", at: Moment.epoch(), movement, amount, order_id }
-  state.entries.insert("line {state.entries.size()}", entry)
-}
-
-// Saves "o" at this stage, with the sums, lines and repayment that go with that. So if a rule
-// refuses it, that's for the step itself.
-fn move_order(edit state: State, errand: Errand, stage: Stage) {
-  was: Stage = state.orders.get("o")?.stage else :waiting
-  if was is :offered(..) | :accepted(_) | :recalled(_) {
-    edit_pocket(edit state, pocket => pocket.release(errand.to_front()))
-  }
-
-  if was.paid() is none and stage.paid() is some(paid) {
-    edit_pocket(edit state, pocket => pocket.front(paid))
-    add_line(edit state, :fronted, -paid, "o")
-  }
-
-  state.orders.put("o", Order { ..purchase(60, stage), errand })
-  match stage {
-    :offered(..) | :accepted(_) | :recalled(_) =>
-      edit_pocket(edit state, pocket => pocket.commit(errand.to_front()))
-    :delivered(_, bill) => {
-      edit_pocket(edit state, pocket => pocket.collect_fee(5))
-      add_line(edit state, :fee_collected, 5, "o")
-      if bill is some(paid) {
-        edit_pocket(edit state, pocket => pocket.collect_bill(paid))
-        add_line(edit state, :bill_collected, paid, "o")
-      }
-    }
-    :abandoned(_, paid, cause) => {
-      edit_pocket(edit state, pocket => pocket.lose(paid))
-      state.repayments.put("o", Repayment { ..owed_to("asep", paid), cause })
-    }
-    :waiting | :bought(..) | :refused(_) | :canceled => {}
-  }
-}
-
-fn with_order(errand: Errand, stage: Stage) -> State {
-  var state = on_shift()
-  move_order(edit state, errand, stage)
-  state
-}
-
-const stages: List<Stage> = [
-  :waiting,
-  :offered("s", Moment.epoch()),
-  :accepted("s"),
-  :recalled("s"),
-  :bought("s", 30),
-  :delivered("s", none),
-  :delivered("s", 30),
-  :abandoned("s", 30, :canceled),
-  :refused("s"),
-  :canceled,
-]
-
-fn stage_named(name: Str) -> Stage {
-  stages.first_where(stage => status_of(stage).name == name) else panic("no such status")
-}
 
 // Every other status to which the rules let this user move an order. Its rider is Asep.
 fn next_steps(errand: Errand, status: Str, user_id: Str) -> Text {
@@ -364,24 +392,24 @@ fn next_steps(errand: Errand, status: Str, user_id: Str) -> Text {
 }
 
 test next_steps {
-  :purchase(60), "waiting", "asep"  => "offered canceled"
-  :purchase(60), "offered", "asep"  => "waiting accepted canceled"
-  :purchase(60), "offered", "dewi"  => "waiting canceled"
-  :purchase(60), "accepted", "asep" => "waiting recalled bought"
-  :purchase(60), "accepted", "dewi" => "recalled"
-  :purchase(60), "recalled", "asep" => "abandoned canceled"
-  :purchase(60), "recalled", "dewi" => ""
-  :purchase(60), "bought", "asep"   => "delivered abandoned"
-  :purchase(60), "bought", "dewi"   => "abandoned"
-  :fare(:cash), "accepted", "asep"  => "waiting delivered refused canceled"
-  :fare(:cash), "accepted", "dewi"  => "canceled"
+  lunch, "waiting", "asep"         => "offered canceled"
+  lunch, "offered", "asep"         => "waiting accepted canceled"
+  lunch, "offered", "dewi"         => "waiting canceled"
+  lunch, "accepted", "asep"        => "waiting recalled bought"
+  lunch, "accepted", "dewi"        => "recalled"
+  lunch, "recalled", "asep"        => "abandoned canceled"
+  lunch, "recalled", "dewi"        => ""
+  lunch, "bought", "asep"          => "delivered abandoned"
+  lunch, "bought", "dewi"          => "abandoned"
+  :fare(:cash), "accepted", "asep" => "waiting delivered refused canceled"
+  :fare(:cash), "accepted", "dewi" => "canceled"
 }
 
 test "a rider who holds a fare isn't offered another" {
   errands: List<Errand> = [:fare(:cash), :fare(:prepaid), :parcel(:cash)]
   (held, next, status) = (each(errands), each(errands), each("offered", "accepted", "refused"))
   var before = with_order(next, :waiting)
-  before.orders.put("held", Order { ..purchase(60, stage_named(status)), errand: held })
+  before.orders.put("held", order_at(held, stage_named(status)))
   rule = broken_rule(before, "asep", state => move_order(edit state, next, stage_named("offered")))
   is_second = held is :fare(_) and next is :fare(_) and status != "refused"
   expect if is_second { rule.contains("holds a fare") } else { rule == "" }
@@ -390,7 +418,7 @@ test "a rider who holds a fare isn't offered another" {
 test "a rider who already holds several fares may finish them" {
   (was, next) = each(("offered", "accepted"), ("accepted", "delivered"))
   var before = with_order(:fare(:cash), stage_named(was))
-  before.orders.put("held", Order { ..purchase(60, :accepted("s")), errand: :fare(:cash) })
+  before.orders.put("held", order_at(:fare(:cash), :accepted("s")))
   expect broken_rule(
     before,
     "asep",
@@ -400,15 +428,15 @@ test "a rider who already holds several fares may finish them" {
 
 test "a new order starts in the queue" {
   for stage in stages {
-    rule = broken_rule(on_shift(), "asep", state => move_order(edit state, :purchase(60), stage))
+    rule = broken_rule(on_shift(), "asep", state => move_order(edit state, lunch, stage))
     expect if stage is :waiting { rule == "" } else { rule.contains("steps in turn") }
   }
 }
 
 test "only its rider can say that a purchase was refused at the door" {
   user = each("asep", "dewi")
-  rule = broken_rule(with_order(:purchase(60), :bought("s", 30)), user, state => {
-    move_order(edit state, :purchase(60), :abandoned("s", 30, :refused))
+  rule = broken_rule(with_order(lunch, :bought("s", 50)), user, state => {
+    move_order(edit state, lunch, :abandoned("s", 50, :refused))
   })
 
   expect if user == "asep" { rule == "" } else { rule.contains("steps in turn") }
@@ -421,12 +449,12 @@ test "an order keeps the terms on which it was offered" {
     (:fare(:cash), "accepted", :fare(:cash), 4),
     (:fare(:cash), "accepted", :fare(:prepaid), 5),
     (:fare(:cash), "accepted", :parcel(:cash), 5),
-    (:purchase(60), "accepted", :purchase(59), 5),
-    (:purchase(60), "recalled", :purchase(59), 5),
+    (lunch, "accepted", :purchase(59), 5),
+    (lunch, "recalled", :purchase(59), 5),
   )
   stage = stage_named(status)
   rule = broken_rule(with_order(errand, stage), "dewi", state => {
-    state.orders.put("o", Order { ..purchase(60, stage), errand: new_errand, fee: new_fee })
+    state.orders.put("o", Order { ..order_at(new_errand, stage), fee: new_fee })
     edit_pocket(edit state, pocket => pocket.release(errand.to_front() - new_errand.to_front()))
   })
 
@@ -435,7 +463,7 @@ test "an order keeps the terms on which it was offered" {
 
 test "an order is only amended until it's accepted" {
   for stage in stages {
-    before = with_order(:purchase(60), stage)
+    before = with_order(lunch, stage)
     rule = broken_rule(before, "dewi", state => {
       expect state.orders.update("o", order => order.dropoff = "c")
     })
@@ -462,8 +490,8 @@ test "an amended order keeps its kind, its place, its stage and its passes" {
 }
 
 test "a step doesn't change an order's fee either" {
-  rule = broken_rule(with_order(:purchase(60), :accepted("s")), "asep", state => {
-    move_order(edit state, :purchase(60), :bought("s", 30))
+  rule = broken_rule(with_order(lunch, :accepted("s")), "asep", state => {
+    move_order(edit state, lunch, :bought("s", 50))
     expect state.orders.update("o", order => order.fee = 6)
   })
 
@@ -477,14 +505,14 @@ fn broken_by_line(movement: Movement, slip: fn(edit Entry)) -> Text {
   var before = match movement {
     :starting_cash => State {}
     :added | :spent => on_shift()
-    :fronted => with_order(:purchase(60), :accepted("s"))
-    :bill_collected | :fee_collected => with_order(:purchase(60), :bought("s", 30))
-    :repaid => after_abandoning()
+    :fronted => with_order(lunch, :accepted("s"))
+    :bill_collected | :fee_collected => with_order(lunch, :bought("s", 50))
+    :repaid => with_repayment()
     :fees_paid => after_paying()
   }
 
   if movement is :repaid { approve(edit before, "citra") }
-  before.orders.put("other", purchase(60, :waiting))
+  before.orders.put("other", order_at(lunch, :waiting))
   broken_rule(before, "asep", state => {
     move_money(edit state, movement)
     for id in state.entries.all().keys() {
@@ -504,15 +532,11 @@ fn move_money(edit state: State, movement: Movement) {
       edit_pocket(edit state, pocket => pocket.spend(7))
       add_line(edit state, :spent, -7)
     }
-    :fronted => move_order(edit state, :purchase(60), :bought("s", 30))
-    :bill_collected | :fee_collected => move_order(edit state, :purchase(60), :delivered("s", 30))
-    :repaid => {
-      receive(edit state, "s")
-      edit_pocket(edit state, pocket => pocket.repay(50))
-      add_line(edit state, :repaid, 50, "o")
-    }
+    :fronted => move_order(edit state, lunch, :bought("s", 50))
+    :bill_collected | :fee_collected => move_order(edit state, lunch, :delivered("s", 50))
+    :repaid => receive_into_shift(edit state)
     :fees_paid => {
-      move_money(edit state, :repaid)
+      receive_into_shift(edit state)
       receive_fees(edit state, 10)
     }
   }
@@ -545,13 +569,13 @@ test "a line names the order that it's for, or none if it's the rider's own mone
 test "an earlier step gets no more lines, even if they cancel out" {
   (movement, stage): (Movement, Stage) = each(
     (:starting_cash, :waiting),
-    (:fronted, :bought("s", 30)),
-    (:bill_collected, :delivered("s", 30)),
-    (:fee_collected, :delivered("s", 30)),
+    (:fronted, :bought("s", 50)),
+    (:bill_collected, :delivered("s", 50)),
+    (:fee_collected, :delivered("s", 50)),
     (:repaid, :abandoned("s", 50, :canceled)),
   )
-  var before = with_order(:purchase(60), stage)
-  if movement is :repaid { move_money(edit before, :repaid) }
+  var before = with_order(lunch, stage)
+  if movement is :repaid { receive_into_shift(edit before) }
   order_id: Text? = if movement is :starting_cash { none } else { "o" }
   rule = broken_rule(before, "asep", state => {
     for amount in [1, -1] { add_line(edit state, movement, amount, order_id) }
@@ -564,8 +588,8 @@ test "two repayments' lines can't have each other's amounts" {
   var before = on_shift()
   for (id, amount) in [("o", 10), ("p", 20)] {
     approval = Approval { cashier_id: "citra", at: Moment.epoch() }
-    before.orders.put(id, purchase(60, :abandoned("s", amount, :canceled)))
-    before.repayments.put(id, Repayment { ..owed_to("asep", amount), approval })
+    before.orders.put(id, order_at(lunch, :abandoned("s", amount, :canceled)))
+    before.repayments.put(id, Repayment { ..pending_repayment("asep", amount), approval })
   }
 
   is_swapped = each(false, true)
@@ -583,13 +607,16 @@ test "two repayments' lines can't have each other's amounts" {
 
 test "two orders' lines can't have each other's amounts" {
   var before = on_shift()
-  for id in ["o", "p"] { before.orders.put(id, purchase(40, :accepted("s"))) }
+  for id in ["o", "p"] {
+    before.orders.put(id, order_at(:purchase(40), :accepted("s")))
+  }
+
   edit_pocket(edit before, pocket => pocket.commit(80))
   is_swapped = each(false, true)
   rule = broken_rule(before, "asep", state => {
     edit_pocket(edit state, pocket => pocket.release(80))
     for (id, other, paid) in [("o", "p", 10), ("p", "o", 20)] {
-      state.orders.put(id, purchase(40, :bought("s", paid)))
+      state.orders.put(id, order_at(:purchase(40), :bought("s", paid)))
       edit_pocket(edit state, pocket => pocket.front(paid))
       add_line(edit state, :fronted, -paid, if is_swapped { other } else { id })
     }
@@ -600,22 +627,9 @@ test "two orders' lines can't have each other's amounts" {
 
 // ## Correcting a bill
 
-// Changes the bill of 30 for "o" to this stage's, with the sums, line and repayment that go with
-// that.
-fn correct(edit state: State, stage: Stage) {
-  paid = stage.paid() else panic("a correction has a bill")
-  state.orders.put("o", purchase(60, stage))
-  add_line(edit state, :fronted, 30 - paid, "o")
-  if state.repayments.update("o", repayment => repayment.amount = paid) {
-    edit_pocket(edit state, pocket => pocket.correct_loss(30, paid))
-  } else {
-    edit_pocket(edit state, pocket => pocket.correct_bill(30, paid))
-  }
-}
-
 test "only its rider corrects a bill" {
   stage: Stage = each(:bought("s", 70), :abandoned("s", 20, :canceled))
-  before = with_order(:purchase(60), stage_named(status_of(stage).name))
+  before = with_order(lunch, stage_named(status_of(stage).name))
   expect broken_rule(before, "asep", state => correct(edit state, stage)) == ""
   expect broken_rule(before, "citra", state => correct(edit state, stage))
     .contains("only its rider")
@@ -623,11 +637,11 @@ test "only its rider corrects a bill" {
 
 test "a correction changes nothing but the bill, and the repayment follows it" {
   slip = each("cause", "fee", "repayment")
-  rule = broken_rule(with_order(:purchase(60), stage_named("abandoned")), "asep", state => {
+  rule = broken_rule(with_repayment(), "asep", state => {
     correct(edit state, :abandoned("s", 40, if slip == "cause" { :refused } else { :canceled }))
     if slip == "fee" { expect state.orders.update("o", order => order.fee = 6) }
     if slip == "repayment" {
-      expect state.repayments.update("o", repayment => repayment.amount = 30)
+      expect state.repayments.update("o", repayment => repayment.amount = 50)
     }
   })
 
@@ -635,11 +649,12 @@ test "a correction changes nothing but the bill, and the repayment follows it" {
 }
 
 test "a repayment keeps the amount that was first owed" {
-  expect broken_rule(after_buying(), "asep", state => {
-    abandon(edit state, Repayment { ..owed_to("asep", 50), first_amount: 60 })
+  expect broken_rule(with_order(lunch, :bought("s", 50)), "asep", state => {
+    move_order(edit state, lunch, stage_named("abandoned"))
+    expect state.repayments.update("o", repayment => repayment.first_amount = 60)
   }).contains("first owed")
 
-  expect broken_rule(with_order(:purchase(60), stage_named("abandoned")), "asep", state => {
+  expect broken_rule(with_repayment(), "asep", state => {
     correct(edit state, :abandoned("s", 40, :canceled))
     expect state.repayments.update("o", repayment => repayment.first_amount = 40)
   }).contains("first owed")
@@ -647,27 +662,27 @@ test "a repayment keeps the amount that was first owed" {
 
 test "a rider can't change a repayment without its bill" {
   expect broken_rule(
-    after_abandoning(),
+    with_repayment(),
     "asep",
-    state => state.repayments.put("o", owed_to("asep", 51)),
+    state => state.repayments.put("o", pending_repayment("asep", 51)),
   ).contains("never made up")
 }
 
 test "a correction doesn't change an approved bill or a closed shift" {
-  var before = with_order(:purchase(60), stage_named("abandoned"))
+  var before = with_repayment()
   is_approved = each(true, false)
-  if is_approved { approve(edit before, "citra") } else { close_shift(edit before, owed: 30) }
+  if is_approved { approve(edit before, "citra") } else { close_shift(edit before, owed: 50) }
   rule = broken_rule(before, "asep", state => correct(edit state, :abandoned("s", 40, :canceled)))
   expect rule.contains(if is_approved { "before approval" } else { "closed shift" })
 }
 
 test "once its shift has closed, a correction changes just the bill and its repayment" {
-  var before = with_order(:purchase(60), stage_named("abandoned"))
+  var before = with_repayment()
   slip = each("none", "open", "approved", "user", "repayment", "line")
-  if slip != "open" { close_shift(edit before, owed: 30) }
+  if slip != "open" { close_shift(edit before, owed: 50) }
   if slip == "approved" { approve(edit before, "citra") }
   rule = broken_rule(before, if slip == "user" { "citra" } else { "asep" }, state => {
-    state.orders.put("o", purchase(60, :abandoned("s", 40, :canceled)))
+    state.orders.put("o", order_at(lunch, :abandoned("s", 40, :canceled)))
     if slip != "repayment" {
       expect state.repayments.update("o", repayment => repayment.amount = 40)
     }
@@ -685,23 +700,18 @@ test "once its shift has closed, a correction changes just the bill and its repa
 
 // ## Closing a shift
 
-fn close_shift(edit state: State, owed: Size = 0) {
-  closing = Closing { at: Moment.epoch(), counted_cash: 50, owed }
-  expect state.shifts.update("s", shift => shift.closing = closing)
-}
-
 test "only its rider closes a shift" {
   expect broken_rule(on_shift(), "asep", state => close_shift(edit state)) == ""
   expect broken_rule(on_shift(), "citra", state => close_shift(edit state)).contains("rider closes")
 }
 
 test "a closing records all that the rider is owed" {
-  var before = after_abandoning()
+  var before = with_repayment()
   approve(edit before, "citra")
-  before.repayments.put("pending", owed_to("asep", 7))
-  before.repayments.put("another's", owed_to("budi", 100))
+  before.repayments.put("pending", pending_repayment("asep", 7))
+  before.repayments.put("another's", pending_repayment("budi", 100))
   before.repayments.put("received", Repayment {
-    ..owed_to("asep", 200),
+    ..pending_repayment("asep", 200),
     receipt: Receipt { at: Moment.epoch() },
   })
 
@@ -747,36 +757,6 @@ test "a rider earns a shift's prepaid fees when it closes" {
 
 // ## Payouts
 
-// Asep has 30 in fees and an approved repayment of 50 that are payable.
-fn before_paying() -> State {
-  var state = after_abandoning()
-  approve(edit state, "citra")
-  state.fees.put("asep", Fees { earned: 30 })
-  state
-}
-
-const payout = Payout {
-  rider_id: "asep",
-  rider_name: "Asep",
-  amount: 60,
-  fees: 10,
-  repayment_ids: ["o"],
-  paid_by: "citra",
-  paid_at: Moment.epoch(),
-}
-
-fn pay_out(edit state: State, id: Str, new: Payout) {
-  state.payouts.insert(id, new)
-  expect state.fees.update("asep", fees => fees.paid_out += new.fees)
-}
-
-// The payout's id is "t", so it was made during shift "s".
-fn after_paying() -> State {
-  var state = before_paying()
-  pay_out(edit state, "t", payout)
-  state
-}
-
 test "a payout is made by a cashier who isn't its rider" {
   expect broken_rule(before_paying(), "citra", state => pay_out(edit state, "t", payout)) == ""
   (user, paid_by) = each(("asep", "asep"), ("dewi", "dewi"), ("citra", "eka"))
@@ -809,7 +789,7 @@ test "a payout is its fees plus whole repayments that were payable" {
   var before = after_paying()
   approved = before.repayments.get("o") else panic("it's in the payout")
   before.repayments.put("payable", approved)
-  before.repayments.put("pending", owed_to("asep", 50))
+  before.repayments.put("pending", pending_repayment("asep", 50))
   before.repayments.put("another's", Repayment { ..approved, rider_id: "budi" })
   before.repayments.put("received", Repayment {
     ..approved,
@@ -829,18 +809,10 @@ test "a payout is its fees plus whole repayments that were payable" {
   expect if ids == "payable" and amount == 60 { rule == "" } else { rule.contains("were payable") }
 }
 
-// Marks the payout as received in shift "s", and adds this much in fees to that.
-fn receive_fees(edit state: State, fees: Rupiah) {
-  receipt = Receipt { at: Moment.epoch(), shift_id: "s" }
-  expect state.payouts.update("t", row => row.stage = :received(receipt))
-  edit_pocket(edit state, pocket => pocket.receive_fees(fees))
-  add_line(edit state, :fees_paid, fees)
-}
-
 test "a payout and its repayments are received together" {
   expect broken_rule(after_paying(), "asep", state => receive_fees(edit state, 10))
     .contains("received together")
-  expect broken_rule(after_paying(), "asep", state => move_money(edit state, :repaid))
+  expect broken_rule(after_paying(), "asep", state => receive_into_shift(edit state))
     .contains("received together")
 }
 
@@ -876,7 +848,7 @@ test "voiding a payout frees its fees" {
 
 test "a shift is paid the fees of the payouts that went into it" {
   expect broken_rule(after_paying(), "asep", state => {
-    move_money(edit state, :repaid)
+    receive_into_shift(edit state)
     receive_fees(edit state, each(9, 11))
   }).contains("paid the fees")
 
