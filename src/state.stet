@@ -1,5 +1,5 @@
 // The stored data. rules.stet has the rules that every change to it has to follow.
-part rules, rules/orders, rules/cash_books, rules/jobs, proofs/state
+part rules, rules/payouts, rules/orders, rules/cash_books, rules/jobs, proofs/state
 
 import server/saved_state { Tx }
 import server/store { InMemory, Table }
