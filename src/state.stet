@@ -1,5 +1,11 @@
 // The stored data. rules.stet has the rules that every change to it has to follow.
-part rules, rules/payouts, rules/orders, rules/cash_books, rules/jobs, proofs/state
+part rules
+part rules/repayments
+part rules/payouts
+part rules/orders
+part rules/cash_books
+part rules/jobs
+part proofs/state
 
 import server/saved_state { Tx }
 import server/store { InMemory, Table }
