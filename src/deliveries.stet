@@ -72,19 +72,19 @@ fn correct_bill(caller: Member, request: Request, id: Str, bill: Bill, _: OnlyBo
 
     var job = access.own_job(state, tx.user_id, id)
     if job.order.stage is :abandoned(..) {
-      var repayment = access.own_repayment(state, tx.user_id, id)
-      check_status(repayment, :pending)
-      repayment.amount = bill.paid
-      state.repayments.put(id, repayment)
+      check_status(access.own_repayment(state, tx.user_id, id), :pending)
     }
 
-    increase = job.correct_bill(bill.paid, bill.over_budget)
-    state.orders.put(id, job.order)
-    if increase != 0 {
-      state.shifts.put(job.shift_id, job.shift)
-      state.record(edit tx, job.shift_id, :fronted, -increase, order_id: id)
+    if job.shift.closing is none {
+      increase = job.correct_bill(bill.paid, bill.over_budget)
+      if increase != 0 {
+        state.record(edit tx, job.shift_id, :fronted, -increase, order_id: id)
+      }
+    } else {
+      job.correct_bill_after_closing(bill.paid, bill.over_budget)
     }
 
+    state.save_correction(job)
     http.json_of(200, orders.view(id, job.order))
   })
 }

@@ -60,7 +60,8 @@ pub fn Job.buy(edit self, paid: Rupiah, over_budget: Bool) {
   }
 
   if @order.stage is not :accepted(_) | :recalled(_) { fail wrong_status(@order) }
-  @check_bill(paid, over_budget, covered: @order.errand.to_front())
+  @check_budget(paid, over_budget)
+  @check_free_cash(paid - @order.errand.to_front())
 
   was_recalled = @order.stage is :recalled(_)
   @release_budget(:bought(@shift_id, paid))
@@ -68,18 +69,14 @@ pub fn Job.buy(edit self, paid: Rupiah, over_budget: Bool) {
   if was_recalled { @abandon(paid, :reported_after_cancel) }
 }
 
-// Replaces the bill, and returns how much more that takes from the pocket.
+// Replaces the bill in an open shift, and returns how much more that takes from the pocket.
 pub fn Job.correct_bill(edit self, paid: Rupiah, over_budget: Bool) -> Int {
-  // The cash for it has been counted, so a closed shift keeps the bill as it was at closing.
-  if @shift.closing is not none and @order.stage is :abandoned(_, _, cause) {
-    @check_bill(paid, over_budget, covered: paid)
-    @order.stage = :abandoned(@shift_id, paid, cause)
-    return 0
-  }
+  require @shift.closing is none
 
-  if @shift.closing is not none or @order.stage is :delivered(..) { fail wrong_status(@order) }
+  if @order.stage is :delivered(..) { fail wrong_status(@order) }
   wrong = @order.stage.paid() else fail wrong_status(@order)
-  @check_bill(paid, over_budget, covered: wrong)
+  @check_budget(paid, over_budget)
+  @check_free_cash(paid - wrong)
 
   if @order.stage is :abandoned(_, _, cause) {
     @shift.pocket.correct_loss(wrong, paid)
@@ -92,14 +89,24 @@ pub fn Job.correct_bill(edit self, paid: Rupiah, over_budget: Bool) -> Int {
   paid - wrong
 }
 
-// `covered` is how much of the bill doesn't have to come from the rider's free cash.
-fn Job.check_bill(self, paid: Rupiah, over_budget: Bool, covered: Rupiah) {
+// A closed shift's cash has been counted, so its pocket keeps the bill as it was at closing, and
+// only the order changes.
+pub fn Job.correct_bill_after_closing(edit self, paid: Rupiah, over_budget: Bool) {
+  :abandoned(_, _, cause) = @order.stage else fail wrong_status(@order)
+  @check_budget(paid, over_budget)
+  @order.stage = :abandoned(@shift_id, paid, cause)
+}
+
+fn Job.check_budget(self, paid: Rupiah, over_budget: Bool) {
   budget = @order.errand.to_front()
   if paid > budget and not over_budget {
     fail error.conflict("The budget is Rp {budget}.", code: "over_budget")
   }
+}
 
-  if paid - covered > @shift.pocket.free_cash() {
+// `extra` is how far a bill goes beyond what's already committed or paid for it.
+fn Job.check_free_cash(self, extra: Int) {
+  if extra > @shift.pocket.free_cash() {
     fail error.conflict("That takes more than your uncommitted cash.", code: "not_enough_cash")
   }
 }

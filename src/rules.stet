@@ -1,43 +1,16 @@
 // The rules that every change has to follow. Each is proved for every route, and is tested again
-// before a change is saved.
+// before a change is saved. Each subject has a file in rules/, with its tests beside it.
 part of state
 
 pub State is saved_state.Stored {
   keeps_members = true
 
   fn rules(before: State, after: State, edit tx: Tx) {
-    // A new table won't compile until it's listed here.
-    State { shifts, entries, orders, repayments, fees, payouts } = after
+    // A new table won't compile until it's listed here, so that it isn't left without rules.
+    State { shifts: _, entries: _, orders: _, repayments: _, fees: _, payouts: _ } = after
 
-    only_own_cash = shifts.all_changes(before.shifts, (_, was, now) => {
-      now is some(shift)
-        and (was is none or was?.rider_id == shift.rider_id)
-        and (was?.pocket.cash == shift.pocket.cash or shift.rider_id == tx.user_id)
-    })
-
-    kept_only_own_cash = tx.keeps_rule("only its rider changes a shift's cash", only_own_cash)
-    proved require kept_only_own_cash
-
-    closed_is_final = shifts.all_old_rows(before.shifts, shift => shift.closing is none)
-    kept_closed_is_final = tx.keeps_rule("a closed shift never changes", closed_is_final)
-    proved require kept_closed_is_final
-
-    closes_with_repayments = shifts.all_changes(before.shifts, (_, _, now) => {
-      shift = now else return true
-      shift.closing is none or shift.closing?.owed == after.owed_to(shift.rider_id)
-    })
-
-    kept_closes_with_repayments =
-      tx.keeps_rule("a closing records all that the rider is owed", closes_with_repayments)
-    proved require kept_closes_with_repayments
-
-    closed_by_rider = shifts.all_changes(before.shifts, (_, _, now) => {
-      now?.closing is none or now?.rider_id == tx.user_id
-    })
-
-    kept_closed_by_rider = tx.keeps_rule("only its rider closes a shift", closed_by_rider)
-    proved require kept_closed_by_rider
-
+    // Only the first rule that a change breaks is reported, so the tests depend on this order.
+    keep_shift_rules(before, after, edit tx)
     keep_repayment_rules(before, after, edit tx)
     keep_payout_rules(before, after, edit tx)
     keep_fee_rules(before, after, edit tx)
@@ -46,6 +19,8 @@ pub State is saved_state.Stored {
     keep_job_rules(before, after, edit tx)
   }
 }
+
+// ## What several subjects share
 
 // Whether a purchase that's bought or abandoned has changed in nothing but its bill.
 fn is_correction(was: Order, now: Order) -> Bool {

@@ -1,5 +1,6 @@
 // The stored data. rules.stet has the rules that every change to it has to follow.
 part rules
+part rules/shifts
 part rules/repayments
 part rules/payouts
 part rules/orders
@@ -319,6 +320,18 @@ pub fn State.save(edit self, job: Job, now: Moment) {
       cause,
       owed_since: now,
     })
+  }
+}
+
+// Saves a job whose bill was corrected. That isn't a step, as `save` expects: an abandoned purchase
+// already has its repayment, and its shift may have closed, after which it's never saved again.
+pub fn State.save_correction(edit self, job: Job) {
+  @orders.put(job.order_id, job.order)
+  if job.shift.closing is none { @shifts.put(job.shift_id, job.shift) }
+  if job.order.stage is :abandoned(_, amount, _) {
+    var repayment = @repayments.get(job.order_id) else panic("an abandoned purchase is owed")
+    repayment.amount = amount
+    @repayments.put(job.order_id, repayment)
   }
 }
 

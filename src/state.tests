@@ -1,5 +1,7 @@
-// These tests break each rule in `State.rules` on purpose. The routes never do, so nothing else
-// would notice if a rule were weakened or removed.
+// Builds a State by hand, for the tests in rules/. Those break each rule on purpose. The routes
+// never do, so nothing else would notice if a rule were weakened or removed.
+//
+// The rules are parts of state.stet, so this is the one file whose helpers all of their tests see.
 
 // Returns the name of the first rule that `user_id` would break by this edit, or "" for none.
 // Asep and Citra are cashiers, "admin" is an admin, and the others are clerks.
@@ -195,45 +197,4 @@ fn receive_fees(edit state: State, fees: Rupiah) {
   expect state.payouts.update("t", row => row.stage = :received(receipt))
   edit_pocket(edit state, pocket => pocket.receive_fees(fees))
   add_line(edit state, :fees_paid, fees)
-}
-
-// ## The tests
-
-test "only its rider changes a shift's cash" {
-  expect broken_rule(State {}, "asep", state => start_shift(edit state)) == ""
-  expect broken_rule(State {}, "budi", state => start_shift(edit state)).contains("only its rider")
-}
-
-test "a closed shift never changes" {
-  var before = on_shift()
-  close_shift(edit before)
-  closing: Closing? = each(none, some(Closing { at: Moment.epoch(), counted_cash: 100, owed: 0 }))
-  rule = broken_rule(before, "asep", state => {
-    expect state.shifts.update("s", shift => shift.closing = closing)
-  })
-
-  expect rule.contains("closed shift")
-}
-
-// ## Closing a shift
-
-test "only its rider closes a shift" {
-  expect broken_rule(on_shift(), "asep", state => close_shift(edit state)) == ""
-  expect broken_rule(on_shift(), "citra", state => close_shift(edit state)).contains("rider closes")
-}
-
-test "a closing records all that the rider is owed" {
-  var before = with_repayment()
-  approve(edit before, "citra")
-  before.repayments.put("pending", pending_repayment("asep", 7))
-  before.repayments.put("another's", pending_repayment("budi", 100))
-  before.repayments.put("received", Repayment {
-    ..pending_repayment("asep", 200),
-    receipt: Receipt { at: Moment.epoch() },
-  })
-
-  for owed in [0, 7, 50, 57, 157, 257] {
-    rule = broken_rule(before, "asep", state => close_shift(edit state, owed))
-    expect if owed == 57 { rule == "" } else { rule.contains("all that the rider is owed") }
-  }
 }
