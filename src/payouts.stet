@@ -9,7 +9,7 @@ import ./balances { payable_repayments }
 import ./inputs { NoInput, OnlyBody, OnlyQuery }
 import ./paging { PageSize, Paging }
 import ./pocket { Rupiah }
-import ./repayments { Confirmation, mark_received, shift_to_credit }
+import ./receipts { Confirmation, mark_received, shift_to_credit }
 import ./state {
   State, database, Payout, PayoutAmount, PayoutStatus, payout_status, Receipt, Repayment,
 }
@@ -250,7 +250,7 @@ fn receive(
 
     // Ids stay in order even if two times tie, or the clock is set back.
     credited =
-      shift_to_credit(state, tx.user_id, in_starting_cash, :paid, (open_id, _) => id < open_id)
+      shift_to_credit(state, tx.user_id, in_starting_cash, "paid", (open_id, _) => id < open_id)
     receipt = Receipt { at: tx.now, shift_id: credited }
     mark_received(edit state, edit tx, payout.repayment_ids, receipt)
     if credited is some(shift_id) and payout.fees > 0 {

@@ -183,8 +183,9 @@ test "a repayment and a payout are asked about alike, and a refusal says which c
 
 // ## The recorded cash against the real pocket, whatever order things happen in
 
-type Repayment = lunch | coffee
-type Event = moves_on(Repayment) | opens_or_closes | changes_shift | hour_passes | clock_is_set_back
+// Which of two repayments.
+type Pick = lunch | coffee
+type Event = moves_on(Pick) | opens_or_closes | changes_shift | hour_passes | clock_is_set_back
 
 // Where a repayment's money really is.
 type Money = unapproved | at_the_office | in_pocket | declared | confirmed
@@ -199,9 +200,9 @@ data World {
 }
 
 // The rider only says whether it was in their starting cash if they're asked.
-fn World.move_on(edit self, repayment: Repayment) {
-  (id, amount) = @repayments[Int(repayment)]
-  edit money = @money[Int(repayment)]
+fn World.move_on(edit self, pick: Pick) {
+  (id, amount) = @repayments[Int(pick)]
+  edit money = @money[Int(pick)]
   match money {
     :unapproved => {
       expect @cashier.post("/repayments/{id}/approve", "").status() == 200
@@ -238,7 +239,7 @@ fn World.open_or_close(edit self) {
 
 fn World.play(edit self, event: Event) {
   match event {
-    :moves_on(repayment) => @move_on(repayment)
+    :moves_on(pick) => @move_on(pick)
     :opens_or_closes => @open_or_close()
     :changes_shift => for _ in 0..2 { @open_or_close() }
     :hour_passes => wait(1h)
@@ -246,11 +247,8 @@ fn World.play(edit self, event: Event) {
   }
 
   if not @is_on_shift { return }
-  unreported = Repayment.all.sum(repayment => if @money[Int(repayment)] is :in_pocket {
-    @repayments[Int(repayment)].1
-  } else {
-    0
-  })
+  unreported =
+    Pick.all.sum(pick => if @money[Int(pick)] is :in_pocket { @repayments[Int(pick)].1 } else { 0 })
 
   expect @rider.get("/shift").int_at("cash") == @pocket - unreported
 }
@@ -262,8 +260,8 @@ test "a repayment counts once, whenever it's handed over and confirmed" (events:
     repayments = [45_000, 7_000].map(bill => (refused_purchase(cashier, rider, bill), bill))
     var world = World { cashier, rider, repayments, pocket: 48_000 }
     for event in events { world.play(event) }
-    for repayment in Repayment.all {
-      while world.money[Int(repayment)] is not :confirmed { world.play(:moves_on(repayment)) }
+    for pick in Pick.all {
+      while world.money[Int(pick)] is not :confirmed { world.play(:moves_on(pick)) }
     }
 
     expect owed(rider) == 0

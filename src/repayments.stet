@@ -1,19 +1,17 @@
 // What the office owes riders for purchases that were abandoned. A cashier approves a repayment,
 // and its rider then confirms that they have the money. Only that adds to their recorded cash, or a
 // rider on the road would be offered purchases against money that's still in the office.
-part proofs/repayments
-
 import error
 import json { Json }
 import server/http { Body, Later, Request, Response }
-import server/saved_state { Tx }
 import server/verbs { Verbs }
 import ./access { Cashier, Member, Role }
 import ./inputs { OnlyBody, OnlyQuery }
 import ./order { Cause }
 import ./paging { PageSize, Paging }
 import ./pocket { Rupiah }
-import ./state { Approval, database, Movement, Receipt, Repayment, RepaymentStatus, Shift, State }
+import ./receipts { Confirmation, mark_received, shift_to_credit }
+import ./state { Approval, database, Receipt, Repayment, RepaymentStatus, State }
 
 pub fn add_routes(edit router: http.Router<Text>) {
   router.read("GET /me/repayments", list_own)
@@ -144,8 +142,6 @@ fn approve(
   })
 }
 
-pub data Confirmation is Json { in_starting_cash: Bool? = none }
-
 fn receive(
   caller: Member,
   request: Request,
@@ -179,38 +175,20 @@ fn receive(
       fail error.conflict("Receive the payout that this is in.", code: "in_payout")
     }
 
-    shift_id = shift_to_credit(state, tx.user_id, in_starting_cash, :approved, (open_id, shift) => {
-      repayment.approval is some(approval) and approval.is_before(open_id, shift)
-    })
+    shift_id = shift_to_credit(
+      state,
+      tx.user_id,
+      in_starting_cash,
+      "approved",
+      (open_id, shift) => {
+        repayment.approval is some(approval) and approval.is_before(open_id, shift)
+      },
+    )
 
     receipt = Receipt { at: tx.now, shift_id }
     mark_received(edit state, edit tx, [id], receipt)
     http.json_of(200, view(state, id, Repayment { ..repayment, receipt }))
   })
-}
-
-// Saves the receipt for each of these repayments, and adds them to the shift that it names, if any.
-pub fn mark_received(edit state: State, edit tx: Tx, ids: [Text], receipt: Receipt) {
-  for done, id in ids {
-    invariant has_received(old state, state, tx.user_id, ids[..done], receipt)
-    invariant lines_match_shifts(old state, state)
-    invariant lines_match_repayments(old state, state)
-
-    var repayment = state.repayments.get(id) else panic("repayments are never removed")
-    if repayment.rider_id != tx.user_id or repayment.status() != :approved {
-      panic("only the rider's own approved repayments are received")
-    }
-
-    if receipt.shift_id is some(shift_id) {
-      var shift = state.shifts.get(shift_id) else panic("shifts are never removed")
-      shift.pocket.repay(repayment.amount)
-      state.shifts.put(shift_id, shift)
-      state.record(edit tx, shift_id, :repaid, repayment.amount, order_id: id)
-    }
-
-    repayment.receipt = receipt
-    state.repayments.put(id, repayment)
-  }
 }
 
 // Its rider may receive a repayment that's approved, and isn't in a payout. If it was approved
@@ -229,31 +207,4 @@ spec fn may_receive(state: State, rider_id: Str, id: Str, in_starting_cash: Bool
     and repayment.receipt is none
     and not state.is_in_payout(id)
     and if is_ambiguous { in_starting_cash is not none } else { in_starting_cash != true }
-}
-
-// What happened to make the money available: a repayment is approved, and a payout is paid.
-pub type Release = approved | paid
-
-// The id of the shift whose cash the money adds to. There's none if the rider has already declared
-// it, or is between shifts, when it's part of the cash that they next declare. `is_before` says
-// whether its release came before a shift.
-pub fn shift_to_credit(
-  state: State,
-  rider_id: Str,
-  in_starting_cash: Bool?,
-  release: Release,
-  is_before: fn(Str, Shift) -> Bool,
-) -> Text? {
-  open = state.open_shift(rider_id)
-  is_ambiguous = open is some((id, shift)) and is_before(id, shift)
-  match (is_ambiguous, in_starting_cash) {
-    (true, none) =>
-      fail error.conflict("Say whether this was in your starting cash.", code: "ambiguous_receipt")
-    (true, some(true)) => none
-    (false, some(true)) => fail error.conflict(
-      "You have no open shift that began after this was {release}.",
-      code: "not_in_starting_cash",
-    )
-    else => open.map(((id, _)) => id)
-  }
 }

@@ -1,5 +1,5 @@
 // What `mark_received` has done so far, which the proofs of the rules need.
-part of repayments
+part of receipts
 
 spec fn has_received(
   before: State,
