@@ -4,7 +4,7 @@ import error
 import format
 import json { Json }
 import url
-import server/http { Request }
+import server/http { Later, Request }
 
 // For a route that reads neither a query nor a body.
 pub type NoInput {}
@@ -39,6 +39,12 @@ pub OnlyBody is http.Input {
     refuse_others(request, [], reads_body: true)
     OnlyBody {}
   }
+}
+
+// Reads a body that may be left out. The handler takes it as a `Later`, and not as a type from
+// here, because main.tests can only make up bodies for the library's own kinds of input.
+pub fn optional_body<T: http.Input>(request: Request, body: Later<T>) -> T? {
+  if request.any_sent().body().is_empty() { none } else { body.read() }
 }
 
 data NoFields is Json {}

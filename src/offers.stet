@@ -1,13 +1,13 @@
 // A rider asks for work, and takes or passes up what's offered.
 import error
 import json { Json }
-import server/http { Body, Later, Request, Response }
+import server/http { Later, Request, Response }
 import server/jobs
 import server/saved_state { Tx }
 import server/verbs { Verbs }
 import ./access { Member, Rider }
 import ./dispatch { Ask, Candidate }
-import ./inputs { NoInput, OnlyBody }
+import ./inputs { NoInput, OnlyBody, optional_body }
 import ./job { Job }
 import ./order { Status }
 import ./orders { OrderView }
@@ -117,11 +117,10 @@ fn give_back(
   caller: Member,
   request: Request,
   id: Str,
-  body: Body,
-  fields: Later<GivingBack>,
+  body: Later<GivingBack>,
   _: OnlyBody,
 ) -> Response {
-  sent = if body.bytes.is_empty() { GivingBack {} } else { fields.read() }
+  sent = optional_body(request, body) else GivingBack {}
   database.write(request, caller, (state, tx) => {
     // A recalled purchase ends just when its rider says that they bought nothing.
     claim if (old state).orders.row(id)?.stage is some(:recalled(shift_id)) {

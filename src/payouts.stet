@@ -2,11 +2,11 @@
 import error
 import json { Json }
 import time
-import server/http { Body, Created, Later, Reply, Request, Response }
+import server/http { Created, Later, Reply, Request, Response }
 import server/verbs { Verbs }
 import ./access { Cashier, Member }
 import ./balances { payable_repayments }
-import ./inputs { NoInput, OnlyBody, OnlyQuery }
+import ./inputs { NoInput, OnlyBody, OnlyQuery, optional_body }
 import ./paging { PageSize, Paging }
 import ./pocket { Rupiah }
 import ./receipts { Confirmation, mark_received, shift_to_credit }
@@ -223,11 +223,10 @@ fn receive(
   caller: Member,
   request: Request,
   id: Str,
-  body: Body,
-  fields: Later<Confirmation>,
+  body: Later<Confirmation>,
   _: OnlyBody,
 ) -> Response {
-  in_starting_cash = if body.bytes.is_empty() { none } else { fields.read().in_starting_cash }
+  in_starting_cash = optional_body(request, body)?.in_starting_cash
   database.write(request, caller, (state, tx) => {
     claim succeeds == may_receive(old state, old tx.user_id, id, in_starting_cash)
     claim if succeeds { state.payouts.row(id)?.stage is some(:received(_)) }

@@ -3,10 +3,10 @@
 // rider on the road would be offered purchases against money that's still in the office.
 import error
 import json { Json }
-import server/http { Body, Later, Request, Response }
+import server/http { Later, Request, Response }
 import server/verbs { Verbs }
 import ./access { Cashier, Member, Role }
-import ./inputs { OnlyBody, OnlyQuery }
+import ./inputs { OnlyBody, OnlyQuery, optional_body }
 import ./order { Cause }
 import ./paging { PageSize, Paging }
 import ./pocket { Rupiah }
@@ -111,11 +111,10 @@ fn approve(
   cashier: Cashier,
   request: Request,
   id: Str,
-  body: Body,
-  fields: Later<Seen>,
+  body: Later<Seen>,
   _: OnlyBody,
 ) -> Response {
-  seen = if body.bytes.is_empty() { Seen {} } else { fields.read() }
+  seen = optional_body(request, body) else Seen {}
   database.write(request, cashier.caller, (state, tx) => {
     // What's approved is what the cashier saw.
     claim if succeeds and seen.amount is some(amount) { state.repayments.row(id)?.amount == amount }
@@ -146,11 +145,10 @@ fn receive(
   caller: Member,
   request: Request,
   id: Str,
-  body: Body,
-  fields: Later<Confirmation>,
+  body: Later<Confirmation>,
   _: OnlyBody,
 ) -> Response {
-  in_starting_cash = if body.bytes.is_empty() { none } else { fields.read().in_starting_cash }
+  in_starting_cash = optional_body(request, body)?.in_starting_cash
   database.write(request, caller, (state, tx) => {
     claim succeeds == may_receive(old state, old tx.user_id, id, in_starting_cash)
 
