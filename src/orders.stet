@@ -7,7 +7,7 @@ import ./access { Clerk }
 import ./inputs { NoInput, OnlyBody, OnlyQuery }
 import ./job { wrong_status }
 import ./order { Address, Budget, Details, Errand, Order, Payment, Status, payment_for, status_of }
-import ./paging { PageSize }
+import ./paging { PageSize, default_page_size }
 import ./pocket { Rupiah }
 import ./state { database }
 
@@ -144,7 +144,11 @@ fn place(clerk: Clerk, request: Request, new: NewOrder, _: OnlyBody) -> Response
   })
 }
 
-data Wanted is http.Query { status: Status = :waiting, from: Text = "", limit: PageSize = 50 }
+data Wanted is http.Query {
+  status: Status = :waiting,
+  from: Text = "",
+  limit: PageSize = default_page_size,
+}
 
 data OrderList { orders: List<OrderView>, next: Text? }
 OrderList is Json { writes_null = true }

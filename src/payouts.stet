@@ -7,7 +7,7 @@ import server/verbs { Verbs }
 import ./access { Cashier, Member }
 import ./balances { payable_repayments }
 import ./inputs { NoInput, OnlyBody, OnlyQuery, optional_body }
-import ./paging { PageSize, Paging }
+import ./paging { PageSize, Paging, default_page_size }
 import ./pocket { Rupiah }
 import ./receipts { Confirmation, mark_received, shift_to_credit }
 import ./state {
@@ -78,7 +78,7 @@ data Wanted {
   status: PayoutStatus?,
   date: time.Date?,
   from: Text = "",
-  limit: PageSize = 50,
+  limit: PageSize = default_page_size,
 }
 
 // A blank filter isn't ignored, or a day's total could turn into the total of all time.

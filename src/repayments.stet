@@ -8,7 +8,7 @@ import server/verbs { Verbs }
 import ./access { Cashier, Member, Role }
 import ./inputs { OnlyBody, OnlyQuery, optional_body }
 import ./order { Cause }
-import ./paging { PageSize, Paging }
+import ./paging { PageSize, Paging, default_page_size }
 import ./pocket { Rupiah }
 import ./receipts { Confirmation, mark_received, shift_to_credit }
 import ./state { Approval, database, Receipt, Repayment, RepaymentStatus, State }
@@ -82,7 +82,7 @@ fn list_own(
 data Wanted is http.Query {
   status: RepaymentStatus = :pending,
   from: Text = "",
-  limit: PageSize = 50,
+  limit: PageSize = default_page_size,
 }
 
 data RepaymentList { repayments: List<RepaymentView>, next: Text? }
