@@ -217,6 +217,8 @@ fn amend(clerk: Clerk, request: Request, id: Str, sent: Amendment, _: OnlyBody) 
       )
     }
 
+    // This can't happen, since no shift closes over an offer. But a proof starts from any rows at
+    // all, so it needs this test to show that "only an open shift has jobs" is kept.
     if state.job(id)?.shift.closing is not none { panic("only an open shift has an offer") }
 
     state.orders.put(id, order)

@@ -259,6 +259,10 @@ fn receive(
 
     payout.stage = :received(receipt)
     state.payouts.put(id, payout)
+
+    // This can't happen, since a payout only takes repayments that are in no other. But a proof
+    // starts from any rows at all, so it needs this test to show that "a payout and its repayments
+    // are received together" is kept.
     if payout.repayment_ids.any(repayment_id => state.is_in_payout(repayment_id)) {
       panic("a repayment is in one payout at a time")
     }

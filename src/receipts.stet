@@ -43,6 +43,8 @@ pub fn mark_received(edit state: State, edit tx: Tx, ids: [Text], receipt: Recei
     invariant lines_match_repayments(old state, state)
 
     var repayment = state.repayments.get(id) else panic("repayments are never removed")
+
+    // Nothing else is passed in, but the proofs of the rules can't tell that of a payout's ids.
     if repayment.rider_id != tx.user_id or repayment.status() != :approved {
       panic("only the rider's own approved repayments are received")
     }
