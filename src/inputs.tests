@@ -145,7 +145,7 @@ test "a caller who may not use a route hears that first" {
   })
 }
 
-test "the health check, joining, logging in and out, and a new password ignore what they did" {
+test "stray input is ignored by /healthz, /join, /login, /password and /logout" {
   with_server(() => {
     login = `{"name":"budi","password":"budi password"}`
     expect anonymous().get("/healthz?probe=1").status() == 200
