@@ -3,9 +3,9 @@
 import server/scenarios { Reply, TestClient, anonymous }
 import server/two_worlds
 import ./scenes {
-  close_shift, correct_bill, deliver, fare, give_back_unbought, hire, id_of, offered, on_shift,
-  open_shift, over_budget, parcel, pay, pay_shop, purchase, receive_payout, refused_purchase, step,
-  take_job, void_payout, with_server,
+  approve, cancel, close_shift, correct_bill, deliver, fare, give_back_unbought, hire, id_of,
+  offered, on_shift, open_shift, over_budget, parcel, pay, pay_shop, purchase, receive,
+  receive_payout, refused_purchase, step, take_job, void_payout, with_server,
 }
 
 with scenarios
@@ -19,11 +19,11 @@ fn Onlooker.new(office: TestClient) -> Onlooker {
   too_far = parcel(office, 3_000)
   take_job(client, too_far)
   _ = give_back_unbought(client, too_far)
-  _ = office.post("/orders/{too_far}/cancel", "")
+  _ = cancel(office, too_far)
 
-  _ = office.post("/repayments/{refused_purchase(office, client, 2_000)}/approve", "")
+  _ = approve(office, refused_purchase(office, client, 2_000))
   _ = pay(office, id_of(client), 2_000)
-  _ = office.post("/repayments/{refused_purchase(office, client, 1_000)}/approve", "")
+  _ = approve(office, refused_purchase(office, client, 1_000))
   bought = purchase(office, 5_000)
   take_job(client, bought)
   _ = pay_shop(client, bought, 400)
@@ -50,7 +50,7 @@ fn Onlooker.get_refused(self) {
     over_budget(@client, @job_id, "buy", 999_999),
     over_budget(@client, @repayment_id, "correct-bill", 999_999),
     step(@client, @job_id, "deliver"),
-    @client.post("/repayments/{@repayment_id}/receive", ""),
+    receive(@client, @repayment_id),
   ] {
     expect reply.status() == 409
   }
@@ -63,7 +63,7 @@ fn Onlooker.try_to_work_on(self, id: Str) {
     _ = correct_bill(@client, id, paid)
   }
 
-  _ = @client.post("/repayments/{id}/receive", "")
+  _ = receive(@client, id)
 }
 
 test "other riders can't tell what cash a rider has, or that they've been on shift" {
@@ -89,8 +89,8 @@ fn work_through(office: TestClient, rider: TestClient, ids: [Text]) -> Reply {
   for id in ids[..3] { expect pay_shop(rider, id, 9_000).status() == 200 }
   _ = step(rider, ids[0], "deliver")
   _ = step(rider, ids[1], "refuse")
-  _ = office.post("/repayments/{ids[1]}/approve", "")
-  _ = office.post("/orders/{ids[3]}/cancel", "")
+  _ = approve(office, ids[1])
+  _ = cancel(office, ids[3])
   rider.post("/shift/ask", "")
 }
 
@@ -105,7 +105,7 @@ test "other riders can't tell a rider's jobs and repayments from orders that wer
       outsiders: budi.and_others(),
       () => work_through(citra, asep, ids),
       () => {
-        for id in ids { _ = citra.post("/orders/{id}/cancel", "") }
+        for id in ids { _ = cancel(citra, id) }
         asep.get("/shift")
       },
     )

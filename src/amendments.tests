@@ -1,9 +1,9 @@
 // A customer rings back, and the clerk changes their order.
 import tasks
-import server/scenarios { kill, power_loss, start, wait }
+import server/scenarios { power_loss, start, wait }
 import ./scenes {
-  amend, amounts, balance, close_shift, fare, hire, offered, on_shift, parcel, pay_shop, purchase,
-  refusal, step, take_job, with_server,
+  amend, amounts, balance, cancel, close_shift, fare, hire, offered, on_shift, parcel, pay_shop,
+  purchase, refusal, restart, step, take_job, with_server,
 }
 
 with scenarios
@@ -77,7 +77,7 @@ test "an order that's under way or has ended can't be amended, and one that's gi
     expect refusal(amend(dewi, lunch, `{"details":"hot"}`)) == "409 wrong_status"
 
     box = parcel(dewi, 9_000)
-    _ = dewi.post("/orders/{box}/cancel", "")
+    _ = cancel(dewi, box)
     expect refusal(amend(dewi, box, `{"details":"hot"}`)) == "409 wrong_status"
   })
 }
@@ -243,8 +243,7 @@ test "the oldest order in a full queue can be amended, and is still first after 
     expect refusal(one_more) == "409 queue_full"
     expect amend(dewi, oldest, `{"fee":11000}`).status() == 200
 
-    kill()
-    start([])
+    restart()
     answer = on_shift("asep", 100_000).post("/shift/ask", "")
     expect answer.text_at("offer.id") == oldest and answer.int_at("offer.fee") == 11_000
   })

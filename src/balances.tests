@@ -38,7 +38,7 @@ test "the list has those with a balance, oldest account first, a page at a time"
       name => on_shift(name, 9_000)
     ) else panic("there are five")
     deliver(asep, parcel(citra, 3_000, "prepaid"))
-    approve(citra, refused_purchase(citra, budi, 2_000))
+    expect approve(citra, refused_purchase(citra, budi, 2_000)).status() == 200
     deliver(ujang, parcel(citra, 1_000, "prepaid"))
     for rider in [last, asep, idle, ujang] { _ = close_shift(rider, 9_000) }
 

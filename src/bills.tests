@@ -1,10 +1,10 @@
 // Bills that are over the budget, or were mistyped.
 import tasks
-import server/scenarios { TestClient, kill, start }
+import server/scenarios { TestClient }
 import ./scenes {
-  appoint, balance, refused_purchase, void_payout, amounts, id_of, pay, receive_payout, cash_book,
-  close_shift, correct_bill, hire, new_session, on_shift, open_shift, over_budget, owed, parcel,
-  pay_shop, purchase, refusal, step, take_job, with_server,
+  amounts, appoint, approve, balance, cancel, cash_book, close_shift, correct_bill, hire, id_of,
+  new_session, on_shift, open_shift, over_budget, owed, parcel, pay, pay_shop, purchase,
+  receive_payout, refusal, refused_purchase, restart, step, take_job, void_payout, with_server,
 }
 
 with scenarios
@@ -22,7 +22,7 @@ test "a rider who paid over the budget is owed all of it" {
   with_server(() => {
     (citra, asep, lunch) = at_the_shop()
     _ = over_budget(asep, lunch, "buy", 52_000)
-    _ = citra.post("/orders/{lunch}/cancel", "")
+    _ = cancel(citra, lunch)
     expect owed(asep) == 52_000
   })
 }
@@ -31,7 +31,7 @@ test "a rider who mistyped a bill is owed what they really paid" {
   with_server(() => {
     (citra, asep, lunch) = at_the_shop()
     _ = pay_shop(asep, lunch, 4_500)
-    _ = citra.post("/orders/{lunch}/cancel", "")
+    _ = cancel(citra, lunch)
     _ = correct_bill(asep, lunch, 45_000)
     expect owed(asep) == 45_000
   })
@@ -59,7 +59,7 @@ test "a bill over the budget needs the flag, and can't use another job's cash" {
   with_server(() => {
     (citra, asep, lunch) = at_the_shop()
     take_job(asep, purchase(citra, 40_000, fee: 9_000))
-    expect citra.post("/orders/{lunch}/cancel", "").text_at("status") == "recalled"
+    expect cancel(citra, lunch).text_at("status") == "recalled"
     expect refusal(pay_shop(asep, lunch, 52_000)) == "409 over_budget"
     expect refusal(over_budget(asep, lunch, "buy", 60_001)) == "409 not_enough_cash"
     order = over_budget(asep, lunch, "buy", 52_000)
@@ -96,7 +96,7 @@ test "a correction needs a bill, whose repayment is still pending" {
     expect close_shift(asep, 55_000).status() == 200
     _ = open_shift(asep, 55_000)
     expect refusal(correct_bill(asep, box, 1)) == "409 wrong_status"
-    _ = citra.post("/repayments/{lunch}/approve", "")
+    _ = approve(citra, lunch)
     for paid in [44_000, 45_000, 60_000] {
       expect refusal(correct_bill(asep, lunch, paid)) == "409 wrong_status"
     }
@@ -109,16 +109,15 @@ test "a cashier approves the amount that they saw, and it's then fixed" {
   with_server(() => {
     (citra, asep, lunch) = at_the_shop()
     _ = pay_shop(asep, lunch, 4_500)
-    _ = citra.post("/orders/{lunch}/cancel", "")
+    _ = cancel(citra, lunch)
     expect correct_bill(new_session("admin"), lunch, 45_000).status() == 404
     expect correct_bill(asep, lunch, 45_000).status() == 200 and owed(asep) == 45_000
     expect asep.get("/me/repayments").text_at("repayments.0.cause") == "canceled"
 
-    approve = "/repayments/{lunch}/approve"
-    expect refusal(citra.post(approve, `{"amount":4500}`)) == "409 amount_changed"
-    expect citra.post(approve, `{"amuont":4500}`).status() == 400
-    expect citra.post(approve, `{"amount":45000}`).status() == 200
-    expect refusal(citra.post(approve, `{"amount":4500}`)) == "409 wrong_status"
+    expect refusal(approve(citra, lunch, amount: 4_500)) == "409 amount_changed"
+    expect citra.post("/repayments/{lunch}/approve", `{"amuont":4500}`).status() == 400
+    expect approve(citra, lunch, amount: 45_000).status() == 200
+    expect refusal(approve(citra, lunch, amount: 4_500)) == "409 wrong_status"
     expect refusal(correct_bill(asep, lunch, 46_000)) == "409 wrong_status"
 
     settlement = close_shift(asep, 55_000)
@@ -175,9 +174,8 @@ test "a rider who only notices a mistyped bill as they settle still gets all of 
     expect budi.get("/settlements/{shift_ids[0]}").body == settlement.body
     expect shift_ids.map(id => cash_book(budi, id)) == books
 
-    approve = "/repayments/{lunch}/approve"
-    expect refusal(citra.post(approve, `{"amount":6250}`)) == "409 amount_changed"
-    expect citra.post(approve, `{"amount":62500}`).status() == 200
+    expect refusal(approve(citra, lunch, amount: 6_250)) == "409 amount_changed"
+    expect approve(citra, lunch, amount: 62_500).status() == 200
     expect refusal(correct_bill(budi, lunch, 62_000)) == "409 wrong_status"
     expect receive_payout(budi, pay(citra, id_of(budi), 62_500).text_at("id")).status() == 200
     expect amounts(close_shift(budi, 100_000), "repaid difference owed_at_closing")
@@ -194,8 +192,7 @@ test "a correction between shifts needs no cash, and leaves the settlement as it
     expect correct_bill(budi, lunch, 56_000).status() == 200
     expect correct_bill(citra, lunch, 56_000).status() == 404
 
-    kill()
-    start([])
+    restart()
     expect citra.get("/orders/{lunch}").int_at("paid") == 56_000
     expect amounts(budi.get("/me/repayments"), "owed repayments.0.first_amount") == [56_000, 65_000]
     expect amounts(budi.get("/settlements/{shift_id}"), "lost owed_at_closing difference")
@@ -213,7 +210,7 @@ test "a correction after closing counts in what's owed and paid, and not in a la
     expect amounts(close_shift(budi, 17_500), "fronted lost difference owed_at_closing")
       == [0, 0, 0, 82_500]
 
-    for id in [lunch, dinner] { scenes.approve(citra, id) }
+    for id in [lunch, dinner] { expect approve(citra, id).status() == 200 }
     for amount in [6_250, 26_250] {
       expect refusal(pay(citra, id_of(budi), amount)) == "409 splits_repayment"
     }
@@ -231,7 +228,7 @@ test "a rider who has lost their role can report a recalled purchase, and correc
     (citra, budi) = (hire("citra", "cashier"), on_shift("budi", 100_000))
     lunch = purchase(citra, 70_000, fee: 9_000)
     take_job(budi, lunch)
-    _ = citra.post("/orders/{lunch}/cancel", "")
+    _ = cancel(citra, lunch)
     appoint(budi, "newcomer")
     expect refusal(step(budi, lunch, "give-back")) == "409 ambiguous_give_back"
     _ = pay_shop(budi, lunch, 6_250)
@@ -256,7 +253,7 @@ test "closing lifts a correction's need for cash, and none of its other refusals
       id
     }) else panic("there are three")
 
-    scenes.approve(citra, approved)
+    expect approve(citra, approved).status() == 200
 
     for has_closed in [false, true] {
       if has_closed { expect close_shift(budi, 89_000).int_at("difference") == 0 }
@@ -284,8 +281,7 @@ test "a retry of a correction after closing gets its first reply, and undoes no 
     expect correct_bill(retrying, lunch, 62_500).status() == 200
     expect correct_bill(budi, lunch, 60_000).status() == 200
 
-    kill()
-    start([])
+    restart()
     again = correct_bill(retrying, lunch, 62_500)
     expect again.status() == 200 and again.int_at("paid") == 62_500
     expect amounts(budi.get("/me/repayments"), "repayments.0.amount repayments.0.first_amount")
@@ -328,7 +324,7 @@ test "no purchase leaves its rider out of pocket, or unable to pay for the next"
 
     if notices_in_time or ending is :delivered { report(citra, asep, lunch, paid) }
     _ = match ending {
-      :canceled => citra.post("/orders/{lunch}/cancel", "")
+      :canceled => cancel(citra, lunch)
       :refused => step(asep, lunch, "refuse")
       :delivered => step(asep, lunch, "deliver")
     }
@@ -365,10 +361,7 @@ test "until it's approved, a rider can correct what they're owed, and no settlem
           _ = purchase(citra, 40_000)
           _ = budi.post("/shift/ask", "")
         }
-        :restart => {
-          kill()
-          start([])
-        }
+        :restart => restart()
       }
     }
 

@@ -1,7 +1,7 @@
 import server/scenarios
 import ./scenes {
-  cash_book, fare, hire, offered, on_shift, parcel, pay_shop, purchase, refusal, step, take_job,
-  with_server,
+  cancel, cash_book, fare, hire, offered, on_shift, parcel, pay_shop, purchase, refusal, step,
+  take_job, with_server,
 }
 
 with scenarios
@@ -24,7 +24,7 @@ test "a purchase is fronted at the shop, and collected with its fee at the door"
 
     expect step(asep, lunch, "deliver").text_at("status") == "delivered"
     expect refusal(step(asep, lunch, "deliver")) == "409 wrong_status"
-    expect refusal(dewi.post("/orders/{lunch}/cancel", "")) == "409 wrong_status"
+    expect refusal(cancel(dewi, lunch)) == "409 wrong_status"
     shift = asep.get("/shift")
     expect shift.int_at("cash") == 109_000 and shift.int_at("jobs.size") == 0
     expect cash_book(asep, shift.text_at("id"))

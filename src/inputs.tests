@@ -34,7 +34,7 @@ test "a cashier's amount or filter is either followed or refused" {
     expect citra.post("/repayments/{lunch}/approve", `{"amount":null}`).status() == 400
     expect citra.get("/repayments").text_at("repayments.0.status") == "pending"
 
-    approve(citra, lunch)
+    expect approve(citra, lunch).status() == 200
     payout = "/payouts/{pay(citra, id_of(budi), 62_500).text_at("id")}"
     expect citra.post("{payout}/void", `{"amount":5}`).status() == 400
     expect citra.get(payout).text_at("status") == "paid"

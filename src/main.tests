@@ -3,12 +3,11 @@ import json
 import tasks
 import server/access_test { Customer }
 import server/request_search
-import server/scenarios { Reply, power_loss, start }
+import server/scenarios { power_loss, start }
 import ./scenes {
-  Payday, amend, amounts, approve, balance, cash_book, close_shift, correct_bill, deliver,
+  Payday, amend, amounts, approve, balance, cancel, cash_book, close_shift, correct_bill, deliver,
   give_back_unbought, hire, id_of, new_session, offered, on_shift, open_shift, owed, parcel, pay,
-  pay_shop, payday, purchase, receive, receive_payout, refused_purchase, step, take_job,
-  with_server,
+  pay_shop, payday, purchase, receive, receive_payout, refused_purchase, take_job, with_server,
 }
 
 with scenarios
@@ -24,9 +23,7 @@ fn set_up_rider(name: Str) -> Customer {
 
   // Riders share one queue, to which an earlier rider's offer returns once it has lapsed.
   waiting = admin.get("/orders")
-  for i in 0..waiting.int_at("orders.size") {
-    _ = admin.post("/orders/{waiting.text_at("orders.{i}.id")}/cancel", "")
-  }
+  for i in 0..waiting.int_at("orders.size") { _ = cancel(admin, waiting.text_at("orders.{i}.id")) }
 
   deliver(rider, parcel(admin, 20_000, "prepaid"))
   _ = close_shift(rider, 1_000)
@@ -36,16 +33,16 @@ fn set_up_rider(name: Str) -> Customer {
   _ = amend(admin, too_far, `{"fee":4000,"payment":"prepaid","dropoff":"Riau 7"}`)
   take_job(rider, too_far)
   _ = give_back_unbought(rider, too_far)
-  _ = admin.post("/orders/{too_far}/cancel", "")
+  _ = cancel(admin, too_far)
 
   repaid = refused_purchase(admin, rider, 6_000)
-  _ = admin.post("/repayments/{repaid}/approve", `{"amount":6000}`)
+  _ = approve(admin, repaid, amount: 6_000)
   _ = receive(rider, repaid, in_starting_cash: false)
-  approve(admin, refused_purchase(admin, rider, 5_000))
+  expect approve(admin, refused_purchase(admin, rider, 5_000)).status() == 200
   rider_id = id_of(rider)
   _ = pay(admin, rider_id, 6_000)
   _ = receive_payout(rider, pay(admin, rider_id, 2_000).text_at("id"), in_starting_cash: false)
-  approve(admin, refused_purchase(admin, rider, 5_000))
+  expect approve(admin, refused_purchase(admin, rider, 5_000)).status() == 200
   _ = refused_purchase(admin, rider, 4_000)
 
   lunch = purchase(admin, 20_000)

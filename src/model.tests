@@ -1,11 +1,11 @@
 // Runs generated days on the server and on a plain model of README.md's rules, and compares them
 // after every step. The model calls none of the server's code.
 import json
-import server/scenarios { Reply, TestClient, kill, start, wait }
+import server/scenarios { Reply, TestClient, wait }
 import ./scenes {
-  amend, balance, close_shift, correct_bill, fare, give_back_unbought, hire, id_of, offered,
-  on_shift, open_shift, over_budget, parcel, pay, pay_shop, purchase, receive_payout, refusal, step,
-  with_server,
+  amend, approve, balance, cancel, close_shift, correct_bill, fare, give_back_unbought, hire, id_of,
+  offered, on_shift, open_shift, over_budget, parcel, pay, pay_shop, purchase, receive,
+  receive_payout, refusal, restart, step, with_server,
 }
 
 with scenarios
@@ -287,7 +287,7 @@ fn Day.amend(edit self, pick: Pick, change: Change) {
 fn Day.cancel(edit self, pick: Pick) {
   at = choose(@jobs(:asep) + @jobs(:budi) + List.filled_by(@orders.size, at => at), pick)
     else return
-  @move(at, @office.post("/orders/{@orders[at].id}/cancel", ""), match @orders[at].status {
+  @move(at, cancel(@office, @orders[at].id), match @orders[at].status {
     "bought" => "abandoned"
     "accepted" if @orders[at].budget > 0 => "recalled"
     "waiting" | "offered" | "accepted" => "canceled"
@@ -299,8 +299,8 @@ fn Day.repay(edit self, who: Who) {
   at = @with_status(who, ["abandoned"]).first() else return
   edit order = @orders[at]
   edit rider = @riders[Int(who)]
-  expect @office.post("/repayments/{order.id}/approve", "").int_at("amount") == order.paid
-  expect rider.client.post("/repayments/{order.id}/receive", "").status() == 200
+  expect approve(@office, order.id).int_at("amount") == order.paid
+  expect receive(rider.client, order.id).status() == 200
   order.status = "repaid"
   rider.cash += order.paid
 }
@@ -367,10 +367,7 @@ fn Day.take_action(edit self, action: Action) {
     :buy_fuel(who) => @buy_fuel(who)
     :settle(who) => @settle(who)
     :minute_passes => @let_minute_pass()
-    :crash => {
-      kill()
-      start([])
-    }
+    :crash => restart()
   }
 
   for who in Who.all {

@@ -1,8 +1,8 @@
 import tasks
-import server/scenarios { kill, move_clock, start, wait }
+import server/scenarios { move_clock, wait }
 import ./scenes {
-  appoint, deliver, fare, hire, offered, on_shift, parcel, purchase, refusal, step, take_job,
-  with_server,
+  appoint, cancel, deliver, fare, hire, offered, on_shift, parcel, purchase, refusal, restart, step,
+  take_job, with_server,
 }
 
 with scenarios
@@ -31,7 +31,7 @@ test "a canceled offer frees its cash" {
     (dewi, asep) = (hire("dewi", "clerk"), on_shift("asep", 100_000))
     lunch = purchase(dewi, 70_000)
     expect offered(asep) == lunch
-    expect dewi.post("/orders/{lunch}/cancel", "").text_at("status") == "canceled"
+    expect cancel(dewi, lunch).text_at("status") == "canceled"
     expect asep.get("/shift").int_at("free_cash") == 100_000
     expect step(asep, lunch, "accept").status() == 404
   })
@@ -138,8 +138,7 @@ test "an offer lapses after a minute, even across a crash, and an accepted job d
     wait(55s)
     expect offered(budi) == "nothing"
 
-    kill()
-    start([])
+    restart()
     wait(7s)
     expect asep.get("/shift").int_at("committed") == 10_000
     expect step(asep, ignored, "accept").status() == 404
@@ -178,10 +177,7 @@ test "the order that was entered first is offered first, even if the clock was s
     if kind == "cash fare" { _ = budi.post("/shift/spend-cash", `{"amount":100000}`) }
     older = if kind == "parcel" { parcel(citra, 9_000) } else { fare(citra, 9_000) }
     move_clock(-1h)
-    if restarts {
-      kill()
-      start([])
-    }
+    if restarts { restart() }
 
     newer = if kind == "parcel" { parcel(citra, 9_000) } else { fare(citra, 9_000) }
     expect citra.get("/orders/{newer}").text_at("placed_at")
@@ -205,10 +201,7 @@ test "whatever the clock does, a rider who is low gets cash fares and then the r
         :nothing => {}
         :clock_goes_back => move_clock(-1h)
         :clock_goes_forward => move_clock(40m)
-        :restart => {
-          kill()
-          start([])
-        }
+        :restart => restart()
       }
 
       if arrival.is_cash_fare { fares.push(fare(dewi, 0)) } else { parcels.push(parcel(dewi, 0)) }

@@ -10,8 +10,8 @@ test "a clerk enters orders, lists them and cancels one" {
     expect dewi.get("/orders/{lunch}").int_at("budget") == 80_000
     expect dewi.get("/orders").text_at("orders.0.id") == lunch
 
-    expect dewi.post("/orders/{lunch}/cancel", "").text_at("status") == "canceled"
-    expect refusal(dewi.post("/orders/{lunch}/cancel", "")) == "409 wrong_status"
+    expect scenes.cancel(dewi, lunch).text_at("status") == "canceled"
+    expect refusal(scenes.cancel(dewi, lunch)) == "409 wrong_status"
     expect dewi.get("/orders?status=canceled").text_at("orders.0.id") == lunch
     waiting = dewi.get("/orders")
     expect waiting.int_at("orders.size") == 1 and waiting.text_at("orders.0.id") == ride

@@ -1,10 +1,10 @@
 // Pays one rider in generated ways, and compares the server with a plain model of README.md's rules
 // after every step. The model calls none of the server's code.
 import json
-import server/scenarios { Reply, TestClient, kill, move_clock, start }
+import server/scenarios { Reply, TestClient }
 import ./scenes {
   amounts, approve, close_shift, deliver, hire, id_of, on_shift, open_shift, owed, parcel, pay,
-  receive, receive_payout, refusal, refused_purchase, void_payout, with_server,
+  receive, receive_payout, refusal, refused_purchase, restart, void_payout, with_server,
 }
 
 with scenarios
@@ -53,7 +53,7 @@ fn Books.total(self, repayments: [Int]) -> Int { repayments.sum(at => @repayment
 fn Books.approve(edit self, pick: Pick) {
   edit repayment = @repayments[pick]
   if repayment.status != "pending" { return }
-  approve(@cashier, repayment.id)
+  expect approve(@cashier, repayment.id).status() == 200
   repayment.status = "payable"
   repayment.shift_count = @shift_count
 }
@@ -167,11 +167,7 @@ fn Books.play(edit self, event: Event) {
     :receives_repayment(pick, answer) => @receive_repayment(pick, answer)
     :opens_or_closes => @open_or_close()
     :changes_shift => for _ in 0..2 { @open_or_close() }
-    :restarts_with_clock_set_back => {
-      kill()
-      move_clock(-1m)
-      start([])
-    }
+    :restarts_with_clock_set_back => restart(clock_moves: -1m)
   }
 
   balance = @rider.get("/balances/{@rider_id}")

@@ -82,7 +82,7 @@ test "the oldest order is repaid first" {
     _ = open_shift(asep, 55_000)
     dinner = refused_purchase(citra, asep, 20_000)
     expect balance(asep).int_at("payable") == 75_000
-    approve(dewi, dinner)
+    expect approve(dewi, dinner).status() == 200
     expect balance(asep).int_at("payable") == 95_000
 
     expect refusal(pay(citra, id_of(asep), each(20_000, 50_000))) == "409 splits_repayment"
@@ -100,7 +100,7 @@ test "a repayment of 0 goes along when its turn comes" {
     take_job(asep, sample)
     _ = pay_shop(asep, sample, 0)
     _ = step(asep, sample, "refuse")
-    approve(citra, sample)
+    expect approve(citra, sample).status() == 200
     expect repayment_ids(pay(citra, id_of(asep), 45_000)) == [lunch, sample]
   })
 }

@@ -1,11 +1,11 @@
 // A rider may confirm a repayment or a payout long after it was handed over, and it still has to
 // count once.
 import tasks
-import server/scenarios { TestClient, kill, move_clock, start, wait }
+import server/scenarios { TestClient, move_clock, wait }
 import ./scenes {
   Payday, amounts, approve, balance, cash_book, close_shift, hire, id_of, offered, on_shift,
-  open_shift, owed, pay, payday, purchase, receive, receive_payout, refusal, refused_purchase, step,
-  void_payout, with_server,
+  open_shift, owed, pay, payday, purchase, receive, receive_payout, refusal, refused_purchase,
+  restart, step, void_payout, with_server,
 }
 
 with scenarios
@@ -22,11 +22,9 @@ fn after_a_loss() -> (TestClient, TestClient, Text) {
 test "a repayment that was declared as starting cash isn't added again" {
   with_server(() => {
     (citra, asep, lunch) = after_a_loss()
-    _ = citra.post("/repayments/{lunch}/approve", "")
+    _ = approve(citra, lunch)
     if each("as usual", "after a restart, with the clock set back") != "as usual" {
-      kill()
-      move_clock(-1h)
-      start([])
+      restart(clock_moves: -1h)
     }
 
     shift_id = open_shift(asep, 100_000).text_at("id")
@@ -45,7 +43,7 @@ test "a repayment that was declared as starting cash isn't added again" {
 test "a repayment that was approved before the shift, and handed over during it, is added" {
   with_server(() => {
     (citra, asep, lunch) = after_a_loss()
-    _ = citra.post("/repayments/{lunch}/approve", "")
+    _ = approve(citra, lunch)
     expect refusal(receive(asep, lunch, in_starting_cash: true)) == "409 not_in_starting_cash"
     _ = open_shift(asep, 55_000)
     expect receive(asep, lunch, in_starting_cash: false).status() == 200
@@ -60,7 +58,7 @@ test "a repayment that was approved during the shift can't have been in its star
     (citra, asep, lunch) = after_a_loss()
     _ = open_shift(asep, 55_000)
     move_clock(each(0s, -1h))
-    expect citra.post("/repayments/{lunch}/approve", "").status() == 200
+    expect approve(citra, lunch).status() == 200
     expect refusal(receive(asep, lunch, in_starting_cash: true)) == "409 not_in_starting_cash"
     expect receive(asep, lunch, each(none, some(false))).status() == 200
     expect asep.get("/shift").int_at("cash") == 100_000
@@ -131,7 +129,7 @@ test "a payout has a line for each repayment, and none for fees that it doesn't 
   with_server(() => {
     Payday { citra, asep, .. } = payday()
     shift_id = open_shift(asep, 55_000).text_at("id")
-    approve(citra, refused_purchase(citra, asep, 20_000))
+    expect approve(citra, refused_purchase(citra, asep, 20_000)).status() == 200
     _ = receive_payout(asep, pay(citra, id_of(asep), 65_000).text_at("id"))
     expect cash_book(asep, shift_id)[2..] == ["repaid 45000", "repaid 20000"]
   })
@@ -158,7 +156,7 @@ test "a repayment and a payout are asked about alike, and a refusal says which c
   with_server(() => {
     (citra, budi) = (hire("citra", "cashier"), on_shift("budi", 100_000))
     (lunch, dinner) = (refused_purchase(citra, budi, 10_000), refused_purchase(citra, budi, 20_000))
-    for id in [lunch, dinner] { approve(citra, id) }
+    for id in [lunch, dinner] { expect approve(citra, id).status() == 200 }
     payout = "/payouts/{pay(citra, id_of(budi), 10_000).text_at("id")}/receive"
     repayment = "/repayments/{dinner}/receive"
     _ = close_shift(budi, 75_000)
@@ -205,7 +203,7 @@ fn World.move_on(edit self, pick: Pick) {
   edit money = @money[Int(pick)]
   match money {
     :unapproved => {
-      expect @cashier.post("/repayments/{id}/approve", "").status() == 200
+      expect approve(@cashier, id).status() == 200
       money = :at_the_office
     }
     :at_the_office => {

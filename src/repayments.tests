@@ -1,8 +1,9 @@
 import tasks
-import server/scenarios { Reply, TestClient, kill, start, wait }
+import server/scenarios { TestClient, wait }
 import ./scenes {
-  amounts, close_shift, correct_bill, fare, give_back_unbought, hire, offered, on_shift, owed,
-  pay_shop, purchase, refusal, refused_purchase, cash_book, step, take_job, with_server,
+  amounts, cancel, cash_book, close_shift, correct_bill, fare, give_back_unbought, hire, offered,
+  on_shift, open_shift, owed, pay_shop, purchase, refusal, refused_purchase, restart, step,
+  take_job, with_server,
 }
 
 with scenarios
@@ -22,16 +23,12 @@ test "a purchase that's canceled or refused once it's bought is owed in full" {
     _ = pay_shop(asep, lunch, 62_501)
 
     cause = each("canceled", "refused")
-    ended = if cause == "refused" {
-      step(asep, lunch, "refuse")
-    } else {
-      dewi.post("/orders/{lunch}/cancel", "")
-    }
+    ended = if cause == "refused" { step(asep, lunch, "refuse") } else { cancel(dewi, lunch) }
 
     expect ended.text_at("status") == "abandoned"
     expect refusal(step(asep, lunch, "refuse")) == "409 wrong_status"
     expect refusal(step(asep, lunch, "deliver")) == "409 wrong_status"
-    expect refusal(dewi.post("/orders/{lunch}/cancel", "")) == "409 wrong_status"
+    expect refusal(cancel(dewi, lunch)) == "409 wrong_status"
 
     expect owed(asep) == 62_501 and asep.get("/shift").int_at("cash") == 37_499
     expect asep.get("/me/repayments").text_at("repayments.0.cause") == cause
@@ -42,7 +39,7 @@ test "a rider who was at the till when the order was canceled is still owed" {
   with_server(() => {
     (dewi, asep) = (hire("dewi", "clerk"), on_shift("asep", 100_000))
     lunch = accepted_lunch(dewi, asep)
-    expect dewi.post("/orders/{lunch}/cancel", "").text_at("status") == "recalled"
+    expect cancel(dewi, lunch).text_at("status") == "recalled"
     shift = asep.get("/shift")
     expect shift.text_at("jobs.0.status") == "recalled" and shift.int_at("committed") == 70_000
 
@@ -56,7 +53,7 @@ test "a recalled purchase that wasn't bought ends when the rider gives it back" 
   with_server(() => {
     (dewi, asep) = (hire("dewi", "clerk"), on_shift("asep", 100_000))
     lunch = accepted_lunch(dewi, asep)
-    _ = dewi.post("/orders/{lunch}/cancel", "")
+    _ = cancel(dewi, lunch)
     expect give_back_unbought(asep, lunch).text_at("status") == "canceled"
     expect owed(asep) == 0 and asep.get("/shift").int_at("free_cash") == 100_000
     expect offered(on_shift("budi", 100_000)) == "nothing"
@@ -67,7 +64,7 @@ test "giving back a recalled purchase by mistake doesn't lose its bill" {
   with_server(() => {
     (citra, budi) = (hire("citra", "cashier"), on_shift("budi", 100_000))
     lunch = accepted_lunch(citra, budi)
-    _ = citra.post("/orders/{lunch}/cancel", "")
+    _ = cancel(citra, lunch)
     for body in ["", `{}`] {
       reply = budi.post("/jobs/{lunch}/give-back", body)
       expect reply.status() == 409 and reply.text_at("error") == "ambiguous_give_back"
@@ -84,7 +81,7 @@ test "giving back a recalled purchase by mistake doesn't lose its bill" {
 
     _ = budi.post("/shift/add-cash", `{"amount":62500}`)
     dinner = accepted_lunch(citra, budi)
-    _ = citra.post("/orders/{dinner}/cancel", "")
+    _ = cancel(citra, dinner)
     expect give_back_unbought(budi, dinner).text_at("status") == "canceled"
     expect budi.get("/shift").int_at("committed") == 0 and owed(budi) == 62_500
     expect step(budi, accepted_lunch(citra, budi), "give-back").text_at("status") == "waiting"
@@ -118,18 +115,15 @@ test "a canceled purchase can be claimed until its rider says that they paid not
   with_server(() => {
     (dewi, asep) = (hire("dewi", "clerk"), on_shift("asep", 100_000))
     lunch = accepted_lunch(dewi, asep)
-    _ = dewi.post("/orders/{lunch}/cancel", "")
+    _ = cancel(dewi, lunch)
     for detour in detours {
       _ = asep.post("/jobs/{lunch}/{detour.tap.route}", detour.words.body)
       match detour.interlude {
         :nothing => {}
-        :cancels_again => _ = dewi.post("/orders/{lunch}/cancel", "")
+        :cancels_again => _ = cancel(dewi, lunch)
         :tries_to_settle => _ = close_shift(asep, 37_500)
         :hour_passes => wait(1h)
-        :restart => {
-          kill()
-          start([])
-        }
+        :restart => restart()
       }
     }
 
@@ -144,7 +138,7 @@ test "a fare that's refused or canceled earns nothing and is owed nothing" {
     take_job(asep, no_show)
     expect step(asep, no_show, "refuse").text_at("status") == "refused"
     take_job(asep, called_off)
-    expect dewi.post("/orders/{called_off}/cancel", "").text_at("status") == "canceled"
+    expect cancel(dewi, called_off).text_at("status") == "canceled"
     shift = asep.get("/shift")
     expect owed(asep) == 0 and shift.int_at("cash") == 0 and shift.int_at("jobs.size") == 0
   })
@@ -155,11 +149,7 @@ test "when a cancellation and a purchase arrive together, the rider is owed in f
     (dewi, asep) = (hire("dewi", "clerk"), on_shift("asep", 100_000))
     lunch = accepted_lunch(dewi, asep)
     statuses = simulate(only: [], () => tasks.map_index(2, i => {
-      reply = if i == 0 {
-        dewi.post("/orders/{lunch}/cancel", "")
-      } else {
-        pay_shop(asep, lunch, 65_000)
-      }
+      reply = if i == 0 { cancel(dewi, lunch) } else { pay_shop(asep, lunch, 65_000) }
 
       reply.status()
     }))
@@ -182,26 +172,22 @@ test "any give-back may say that nothing was bought, but none may deny it" {
   })
 }
 
-fn repay(client: TestClient, id: Str, name: Str) -> Reply {
-  client.post("/repayments/{id}/{name}", "")
-}
-
 test "a repayment reaches the pocket once it's approved and the rider has it" {
   with_server(() => {
     (citra, asep) = (hire("citra", "cashier"), on_shift("asep", 100_000))
     lunch = refused_purchase(citra, asep, 60_000)
     expect citra.get("/repayments").int_at("repayments.0.amount") == 60_000
     expect citra.get("/repayments").text_at("repayments.0.rider_name") == "asep"
-    expect refusal(repay(asep, lunch, "receive")) == "409 wrong_status"
+    expect refusal(scenes.receive(asep, lunch)) == "409 wrong_status"
 
-    expect repay(citra, lunch, "approve").text_at("status") == "approved"
+    expect scenes.approve(citra, lunch).text_at("status") == "approved"
     expect citra.get("/repayments").int_at("repayments.size") == 0
     expect citra.get("/repayments?status=approved").text_at("repayments.0.id") == lunch
     dinner = purchase(citra, 100_000)
     expect owed(asep) == 60_000 and offered(asep) == "nothing"
 
-    expect repay(citra, lunch, "receive").status() == 404
-    expect repay(asep, lunch, "receive").text_at("status") == "received"
+    expect scenes.receive(citra, lunch).status() == 404
+    expect scenes.receive(asep, lunch).text_at("status") == "received"
     expect owed(asep) == 0 and offered(asep) == dinner
     expect cash_book(asep, asep.get("/shift").text_at("id"))
       == ["starting_cash 100000", "fronted -60000", "repaid 60000"]
@@ -211,10 +197,10 @@ test "a repayment reaches the pocket once it's approved and the rider has it" {
 test "neither a clerk nor a cashier who rode the job can approve it" {
   with_server(() => {
     (dewi, citra) = (hire("dewi", "clerk"), hire("citra", "cashier"))
-    _ = scenes.open_shift(citra, 100_000)
+    _ = open_shift(citra, 100_000)
     lunch = refused_purchase(dewi, citra, 60_000)
-    expect repay(dewi, lunch, "approve").status() == 403 and dewi.get("/repayments").status() == 403
-    expect refusal(repay(citra, lunch, "approve")) == "403 own_repayment"
+    expect scenes.approve(dewi, lunch).status() == 403 and dewi.get("/repayments").status() == 403
+    expect refusal(scenes.approve(citra, lunch)) == "403 own_repayment"
   })
 }
 
@@ -224,9 +210,9 @@ test "two cashiers, and two taps by the rider, repay a purchase once" {
     asep = on_shift("asep", 100_000)
     lunch = refused_purchase(cashiers[0], asep, 60_000)
     simulate(only: [], () => {
-      expect tasks.map_index(2, i => repay(cashiers[i], lunch, "approve").status()).sorted()
+      expect tasks.map_index(2, i => scenes.approve(cashiers[i], lunch).status()).sorted()
         == [200, 409]
-      expect tasks.map_index(2, _ => repay(asep, lunch, "receive").status()).sorted() == [200, 409]
+      expect tasks.map_index(2, _ => scenes.receive(asep, lunch).status()).sorted() == [200, 409]
     })
 
     expect asep.get("/shift").int_at("cash") == 100_000
@@ -247,7 +233,7 @@ test "a bill that's raised once it's owed shows what it first was" {
     (citra, budi) = (hire("citra", "cashier"), on_shift("budi", 100_000))
     lunch = accepted_lunch(citra, budi)
     _ = pay_shop(budi, lunch, 0)
-    _ = citra.post("/orders/{lunch}/cancel", "")
+    _ = cancel(citra, lunch)
     _ = correct_bill(budi, lunch, 70_000)
     for list in [citra.get("/repayments"), budi.get("/me/repayments")] {
       expect amounts(list, "repayments.0.amount repayments.0.first_amount") == [70_000, 0]

@@ -1,10 +1,17 @@
 // Steps that the tests share. They run the real server on a simulated network, disk and clock.
 import json
-import server/scenarios { Reply, TestClient, anonymous, as_user }
+import server/scenarios { Reply, TestClient, anonymous, as_user, kill, move_clock, start }
 import ./main
 
 pub fn with_server(scene: fn()) {
   scenarios.run(main.main, settings: ["ADMIN_NAME=admin", "ADMIN_PASSWORD=admin password"], scene)
+}
+
+// Kills the server and starts it again. The clock may be moved while it's down.
+pub fn restart(clock_moves: Duration = 0s) {
+  kill()
+  if clock_moves != 0s { move_clock(clock_moves) }
+  start([])
 }
 
 pub fn sign_up(name: Str) -> TestClient {
@@ -67,6 +74,8 @@ pub fn purchase(clerk: TestClient, budget: Int, fee: Int = 10_000) -> Text {
 pub fn amend(clerk: TestClient, id: Str, fields: Str) -> Reply {
   clerk.post("/orders/{id}/amend", fields)
 }
+
+pub fn cancel(clerk: TestClient, id: Str) -> Reply { clerk.post("/orders/{id}/cancel", "") }
 
 pub fn on_shift(name: Str, cash: Int) -> TestClient {
   rider = hire(name, "rider")
@@ -137,8 +146,10 @@ pub fn deliver(rider: TestClient, id: Str) {
   expect step(rider, id, "deliver").status() == 200
 }
 
-pub fn approve(cashier: TestClient, id: Str) {
-  expect cashier.post("/repayments/{id}/approve", "").status() == 200
+// `amount` is what the cashier saw, if they send that.
+pub fn approve(cashier: TestClient, id: Str, amount: Int? = none) -> Reply {
+  body = amount.map(seen => json.object().put("amount", seen).finish()) else ""
+  cashier.post("/repayments/{id}/approve", body)
 }
 
 // The member's own balance.
@@ -178,6 +189,6 @@ pub fn payday() -> Payday {
   expect balance(asep).int_at("payable") == 0
   settlement = close_shift(asep, 55_000)
   expect balance(asep).int_at("payable") == 30_000
-  approve(citra, lunch)
+  expect approve(citra, lunch).status() == 200
   Payday { citra, dewi, asep, lunch, settlement }
 }

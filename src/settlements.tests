@@ -1,7 +1,7 @@
 import server/scenarios { wait }
 import ./scenes {
-  appoint, close_shift, fare, give_back_unbought, hire, offered, on_shift, open_shift, pay_shop,
-  purchase, receive, refusal, refused_purchase, step, take_job, with_server,
+  appoint, approve, cancel, close_shift, fare, give_back_unbought, hire, offered, on_shift,
+  open_shift, pay_shop, purchase, receive, refusal, refused_purchase, step, take_job, with_server,
 }
 
 with scenarios
@@ -20,8 +20,8 @@ test "a day's settlement has every line" {
     _ = step(asep, lunch, "deliver")
     coffee = refused_purchase(citra, asep, 18_001)
     _ = refused_purchase(citra, asep, 40_000)
-    _ = citra.post("/repayments/{coffee}/approve", "")
-    _ = asep.post("/repayments/{coffee}/receive", "")
+    _ = approve(citra, coffee)
+    _ = receive(asep, coffee)
     _ = asep.post("/shift/spend-cash", `{"amount":20000}`)
     _ = asep.post("/shift/add-cash", `{"amount":3000}`)
 
@@ -54,7 +54,7 @@ test "a shift can't be closed over an offer or a job" {
     lunch = purchase(dewi, 70_000)
     expect offered(asep) == lunch and refusal(close_shift(asep, 0)) == "409 jobs_open"
     _ = step(asep, lunch, "accept")
-    _ = dewi.post("/orders/{lunch}/cancel", "")
+    _ = cancel(dewi, lunch)
     expect refusal(close_shift(asep, 0)) == "409 jobs_open"
     _ = give_back_unbought(asep, lunch)
     expect close_shift(asep, 100_000).int_at("difference") == 0
@@ -68,8 +68,8 @@ test "a repayment outlasts its shift, and repaying it leaves that settlement alo
     (citra, asep) = (hire("citra", "cashier"), on_shift("asep", 100_000))
     (lunch, dinner) = (refused_purchase(citra, asep, 60_000), refused_purchase(citra, asep, 1_000))
     monday = close_shift(asep, 39_000)
-    for id in [lunch, dinner] { _ = citra.post("/repayments/{id}/approve", "") }
-    expect asep.post("/repayments/{dinner}/receive", "").status() == 200
+    for id in [lunch, dinner] { _ = approve(citra, id) }
+    expect receive(asep, dinner).status() == 200
 
     wait(1s)
     _ = open_shift(asep, 40_000)
@@ -90,10 +90,10 @@ test "a rider who is dismissed gets no more work, but can settle and be repaid" 
     appoint(asep, "newcomer")
     expect asep.post("/shift/ask", "").status() == 403
     _ = pay_shop(asep, lunch, 60_000)
-    _ = citra.post("/orders/{lunch}/cancel", "")
+    _ = cancel(citra, lunch)
     expect close_shift(asep, 40_000).int_at("owed_at_closing") == 60_000
-    _ = citra.post("/repayments/{lunch}/approve", "")
-    expect asep.post("/repayments/{lunch}/receive", "").status() == 200
+    _ = approve(citra, lunch)
+    expect receive(asep, lunch).status() == 200
   })
 }
 

@@ -1,7 +1,7 @@
-import server/scenarios { kill, start }
+import server/scenarios
 import ./scenes {
-  correct_bill, pay_shop, purchase, step, take_job, cash_book, close_shift, hire, on_shift,
-  open_shift, refusal, with_server,
+  cash_book, close_shift, correct_bill, hire, on_shift, open_shift, pay_shop, purchase, refusal,
+  restart, step, take_job, with_server,
 }
 
 with scenarios
@@ -10,8 +10,7 @@ test "a rider has one shift at a time, which survives a crash" {
   with_server(() => {
     asep = hire("asep", "rider")
     expect open_shift(asep, 150_000).int_at("cash") == 150_000
-    kill()
-    start([])
+    restart()
     expect refusal(open_shift(asep, 1)) == "409 shift_open"
   })
 }

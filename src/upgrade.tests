@@ -1,9 +1,9 @@
 // before_payouts/ is a data folder that the last version without payouts wrote in a scene. It has
 // the day in `scenes.payday`. Asep has since opened a second shift with 55,000, and has delivered a
 // prepaid parcel for 7,000.
-import server/scenarios { kill, start }
+import server/scenarios
 import ./main
-import ./scenes { amounts, balance, close_shift, correct_bill, new_session }
+import ./scenes { amounts, balance, close_shift, correct_bill, new_session, restart }
 
 with scenarios
 
@@ -21,8 +21,7 @@ test "fees that an earlier version settled don't count, and an open shift's coun
 
     _ = close_shift(asep, 55_000)
     expect amounts(balance(asep), "fees payable") == [7_000, 52_000]
-    kill()
-    start([])
+    restart()
     expect amounts(balance(asep), "fees payable") == [7_000, 52_000]
   })
 }
@@ -41,8 +40,7 @@ test "a repayment that an earlier version saved starts with its amount at the up
     expect amounts(listed, fields) == [70_000, 70_000]
 
     _ = correct_bill(budi, listed.text_at("repayments.0.id"), 62_500)
-    kill()
-    start([])
+    restart()
     expect amounts(budi.get("/me/repayments"), fields) == [62_500, 70_000]
   })
 }
