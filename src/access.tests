@@ -3,8 +3,8 @@
 import server/scenarios { Reply, TestClient, anonymous }
 import server/two_worlds
 import ./scenes {
-  approve, cancel, close_shift, correct_bill, deliver, fare, give_back_unbought, hire, id_of,
-  offered, on_shift, open_shift, over_budget, parcel, pay, pay_shop, purchase, receive,
+  accepted_purchase, approve, cancel, close_shift, correct_bill, deliver, fare, give_back_unbought,
+  hire, id_of, offered, on_shift, open_shift, over_budget, parcel, pay, pay_shop, purchase, receive,
   receive_payout, refused_purchase, step, take_job, void_payout, with_server,
 }
 
@@ -24,14 +24,12 @@ fn Onlooker.new(office: TestClient) -> Onlooker {
   _ = approve(office, refused_purchase(office, client, 2_000))
   _ = pay(office, id_of(client), 2_000)
   _ = approve(office, refused_purchase(office, client, 1_000))
-  bought = purchase(office, 5_000)
-  take_job(client, bought)
+  bought = accepted_purchase(office, client, budget: 5_000)
   _ = pay_shop(client, bought, 400)
   _ = correct_bill(client, bought, 4_000)
 
   repayment_id = refused_purchase(office, client, 3_000)
-  job_id = purchase(office, 20_000)
-  take_job(client, job_id)
+  job_id = accepted_purchase(office, client, budget: 20_000)
   Onlooker { client, repayment_id, job_id }
 }
 

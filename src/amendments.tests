@@ -2,8 +2,8 @@
 import tasks
 import server/scenarios { power_loss, start, wait }
 import ./scenes {
-  amend, amounts, balance, cancel, close_shift, fare, hire, offered, on_shift, parcel, pay_shop,
-  purchase, refusal, restart, step, take_job, with_server,
+  accepted_purchase, amend, amounts, balance, cancel, close_shift, fare, hire, offered, on_shift,
+  parcel, pay_shop, purchase, refusal, restart, step, take_job, with_server,
 }
 
 with scenarios
@@ -61,8 +61,7 @@ test "a fare that's amended to prepaid is settled as prepaid" {
 test "an order that's under way or has ended can't be amended, and one that's given back can" {
   with_server(() => {
     (dewi, asep) = (hire("dewi", "clerk"), on_shift("asep", 100_000))
-    lunch = purchase(dewi, 50_000, 9_000)
-    take_job(asep, lunch)
+    lunch = accepted_purchase(dewi, asep, budget: 50_000)
     expect refusal(amend(dewi, lunch, `{"budget":65000}`)) == "409 wrong_status"
     expect refusal(amend(dewi, lunch, `{"details":"hot"}`)) == "409 wrong_status"
     _ = step(asep, lunch, "give-back")

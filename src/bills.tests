@@ -2,25 +2,18 @@
 import tasks
 import server/scenarios { TestClient }
 import ./scenes {
-  amounts, appoint, approve, balance, cancel, cash_book, close_shift, correct_bill, hire, id_of,
-  new_session, on_shift, open_shift, over_budget, owed, parcel, pay, pay_shop, purchase,
-  receive_payout, refusal, refused_purchase, restart, step, take_job, void_payout, with_server,
+  accepted_purchase, amounts, appoint, approve, balance, cancel, cash_book, close_shift,
+  correct_bill, hire, id_of, new_session, on_shift, open_shift, over_budget, owed, parcel, pay,
+  pay_shop, purchase, receive_payout, refusal, refused_purchase, restart, step, take_job,
+  void_payout, with_server,
 }
 
 with scenarios
 
-// Returns a cashier, a rider with 100,000, and the id of a purchase for 50,000 that he has
-// accepted.
-fn at_the_shop() -> (TestClient, TestClient, Text) {
-  (citra, asep) = (hire("citra", "cashier"), on_shift("asep", 100_000))
-  lunch = purchase(citra, 50_000, fee: 9_000)
-  take_job(asep, lunch)
-  (citra, asep, lunch)
-}
-
 test "a rider who paid over the budget is owed all of it" {
   with_server(() => {
-    (citra, asep, lunch) = at_the_shop()
+    (citra, asep) = (hire("citra", "cashier"), on_shift("asep", 100_000))
+    lunch = accepted_purchase(citra, asep, budget: 50_000)
     _ = over_budget(asep, lunch, "buy", 52_000)
     _ = cancel(citra, lunch)
     expect owed(asep) == 52_000
@@ -29,7 +22,8 @@ test "a rider who paid over the budget is owed all of it" {
 
 test "a rider who mistyped a bill is owed what they really paid" {
   with_server(() => {
-    (citra, asep, lunch) = at_the_shop()
+    (citra, asep) = (hire("citra", "cashier"), on_shift("asep", 100_000))
+    lunch = accepted_purchase(citra, asep, budget: 50_000)
     _ = pay_shop(asep, lunch, 4_500)
     _ = cancel(citra, lunch)
     _ = correct_bill(asep, lunch, 45_000)
@@ -39,7 +33,8 @@ test "a rider who mistyped a bill is owed what they really paid" {
 
 test "each correction adds a line for the difference, until the bill is collected" {
   with_server(() => {
-    (_, asep, lunch) = at_the_shop()
+    (citra, asep) = (hire("citra", "cashier"), on_shift("asep", 100_000))
+    lunch = accepted_purchase(citra, asep, budget: 50_000)
     _ = pay_shop(asep, lunch, 4_500)
     expect correct_bill(asep, lunch, 45_000).int_at("to_collect") == 54_000
     expect asep.get("/shift").int_at("cash") == 55_000
@@ -57,8 +52,9 @@ test "each correction adds a line for the difference, until the bill is collecte
 
 test "a bill over the budget needs the flag, and can't use another job's cash" {
   with_server(() => {
-    (citra, asep, lunch) = at_the_shop()
-    take_job(asep, purchase(citra, 40_000, fee: 9_000))
+    (citra, asep) = (hire("citra", "cashier"), on_shift("asep", 100_000))
+    lunch = accepted_purchase(citra, asep, budget: 50_000)
+    _ = accepted_purchase(citra, asep, budget: 40_000)
     expect cancel(citra, lunch).text_at("status") == "recalled"
     expect refusal(pay_shop(asep, lunch, 52_000)) == "409 over_budget"
     expect refusal(over_budget(asep, lunch, "buy", 60_001)) == "409 not_enough_cash"
@@ -83,7 +79,8 @@ test "a bill over the budget needs the flag, and can't use another job's cash" {
 
 test "a correction needs a bill, whose repayment is still pending" {
   with_server(() => {
-    (citra, asep, lunch) = at_the_shop()
+    (citra, asep) = (hire("citra", "cashier"), on_shift("asep", 100_000))
+    lunch = accepted_purchase(citra, asep, budget: 50_000)
     box = parcel(citra, 9_000)
     take_job(asep, box)
     for id in [lunch, box] {
@@ -107,7 +104,8 @@ test "a correction needs a bill, whose repayment is still pending" {
 
 test "a cashier approves the amount that they saw, and it's then fixed" {
   with_server(() => {
-    (citra, asep, lunch) = at_the_shop()
+    (citra, asep) = (hire("citra", "cashier"), on_shift("asep", 100_000))
+    lunch = accepted_purchase(citra, asep, budget: 50_000)
     _ = pay_shop(asep, lunch, 4_500)
     _ = cancel(citra, lunch)
     expect correct_bill(new_session("admin"), lunch, 45_000).status() == 404
@@ -129,9 +127,8 @@ test "a cashier approves the amount that they saw, and it's then fixed" {
 test "when a correction and an approval arrive together, one of them is refused" {
   has_closed = each(false, true)
   with_server(() => {
-    (citra, asep, lunch) = at_the_shop()
-    _ = pay_shop(asep, lunch, 4_500)
-    _ = step(asep, lunch, "refuse")
+    (citra, asep) = (hire("citra", "cashier"), on_shift("asep", 100_000))
+    lunch = refused_purchase(citra, asep, 4_500, budget: 50_000)
     if has_closed { _ = close_shift(asep, 55_000) }
     calls = [
       (citra, "/repayments/{lunch}/approve", `{"amount":4500}`),
@@ -149,20 +146,10 @@ test "when a correction and an approval arrive together, one of them is refused"
 
 // ## After the shift has closed
 
-// Returns a cashier, a rider who opened with 100,000, and the id of a purchase for 70,000 that was
-// refused once he had reported this bill.
-fn refused_with(bill: Int) -> (TestClient, TestClient, Text) {
-  (citra, budi) = (hire("citra", "cashier"), on_shift("budi", 100_000))
-  lunch = purchase(citra, 70_000, fee: 9_000)
-  take_job(budi, lunch)
-  _ = pay_shop(budi, lunch, bill)
-  _ = step(budi, lunch, "refuse")
-  (citra, budi, lunch)
-}
-
 test "a rider who only notices a mistyped bill as they settle still gets all of it back" {
   with_server(() => {
-    (citra, budi, lunch) = refused_with(6_250)
+    (citra, budi) = (hire("citra", "cashier"), on_shift("budi", 100_000))
+    lunch = refused_purchase(citra, budi, 6_250, budget: 70_000)
     settlement = close_shift(budi, 37_500)
     expect settlement.int_at("difference") == -56_250
     shift_ids = [settlement.text_at("id"), open_shift(budi, 37_500).text_at("id")]
@@ -185,7 +172,8 @@ test "a rider who only notices a mistyped bill as they settle still gets all of 
 
 test "a correction between shifts needs no cash, and leaves the settlement as it was" {
   with_server(() => {
-    (citra, budi, lunch) = refused_with(65_000)
+    (citra, budi) = (hire("citra", "cashier"), on_shift("budi", 100_000))
+    lunch = refused_purchase(citra, budi, 65_000, budget: 70_000)
     shift_id = close_shift(budi, 44_000).text_at("id")
     expect refusal(correct_bill(budi, lunch, 120_000)) == "409 over_budget"
     expect over_budget(budi, lunch, "correct-bill", 120_000).status() == 200
@@ -202,8 +190,9 @@ test "a correction between shifts needs no cash, and leaves the settlement as it
 
 test "a correction after closing counts in what's owed and paid, and not in a later shift's cash" {
   with_server(() => {
-    (citra, budi, lunch) = refused_with(6_250)
-    dinner = refused_purchase(citra, budi, 20_000)
+    (citra, budi) = (hire("citra", "cashier"), on_shift("budi", 100_000))
+    lunch = refused_purchase(citra, budi, 6_250, budget: 70_000)
+    dinner = refused_purchase(citra, budi, 20_000, budget: 70_000)
     _ = close_shift(budi, 17_500)
     _ = open_shift(budi, 17_500)
     expect correct_bill(budi, lunch, 62_500).status() == 200
@@ -226,8 +215,7 @@ test "a correction after closing counts in what's owed and paid, and not in a la
 test "a rider who has lost their role can report a recalled purchase, and correct it after closing" {
   with_server(() => {
     (citra, budi) = (hire("citra", "cashier"), on_shift("budi", 100_000))
-    lunch = purchase(citra, 70_000, fee: 9_000)
-    take_job(budi, lunch)
+    lunch = accepted_purchase(citra, budi)
     _ = cancel(citra, lunch)
     appoint(budi, "newcomer")
     expect refusal(step(budi, lunch, "give-back")) == "409 ambiguous_give_back"
@@ -245,14 +233,11 @@ test "a rider who has lost their role can report a recalled purchase, and correc
 test "closing lifts a correction's need for cash, and none of its other refusals" {
   with_server(() => {
     (citra, budi) = (hire("citra", "cashier"), on_shift("budi", 100_000))
-    [delivered, approved, pending] = ["deliver", "refuse", "refuse"].map(ending => {
-      id = purchase(citra, 70_000, fee: 9_000)
-      take_job(budi, id)
-      _ = pay_shop(budi, id, 10_000)
-      _ = step(budi, id, ending)
-      id
-    }) else panic("there are three")
-
+    delivered = accepted_purchase(citra, budi)
+    _ = pay_shop(budi, delivered, 10_000)
+    _ = step(budi, delivered, "deliver")
+    approved = refused_purchase(citra, budi, 10_000, budget: 70_000)
+    pending = refused_purchase(citra, budi, 10_000, budget: 70_000)
     expect approve(citra, approved).status() == 200
 
     for has_closed in [false, true] {
@@ -275,7 +260,8 @@ test "closing lifts a correction's need for cash, and none of its other refusals
 
 test "a retry of a correction after closing gets its first reply, and undoes no later one" {
   with_server(() => {
-    (_, budi, lunch) = refused_with(6_250)
+    (citra, budi) = (hire("citra", "cashier"), on_shift("budi", 100_000))
+    lunch = refused_purchase(citra, budi, 6_250, budget: 70_000)
     _ = close_shift(budi, 37_500)
     retrying = budi.with_header("idempotency-key", "a")
     expect correct_bill(retrying, lunch, 62_500).status() == 200
@@ -315,7 +301,8 @@ test "no purchase leaves its rider out of pocket, or unable to pay for the next"
 ) {
   set_time_limit(5m)
   with_server(() => {
-    (citra, asep, lunch) = at_the_shop()
+    (citra, asep) = (hire("citra", "cashier"), on_shift("asep", 100_000))
+    lunch = accepted_purchase(citra, asep, budget: 50_000)
     dinner = purchase(citra, 40_000, fee: 0)
     take_job(asep, dinner)
     for typo in typos {
@@ -351,7 +338,8 @@ test "until it's approved, a rider can correct what they're owed, and no settlem
 ) {
   set_time_limit(5m)
   with_server(() => {
-    (citra, budi, lunch) = refused_with(typo)
+    (citra, budi) = (hire("citra", "cashier"), on_shift("budi", 100_000))
+    lunch = refused_purchase(citra, budi, typo, budget: 70_000)
     _ = close_shift(budi, 40_000)
     for event in events {
       match event {

@@ -1,8 +1,8 @@
 // Whatever a route doesn't take is refused, and not ignored.
 import server/scenarios { anonymous, as_user }
 import ./scenes {
-  approve, fare, hire, id_of, new_session, on_shift, pay, pay_shop, purchase, refused_purchase,
-  take_job, with_server,
+  accepted_purchase, approve, fare, hire, id_of, new_session, on_shift, pay, pay_shop,
+  refused_purchase, with_server,
 }
 
 with scenarios
@@ -10,8 +10,7 @@ with scenarios
 test "a rider's step isn't taken if it comes with a field that would be ignored" {
   with_server(() => {
     (citra, budi) = (hire("citra", "cashier"), on_shift("budi", 100_000))
-    lunch = purchase(citra, 70_000, fee: 9_000)
-    take_job(budi, lunch)
+    lunch = accepted_purchase(citra, budi)
     _ = pay_shop(budi, lunch, 62_500)
     expect budi.post("/jobs/{lunch}/deliver", `{"collected":20000}`).status() == 400
     expect budi.post("/jobs/{lunch}/refuse", `{"paid":5}`).status() == 400

@@ -5,9 +5,10 @@ import server/access_test { Customer }
 import server/request_search
 import server/scenarios { power_loss, start }
 import ./scenes {
-  Payday, amend, amounts, approve, balance, cancel, cash_book, close_shift, correct_bill, deliver,
-  give_back_unbought, hire, id_of, new_session, offered, on_shift, open_shift, owed, parcel, pay,
-  pay_shop, payday, purchase, receive, receive_payout, refused_purchase, take_job, with_server,
+  Payday, accepted_purchase, amend, amounts, approve, balance, cancel, cash_book, close_shift,
+  correct_bill, deliver, give_back_unbought, hire, id_of, new_session, offered, on_shift,
+  open_shift, owed, parcel, pay, pay_shop, payday, receive, receive_payout, refused_purchase,
+  take_job, with_server,
 }
 
 with scenarios
@@ -45,12 +46,11 @@ fn set_up_rider(name: Str) -> Customer {
   expect approve(admin, refused_purchase(admin, rider, 5_000)).status() == 200
   _ = refused_purchase(admin, rider, 4_000)
 
-  lunch = purchase(admin, 20_000)
-  take_job(rider, lunch)
+  lunch = accepted_purchase(admin, rider, budget: 20_000)
   _ = pay_shop(rider, lunch, 1_500)
   _ = correct_bill(rider, lunch, 15_000)
 
-  take_job(rider, purchase(admin, 10_000))
+  _ = accepted_purchase(admin, rider, budget: 10_000)
   box = parcel(admin, 8_000, "prepaid")
   expect offered(rider) == box
   Customer {
@@ -79,8 +79,7 @@ test "whatever fails, a cancellation leaves its repayment, and a retry moves no 
   set_time_limit(5m)
   with_server(() => {
     (dewi, asep) = (hire("dewi", "clerk"), on_shift("asep", 100_000))
-    lunch = purchase(dewi, 70_000)
-    take_job(asep, lunch)
+    lunch = accepted_purchase(dewi, asep)
     _ = pay_shop(asep, lunch, 65_000)
     calls = [
       (dewi.with_header("idempotency-key", "a"), "/orders/{lunch}/cancel", ""),

@@ -3,8 +3,8 @@ import tasks
 import server/scenarios { move_clock }
 import ./scenes {
   Payday, amounts, appoint, approve, balance, close_shift, deliver, hire, id_of, new_session,
-  on_shift, open_shift, owed, parcel, pay, pay_shop, payday, purchase, receive_payout, refusal,
-  refused_purchase, step, take_job, void_payout, with_server,
+  on_shift, open_shift, owed, parcel, pay, payday, receive_payout, refusal, refused_purchase,
+  void_payout, with_server,
 }
 
 with scenarios
@@ -96,10 +96,7 @@ test "a repayment of 0 goes along when its turn comes" {
   with_server(() => {
     Payday { citra, asep, lunch, .. } = payday()
     _ = open_shift(asep, 55_000)
-    sample = purchase(citra, 1_000)
-    take_job(asep, sample)
-    _ = pay_shop(asep, sample, 0)
-    _ = step(asep, sample, "refuse")
+    sample = refused_purchase(citra, asep, 0, budget: 1_000)
     expect approve(citra, sample).status() == 200
     expect repayment_ids(pay(citra, id_of(asep), 45_000)) == [lunch, sample]
   })

@@ -10,18 +10,11 @@ import ./scenes {
 
 with scenarios
 
-// Returns a cashier, a rider who has closed his shift with 55,000, and the id of the 45,000 that
-// he's owed.
-fn after_a_loss() -> (TestClient, TestClient, Text) {
-  (citra, asep) = (hire("citra", "cashier"), on_shift("asep", 100_000))
-  lunch = refused_purchase(citra, asep, 45_000)
-  expect close_shift(asep, 55_000).status() == 200
-  (citra, asep, lunch)
-}
-
 test "a repayment that was declared as starting cash isn't added again" {
   with_server(() => {
-    (citra, asep, lunch) = after_a_loss()
+    (citra, asep) = (hire("citra", "cashier"), on_shift("asep", 100_000))
+    lunch = refused_purchase(citra, asep, 45_000)
+    expect close_shift(asep, 55_000).status() == 200
     _ = approve(citra, lunch)
     if each("as usual", "after a restart, with the clock set back") != "as usual" {
       restart(clock_moves: -1h)
@@ -42,7 +35,9 @@ test "a repayment that was declared as starting cash isn't added again" {
 
 test "a repayment that was approved before the shift, and handed over during it, is added" {
   with_server(() => {
-    (citra, asep, lunch) = after_a_loss()
+    (citra, asep) = (hire("citra", "cashier"), on_shift("asep", 100_000))
+    lunch = refused_purchase(citra, asep, 45_000)
+    expect close_shift(asep, 55_000).status() == 200
     _ = approve(citra, lunch)
     expect refusal(receive(asep, lunch, in_starting_cash: true)) == "409 not_in_starting_cash"
     _ = open_shift(asep, 55_000)
@@ -55,7 +50,9 @@ test "a repayment that was approved before the shift, and handed over during it,
 
 test "a repayment that was approved during the shift can't have been in its starting cash" {
   with_server(() => {
-    (citra, asep, lunch) = after_a_loss()
+    (citra, asep) = (hire("citra", "cashier"), on_shift("asep", 100_000))
+    lunch = refused_purchase(citra, asep, 45_000)
+    expect close_shift(asep, 55_000).status() == 200
     _ = open_shift(asep, 55_000)
     move_clock(each(0s, -1h))
     expect approve(citra, lunch).status() == 200

@@ -1,24 +1,17 @@
 import tasks
-import server/scenarios { TestClient, wait }
+import server/scenarios { wait }
 import ./scenes {
-  amounts, cancel, cash_book, close_shift, correct_bill, fare, give_back_unbought, hire, offered,
-  on_shift, open_shift, owed, pay_shop, purchase, refusal, refused_purchase, restart, step,
-  take_job, with_server,
+  accepted_purchase, amounts, cancel, cash_book, close_shift, correct_bill, fare,
+  give_back_unbought, hire, offered, on_shift, open_shift, owed, pay_shop, purchase, refusal,
+  refused_purchase, restart, step, take_job, with_server,
 }
 
 with scenarios
 
-// Returns the id of a purchase with a budget of 70,000 that the rider has accepted.
-fn accepted_lunch(clerk: TestClient, rider: TestClient) -> Text {
-  id = purchase(clerk, 70_000)
-  take_job(rider, id)
-  id
-}
-
 test "a purchase that's canceled or refused once it's bought is owed in full" {
   with_server(() => {
     (dewi, asep) = (hire("dewi", "clerk"), on_shift("asep", 100_000))
-    lunch = accepted_lunch(dewi, asep)
+    lunch = accepted_purchase(dewi, asep)
     expect refusal(step(asep, lunch, "refuse")) == "409 wrong_status"
     _ = pay_shop(asep, lunch, 62_501)
 
@@ -38,7 +31,7 @@ test "a purchase that's canceled or refused once it's bought is owed in full" {
 test "a rider who was at the till when the order was canceled is still owed" {
   with_server(() => {
     (dewi, asep) = (hire("dewi", "clerk"), on_shift("asep", 100_000))
-    lunch = accepted_lunch(dewi, asep)
+    lunch = accepted_purchase(dewi, asep)
     expect cancel(dewi, lunch).text_at("status") == "recalled"
     shift = asep.get("/shift")
     expect shift.text_at("jobs.0.status") == "recalled" and shift.int_at("committed") == 70_000
@@ -52,7 +45,7 @@ test "a rider who was at the till when the order was canceled is still owed" {
 test "a recalled purchase that wasn't bought ends when the rider gives it back" {
   with_server(() => {
     (dewi, asep) = (hire("dewi", "clerk"), on_shift("asep", 100_000))
-    lunch = accepted_lunch(dewi, asep)
+    lunch = accepted_purchase(dewi, asep)
     _ = cancel(dewi, lunch)
     expect give_back_unbought(asep, lunch).text_at("status") == "canceled"
     expect owed(asep) == 0 and asep.get("/shift").int_at("free_cash") == 100_000
@@ -63,7 +56,7 @@ test "a recalled purchase that wasn't bought ends when the rider gives it back" 
 test "giving back a recalled purchase by mistake doesn't lose its bill" {
   with_server(() => {
     (citra, budi) = (hire("citra", "cashier"), on_shift("budi", 100_000))
-    lunch = accepted_lunch(citra, budi)
+    lunch = accepted_purchase(citra, budi)
     _ = cancel(citra, lunch)
     for body in ["", `{}`] {
       reply = budi.post("/jobs/{lunch}/give-back", body)
@@ -80,11 +73,11 @@ test "giving back a recalled purchase by mistake doesn't lose its bill" {
     expect pay_shop(budi, lunch, 62_500).status() == 200 and owed(budi) == 62_500
 
     _ = budi.post("/shift/add-cash", `{"amount":62500}`)
-    dinner = accepted_lunch(citra, budi)
+    dinner = accepted_purchase(citra, budi)
     _ = cancel(citra, dinner)
     expect give_back_unbought(budi, dinner).text_at("status") == "canceled"
     expect budi.get("/shift").int_at("committed") == 0 and owed(budi) == 62_500
-    expect step(budi, accepted_lunch(citra, budi), "give-back").text_at("status") == "waiting"
+    expect step(budi, accepted_purchase(citra, budi), "give-back").text_at("status") == "waiting"
   })
 }
 
@@ -114,7 +107,7 @@ test "a canceled purchase can be claimed until its rider says that they paid not
   set_time_limit(5m)
   with_server(() => {
     (dewi, asep) = (hire("dewi", "clerk"), on_shift("asep", 100_000))
-    lunch = accepted_lunch(dewi, asep)
+    lunch = accepted_purchase(dewi, asep)
     _ = cancel(dewi, lunch)
     for detour in detours {
       _ = asep.post("/jobs/{lunch}/{detour.tap.route}", detour.words.body)
@@ -147,7 +140,7 @@ test "a fare that's refused or canceled earns nothing and is owed nothing" {
 test "when a cancellation and a purchase arrive together, the rider is owed in full" {
   with_server(() => {
     (dewi, asep) = (hire("dewi", "clerk"), on_shift("asep", 100_000))
-    lunch = accepted_lunch(dewi, asep)
+    lunch = accepted_purchase(dewi, asep)
     statuses = simulate(only: [], () => tasks.map_index(2, i => {
       reply = if i == 0 { cancel(dewi, lunch) } else { pay_shop(asep, lunch, 65_000) }
 
@@ -231,7 +224,7 @@ test "the total that's owed includes the repayments on other pages" {
 test "a bill that's raised once it's owed shows what it first was" {
   with_server(() => {
     (citra, budi) = (hire("citra", "cashier"), on_shift("budi", 100_000))
-    lunch = accepted_lunch(citra, budi)
+    lunch = accepted_purchase(citra, budi)
     _ = pay_shop(budi, lunch, 0)
     _ = cancel(citra, lunch)
     _ = correct_bill(budi, lunch, 70_000)
@@ -241,7 +234,7 @@ test "a bill that's raised once it's owed shows what it first was" {
     }
 
     _ = budi.post("/shift/add-cash", `{"amount":70000}`)
-    dinner = accepted_lunch(citra, budi)
+    dinner = accepted_purchase(citra, budi)
     _ = pay_shop(budi, dinner, 6_250)
     _ = correct_bill(budi, dinner, 62_500)
     _ = step(budi, dinner, "refuse")

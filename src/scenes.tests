@@ -130,10 +130,22 @@ pub fn receive_payout(rider: TestClient, id: Str, in_starting_cash: Bool? = none
   rider.post("/payouts/{id}/receive", confirmation(in_starting_cash))
 }
 
-// Has the rider pay for a new purchase, which is then refused. Returns its id.
-pub fn refused_purchase(clerk: TestClient, rider: TestClient, bill: Int) -> Text {
-  id = purchase(clerk, bill)
+// Enters a purchase with a fee of 9,000, and has the rider accept it. Returns its id.
+pub fn accepted_purchase(clerk: TestClient, rider: TestClient, budget: Int = 70_000) -> Text {
+  id = purchase(clerk, budget, fee: 9_000)
   take_job(rider, id)
+  id
+}
+
+// The same, but the rider then pays this bill and is refused. The budget is the bill, unless it's
+// given.
+pub fn refused_purchase(
+  clerk: TestClient,
+  rider: TestClient,
+  bill: Int,
+  budget: Int? = none,
+) -> Text {
+  id = accepted_purchase(clerk, rider, budget else bill)
   _ = pay_shop(rider, id, bill)
   expect step(rider, id, "refuse").status() == 200
   id
@@ -181,10 +193,7 @@ pub fn payday() -> Payday {
   asep = on_shift("asep", 100_000)
   deliver(asep, parcel(citra, 12_000, "prepaid"))
   deliver(asep, fare(citra, 18_000, "prepaid"))
-  lunch = purchase(citra, 50_000)
-  take_job(asep, lunch)
-  _ = pay_shop(asep, lunch, 45_000)
-  _ = step(asep, lunch, "refuse")
+  lunch = refused_purchase(citra, asep, 45_000, budget: 50_000)
 
   expect balance(asep).int_at("payable") == 0
   settlement = close_shift(asep, 55_000)

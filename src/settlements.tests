@@ -1,7 +1,8 @@
 import server/scenarios { wait }
 import ./scenes {
-  appoint, approve, cancel, close_shift, fare, give_back_unbought, hire, offered, on_shift,
-  open_shift, pay_shop, purchase, receive, refusal, refused_purchase, step, take_job, with_server,
+  accepted_purchase, appoint, approve, cancel, close_shift, fare, give_back_unbought, hire, offered,
+  on_shift, open_shift, pay_shop, purchase, receive, refusal, refused_purchase, step, take_job,
+  with_server,
 }
 
 with scenarios
@@ -14,8 +15,7 @@ test "a day's settlement has every line" {
       _ = step(asep, id, "deliver")
     }
 
-    lunch = purchase(citra, 70_000, fee: 9_000)
-    take_job(asep, lunch)
+    lunch = accepted_purchase(citra, asep)
     _ = pay_shop(asep, lunch, 62_500)
     _ = step(asep, lunch, "deliver")
     coffee = refused_purchase(citra, asep, 18_001)
@@ -85,8 +85,7 @@ test "a repayment outlasts its shift, and repaying it leaves that settlement alo
 test "a rider who is dismissed gets no more work, but can settle and be repaid" {
   with_server(() => {
     (citra, asep) = (hire("citra", "cashier"), on_shift("asep", 100_000))
-    lunch = purchase(citra, 70_000)
-    take_job(asep, lunch)
+    lunch = accepted_purchase(citra, asep)
     appoint(asep, "newcomer")
     expect asep.post("/shift/ask", "").status() == 403
     _ = pay_shop(asep, lunch, 60_000)

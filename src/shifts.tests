@@ -1,7 +1,7 @@
 import server/scenarios
 import ./scenes {
-  cash_book, close_shift, correct_bill, hire, on_shift, open_shift, pay_shop, purchase, refusal,
-  restart, step, take_job, with_server,
+  accepted_purchase, cash_book, close_shift, correct_bill, hire, on_shift, open_shift, pay_shop,
+  refusal, restart, step, with_server,
 }
 
 with scenarios
@@ -52,8 +52,7 @@ test "a full cash book refuses the rider's own lines, but not an order's" {
       expect refusal(budi.post(path, `{"amount":1}`)) == "409 book_full"
     }
 
-    lunch = purchase(citra, 70_000, fee: 9_000)
-    take_job(budi, lunch)
+    lunch = accepted_purchase(citra, budi)
     expect pay_shop(budi, lunch, 6_250).status() == 200
     expect correct_bill(budi, lunch, 62_500).status() == 200
     expect step(budi, lunch, "deliver").status() == 200
