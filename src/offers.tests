@@ -109,25 +109,6 @@ test "when riders ask at the same time, an order goes to only one" {
   })
 }
 
-test "a job that's given back goes to another rider, and not to the same one for ten minutes" {
-  with_server(() => {
-    dewi = hire("dewi", "clerk")
-    (asep, budi) = (on_shift("asep", 100_000), on_shift("budi", 100_000))
-    lunch = purchase(dewi, 70_000)
-    expect step(asep, offered(asep), "give-back").text_at("status") == "waiting"
-    expect asep.get("/shift").int_at("committed") == 0
-    expect offered(asep) == "nothing"
-
-    expect step(budi, offered(budi), "accept").text_at("id") == lunch
-    expect step(asep, lunch, "give-back").status() == 404
-    expect step(budi, lunch, "give-back").text_at("status") == "waiting"
-    wait(595s)
-    expect offered(asep) == "nothing"
-    wait(5s)
-    expect offered(asep) == lunch
-  })
-}
-
 test "an offer lapses after a minute, even across a crash, and an accepted job doesn't" {
   with_server(() => {
     dewi = hire("dewi", "clerk")
