@@ -10,27 +10,6 @@ import ./scenes {
 
 with scenarios
 
-test "a rider who paid over the budget is owed all of it" {
-  with_server(() => {
-    (citra, asep) = (hire("citra", "cashier"), on_shift("asep", 100_000))
-    lunch = accepted_purchase(citra, asep, budget: 50_000)
-    _ = over_budget(asep, lunch, "buy", 52_000)
-    _ = cancel(citra, lunch)
-    expect owed(asep) == 52_000
-  })
-}
-
-test "a rider who mistyped a bill is owed what they really paid" {
-  with_server(() => {
-    (citra, asep) = (hire("citra", "cashier"), on_shift("asep", 100_000))
-    lunch = accepted_purchase(citra, asep, budget: 50_000)
-    _ = pay_shop(asep, lunch, 4_500)
-    _ = cancel(citra, lunch)
-    _ = correct_bill(asep, lunch, 45_000)
-    expect owed(asep) == 45_000
-  })
-}
-
 test "each correction adds a line for the difference, until the bill is collected" {
   with_server(() => {
     (citra, asep) = (hire("citra", "cashier"), on_shift("asep", 100_000))

@@ -2,7 +2,8 @@ import tasks
 import server/scenarios
 import ./scenes {
   accepted_purchase, amounts, cancel, cash_book, correct_bill, fare, hire, offered, on_shift,
-  open_shift, owed, pay_shop, purchase, refusal, refused_purchase, step, take_job, with_server,
+  open_shift, over_budget, owed, pay_shop, purchase, refusal, refused_purchase, step, take_job,
+  with_server,
 }
 
 with scenarios
@@ -12,7 +13,12 @@ test "a purchase that's canceled or refused once it's bought is owed in full" {
     (dewi, asep) = (hire("dewi", "clerk"), on_shift("asep", 100_000))
     lunch = accepted_purchase(dewi, asep)
     expect refusal(step(asep, lunch, "refuse")) == "409 wrong_status"
-    _ = pay_shop(asep, lunch, 62_501)
+    bill = each(62_501, 72_000)
+    _ = if bill > 70_000 {
+      over_budget(asep, lunch, "buy", bill)
+    } else {
+      pay_shop(asep, lunch, bill)
+    }
 
     cause = each("canceled", "refused")
     ended = if cause == "refused" { step(asep, lunch, "refuse") } else { cancel(dewi, lunch) }
@@ -22,7 +28,7 @@ test "a purchase that's canceled or refused once it's bought is owed in full" {
     expect refusal(step(asep, lunch, "deliver")) == "409 wrong_status"
     expect refusal(cancel(dewi, lunch)) == "409 wrong_status"
 
-    expect owed(asep) == 62_501 and asep.get("/shift").int_at("cash") == 37_499
+    expect owed(asep) == bill and asep.get("/shift").int_at("cash") == 100_000 - bill
     expect asep.get("/me/repayments").text_at("repayments.0.cause") == cause
   })
 }
