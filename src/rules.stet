@@ -14,9 +14,17 @@ pub State is saved_state.Stored {
     keep_repayment_rules(before, after, edit tx)
     keep_payout_rules(before, after, edit tx)
     keep_fee_rules(before, after, edit tx)
-    keep_order_rules(before, after, edit tx)
+    keep_offer_rules(before, after, edit tx)
+    keep_step_rules(before, after, edit tx)
+    keep_amendment_rules(before, after, edit tx)
     keep_cash_book_rules(before, after, edit tx)
     keep_job_rules(before, after, edit tx)
+
+    // A function only hands its callees' rules on to the routes to prove if it has a
+    // `proved require` of its own. So this one stays here, and each of those is called directly.
+    if not tx.skips_proof {
+      proved require if before.is_balanced() { after.is_balanced() }
+    }
   }
 }
 

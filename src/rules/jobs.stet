@@ -56,10 +56,6 @@ fn keep_job_rules(before: State, after: State, edit tx: Tx) {
   kept_orders_have_lines =
     tx.keeps_rule("an order's lines add up to the cash that it moved", orders_have_lines)
   proved require kept_orders_have_lines
-
-  if not tx.skips_proof {
-    proved require if before.is_balanced() { after.is_balanced() }
-  }
 }
 
 // Whether a change only corrects abandoned purchases whose shifts have closed, and leaves every

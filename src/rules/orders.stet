@@ -1,12 +1,6 @@
 // The rules for an order: who may be offered it, the steps that it takes, and how it's amended.
 part of state
 
-fn keep_order_rules(before: State, after: State, edit tx: Tx) {
-  keep_offer_rules(before, after, edit tx)
-  keep_step_rules(before, after, edit tx)
-  keep_amendment_rules(before, after, edit tx)
-}
-
 fn keep_offer_rules(before: State, after: State, edit tx: Tx) {
   can_front = after.orders.all_changes(before.orders, (_, was, now) => {
     order = now else return true
