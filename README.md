@@ -1,57 +1,150 @@
 # Errands and Pocket Cash
 
-An HTTP service that dispatches motorcycle errands, and follows the cash in each rider's pocket.
-Riders declare their starting cash and ask for work. A purchase only goes to a rider who can front
-it, and cash fares go to those who are running low. A cashier gets each closing settlement,
-approves repayments for purchases that were abandoned, and records each payout to a rider.
+This is an HTTP service that dispatches motorcycle errands, and follows the cash in each rider's
+pocket.
+
+Riders in Bandung often pay for a customer's food themselves, and collect the money at the door. So
+the service only offers a purchase to a rider who can front it, and gives cash fares to those who
+are running low. At the end of a shift, the cashier gets a settlement that accounts for every
+rupiah. If a customer refuses or cancels what a rider has already paid for, the office owes the
+rider that bill.
 
 ## Running it
 
     stet build
     ADMIN_NAME=admin ADMIN_PASSWORD='a long password' tmp/main
 
-It listens on 127.0.0.1:8080 and saves its data in data/. `HOST`, `PORT` and `DATA` change those,
-and `HOSTS` lists the names that it answers to. It keeps all of its history in memory too.
+The server listens on 127.0.0.1:8080, and saves its data in data/. `HOST`, `PORT` and `DATA` change
+those, and `HOSTS` lists the names that it answers to.
 
-**Before upgrading,** take a backup: stop the server, and copy its data folder. An earlier version can't
-open the data again once this one has used it. If yours has no payouts, also have riders receive the
-repayments that they've already been handed, or those will show as payable, and could be paid twice.
+### An ordinary day
 
-In another shell, with curl and jq, this follows a lunch that's refused at the door:
+Run these in a second shell, with bash, curl and jq. The comment under a command is what it prints.
+
+First, Asep joins, and the admin makes him a rider. The admin also does the office's work here.
 
 ```sh
 url=127.0.0.1:8080
 post() { curl -s "$url$2" -H "Authorization: Bearer $1" --json "${3:-"{}"}" "${@:4}"; }
 
-admin=$(curl -s $url/login --json '{"name":"admin","password":"a long password"}' | jq -r .token)
+office=$(curl -s $url/login --json '{"name":"admin","password":"a long password"}' | jq -r .token)
 joined=$(curl -s $url/join --json '{"name":"asep","password":"jalan braga 99"}')
 asep=$(jq -r .token <<<"$joined")
 asep_id=$(jq -r .id <<<"$joined")
-post $admin /members/$asep_id/role '{"role":"rider"}' -X PUT
-
-post $asep /shift '{"starting_cash":100000}'
-post $admin /orders '{"kind":"purchase","budget":70000,"fee":9000,
-  "pickup":"Batagor, Jl. Veteran 25","dropoff":"Jl. Dago 120","details":"2 portions"}'
-job=$(post $asep /shift/ask | jq -r .offer.id)
-post $asep /jobs/$job/accept
-post $asep /jobs/$job/buy '{"paid":62500}'
-post $asep /jobs/$job/refuse
-post $asep /shift/close '{"counted_cash":37500}'  # difference 0, owed_at_closing 62500
-post $admin /repayments/$job/approve
-payout=$(post $admin /payouts '{"rider_id":"'$asep_id'","amount":62500}' | jq -r .id)
-post $asep /payouts/$payout/receive
+post $office /members/$asep_id/role '{"role":"rider"}' -X PUT | jq -c '{name, role}'
+# {"name":"asep","role":"rider"}
 ```
 
-## Routes
+He opens a shift with Rp 100,000. The office enters an order for a lunch that may cost up to 70,000,
+with a fee of 9,000. He asks for work, is offered the lunch, and accepts it.
 
-Anyone may join, as a `newcomer`. The admin then makes them a `rider`, a `clerk`, a `cashier` or an
-`admin`, each of which includes the ones before it. Amounts are whole rupiah, up to a billion. A list
-takes `limit`, and `from`, which is the `next` of the page before. To make a write safe to retry,
-send an `Idempotency-Key` header. An error has an `error` code and a `message`.
+```sh
+post $asep /shift '{"starting_cash":100000}' | jq -c '{cash}'
+# {"cash":100000}
 
-A body field or a query parameter that a route doesn't take is 400, and changes nothing. A write that
-needs no fields takes no body, or `{}`. The health check, joining, logging in and out, and changing a
-password may ignore what they don't take.
+lunch='{"kind":"purchase","budget":70000,"fee":9000,
+  "pickup":"Batagor, Jl. Veteran 25","dropoff":"Jl. Dago 120","details":"2 portions"}'
+post $office /orders "$lunch" | jq -c '{status, budget, fee}'
+# {"status":"waiting","budget":70000,"fee":9000}
+
+job=$(post $asep /shift/ask | jq -r .offer.id)
+post $asep /jobs/$job/accept | jq -c '{status, pickup}'
+# {"status":"accepted","pickup":"Batagor, Jl. Veteran 25"}
+```
+
+He pays 62,500 at the shop, and collects that and his fee at the door. He then counts his cash and
+closes the shift. His count is just what the books expect.
+
+```sh
+post $asep /jobs/$job/buy '{"paid":62500}' | jq -c '{status, to_collect}'
+# {"status":"bought","to_collect":71500}
+
+post $asep /jobs/$job/deliver | jq -c '{status}'
+# {"status":"delivered"}
+
+post $asep /shift/close '{"counted_cash":109000}' |
+  jq -c '{fronted, bills_collected, cash_fees, expected_cash, difference}'
+# {"fronted":62500,"bills_collected":62500,"cash_fees":9000,"expected_cash":109000,"difference":0}
+```
+
+### A refusal that's repaid
+
+In his next shift Asep buys the same lunch, but the customer refuses it. His settlement still adds
+up, and shows what he's owed.
+
+```sh
+post $asep /shift '{"starting_cash":109000}' >/dev/null
+post $office /orders "$lunch" >/dev/null
+job=$(post $asep /shift/ask | jq -r .offer.id)
+post $asep /jobs/$job/accept >/dev/null
+post $asep /jobs/$job/buy '{"paid":62500}' >/dev/null
+
+post $asep /jobs/$job/refuse | jq -c '{status}'
+# {"status":"abandoned"}
+
+post $asep /shift/close '{"counted_cash":46500}' | jq -c '{lost, difference, owed_at_closing}'
+# {"lost":62500,"difference":0,"owed_at_closing":62500}
+```
+
+The office approves the repayment, records a payout, and hands him the money. Once he confirms that
+he has it, he's owed nothing.
+
+```sh
+post $office /repayments/$job/approve '{"amount":62500}' | jq -c '{status, amount}'
+# {"status":"approved","amount":62500}
+
+payout=$(post $office /payouts '{"rider_id":"'$asep_id'","amount":62500}' | jq -r .id)
+post $asep /payouts/$payout/receive | jq -c '{status, amount}'
+# {"status":"received","amount":62500}
+
+curl -s $url/me/repayments -H "Authorization: Bearer $asep" | jq -c '{owed}'
+# {"owed":0}
+```
+
+## How it works
+
+**Roles.** Anyone may join, as a `newcomer`. The admin then makes them a `rider`, a `clerk`, a
+`cashier` or an `admin`, each of which includes the ones before it. Clerks enter orders, and
+cashiers look after the money.
+
+**Orders.** An order is a *fare*, a *parcel* or a *purchase*, and has a *fee* for its rider. The
+customer pays the fee in cash at the door, or for a fare or a parcel may have prepaid it to the
+office. A purchase also has a *budget*. What the rider really pays at the shop is its *bill*. An
+order that a rider holds is one of their *jobs*.
+
+**Shifts.** A rider opens a shift by declaring their cash. From then on, each movement of that cash
+is a line in the shift's *cash book*. A purchase's budget is *committed* from the moment that it's
+offered until the bill is paid, and the rest of the rider's cash is *free*. Closing the shift gives
+a *settlement*, which compares the books with what the rider counted.
+
+**Offers.** A rider asks for work, and is offered the oldest order that their free cash covers. Cash
+fares are the exception. A rider with less than Rp 50,000 free is *low*, and gets those first, since
+they put cash in the pocket.
+
+**Repayments.** A purchase that's refused or canceled once it's paid for is *abandoned*, and its
+bill becomes a *repayment* that the office owes the rider. A cashier has to approve it.
+
+**Payouts.** A rider's *balance* is their approved repayments and their prepaid fees. A cashier
+records a *payout* each time that they hand some of it over. The money only counts in the rider's
+cash once they *receive* it, by confirming that they have it.
+
+## Reference
+
+### Requests
+
+Amounts are whole rupiah. An error has an `error` code and a `message`. To make a write safe to
+retry, send an `Idempotency-Key` header. A list takes `limit`, and `from`, which is the `next` of
+the page before. Any other `from` gets the first page.
+
+A body field or a query parameter that a route doesn't take is 400, even in a read, and changes
+nothing. A write that needs no fields takes no body, or `{}`. The health check, joining, logging in
+and out, and changing a password may ignore what they don't take. A null for `in_starting_cash`, a
+`note` or a new order's `budget` counts as leaving it out.
+
+A stranger gets 401, and someone without the role gets 403, before any 400. Stray input is 400
+before any 404 or 409.
+
+### Routes
 
 | Who | Route | What it does |
 |-|-|-|
@@ -90,104 +183,174 @@ password may ignore what they don't take.
 | | `GET /payouts` | Lists them, latest first, with a `total`. Takes any of `rider_id`, `paid_by`, `status` and `date` |
 | admin | `GET /members`, `PUT /members/:id/role` | Lists members, or gives one a `role` |
 
-**An order** is `waiting`, `offered`, `accepted`, `bought` if it's a purchase, and then `delivered`.
-A purchase that's canceled or refused once it's paid for is `abandoned`, and is owed to its rider.
-Other orders end as `canceled` or `refused`. A purchase that's canceled while its rider may be at the
-till is `recalled`: they either report what they had paid with `buy` and are owed that, or give it back
-with `{"nothing_bought":true}` (409 `ambiguous_give_back`). Any other give-back may send that field, but
+### An order's steps
+
+An order is `waiting`, `offered`, `accepted`, `bought` if it's a purchase, and then `delivered`. A
+purchase that's canceled or refused once it's paid for is `abandoned`. Other orders end as
+`canceled` or `refused`.
+
+A purchase that's canceled while its rider may be at the till is `recalled`. They either report what
+they had paid with `buy`, and are owed that, or give it back with `{"nothing_bought":true}`. Giving
+it back without that is 409 `ambiguous_give_back`. Any other give-back may send that field, but
 needn't. `false` or null is always 400.
 
-**An amendment** is for an order that's `waiting`, even after it was given back, or `offered`. Any other
-is 409 `wrong_status`. So is changing the `fee`, `budget` or `payment` of one that's `offered`, since its
-rider has been promised those. Try again if they give it back or the offer lapses. Each field has the
-same limits as in a new order, and one that's left out stays as it is. Sending `kind`, an unknown field
-or none at all is 400. The order keeps its id, its `placed_at` and its place, even in a full queue, and
-a rider who passed it up still waits out their ten minutes.
+### Who gets what
 
-**A bill** over the budget is 409 `over_budget`, unless it's sent with `"over_budget":true`. Then it
-may be up to the budget plus the rider's free cash (409 `not_enough_cash`), and it's collected or owed
+"Oldest" means entered first. An order that's given back, or whose offer lapses, keeps its place in
+the queue. That rider has *passed it up*, and isn't offered it again for ten minutes.
+
+For a cash fare's first two minutes, a rider who isn't low only gets it if there's nothing else for
+them, and it isn't being kept. It's kept while a rider who is low is waiting for work, and hasn't
+passed it up.
+
+A rider who holds a fare, cash or prepaid, isn't offered another, and none is kept for them. They
+still get parcels and purchases.
+
+### Amendments
+
+A clerk can amend an order that's `waiting`, even after it was given back, or `offered`. Amending
+any other is 409 `wrong_status`. So is changing the `fee`, `budget` or `payment` of one that's
+`offered`, since its rider has been promised those. Try again if they give it back or the offer
+lapses.
+
+A field that's sent has to suit a new order, and one that's left out stays as it is. Sending `kind`,
+an unknown field or none at all is 400. The order keeps its id, its `placed_at` and its place, even
+in a full queue, and a rider who passed it up still waits out their ten minutes.
+
+### Bills
+
+A bill over the budget is 409 `over_budget`, unless it's sent with `"over_budget":true`. Then it may
+be up to the budget plus the rider's free cash (409 `not_enough_cash`), and it's collected or owed
 in full. The budget doesn't change.
 
 Its rider can correct a bill while the purchase is `bought`, or `abandoned` with its repayment
-`pending` (409 `wrong_status`). One over the budget needs the flag again. While its shift is open, an
-increase has to fit in their free cash, and the cash book gets a `fronted` line for any difference.
-Once that shift has closed, a correction needs no cash. The order's `paid`, the repayment and `owed`
-follow it, but no settlement, cash book or recorded cash does, even in a later shift.
+`pending` (409 `wrong_status`). A correction that's over the budget needs the flag again.
+- While its shift is open, an increase has to fit in the rider's free cash, so they may have to add
+  cash first. The cash book gets a `fronted` line for any difference.
+- Once that shift has closed, a correction needs no cash. The order's `paid`, the repayment and
+  `owed` follow it, but no settlement, cash book or recorded cash does, even in a later shift.
 
-**A repayment** has a `first_amount`, which is the bill at the moment that it became owed. For one that
-a version without that field saved, it's the amount at the upgrade. It calls for a receipt if its
-`amount` is over its `first_amount` or its `budget`, or its `cause` is `reported_after_cancel`. A
-cashier can leave it pending, but can't turn it down. They should approve it with the `amount` that they
-saw, which is 409 `amount_changed` if the rider has since corrected it.
-**Cashiers should record each handover as a payout, whoever approved.** Record it first, and hand the
-money over once that has succeeded. A second cashier then can't pay it again.
+### Repayments
+
+A repayment is `pending`, `approved` and then `received`. Its `first_amount` is the bill at the
+moment that it became owed. The cashier should ask for the shop's receipt if its `amount` is over
+its `first_amount` or its `budget`, or its `cause` is `reported_after_cancel`. They should approve
+it with the `amount` that they saw, which is 409 `amount_changed` if the rider has since corrected
+it.
 
 If it was approved before the rider's open shift began, they have to receive it with
-`in_starting_cash` (409 `ambiguous_receipt`). With `true` their cash stays as it is, and with `false`
-it's added. For any other, `true` is 409 `not_in_starting_cash`. Otherwise, neither `approve` nor
-`receive` needs a body.
+`in_starting_cash` (409 `ambiguous_receipt`). With `true` their cash stays as it is, and with
+`false` it's added. For any other, `true` is 409 `not_in_starting_cash`. Otherwise, neither
+`approve` nor `receive` needs a body.
 
-**A balance** has as `payable` the prepaid `fees` of the rider's closed shifts and their approved
+### Balances and payouts
+
+A balance's `payable` is the prepaid `fees` of the rider's closed shifts and their approved
 `repayments`, less what's in payouts that aren't voided. `unconfirmed` is the sum of their payouts
-that are still `paid`. Fees of shifts that a version without payouts closed were paid by hand, and
-don't count.
+that are still `paid`.
 
-**A payout** is from 1 to a billion, and goes to whole repayments, oldest order first, and then to
-fees. The refusals, in order, are 404 for an unknown member, 403 `own_payout`, 409 `more_than_payable`
-and 409 `splits_repayment`. It starts as `paid`, which doesn't change the rider's cash or `owed`, and
-can end once (409 `wrong_status`):
-- `voided`, by the cashier who paid or an admin, but never by its rider (403). What it covered is
-  payable again.
-- `received`, by its rider, even one who has lost their role. Its repayments are received with it, and
-  not by themselves (409 `in_payout`). `in_starting_cash` works as for a repayment, but goes by when
-  the payout was made. A shift that it's added to gets a `repaid` line for each repayment, and then a
-  `fees_paid` line for any fees.
+**Cashiers should record each handover as a payout, whoever approved.** Record it first, and hand
+the money over once that has succeeded. A second cashier then can't pay it again.
 
-To count the drawer, ask `GET /payouts` for a `date`, such as 2027-01-08, which is the day of `paid_at`
-in Bandung (UTC+7). `total` sums the matches on all pages, apart from voided ones. A bad or blank date
-or status is 400, and so is a `rider_id` or `paid_by` that's blank or isn't a member's id.
+A payout goes to whole repayments, oldest order first, and then to fees. The refusals, in order, are
+404 for an unknown member, 403 `own_payout`, 409 `more_than_payable` and 409 `splits_repayment`. It
+starts as `paid`, which doesn't change the rider's cash or `owed`, and can end once (409
+`wrong_status`):
+- It's `voided` by the cashier who paid or an admin, but never by its rider (403). What it covered
+  is payable again.
+- It's `received` by its rider, even one who has lost their role. Its repayments are received with
+  it, and not by themselves (409 `in_payout`). `in_starting_cash` works as for a repayment, but goes
+  by when the payout was recorded. A shift that it's added to gets a `repaid` line for each
+  repayment, and then a `fees_paid` line for any fees.
 
-**Who gets what.** A rider is offered the oldest order that they can front, apart from cash fares. A
-rider with less than Rp 50,000 free gets those first. For a cash fare's first two minutes, other
-riders only get it if there's nothing else for them, and it isn't being kept. It's kept while a rider
-who is low is waiting for work, and hasn't passed it up. A rider who holds a fare, cash or prepaid,
-isn't offered another, and none is kept for them. They still get parcels and purchases. "Oldest" means
-entered first, whatever the clock says, though `placed_at` shows the clock's time.
+To count the drawer, ask `GET /payouts` for a `date`, such as 2027-01-08, which is the day of
+`paid_at` in Bandung (UTC+7). `total` sums the matches on all pages, apart from voided ones. A bad
+or blank date or status is 400, and so is a `rider_id` or `paid_by` that's blank or isn't a member's
+id.
 
-**A settlement** shows what the office has of the rider's. `prepaid_fees` is for that shift alone,
-and `fees_paid` is the earlier fees that payouts added to its cash. `owed_at_closing` counts only
-repayments, including those from earlier shifts, so don't total it across settlements. Each bill counts
-as it was at closing. The rest adds up like this:
+### Settlements
+
+A settlement counts each bill as it was at closing, and adds up like this:
 
     expected_cash = starting_cash + added - spent - fronted + bills_collected + cash_fees + repaid
                     + fees_paid
     fronted       = bills_collected + lost
     difference    = counted_cash - expected_cash
 
-**Limits.**
-- Approving, delivering and receiving can't be undone. A bill can be corrected any number of times
-  until then.
-- Clerks are trusted with fees, even if they ride.
-- An `Idempotency-Key` lasts a day. A write that's sent again after that is done again.
-- Time limits and the list of settlements go by the clock. Setting it back makes an offer's minute, a
-  pass's ten and a cash fare's first two last longer.
-- If a customer pays for a purchase that was just canceled, its rider should correct the bill to 0, and
-  record the fee as added cash.
-- Nobody settles for a rider who has vanished, or resets a forgotten password.
+`fees_paid` is the earlier fees that payouts added to the shift's cash. Two more lines show what the
+office has of the rider's. `prepaid_fees` is for that shift alone. `owed_at_closing` counts only
+repayments, including those from earlier shifts, so don't total it across settlements.
 
-A payout goes by when it was recorded, even if the money was handed over earlier. **If that money
-started your shift, but the payout was recorded after you opened it, close the shift first, and then
-receive the payout.** Receiving it during that shift would add it to your cash again. This happens when
-a cashier records a payout late, or voids it and enters it again.
+### Upgrading
+
+Take a backup first: stop the server, and copy its data folder. An earlier version may not be able
+to open the data again once this one has used it.
+- If your version has no payouts, first have riders receive the repayments that they've already been
+  handed, or those will show as payable, and could be paid twice. The fees of shifts that it closed
+  were paid by hand, and don't count in a balance.
+- If your version has no `first_amount`, each repayment gets its amount at the upgrade for that.
+
+## Limits
+
+**Sizes**
+- An amount is at most a billion rupiah. A budget or a payout is at least 1.
+- An address has up to 300 characters, an order's details 1,000, and a rider's note 200.
+- A page has 50 rows, unless `limit` asks for from 1 to 200.
+- A rider holds at most 10 jobs (409 `hands_full`), and at most 10,000 orders wait before a new one
+  is refused (409 `queue_full`).
+- A rider can't add or spend cash of their own once the cash book has 10,000 lines (409
+  `book_full`). The lines for orders, corrections, repayments and payouts are never refused.
+- The server keeps all of its history in memory, and doesn't limit a rider's shifts. A full cash
+  book takes about 10 MB.
+
+**Time**
+- An `Idempotency-Key` lasts a day. A write that's sent again after that is done again.
+- Time limits go by the clock, as do `placed_at`, a payout's `date` and the list of settlements.
+  Setting it back makes an offer's minute, a pass's ten and a cash fare's first two last longer.
+  Until those two end, a rider who isn't low may get a newer order first, even a cash fare whose own
+  two minutes are over.
+- The queue, the lists of payouts, and whether an approval or a payout came before a shift go by the
+  order of the requests, whatever the clock says.
+
+**Mistakes**
+- Approving, delivering and receiving can't be undone. A bill can be corrected any number of times
+  until then. A cashier can leave a repayment pending, but can't turn it down.
+- If a customer pays for a purchase that was just canceled, its rider should correct the bill to 0,
+  and record the fee as added cash.
+- A payout goes by when it was recorded, even if the money was handed over earlier. **If that money
+  started your shift, but the payout was recorded after you opened it, close the shift first, and
+  then receive the payout.** Receiving it during that shift would add it to your cash again. This
+  happens when a cashier records a payout late, or voids it and enters it again.
+
+**People**
+- Clerks are trusted with fees, even if they ride.
+- The admin is trusted. One who rides could approve their own repayment, or pay themselves, through
+  a second account. Names can look alike, so roles should be given by id.
+- Nobody settles for a rider who has vanished, or resets a forgotten password. Their shift stays on
+  the cashier's list of open ones, and a clerk can cancel its orders and enter them again. An
+  accepted purchase then stays `recalled`.
 
 ## What's proved, and what isn't
 
+The brief, SPEC.md, makes three promises. The compiler proves each of them:
+
+1. **A rider is never offered a purchase larger than their recorded cash, minus what they have
+   already committed.** No route can save such an offer.
+2. **Every settlement adds up to the rupiah.** It meets the three sums above, and its amounts are
+   the ones recorded for its shift, which never changes once it's closed.
+3. **An order canceled after purchase always leaves the rider owed the full amount.** A bought
+   purchase can always be canceled, and its rider then has a repayment for exactly its bill. If the
+   cancellation gets there first, they can still report the bill, and are owed that.
+
+That a reply shows what was saved is only tested, as is signing in.
+
 The service has only the rider's word for what's in their pocket, what they paid, and whether a
-repayment or a payout was in their starting cash. So the proofs are about what's recorded. They go by
-account, not by person, and they trust the store to save and find rows.
+repayment or a payout was in their starting cash. So the proofs are about what's recorded. They go
+by account, not by person, and they trust the store to save and find rows. `stet prove` checks the
+proofs, and `stet test` runs the tests. The rest of this page says just what each covers.
 
 ### Proved for every route
-The server also tests each change against these rules before saving it (src/rules.stet).
+The server also tests each change against these rules before saving it (src/rules.stet and src/rules/).
 
 **Offers and orders**
 - A rider is never offered a purchase whose budget is more than their recorded cash, minus the budgets
@@ -238,7 +401,7 @@ The server also tests each change against these rules before saving it (src/rule
   the shift never changes, and gets no more work.
 
 ### Proved of single routes and functions
-- A settlement meets the three sums above, and each of its amounts is the recorded one. A shift with no
+- A settlement meets its three sums, and each of its amounts is the recorded one. A shift with no
   jobs has no money tied up in a purchase.
 - `owed` is the sum of the rider's repayments that they haven't received, and `unconfirmed` is the sum
   of their payouts that are still `paid`.
