@@ -91,7 +91,7 @@ fn show(caller: Member, request: Request, rider_id: Str, _: NoInput) -> Balance 
 // through the members.
 fn possible_payees(state: State) -> List<Text> {
   var ids = Set.of(state.fees.all().keys())
-  for row in state.repayments.all_with_key(it => it.status, RepaymentStatus.approved.name) {
+  for row in state.repayments.all_with_key(it => it.progress, RepaymentStatus.approved.name) {
     ids.add(row.value().rider_id)
   }
 

@@ -91,7 +91,7 @@ RepaymentList is Json { writes_null = true }
 // The oldest order's comes first, since this is the cashier's queue.
 fn list(_: Cashier, request: Request, wanted: Wanted, _: OnlyQuery<Wanted>) -> RepaymentList {
   database.read(request, state => {
-    rows = state.repayments.all_with_key(it => it.status, wanted.status.name)
+    rows = state.repayments.all_with_key(it => it.progress, wanted.status.name)
     page = rows.page(wanted.from, wanted.limit, (id, repayment) => view(state, id, repayment))
     RepaymentList { repayments: page.items, next: page.next }
   })

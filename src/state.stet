@@ -150,16 +150,18 @@ pub fn Repayment.status(self) -> RepaymentStatus {
   }
 }
 
+// `progress` finds them by status. It keeps that name because a page's `next` depends on it, so
+// renaming it would send a client who is partway through a list back to the first page.
 pub data RepaymentIndexes {
   rider: store.Index<Text>,
-  status: store.Index<Text>,
+  progress: store.Index<Text>,
   owed_to: store.Index<Text>,
 }
 
 pub RepaymentIndexes is store.Indexes<Text, Repayment> {
   fn add_keys(edit self, _id: Text, repayment: Repayment) {
     @rider.add(repayment.rider_id)
-    @status.add(repayment.status().name)
+    @progress.add(repayment.status().name)
     if repayment.receipt is none { @owed_to.add(repayment.rider_id) }
   }
 }

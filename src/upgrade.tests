@@ -3,7 +3,9 @@
 // prepaid parcel for 7,000.
 import server/scenarios
 import ./main
-import ./scenes { amounts, balance, close_shift, correct_bill, new_session, restart }
+import ./scenes {
+  amounts, balance, close_shift, correct_bill, new_session, open_shift, refused_purchase, restart,
+}
 
 with scenarios
 
@@ -42,5 +44,17 @@ test "a repayment that an earlier version saved starts with its amount at the up
     _ = correct_bill(budi, listed.text_at("repayments.0.id"), 62_500)
     restart()
     expect amounts(budi.get("/me/repayments"), fields) == [62_500, 70_000]
+  })
+}
+
+test "a `next` that an earlier version gave out still leads to the next page of repayments" {
+  files = [("data/state.0", v1_snapshot), ("data/state.1", v1_journal)]
+  scenarios.run(main.main, files: files, () => {
+    (citra, budi) = (new_session("citra"), new_session("budi"))
+    _ = open_shift(budi, 37_500)
+    second = refused_purchase(citra, budi, 1_000)
+    next = "Js4rGDA2NjhhMTNlMGEwN2EwODc1M2M0ZTRmMWYxZWYzNzk1"
+    expect citra.get("/repayments?limit=1").text_at("next") == next
+    expect citra.get("/repayments?from={next}").text_at("repayments.0.id") == second
   })
 }
