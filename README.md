@@ -213,9 +213,9 @@ any other is 409 `wrong_status`. So is changing the `fee`, `budget` or `payment`
 `offered`, since its rider has been promised those. Try again if they give it back or the offer
 lapses.
 
-A field that's sent has to suit a new order, and one that's left out stays as it is. Sending `kind`,
-an unknown field or none at all is 400. The order keeps its id, its `placed_at` and its place, even
-in a full queue, and a rider who passed it up still waits out their ten minutes.
+Each field has the same limits as in a new order, and one that's left out stays as it is. Sending
+`kind`, an unknown field or none at all is 400. The order keeps its id, its `placed_at` and its
+place, even in a full queue, and a rider who passed it up still waits out their ten minutes.
 
 ### Bills
 
@@ -293,9 +293,9 @@ to open the data again once this one has used it.
 ## Limits
 
 **Sizes**
-- An amount is at most a billion rupiah. A budget or a payout is at least 1.
+- An amount that's sent is at most a billion rupiah. A budget or a payout is at least 1.
 - An address has up to 300 characters, an order's details 1,000, and a rider's note 200.
-- A page has 50 rows, unless `limit` asks for from 1 to 200.
+- A page has 50 rows, unless `limit` asks for another number, from 1 to 200.
 - A rider holds at most 10 jobs (409 `hands_full`), and at most 10,000 orders wait before a new one
   is refused (409 `queue_full`).
 - A rider can't add or spend cash of their own once the cash book has 10,000 lines (409
